@@ -1,0 +1,14 @@
+# Notes
+
+## Open questions
+- **What is an identifier?** Here it's a whole number, and the lower one wins a tie. A shop with text SKUs has to number them.
+- **How large are the whole numbers?** The spec doesn't say. Identifiers and values have 64 bits and weights have 32, all signed, so a score always fits in 128 bits and is never rounded.
+- **Can a product lack a measure?** Here it can't. A "missing value" is taken to mean one that the query hasn't read yet.
+
+## Rules that must always hold
+1. I get the same winners, with the same scores and in the same order, as if every product had been scored. Of two that tie, the lower identifier comes first.
+2. Reading never stops while an unseen or partly seen product could displace a winner, and no product that lost is better than the bound that I'm shown.
+3. Once nothing can displace a winner, no index is read any deeper.
+4. My edit reaches every index or none, whatever crashes, and no query sees half of it.
+5. An edit that I was told is saved is never lost, even to a power cut or to someone else's edit.
+6. A damaged file gives me an error, and never a wrong answer.
