@@ -18,12 +18,16 @@ data Lane { floor: Points, frontier: Scored }
 pub data Product { id: Id, points: List<Points> }
 
 // A product's points in each lane, where they're known.
-type Known = List<Points?>
+pub type Known = List<Points?>
 
 // A product ranks no worse than `lower`, and no better than `upper`.
 pub data Bounds { lower: Scored, upper: Scored, is_exact: Bool }
 
-pub type Evidence { lanes: List<Lane>, seen: Map<Id, Known> = Map(), may_have_unseen: Bool = true }
+pub type Evidence {
+  lanes: List<Lane>,
+  pub readonly seen: Map<Id, Known> = Map(),
+  may_have_unseen: Bool = true,
+}
   claim every _, known in @seen { known.size == @lanes.size }
 
 // Whether `place` is at least as good as the product's true place.
