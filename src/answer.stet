@@ -89,7 +89,7 @@ fn exact_scores(evidence: Evidence, ids: [Id]) -> List<Scored>? {
   var scores = List<Scored>()
   for id in ids {
     bounds = try evidence.bounds(id)
-    if not bounds.is_exact { return none }
+    if not bounds.is_exact() { return none }
     scores.push(bounds.lower)
   }
 

@@ -21,7 +21,9 @@ pub data Product { id: Id, points: List<Points> }
 pub type Known = List<Points?>
 
 // A product ranks no worse than `lower`, and no better than `upper`.
-pub data Bounds { lower: Scored, upper: Scored, is_exact: Bool }
+pub data Bounds { lower: Scored, upper: Scored }
+
+pub fn Bounds.is_exact(self) -> Bool { @lower == @upper }
 
 pub type Evidence {
   lanes: List<Lane>,
@@ -144,11 +146,7 @@ pub fn Evidence.unseen_bound(self) -> Scored? {
 // Returns none for a product that hasn't been seen.
 pub fn Evidence.bounds(self, id: Id) -> Bounds? {
   claim (result is not none) == @seen.has(id)
-  claim if result is some(bounds) {
-    bounds.lower.id == id
-      and bounds.upper.id == id
-      and (not bounds.is_exact or bounds.lower == bounds.upper)
-  }
+  claim if result is some(bounds) { bounds.lower.id == id and bounds.upper.id == id }
 
   claim every product: Product {
     if @allows(product) and product.id == id and result is some(bounds) {
@@ -157,17 +155,15 @@ pub fn Evidence.bounds(self, id: Id) -> Bounds? {
   }
 
   known = try @seen.get(id)
-  var lower = i128(0), upper = i128(0), is_exact = true
+  var lower = i128(0), upper = i128(0)
   for at, lane in @lanes {
-    invariant not is_exact or lower == upper
     invariant every product: Product {
       if @allows(product) and product.id == id { lower <= product.points[..at].sum() <= upper }
     }
 
     lower += known[at] else lane.floor
     upper += if known[at] is some(points) { points } else { lane.frontier.score }
-    if known[at] is none { is_exact = false }
   }
 
-  Bounds { lower: Scored { id, score: lower }, upper: Scored { id, score: upper }, is_exact }
+  Bounds { lower: Scored { id, score: lower }, upper: Scored { id, score: upper } }
 }

@@ -36,3 +36,10 @@ test "an unseen product can at best match every frontier, and come after them" {
   evidence.record_end()
   expect evidence.unseen_bound() is none
 }
+
+test "a score is exact without a lookup once the lane that lacks it is down to its floor" {
+  var evidence = two_lanes()
+  evidence.record_entry(0, 7, 10)
+  evidence.record_entry(1, 3, -5)
+  expect evidence.bounds(7)?.is_exact() == true
+}
