@@ -61,7 +61,7 @@ pub type Writer { file: io.File, end: Size, buffer: List<u8> = [] }
 // Opens the file to add pages at `end`. Anything past that was left by an edit that didn't finish,
 // and is cut off, since after a failed sync those bytes can't be trusted even if they're rewritten.
 pub fn Writer.open(path: Path, end: Size) -> Writer {
-  file = io.open_to_write(path)
+  file = io.open_to_write(path, create: end == 0)
   size = file.size()
   if size < end { fail Damaged { detail: "{file.name} is cut short" } }
   if size > end { file.resize(end) }
