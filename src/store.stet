@@ -13,6 +13,7 @@ pub type Refusal =
   | bad_measure_name(Text)
   | unknown_measure(Text)
   | repeated_measure(Text)
+  | incomplete_product(id: Id, measure: Text)
 
 pub fn pages_name(generation: Size) -> Text { "pages-{generation}" }
 
