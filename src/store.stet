@@ -14,6 +14,7 @@ pub type Refusal =
   | unknown_measure(Text)
   | repeated_measure(Text)
   | incomplete_product(id: Id, measure: Text)
+  | unknown_product(Id)
 
 pub fn pages_name(generation: Size) -> Text { "pages-{generation}" }
 
