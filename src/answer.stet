@@ -13,6 +13,9 @@ pub type Answer {
   pub readonly seen_bound: Scored? = none,
 }
 
+// The answer when there are no products.
+pub fn Answer.empty() -> Answer { Answer {} }
+
 spec fn is_in_order(winners: [Scored]) -> Bool {
   every at in 1..winners.size {
     (first, second) = (winners[at - 1], winners[at])
