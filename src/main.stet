@@ -2,9 +2,12 @@
 import cli
 import io
 import system
+import ./answer { Count }
 import ./editor { Editor, Row }
 import ./pages { Damaged }
-import ./scores { Id }
+import ./query { Term }
+import ./scores { Id, Scored, Weight }
+import ./search { LookupCost }
 import ./store { Refusal, Snapshot }
 import ./tree { PageEntries }
 
@@ -19,14 +22,25 @@ type Command =
   | put(id: Id, values: Assignments)        // add or change a product, as in: put 7 rating=450
   | remove(ids: Ids)                        // remove products
   | get(id: Id)                             // print a product
+  | top(weights: Weights, TopOptions)       // find the best, as in: top rating=5 price=-1
 
 data CreateOptions {
   page_entries: PageEntries = 256,  // how many entries a page holds
 }
 
+data TopOptions {
+  count: Count = 20,             // how many winners to find
+  lookup_cost: LookupCost = 20,  // how many index entries cost as much to read as one lookup
+}
+
+TopOptions is cli.Cli { count as "-n --count" }
+
 type Names = List<Text> where it.size > 0
 type Ids = List<Id> where it.size > 0
 type Assignments = List<Assignment> where it.size > 0
+
+type Weights = Assignments
+  where it.all(weight => Weight.of(weight.number) is not none), "have to fit in 32 bits"
 
 data Assignment { name: Text, number: Int }
 
@@ -54,6 +68,7 @@ fn run(folder: Path, command: Command) {
       Console.print("removed {editor.remove(ids).with_noun("product", "products")}")
     }
     :get(id) => print_product(folder, id)
+    :top(weights, options) => print_top(folder, weights, options)
   }
 }
 
@@ -62,6 +77,20 @@ fn print_product(folder: Path, id: Id) {
   values = snapshot.get(id) else fail Refusal.unknown_product(id)
   measures = snapshot.manifest.measures
   Console.print(List.filled_by(values.size, at => "{measures[at].name}={values[at]}").join(" "))
+}
+
+fn print_top(folder: Path, weights: Weights, options: TopOptions) {
+  var snapshot = Snapshot.open(folder)
+  terms = weights.map(weight => Term { measure: weight.name, weight: Weight(weight.number) })
+  report = query.top(edit snapshot, terms, options.count, options.lookup_cost)
+  for winner in report.answer.winners { Console.print("winner {describe(winner)}") }
+  Console.print("bound unseen {describe(report.answer.unseen_bound)}")
+  Console.print("bound seen {describe(report.answer.seen_bound)}")
+  Console.print("work reads={report.reads}/{report.entries} lookups={report.lookups}")
+}
+
+fn describe(place: Scored?) -> Text {
+  if place is some(scored) { "id={scored.id} score={scored.score}" } else { "none" }
 }
 
 fn explain(refusal: Refusal) -> LogLine {

@@ -23,7 +23,8 @@ fn with_shop(scene: fn()) {
   })
 }
 
-const reads: List<Text> = ["shop get 2", "shop get 3"]
+// Between them, these read the products and the whole of each index.
+const reads: List<Text> = ["shop get 2", "shop top rating=1", "shop top discount=1"]
 
 test "products can be added, changed and removed" with scenarios {
   with_shop(() => {
@@ -32,6 +33,31 @@ test "products can be added, changed and removed" with scenarios {
     expect output_of("shop get 2") == "rating=4 discount=-7\n"
     expect output_of("shop remove 2 2 99") == "removed 1 product\n"
     expect_error("shop get 2", 1, "there's no product 2")
+  })
+}
+
+test "top prints the winners, the bounds and the work" with scenarios {
+  with_shop(() => {
+    expect output_of("shop top rating=10 discount=1 -n 1") == """
+      winner id=2 score=70
+      bound unseen id=3 score=50
+      bound seen id=1 score=60
+      work reads=4/8 lookups=0
+
+      """
+    expect output_of("shop top discount=-1") == """
+      winner id=1 score=0
+      winner id=4 score=-5
+      winner id=3 score=-10
+      winner id=2 score=-30
+      bound unseen none
+      bound seen none
+      work reads=4/4 lookups=0
+
+      """
+    expect run_command("shop top rating=2147483648").exit_code == 2
+    expect run_command("shop top rating=1 -n 0").exit_code == 2
+    expect run_command("shop top rating=1 --lookup-cost 0").exit_code == 2
   })
 }
 
