@@ -8,6 +8,7 @@ import ./pages { Damaged }
 import ./query { Term }
 import ./scores { Id, Scored, Weight }
 import ./search { LookupCost }
+import ./sheet { BadLine, Sheet }
 import ./store { Refusal, Snapshot }
 import ./tree { PageEntries }
 
@@ -20,8 +21,10 @@ Options is cli.Cli { store as "STORE", command as "COMMAND" }
 type Command =
   | create(measures: Names, CreateOptions)  // make an empty store
   | put(id: Id, values: Assignments)        // add or change a product, as in: put 7 rating=450
+  | load(file: cli.FileOrDash)              // add or change the products in a CSV file, as one edit
   | remove(ids: Ids)                        // remove products
   | get(id: Id)                             // print a product
+  | dump                                    // print every product as CSV
   | top(weights: Weights, TopOptions)       // find the best, as in: top rating=5 price=-1
 
 data CreateOptions {
@@ -63,13 +66,22 @@ fn run(folder: Path, command: Command) {
       row = Row { id, values: values.map(value => value.number) }
       editor.put(values.map(value => value.name), [row])
     }
+    :load(file) => load(folder, file.path())
     :remove(ids) => {
       var editor = Editor.open(folder)
       Console.print("removed {editor.remove(ids).with_noun("product", "products")}")
     }
     :get(id) => print_product(folder, id)
+    :dump => io.with_stdout(add => sheet.write(Snapshot.open(folder), add))
     :top(weights, options) => print_top(folder, weights, options)
   }
+}
+
+// The input is read before the store is locked, so that a slow pipe holds up no other edit.
+fn load(folder: Path, file: Path?) {
+  Sheet { measures, rows } = sheet.parse(io.reader_or_stdin(file).read_all().utf8_lossy())
+  var editor = Editor.open(folder)
+  editor.put(measures, rows)
 }
 
 fn print_product(folder: Path, id: Id) {
@@ -110,6 +122,7 @@ fn main() -> u8 {
   run(options.store.path(), options.command) catch e {
     return match e {
       Refusal(refusal) => io.report(1, "bestfew: {explain(refusal)}")
+      BadLine(bad) => io.report(1, "bestfew: line {bad.line}: {system.unquoted_line(bad.problem)}")
       io.Error(error) => io.report(3, "bestfew: {error}")
       Damaged(damage) =>
         io.report(4, "bestfew: the store is damaged: {system.unquoted_line(damage.detail)}")

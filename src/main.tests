@@ -12,19 +12,20 @@ fn expect_error(command: Str, exit_code: u8, message: Str) {
 }
 
 // The shop has enough products that each of its trees has a branch.
+const products = "id,rating,discount\n1,5,0\n2,4,30\n3,3,10\n4,1,5\n"
+const sale = "id,discount\n4,50\n1,40\n"
+
 fn with_shop(scene: fn()) {
-  scenarios.run(main, autostart: false, () => {
+  files = [("products.csv", products), ("sale.csv", sale)]
+  scenarios.run(main, autostart: false, files: files.map(x => (x.0, x.1.bytes)), () => {
     _ = output_of("shop create rating discount --page-entries 3")
-    _ = output_of("shop put 1 rating=5 discount=0")
-    _ = output_of("shop put 2 rating=4 discount=30")
-    _ = output_of("shop put 3 rating=3 discount=10")
-    _ = output_of("shop put 4 rating=1 discount=5")
+    _ = output_of("shop load products.csv")
     scene()
   })
 }
 
 // Between them, these read the products and the whole of each index.
-const reads: List<Text> = ["shop get 2", "shop top rating=1", "shop top discount=1"]
+const reads: List<Text> = ["shop dump", "shop top rating=1", "shop top discount=1"]
 
 test "products can be added, changed and removed" with scenarios {
   with_shop(() => {
@@ -33,6 +34,18 @@ test "products can be added, changed and removed" with scenarios {
     expect output_of("shop get 2") == "rating=4 discount=-7\n"
     expect output_of("shop remove 2 2 99") == "removed 1 product\n"
     expect_error("shop get 2", 1, "there's no product 2")
+  })
+}
+
+test "a load changes the columns that it has, or nothing if a line is wrong" with scenarios {
+  with_shop(() => {
+    expect run_command("shop load -", input: "id,rating\n1,0\n2\n")
+      == CommandResult { exit_code: 1, stderr: "bestfew: line 3: expected 2 cells\n" }
+    expect run_command("shop load missing.csv").exit_code == 3
+    expect output_of("shop dump") == products
+
+    expect run_command("shop load -", input: sale) == CommandResult {}
+    expect output_of("shop dump") == "id,rating,discount\n1,5,40\n2,4,30\n3,3,10\n4,1,50\n"
   })
 }
 
@@ -86,7 +99,7 @@ test "whatever fails, a store is created whole or not at all" with scenarios {
 }
 
 test "whatever fails, an edit is made whole or not at all" with scenarios {
-  command = each("shop put 2 rating=0 discount=1", "shop remove 2 3")
+  command = each("shop put 2 rating=0 discount=1", "shop remove 2 3", "shop load sale.csv")
   with_shop(() => check_all_or_nothing(command, reads: reads))
 }
 
