@@ -4,7 +4,7 @@ import io
 import ./manifest { Manifest }
 import ./pages { Key, Writer }
 import ./scores { Id }
-import ./store { Refusal, Snapshot, pages_name, product_key }
+import ./store { Refusal, Snapshot, generation_of, pages_name, product_key }
 import ./tree { Builder, Change }
 
 // New values for some of a product's measures.
@@ -80,6 +80,50 @@ fn Editor.apply(edit self, revisions: [Revision]) {
   // was visible, but not yet durable.
   io.save("{@folder}/manifest", next.encode())
   @snapshot.manifest = next
+}
+
+// Compacts the store if most of its file is garbage, so that copying never costs more than the
+// edits that made it necessary. Otherwise it just clears up after an interrupted compaction.
+pub fn Editor.reclaim_space(edit self) {
+  is_mostly_garbage = @snapshot.manifest.garbage_bytes > @snapshot.manifest.size / 2
+  if is_mostly_garbage { @compact() } else { @remove_older_files() }
+}
+
+// Moves the trees to a new file, and removes the old one. Queries that have it open can finish.
+pub fn Editor.compact(edit self) {
+  claim before io.save(_, _) { io.File.sync returned _ }
+
+  generation = @snapshot.manifest.generation + 1
+  next = @copy_trees(generation) catch e {
+    io.remove("{@folder}/{pages_name(generation)}")  // The disk may be full.
+    fail e
+  }
+
+  io.save("{@folder}/manifest", next.encode())
+  @snapshot = Snapshot.open(@folder)
+  @remove_older_files()
+}
+
+// Returns the manifest for the copies, once they're durable.
+fn Editor.copy_trees(self, generation: Size) -> Manifest {
+  var next = Manifest { ..@snapshot.manifest, generation, size: 0, garbage_bytes: 0 }
+  var builder = @builder_for(next)
+  next.products = builder.copy_tree(@snapshot.reader, next.products)
+  for edit measure in next.measures {
+    measure.index = builder.copy_tree(@snapshot.reader, measure.index)
+  }
+
+  next.size = builder.finish()
+  next
+}
+
+fn Editor.remove_older_files(self) {
+  for name in io.list_names(@folder) {
+    if generation_of(name) is some(older) and older < @snapshot.manifest.generation {
+      io.sync(@folder)  // Until then, a power cut could bring back a manifest that names this file.
+      io.remove("{@folder}/{name}")
+    }
+  }
 }
 
 fn Editor.builder_for(self, next: Manifest) -> Builder {

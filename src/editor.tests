@@ -13,6 +13,11 @@ fn remove(ids: [Id]) -> Size {
   editor.remove(ids)
 }
 
+fn compact() {
+  var editor = Editor.open("shop")
+  editor.compact()
+}
+
 // The products and every index hold just what the model does.
 fn expect_store_holds(model: Map<Id, List<Int>>) {
   var snapshot = Snapshot.open("shop")
@@ -30,7 +35,7 @@ test "every edit reaches every index" (seed: u64) {
   var rng = random.new(seed), model = Map<Id, List<Int>>()
   for _ in 0..8 {
     ids = List.filled_by(rng.below(15), _ => rng.below(25))
-    match rng.below(3) {
+    match rng.below(4) {
       0 => {
         rows = ids.map(id => Row { id, values: [rng.below(5) - 2, rng.below(100)] })
         put(["b", "a"], rows)
@@ -41,6 +46,7 @@ test "every edit reaches every index" (seed: u64) {
         put(["b"], rows)
         for row in rows { model[row.id][1] = row.values[0] }
       }
+      2 => compact()
       else => expect remove(ids) == ids.count(id => model.swap_remove(id) is not none)
     }
 
@@ -58,10 +64,36 @@ test "a new product needs every measure, or none of the edit is made" {
   expect_store_holds(Map.of_pairs([(1, [5, 6])]))
 }
 
-test "a snapshot doesn't see later edits" {
+test "a snapshot doesn't see later edits, and outlives its file" {
   store.create("shop", ["a"], 3)
   put(["a"], [Row { id: 1, values: [5] }])
   var snapshot = Snapshot.open("shop")
   put(["a"], [Row { id: 1, values: [6] }])
+  compact()
   expect snapshot.get(1) == [5]
+}
+
+test "compaction removes the older pages files, and nothing else" {
+  store.create("shop", ["a"], 3)
+  compact()
+  for name in ["pages-0", "pages-00", "pages-2", "notes"] { Fs.files["shop/{name}"] = [1] }
+  compact()
+  expect io.list_names("shop") == ["manifest", "notes", "pages-00", "pages-2"]
+}
+
+test "a compaction that runs out of room gives the room back" {
+  store.create("shop", ["a"], 3)
+  put(["a"], List.filled_by(20, id => Row { id, values: [id] }))
+  Fs.free_bytes = 50
+  expect compact() fails io.Error { reason: :full, .. }
+  expect io.list_names("shop") == ["manifest", "pages-0"]
+}
+
+test "a file that an interrupted compaction left is removed without another" {
+  store.create("shop", ["a"], 3)
+  compact()
+  Fs.files["shop/pages-0"] = [1]
+  var editor = Editor.open("shop")
+  editor.reclaim_space()
+  expect io.list_names("shop") == ["manifest", "pages-1"]
 }

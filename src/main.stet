@@ -26,6 +26,7 @@ type Command =
   | get(id: Id)                             // print a product
   | dump                                    // print every product as CSV
   | top(weights: Weights, TopOptions)       // find the best, as in: top rating=5 price=-1
+  | compact                                 // reclaim the space of old pages now
 
 data CreateOptions {
   page_entries: PageEntries = 256,  // how many entries a page holds
@@ -61,27 +62,37 @@ Assignment is Shown, FromText {
 fn run(folder: Path, command: Command) {
   match command {
     :create(measures, options) => store.create(folder, measures, options.page_entries)
-    :put(id, values) => {
-      var editor = Editor.open(folder)
+    :put(id, values) => edit_store(folder, (edit editor) => {
       row = Row { id, values: values.map(value => value.number) }
       editor.put(values.map(value => value.name), [row])
-    }
+    })
     :load(file) => load(folder, file.path())
-    :remove(ids) => {
-      var editor = Editor.open(folder)
+    :remove(ids) => edit_store(folder, (edit editor) => {
       Console.print("removed {editor.remove(ids).with_noun("product", "products")}")
-    }
+    })
     :get(id) => print_product(folder, id)
     :dump => io.with_stdout(add => sheet.write(Snapshot.open(folder), add))
     :top(weights, options) => print_top(folder, weights, options)
+    :compact => {
+      var editor = Editor.open(folder)
+      editor.compact()
+    }
+  }
+}
+
+// The edit is already saved when space is reclaimed, so a failure there is only a warning.
+fn edit_store<E>(folder: Path, change: fn(edit Editor) fails E) {
+  var editor = Editor.open(folder)
+  change(edit editor)
+  editor.reclaim_space() catch e {
+    Log.line("bestfew: the edit is saved, but reclaiming space failed: {e}")
   }
 }
 
 // The input is read before the store is locked, so that a slow pipe holds up no other edit.
 fn load(folder: Path, file: Path?) {
   Sheet { measures, rows } = sheet.parse(io.reader_or_stdin(file).read_all().utf8_lossy())
-  var editor = Editor.open(folder)
-  editor.put(measures, rows)
+  edit_store(folder, (edit editor) => editor.put(measures, rows))
 }
 
 fn print_product(folder: Path, id: Id) {

@@ -1,5 +1,7 @@
 // These tests run the real main on a simulated machine.
-import server/scenarios { CommandResult, check_all_or_nothing, check_concurrent, run_command }
+import server/scenarios {
+  CommandResult, check_all_or_nothing, check_concurrent, read_file_bytes, run_command,
+}
 
 fn output_of(command: Str) -> Text {
   outcome = run_command(command)
@@ -26,6 +28,9 @@ fn with_shop(scene: fn()) {
 
 // Between them, these read the products and the whole of each index.
 const reads: List<Text> = ["shop dump", "shop top rating=1", "shop top discount=1"]
+
+// An edit succeeds even if it can't reclaim space, so which of these are left may vary.
+const pages_files: List<Text> = ["shop/pages-0", "shop/pages-1"]
 
 test "products can be added, changed and removed" with scenarios {
   with_shop(() => {
@@ -100,7 +105,25 @@ test "whatever fails, a store is created whole or not at all" with scenarios {
 
 test "whatever fails, an edit is made whole or not at all" with scenarios {
   command = each("shop put 2 rating=0 discount=1", "shop remove 2 3", "shop load sale.csv")
-  with_shop(() => check_all_or_nothing(command, reads: reads))
+  with_shop(() => check_all_or_nothing(command, reads: reads, ignored_files: pages_files))
+}
+
+test "whatever fails, compaction loses nothing" with scenarios {
+  // After the load, most of the file is garbage if the put succeeds, so that compacts it too.
+  command = each("shop compact", "shop put 2 rating=0 discount=1")
+  with_shop(() => {
+    _ = output_of("shop load sale.csv")
+    expect read_file_bytes("shop/pages-0") is not none
+    check_all_or_nothing(command, reads: reads, ignored_files: pages_files)
+  })
+}
+
+test "edits compact the store as garbage builds up" with scenarios {
+  with_shop(() => {
+    _ = output_of("shop load sale.csv")
+    _ = output_of("shop put 2 rating=0 discount=1")
+    expect read_file_bytes("shop/pages-0") is none and read_file_bytes("shop/pages-1") is not none
+  })
 }
 
 table Concurrent | arguments: Str {

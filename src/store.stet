@@ -18,6 +18,12 @@ pub type Refusal =
 
 pub fn pages_name(generation: Size) -> Text { "pages-{generation}" }
 
+// Returns none unless the file is a pages file.
+pub fn generation_of(name: Str) -> Size? {
+  generation = try Size.of(try (try name.strip_prefix("pages-")).to_int())
+  if pages_name(generation) == name { generation } else { none }
+}
+
 // The tree of products is ordered by identifier alone.
 pub fn product_key(id: Id) -> Key { Key { value: 0, id } }
 
@@ -46,13 +52,19 @@ fn is_left_by_create(name: Str, size: Size) -> Bool {
 pub type Snapshot { pub manifest: Manifest, pub reader: Reader }
 
 pub fn Snapshot.open(folder: Path) -> Snapshot {
-  current = read_manifest(folder)
-  name = pages_name(current.generation)
-  reader = Reader.open("{folder}/{name}") catch io.Error { reason: :missing, .. } {
-    fail Damaged { detail: "{name} is missing" }
-  }
+  var current = read_manifest(folder)
+  loop {
+    name = pages_name(current.generation)
+    reader = Reader.open("{folder}/{name}") catch io.Error { reason: :missing, .. } {
+      // A compaction may have moved the store to a new file since the manifest was read.
+      latest = read_manifest(folder)
+      if latest.generation == current.generation { fail Damaged { detail: "{name} is missing" } }
+      current = latest
+      continue
+    }
 
-  Snapshot { manifest: current, reader }
+    return Snapshot { manifest: current, reader }
+  }
 }
 
 fn read_manifest(folder: Path) -> Manifest {

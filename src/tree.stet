@@ -34,6 +34,24 @@ pub fn Builder.update(edit self, reader: Reader, tree: Tree, changes: [Change]) 
   })
 }
 
+// How many pages' worth of keys a copy holds in memory. More would fill the pages a little better.
+const copy_batch_pages = 64
+
+// Copies a tree from another file, packing its keys into full pages.
+pub fn Builder.copy_tree(edit self, reader: Reader, tree: Tree) -> Tree {
+  var leaves = List<Child>(), batch = Leaf {}
+  tree.each_leaf(reader, leaf => {
+    batch.keys.extend(leaf.keys)
+    batch.cells.extend(leaf.cells)
+    if batch.keys.size / copy_batch_pages >= @page_entries {
+      leaves.append(@add_leaves(replace(edit batch, Leaf {})))
+    }
+  })
+
+  leaves.append(@add_leaves(batch))
+  @plant(leaves)
+}
+
 // Returns the pages that take this one's place. Those that shrink aren't joined to their
 // neighbors, which is left to compaction.
 fn Builder.rewrite(edit self, reader: Reader, link: Link, changes: [Change]) -> List<Child> {

@@ -53,3 +53,12 @@ test "one change rewrites only a path through the tree" {
   _ = updated(tree, [Change { key: key_for(300), row: some([0]) }])
   expect Fs.files["pages"].size - before < before / 20
 }
+
+test "a copy has the same entries, however many batches it takes" {
+  size = each(0, 1, 192, 500)
+  tree = updated(Tree {}, List.filled_by(size, n => Change { key: key_for(n), row: some([n, -n]) }))
+  var builder = Builder.new(Writer.open("pages", Fs.files["pages"].size), 3)
+  packed = builder.copy_tree(Reader.open("pages"), tree)
+  _ = builder.finish()
+  expect packed.entries() == tree.entries()
+}
