@@ -3,6 +3,7 @@ import cli
 import io
 import system
 import ./answer { Count }
+import ./audit
 import ./editor { Editor, Row }
 import ./pages { Damaged }
 import ./query { Term }
@@ -26,6 +27,7 @@ type Command =
   | get(id: Id)                             // print a product
   | dump                                    // print every product as CSV
   | top(weights: Weights, TopOptions)       // find the best, as in: top rating=5 price=-1
+  | check                                   // verify every page, and that the indexes agree
   | compact                                 // reclaim the space of old pages now
 
 data CreateOptions {
@@ -73,6 +75,11 @@ fn run(folder: Path, command: Command) {
     :get(id) => print_product(folder, id)
     :dump => io.with_stdout(add => sheet.write(Snapshot.open(folder), add))
     :top(weights, options) => print_top(folder, weights, options)
+    :check => {
+      snapshot = Snapshot.open(folder)
+      audit.check(snapshot)
+      Console.print("ok: {snapshot.manifest.product_count.with_noun("product", "products")}")
+    }
     :compact => {
       var editor = Editor.open(folder)
       editor.compact()

@@ -1,6 +1,6 @@
 // These tests run the real main on a simulated machine.
 import server/scenarios {
-  CommandResult, check_all_or_nothing, check_concurrent, read_file_bytes, run_command,
+  CommandResult, check_all_or_nothing, check_concurrent, read_file_bytes, run_command, write_file,
 }
 
 fn output_of(command: Str) -> Text {
@@ -27,7 +27,7 @@ fn with_shop(scene: fn()) {
 }
 
 // Between them, these read the products and the whole of each index.
-const reads: List<Text> = ["shop dump", "shop top rating=1", "shop top discount=1"]
+const reads: List<Text> = ["shop check", "shop dump", "shop top rating=1", "shop top discount=1"]
 
 // An edit succeeds even if it can't reclaim space, so which of these are left may vary.
 const pages_files: List<Text> = ["shop/pages-0", "shop/pages-1"]
@@ -123,6 +123,29 @@ test "edits compact the store as garbage builds up" with scenarios {
     _ = output_of("shop load sale.csv")
     _ = output_of("shop put 2 rating=0 discount=1")
     expect read_file_bytes("shop/pages-0") is none and read_file_bytes("shop/pages-1") is not none
+  })
+}
+
+test "a damaged byte gives an error, and never a wrong answer" (
+  is_in_manifest: Bool,
+  position: u16,
+  bit: u8,
+) with scenarios {
+  with_shop(() => {
+    expect output_of("shop check") == "ok: 4 products\n"
+    query = "shop top rating=10 discount=1 -n 2 --lookup-cost 1"
+    right_answer = output_of(query)
+
+    path = if is_in_manifest { "shop/manifest" } else { "shop/pages-0" }
+    var data = read_file_bytes(path) else panic("the store has both files")
+    at = Int(position) % data.size
+    data[at] ^= 1 << (bit % 8)
+    write_file(path, data)
+
+    expect run_command("shop check").exit_code == 4
+    outcome = run_command(query)
+    expect (outcome.exit_code, outcome.stdout) == (4, "")
+      or outcome == CommandResult { stdout: right_answer }
   })
 }
 
