@@ -1,0 +1,35 @@
+#!/bin/sh
+# Compares the built program, $PROGRAM, with scoring every one of a million products.
+set -eu
+
+awk 'BEGIN {
+  srand(1)
+  print "id,rating,freshness,discount"
+  for (id = 1; id <= 1000000; id++)
+    print id "," int(rand() * 501) "," int(rand() ^ 4 * 1000) "," int(rand() ^ 3 * 10) * 10
+}' > products.csv
+
+"$PROGRAM" shop create rating freshness discount
+"$PROGRAM" shop load products.csv
+"$PROGRAM" shop dump | cmp - products.csv
+
+# Takes three weights. The winners have to be right, and found in under a fifth of the entries.
+compare() {
+  "$PROGRAM" shop top rating="$1" freshness="$2" discount="$3" > answer
+  awk -F, -v r="$1" -v f="$2" -v d="$3" 'NR > 1 { print $2 * r + $3 * f + $4 * d, $1 }' products.csv |
+    LC_ALL=C sort -k1,1nr -k2,2n | awk 'NR <= 20 { print "winner id=" $2 " score=" $1 }' > expected
+  grep '^winner' answer | diff expected -
+  tail -n 1 answer | awk -F'[=/ ]' '{ print; exit !($3 * 5 < $4) }'
+}
+
+compare 3 2 5
+compare 1 0 -4
+
+# Remove the winners, and rank what's left from a compacted file.
+sed 's/winner id=\([0-9]*\).*/\1/' expected > removed
+"$PROGRAM" shop remove $(cat removed)
+"$PROGRAM" shop compact
+awk -F, 'NR == FNR { gone[$1]; next } !($1 in gone)' removed products.csv > left.csv
+mv left.csv products.csv
+compare 1 0 -4
+test "$("$PROGRAM" shop check)" = "ok: 999,980 products"
