@@ -56,6 +56,14 @@ pub fn justify(evidence: Evidence, ids: [Id], count: Count) -> Answer? {
     if result is some(answer) and evidence.allows(product) { answer.is_fair_to(product, count) }
   }
 
+  // The bounds justify stopping: neither is ahead of a winner.
+  claim if result is some(answer) {
+    every winner in answer.winners {
+      not (answer.unseen_bound is some(unseen) and unseen.is_ahead_of(winner))
+        and not (answer.seen_bound is some(seen) and seen.is_ahead_of(winner))
+    }
+  }
+
   if ids.size > count { return none }
   winners = try exact_scores(evidence, ids)
   for at in 1..winners.size {

@@ -65,8 +65,11 @@ fn Editor.apply(edit self, revisions: [Revision]) {
 
   var next = copy @snapshot.manifest
   var builder = @builder_for(next)
+
+  // allow(slow-guard): one pass over the changes is cheap, and unsorted ones would spoil a tree.
   next.products = builder.update(@snapshot.reader, next.products, product_changes(revisions))
   for column, edit measure in next.measures {
+    // allow(slow-guard): the same.
     measure.index =
       builder.update(@snapshot.reader, measure.index, index_changes(revisions, column))
   }
