@@ -12,3 +12,14 @@
 4. My edit reaches every index or none, whatever crashes, and no query sees half of it.
 5. An edit that I was told is saved is never lost, even to a power cut or to someone else's edit.
 6. A damaged file gives me an error, and never a wrong answer.
+
+## Other rules
+- A store's measures are fixed when it's created. Their names use ASCII letters, digits and `_`, and `id` is taken.
+- A new product needs a value for every measure. If one line of a load is wrong, none of it is applied.
+- A CSV file's first column is `id`. The others are any of the measures, in any order. If an identifier repeats, its last line counts.
+- Removing a product that isn't there succeeds, so a removal can safely be run again.
+- A measure that a query leaves out has the weight 0. If all weights are 0, the lowest identifiers win.
+- With fewer products than were asked for, they all win.
+- A bound is a limit and not a product: its identifier only says how a tie would go.
+- An edit that fails with a disk error may have been made, but never in part.
+- An edit that's saved exits with 0 even if reclaiming space then fails. It prints a warning, and the next edit tries again.
