@@ -1,0 +1,29 @@
+// Generated data for other modules' tests.
+import random
+
+// Numbers of one of the shapes that a measure may have.
+pub fn any_numbers(edit rng: random.Rng, size: Int) -> List<Int> {
+  shape = rng.below(8)
+  List.filled_by(size, at => match shape {
+    0 => rng.below(2)
+    1 => rng.below(7) - 3
+    2 => rng.below(1000)
+    3 => rng.below(1_000_000) - 500_000
+    4 => if rng.below(2) == 0 { 0 } else { 500 * rng.below(17) }  // A long run of ties.
+    5 => rng.below(1 << (1 + rng.below(61)))                      // A long tail.
+    6 => if rng.below(30) == 0 { any_extreme(edit rng) } else { rng.below(600) }
+    else => 1000 - at / 3
+  })
+}
+
+fn any_extreme(edit rng: random.Rng) -> Int {
+  if rng.below(2) == 0 { Int.min_value() + rng.below(2) } else { Int.max_value() - rng.below(2) }
+}
+
+// Different identifiers, in no order.
+pub fn any_ids(edit rng: random.Rng, size: Int) -> List<Int> {
+  (first, gap) = ([0, -50, Int.min_value()][rng.below(3)], [1, 3, 1 << 40][rng.below(3)])
+  var ids = List.filled_by(size, at => first + at * gap + rng.below(gap))
+  rng.shuffle(edit ids)
+  ids
+}
