@@ -1,0 +1,154 @@
+// Products in memory, in order of identifier, with a packed column for each measure.
+import ./ordering { sort_positions }
+import ./packed { Packed, Packing }
+import ./scores { Id }
+
+pub data Rows { ids: Packed, columns: List<Packed> }
+
+pub fn Rows.empty(width: Size) -> Rows {
+  Rows { ids: Packed.empty(), columns: List.filled(width, Packed.empty()) }
+}
+
+// Each line is an identifier and then `width` values.
+pub fn Rows.of_lines(width: Size, lines: [List<Int>]) -> Rows {
+  var collector = Collector.new(width)
+  for line in lines { collector.add(line) }
+  collector.finish()
+}
+
+pub fn Rows.size(self) -> Size { @ids.size }
+
+pub fn Rows.values_at(self, row: Int) -> List<Int> { @columns.map(column => column.get(row)) }
+
+pub fn Rows.line_at(self, row: Int) -> List<Int> { [@ids.get(row)].list() + @values_at(row) }
+
+pub fn Rows.lines(self) -> List<List<Int>> { List.filled_by(@size(), row => @line_at(row)) }
+
+// Returns these rows, apart from those at the rising positions in `dropped`, together with the
+// `newer` ones, which replace any that have the same identifier.
+pub fn Rows.merged(take self, dropped: [Int], take newer: Rows) -> Rows {
+  if @size() == 0 { return newer }
+  if newer.size() == 0 and dropped.is_empty() { return self }
+
+  // The newer rows are numbered on from the last of these.
+  var picks = List<u32>(), next_newer = 0, next_dropped = 0
+  picks.reserve_exact(@size() - dropped.size + newer.size())
+  for row in 0..@size() {
+    if dropped.get(next_dropped) == row {
+      next_dropped += 1
+      continue
+    }
+
+    id = @ids.get(row)
+    while next_newer < newer.size() and newer.ids.get(next_newer) < id {
+      picks.push(u32(@size() + next_newer))
+      next_newer += 1
+    }
+
+    if next_newer == newer.size() or newer.ids.get(next_newer) != id { picks.push(u32(row)) }
+  }
+
+  for row in next_newer..newer.size() { picks.push(u32(@size() + row)) }
+  @ids = pick(@ids, newer.ids, picks)
+  for at, edit column in @columns { column = pick(column, newer.columns[at], picks) }
+  self
+}
+
+fn pick(first: Packed, second: Packed, picks: [u32]) -> Packed {
+  Packed.fitted(picks.size, at => {
+    row = Int(picks[at])
+    if row < first.size { first.get(row) } else { second.get(row - first.size) }
+  })
+}
+
+pub data UnknownId { id: Id }
+
+// Sets these columns to the values in `changes`. If that has products that aren't here, it changes
+// nothing and fails with the lowest.
+pub fn Rows.update(edit self, columns: [Int], take changes: Rows) {
+  var row = 0
+  for at in 0..changes.size() {
+    id = changes.ids.get(at)
+    while row < @size() and @ids.get(row) < id { row += 1 }
+    if row == @size() or @ids.get(row) != id { fail UnknownId { id } }
+  }
+
+  for at, column in columns {
+    @columns[column] = updated(@ids, @columns[column], changes.ids, changes.columns[at])
+  }
+}
+
+fn updated(ids: Packed, values: Packed, changed_ids: Packed, changed: Packed) -> Packed {
+  var next = 0
+  mixed = Packed.of(ids.size, values.packing.union(changed.packing), row => {
+    if next == changed.size or changed_ids.get(next) != ids.get(row) { return values.get(row) }
+    next += 1
+    changed.get(next - 1)
+  })
+
+  Packed.fitted(mixed.size, row => mixed.get(row))
+}
+
+const block_bits = 11
+const block_lines = 1 << block_bits
+
+// Gathers products in any order. It packs them a block at a time, so they never take much more
+// memory than the result does.
+pub type Collector {
+  cells: List<Int> = [],       // The lines that aren't in a block yet.
+  blocks: List<List<Packed>>,  // For the identifiers, and then for each measure.
+  size: Size = 0,
+}
+
+pub fn Collector.new(width: Size) -> Collector { Collector { blocks: List.filled(width + 1, []) } }
+
+// A line is an identifier and then its values.
+pub inline fn Collector.add(edit self, line: [Int]) {
+  require line.size == @blocks.size
+
+  @cells.extend(line)
+  @size += 1
+  if @size % block_lines == 0 { @pack_block() }
+}
+
+fn Collector.pack_block(edit self) {
+  stride = @blocks.size
+  for column, edit blocks in @blocks {
+    blocks.push(Packed.fitted(@cells.size / stride, line => @cells[line * stride + column]))
+  }
+
+  @cells.clear()
+}
+
+// If an identifier repeats, its last line counts.
+pub fn Collector.finish(take self) -> Rows {
+  if @size == 0 { return Rows.empty(@blocks.size - 1) }
+  if not @cells.is_empty() { @pack_block() }
+
+  unsorted = gather(@blocks.remove(0), @size, line => line)
+  var order = List<u32>()
+  sort_positions(unsorted, edit order)
+  var ids = unsorted.select(order), kept = 0
+  for at in 0..order.size {
+    order[kept] = order[at]
+    kept += Int(at + 1 == ids.size or ids.get(at + 1) != ids.get(at))
+  }
+
+  if kept < order.size {
+    order.truncate(kept)
+    ids = unsorted.select(order)
+  }
+
+  var columns = List<Packed>()
+  for blocks in take @blocks { columns.push(gather(blocks, order.size, row => order[row])) }
+  Rows { ids, columns }
+}
+
+inline fn gather(blocks: [Packed], size: Size, line_at: fn(Int) -> Int) -> Packed {
+  var packing: Packing = blocks[0].packing
+  for block in blocks { packing = packing.union(block.packing) }
+  Packed.of(size, packing, row => {
+    line = line_at(row)
+    blocks[line >> block_bits].get(line & (block_lines - 1))
+  })
+}
