@@ -98,8 +98,13 @@ fn edit_store<E>(folder: Path, change: fn(edit Editor) fails E) {
 
 // The input is read before the store is locked, so that a slow pipe holds up no other edit.
 fn load(folder: Path, file: Path?) {
-  Sheet { measures, rows } = sheet.parse(io.reader_or_stdin(file).read_all().utf8_lossy())
-  edit_store(folder, (edit editor) => editor.put(measures, rows))
+  Sheet { measures, rows } = sheet.read_from(io.reader_or_stdin(file))
+  edit_store(folder, (edit editor) => {
+    editor.put(measures, List.filled_by(rows.size(), at => Row {
+      id: rows.ids.get(at),
+      values: rows.values_at(at),
+    }))
+  })
 }
 
 fn print_product(folder: Path, id: Id) {
