@@ -1,5 +1,6 @@
 // Reads every page that's in use, and checks that the indexes agree with the products.
-import ./pages { Damaged, Key, Leaf }
+import ./page_file { Damaged }
+import ./pages { Key, Leaf }
 import ./store { Snapshot }
 import ./tree { Tree }
 

@@ -5,7 +5,7 @@ import system
 import ./answer { Count }
 import ./audit
 import ./editor { Editor, Row }
-import ./pages { Damaged }
+import ./page_file { Damaged }
 import ./query { Term }
 import ./scores { Id, Scored, Weight }
 import ./search { LookupCost }

@@ -2,7 +2,7 @@
 // changes them all at once.
 import bytes { Bytes }
 import crc
-import ./pages { Damaged }
+import ./page_file { Damaged }
 import ./tree { PageEntries, Tree }
 
 const name_characters = ascii_set_where(c => c is 'a'..='z' | 'A'..='Z' | '0'..='9' | '_')

@@ -2,6 +2,7 @@
 import bytes { Bytes }
 import crc
 import io
+import ./page_file { Damaged }
 
 // An index's entry. Keys sort by value, and then by identifier.
 pub data Key { value: Int, id: Int }
@@ -18,8 +19,6 @@ pub data Leaf { keys: List<Key> = [], cells: List<Int> = [] }
 
 pub type Page = leaf(Leaf) | branch(List<Child>)
 pub Page is Bytes { is_saved = true }
-
-pub data Damaged { detail: Text }
 
 pub fn Leaf.row(self, at: Int) -> [Int] {
   width = @cells.size / @keys.size

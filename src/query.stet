@@ -1,7 +1,8 @@
 // Runs the executor on a store, by doing the reads and lookups that it asks for.
 import ./answer { Answer, Count }
 import ./evidence { Product, Span }
-import ./pages { Damaged, Reader }
+import ./page_file { Damaged }
+import ./pages { Reader }
 import ./scan { Direction, Scan }
 import ./scores { Id, Points, Weight, points_for }
 import ./search { LookupCost, Search }

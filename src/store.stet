@@ -2,7 +2,8 @@
 import file_trees
 import io
 import ./manifest { Manifest, Measure, is_measure_name }
-import ./pages { Damaged, Key, Reader }
+import ./page_file { Damaged }
+import ./pages { Key, Reader }
 import ./scores { Id }
 import ./tree { PageEntries }
 

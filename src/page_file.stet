@@ -1,0 +1,115 @@
+// A file that's only ever added to, so whatever refers to a part of it stays good. Every byte is
+// under a checksum, in one of two ways:
+// - A *record* is reached by a Link, which has its checksum.
+// - A *page* is found by its position, and ends with its own. That's seeded with the position and
+//   with a salt from the page's owner, so a page that's whole but in the wrong place is noticed.
+import crc
+import io
+import ./packed { padding }
+
+pub data Damaged { detail: Text }
+
+pub data Link { at: Size, size: Size, checksum: u32 }
+
+pub const seal_bytes = 4
+
+fn seal_for(content: [u8], at: Int, salt: u32) -> u32 { crc.crc32c(salt ^ u32.wrap(at), content) }
+
+type Source = file(io.File) | memory(List<u8>)
+
+pub type Reader { source: Source }
+
+pub fn Reader.open(path: Path) -> Reader { Reader { source: :file(io.open(path)) } }
+
+// The result has room for a packed list's padding.
+pub fn Reader.read_record(self, link: Link) -> List<u8> {
+  var record = List.filled(link.size + padding, u8(0))
+  record.truncate(link.size)
+  @fill(link.at, edit record)
+  if crc.crc32c(0, record) != link.checksum { fail @damaged(link.at, "has the wrong checksum") }
+  record
+}
+
+// Reads `count` pages of `size` bytes each, with their seals, into the start of `buffer`. That
+// grows if it has to, so that padding follows them.
+pub fn Reader.read_pages(self, at: Int, size: Int, count: Int, salt: u32, edit buffer: List<u8>) {
+  buffer.grow_to(size * count + padding, 0)
+  @fill(at, edit buffer[..size * count])
+  for page in 0..count {
+    (start, end) = (page * size, (page + 1) * size - seal_bytes)
+    if buffer.load_le32(end) != seal_for(buffer[start..end], at + start, salt) {
+      fail @damaged(at + start, "has the wrong checksum")
+    }
+  }
+}
+
+fn Reader.fill(self, at: Int, edit into: [u8]) {
+  match @source {
+    :file(file) => if file.read_at(at, edit into) < into.size { fail @damaged(at, "is cut short") }
+    :memory(bytes) => into.copy_from(bytes[at..at + into.size])
+  }
+}
+
+fn Reader.damaged(self, at: Int, problem: Str) -> Damaged {
+  :file(file) = @source else panic("pages that never left memory can't be damaged")
+  Damaged { detail: "the page at byte {at} of {file.name} {problem}" }
+}
+
+// This is small enough to stay in the processor's cache until it's written.
+const buffer_bytes = 256 << 10
+
+// With no file, it keeps everything in its buffer.
+pub type Writer { file: io.File?, flushed: Size, buffer: List<u8> = [] }
+
+// Opens the file to add to it at `end`. Anything past that was left by an edit that didn't finish,
+// and is cut off, since after a failed sync those bytes can't be trusted even if they're rewritten.
+pub fn Writer.open(path: Path, end: Size) -> Writer {
+  file = io.open_to_write(path, create: end == 0)
+  size = file.size()
+  if size < end { fail Damaged { detail: "{file.name} is cut short" } }
+  if size > end { file.resize(end) }
+  Writer { file, flushed: end }
+}
+
+pub fn Writer.in_memory() -> Writer { Writer { file: none, flushed: 0 } }
+
+// Reads what a Writer that has no file was given.
+pub fn Writer.into_reader(take self) -> Reader {
+  require @file is none
+
+  Reader { source: :memory(take @buffer) }
+}
+
+pub fn Writer.end(self) -> Size { @flushed + @buffer.size }
+
+pub fn Writer.add_record(edit self, record: [u8]) -> Link {
+  link = Link { at: @end(), size: record.size, checksum: crc.crc32c(0, record) }
+  @buffer.extend(record)
+  if @buffer.size >= buffer_bytes { @flush() }
+  link
+}
+
+// Seals and adds whatever `append` puts on the end of the list.
+pub inline fn Writer.add_page(edit self, salt: u32, append: fn(edit List<u8>)) {
+  start = @buffer.size
+  append(edit @buffer)
+  @buffer.put_le32(seal_for(@buffer[start..], @flushed + start, salt))
+  if @buffer.size >= buffer_bytes { @flush() }
+}
+
+// Makes everything durable, and returns where it ends.
+pub fn Writer.finish(edit self) -> Size {
+  claim if succeeds { io.File.sync returned _ }
+
+  @flush()
+  file = @file else panic("only a file can be made durable")
+  file.sync()
+  @flushed
+}
+
+fn Writer.flush(edit self) {
+  file = @file else return
+  file.write_at(@flushed, @buffer)
+  @flushed += @buffer.size
+  @buffer.clear()
+}
