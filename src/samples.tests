@@ -1,5 +1,6 @@
 // Generated data for other modules' tests.
 import random
+import ./rows { Rows }
 
 // Numbers of one of the shapes that a measure may have.
 pub fn any_numbers(edit rng: random.Rng, size: Int) -> List<Int> {
@@ -26,4 +27,10 @@ pub fn any_ids(edit rng: random.Rng, size: Int) -> List<Int> {
   var ids = List.filled_by(size, at => first + at * gap + rng.below(gap))
   rng.shuffle(edit ids)
   ids
+}
+
+pub fn any_rows(edit rng: random.Rng, size: Int, width: Int) -> Rows {
+  columns =
+    [any_ids(edit rng, size)].list() + List.filled_by(width, _ => any_numbers(edit rng, size))
+  Rows.of_lines(width, List.filled_by(size, row => columns.map(column => column[row])))
 }

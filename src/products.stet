@@ -1,0 +1,150 @@
+// Products on disk, in order of identifier. A product's *row* is its position in that order.
+//
+// The pages are small and all of one size, so a row is one short read away, with no tree above it.
+// Each has a slice of every packed column.
+import crc
+import ./packed { Packed, Packing, first_where, padding }
+import ./page_file { Reader, Writer, seal_bytes }
+import ./rows { Rows }
+import ./scores { Id }
+
+// This is a multiple of 8, so that a page has whole bytes of each column.
+const page_rows = 32
+
+// How much to read at once when most pages are wanted.
+const chunk_bytes = 48 << 10
+
+pub data Products {
+  at: Size,
+  size: Size,               // In rows.
+  packings: List<Packing>,  // For the identifiers, and then for each measure.
+  salt: u32,                // A checksum of all the rows, which seeds each page's.
+}
+
+fn slice_bytes(packing: Packing) -> Size { packing.byte_size(page_rows) }
+
+pub fn write(edit writer: Writer, rows: Rows) -> Products {
+  var salt = crc.crc32c(0, rows.ids.as_bytes())
+  for column in rows.columns { salt = crc.crc32c(salt, column.as_bytes()) }
+  at = writer.end()
+  for number in 0..rows.size().ceil_div(page_rows) {
+    writer.add_page(salt, (edit page) => {
+      add_slice(edit page, rows.ids, number)
+      for column in rows.columns { add_slice(edit page, column, number) }
+    })
+  }
+
+  packings = [rows.ids.packing].list() + rows.columns.map(column => column.packing)
+  Products { at, size: rows.size(), packings, salt }
+}
+
+fn add_slice(edit page: List<u8>, column: Packed, number: Int) {
+  size = slice_bytes(column.packing)
+  end = page.size + size
+  page.extend(column.as_bytes()[number * size..].first_items(size))
+  page.grow_to(end, 0)
+}
+
+pub fn Products.page_count(self) -> Size { @size.ceil_div(page_rows) }
+
+fn Products.page_bytes(self) -> Size { @packings.sum(packing => slice_bytes(packing)) + seal_bytes }
+
+fn Products.chunk_pages(self) -> Size { chunk_bytes.ceil_div(@page_bytes()) }
+
+pub fn Products.read_all(self, reader: Reader) -> Rows { @read_pages(reader, 0, @page_count()) }
+
+fn Products.read_pages(self, reader: Reader, from: Int, to: Int) -> Rows {
+  var columns = @packings.map(_ => List<u8>()), buffer = List<u8>()
+  for at, edit column in columns {
+    column.reserve_exact((to - from) * slice_bytes(@packings[at]) + padding)
+  }
+
+  (page_bytes, chunk_pages) = (@page_bytes(), @chunk_pages())
+  var first = from
+  while first < to {
+    count = min(chunk_pages, to - first)
+    reader.read_pages(@at + first * page_bytes, page_bytes, count, @salt, edit buffer)
+    var start = 0
+    for at, edit column in columns {
+      size = slice_bytes(@packings[at])
+      for page in 0..count { column.extend(buffer[page * page_bytes + start..][..size]) }
+      start += size
+    }
+
+    first += count
+  }
+
+  size = min(to * page_rows, @size) - from * page_rows
+  var packed = List.filled_by(columns.size, at => {
+    columns[at].truncate(@packings[at].byte_size(size))
+    Packed.of_bytes(size, @packings[at], columns[at].take())
+  })
+
+  ids = packed.remove(0)
+  Rows { ids, columns: packed }
+}
+
+// Reads single products, and keeps the page of the last one.
+pub type Cursor {
+  products: Products,
+  starts: List<Size>,  // Where each column's slice is in a page, and then where the page ends.
+  row: Int? = none,
+  page: List<u8> = [],
+}
+
+pub fn Cursor.new(products: Products) -> Cursor {
+  var starts: List<Size> = [0]
+  for at, packing in products.packings { starts.push(starts[at] + slice_bytes(packing)) }
+  Cursor { products, starts }
+}
+
+pub fn Cursor.move_to(edit self, reader: Reader, row: Int) {
+  require 0 <= row < @products.size
+
+  if not (@row.take() is some(last) and last / page_rows == row / page_rows) {
+    size = @starts[@starts.size - 1] + seal_bytes
+    reader.read_pages(@products.at + row / page_rows * size, size, 1, @products.salt, edit @page)
+  }
+
+  @row = row
+}
+
+pub fn Cursor.id(self) -> Id { @cell(0) }
+
+pub fn Cursor.value(self, column: Int) -> Int { @cell(column + 1) }
+
+fn Cursor.cell(self, at: Int) -> Int {
+  row = @row else panic("a cursor is moved to a row before it's read")
+  @products.packings[at].get(@page[@starts[at]..], row % page_rows)
+}
+
+// Calls `found` with the row and the line of each product that has one of these rising identifiers.
+pub fn Products.find_all(self, reader: Reader, ids: Packed, found: fn(Int, [Int])) {
+  var cursor = Cursor.new(self), line = List.filled(@packings.size, 0)
+  var parts = [Part { from_page: 0, to_page: @page_count(), from_id: 0, to_id: ids.size }].list()
+  while parts.pop() is some(part) {
+    (pages, wanted) = (part.to_page - part.from_page, part.to_id - part.from_id)
+    if pages == 0 or wanted == 0 { continue }
+
+    // A read costs about as much as copying 16 more pages.
+    if pages > min(@chunk_pages(), 16 * wanted) {
+      page = part.from_page + pages / 2
+      cursor.move_to(reader, page * page_rows)
+      split = first_where(part.from_id, part.to_id, at => ids.get(at) >= cursor.id())
+      parts.push(Part { ..part, from_page: page, from_id: split })
+      parts.push(Part { ..part, to_page: page, to_id: split })
+      continue
+    }
+
+    rows = @read_pages(reader, part.from_page, part.to_page)
+    for at in part.from_id..part.to_id {
+      line[0] = ids.get(at)
+      row = rows.ids.find(line[0]) else continue
+      for column, values in rows.columns { line[column + 1] = values.get(row) }
+      found(part.from_page * page_rows + row, line)
+    }
+  }
+}
+
+// These identifiers can only be in these pages.
+data Part { from_page: Int, to_page: Int, from_id: Int, to_id: Int }
