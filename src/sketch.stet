@@ -1,0 +1,117 @@
+// One-byte codes that each stand for a range of a measure's values. An index keeps the codes of a
+// product's other measures beside its entry, so reading the entry bounds the whole score closely.
+//
+// The choice of ranges only affects how close those bounds are.
+import arrays
+import ./packed { Packed, Packing, distance, first_where }
+
+pub const code_count = 256
+
+// The lowest and the highest value that has each code. Both lists are sorted.
+pub data Codebook { lows: Packed, highs: Packed }
+
+pub data Sketch { codebook: Codebook, codes: List<u8> }
+
+// Up to this many bits, it's quicker to look up a value's code than to search for it.
+const max_table_bits = 16
+
+pub fn Sketch.of(values: Packed) -> Sketch {
+  require values.size > 0
+
+  cuts = cuts_for(values)
+  var lows = [u64.max_value(); code_count], highs = [u64(0); code_count]
+  var codes = List.filled(values.size, u8(0))
+  if values.packing.bits <= min(max_table_bits, values.size.bit_width()) {
+    by_offset = List.filled_by(1 << values.packing.bits, offset => code_of(cuts, u64(offset)))
+    for row, edit code in codes { code = by_offset[Int(values.offset_at(row))] }
+  } else {
+    for row, edit code in codes { code = code_of(cuts, values.offset_at(row)) }
+  }
+
+  for row, code in codes {
+    offset = values.offset_at(row)
+    if offset < lows[code] { lows[code] = offset }
+    if offset > highs[code] { highs[code] = offset }
+  }
+
+  // A code that no value has takes the range of the next one in use, or else of the last.
+  var used = codes.max() else panic("there's a value")
+  for code in reverse 0..code_count {
+    if lows[code] <= highs[code] { used = u8(code) }
+    (lows[code], highs[code]) = (lows[used], highs[used])
+  }
+
+  low = values.packing.low
+  codebook = Codebook {
+    lows: Packed.fitted(code_count, code => Int(i128(low) + i128(lows[code]))),
+    highs: Packed.fitted(code_count, code => Int(i128(low) + i128(highs[code]))),
+  }
+
+  Sketch { codebook, codes }
+}
+
+// Where each code's range starts, as a distance from the packing's low end.
+type Cuts = [u64; code_count]
+
+// Returns the last code whose range starts at or below the offset.
+inline fn code_of(cuts: Cuts, offset: u64) -> u8 {
+  var code = u8(0)
+  for bit in reverse 0..8 { code |= u8(Int(cuts[code | (1 << bit)] <= offset) << bit) }
+  code
+}
+
+const sample_size = 4096
+
+// Some neighbors in the sorted sample. `slack` is how much they'd lose in all by sharing a code.
+data Group { from: Int, to: Int, slack: F64 }
+
+fn Group.new(sample: [u64], from: Int, to: Int) -> Group {
+  Group { from, to, slack: F64(to - from) * F64(sample[to - 1] - sample[from]) }
+}
+
+// A value that the sample has this often is common.
+const common_run = 16
+
+// Returns some of the values in order, as distances from the packing's low end. It adds the lowest
+// distance, and the one after each common value, so that a rare value can't widen a common one's
+// range just because the sample missed it.
+fn sample_of(values: Packed) -> List<u64> {
+  size = min(values.size, sample_size)
+  var sample = List.filled_by(size, at => values.offset_at(at * values.size / size)).sorted()
+  if size == values.size { return sample }
+  highest = distance(values.packing.low, values.packing.high)
+  after_common = sample
+    .chunks_by(offset => offset)
+    .filter_map(run => if run.size >= common_run and run[0] < highest { run[0] + 1 } else { none })
+  sample.push(0)
+  sample.append(after_common)
+  sample.sorted()
+}
+
+fn cuts_for(values: Packed) -> Cuts {
+  sample = sample_of(values)
+  var groups = [Group.new(sample, 0, sample.size)].list()
+  while groups.size < code_count {
+    // Most splits halve a range. The others halve a crowd, or a few far-off values would leave
+    // all the rest with one code.
+    by_crowd = groups.size % 4 == 0
+    at = groups.find_max_by(group => {
+      if by_crowd and group.slack > 0.0 { F64(group.to - group.from) } else { group.slack }
+    }) else panic("there's always a group")
+
+    Group { from, to, slack } = groups[at]
+    if slack == 0.0 { break }
+    (low, high) = (sample[from], sample[to - 1])
+    limit = if by_crowd { min(sample[(from + to) / 2], high - 1) } else { low + (high - low) / 2 }
+    split = first_where(from, to, position => sample[position] > limit)
+    groups[at] = Group.new(sample, from, split)
+    groups.insert(at + 1, Group.new(sample, split, to))
+  }
+
+  // A few groups are spread out, so that a code's top bits are enough to tell them apart.
+  spread = 8 - (groups.size - 1).bit_width()
+  arrays.filled_by(code => {
+    group = min(code >> spread, groups.size - 1)
+    if group == 0 { 0 } else { sample[groups[group].from] }
+  })
+}
