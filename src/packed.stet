@@ -2,6 +2,7 @@
 // bytes in memory and on disk, so any one number can be read without decoding the others.
 
 import arrays
+import bytes { Bytes }
 
 // A number is read with one load of 8 bytes, so that many have to follow the last one.
 pub const padding = 8
@@ -14,6 +15,8 @@ const masks: [u64; 65] =
 
 // How numbers from `low` to `high` are stored: each as its distance from `low`.
 pub type Packing { pub readonly low: Int, pub readonly high: Int, pub readonly bits: Bits }
+
+pub Packing is Bytes
 
 pub fn Packing.new(low: Int, high: Int) -> Packing {
   require low <= high
@@ -75,6 +78,8 @@ pub inline fn Packing.append(self, edit out: List<u8>, size: Size, number_at: fn
 }
 
 pub type Packed { pub readonly size: Size, pub readonly packing: Packing, bytes: List<u8> }
+
+pub Packed is Bytes
 
 pub fn Packed.empty() -> Packed { Packed.of_list([]) }
 

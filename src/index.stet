@@ -1,0 +1,137 @@
+// A measure's sorted index. Its entries are in order of value, and then of row. A page has their
+// values, then their rows, and then a byte for each entry from each list of codes that it carries.
+//
+// A run of equal values is either inside one page, or has pages to itself. That lets it be read by
+// rising row from either end of the index.
+import bytes { Bytes }
+import ./ordering { sort_positions }
+import ./packed { Packed, Packing, first_where }
+import ./page_file { Damaged, Link, Reader, Writer, seal_bytes }
+import ./sketch { Codebook }
+
+// The most entries in a page.
+pub type PageEntries = Int where it >= 3, "has to be at least 3"
+
+// Where an index's pages are, and what's in them. `starts` and `offsets` end with one more number,
+// for where the last page ends.
+pub data Index {
+  starts: Packed,   // How many entries come before each page.
+  offsets: Packed,  // Where each page is in the file.
+  lows: Packed,     // Each page's first value.
+  highs: Packed,    // Each page's last value.
+  salt: u32,
+  codebook: Codebook,  // For this measure's codes.
+}
+
+pub Index is Bytes { is_saved = true }
+
+// Writes indexes one after another, in the same memory.
+pub type Builder { page_entries: PageEntries, salt: u32, order: List<u32> = [] }
+
+pub fn Builder.new(page_entries: PageEntries, salt: u32) -> Builder { Builder { page_entries, salt } }
+
+// Adds the index of these values, with its entries' codes from each of the lists.
+pub fn Builder.write(
+  edit self,
+  edit writer: Writer,
+  values: Packed,
+  codebook: Codebook,
+  carried: [[u8]],
+) -> Link {
+  sort_positions(values, edit @order)
+  row_packing = packing_for_rows(values.size)
+  var starts = [0].list(), offsets = [Int(writer.end())].list()
+  var lows = List<Int>(), highs = List<Int>(), start = 0
+  while start < values.size {
+    rows = @order[start..page_end(values, @order, start, @page_entries)]
+    packing = Packing.new(values.get(rows[0]), values.get(rows[rows.size - 1]))
+    writer.add_page(@salt, (edit page) => {
+      packing.append(edit page, rows.size, at => values.get(rows[at]))
+      row_packing.append(edit page, rows.size, at => rows[at])
+      for codes in carried { add_codes(edit page, codes, rows) }
+    })
+
+    start += rows.size
+    starts.push(start)
+    offsets.push(writer.end())
+    lows.push(packing.low)
+    highs.push(packing.high)
+  }
+
+  writer.add_record(bytes.encode(Index {
+    starts: Packed.of_list(starts),
+    offsets: Packed.of_list(offsets),
+    lows: Packed.of_list(lows),
+    highs: Packed.of_list(highs),
+    salt: @salt,
+    codebook,
+  }))
+}
+
+fn packing_for_rows(size: Size) -> Packing { Packing.new(0, size - 1) }
+
+fn page_end(values: Packed, order: [u32], start: Int, page_entries: PageEntries) -> Int {
+  end = start + min(page_entries, order.size - start)
+  first = values.get(order[start])
+  if start > 0 and values.get(order[start - 1]) == first {
+    return first_where(start, end, at => values.get(order[at]) > first)
+  }
+
+  if end == order.size { return end }
+  next = values.get(order[end])
+  if next == first { end } else { first_where(start, end, at => values.get(order[at]) == next) }
+}
+
+fn add_codes(edit page: List<u8>, codes: [u8], rows: [u32]) {
+  start = page.size
+  page.grow_by(rows.size, 0)
+  for at, edit code in page[start..] { code = codes[rows[at]] }
+}
+
+pub fn Index.read_from(reader: Reader, link: Link) -> Index {
+  bytes.try_decode<Index>(reader.read_record(link))
+    else fail Damaged { detail: "the index at byte {link.at} can't be decoded" }
+}
+
+pub fn Index.page_count(self) -> Size { @lows.size }
+
+// In entries.
+pub fn Index.size(self) -> Int { @starts.get(@page_count()) }
+
+// A page as it was read. The next one is read into the same memory.
+pub type Page {
+  pub readonly size: Int = 0,  // In entries.
+  values: Packing = Packing.new(0, 0),
+  rows: Packing = Packing.new(0, 0),
+  rows_at: Int = 0,
+  codes_at: Int = 0,
+  content: List<u8> = [],
+}
+
+pub fn Page.empty() -> Page { Page {} }
+
+pub fn Page.load(edit self, reader: Reader, index: Index, number: Int) {
+  at = index.offsets.get(number)
+  reader.read_pages(at, index.offsets.get(number + 1) - at, 1, index.salt, edit @content)
+  @size = index.starts.get(number + 1) - index.starts.get(number)
+  @values = Packing.new(index.lows.get(number), index.highs.get(number))
+  @rows = packing_for_rows(index.size())
+  @rows_at = @values.byte_size(@size)
+  @codes_at = @rows_at + @rows.byte_size(@size)
+}
+
+pub inline fn Page.value(self, at: Int) -> Int { @values.get(@content, at) }
+
+pub inline fn Page.row(self, at: Int) -> Int { @rows.get(@content[@rows_at..], at) }
+
+// Each entry's code from one of the lists that the index carries.
+pub inline fn Page.codes(self, list: Int) -> [u8] { @content[@codes_at + list * @size..][..@size] }
+
+// The positions that have the same value as this one, from the first to just past the last.
+pub fn Page.run_around(self, at: Int) -> (Int, Int) {
+  value = @value(at)
+  (
+    first_where(0, at, other => @value(other) == value),
+    first_where(at, @size, other => @value(other) > value),
+  )
+}
