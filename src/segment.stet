@@ -1,0 +1,109 @@
+// Some products, and a sorted index of them for each measure. A segment's pages never change. When
+// a product is changed or removed, its row is only listed as dead.
+import ./index { Builder, Index, PageEntries }
+import ./lane { Direction, Lane }
+import ./packed { Packed, Packing }
+import ./page_file { Link, Reader, Writer }
+import ./products { Products }
+import ./rows { Collector, Rows }
+import ./sketch { Sketch }
+
+// With up to this many measures, each index carries the codes of all the others. That takes room
+// by the square of their number, so a wider store keeps one list for each measure, in row order.
+const max_carrying_width = 8
+
+pub data Segment {
+  products: Products,
+  indexes: List<Link>,
+  code_lists: List<Link>,  // Empty if the indexes carry the codes.
+  byte_size: Size,         // Of those three.
+  dead: SavedRows? = none,
+  newly_dead: List<Int> = [],  // More dead rows, in order, which are too few to write out yet.
+}
+
+// A packed list of rising rows.
+pub data SavedRows { count: Size, link: Link }
+
+pub fn write(edit writer: Writer, rows: Rows, page_entries: PageEntries) -> Segment {
+  require rows.size() > 0
+
+  start = writer.end()
+  stored = products.write(edit writer, rows)
+  var builder = Builder.new(page_entries, stored.salt)
+  var indexes = List<Link>(), code_lists = List<Link>()
+  if rows.columns.size <= max_carrying_width {
+    sketches = rows.columns.map(values => Sketch.of(values))
+    for column, values in rows.columns {
+      var carried = sketches.map(sketch => sketch.codes[..])
+      carried.remove(column)
+      indexes.push(builder.write(edit writer, values, sketches[column].codebook, carried))
+    }
+  } else {
+    for values in rows.columns {
+      sketch = Sketch.of(values)
+      code_lists.push(writer.add_record(sketch.codes))
+      indexes.push(builder.write(edit writer, values, sketch.codebook, []))
+    }
+  }
+
+  Segment { products: stored, indexes, code_lists, byte_size: writer.end() - start }
+}
+
+pub fn Segment.size(self) -> Size { @products.size }
+
+pub fn Segment.dead_count(self) -> Size { (@dead?.count else 0) + @newly_dead.size }
+
+pub fn Segment.live_count(self) -> Size { @size() - @dead_count() }
+
+// How much of the file it uses.
+pub fn Segment.used_bytes(self) -> Size { @byte_size + (@dead?.link.size else 0) }
+
+pub fn Segment.lane(self, reader: Reader, column: Int, direction: Direction) -> Lane {
+  Lane.new(Index.read_from(reader, @indexes[column]), direction)
+}
+
+// Which of the lists of codes in the pages of one column's index is for the other column.
+pub fn carried_list(index_column: Int, other: Int) -> Int { other - Int(other > index_column) }
+
+pub type DeadRows { saved: Packed, unsaved: Packed }
+
+pub fn Segment.dead_rows(self, reader: Reader) -> DeadRows {
+  saved = match @dead {
+    some(rows) => Packed.of_bytes(rows.count, @row_packing(), reader.read_record(rows.link))
+    none => Packed.empty()
+  }
+
+  DeadRows { saved, unsaved: Packed.of_list(@newly_dead) }
+}
+
+fn Segment.row_packing(self) -> Packing { Packing.new(0, @size() - 1) }
+
+pub fn DeadRows.has(self, row: Int) -> Bool {
+  @saved.find(row) is not none or @unsaved.find(row) is not none
+}
+
+// In order.
+pub fn DeadRows.list(self) -> List<Int> { (@saved.list() + @unsaved.list()).sorted() }
+
+// Returns the live products that have these rising identifiers, and lists their rows as dead.
+pub fn Segment.take_out(edit self, reader: Reader, ids: Packed) -> Rows {
+  dead = @dead_rows(reader)
+  var found = Collector.new(@indexes.size), taken = List<Int>()
+  @products.find_all(reader, ids, (row, line) => {
+    if dead.has(row) { return }
+    found.add(line)
+    taken.push(row)
+  })
+
+  @newly_dead.append(taken)
+  @newly_dead.sort()
+  found.finish()
+}
+
+// Moves the newly dead rows out of the Segment and into the file.
+pub fn Segment.save_dead_rows(edit self, reader: Reader, edit writer: Writer) {
+  if @newly_dead.is_empty() { return }
+  all = @dead_rows(reader).list()
+  link = writer.add_record(Packed.of(all.size, @row_packing(), at => all[at]).as_bytes())
+  (@dead, @newly_dead) = (SavedRows { count: all.size, link }, [])
+}
