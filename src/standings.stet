@@ -1,0 +1,158 @@
+// The bounds of the products that a search has partly seen in one segment, and which of them lead.
+//
+// Rows are in order of identifier, so here a place's `id` is a row.
+import ./answer { Count }
+import ./scores { Id, Scored, best_of }
+import ./sieve { Span }
+
+// A product scores within `span`. Its identifier is known once it has been looked up.
+data Candidate { span: Span, id: Id? = none, is_leader: Bool = false }
+
+// Stands for the row of a winner from another segment. That's its lower bound: it may lose any tie.
+const elsewhere = Int.max_value()
+
+pub type Standings {
+  count: Count,
+  seen: Map<Int, Candidate> = Map(),
+
+  // The best `count` lower bounds, with the worst on top. The others may be out of date.
+  leaders: Heap<Scored>,
+  challengers: List<Int> = [],  // Includes each seen row that could still displace a leader.
+
+  // The best upper bound among the products that had lost as soon as they were seen.
+  pub readonly best_dismissed: Scored? = none,
+}
+
+fn is_worse(first: Scored, second: Scored) -> Bool { second.is_ahead_of(first) }
+
+// `earlier` has the winners so far, from other segments.
+pub fn Standings.new(count: Count, earlier: [Scored]) -> Standings {
+  require earlier.size <= count
+
+  places = earlier.map(winner => Scored { id: elsewhere, score: winner.score })
+  Standings { count, leaders: Heap.of(places, is_worse) }
+}
+
+// The lower bound of the last leader, or none while there's a free place. It only ever improves.
+pub inline fn Standings.cutoff(self) -> Scored? {
+  if @leaders.size < @count { none } else { try @leaders.peek() }
+}
+
+pub inline fn Standings.beats_cutoff(self, place: Scored) -> Bool {
+  cutoff = @cutoff() else return true
+  place.is_ahead_of(cutoff)
+}
+
+// Returns none for a row that hasn't been seen, or was dismissed.
+pub fn Standings.span_of(self, row: Int) -> Span? { @seen.get(row)?.span }
+
+// Records a row that has no span yet.
+pub fn Standings.meet(edit self, row: Int, span: Span) {
+  upper = Scored { id: row, score: span.ceiling }
+  if not @beats_cutoff(upper) {
+    @best_dismissed = best_of(@best_dismissed, upper)
+    return
+  }
+
+  lower = Scored { id: row, score: span.floor }
+  is_leader = @beats_cutoff(lower)
+  @seen[row] = Candidate { span, is_leader }
+  if is_leader { @promote(lower) } else { @challengers.push(row) }
+}
+
+// Gives a row a span that's within its last one.
+pub fn Standings.narrow(edit self, row: Int, span: Span) {
+  lower = Scored { id: row, score: span.floor }
+  is_ahead = @beats_cutoff(lower)
+  edit candidate = @seen.get(row) else panic("only a row that has a span can be narrowed")
+  candidate.span = span
+  if candidate.is_leader {
+    @refresh_cutoff()
+  } else if is_ahead {
+    candidate.is_leader = true
+    @promote(lower)
+  }
+}
+
+// Records a direct lookup.
+pub fn Standings.settle(edit self, row: Int, product: Scored) {
+  @narrow(row, Span { floor: product.score, ceiling: product.score })
+  edit candidate = @seen.get(row) else panic("it was just narrowed")
+  candidate.id = product.id
+}
+
+fn Standings.promote(edit self, lower: Scored) {
+  if @leaders.size < @count {
+    @leaders.push(lower, is_worse)
+  } else {
+    outsider = @leaders.replace_first(lower, is_worse).id
+    if edit @seen.get(outsider) is some(candidate) {
+      candidate.is_leader = false
+      @challengers.push(outsider)
+    }
+  }
+
+  @refresh_cutoff()
+}
+
+fn Standings.refresh_cutoff(edit self) {
+  loop {
+    last: Scored = @leaders.peek() else return
+    span = @span_of(last.id) else return
+    if span.floor == last.score { return }
+    @leaders.replace_first(Scored { id: last.id, score: span.floor }, is_worse)
+  }
+}
+
+// Whether the row isn't a leader, but could become one.
+fn Standings.is_rival(self, row: Int) -> Bool {
+  @seen.get(row) is some(candidate)
+    and not candidate.is_leader
+    and @beats_cutoff(Scored { id: row, score: candidate.span.ceiling })
+}
+
+// Upper bounds only fall and the cutoff only rises, so a challenger that's ruled out can be
+// forgotten. That makes this cheap enough to ask before every step.
+pub fn Standings.has_rival(edit self) -> Bool {
+  while @challengers.last() is some(row) {
+    if @is_rival(row) { return true }
+    @challengers.pop()
+  }
+
+  false
+}
+
+// Whether the row is a leader, or could become one.
+pub fn Standings.could_win(self, row: Int) -> Bool {
+  @seen.get(row)?.is_leader == true or @is_rival(row)
+}
+
+// The upper bounds of the rows that could win, and haven't been looked up.
+pub fn Standings.open_bounds(self) -> List<Scored> {
+  @seen.filter_map((row, candidate) => {
+    upper = Scored { id: row, score: candidate.span.ceiling }
+    if candidate.id is none and (candidate.is_leader or @beats_cutoff(upper)) {
+      upper
+    } else {
+      none
+    }
+  })
+}
+
+// The leaders, by their identifiers and in no order, and the best upper bound of any other row.
+pub data Outcome { leaders: List<Scored>, best_loser: Scored? }
+
+pub fn Standings.outcome(self) -> Outcome {
+  var outcome = Outcome { leaders: [], best_loser: @best_dismissed }
+  for row, candidate in @seen {
+    score = candidate.span.ceiling
+    if candidate.is_leader {
+      id = candidate.id else panic("every leader is looked up before the search ends")
+      outcome.leaders.push(Scored { id, score })
+    } else {
+      outcome.best_loser = best_of(outcome.best_loser, Scored { id: row, score })
+    }
+  }
+
+  outcome
+}

@@ -1,0 +1,54 @@
+import random
+
+fn between(floor: Int, ceiling: Int) -> Span { Span { floor, ceiling } }
+
+test "the leaders follow the best lower bounds" {
+  var standings = Standings.new(2, [])
+  standings.meet(1, between(5, 9))
+  expect standings.cutoff() is none
+  standings.meet(2, between(5, 5))
+  standings.meet(3, between(5, 6))
+  expect standings.cutoff() == Scored { id: 2, score: 5 } and standings.has_rival()
+
+  standings.settle(3, Scored { id: 30, score: 6 })
+  standings.settle(1, Scored { id: 10, score: 7 })
+  expect standings.cutoff() == Scored { id: 3, score: 6 } and not standings.has_rival()
+  expect standings.outcome() == Outcome {
+    leaders: [Scored { id: 10, score: 7 }, Scored { id: 30, score: 6 }],
+    best_loser: Scored { id: 2, score: 5 },
+  }
+}
+
+test "a winner from another segment shuts out lower scores, but no tie" {
+  var standings = Standings.new(1, [Scored { id: 0, score: 5 }])
+  standings.meet(8, between(0, 4))
+  standings.meet(9, between(0, 5))
+  expect not standings.could_win(8) and standings.could_win(9)
+}
+
+test "the cutoff and the rivals are what sorting every bound would give" (seed: u64) {
+  var rng = random.new(seed), spans = Map<Int, Span>()
+  count = 1 + rng.below(5)
+  var standings = Standings.new(count, [])
+  for _ in 0..60 {
+    row = rng.below(20)
+    if standings.span_of(row) is some(span) {
+      floor = min(span.floor + rng.below(4), span.ceiling)
+      narrower = Span { floor, ceiling: max(span.ceiling - rng.below(4), floor) }
+      spans[row] = narrower
+      standings.narrow(row, narrower)
+    } else if not spans.has(row) {
+      span = between(rng.below(10), 9 + rng.below(5))
+      spans[row] = span
+      standings.meet(row, span)
+    }
+
+    ranked = spans.entry_list().sorted_by(entry => (-entry.value.floor, entry.key))
+    cutoff = ranked.get(count - 1).map(entry => Scored { id: entry.key, score: entry.value.floor })
+    expect standings.cutoff() == cutoff
+    expect standings.has_rival()
+      == (cutoff is some(last) and ranked[count..].any(entry => {
+        Scored { id: entry.key, score: entry.value.ceiling }.is_ahead_of(last)
+      }))
+  }
+}
