@@ -86,7 +86,7 @@ fn Products.read_pages(self, reader: Reader, from: Int, to: Int) -> Rows {
 
 // Reads single products, and keeps the page of the last one.
 pub type Cursor {
-  products: Products,
+  pub readonly products: Products,
   starts: List<Size>,  // Where each column's slice is in a page, and then where the page ends.
   row: Int? = none,
   page: List<u8> = [],

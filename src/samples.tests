@@ -1,6 +1,7 @@
 // Generated data for other modules' tests.
 import random
 import ./rows { Rows }
+import ./scores { Scored, Weight }
 
 // Numbers of one of the shapes that a measure may have.
 pub fn any_numbers(edit rng: random.Rng, size: Int) -> List<Int> {
@@ -33,4 +34,17 @@ pub fn any_rows(edit rng: random.Rng, size: Int, width: Int) -> Rows {
   columns =
     [any_ids(edit rng, size)].list() + List.filled_by(width, _ => any_numbers(edit rng, size))
   Rows.of_lines(width, List.filled_by(size, row => columns.map(column => column[row])))
+}
+
+// The spec's definition: score every product, and break ties by identifier. Each line is an
+// identifier and its values.
+pub fn score_all(lines: [List<Int>], weights: [Weight]) -> List<Scored> {
+  var ranking = List<Scored>()
+  for line in lines {
+    var score = i128(0)
+    for at, weight in weights { score += i128(weight) * i128(line[at + 1]) }
+    ranking.push(Scored { id: line[0], score })
+  }
+
+  ranking.sorted_by(scored => (-scored.score, scored.id))
 }

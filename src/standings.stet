@@ -122,6 +122,12 @@ pub fn Standings.has_rival(edit self) -> Bool {
   false
 }
 
+pub fn Standings.rival_count(self) -> Size {
+  @seen.count((row, candidate) => {
+    not candidate.is_leader and @beats_cutoff(Scored { id: row, score: candidate.span.ceiling })
+  })
+}
+
 // Whether the row is a leader, or could become one.
 pub fn Standings.could_win(self, row: Int) -> Bool {
   @seen.get(row)?.is_leader == true or @is_rival(row)

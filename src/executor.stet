@@ -1,0 +1,360 @@
+// The top-results executor, for one segment. It reads a lane for each measure that's weighed, and
+// stops at the first entry after which nothing could displace its leaders.
+//
+// An entry gives one of a product's values exactly, and a range for each of the others. The product
+// is then partly seen, until other lanes or a lookup give the rest.
+import ./answer { Count }
+import ./lane { Lane, Stretch }
+import ./packed { distance, first_where }
+import ./page_file { Reader }
+import ./products { Cursor }
+import ./scores { Scored, Weight, best_of, points_for }
+import ./segment { DeadRows, Segment, carried_list }
+import ./sieve { Sieve, Span, span_of }
+import ./standings { Standings }
+
+// How many index entries could be read for the price of one lookup.
+pub type LookupCost = Int where it >= 1, "has to be at least 1"
+
+// A measure, and its weight, which isn't 0.
+pub data Term { column: Int, weight: Weight }
+
+// What's known of the products so far. Each one is among the winners, or is no better than one of
+// the bounds.
+pub data Findings {
+  winners: List<Scored> = [],  // Best first.
+  unseen_bound: Scored? = none,
+  seen_bound: Scored? = none,
+  reads: Size = 0,
+  lookups: Size = 0,
+}
+
+// Adds products whose scores are exact, and keeps the best `count`.
+pub fn Findings.add_scored(edit self, take scored: List<Scored>, count: Count) {
+  @winners.append(scored)
+  @winners.sort_with((first, second) => first.is_ahead_of(second))
+  if @winners.get(count) is some(loser) { @seen_bound = best_of(@seen_bound, loser) }
+  @winners.truncate(count)
+}
+
+pub fn Findings.search(
+  edit self,
+  reader: Reader,
+  segment: Segment,
+  terms: [Term],
+  count: Count,
+  lookup_cost: LookupCost,
+) {
+  var search = Search.new(reader, segment, terms, count, self)
+  search.rule_out_unseen(reader, count, lookup_cost)
+  search.read_past_rivals(reader, lookup_cost)
+  search.look_up_the_rest(reader)
+
+  outcome = search.standings.outcome()
+  if outcome.best_loser is some(bound) {
+    @seen_bound = best_of(@seen_bound, search.identified(reader, bound))
+  }
+
+  if search.unseen_bound() is some(bound) {
+    @unseen_bound = best_of(@unseen_bound, search.identified(reader, bound))
+  }
+
+  @add_scored(outcome.leaders, count)
+  @reads += search.reads() - search.dead_reads
+  @lookups += search.lookups
+}
+
+// Within a search, a place's `id` is a row.
+type Search {
+  terms: List<Term>,
+  lanes: List<Lane>,
+  frontiers: List<Scored>,     // No entry that a lane has left is ahead of its frontier.
+  ceilings: List<i128>,        // Each lane's best points.
+  code_lists: List<List<u8>>,  // Each term's codes by row, unless the lanes carry them.
+  dead: DeadRows,
+  cursor: Cursor,
+  standings: Standings,
+  sieve: Sieve,
+  earlier_bound: Scored?,  // For the products that lost in other segments.
+  survivors: List<Int> = [],
+  lookups: Size = 0,
+  dead_reads: Size = 0,
+}
+
+fn Search.new(
+  reader: Reader,
+  segment: Segment,
+  terms: [Term],
+  count: Count,
+  earlier: Findings,
+) -> Search {
+  lanes = terms.map(term => {
+    segment.lane(reader, term.column, if term.weight > 0 { :highest_first } else { :lowest_first })
+  })
+
+  var sieve = Sieve.new()
+  for at, lane in lanes { sieve.add_measure(lane.index.codebook, terms[at].weight) }
+  ceilings =
+    List.filled_by(terms.size, at => i128(points_for(terms[at].weight, lanes[at].best_value())))
+  Search {
+    terms: copy terms,
+    lanes,
+    frontiers: ceilings.map(score => Scored { id: 0, score }),
+    ceilings,
+    code_lists: terms.filter_map(
+      term => reader.read_record(try segment.code_lists.get(term.column))
+    ),
+    dead: segment.dead_rows(reader),
+    cursor: Cursor.new(segment.products),
+    standings: Standings.new(count, earlier.winners),
+    sieve,
+    earlier_bound: earlier.seen_bound,
+  }
+}
+
+fn Search.reads(self) -> Int { @lanes.sum(lane => lane.depth) }
+
+// Returns the best place that a product could have if no lane has shown it, or none if there's no
+// such product. To reach that score it has to match every lane's frontier, so its row comes after
+// theirs. That lets a query stop in the middle of a long run of ties.
+fn Search.unseen_bound(self) -> Scored? {
+  if @lanes.any(lane => lane.entries_left() == 0) { return none }
+  joined(@frontier_apart_from(0), @frontiers[0])
+}
+
+fn Search.frontier_apart_from(self, lane: Int) -> Scored {
+  var others = Scored { id: 0, score: 0 }
+  for at, frontier in @frontiers {
+    if at != lane { others = joined(others, frontier) }
+  }
+
+  others
+}
+
+fn joined(first: Scored, second: Scored) -> Scored {
+  Scored { id: max(first.id, second.id), score: first.score + second.score }
+}
+
+fn Search.has_unseen_threat(self) -> Bool {
+  @unseen_bound() is some(bound) and @standings.beats_cutoff(bound)
+}
+
+// In each round, the lane that's lowering the unseen bound fastest takes a long stride, and the
+// others take one that's this many times shorter.
+const pace_ratio = 64
+
+// Reads the lanes in step until no unseen product could win.
+fn Search.rule_out_unseen(edit self, reader: Reader, count: Count, lookup_cost: LookupCost) {
+  while @has_unseen_threat() {
+    (steepest, stride) = (@steepest_lane(), max(count, @reads() / 3))
+    for turn in 0..@lanes.size {
+      entries = if turn == 0 { stride } else { stride.ceil_div(pace_ratio) }
+      @read_entries(reader, (steepest + turn) % @lanes.size, entries)
+    }
+
+    while @lookups < @reads() / lookup_cost and @promising_leader() is some(row) {
+      @look_up(reader, row)
+    }
+  }
+}
+
+// Chooses the lane that could take the most off the unseen bound for each entry that's read.
+fn Search.steepest_lane(self) -> Int {
+  needed = match (@unseen_bound(), @standings.cutoff()) {
+    (some(bound), some(cutoff)) => F64(bound.score - cutoff.score + 1)
+    else => F64.infinity()
+  }
+
+  var steepest = 0, best_slope = 0.0
+  for at, lane in @lanes {
+    descended = F64(@ceilings[at] - @frontiers[at].score)
+    var pages = 0
+    while lane.milestone(pages) is some(milestone) {
+      gain = F64(@terms[at].weight).abs() * F64(milestone.descent) - descended
+      slope = min(gain, needed) / F64(milestone.entries)
+      if slope > best_slope { (steepest, best_slope) = (at, slope) }
+      if gain >= needed { break }
+      pages += 1 + pages / 2
+    }
+  }
+
+  steepest
+}
+
+// Returns the last leader's row, if its exact score might end the reading.
+fn Search.promising_leader(self) -> Int? {
+  (last, unseen) = (try @standings.cutoff(), try @unseen_bound())
+  span = try @standings.span_of(last.id)
+  upper = Scored { id: last.id, score: span.ceiling }
+  if unseen.is_ahead_of(last) and upper.is_ahead_of(unseen) { last.id } else { none }
+}
+
+// Reads this many of a lane's entries, unless fewer are enough to shut out the unseen products.
+fn Search.read_entries(edit self, reader: Reader, lane: Int, entries: Int) {
+  end = @lanes[lane].depth + min(entries, @lanes[lane].entries_left())
+  while @lanes[lane].depth < end and @has_unseen_threat() {
+    stretch = @lanes[lane].next_stretch(reader, end - @lanes[lane].depth)
+    @sift(lane, stretch)
+    @read_survivors(lane, stretch)
+  }
+}
+
+// Lists the entries, in ranking order, that could be better than a product which has already lost.
+// The bound for that one holds for all the others.
+fn Search.sift(edit self, lane: Int, stretch: Stretch) {
+  Stretch { from, to, is_falling } = stretch
+  page = @lanes[lane].page
+  @survivors.clear()
+  if @best_loss() is some(loss) {
+    scale = @ceilings.sum() - loss
+    best = @entry_at(lane, if is_falling { to - 1 } else { from })
+    allowance = scale - (@ceilings[lane] - best.score)
+    if allowance < 0 { return }
+    @sieve.begin(to - from, allowance, scale)
+    for other in 0..@lanes.size {
+      if other == lane { continue }
+      if @code_lists.is_empty() {
+        list = carried_list(@terms[lane].column, @terms[other].column)
+        @sieve.add_codes(other, page.codes(list)[from..to])
+      } else {
+        @sieve.add_codes(other, List.filled_by(to - from, at => @code_at(lane, from + at, other)))
+      }
+    }
+
+    @sieve.list_survivors(from, edit @survivors)
+  } else {
+    for at in from..to { @survivors.push(at) }
+  }
+
+  if is_falling { @survivors.sort_by(at => ~page.value(at)) }
+}
+
+fn Search.best_loss(self) -> i128? {
+  dismissed = @standings.best_dismissed else return @earlier_bound?.score
+  best_of(@earlier_bound, dismissed).score
+}
+
+// Reads the stretch as far as it's needed. Only a survivor can move the cutoff, so the place to
+// stop can be found by halving, between two of them.
+fn Search.read_survivors(edit self, lane: Int, stretch: Stretch) {
+  others = @frontier_apart_from(lane)
+  var examined = 0
+  while @survivors.get(examined) is some(at) and @leaves_threat(others, lane, at) {
+    @examine(lane, at)
+    examined += 1
+  }
+
+  start = @lanes[lane].depth
+  var last = start + (stretch.to - stretch.from) - 1
+  if not @leaves_threat(others, lane, @lanes[lane].position_at(last)) {
+    from = if examined > 0 { @lanes[lane].depth_of(@survivors[examined - 1]) } else { start }
+    last = first_where(from, last, depth => {
+      not @leaves_threat(others, lane, @lanes[lane].position_at(depth))
+    })
+  }
+
+  at = @lanes[lane].position_at(last)
+  if @survivors.get(examined) == at { @examine(lane, at) }
+  @advance_past(lane, at, last)
+}
+
+// Whether an unseen product could still win, once the lane is read as far as this entry.
+inline fn Search.leaves_threat(self, others: Scored, lane: Int, at: Int) -> Bool {
+  @standings.beats_cutoff(joined(others, @entry_at(lane, at)))
+}
+
+inline fn Search.entry_at(self, lane: Int, at: Int) -> Scored {
+  page = @lanes[lane].page
+  Scored { id: page.row(at), score: points_for(@terms[lane].weight, page.value(at)) }
+}
+
+fn Search.advance_past(edit self, lane: Int, at: Int, depth: Int) {
+  @frontiers[lane] = @entry_at(lane, at)
+  @lanes[lane].advance_to(depth + 1)
+}
+
+// The code that a lane's entry has for another term's measure.
+inline fn Search.code_at(self, lane: Int, at: Int, other: Int) -> u8 {
+  page = @lanes[lane].page
+  if @code_lists.get(other) is some(codes) { return codes[page.row(at)] }
+  page.codes(carried_list(@terms[lane].column, @terms[other].column))[at]
+}
+
+inline fn Search.code_span(self, term: Int, code: Int) -> Span {
+  span_of(@lanes[term].index.codebook, @terms[term].weight, code, code)
+}
+
+// Records what an entry says about its product.
+fn Search.examine(edit self, lane: Int, at: Int) {
+  Scored { id: row, score: points } = @entry_at(lane, at)
+  if @standings.span_of(row) is some(known) {
+    if known.floor == known.ceiling { return }
+
+    // The exact points take the place of what the product's code for this measure had said.
+    code = @lanes[lane].index.codebook.highs.count_below(@lanes[lane].page.value(at))
+    coded = @code_span(lane, code)
+    @standings.narrow(row, Span {
+      floor: known.floor - coded.floor + points,
+      ceiling: known.ceiling - coded.ceiling + points,
+    })
+  } else if @dead.has(row) {
+    @dead_reads += 1
+  } else {
+    var span = Span { floor: points, ceiling: points }
+    for other in 0..@lanes.size {
+      if other == lane { continue }
+      coded = @code_span(other, @code_at(lane, at, other))
+      span = Span { floor: span.floor + coded.floor, ceiling: span.ceiling + coded.ceiling }
+    }
+
+    @standings.meet(row, span)
+  }
+}
+
+// Once only partly seen products could displace a leader, they're looked up. But if reading all
+// that's left would cost less than that, this reads on until they're ruled out.
+fn Search.read_past_rivals(edit self, reader: Reader, lookup_cost: LookupCost) {
+  entries_left = @lanes.sum(lane => lane.entries_left())
+  if @standings.rival_count() <= entries_left / lookup_cost { return }
+  while @lanes.any(lane => lane.entries_left() > 0) {
+    for lane in 0..@lanes.size {
+      if not @standings.has_rival() { return }
+      if @lanes[lane].entries_left() > 0 { @read_one(reader, lane) }
+    }
+  }
+}
+
+fn Search.read_one(edit self, reader: Reader, lane: Int) {
+  at = @lanes[lane].next_stretch(reader, 1).from
+  @examine(lane, at)
+  @advance_past(lane, at, @lanes[lane].depth)
+}
+
+// Looks up the leaders and their rivals. Taking the best first rules out some of the others, but
+// if there are more of them than pages, it's better to read each page once.
+fn Search.look_up_the_rest(edit self, reader: Reader) {
+  var open = @standings.open_bounds()
+  if open.size > @cursor.products.page_count() {
+    open.sort_by_int(bound => bound.id)
+  } else {
+    open.sort_with((first, second) => first.is_ahead_of(second))
+  }
+
+  for bound in open {
+    if @standings.could_win(bound.id) { @look_up(reader, bound.id) }
+  }
+}
+
+// Fetching just a winner's identifier doesn't count as a lookup.
+fn Search.look_up(edit self, reader: Reader, row: Int) {
+  @cursor.move_to(reader, row)
+  score = @terms.sum(term => i128(points_for(term.weight, @cursor.value(term.column))))
+  if @standings.span_of(row) != Span { floor: score, ceiling: score } { @lookups += 1 }
+  @standings.settle(row, Scored { id: @cursor.id(), score })
+}
+
+// Gives a place its row's identifier, which ranks it among other segments' products too.
+fn Search.identified(edit self, reader: Reader, place: Scored) -> Scored {
+  @cursor.move_to(reader, place.id)
+  Scored { id: @cursor.id(), score: place.score }
+}

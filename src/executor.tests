@@ -1,0 +1,132 @@
+import random
+import ./index { PageEntries }
+import ./page_file { Writer }
+import ./rows { Rows }
+import ./samples { any_rows, score_all }
+
+type Catalog { rows: Rows, weights: List<Weight>, segment: Segment, reader: Reader }
+
+fn Catalog.new(rows: Rows, weights: [Weight], page_entries: PageEntries = 16) -> Catalog {
+  var writer = Writer.in_memory()
+  stored = segment.write(edit writer, rows, page_entries)
+  Catalog { rows, weights: copy weights, segment: stored, reader: writer.into_reader() }
+}
+
+// Each product's values, at its identifier. Every measure has the weight 1.
+fn Catalog.of(values: [List<Int>]) -> Catalog {
+  lines = List.filled_by(values.size, id => [id].list() + values[id])
+  Catalog.new(Rows.of_lines(values[0].size, lines), values[0].map(_ => Weight(1)))
+}
+
+// Some are too wide for their indexes to carry codes, and some have more values than codes.
+fn any_catalog(edit rng: random.Rng) -> Catalog {
+  (size, width) = [(1 + rng.below(60), 1 + rng.below(5)), (40, 9), (700, 2), (500, 3)][rng.below(4)]
+  weights = List.filled_by(width, _ => [Weight(1), 1, -1, 3, -1000][rng.below(5)])
+  Catalog.new(any_rows(edit rng, size, width), weights, [3, 16, 200][rng.below(3)])
+}
+
+fn Catalog.terms(self) -> List<Term> {
+  List.filled_by(@weights.size, column => Term { column, weight: @weights[column] }).reversed()
+}
+
+fn Catalog.run(self, count: Count, cost: LookupCost) -> Findings {
+  var findings = Findings {}
+  findings.search(@reader, @segment, @terms(), count, cost)
+  findings
+}
+
+fn Catalog.start(self, count: Count) -> Search {
+  Search.new(@reader, @segment, @terms(), count, Findings {})
+}
+
+fn Catalog.expect_right(self, count: Count, cost: LookupCost) {
+  findings = @run(count, cost)
+  ranking = score_all(@rows.lines(), @weights)
+  expect findings.winners == ranking.first_items(count)
+  if ranking.get(count) is some(best_loser) {
+    bounds = [findings.unseen_bound, findings.seen_bound].filter_map(bound => bound)
+    expect bounds.any(bound => not best_loser.is_ahead_of(bound))
+    expect bounds.all(bound => not bound.is_ahead_of(ranking[count - 1]))
+  }
+}
+
+// The plain version of `read_entries`, which examines each entry and asks before every one.
+fn Search.read_plainly(edit self, reader: Reader, lane: Int, entries: Int) {
+  for _ in 0..entries {
+    if @has_unseen_threat() { @read_one(reader, lane) }
+  }
+}
+
+// Reads any lanes for any lengths, both ways, until no unseen product could win.
+fn Catalog.expect_no_needless_read(self, count: Count, edit rng: random.Rng) {
+  var fast = @start(count), plain = @start(count)
+  while plain.has_unseen_threat() {
+    (lane, entries) = (rng.below(@weights.size), [1, 5, 100][rng.below(3)])
+    fast.read_entries(@reader, lane, entries)
+    plain.read_plainly(@reader, lane, entries)
+    expect fast.reads() == plain.reads() and fast.frontiers == plain.frontiers
+    expect fast.standings.cutoff() == plain.standings.cutoff()
+  }
+}
+
+test "every tiny catalog ranks as if all of it were scored, with no needless read" {
+  set_time_limit(120s)
+  var rng = random.new(1)
+  for code in 0..729 {
+    catalog = Catalog.of(
+      List.filled_by(3, id => List.filled_by(2, lane => code / 3.pow(2 * id + lane) % 3))
+    )
+    for count in 1..=4 {
+      for cost in [1, 100] { catalog.expect_right(count, cost) }
+      catalog.expect_no_needless_read(count, edit rng)
+    }
+  }
+}
+
+test "random catalogs rank as if all were scored, with no needless read" (seed: u64) {
+  var rng = random.new(seed)
+  catalog = any_catalog(edit rng)
+  for cost in [1, 20, Int.max_value()] {
+    count = 1 + rng.below([12, 100][rng.below(2)])
+    catalog.expect_right(count, cost)
+    catalog.expect_no_needless_read(count, edit rng)
+  }
+}
+
+test "every product is within the bounds that are kept for it, seen or not" (seed: u64) {
+  var rng = random.new(seed)
+  catalog = any_catalog(edit rng)
+  scores = score_all(catalog.rows.lines(), catalog.weights).sorted_by(scored => scored.id)
+  var search = catalog.start(1 + rng.below(30))
+  for _ in 0..6 {
+    search.read_entries(catalog.reader, rng.below(catalog.weights.size), 1 + rng.below(80))
+    bounds = [search.unseen_bound(), search.standings.best_dismissed].filter_map(bound => bound)
+    for row, scored in scores {
+      match search.standings.span_of(row) {
+        some(span) => expect span.floor <= scored.score <= span.ceiling
+        none => expect bounds.any(bound => not Scored { ..scored, id: row }.is_ahead_of(bound))
+      }
+    }
+  }
+}
+
+test "when everything ties, only the winners are read" {
+  findings = Catalog.of(List.filled(1000, [7, 7, 7])).run(20, 10)
+  expect findings.winners.map(winner => winner.id) == List.filled_by(20, id => id)
+  expect findings.reads == 20 and findings.lookups == 0
+}
+
+test "lower bounds settle the winners, and only they are looked up" {
+  // The second lane is in the opposite order, but is too small to matter.
+  findings = Catalog.of(List.filled_by(1000, id => [id * 10_000, -id])).run(5, 1_000_000)
+  expect findings.reads == 7 and findings.lookups == 5
+}
+
+test "cheap lookups replace reads, and dear ones are avoided" {
+  var rng = random.new(1)
+  catalog = Catalog.of(List.filled_by(2000, _ => List.filled_by(3, _ => rng.below(1000))))
+  (cheap, dear) = (catalog.run(100, 1), catalog.run(100, 100_000))
+  expect cheap.winners == dear.winners
+  expect cheap.reads < 2000 and cheap.reads < dear.reads
+  expect dear.lookups < cheap.lookups
+}
