@@ -28,7 +28,9 @@ pub Index is Bytes { is_saved = true }
 // Writes indexes one after another, in the same memory.
 pub type Builder { page_entries: PageEntries, salt: u32, order: List<u32> = [] }
 
-pub fn Builder.new(page_entries: PageEntries, salt: u32) -> Builder { Builder { page_entries, salt } }
+pub fn Builder.new(page_entries: PageEntries, salt: u32) -> Builder {
+  Builder { page_entries, salt }
+}
 
 // Adds the index of these values, with its entries' codes from each of the lists.
 pub fn Builder.write(

@@ -6,9 +6,9 @@ import ./answer { Count }
 import ./audit
 import ./editor { Editor, Row }
 import ./page_file { Damaged }
+import ./executor { LookupCost }
 import ./query { Term }
 import ./scores { Id, Scored, Weight }
-import ./search { LookupCost }
 import ./sheet { BadLine, Sheet }
 import ./store { Refusal, Snapshot }
 import ./tree { PageEntries }
@@ -115,9 +115,9 @@ fn print_product(folder: Path, id: Id) {
 }
 
 fn print_top(folder: Path, weights: Weights, options: TopOptions) {
-  var snapshot = Snapshot.open(folder)
+  snapshot = Snapshot.open(folder)
   terms = weights.map(weight => Term { measure: weight.name, weight: Weight(weight.number) })
-  report = query.top(edit snapshot, terms, options.count, options.lookup_cost)
+  report = query.top(snapshot, terms, options.count, options.lookup_cost)
   for winner in report.answer.winners { Console.print("winner {describe(winner)}") }
   Console.print("bound unseen {describe(report.answer.unseen_bound)}")
   Console.print("bound seen {describe(report.answer.seen_bound)}")

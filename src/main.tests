@@ -58,9 +58,9 @@ test "top prints the winners, the bounds and the work" with scenarios {
   with_shop(() => {
     expect output_of("shop top rating=10 discount=1 -n 1") == """
       winner id=2 score=70
-      bound unseen id=3 score=50
-      bound seen id=1 score=60
-      work reads=4/8 lookups=0
+      bound unseen id=2 score=70
+      bound seen id=1 score=50
+      work reads=3/8 lookups=0
 
       """
     expect output_of("shop top discount=-1") == """

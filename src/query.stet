@@ -1,80 +1,73 @@
-// Runs the executor on a store, by doing the reads and lookups that it asks for.
-import ./answer { Answer, Count }
-import ./evidence { Product, Span }
-import ./page_file { Damaged }
-import ./pages { Reader }
-import ./scan { Direction, Scan }
-import ./scores { Id, Points, Weight, points_for }
-import ./search { LookupCost, Search }
+// Finds a store's best products, by running the executor on each of its segments.
+import ./answer { Answer, Count, justify }
+import ./executor { Findings, LookupCost }
+import ./page_file { Reader, Writer }
+import ./products { Cursor }
+import ./rows { Collector }
+import ./scores { Scored, Weight, best_of }
+import ./segment { Segment }
 import ./store { Snapshot }
-import ./tree { Tree }
 
 pub data Term { measure: Text, weight: Weight }
 
 // The answer, and the work that it took. `entries` is how many reads it would take to see it all.
-pub data Report { answer: Answer, reads: Size = 0, entries: Size = 0, lookups: Size = 0 }
+pub data Report { answer: Answer, reads: Size, entries: Size, lookups: Size }
 
-// A tree that's read in ranking order.
-data Lane { tree: Tree, column: Int, weight: Weight }
-
-pub fn top(
-  edit snapshot: Snapshot,
-  terms: [Term],
-  count: Count,
-  lookup_cost: LookupCost,
-) -> Report {
-  lanes = lanes_for(snapshot, terms)
-  if snapshot.manifest.product_count == 0 { return Report { answer: Answer.empty() } }
-
-  var search = Search.new(lanes.map(lane => lane.span(edit snapshot.reader)), count, lookup_cost)
-  var scans = lanes.map(lane => Scan.new(lane.tree, lane.direction()))
-  loop {
-    match search.next_step() {
-      :read(at) => match scans[at].next(edit snapshot.reader) {
-        some(key) => search.record_entry(at, key.id, points_for(lanes[at].weight, key.value))
-        none => search.record_end()
-      }
-      :look_up(id) => search.record_product(look_up(edit snapshot, lanes, id))
-      :stop(answer) => {
-        entries = lanes.size * snapshot.manifest.product_count
-        return Report { answer, reads: search.reads, entries, lookups: search.lookups }
-      }
+pub fn top(snapshot: Snapshot, terms: [Term], count: Count, lookup_cost: LookupCost) -> Report {
+  var weighed = List<executor.Term>()
+  for at, column in snapshot.columns_of(terms.map(term => term.measure)) {
+    if terms[at].weight != 0 {
+      weighed.push(executor.Term { column, weight: terms[at].weight })
     }
   }
-}
 
-fn lanes_for(snapshot: Snapshot, terms: [Term]) -> List<Lane> {
-  var lanes = List<Lane>()
-  for at, column in snapshot.columns_of(terms.map(term => term.measure)) {
-    (tree, weight) = (snapshot.manifest.measures[column].index, terms[at].weight)
-    if weight != 0 { lanes.push(Lane { tree, column, weight }) }
+  var findings = Findings {}
+  (segments, reader) = segments_of(snapshot)
+  for stored in segments {
+    if weighed.is_empty() {
+      add_lowest_ids(edit findings, reader, stored, count)
+    } else {
+      findings.search(reader, stored, weighed, count, lookup_cost)
+    }
   }
 
-  // With no weights every product scores 0, so the ranking is the tree of products itself.
-  if lanes.is_empty() {
-    lanes.push(Lane { tree: snapshot.manifest.products, column: 0, weight: 0 })
+  Findings { winners, unseen_bound, seen_bound, reads, lookups } = take findings
+  answer =
+    justify(winners, unseen_bound, seen_bound, count) else panic("the search stopped too soon")
+  Report { answer, reads, entries: max(weighed.size, 1) * snapshot.manifest.product_count, lookups }
+}
+
+// Copies the tree of products into a segment in memory.
+fn segments_of(snapshot: Snapshot) -> (List<Segment>, Reader) {
+  var collector = Collector.new(snapshot.manifest.measures.size), writer = Writer.in_memory()
+  snapshot.manifest.products.each_leaf(snapshot.reader, leaf => {
+    for at, key in leaf.keys { collector.add([key.id].list() + leaf.row(at)) }
+  })
+
+  rows = collector.finish()
+  var segments = List<Segment>()
+  if rows.size() > 0 {
+    segments.push(segment.write(edit writer, rows, snapshot.manifest.page_entries))
   }
 
-  lanes
+  (segments, writer.into_reader())
 }
 
-fn Lane.direction(self) -> Direction {
-  if @weight > 0 { :highest_first } else { :lowest_first }
-}
+// With no weights every product scores 0, so the ranking is the order of the rows.
+fn add_lowest_ids(edit findings: Findings, reader: Reader, stored: Segment, count: Count) {
+  dead = stored.dead_rows(reader)
+  var cursor = Cursor.new(stored.products), lowest = List<Scored>()
+  for row in 0..stored.size() {
+    if dead.has(row) { continue }
+    if lowest.size == count {
+      findings.unseen_bound = best_of(findings.unseen_bound, lowest[count - 1])
+      break
+    }
 
-fn Lane.span(self, edit reader: Reader) -> Span {
-  low = @points_at_end(edit reader, :lowest_first)
-  high = @points_at_end(edit reader, :highest_first)
-  Span { floor: min(low, high), ceiling: max(low, high) }
-}
+    cursor.move_to(reader, row)
+    lowest.push(Scored { id: cursor.id(), score: 0 })
+  }
 
-fn Lane.points_at_end(self, edit reader: Reader, end: Direction) -> Points {
-  var scan = Scan.new(@tree, end)
-  key = scan.next(edit reader) else fail Damaged { detail: "an index is empty" }
-  points_for(@weight, key.value)
-}
-
-fn look_up(edit snapshot: Snapshot, lanes: [Lane], id: Id) -> Product {
-  values = snapshot.get(id) else fail Damaged { detail: "product {id} is only in an index" }
-  Product { id, points: lanes.map(lane => points_for(lane.weight, values[lane.column])) }
+  findings.reads += lowest.size
+  findings.add_scored(lowest, count)
 }

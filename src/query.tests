@@ -1,7 +1,7 @@
 import random
 import system { FakeDisk }
 import ./editor { Editor, Row }
-import ./scores { Scored }
+import ./samples { score_all }
 import ./store { Refusal }
 
 with Fs, Disk, FileInfo, FileControl = FakeDisk.new()
@@ -15,29 +15,11 @@ fn shop_with(rows: [Row]) -> Snapshot {
   Snapshot.open("shop")
 }
 
-// The spec's definition: score every product, and break ties by identifier.
-fn score_all(rows: [Row], weights: [Weight]) -> List<Scored> {
-  var ranking = List<Scored>()
-  for row in rows {
-    var score = i128(0)
-    for at, weight in weights { score += i128(weight) * i128(row.values[at]) }
-    ranking.push(Scored { id: row.id, score })
-  }
-
-  ranking.sorted_by(scored => (-scored.score, scored.id))
-}
-
-fn expect_right(
-  edit shop: Snapshot,
-  rows: [Row],
-  weights: [Weight],
-  count: Count,
-  cost: LookupCost,
-) {
+fn expect_right(shop: Snapshot, rows: [Row], weights: [Weight], count: Count, cost: LookupCost) {
   // The terms aren't in the store's order.
   terms = List.filled_by(3, at => Term { measure: names[at], weight: weights[at] }).reversed()
-  expect top(edit shop, terms, count, cost).answer.winners
-    == score_all(rows, weights).first_items(count)
+  expect top(shop, terms, count, cost).answer.winners
+    == score_all(rows.map(row => [row.id].list() + row.values), weights).first_items(count)
 }
 
 test "a query matches scoring every product, whatever the weights' signs" (seed: u64) {
@@ -48,10 +30,10 @@ test "a query matches scoring every product, whatever the weights' signs" (seed:
     values: List.filled_by(3, _ => rng.below(spread) - spread / 2),
   })
 
-  var shop = shop_with(rows)
+  shop = shop_with(rows)
   for cost in [1, 2, 5, 1000] {
     weights = List.filled_by(3, _ => Weight(rng.below(7) - 3))
-    expect_right(edit shop, rows, weights, 1 + rng.below(15), cost)
+    expect_right(shop, rows, weights, 1 + rng.below(15), cost)
   }
 }
 
@@ -63,26 +45,23 @@ test "the largest values, weights, counts and identifiers rank exactly" {
     Row { id: 0, values: [high, high, high - 1] },
     Row { id: 1, values: [low, high, 0] },
   ]
-  var shop = shop_with(rows)
+  shop = shop_with(rows)
   weights = [each(i32.min_value(), i32.max_value()), i32.max_value(), each(i32.min_value(), 1)]
   for count in [1, 3, high] {
-    for cost in [1, high] { expect_right(edit shop, rows, weights, count, cost) }
+    for cost in [1, high] { expect_right(shop, rows, weights, count, cost) }
   }
 }
 
 test "a long run of ties is cut short, whatever the weight's sign" {
-  var shop = shop_with(List.filled_by(200, id => Row { id, values: [id % 2, 0, 0] }))
-  report = top(edit shop, [Term { measure: "rating", weight: each(1, -1, 0) }], 5, 10)
+  shop = shop_with(List.filled_by(200, id => Row { id, values: [id % 2, 0, 0] }))
+  report = top(shop, [Term { measure: "rating", weight: each(1, -1, 0) }], 5, 10)
   expect report.reads == 5 and report.lookups == 0 and report.entries == 200
 }
 
 test "an empty store has no winners, and still refuses an unknown measure" {
-  var shop = shop_with([])
-  expect top(edit shop, [Term { measure: "rating", weight: 1 }], 5, 10).answer.winners.is_empty()
-  expect top(
-    edit shop,
-    [Term { measure: "price", weight: 0 }],
-    5,
-    10,
-  ) fails Refusal.unknown_measure("price")
+  shop = shop_with([])
+  expect top(shop, [Term { measure: "rating", weight: 1 }], 5, 10).answer.winners.is_empty()
+  expect top(shop, [Term { measure: "price", weight: 0 }], 5, 10) fails Refusal.unknown_measure(
+    "price"
+  )
 }
