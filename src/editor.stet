@@ -1,17 +1,24 @@
-// Changes a store. An edit adds pages for the products and for each index, syncs them, and then
-// replaces the manifest. Until that last step nothing refers to the new pages.
+// Changes a store. An edit takes the products that it touches out of their segments, changes them,
+// and saves them as recent ones or as a new segment. It syncs any pages that it adds, and then
+// replaces the manifest. Until that last step, nothing refers to them.
 import io
-import ./manifest { Manifest }
-import ./pages { Key, Writer }
+import ./manifest { Contents }
+import ./packed { Packed }
+import ./page_file { Writer }
+import ./rows { Rows, UnknownId }
 import ./scores { Id }
-import ./store { Refusal, Snapshot, generation_of, pages_name, product_key }
-import ./tree { Builder, Change }
+import ./segment
+import ./store { Refusal, Snapshot, generation_of, pages_name }
 
-// New values for some of a product's measures.
-pub data Row { id: Id, values: List<Int> }
+// A segment is merged into a new one unless it's more than this many times as large. That keeps
+// them few, since a query searches each.
+const size_ratio = 8
 
-// A product's values on each side of an edit, or none where it doesn't exist.
-data Revision { id: Id, before: List<Int>?, after: List<Int>? }
+// It's also rewritten once more than one row in this many is dead.
+const dead_ratio = 4
+
+// About how many numbers the manifest may have for recent products. Every command reads them.
+const recent_cells = 2048
 
 // Other editors wait until this one is dropped.
 pub unique type Editor { folder: Path, lock: io.Lock, snapshot: Snapshot }
@@ -21,103 +28,129 @@ pub fn Editor.open(folder: Path) -> Editor {
   Editor { folder, lock, snapshot: Snapshot.open(folder) }
 }
 
-// Sets the named measures of each row's product, which is added if it's new. If rows repeat an
-// identifier, the last one counts.
-pub fn Editor.put(edit self, names: [Text], take rows: List<Row>) {
-  require rows.all(row => row.values.size == names.size)
+// Sets the named measures of each product in `changes`, which is added if it's new.
+pub fn Editor.put(edit self, names: [Text], take changes: Rows) {
+  require changes.columns.size == names.size
 
   columns = @snapshot.columns_of(names)
-  width = @snapshot.manifest.measures.size
-  unnamed = @snapshot.manifest.measures.first_where(measure => not names.has(measure.name))?.name
-  rows.sort_by_int(row => row.id)
-
-  var revisions = List<Revision>()
-  for at, row in rows {
-    if rows.get(at + 1)?.id == row.id { continue }
-    before = @snapshot.get(row.id)
-    if before is none and unnamed is some(name) { fail Refusal.incomplete_product(row.id, name) }
-
-    var after = copy before else List.filled(width, 0)
-    for position, column in columns { after[column] = row.values[position] }
-    revisions.push(Revision { id: row.id, before, after })
+  var next = @draft_for(changes.ids)
+  if next.measures.first_where(name => not names.has(name)) is some(unnamed) {
+    next.recent.update(columns, changes) catch UnknownId { id } {
+      fail Refusal.incomplete_product(id, unnamed)
+    }
+  } else {
+    var ordered = List.filled(columns.size, Packed.empty())
+    for at, values in take changes.columns { ordered[columns[at]] = values }
+    next.recent = next.recent.merged([], Rows { ids: take changes.ids, columns: ordered })
   }
 
-  @apply(revisions)
+  @commit(next)
 }
 
 // Returns how many of the products were there.
 pub fn Editor.remove(edit self, ids: [Id]) -> Size {
-  var revisions = List<Revision>()
-  for id in Set.of(ids).keys().sorted() {
-    if @snapshot.get(id) is some(before) { revisions.push(Revision { id, before, after: none }) }
-  }
-
-  @apply(revisions)
-  revisions.size
+  distinct = Set.of(ids).keys().sorted()
+  var next = @draft_for(Packed.of_list(distinct))
+  rows = distinct.filter_map(id => next.recent.ids.find(id))
+  next.recent = next.recent.merged(rows, Rows.empty(next.measures.size))
+  @commit(next)
+  rows.size
 }
 
-// The revisions are in order of identifier.
-fn Editor.apply(edit self, revisions: [Revision]) {
-  // The manifest is replaced just once, and only when the pages that it names are durable.
-  claim io.save.calls.size <= 1
-  claim before io.save(_, _) { io.File.sync returned _ }
-  claim if succeeds { io.save returned _ }
-
-  var next = copy @snapshot.manifest
-  var builder = @builder_for(next)
-
-  // allow(slow-guard): one pass over the changes is cheap, and unsorted ones would spoil a tree.
-  next.products = builder.update(@snapshot.reader, next.products, product_changes(revisions))
-  for column, edit measure in next.measures {
-    // allow(slow-guard): the same.
-    measure.index =
-      builder.update(@snapshot.reader, measure.index, index_changes(revisions, column))
+// Returns a manifest for the same products, in which any that have these rising identifiers are
+// recent. So are those of the segments that are due to be merged.
+fn Editor.draft_for(self, ids: Packed) -> Contents {
+  var next = @draft_keeping(segments_to_keep(@snapshot.manifest, ids.size))
+  for edit stored in next.segments {
+    next.recent = next.recent.merged([], stored.take_out(@snapshot.reader, ids))
   }
 
-  next.product_count += revisions.count(revision => revision.before is none)
-  next.product_count -= revisions.count(revision => revision.after is none)
-  next.garbage_bytes += builder.replaced_bytes
-  next.size = builder.finish()
+  next
+}
+
+fn Editor.draft_keeping(self, kept: Int) -> Contents {
+  current = @snapshot.manifest
+  Contents {
+    ..Contents.new(current.measures, current.page_entries),
+    segments: copy current.segments[..kept],
+    recent: @snapshot.products_from(kept),
+    generation: current.generation,
+    size: current.size,
+  }
+}
+
+// How many of the oldest segments an edit of `edited` products leaves where they are.
+fn segments_to_keep(current: Contents, edited: Size) -> Int {
+  segments = current.segments
+  var kept = segments.find_where(stored => stored.dead_count() * dead_ratio > stored.size())
+    else segments.size
+  var moving = edited + current.recent.size() + segments[kept..].sum(stored => stored.size())
+  while kept > 0 and segments[kept - 1].size() <= size_ratio * moving {
+    kept -= 1
+    moving += segments[kept].size()
+  }
+
+  kept
+}
+
+// Whether the manifest is small enough to save as it is. Recent products have to be few beside
+// those that are indexed.
+fn is_compact(next: Contents) -> Bool {
+  limit = min(next.page_entries, recent_cells / (next.measures.size + 1))
+  not next.segments.is_empty()
+    and next.recent.size() <= limit
+    and next.segments.all(stored => stored.newly_dead.size <= limit)
+}
+
+fn Editor.commit(edit self, take next: Contents) {
+  // The manifest is replaced just once, and only when any pages that were added are durable.
+  claim io.save.calls.size <= 1
+  claim before io.save(_, _) { Writer.open never called or io.File.sync returned _ }
+  claim if succeeds { io.save returned _ }
+
+  // If nothing in the file is kept, the store moves to a new one. Queries that have the old one
+  // open can finish.
+  is_moving = next.segments.is_empty() and next.size > 0
+  if is_moving { (next.generation, next.size) = (next.generation + 1, 0) }
+  if not is_compact(next) {
+    path: Path = "{@folder}/{pages_name(next.generation)}"
+    @add_pages(path, edit next) catch e {
+      if is_moving { io.remove(path) }  // The disk may be full.
+      fail e
+    }
+  }
 
   // This is saved even if nothing changed. An earlier run may have been killed when the same edit
   // was visible, but not yet durable.
   io.save("{@folder}/manifest", next.encode())
-  @snapshot.manifest = next
+  if is_moving { @snapshot = Snapshot.open(@folder) } else { @snapshot.manifest = next }
+}
+
+// Moves the recent products and the newly dead rows from the manifest to the file.
+fn Editor.add_pages(self, path: Path, edit next: Contents) {
+  claim if succeeds { io.File.sync returned _ }
+
+  var writer = Writer.open(path, next.size)
+  for edit stored in next.segments { stored.save_dead_rows(@snapshot.reader, edit writer) }
+  rows = replace(edit next.recent, Rows.empty(next.measures.size))
+  if rows.size() > 0 {
+    next.segments.push(segment.write(edit writer, rows, next.page_entries))
+  }
+
+  next.size = writer.finish()
 }
 
 // Compacts the store if most of its file is garbage, so that copying never costs more than the
-// edits that made it necessary. Otherwise it just clears up after an interrupted compaction.
+// edits that made it necessary. Otherwise it just removes any file that the store has left.
 pub fn Editor.reclaim_space(edit self) {
-  is_mostly_garbage = @snapshot.manifest.garbage_bytes > @snapshot.manifest.size / 2
+  is_mostly_garbage = @snapshot.manifest.garbage_bytes() > @snapshot.manifest.size / 2
   if is_mostly_garbage { @compact() } else { @remove_older_files() }
 }
 
-// Moves the trees to a new file, and removes the old one. Queries that have it open can finish.
+// Moves all the products to one segment in a new file, and removes the old file.
 pub fn Editor.compact(edit self) {
-  claim before io.save(_, _) { io.File.sync returned _ }
-
-  generation = @snapshot.manifest.generation + 1
-  next = @copy_trees(generation) catch e {
-    io.remove("{@folder}/{pages_name(generation)}")  // The disk may be full.
-    fail e
-  }
-
-  io.save("{@folder}/manifest", next.encode())
-  @snapshot = Snapshot.open(@folder)
+  @commit(@draft_keeping(0))
   @remove_older_files()
-}
-
-// Returns the manifest for the copies, once they're durable.
-fn Editor.copy_trees(self, generation: Size) -> Manifest {
-  var next = Manifest { ..@snapshot.manifest, generation, size: 0, garbage_bytes: 0 }
-  var builder = @builder_for(next)
-  next.products = builder.copy_tree(@snapshot.reader, next.products)
-  for edit measure in next.measures {
-    measure.index = builder.copy_tree(@snapshot.reader, measure.index)
-  }
-
-  next.size = builder.finish()
-  next
 }
 
 fn Editor.remove_older_files(self) {
@@ -127,35 +160,4 @@ fn Editor.remove_older_files(self) {
       io.remove("{@folder}/{name}")
     }
   }
-}
-
-fn Editor.builder_for(self, next: Manifest) -> Builder {
-  Builder.new(Writer.open("{@folder}/{pages_name(next.generation)}", next.size), next.page_entries)
-}
-
-fn product_changes(revisions: [Revision]) -> List<Change> {
-  revisions.filter_map(revision => {
-    if revision.before == revision.after { return none }
-    Change { key: product_key(revision.id), row: revision.after }
-  })
-}
-
-fn index_changes(revisions: [Revision], column: Int) -> List<Change> {
-  var changes = List<Change>()
-  for revision in revisions {
-    before = revision.before.map(values => values[column])
-    after = revision.after.map(values => values[column])
-    if before == after { continue }
-    if before is some(value) {
-      changes.push(Change { key: Key { value, id: revision.id }, row: none })
-    }
-
-    if after is some(value) {
-      changes.push(Change { key: Key { value, id: revision.id }, row: some([]) })
-    }
-  }
-
-  // The sort is stable, so equal values stay in order of identifier.
-  changes.sort_by_int(change => change.key.value)
-  changes
 }

@@ -1,11 +1,12 @@
 import random
 import system { FakeDisk }
+import ./audit
 
 with Fs, Disk, FileInfo, FileControl = FakeDisk.new()
 
-fn put(names: [Text], rows: [Row]) {
+fn put(names: [Text], lines: [List<Int>]) {
   var editor = Editor.open("shop")
-  editor.put(names, copy rows)
+  editor.put(names, Rows.of_lines(names.size, lines))
 }
 
 fn remove(ids: [Id]) -> Size {
@@ -19,62 +20,78 @@ fn compact() {
 }
 
 // The products and every index hold just what the model does.
-fn expect_store_holds(model: Map<Id, List<Int>>) {
-  var snapshot = Snapshot.open("shop")
-  expect snapshot.manifest.product_count == model.size
-  for id in 0..25 { expect snapshot.get(id) == model.get(id) }
-  for column, measure in snapshot.manifest.measures {
-    var keys = List<Key>()
-    measure.index.each_leaf(snapshot.reader, leaf => keys.extend(leaf.keys))
-    expect keys == model.map((id, values) => Key { value: values[column], id }).sorted()
-  }
+fn expect_store_holds(model: Map<Id, List<Int>>, ids: [Id] = [1, 2]) {
+  snapshot = Snapshot.open("shop")
+  expect snapshot.manifest.product_count() == model.size
+  for id in ids { expect snapshot.get(id) == model.get(id) }
+  lines = model.map((id, values) => [id].list() + values).sorted()
+  expect snapshot.products_from(0).lines() == lines
+  expect audit.check(snapshot) succeeds
 }
 
+// The edits to a larger store leave it with several segments, dead rows and recent products.
 test "every edit reaches every index" (seed: u64) {
   store.create("shop", ["a", "b"], 3)
   var rng = random.new(seed), model = Map<Id, List<Int>>()
+  for id in 0..[0, 150][rng.below(2)] { model[id] = [id % 7, id % 3] }
+  put(["a", "b"], model.map((id, values) => [id].list() + values))
   for _ in 0..8 {
-    ids = List.filled_by(rng.below(15), _ => rng.below(25))
-    match rng.below(4) {
-      0 => {
-        rows = ids.map(id => Row { id, values: [rng.below(5) - 2, rng.below(100)] })
-        put(["b", "a"], rows)
-        for row in rows { model[row.id] = row.values.reversed() }
+    ids = List.filled_by(rng.below([3, 15][rng.below(2)]), _ => rng.below(25) - 5)
+    match rng.below(7) {
+      0 | 1 => {
+        lines = ids.map(id => [id, rng.below(5) - 2, rng.below(100)].list())
+        put(["b", "a"], lines)
+        for line in lines { model[line[0]] = line[1..].reversed() }
       }
-      1 => {
-        rows = ids.filter(id => model.has(id)).map(id => Row { id, values: [rng.below(5)] })
-        put(["b"], rows)
-        for row in rows { model[row.id][1] = row.values[0] }
+      2 | 3 => {
+        lines = ids.filter(id => model.has(id)).map(id => [id, rng.below(5)].list())
+        put(["b"], lines)
+        for line in lines { model[line[0]][1] = line[1] }
       }
-      2 => compact()
+      4 => compact()
       else => expect remove(ids) == ids.count(id => model.swap_remove(id) is not none)
     }
 
-    expect_store_holds(model)
+    expect_store_holds(model, List.filled_by(25, at => at - 5))
+  }
+}
+
+test "a small edit writes no pages, and many of them leave few segments and little garbage" {
+  store.create("shop", ["a"], 8)
+  put(["a"], List.filled_by(400, id => [id, id].list()))
+  size = Fs.files["shop/pages-0"].size
+  for id in 0..250 {
+    var editor = Editor.open("shop")
+    if id < 100 { editor.put(["a"], Rows.of_lines(1, [[id, 0]])) } else { _ = editor.remove([id]) }
+    editor.reclaim_space()
+
+    manifest = editor.snapshot.manifest
+    expect id > 0 or Fs.files["shop/pages-0"].size == size
+    expect manifest.segments.size <= 3 and manifest.recent.size() <= 8
+    expect manifest.garbage_bytes() <= manifest.size / 2
+    expect manifest.segments.sum(stored => stored.dead_count()) <= 110
   }
 }
 
 test "a new product needs every measure, or none of the edit is made" {
   store.create("shop", ["a", "b"], 3)
-  put(["a", "b"], [Row { id: 1, values: [5, 6] }])
-  expect put(
-    ["a"],
-    [Row { id: 1, values: [7] }, Row { id: 2, values: [8] }],
-  ) fails Refusal.incomplete_product(2, "b")
+  put(["a", "b"], [[1, 5, 6]])
+  expect put(["a"], [[1, 7], [2, 8]]) fails Refusal.incomplete_product(2, "b")
   expect_store_holds(Map.of_pairs([(1, [5, 6])]))
 }
 
 test "a snapshot doesn't see later edits, and outlives its file" {
   store.create("shop", ["a"], 3)
-  put(["a"], [Row { id: 1, values: [5] }])
-  var snapshot = Snapshot.open("shop")
-  put(["a"], [Row { id: 1, values: [6] }])
+  put(["a"], [[1, 5]])
+  snapshot = Snapshot.open("shop")
+  put(["a"], [[1, 6]])
   compact()
   expect snapshot.get(1) == [5]
 }
 
 test "compaction removes the older pages files, and nothing else" {
   store.create("shop", ["a"], 3)
+  put(["a"], [[1, 5]])
   compact()
   for name in ["pages-0", "pages-00", "pages-2", "notes"] { Fs.files["shop/{name}"] = [1] }
   compact()
@@ -83,7 +100,7 @@ test "compaction removes the older pages files, and nothing else" {
 
 test "a compaction that runs out of room gives the room back" {
   store.create("shop", ["a"], 3)
-  put(["a"], List.filled_by(20, id => Row { id, values: [id] }))
+  put(["a"], List.filled_by(20, id => [id, id].list()))
   Fs.free_bytes = 50
   expect compact() fails io.Error { reason: :full, .. }
   expect io.list_names("shop") == ["manifest", "pages-0"]
@@ -91,6 +108,7 @@ test "a compaction that runs out of room gives the room back" {
 
 test "a file that an interrupted compaction left is removed without another" {
   store.create("shop", ["a"], 3)
+  put(["a"], [[1, 5]])
   compact()
   Fs.files["shop/pages-0"] = [1]
   var editor = Editor.open("shop")

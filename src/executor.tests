@@ -1,15 +1,16 @@
 import random
+import system { FakeDisk }
 import ./index { PageEntries }
-import ./page_file { Writer }
 import ./rows { Rows }
-import ./samples { any_rows, score_all }
+import ./samples { any_rows, score_all, written }
+
+with Fs, Disk, FileInfo, FileControl = FakeDisk.new()
 
 type Catalog { rows: Rows, weights: List<Weight>, segment: Segment, reader: Reader }
 
 fn Catalog.new(rows: Rows, weights: [Weight], page_entries: PageEntries = 16) -> Catalog {
-  var writer = Writer.in_memory()
-  stored = segment.write(edit writer, rows, page_entries)
-  Catalog { rows, weights: copy weights, segment: stored, reader: writer.into_reader() }
+  (stored, reader) = written((edit writer) => segment.write(edit writer, rows, page_entries))
+  Catalog { rows, weights: copy weights, segment: stored, reader }
 }
 
 // Each product's values, at its identifier. Every measure has the weight 1.

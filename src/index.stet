@@ -12,6 +12,8 @@ import ./sketch { Codebook }
 // The most entries in a page.
 pub type PageEntries = Int where it >= 3, "has to be at least 3"
 
+pub const default_page_entries = 2048
+
 // Where an index's pages are, and what's in them. `starts` and `offsets` end with one more number,
 // for where the last page ends.
 pub data Index {

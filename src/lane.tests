@@ -1,9 +1,11 @@
 import random
+import system { FakeDisk }
 import ./index { Builder, PageEntries }
 import ./packed { Packed }
-import ./page_file { Writer }
-import ./samples { any_numbers }
+import ./samples { any_numbers, written }
 import ./sketch { Sketch }
+
+with Fs, Disk, FileInfo, FileControl = FakeDisk.new()
 
 // Reads the whole index in stretches of any length, some of which are left part-way. Returns each
 // entry's value and row.
@@ -15,9 +17,9 @@ fn scanned(
 ) -> List<(Int, Int)> {
   packed = Packed.of_list(values)
   Sketch { codebook, codes } = Sketch.of(packed)
-  var writer = Writer.in_memory(), builder = Builder.new(page_entries, 5)
-  link = builder.write(edit writer, packed, codebook, [codes[..]])
-  reader = writer.into_reader()
+  var builder = Builder.new(page_entries, 5)
+  (link, reader) =
+    written((edit writer) => builder.write(edit writer, packed, codebook, [codes[..]]))
 
   var lane = Lane.new(Index.read_from(reader, link), direction), found = List<(Int, Int)>()
   while lane.entries_left() > 0 {

@@ -4,14 +4,15 @@ import io
 import system
 import ./answer { Count }
 import ./audit
-import ./editor { Editor, Row }
+import ./editor { Editor }
+import ./index { PageEntries, default_page_entries }
 import ./page_file { Damaged }
 import ./executor { LookupCost }
 import ./query { Term }
+import ./rows { Rows }
 import ./scores { Id, Scored, Weight }
-import ./sheet { BadLine, Sheet }
+import ./sheet { BadLine }
 import ./store { Refusal, Snapshot }
-import ./tree { PageEntries }
 
 // Keeps products in a folder with a sorted index for each measure, and finds the best few by any
 // weights without scoring them all.
@@ -31,7 +32,7 @@ type Command =
   | compact                                 // reclaim the space of old pages now
 
 data CreateOptions {
-  page_entries: PageEntries = 256,  // how many entries a page holds
+  page_entries: PageEntries = default_page_entries,  // how many entries a page of an index holds
 }
 
 data TopOptions {
@@ -65,20 +66,24 @@ fn run(folder: Path, command: Command) {
   match command {
     :create(measures, options) => store.create(folder, measures, options.page_entries)
     :put(id, values) => edit_store(folder, (edit editor) => {
-      row = Row { id, values: values.map(value => value.number) }
-      editor.put(values.map(value => value.name), [row])
+      line = [id].list() + values.map(value => value.number)
+      editor.put(values.map(value => value.name), Rows.of_lines(values.size, [line]))
     })
     :load(file) => load(folder, file.path())
     :remove(ids) => edit_store(folder, (edit editor) => {
       Console.print("removed {editor.remove(ids).with_noun("product", "products")}")
     })
     :get(id) => print_product(folder, id)
-    :dump => io.with_stdout(add => sheet.write(Snapshot.open(folder), add))
+    :dump => {
+      snapshot = Snapshot.open(folder)
+      rows = snapshot.products_from(0)
+      io.with_stdout(add => sheet.write(snapshot.manifest.measures, rows, add))
+    }
     :top(weights, options) => print_top(folder, weights, options)
     :check => {
       snapshot = Snapshot.open(folder)
       audit.check(snapshot)
-      Console.print("ok: {snapshot.manifest.product_count.with_noun("product", "products")}")
+      Console.print("ok: {snapshot.manifest.product_count().with_noun("product", "products")}")
     }
     :compact => {
       var editor = Editor.open(folder)
@@ -98,20 +103,18 @@ fn edit_store<E>(folder: Path, change: fn(edit Editor) fails E) {
 
 // The input is read before the store is locked, so that a slow pipe holds up no other edit.
 fn load(folder: Path, file: Path?) {
-  Sheet { measures, rows } = sheet.read_from(io.reader_or_stdin(file))
-  edit_store(folder, (edit editor) => {
-    editor.put(measures, List.filled_by(rows.size(), at => Row {
-      id: rows.ids.get(at),
-      values: rows.values_at(at),
-    }))
-  })
+  var loaded = sheet.read_from(io.reader_or_stdin(file))
+  edit_store(
+    folder,
+    (edit editor) => editor.put(loaded.measures, replace(edit loaded.rows, Rows.empty(0))),
+  )
 }
 
 fn print_product(folder: Path, id: Id) {
-  var snapshot = Snapshot.open(folder)
+  snapshot = Snapshot.open(folder)
   values = snapshot.get(id) else fail Refusal.unknown_product(id)
   measures = snapshot.manifest.measures
-  Console.print(List.filled_by(values.size, at => "{measures[at].name}={values[at]}").join(" "))
+  Console.print(List.filled_by(values.size, at => "{measures[at]}={values[at]}").join(" "))
 }
 
 fn print_top(folder: Path, weights: Weights, options: TopOptions) {

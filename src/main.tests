@@ -13,7 +13,7 @@ fn expect_error(command: Str, exit_code: u8, message: Str) {
   expect run_command(command) == CommandResult { exit_code, stderr: "bestfew: {message}\n" }
 }
 
-// The shop has enough products that each of its trees has a branch.
+// The shop has enough products that each of its indexes has two pages. Every edit rewrites it.
 const products = "id,rating,discount\n1,5,0\n2,4,30\n3,3,10\n4,1,5\n"
 const sale = "id,discount\n4,50\n1,40\n"
 
@@ -26,11 +26,52 @@ fn with_shop(scene: fn()) {
   })
 }
 
-// Between them, these read the products and the whole of each index.
-const reads: List<Text> = ["shop check", "shop dump", "shop top rating=1", "shop top discount=1"]
+// In this shop a put only changes the manifest, and a load of big_sale.csv adds a segment.
+fn with_large_shop(scene: fn()) {
+  with_shop(() => {
+    lines = List.filled_by(66, at => "{at + 5},{at % 5},{at % 3 * 10}\n").join("")
+    write_file("more.csv", "id,rating,discount\n{lines}")
+    write_file("big_sale.csv", "{sale}9,0\n70,5\n")
+    _ = output_of("shop load more.csv")
+    scene()
+  })
+}
+
+// The program wrote these files when it kept B+ trees.
+const old_manifest: [u8] = embed "old_store/manifest"
+const old_pages: [u8] = embed "old_store/pages-1"
+const old_products = """
+  id,rating,discount
+  -13,5,10
+  -6,3,20
+  1,1,0
+  8,6,9223372036854775807
+  22,2,0
+  29,0,10
+  36,5,20
+  43,3,0
+  50,1,10
+  57,6,20
+  64,4,0
+
+  """
+
+fn with_old_shop(scene: fn()) {
+  files = [("shop/manifest", old_manifest), ("shop/pages-1", old_pages)]
+  scenarios.run(main, autostart: false, files: files, scene)
+}
+
+// Between them, these read the products and the whole of each index. Everything wins, since the
+// bounds for products that lose depend on how the store is divided into segments.
+const reads: List<Text> = [
+  "shop check",
+  "shop dump",
+  "shop top rating=1 -n 99",
+  "shop top discount=1 -n 99",
+]
 
 // An edit succeeds even if it can't reclaim space, so which of these are left may vary.
-const pages_files: List<Text> = ["shop/pages-0", "shop/pages-1"]
+const pages_files: List<Text> = ["shop/pages-0", "shop/pages-1", "shop/pages-2"]
 
 test "products can be added, changed and removed" with scenarios {
   with_shop(() => {
@@ -108,21 +149,61 @@ test "whatever fails, an edit is made whole or not at all" with scenarios {
   with_shop(() => check_all_or_nothing(command, reads: reads, ignored_files: pages_files))
 }
 
+test "whatever fails, an edit that keeps the older segments is made whole or not at all"
+    with scenarios {
+  command = each("shop put 2 rating=0 discount=1", "shop remove 2 3", "shop load big_sale.csv")
+  with_large_shop(() => check_all_or_nothing(command, reads: reads, ignored_files: pages_files))
+}
+
+// After this, one more load of big_sale.csv makes most of the file garbage.
+fn build_up_garbage() {
+  for _ in 0..3 { _ = output_of("shop load big_sale.csv") }
+  expect read_file_bytes("shop/pages-1") is not none
+}
+
 test "whatever fails, compaction loses nothing" with scenarios {
-  // After the load, most of the file is garbage if the put succeeds, so that compacts it too.
-  command = each("shop compact", "shop put 2 rating=0 discount=1")
-  with_shop(() => {
-    _ = output_of("shop load sale.csv")
-    expect read_file_bytes("shop/pages-0") is not none
+  command = each("shop compact", "shop load big_sale.csv")
+  with_large_shop(() => {
+    build_up_garbage()
     check_all_or_nothing(command, reads: reads, ignored_files: pages_files)
   })
 }
 
 test "edits compact the store as garbage builds up" with scenarios {
-  with_shop(() => {
-    _ = output_of("shop load sale.csv")
-    _ = output_of("shop put 2 rating=0 discount=1")
-    expect read_file_bytes("shop/pages-0") is none and read_file_bytes("shop/pages-1") is not none
+  with_large_shop(() => {
+    build_up_garbage()
+    _ = output_of("shop load big_sale.csv")
+    expect read_file_bytes("shop/pages-1") is none and read_file_bytes("shop/pages-2") is not none
+  })
+}
+
+test "a store in the old format is read as it is, and converted by its next edit" with scenarios {
+  with_old_shop(() => {
+    for is_converted in [false, true] {
+      expect output_of("shop dump") == old_products
+      expect output_of("shop get 57") == "rating=6 discount=20\n"
+      expect output_of("shop check") == "ok: 11 products\n"
+      expect output_of("shop top rating=3 discount=-1 -n 2")
+        .starts_with("winner id=64 score=12\nwinner id=43 score=9\nbound ")
+      expect (read_file_bytes("shop/pages-1") is none) == is_converted
+      _ = output_of(each("shop put 1 rating=1", "shop compact"))
+    }
+  })
+}
+
+test "whatever fails, an old store is converted whole or not at all" with scenarios {
+  with_old_shop(() => {
+    check_all_or_nothing("shop put 1 rating=9", reads: reads, ignored_files: pages_files)
+  })
+}
+
+test "damage to an old store's products or indexes is noticed" with scenarios {
+  with_old_shop(() => {
+    var data = copy old_pages
+    at = each(data.size - 1, 300)
+    data[at] ^= 1
+    write_file("shop/pages-1", data)
+    expect run_command("shop check").exit_code == 4
   })
 }
 
@@ -131,12 +212,14 @@ test "a damaged byte gives an error, and never a wrong answer" (
   position: u16,
   bit: u8,
 ) with scenarios {
-  with_shop(() => {
-    expect output_of("shop check") == "ok: 4 products\n"
+  with_large_shop(() => {
+    // This leaves two segments and some dead rows, but no garbage, which `check` doesn't read.
+    _ = output_of("shop load big_sale.csv")
+    expect output_of("shop check") == "ok: 70 products\n"
     query = "shop top rating=10 discount=1 -n 2 --lookup-cost 1"
     right_answer = output_of(query)
 
-    path = if is_in_manifest { "shop/manifest" } else { "shop/pages-0" }
+    path = if is_in_manifest { "shop/manifest" } else { "shop/pages-1" }
     var data = read_file_bytes(path) else panic("the store has both files")
     at = Int(position) % data.size
     data[at] ^= 1 << (bit % 8)
@@ -159,6 +242,11 @@ table Concurrent | arguments: Str {
 test "two commands at once act as if one ran after the other" (
   first: Concurrent,
   second: Concurrent,
+  is_large: Bool,
 ) with scenarios {
-  with_shop(() => check_concurrent(first.arguments, second.arguments, reads: reads))
+  if is_large {
+    with_large_shop(() => check_concurrent(first.arguments, second.arguments, reads: reads))
+  } else {
+    with_shop(() => check_concurrent(first.arguments, second.arguments, reads: reads))
+  }
 }

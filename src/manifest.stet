@@ -1,9 +1,12 @@
-// The small file that says what a store holds. It names the root of every tree, so replacing it
-// changes them all at once.
+// The small file that says what a store holds. It names every segment and its dead rows, so
+// replacing it changes the products and all their indexes at once.
 import bytes { Bytes }
 import crc
+import ./index { PageEntries }
+import ./legacy
 import ./page_file { Damaged }
-import ./tree { PageEntries, Tree }
+import ./rows { Rows }
+import ./segment { Segment }
 
 const name_characters = ascii_set_where(c => c is 'a'..='z' | 'A'..='Z' | '0'..='9' | '_')
 
@@ -12,38 +15,67 @@ pub fn is_measure_name(name: Str) -> Bool {
   not name.is_empty() and name != "id" and name.bytes.all(byte => name_characters.has(byte))
 }
 
-pub data Measure { name: Text, index: Tree = Tree {} }
-
-pub data Manifest {
-  measures: List<Measure>,
+// What a manifest says. Each product is either recent, or is live in just one segment.
+pub data Contents {
+  measures: List<Text>,
   page_entries: PageEntries,
-  products: Tree = Tree {},  // A row for each product, with its value of each measure.
-  product_count: Size = 0,
-  generation: Size = 0,     // Which pages file the trees are in.
-  size: Size = 0,           // How much of that file is committed.
-  garbage_bytes: Size = 0,  // How much of that is no longer in any tree.
+  segments: List<Segment> = [],  // Oldest first, which is also largest first.
+  recent: Rows,                  // The last few products to be edited, too few to index yet.
+  generation: Size = 0,          // Which pages file the segments are in.
+  size: Size = 0,                // How much of that file is committed.
 }
 
-pub Manifest is Bytes { is_saved = true }
+pub Contents is Bytes { is_saved = true }
 
-pub fn Manifest.encode(self) -> List<u8> {
+pub fn Contents.new(measures: [Text], page_entries: PageEntries) -> Contents {
+  Contents { measures: copy measures, page_entries, recent: Rows.empty(measures.size) }
+}
+
+pub fn Contents.product_count(self) -> Size {
+  @recent.size() + @segments.sum(stored => stored.live_count())
+}
+
+// How much of the committed file is no longer in use.
+pub fn Contents.garbage_bytes(self) -> Size { @size - @segments.sum(stored => stored.used_bytes()) }
+
+// The checksum's seed tells the formats apart.
+const current_seed = 2
+const legacy_seed = 0
+
+pub fn Contents.encode(self) -> List<u8> {
   body = bytes.encode(self)
-  concat([crc.crc32c(0, body).be_bytes(), body])
+  concat([crc.crc32c(current_seed, body).be_bytes(), body])
 }
 
-pub fn decode(data: [u8]) -> Manifest {
-  if data.size < 4 or data.be32(0) != crc.crc32c(0, data[4..]) {
-    fail Damaged { detail: "the manifest has the wrong checksum" }
+pub type Decoded = current(Contents) | legacy(legacy.Manifest)
+
+pub fn Decoded.generation(self) -> Size {
+  match self {
+    :current(manifest) => manifest.generation
+    :legacy(manifest) => manifest.generation
   }
-
-  bytes.try_decode<Manifest>(data[4..])
-    else fail Damaged { detail: "the manifest can't be decoded" }
 }
+
+pub fn decode(data: [u8]) -> Decoded {
+  if is_sealed_with(current_seed, data) {
+    :current(bytes.try_decode<Contents>(data[4..]) else fail damage("can't be decoded"))
+  } else if is_sealed_with(legacy_seed, data) {
+    :legacy(bytes.try_decode<legacy.Manifest>(data[4..]) else fail damage("can't be decoded"))
+  } else {
+    fail damage("has the wrong checksum")
+  }
+}
+
+fn is_sealed_with(seed: u32, data: [u8]) -> Bool {
+  data.size >= 4 and data.be32(0) == crc.crc32c(seed, data[4..])
+}
+
+fn damage(problem: Str) -> Damaged { Damaged { detail: "the manifest {problem}" } }
 
 test "a manifest reads back, unless any byte is changed or cut off" {
-  manifest = Manifest { measures: [Measure { name: "rating" }], page_entries: 3, size: 70 }
+  manifest = Contents { ..Contents.new(["rating"], 3), size: 70 }
   var data = manifest.encode()
-  expect decode(data) == manifest
+  expect decode(data) == :current(manifest)
 
   at = each(0..data.size)
   expect decode(data[..at]) fails Damaged { .. }

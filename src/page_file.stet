@@ -15,11 +15,9 @@ pub const seal_bytes = 4
 
 fn seal_for(content: [u8], at: Int, salt: u32) -> u32 { crc.crc32c(salt ^ u32.wrap(at), content) }
 
-type Source = file(io.File) | memory(List<u8>)
+pub type Reader { file: io.File }
 
-pub type Reader { source: Source }
-
-pub fn Reader.open(path: Path) -> Reader { Reader { source: :file(io.open(path)) } }
+pub fn Reader.open(path: Path) -> Reader { Reader { file: io.open(path) } }
 
 // The result has room for a packed list's padding.
 pub fn Reader.read_record(self, link: Link) -> List<u8> {
@@ -44,22 +42,17 @@ pub fn Reader.read_pages(self, at: Int, size: Int, count: Int, salt: u32, edit b
 }
 
 fn Reader.fill(self, at: Int, edit into: [u8]) {
-  match @source {
-    :file(file) => if file.read_at(at, edit into) < into.size { fail @damaged(at, "is cut short") }
-    :memory(bytes) => into.copy_from(bytes[at..at + into.size])
-  }
+  if @file.read_at(at, edit into) < into.size { fail @damaged(at, "is cut short") }
 }
 
 fn Reader.damaged(self, at: Int, problem: Str) -> Damaged {
-  :file(file) = @source else panic("pages that never left memory can't be damaged")
-  Damaged { detail: "the page at byte {at} of {file.name} {problem}" }
+  Damaged { detail: "the page at byte {at} of {@file.name} {problem}" }
 }
 
 // This is small enough to stay in the processor's cache until it's written.
 const buffer_bytes = 256 << 10
 
-// With no file, it keeps everything in its buffer.
-pub type Writer { file: io.File?, flushed: Size, buffer: List<u8> = [] }
+pub type Writer { file: io.File, flushed: Size, buffer: List<u8> = [] }
 
 // Opens the file to add to it at `end`. Anything past that was left by an edit that didn't finish,
 // and is cut off, since after a failed sync those bytes can't be trusted even if they're rewritten.
@@ -69,15 +62,6 @@ pub fn Writer.open(path: Path, end: Size) -> Writer {
   if size < end { fail Damaged { detail: "{file.name} is cut short" } }
   if size > end { file.resize(end) }
   Writer { file, flushed: end }
-}
-
-pub fn Writer.in_memory() -> Writer { Writer { file: none, flushed: 0 } }
-
-// Reads what a Writer that has no file was given.
-pub fn Writer.into_reader(take self) -> Reader {
-  require @file is none
-
-  Reader { source: :memory(take @buffer) }
 }
 
 pub fn Writer.end(self) -> Size { @flushed + @buffer.size }
@@ -102,14 +86,12 @@ pub fn Writer.finish(edit self) -> Size {
   claim if succeeds { io.File.sync returned _ }
 
   @flush()
-  file = @file else panic("only a file can be made durable")
-  file.sync()
+  @file.sync()
   @flushed
 }
 
 fn Writer.flush(edit self) {
-  file = @file else return
-  file.write_at(@flushed, @buffer)
+  @file.write_at(@flushed, @buffer)
   @flushed += @buffer.size
   @buffer.clear()
 }

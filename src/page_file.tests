@@ -24,14 +24,10 @@ fn read_samples(reader: Reader, link: Link) -> List<u8> {
   concat([buffer[..3], buffer[page_size..page_size + 3], reader.read_record(link)])
 }
 
-test "pages and records read back as they were written, from a file or from memory" {
+test "pages and records read back as they were written" {
   first = append(0)
   second = append(first.at + first.size)
   expect read_samples(Reader.open("pages"), each(first, second)) == "onetworecord".bytes
-
-  var writer = Writer.in_memory()
-  link = add_samples(edit writer)
-  expect read_samples(writer.into_reader(), link) == "onetworecord".bytes
 }
 
 test "a writer cuts off what an unfinished edit left" {

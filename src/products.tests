@@ -1,10 +1,14 @@
 import random
-import ./samples { any_rows }
+import system { FakeDisk }
+import ./samples { any_rows, written }
+
+with Fs, Disk, FileInfo, FileControl = FakeDisk.new()
 
 fn stored(rows: Rows) -> (Products, Reader) {
-  var writer = Writer.in_memory()
-  _ = writer.add_record("something before")
-  (write(edit writer, rows), writer.into_reader())
+  written((edit writer) => {
+    _ = writer.add_record("something before")
+    write(edit writer, rows)
+  })
 }
 
 test "products read back all together, or one at a time" (seed: u64) {

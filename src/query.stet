@@ -1,10 +1,11 @@
 // Finds a store's best products, by running the executor on each of its segments.
+import sorted
 import ./answer { Answer, Count, justify }
 import ./executor { Findings, LookupCost }
-import ./page_file { Reader, Writer }
+import ./page_file { Reader }
 import ./products { Cursor }
-import ./rows { Collector }
-import ./scores { Scored, Weight, best_of }
+import ./rows { Rows }
+import ./scores { Scored, Weight, best_of, points_for }
 import ./segment { Segment }
 import ./store { Snapshot }
 
@@ -22,8 +23,9 @@ pub fn top(snapshot: Snapshot, terms: [Term], count: Count, lookup_cost: LookupC
   }
 
   var findings = Findings {}
-  (segments, reader) = segments_of(snapshot)
-  for stored in segments {
+  add_recent(edit findings, snapshot.manifest.recent, weighed, count)
+  reader = snapshot.reader
+  for stored in snapshot.manifest.segments {
     if weighed.is_empty() {
       add_lowest_ids(edit findings, reader, stored, count)
     } else {
@@ -34,23 +36,25 @@ pub fn top(snapshot: Snapshot, terms: [Term], count: Count, lookup_cost: LookupC
   Findings { winners, unseen_bound, seen_bound, reads, lookups } = take findings
   answer =
     justify(winners, unseen_bound, seen_bound, count) else panic("the search stopped too soon")
-  Report { answer, reads, entries: max(weighed.size, 1) * snapshot.manifest.product_count, lookups }
+  Report {
+    answer,
+    reads,
+    entries: max(weighed.size, 1) * snapshot.manifest.product_count(),
+    lookups,
+  }
 }
 
-// Copies the tree of products into a segment in memory.
-fn segments_of(snapshot: Snapshot) -> (List<Segment>, Reader) {
-  var collector = Collector.new(snapshot.manifest.measures.size), writer = Writer.in_memory()
-  snapshot.manifest.products.each_leaf(snapshot.reader, leaf => {
-    for at, key in leaf.keys { collector.add([key.id].list() + leaf.row(at)) }
+// These are in no index, so each one is looked up.
+fn add_recent(edit findings: Findings, recent: Rows, terms: [executor.Term], count: Count) {
+  scored = List.filled_by(recent.size(), row => Scored {
+    id: recent.ids.get(row),
+    score: terms.sum(term => i128(points_for(term.weight, recent.columns[term.column].get(row)))),
   })
 
-  rows = collector.finish()
-  var segments = List<Segment>()
-  if rows.size() > 0 {
-    segments.push(segment.write(edit writer, rows, snapshot.manifest.page_entries))
-  }
-
-  (segments, writer.into_reader())
+  // The best loser gives the bound for the others.
+  best = sorted.smallest(scored, min(count, scored.size) + 1, (a, b) => a.is_ahead_of(b))
+  findings.add_scored(best, count)
+  findings.lookups += scored.size
 }
 
 // With no weights every product scores 0, so the ranking is the order of the rows.

@@ -1,5 +1,6 @@
 // Generated data for other modules' tests.
 import random
+import ./page_file { Reader, Writer }
 import ./rows { Rows }
 import ./scores { Scored, Weight }
 
@@ -47,4 +48,12 @@ pub fn score_all(lines: [List<Int>], weights: [Weight]) -> List<Scored> {
   }
 
   ranking.sorted_by(scored => (-scored.score, scored.id))
+}
+
+// Makes a new file with whatever `add` writes, and opens it to read.
+pub fn written<T, E>(add: fn(edit Writer) -> T fails E) -> (T, Reader) {
+  var writer = Writer.open("pages", 0)
+  added = add(edit writer)
+  _ = writer.finish()
+  (added, Reader.open("pages"))
 }

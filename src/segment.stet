@@ -85,19 +85,25 @@ pub fn DeadRows.has(self, row: Int) -> Bool {
 // In order.
 pub fn DeadRows.list(self) -> List<Int> { (@saved.list() + @unsaved.list()).sorted() }
 
-// Returns the live products that have these rising identifiers, and lists their rows as dead.
-pub fn Segment.take_out(edit self, reader: Reader, ids: Packed) -> Rows {
+// Returns the live products that have these rising identifiers, and their rows.
+pub fn Segment.find_live(self, reader: Reader, ids: Packed) -> (Rows, List<Int>) {
   dead = @dead_rows(reader)
-  var found = Collector.new(@indexes.size), taken = List<Int>()
+  var found = Collector.new(@indexes.size), rows = List<Int>()
   @products.find_all(reader, ids, (row, line) => {
     if dead.has(row) { return }
     found.add(line)
-    taken.push(row)
+    rows.push(row)
   })
 
-  @newly_dead.append(taken)
+  (found.finish(), rows)
+}
+
+// Returns the live products that have these rising identifiers, and lists their rows as dead.
+pub fn Segment.take_out(edit self, reader: Reader, ids: Packed) -> Rows {
+  (found, rows) = @find_live(reader, ids)
+  @newly_dead.extend(rows)
   @newly_dead.sort()
-  found.finish()
+  found
 }
 
 // Moves the newly dead rows out of the Segment and into the file.

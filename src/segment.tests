@@ -23,7 +23,7 @@ test "a product is taken out only once, whether or not its row was saved as dead
 
 test "a wide segment takes room in proportion to its measures" {
   sizes = [20, 40].map(width => {
-    var writer = Writer.in_memory()
+    var writer = Writer.open("pages", 0)
     write(edit writer, sample(width), 100).byte_size
   })
 

@@ -6,7 +6,6 @@ import arrays
 import csv
 import io
 import ./rows { Collector, Rows }
-import ./store { Snapshot }
 
 pub data Sheet { measures: List<Text>, rows: Rows }
 pub data BadLine { line: Size, problem: Text }
@@ -165,16 +164,14 @@ inline fn leading_digits(word: u64) -> (u64, Int) {
 }
 
 // Writes every product in order of identifier, a piece at a time.
-pub fn write<E>(snapshot: Snapshot, add: fn([u8]) fails E) {
-  add("id,{snapshot.manifest.measures.map(measure => measure.name).join(",")}\n")
-  snapshot.manifest.products.each_leaf(snapshot.reader, leaf => {
-    var lines = ""
-    for at, key in leaf.keys {
-      lines.add("{key.id}")
-      for value in leaf.row(at) { lines.add(",{value}") }
-      lines.push('\n')
-    }
-
-    add(lines)
-  })
+pub fn write<E>(measures: [Text], rows: Rows, add: fn([u8]) fails E) {
+  add("id,{measures.join(",")}\n")
+  var line = ""
+  for row in 0..rows.size() {
+    line.clear()
+    line.add("{rows.ids.get(row)}")
+    for column in rows.columns { line.add(",{column.get(row)}") }
+    line.push('\n')
+    add(line)
+  }
 }

@@ -1,11 +1,13 @@
 // A store is a folder with a manifest and a file of pages. This module creates one and reads it.
 import file_trees
 import io
-import ./manifest { Manifest, Measure, is_measure_name }
-import ./page_file { Damaged }
-import ./pages { Key, Reader }
+import ./index { PageEntries, default_page_entries }
+import ./legacy
+import ./manifest { Decoded, Contents, is_measure_name }
+import ./packed { Packed }
+import ./page_file { Damaged, Reader }
+import ./rows { Rows }
 import ./scores { Id }
-import ./tree { PageEntries }
 
 // A request that doesn't fit the store. Nothing was changed.
 pub type Refusal =
@@ -25,9 +27,6 @@ pub fn generation_of(name: Str) -> Size? {
   if pages_name(generation) == name { generation } else { none }
 }
 
-// The tree of products is ordered by identifier alone.
-pub fn product_key(id: Id) -> Key { Key { value: 0, id } }
-
 pub fn create(folder: Path, names: [Text], page_entries: PageEntries) {
   for at, name in names {
     if not is_measure_name(name) { fail Refusal.bad_measure_name(name) }
@@ -41,8 +40,7 @@ pub fn create(folder: Path, names: [Text], page_entries: PageEntries) {
   }
 
   io.save("{folder}/{pages_name(0)}", [])
-  measures = names.map(name => Measure { name })
-  io.save("{folder}/manifest", Manifest { measures, page_entries }.encode())
+  io.save("{folder}/manifest", Contents.new(names, page_entries).encode())
 }
 
 fn is_left_by_create(name: Str, size: Size) -> Bool {
@@ -50,25 +48,48 @@ fn is_left_by_create(name: Str, size: Size) -> Bool {
 }
 
 // The store as it was at one moment. Later edits don't show in it, and don't wait for it.
-pub type Snapshot { pub manifest: Manifest, pub reader: Reader }
+//
+// If it's in the legacy format, it has no segments and all of its products count as recent.
+pub type Snapshot {
+  pub manifest: Contents,
+  pub reader: Reader,
+  pub legacy: legacy.Manifest? = none,
+}
 
 pub fn Snapshot.open(folder: Path) -> Snapshot {
   var current = read_manifest(folder)
   loop {
-    name = pages_name(current.generation)
+    name = pages_name(current.generation())
     reader = Reader.open("{folder}/{name}") catch io.Error { reason: :missing, .. } {
       // A compaction may have moved the store to a new file since the manifest was read.
       latest = read_manifest(folder)
-      if latest.generation == current.generation { fail Damaged { detail: "{name} is missing" } }
+      if latest.generation() == current.generation() {
+        fail Damaged { detail: "{name} is missing" }
+      }
+
       current = latest
       continue
     }
 
-    return Snapshot { manifest: current, reader }
+    return match take current {
+      :current(manifest) => Snapshot { manifest, reader }
+      :legacy(trees) => Snapshot { manifest: converted(trees, reader), reader, legacy: trees }
+    }
   }
 }
 
-fn read_manifest(folder: Path) -> Manifest {
+fn converted(trees: legacy.Manifest, reader: Reader) -> Contents {
+  is_default = trees.page_entries == legacy.default_page_entries
+  Contents {
+    measures: trees.measures.map(measure => measure.name),
+    page_entries: if is_default { default_page_entries } else { trees.page_entries },
+    recent: trees.read_products(reader),
+    generation: trees.generation,
+    size: trees.size,
+  }
+}
+
+fn read_manifest(folder: Path) -> Decoded {
   data = io.read("{folder}/manifest") catch io.Error { reason: :missing, .. } {
     fail Refusal.not_a_store
   }
@@ -80,8 +101,7 @@ fn read_manifest(folder: Path) -> Manifest {
 pub fn Snapshot.columns_of(self, names: [Text]) -> List<Int> {
   var columns = List<Int>()
   for name in names {
-    column = @manifest.measures.find_where(measure => measure.name == name)
-      else fail Refusal.unknown_measure(name)
+    column = @manifest.measures.find(name) else fail Refusal.unknown_measure(name)
     if columns.has(column) { fail Refusal.repeated_measure(name) }
     columns.push(column)
   }
@@ -90,6 +110,22 @@ pub fn Snapshot.columns_of(self, names: [Text]) -> List<Int> {
 }
 
 // Returns the product's value of each measure.
-pub fn Snapshot.get(edit self, id: Id) -> List<Int>? {
-  @manifest.products.get(edit @reader, product_key(id))
+pub fn Snapshot.get(self, id: Id) -> List<Int>? {
+  if @manifest.recent.ids.find(id) is some(row) { return @manifest.recent.values_at(row) }
+  for stored in @manifest.segments {
+    (found, _) = stored.find_live(@reader, Packed.of_list([id]))
+    if found.size() > 0 { return found.values_at(0) }
+  }
+
+  none
+}
+
+// Returns the recent products, and the live ones of the segments from `first` on.
+pub fn Snapshot.products_from(self, first: Int) -> Rows {
+  var rows = copy @manifest.recent
+  for stored in reverse @manifest.segments[first..] {
+    rows = stored.products.read_all(@reader).merged(stored.dead_rows(@reader).list(), rows)
+  }
+
+  rows
 }

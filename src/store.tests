@@ -4,7 +4,7 @@ with Fs, Disk, FileInfo, FileControl = FakeDisk.new()
 
 test "a new store has its measures and no products" {
   create("shop", ["rating", "discount"], 3)
-  var snapshot = Snapshot.open("shop")
+  snapshot = Snapshot.open("shop")
   expect snapshot.get(1) is none
   expect snapshot.columns_of(["discount", "rating"]) == [1, 0]
   expect snapshot.columns_of(["price"]) fails Refusal.unknown_measure("price")
