@@ -240,7 +240,7 @@ fn Search.read_survivors(edit self, lane: Int, stretch: Stretch) {
   others = @frontier_apart_from(lane)
   var examined = 0
   while @survivors.get(examined) is some(at) and @leaves_threat(others, lane, at) {
-    @examine(lane, at)
+    @examine_survivor(lane, at)
     examined += 1
   }
 
@@ -254,7 +254,7 @@ fn Search.read_survivors(edit self, lane: Int, stretch: Stretch) {
   }
 
   at = @lanes[lane].position_at(last)
-  if @survivors.get(examined) == at { @examine(lane, at) }
+  if @survivors.get(examined) == at { @examine_survivor(lane, at) }
   @advance_past(lane, at, last)
 }
 
@@ -284,8 +284,14 @@ inline fn Search.code_span(self, term: Int, code: Int) -> Span {
   span_of(@lanes[term].index.codebook, @terms[term].weight, code, code)
 }
 
+// The sieve is coarse, so this first repeats its test exactly.
+fn Search.examine_survivor(edit self, lane: Int, at: Int) {
+  span = @span_at(lane, at)
+  if not (@best_loss() is some(loss) and span.ceiling < loss) { @examine(lane, at, span) }
+}
+
 // Records what an entry says about its product.
-fn Search.examine(edit self, lane: Int, at: Int) {
+fn Search.examine(edit self, lane: Int, at: Int, span: Span) {
   Scored { id: row, score: points } = @entry_at(lane, at)
   if @standings.span_of(row) is some(known) {
     if known.floor == known.ceiling { return }
@@ -300,15 +306,21 @@ fn Search.examine(edit self, lane: Int, at: Int) {
   } else if @dead.has(row) {
     @dead_reads += 1
   } else {
-    var span = Span { floor: points, ceiling: points }
-    for other in 0..@lanes.size {
-      if other == lane { continue }
-      coded = @code_span(other, @code_at(lane, at, other))
-      span = Span { floor: span.floor + coded.floor, ceiling: span.ceiling + coded.ceiling }
-    }
-
     @standings.meet(row, span)
   }
+}
+
+// What an entry says about its product's score, by itself.
+inline fn Search.span_at(self, lane: Int, at: Int) -> Span {
+  points = @entry_at(lane, at).score
+  var span = Span { floor: points, ceiling: points }
+  for other in 0..@lanes.size {
+    if other == lane { continue }
+    coded = @code_span(other, @code_at(lane, at, other))
+    span = Span { floor: span.floor + coded.floor, ceiling: span.ceiling + coded.ceiling }
+  }
+
+  span
 }
 
 // Once only partly seen products could displace a leader, they're looked up. But if reading all
@@ -326,7 +338,7 @@ fn Search.read_past_rivals(edit self, reader: Reader, lookup_cost: LookupCost) {
 
 fn Search.read_one(edit self, reader: Reader, lane: Int) {
   at = @lanes[lane].next_stretch(reader, 1).from
-  @examine(lane, at)
+  @examine(lane, at, @span_at(lane, at))
   @advance_past(lane, at, @lanes[lane].depth)
 }
 

@@ -133,6 +133,7 @@ pub inline fn Page.codes(self, list: Int) -> [u8] { @content[@codes_at + list * 
 
 // The positions that have the same value as this one, from the first to just past the last.
 pub fn Page.run_around(self, at: Int) -> (Int, Int) {
+  if @values.bits == 0 { return (0, @size) }
   value = @value(at)
   (
     first_where(0, at, other => @value(other) == value),

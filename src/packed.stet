@@ -142,11 +142,15 @@ pub fn Packed.find(self, number: Int) -> Int? {
 // Returns the first position in `from..to` that passes, or `to`. Once one passes, all the later
 // ones have to.
 pub inline fn first_where(from: Int, to: Int, passes: fn(Int) -> Bool) -> Int {
-  var low = from, high = to
-  while low < high {
-    middle = low + (high - low) / 2
-    if passes(middle) { high = middle } else { low = middle + 1 }
+  if from >= to { return from }
+
+  // The answer is from `low` to `low + size`. The steps have no branch to mispredict.
+  var low = from, size = to - from
+  while size > 1 {
+    half = size / 2
+    low += half * Int(not passes(low + half - 1))
+    size -= half
   }
 
-  low
+  low + Int(not passes(low))
 }

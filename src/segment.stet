@@ -2,9 +2,10 @@
 // a product is changed or removed, its row is only listed as dead.
 import ./index { Builder, Index, PageEntries }
 import ./lane { Direction, Lane }
-import ./packed { Packed, Packing }
+import ./packed { Packed }
 import ./page_file { Link, Reader, Writer }
 import ./products { Products }
+import ./row_set { RowSet }
 import ./rows { Collector, Rows }
 import ./sketch { Sketch }
 
@@ -21,7 +22,7 @@ pub data Segment {
   newly_dead: List<Int> = [],  // More dead rows, in order, which are too few to write out yet.
 }
 
-// A packed list of rising rows.
+// Where a RowSet is in the file.
 pub data SavedRows { count: Size, link: Link }
 
 pub fn write(edit writer: Writer, rows: Rows, page_entries: PageEntries) -> Segment {
@@ -65,22 +66,18 @@ pub fn Segment.lane(self, reader: Reader, column: Int, direction: Direction) -> 
 // Which of the lists of codes in the pages of one column's index is for the other column.
 pub fn carried_list(index_column: Int, other: Int) -> Int { other - Int(other > index_column) }
 
-pub type DeadRows { saved: Packed, unsaved: Packed }
+pub type DeadRows { saved: RowSet, unsaved: RowSet }
 
 pub fn Segment.dead_rows(self, reader: Reader) -> DeadRows {
   saved = match @dead {
-    some(rows) => Packed.of_bytes(rows.count, @row_packing(), reader.read_record(rows.link))
-    none => Packed.empty()
+    some(rows) => RowSet.of_bytes(@size(), rows.count, reader.read_record(rows.link))
+    none => RowSet.of(@size(), [])
   }
 
-  DeadRows { saved, unsaved: Packed.of_list(@newly_dead) }
+  DeadRows { saved, unsaved: RowSet.of(@size(), @newly_dead) }
 }
 
-fn Segment.row_packing(self) -> Packing { Packing.new(0, @size() - 1) }
-
-pub fn DeadRows.has(self, row: Int) -> Bool {
-  @saved.find(row) is not none or @unsaved.find(row) is not none
-}
+pub fn DeadRows.has(self, row: Int) -> Bool { @saved.has(row) or @unsaved.has(row) }
 
 // In order.
 pub fn DeadRows.list(self) -> List<Int> { (@saved.list() + @unsaved.list()).sorted() }
@@ -110,6 +107,6 @@ pub fn Segment.take_out(edit self, reader: Reader, ids: Packed) -> Rows {
 pub fn Segment.save_dead_rows(edit self, reader: Reader, edit writer: Writer) {
   if @newly_dead.is_empty() { return }
   all = @dead_rows(reader).list()
-  link = writer.add_record(Packed.of(all.size, @row_packing(), at => all[at]).as_bytes())
+  link = writer.add_record(RowSet.of(@size(), all).as_bytes())
   (@dead, @newly_dead) = (SavedRows { count: all.size, link }, [])
 }
