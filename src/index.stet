@@ -1,5 +1,5 @@
 // A measure's sorted index. Its entries are in order of value, and then of row. A page has their
-// values, then their rows, and then a byte for each entry from each list of codes that it carries.
+// values, then their rows, and then a list of their codes for each column that it carries.
 //
 // A run of equal values is either inside one page, or has pages to itself. That lets it be read by
 // rising row from either end of the index.
@@ -7,7 +7,7 @@ import bytes { Bytes }
 import ./ordering { sort_positions }
 import ./packed { Packed, Packing, first_where }
 import ./page_file { Damaged, Link, Reader, Writer, seal_bytes }
-import ./sketch { Codebook }
+import ./sketch { CodeGrid, Codebook }
 
 // The most entries in a page.
 pub type PageEntries = Int where it >= 3, "has to be at least 3"
@@ -34,13 +34,14 @@ pub fn Builder.new(page_entries: PageEntries, salt: u32) -> Builder {
   Builder { page_entries, salt }
 }
 
-// Adds the index of these values, with its entries' codes from each of the lists.
+// Adds the index of these values, whose entries carry their rows' codes for the `carried` columns.
 pub fn Builder.write(
   edit self,
   edit writer: Writer,
   values: Packed,
   codebook: Codebook,
-  carried: [[u8]],
+  codes: CodeGrid,
+  carried: [Int],
 ) -> Link {
   sort_positions(values, edit @order)
   row_packing = packing_for_rows(values.size)
@@ -50,9 +51,9 @@ pub fn Builder.write(
     rows = @order[start..page_end(values, @order, start, @page_entries)]
     packing = Packing.new(values.get(rows[0]), values.get(rows[rows.size - 1]))
     writer.add_page(@salt, (edit page) => {
-      packing.append(edit page, rows.size, at => values.get(rows[at]))
+      packing.append(edit page, rows.size, at => values.get_at_step(rows, at))
       row_packing.append(edit page, rows.size, at => rows[at])
-      for codes in carried { add_codes(edit page, codes, rows) }
+      if not carried.is_empty() { codes.append_for(rows, carried, edit page) }
     })
 
     start += rows.size
@@ -84,12 +85,6 @@ fn page_end(values: Packed, order: [u32], start: Int, page_entries: PageEntries)
   if end == order.size { return end }
   next = values.get(order[end])
   if next == first { end } else { first_where(start, end, at => values.get(order[at]) == next) }
-}
-
-fn add_codes(edit page: List<u8>, codes: [u8], rows: [u32]) {
-  start = page.size
-  page.grow_by(rows.size, 0)
-  for at, edit code in page[start..] { code = codes[rows[at]] }
 }
 
 pub fn Index.read_from(reader: Reader, link: Link) -> Index {

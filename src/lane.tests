@@ -3,7 +3,7 @@ import system { FakeDisk }
 import ./index { Builder, PageEntries }
 import ./packed { Packed }
 import ./samples { any_numbers, written }
-import ./sketch { Sketch }
+import ./sketch { CodeGrid, Sketch }
 
 with Fs, Disk, FileInfo, FileControl = FakeDisk.new()
 
@@ -17,9 +17,9 @@ fn scanned(
 ) -> List<(Int, Int)> {
   packed = Packed.of_list(values)
   Sketch { codebook, codes } = Sketch.of(packed)
-  var builder = Builder.new(page_entries, 5)
-  (link, reader) =
-    written((edit writer) => builder.write(edit writer, packed, codebook, [codes[..]]))
+  var builder = Builder.new(page_entries, 5), grid = CodeGrid.new(values.size, 2)
+  grid.set_column(1, codes)
+  (link, reader) = written((edit writer) => builder.write(edit writer, packed, codebook, grid, [1]))
 
   var lane = Lane.new(Index.read_from(reader, link), direction), found = List<(Int, Int)>()
   while lane.entries_left() > 0 {

@@ -7,6 +7,9 @@ const max_digit_bits = 12
 // A group this small is left to insertion sort.
 const small_group = 16
 
+// The numbers of about this many positions can wait in the cache.
+const cached_positions = 1024
+
 // Sets `order` to the positions by rising number. Those of equal numbers stay in order.
 pub fn sort_positions(numbers: Packed, edit order: List<u32>) {
   order.truncate(numbers.size)
@@ -76,6 +79,7 @@ fn finish_groups(
 fn sort_group(numbers: Packed, bits: Int, edit group: [u32], edit spare: List<u32>) {
   spare.clear()
   spare.extend(group)
+  for position in group.first_items(cached_positions) { numbers.prefetch(position) }
   digit = Digit.highest(bits, group.size)
   ends = distribute(numbers, digit, at => spare[at], edit group)
   finish_groups(numbers, digit.shift, ends, edit group, edit spare)

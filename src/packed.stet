@@ -95,6 +95,20 @@ pub inline fn Packed.fitted(size: Size, number_at: fn(Int) -> Int) -> Packed {
   Packed.of(size, Packing.fitting(size, number_at), number_at)
 }
 
+// Asks for each number once. They have to fit `packing`, and are packed again if fewer bits will
+// do.
+pub inline fn Packed.within(size: Size, packing: Packing, number_at: fn(Int) -> Int) -> Packed {
+  var low = packing.high, high = packing.low
+  loose = Packed.of(size, packing, at => {
+    number = number_at(at)
+    (low, high) = (min(low, number), max(high, number))
+    number
+  })
+
+  if size == 0 or packing.bits == 0 or Packing.new(low, high).bits == packing.bits { return loose }
+  Packed.of(size, Packing.new(low, high), at => loose.get(at))
+}
+
 pub fn Packed.of_list(numbers: [Int]) -> Packed { Packed.fitted(numbers.size, at => numbers[at]) }
 
 // Takes what `Packing.append` wrote.
@@ -123,9 +137,32 @@ pub inline fn Packed.offset_at(self, at: Int) -> u64 {
 
 pub fn Packed.list(self) -> List<Int> { List.filled_by(@size, at => @get(at)) }
 
+// How many steps ahead to ask for memory that's read in no order.
+pub const prefetch_steps = 32
+
+pub inline fn Packed.prefetch(self, at: Int) { @bytes.prefetch((at * @packing.bits) >> 3) }
+
+// Returns the number at `positions[step]`, for a loop that takes each step in turn.
+pub inline fn Packed.get_at_step(self, positions: [u32], step: Int) -> Int {
+  if positions.get(step + prefetch_steps) is some(later) { @prefetch(later) }
+  @get(positions[step])
+}
+
 // Returns the numbers at these positions.
 pub fn Packed.select(self, positions: [u32]) -> Packed {
-  Packed.of(positions.size, @packing, at => @get(positions[at]))
+  Packed.of(positions.size, @packing, step => @get_at_step(positions, step))
+}
+
+// Puts lists end to end. All but the last have to fill whole bytes, as any multiple of 8 does.
+pub fn Packed.joined(take parts: List<Packed>) -> Packed {
+  require parts.size > 0, parts[..parts.size - 1].all(part => part.size % 8 == 0)
+
+  var packing: Packing = parts[0].packing, bytes = List<u8>()
+  for part in parts { packing = packing.union(part.packing) }
+  size = parts.sum(part => part.size)
+  bytes.reserve_exact(packing.byte_size(size) + padding)
+  for part in take parts { packing.append(edit bytes, part.size, at => part.get(at)) }
+  Packed.of_bytes(size, packing, bytes)
 }
 
 // For a sorted list, returns how many of its numbers are below `number`.

@@ -28,3 +28,10 @@ test "a sorted list can be searched" (numbers: List<i8>, wanted: i8) {
   expect Packed.of_list(sorted).count_below(wanted) == sorted.count(number => number < wanted)
   expect Packed.of_list(sorted).find(wanted) == sorted.find(wanted)
 }
+
+test "a loose packing is tightened" (numbers: List<Int>) {
+  packed =
+    Packed.within(numbers.size, Packing.new(Int.min_value(), Int.max_value()), at => numbers[at])
+  expect packed.list() == numbers
+    and packed.as_bytes().size == Packed.of_list(numbers).as_bytes().size
+}

@@ -51,71 +51,74 @@ fn Products.page_bytes(self) -> Size { @packings.sum(packing => slice_bytes(pack
 
 fn Products.chunk_pages(self) -> Size { chunk_bytes.ceil_div(@page_bytes()) }
 
-pub fn Products.read_all(self, reader: Reader) -> Rows { @read_pages(reader, 0, @page_count()) }
-
-fn Products.read_pages(self, reader: Reader, from: Int, to: Int) -> Rows {
-  var columns = @packings.map(_ => List<u8>()), buffer = List<u8>()
+pub fn Products.read_all(self, reader: Reader) -> Rows {
+  var cursor = Cursor.new(self), columns = @packings.map(_ => List<u8>())
   for at, edit column in columns {
-    column.reserve_exact((to - from) * slice_bytes(@packings[at]) + padding)
+    column.reserve_exact(@page_count() * slice_bytes(@packings[at]) + padding)
   }
 
-  (page_bytes, chunk_pages) = (@page_bytes(), @chunk_pages())
-  var first = from
-  while first < to {
-    count = min(chunk_pages, to - first)
-    reader.read_pages(@at + first * page_bytes, page_bytes, count, @salt, edit buffer)
-    var start = 0
+  while cursor.to_page < @page_count() {
+    cursor.load(reader, cursor.to_page, min(cursor.to_page + @chunk_pages(), @page_count()))
     for at, edit column in columns {
       size = slice_bytes(@packings[at])
-      for page in 0..count { column.extend(buffer[page * page_bytes + start..][..size]) }
-      start += size
+      for page in cursor.from_page..cursor.to_page { column.extend(cursor.slice(page, at)[..size]) }
     }
-
-    first += count
   }
 
-  size = min(to * page_rows, @size) - from * page_rows
   var packed = List.filled_by(columns.size, at => {
-    columns[at].truncate(@packings[at].byte_size(size))
-    Packed.of_bytes(size, @packings[at], columns[at].take())
+    columns[at].truncate(@packings[at].byte_size(@size))
+    Packed.of_bytes(@size, @packings[at], columns[at].take())
   })
 
   ids = packed.remove(0)
   Rows { ids, columns: packed }
 }
 
-// Reads single products, and keeps the page of the last one.
+// Reads single products, and keeps the pages that it read last.
 pub type Cursor {
   pub readonly products: Products,
-  starts: List<Size>,  // Where each column's slice is in a page, and then where the page ends.
-  row: Int? = none,
-  page: List<u8> = [],
+  starts: List<Size>,  // Where each column's slice is in a page.
+  page_bytes: Size,
+  row: Int = 0,
+  from_page: Int = 0,
+  to_page: Int = 0,
+  content: List<u8> = [],
 }
 
 pub fn Cursor.new(products: Products) -> Cursor {
   var starts: List<Size> = [0]
   for at, packing in products.packings { starts.push(starts[at] + slice_bytes(packing)) }
-  Cursor { products, starts }
+  Cursor { products, starts, page_bytes: products.page_bytes() }
+}
+
+fn Cursor.load(edit self, reader: Reader, from_page: Int, to_page: Int) {
+  (@from_page, @to_page) = (from_page, from_page)  // It has no pages if the read fails.
+  at = @products.at + from_page * @page_bytes
+  reader.read_pages(at, @page_bytes, to_page - from_page, @products.salt, edit @content)
+  @to_page = to_page
 }
 
 pub fn Cursor.move_to(edit self, reader: Reader, row: Int) {
   require 0 <= row < @products.size
 
-  if not (@row.take() is some(last) and last / page_rows == row / page_rows) {
-    size = @starts[@starts.size - 1] + seal_bytes
-    reader.read_pages(@products.at + row / page_rows * size, size, 1, @products.salt, edit @page)
-  }
-
+  page = row / page_rows
+  if not (@from_page <= page < @to_page) { @load(reader, page, page + 1) }
   @row = row
 }
 
-pub fn Cursor.id(self) -> Id { @cell(0) }
+pub fn Cursor.id(self) -> Id { @cell(@row, 0) }
 
-pub fn Cursor.value(self, column: Int) -> Int { @cell(column + 1) }
+pub fn Cursor.value(self, column: Int) -> Int { @cell(@row, column + 1) }
 
-fn Cursor.cell(self, at: Int) -> Int {
-  row = @row else panic("a cursor is moved to a row before it's read")
-  @products.packings[at].get(@page[@starts[at]..], row % page_rows)
+inline fn Cursor.cell(self, row: Int, at: Int) -> Int {
+  @products.packings[at].get(@slice(row / page_rows, at), row % page_rows)
+}
+
+// The content from the start of a page's slice of a column.
+inline fn Cursor.slice(self, page: Int, at: Int) -> [u8] {
+  require @from_page <= page < @to_page
+
+  @content[(page - @from_page) * @page_bytes + @starts[at]..]
 }
 
 // Calls `found` with the row and the line of each product that has one of these rising identifiers.
@@ -136,12 +139,14 @@ pub fn Products.find_all(self, reader: Reader, ids: Packed, found: fn(Int, [Int]
       continue
     }
 
-    rows = @read_pages(reader, part.from_page, part.to_page)
+    cursor.load(reader, part.from_page, part.to_page)
+    (first_row, end_row) = (part.from_page * page_rows, min(part.to_page * page_rows, @size))
     for at in part.from_id..part.to_id {
-      line[0] = ids.get(at)
-      row = rows.ids.find(line[0]) else continue
-      for column, values in rows.columns { line[column + 1] = values.get(row) }
-      found(part.from_page * page_rows + row, line)
+      id = ids.get(at)
+      row = first_where(first_row, end_row, other => cursor.cell(other, 0) >= id)
+      if row == end_row or cursor.cell(row, 0) != id { continue }
+      for column, edit cell in line { cell = cursor.cell(row, column) }
+      found(row, line)
     }
   }
 }

@@ -54,8 +54,12 @@ pub fn Rows.merged(take self, dropped: [Int], take newer: Rows) -> Rows {
   self
 }
 
+fn covering(first: Packed, second: Packed) -> Packing {
+  if second.size == 0 { first.packing } else { first.packing.union(second.packing) }
+}
+
 fn pick(first: Packed, second: Packed, picks: [u32]) -> Packed {
-  Packed.fitted(picks.size, at => {
+  Packed.within(picks.size, covering(first, second), at => {
     row = Int(picks[at])
     if row < first.size { first.get(row) } else { second.get(row - first.size) }
   })
@@ -80,17 +84,15 @@ pub fn Rows.update(edit self, columns: [Int], take changes: Rows) {
 
 fn updated(ids: Packed, values: Packed, changed_ids: Packed, changed: Packed) -> Packed {
   var next = 0
-  mixed = Packed.of(ids.size, values.packing.union(changed.packing), row => {
+  Packed.within(ids.size, covering(values, changed), row => {
     if next == changed.size or changed_ids.get(next) != ids.get(row) { return values.get(row) }
     next += 1
     changed.get(next - 1)
   })
-
-  Packed.fitted(mixed.size, row => mixed.get(row))
 }
 
-const block_bits = 11
-const block_lines = 1 << block_bits
+// This is small enough that a block is still in the fastest cache when it's packed.
+const block_lines = 512
 
 // Gathers products in any order. It packs them a block at a time, so they never take much more
 // memory than the result does.
@@ -125,7 +127,7 @@ pub fn Collector.finish(take self) -> Rows {
   if @size == 0 { return Rows.empty(@blocks.size - 1) }
   if not @cells.is_empty() { @pack_block() }
 
-  unsorted = gather(@blocks.remove(0), @size, line => line)
+  unsorted = Packed.joined(@blocks.remove(0))
   var order = List<u32>()
   sort_positions(unsorted, edit order)
   var ids = unsorted.select(order), kept = 0
@@ -140,15 +142,6 @@ pub fn Collector.finish(take self) -> Rows {
   }
 
   var columns = List<Packed>()
-  for blocks in take @blocks { columns.push(gather(blocks, order.size, row => order[row])) }
+  for blocks in take @blocks { columns.push(Packed.joined(blocks).select(order)) }
   Rows { ids, columns }
-}
-
-inline fn gather(blocks: [Packed], size: Size, line_at: fn(Int) -> Int) -> Packed {
-  var packing: Packing = blocks[0].packing
-  for block in blocks { packing = packing.union(block.packing) }
-  Packed.of(size, packing, row => {
-    line = line_at(row)
-    blocks[line >> block_bits].get(line & (block_lines - 1))
-  })
 }

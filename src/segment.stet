@@ -7,11 +7,11 @@ import ./page_file { Link, Reader, Writer }
 import ./products { Products }
 import ./row_set { RowSet }
 import ./rows { Collector, Rows }
-import ./sketch { Sketch }
+import ./sketch { CodeGrid, Sketch, max_grid_width }
 
 // With up to this many measures, each index carries the codes of all the others. That takes room
 // by the square of their number, so a wider store keeps one list for each measure, in row order.
-const max_carrying_width = 8
+const max_carrying_width = max_grid_width
 
 pub data Segment {
   products: Products,
@@ -32,18 +32,24 @@ pub fn write(edit writer: Writer, rows: Rows, page_entries: PageEntries) -> Segm
   stored = products.write(edit writer, rows)
   var builder = Builder.new(page_entries, stored.salt)
   var indexes = List<Link>(), code_lists = List<Link>()
-  if rows.columns.size <= max_carrying_width {
-    sketches = rows.columns.map(values => Sketch.of(values))
+  width = rows.columns.size
+  if width <= max_carrying_width {
+    var grid = CodeGrid.new(rows.size(), width)
+    codebooks = List.filled_by(width, column => {
+      Sketch { codebook, codes } = Sketch.of(rows.columns[column])
+      grid.set_column(column, codes)
+      codebook
+    })
+
     for column, values in rows.columns {
-      var carried = sketches.map(sketch => sketch.codes[..])
-      carried.remove(column)
-      indexes.push(builder.write(edit writer, values, sketches[column].codebook, carried))
+      others = List.filled_by(width, other => other).filter(other => other != column)
+      indexes.push(builder.write(edit writer, values, codebooks[column], grid, others))
     }
   } else {
     for values in rows.columns {
       sketch = Sketch.of(values)
       code_lists.push(writer.add_record(sketch.codes))
-      indexes.push(builder.write(edit writer, values, sketch.codebook, []))
+      indexes.push(builder.write(edit writer, values, sketch.codebook, CodeGrid.new(0, 0), []))
     }
   }
 

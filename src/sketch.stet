@@ -3,7 +3,7 @@
 //
 // The choice of ranges only affects how close those bounds are.
 import arrays
-import ./packed { Packed, Packing, distance, first_where }
+import ./packed { Packed, Packing, distance, first_where, prefetch_steps }
 
 pub const code_count = 256
 
@@ -12,22 +12,12 @@ pub data Codebook { lows: Packed, highs: Packed }
 
 pub data Sketch { codebook: Codebook, codes: List<u8> }
 
-// Up to this many bits, it's quicker to look up a value's code than to search for it.
-const max_table_bits = 16
-
 pub fn Sketch.of(values: Packed) -> Sketch {
   require values.size > 0
 
   cuts = cuts_for(values)
   var lows = [u64.max_value(); code_count], highs = [u64(0); code_count]
-  var codes = List.filled(values.size, u8(0))
-  if values.packing.bits <= min(max_table_bits, values.size.bit_width()) {
-    by_offset = List.filled_by(1 << values.packing.bits, offset => code_of(cuts, u64(offset)))
-    for row, edit code in codes { code = by_offset[Int(values.offset_at(row))] }
-  } else {
-    for row, edit code in codes { code = code_of(cuts, values.offset_at(row)) }
-  }
-
+  codes = codes_for(values, cuts)
   for row, code in codes {
     offset = values.offset_at(row)
     if offset < lows[code] { lows[code] = offset }
@@ -53,11 +43,60 @@ pub fn Sketch.of(values: Packed) -> Sketch {
 // Where each code's range starts, as a distance from the packing's low end.
 type Cuts = [u64; code_count]
 
+// Looking codes up is quicker than searching for them, if the table isn't longer than the values.
+fn codes_for(values: Packed, cuts: Cuts) -> List<u8> {
+  last_cut = cuts[code_count - 1]
+  if last_cut >= u64(values.size) {
+    return List.filled_by(values.size, row => code_of(cuts, values.offset_at(row)))
+  }
+
+  var by_offset = List<u8>()
+  for code in 1..code_count { by_offset.grow_to(Int(cuts[code]), u8(code - 1)) }
+  by_offset.push(code_count - 1)
+  List.filled_by(values.size, row => by_offset[Int(min(values.offset_at(row), last_cut))])
+}
+
 // Returns the last code whose range starts at or below the offset.
 inline fn code_of(cuts: Cuts, offset: u64) -> u8 {
   var code = u8(0)
   for bit in reverse 0..8 { code |= u8(Int(cuts[code | (1 << bit)] <= offset) << bit) }
   code
+}
+
+// How many columns' codes fit in a word.
+pub const max_grid_width = 8
+
+// Several columns' codes, a row at a time, so that one read of memory gets all of a row's.
+pub type CodeGrid { width: Int, codes: List<u8> }
+
+pub fn CodeGrid.new(size: Size, width: Size) -> CodeGrid {
+  require width <= max_grid_width
+
+  CodeGrid { width, codes: List.filled(size * width + max_grid_width, 0) }
+}
+
+pub fn CodeGrid.set_column(edit self, column: Int, codes: [u8]) {
+  for row, code in codes { @codes[row * @width + column] = code }
+}
+
+// Adds these rows' codes to `out`, for one column after another.
+pub fn CodeGrid.append_for(self, rows: [u32], columns: [Int], edit out: List<u8>) {
+  words = List.filled_by(rows.size, step => {
+    if rows.get(step + prefetch_steps) is some(later) { @codes.prefetch(later * @width) }
+    @codes.load_le64(rows[step] * @width)
+  })
+
+  for column in columns {
+    start = out.size
+    out.grow_by(words.size, 0)
+    copy_byte(words, 8 * column, edit out[start..])
+  }
+}
+
+simd fn copy_byte(words: [u64], shift: Int, edit out: [u8]) {
+  require out.size == words.size, 0 <= shift < 64
+
+  for at in 0..words.size { out[at] = u8.wrap(words[at] >> shift) }
 }
 
 const sample_size = 4096
