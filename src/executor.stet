@@ -143,10 +143,13 @@ fn Search.has_unseen_threat(self) -> Bool {
 // others take one that's this many times shorter.
 const pace_ratio = 64
 
+// Strides grow quickly while a round's overhead matters more than choosing its lane well.
+fn stride_after(reads: Int) -> Int { max(min(3 * reads, 2048), reads / 3) }
+
 // Reads the lanes in step until no unseen product could win.
 fn Search.rule_out_unseen(edit self, reader: Reader, count: Count, lookup_cost: LookupCost) {
   while @has_unseen_threat() {
-    (steepest, stride) = (@steepest_lane(), max(count, @reads() / 3))
+    (steepest, stride) = (@steepest_lane(), max(count, stride_after(@reads())))
     for turn in 0..@lanes.size {
       entries = if turn == 0 { stride } else { stride.ceil_div(pace_ratio) }
       @read_entries(reader, (steepest + turn) % @lanes.size, entries)
