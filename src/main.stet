@@ -104,10 +104,10 @@ fn edit_store<E>(folder: Path, change: fn(edit Editor) fails E) {
 // The input is read before the store is locked, so that a slow pipe holds up no other edit.
 fn load(folder: Path, file: Path?) {
   var loaded = sheet.read_from(io.reader_or_stdin(file))
-  edit_store(
-    folder,
-    (edit editor) => editor.put(loaded.measures, replace(edit loaded.rows, Rows.empty(0))),
-  )
+  edit_store(folder, (edit editor) => {
+    rows = replace(edit loaded.rows, Rows.empty(0))  // The editor would otherwise get a copy.
+    editor.put(loaded.measures, rows)
+  })
 }
 
 fn print_product(folder: Path, id: Id) {

@@ -1,7 +1,6 @@
 // Lists of whole numbers that take only as many bits as their range needs. They have the same
 // bytes in memory and on disk, so any one number can be read without decoding the others.
 
-import arrays
 import bytes { Bytes }
 
 // A number is read with one load of 8 bytes, so that many have to follow the last one.
@@ -10,8 +9,13 @@ pub const padding = 8
 // A number may start at any bit of its first byte, which leaves it 56 bits of a load for sure.
 type Bits = Int where 0 <= it <= 56 or it == 64
 
-const masks: [u64; 65] =
-  arrays.filled_by(bits => if bits == 0 { 0 } else { ~u64(0) >> (64 - bits) })
+const masks = low_bit_masks()
+
+fn low_bit_masks() -> [u64; 65] {
+  var by_width = [u64(0); 65]
+  for bits in 1..=64 { by_width[bits] = ~u64(0) >> (64 - bits) }
+  by_width
+}
 
 // How numbers from `low` to `high` are stored: each as its distance from `low`.
 pub type Packing { pub readonly low: Int, pub readonly high: Int, pub readonly bits: Bits }

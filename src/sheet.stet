@@ -2,7 +2,6 @@
 //
 // Lines that have only numbers and commas are parsed here as they arrive. From the first line that
 // has anything else, the rest is left to the csv library, which also words every mistake.
-import arrays
 import csv
 import io
 import ./rows { Collector, Rows }
@@ -124,7 +123,9 @@ fn add_plain_lines(edit collector: Collector, width: Size, text: [u8]) -> Progre
   done
 }
 
-const powers_of_ten: [u64; 9] = arrays.filled_by(power => u64(10).pow(power))
+const powers_of_ten: [u64; 9] = [
+  1, 10, 100, 1000, 10_000, 100_000, 1_000_000, 10_000_000, 100_000_000,
+]
 
 // Returns the number at `from` and where it ends, or none unless it's up to 19 digits that fit in
 // an Int, with or without a minus sign.

@@ -3,7 +3,6 @@
 // A code's *deficit* is how far its best points are below the best that its measure has. The sieve
 // adds up an entry's deficits in single bytes, always rounding down, and drops the entry only if
 // that's more than a product could afford. So it may keep a loser, but never drops a contender.
-import arrays
 import masks
 import ./scores { Points, Weight, points_for }
 import ./sketch { Codebook }
@@ -46,8 +45,11 @@ pub fn Sieve.new() -> Sieve { Sieve {} }
 
 pub fn Sieve.add_measure(edit self, codebook: Codebook, weight: Weight) {
   best = span_of(codebook, weight, 0, 255).ceiling
-  exact: [i128; 64] =
-    arrays.filled_by(top => best - span_of(codebook, weight, 4 * top, 4 * top + 3).ceiling)
+  var exact = [i128(0); 64]
+  for top in 0..64 {
+    exact[top] = best - span_of(codebook, weight, 4 * top, 4 * top + 3).ceiling
+  }
+
   @meshes.push(Mesh { exact })
   @shift = -1
 }

@@ -2,7 +2,6 @@
 // product's other measures beside its entry, so reading the entry bounds the whole score closely.
 //
 // The choice of ranges only affects how close those bounds are.
-import arrays
 import ./packed { Packed, Packing, distance, first_where, prefetch_steps }
 
 pub const code_count = 256
@@ -149,8 +148,11 @@ fn cuts_for(values: Packed) -> Cuts {
 
   // A few groups are spread out, so that a code's top bits are enough to tell them apart.
   spread = 8 - (groups.size - 1).bit_width()
-  arrays.filled_by(code => {
+  var cuts: Cuts = [0; code_count]
+  for code, edit cut in cuts {
     group = min(code >> spread, groups.size - 1)
-    if group == 0 { 0 } else { sample[groups[group].from] }
-  })
+    if group > 0 { cut = sample[groups[group].from] }
+  }
+
+  cuts
 }
