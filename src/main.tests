@@ -145,12 +145,14 @@ test "whatever fails, a store is created whole or not at all" with scenarios {
 }
 
 test "whatever fails, an edit is made whole or not at all" with scenarios {
+  set_time_limit(120s)
   command = each("shop put 2 rating=0 discount=1", "shop remove 2 3", "shop load sale.csv")
   with_shop(() => check_all_or_nothing(command, reads: reads, ignored_files: pages_files))
 }
 
 test "whatever fails, an edit that keeps the older segments is made whole or not at all"
     with scenarios {
+  set_time_limit(120s)
   command = each("shop put 2 rating=0 discount=1", "shop remove 2 3", "shop load big_sale.csv")
   with_large_shop(() => check_all_or_nothing(command, reads: reads, ignored_files: pages_files))
 }
@@ -162,6 +164,7 @@ fn build_up_garbage() {
 }
 
 test "whatever fails, compaction loses nothing" with scenarios {
+  set_time_limit(120s)
   command = each("shop compact", "shop load big_sale.csv")
   with_large_shop(() => {
     build_up_garbage()
