@@ -24,6 +24,7 @@
 - With fewer products than were asked for, they all win.
 - A bound is a limit and not a product: its identifier only says how a tie would go.
 - The `bound` and `work` lines depend on how the store's edits have been merged, so two stores with the same products may print different ones. The winners never differ.
+- Both numbers in `reads` include the old entries of products that were changed or removed, until their segment is rewritten.
 - `lookups` counts the products whose values were fetched. Fetching only a winner's identifier isn't counted.
 - A segment holds under 2^32 products, so a store with more than that can't be compacted, checked or dumped.
 - An edit that fails with a disk error may have been made, but never in part.

@@ -60,7 +60,7 @@ pub fn Findings.search(
   }
 
   @add_scored(outcome.leaders, count)
-  @reads += search.reads() - search.dead_reads
+  @reads += search.reads()
   @lookups += search.lookups
 }
 
@@ -78,7 +78,6 @@ type Search {
   earlier_bound: Scored?,  // For the products that lost in other segments.
   survivors: List<Int> = [],
   lookups: Size = 0,
-  dead_reads: Size = 0,
 }
 
 fn Search.new(
@@ -306,9 +305,7 @@ fn Search.examine(edit self, lane: Int, at: Int, span: Span) {
       floor: known.floor - coded.floor + points,
       ceiling: known.ceiling - coded.ceiling + points,
     })
-  } else if @dead.has(row) {
-    @dead_reads += 1
-  } else {
+  } else if not @dead.has(row) {
     @standings.meet(row, span)
   }
 }

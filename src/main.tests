@@ -17,24 +17,33 @@ fn expect_error(command: Str, exit_code: u8, message: Str) {
 const products = "id,rating,discount\n1,5,0\n2,4,30\n3,3,10\n4,1,5\n"
 const sale = "id,discount\n4,50\n1,40\n"
 
+const shop_files = [("products.csv", products), ("sale.csv", sale)]
+
 fn with_shop(scene: fn()) {
-  files = [("products.csv", products), ("sale.csv", sale)]
-  scenarios.run(main, autostart: false, files: files.map(x => (x.0, x.1.bytes)), () => {
-    _ = output_of("shop create rating discount --page-entries 3")
-    _ = output_of("shop load products.csv")
+  scenarios.run(main, autostart: false, files: shop_files.map(x => (x.0, x.1.bytes)), () => {
+    open_shop()
     scene()
   })
+}
+
+fn open_shop() {
+  _ = output_of("shop create rating discount --page-entries 3")
+  _ = output_of("shop load products.csv")
 }
 
 // In this shop a put only changes the manifest, and a load of big_sale.csv adds a segment.
 fn with_large_shop(scene: fn()) {
   with_shop(() => {
-    lines = List.filled_by(66, at => "{at + 5},{at % 5},{at % 3 * 10}\n").join("")
-    write_file("more.csv", "id,rating,discount\n{lines}")
-    write_file("big_sale.csv", "{sale}9,0\n70,5\n")
-    _ = output_of("shop load more.csv")
+    enlarge_shop()
     scene()
   })
+}
+
+fn enlarge_shop() {
+  lines = List.filled_by(66, at => "{at + 5},{at % 5},{at % 3 * 10}\n").join("")
+  write_file("more.csv", "id,rating,discount\n{lines}")
+  write_file("big_sale.csv", "{sale}9,0\n70,5\n")
+  _ = output_of("shop load more.csv")
 }
 
 // The program wrote these files when it kept B+ trees.
@@ -165,10 +174,36 @@ fn build_up_garbage() {
 
 test "whatever fails, compaction loses nothing" with scenarios {
   set_time_limit(120s)
-  command = each("shop compact", "shop load big_sale.csv")
   with_large_shop(() => {
     build_up_garbage()
-    check_all_or_nothing(command, reads: reads, ignored_files: pages_files)
+    check_all_or_nothing("shop compact", reads: reads, ignored_files: pages_files)
+  })
+}
+
+// Prints all but a query's `work` line.
+type WithoutWork {}
+
+WithoutWork is Console {
+  fn print(self, line: Str) {
+    if not line.starts_with("work ") { Console.print(line) }
+  }
+
+  forward line
+}
+
+fn main_without_work() -> u8 {
+  with Console = WithoutWork {} { main() }
+}
+
+// The edit succeeds even if it can't compact, and then a query has dead rows to read as well.
+test "whatever fails, an edit that goes on to compact loses nothing" with scenarios {
+  set_time_limit(120s)
+  files = shop_files.map(x => (x.0, x.1.bytes))
+  scenarios.run(main_without_work, autostart: false, files: files, () => {
+    open_shop()
+    enlarge_shop()
+    build_up_garbage()
+    check_all_or_nothing("shop load big_sale.csv", reads: reads, ignored_files: pages_files)
   })
 }
 

@@ -35,6 +35,9 @@ pub fn Contents.product_count(self) -> Size {
   @recent.size() + @segments.sum(stored => stored.live_count())
 }
 
+// This counts dead rows too.
+pub fn Contents.row_count(self) -> Size { @recent.size() + @segments.sum(stored => stored.size()) }
+
 // How much of the committed file is no longer in use.
 pub fn Contents.garbage_bytes(self) -> Size { @size - @segments.sum(stored => stored.used_bytes()) }
 

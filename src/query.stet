@@ -12,6 +12,7 @@ import ./store { Snapshot }
 pub data Term { measure: Text, weight: Weight }
 
 // The answer, and the work that it took. `entries` is how many reads it would take to see it all.
+// Both count dead rows, which cost as much to read as live ones.
 pub data Report { answer: Answer, reads: Size, entries: Size, lookups: Size }
 
 pub fn top(snapshot: Snapshot, terms: [Term], count: Count, lookup_cost: LookupCost) -> Report {
@@ -36,12 +37,7 @@ pub fn top(snapshot: Snapshot, terms: [Term], count: Count, lookup_cost: LookupC
   Findings { winners, unseen_bound, seen_bound, reads, lookups } = take findings
   answer =
     justify(winners, unseen_bound, seen_bound, count) else panic("the search stopped too soon")
-  Report {
-    answer,
-    reads,
-    entries: max(weighed.size, 1) * snapshot.manifest.product_count(),
-    lookups,
-  }
+  Report { answer, reads, entries: max(weighed.size, 1) * snapshot.manifest.row_count(), lookups }
 }
 
 // These are in no index, so each one is looked up.
@@ -62,16 +58,16 @@ fn add_lowest_ids(edit findings: Findings, reader: Reader, stored: Segment, coun
   dead = stored.dead_rows(reader)
   var cursor = Cursor.new(stored.products), lowest = List<Scored>()
   for row in 0..stored.size() {
-    if dead.has(row) { continue }
     if lowest.size == count {
       findings.unseen_bound = best_of(findings.unseen_bound, lowest[count - 1])
       break
     }
 
+    findings.reads += 1
+    if dead.has(row) { continue }
     cursor.move_to(reader, row)
     lowest.push(Scored { id: cursor.id(), score: 0 })
   }
 
-  findings.reads += lowest.size
   findings.add_scored(lowest, count)
 }

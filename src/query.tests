@@ -100,6 +100,14 @@ test "a long run of ties is cut short, whatever the weight's sign" {
   expect report.reads == 5 and report.lookups == 0 and report.entries == 200
 }
 
+test "the work counts the dead rows that were read" {
+  _ = shop_with(List.filled_by(200, id => [id, -id, 0, 0].list()))
+  var editor = Editor.open("shop")
+  expect editor.remove(List.filled_by(10, id => id)) == 10
+  report = top(Snapshot.open("shop"), [Term { measure: "rating", weight: each(1, 0) }], 5, 10)
+  expect report.reads == 15 and report.entries == 200
+}
+
 test "an empty store has no winners, and still refuses an unknown measure" {
   shop = shop_with([])
   expect top(shop, [Term { measure: "rating", weight: 1 }], 5, 10).answer.winners.is_empty()
