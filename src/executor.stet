@@ -37,16 +37,14 @@ pub fn Findings.add_scored(edit self, take scored: List<Scored>, count: Count) {
   @winners.truncate(count)
 }
 
-pub fn Findings.search(
+// Adds what a search has found, once no unseen product could win.
+pub fn Findings.finish(
   edit self,
   reader: Reader,
-  segment: Segment,
-  terms: [Term],
+  edit search: Search,
   count: Count,
   lookup_cost: LookupCost,
 ) {
-  var search = Search.new(reader, segment, terms, count, self)
-  search.rule_out_unseen(reader, count, lookup_cost)
   search.read_past_rivals(reader, lookup_cost)
   search.look_up_the_rest(reader)
 
@@ -65,7 +63,7 @@ pub fn Findings.search(
 }
 
 // Within a search, a place's `id` is a row.
-type Search {
+pub type Search {
   terms: List<Term>,
   lanes: List<Lane>,
   frontiers: List<Scored>,     // No entry that a lane has left is ahead of its frontier.
@@ -73,20 +71,13 @@ type Search {
   code_lists: List<List<u8>>,  // Each term's codes by row, unless the lanes carry them.
   dead: DeadRows,
   cursor: Cursor,
-  standings: Standings,
+  pub standings: Standings,
   sieve: Sieve,
-  earlier_bound: Scored?,  // For the products that lost in other segments.
   survivors: List<Int> = [],
-  lookups: Size = 0,
+  pub readonly lookups: Size = 0,
 }
 
-fn Search.new(
-  reader: Reader,
-  segment: Segment,
-  terms: [Term],
-  count: Count,
-  earlier: Findings,
-) -> Search {
+pub fn Search.new(reader: Reader, segment: Segment, terms: [Term], count: Count) -> Search {
   lanes = terms.map(term => {
     segment.lane(reader, term.column, if term.weight > 0 { :highest_first } else { :lowest_first })
   })
@@ -105,9 +96,8 @@ fn Search.new(
     ),
     dead: segment.dead_rows(reader),
     cursor: Cursor.new(segment.products),
-    standings: Standings.new(count, earlier.winners),
+    standings: Standings.new(count),
     sieve,
-    earlier_bound: earlier.seen_bound,
   }
 }
 
@@ -116,7 +106,7 @@ fn Search.reads(self) -> Int { @lanes.sum(lane => lane.depth) }
 // Returns the best place that a product could have if no lane has shown it, or none if there's no
 // such product. To reach that score it has to match every lane's frontier, so its row comes after
 // theirs. That lets a query stop in the middle of a long run of ties.
-fn Search.unseen_bound(self) -> Scored? {
+pub fn Search.unseen_bound(self) -> Scored? {
   if @lanes.any(lane => lane.entries_left() == 0) { return none }
   joined(@frontier_apart_from(0), @frontiers[0])
 }
@@ -134,7 +124,7 @@ fn joined(first: Scored, second: Scored) -> Scored {
   Scored { id: max(first.id, second.id), score: first.score + second.score }
 }
 
-fn Search.has_unseen_threat(self) -> Bool {
+pub fn Search.has_unseen_threat(self) -> Bool {
   @unseen_bound() is some(bound) and @standings.beats_cutoff(bound)
 }
 
@@ -145,24 +135,18 @@ const pace_ratio = 64
 // Strides grow quickly while a round's overhead matters more than choosing its lane well.
 fn stride_after(reads: Int) -> Int { max(min(3 * reads, 2048), reads / 3) }
 
-// Reads the lanes in step until no unseen product could win.
-fn Search.rule_out_unseen(edit self, reader: Reader, count: Count, lookup_cost: LookupCost) {
-  while @has_unseen_threat() {
-    (steepest, stride) = (@steepest_lane(), max(count, stride_after(@reads())))
-    for turn in 0..@lanes.size {
-      entries = if turn == 0 { stride } else { stride.ceil_div(pace_ratio) }
-      @read_entries(reader, (steepest + turn) % @lanes.size, entries)
-    }
-
-    while @lookups < @reads() / lookup_cost and @promising_leader() is some(row) {
-      @look_up(reader, row)
-    }
+// Reads some more of every lane, unless part of that is enough to shut out the unseen products.
+pub fn Search.read_round(edit self, reader: Reader, count: Count) {
+  (steepest, stride) = (@steepest_lane(), max(count, stride_after(@reads())))
+  for turn in 0..@lanes.size {
+    entries = if turn == 0 { stride } else { stride.ceil_div(pace_ratio) }
+    @read_entries(reader, (steepest + turn) % @lanes.size, entries)
   }
 }
 
 // Chooses the lane that could take the most off the unseen bound for each entry that's read.
 fn Search.steepest_lane(self) -> Int {
-  needed = match (@unseen_bound(), @standings.cutoff()) {
+  needed = match (@unseen_bound(), @standings.cutoff) {
     (some(bound), some(cutoff)) => F64(bound.score - cutoff.score + 1)
     else => F64.infinity()
   }
@@ -183,11 +167,22 @@ fn Search.steepest_lane(self) -> Int {
   steepest
 }
 
-// Returns the last leader's row, if its exact score might end the reading.
-fn Search.promising_leader(self) -> Int? {
-  (last, unseen) = (try @standings.cutoff(), try @unseen_bound())
-  span = try @standings.span_of(last.id)
-  upper = Scored { id: last.id, score: span.ceiling }
+// Looks up the last leaders while their exact scores might shut out a product that ranks at
+// `unseen`, and the lookups have cost less than the reads.
+pub fn Search.look_up_promising(
+  edit self,
+  reader: Reader,
+  unseen: Scored,
+  lookup_cost: LookupCost,
+) {
+  while @lookups < @reads() / lookup_cost and @promising_leader(unseen) is some(row) {
+    @look_up(reader, row)
+  }
+}
+
+fn Search.promising_leader(self, unseen: Scored) -> Int? {
+  last = try @standings.last_leader()
+  upper = Scored { id: last.id, score: (try @standings.span_of(last.id)).ceiling }
   if unseen.is_ahead_of(last) and upper.is_ahead_of(unseen) { last.id } else { none }
 }
 
@@ -231,10 +226,7 @@ fn Search.sift(edit self, lane: Int, stretch: Stretch) {
   if is_falling { @survivors.sort_by(at => ~page.value(at)) }
 }
 
-fn Search.best_loss(self) -> i128? {
-  dismissed = @standings.best_dismissed else return @earlier_bound?.score
-  best_of(@earlier_bound, dismissed).score
-}
+fn Search.best_loss(self) -> i128? { @standings.best_dismissed?.score }
 
 // Reads the stretch as far as it's needed. Only a survivor can move the cutoff, so the place to
 // stop can be found by halving, between two of them.
@@ -365,8 +357,16 @@ fn Search.look_up(edit self, reader: Reader, row: Int) {
   @standings.settle(row, Scored { id: @cursor.id(), score })
 }
 
+// How many of the leaders are sure to rank no worse than a place that has its identifier.
+pub fn Search.leaders_level_with(edit self, reader: Reader, place: Scored) -> Size {
+  floors = @standings.leader_floors()
+  tied = floors.filter(floor => floor.score == place.score).sorted_by(floor => floor.id)
+  floors.count(floor => floor.score > place.score)
+    + first_where(0, tied.size, at => @identified(reader, tied[at]).id > place.id)
+}
+
 // Gives a place its row's identifier, which ranks it among other segments' products too.
-fn Search.identified(edit self, reader: Reader, place: Scored) -> Scored {
+pub fn Search.identified(edit self, reader: Reader, place: Scored) -> Scored {
   @cursor.move_to(reader, place.id)
   Scored { id: @cursor.id(), score: place.score }
 }

@@ -1,6 +1,7 @@
 import random
 import system { FakeDisk }
 import ./index { PageEntries }
+import ./race { Race }
 import ./rows { Rows }
 import ./samples { any_rows, score_all, written }
 
@@ -32,13 +33,12 @@ fn Catalog.terms(self) -> List<Term> {
 
 fn Catalog.run(self, count: Count, cost: LookupCost) -> Findings {
   var findings = Findings {}
-  findings.search(@reader, @segment, @terms(), count, cost)
+  var race = Race.new(@reader, [@segment], @terms(), [], count)
+  race.run(@reader, cost, edit findings)
   findings
 }
 
-fn Catalog.start(self, count: Count) -> Search {
-  Search.new(@reader, @segment, @terms(), count, Findings {})
-}
+fn Catalog.start(self, count: Count) -> Search { Search.new(@reader, @segment, @terms(), count) }
 
 fn Catalog.expect_right(self, count: Count, cost: LookupCost) {
   findings = @run(count, cost)
@@ -66,7 +66,7 @@ fn Catalog.expect_no_needless_read(self, count: Count, edit rng: random.Rng) {
     fast.read_entries(@reader, lane, entries)
     plain.read_plainly(@reader, lane, entries)
     expect fast.reads() == plain.reads() and fast.frontiers == plain.frontiers
-    expect fast.standings.cutoff() == plain.standings.cutoff()
+    expect fast.standings.cutoff == plain.standings.cutoff
   }
 }
 

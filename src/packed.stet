@@ -182,7 +182,7 @@ pub fn Packed.find(self, number: Int) -> Int? {
 
 // Returns the first position in `from..to` that passes, or `to`. Once one passes, all the later
 // ones have to.
-pub inline fn first_where(from: Int, to: Int, passes: fn(Int) -> Bool) -> Int {
+pub inline fn first_where<E>(from: Int, to: Int, passes: fn(Int) -> Bool fails E) -> Int {
   if from >= to { return from }
 
   // The answer is from `low` to `low + size`. The steps have no branch to mispredict.

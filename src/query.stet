@@ -1,9 +1,10 @@
-// Finds a store's best products, by running the executor on each of its segments.
+// Finds a store's best products, among its recent ones and in all of its segments.
 import sorted
 import ./answer { Answer, Count, justify }
 import ./executor { Findings, LookupCost }
 import ./page_file { Reader }
 import ./products { Cursor }
+import ./race { Race }
 import ./rows { Rows }
 import ./scores { Scored, Weight, best_of, points_for }
 import ./segment { Segment }
@@ -26,12 +27,12 @@ pub fn top(snapshot: Snapshot, terms: [Term], count: Count, lookup_cost: LookupC
   var findings = Findings {}
   add_recent(edit findings, snapshot.manifest.recent, weighed, count)
   reader = snapshot.reader
-  for stored in snapshot.manifest.segments {
-    if weighed.is_empty() {
-      add_lowest_ids(edit findings, reader, stored, count)
-    } else {
-      findings.search(reader, stored, weighed, count, lookup_cost)
-    }
+  segments = snapshot.manifest.segments
+  if weighed.is_empty() {
+    for stored in segments { add_lowest_ids(edit findings, reader, stored, count) }
+  } else {
+    var race = Race.new(reader, segments, weighed, findings.winners, count)
+    race.run(reader, lookup_cost, edit findings)
   }
 
   Findings { winners, unseen_bound, seen_bound, reads, lookups } = take findings

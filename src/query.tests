@@ -100,6 +100,46 @@ test "a long run of ties is cut short, whatever the weight's sign" {
   expect report.reads == 5 and report.lookups == 0 and report.entries == 200
 }
 
+// Products that all score 400, and that only a long search can tell apart.
+fn close_products(first_id: Int, size: Int) -> List<List<Int>> {
+  List.filled_by(size, at => [first_id + at, at, 400 - at, 0].list())
+}
+
+// Products that score over 1,000, and are best in both measures together.
+fn clear_products(first_id: Int, size: Int) -> List<List<Int>> {
+  List.filled_by(size, at => [first_id + at, 1000 + at, 1000 + at, 0].list())
+}
+
+fn shop_with_segments(older: [List<Int>], newer: [List<Int>]) -> Snapshot {
+  _ = shop_with(older)
+  var editor = Editor.open("shop")
+  editor.put(names, Rows.of_lines(3, newer))
+  shop = Snapshot.open("shop")
+  expect shop.manifest.segments.size == 2
+  shop
+}
+
+fn top_three(shop: Snapshot) -> Report {
+  top(shop, names[..2].map(measure => Term { measure, weight: 1 }), 3, 20)
+}
+
+test "a segment isn't read if another has every winner, whichever is older" {
+  shop = if each(true, false) {
+    shop_with_segments(close_products(0, 400), clear_products(1000, 40))
+  } else {
+    shop_with_segments(clear_products(0, 400), close_products(1000, 40))
+  }
+
+  expect top_three(shop).reads == 6
+}
+
+test "a segment isn't read if it could only lose a tie" {
+  // Both of its indexes start with a long run of 5s, but no product has two.
+  older = List.filled_by(400, at => [100 + at, at % 2 * 5, 5 - at % 2 * 5, 0].list())
+  report = top_three(shop_with_segments(older, List.filled_by(40, id => [id, 5, 5, 0].list())))
+  expect report.answer.winners.map(winner => winner.id) == [0, 1, 2] and report.reads == 3
+}
+
 test "the work counts the dead rows that were read" {
   _ = shop_with(List.filled_by(200, id => [id, -id, 0, 0].list()))
   var editor = Editor.open("shop")

@@ -8,15 +8,20 @@ import ./sieve { Span }
 // A product scores within `span`. Its identifier is known once it has been looked up.
 data Candidate { span: Span, id: Id? = none, is_leader: Bool = false }
 
-// Stands for the row of a winner from another segment. That's its lower bound: it may lose any tie.
+// Stands for the row of a leader from another segment. That's its lower bound: it may lose any tie.
 const elsewhere = Int.max_value()
 
 pub type Standings {
   count: Count,
   seen: Map<Int, Candidate> = Map(),
 
-  // The best `count` lower bounds, with the worst on top. The others may be out of date.
-  leaders: Heap<Scored>,
+  // These two have the best `count` lower bounds between them, each with its worst on top. A
+  // leader's may be out of date, unless it's on top. The outsiders are in other segments.
+  leaders: Heap<Scored> = Heap(),
+  outsiders: Heap<i128> = Heap(),
+
+  // The worst of those, or none while there's a free place. It only ever improves.
+  pub readonly cutoff: Scored? = none,
   challengers: List<Int> = [],  // Includes each seen row that could still displace a leader.
 
   // The best upper bound among the products that had lost as soon as they were seen.
@@ -25,21 +30,12 @@ pub type Standings {
 
 fn is_worse(first: Scored, second: Scored) -> Bool { second.is_ahead_of(first) }
 
-// `earlier` has the winners so far, from other segments.
-pub fn Standings.new(count: Count, earlier: [Scored]) -> Standings {
-  require earlier.size <= count
+fn is_lower(first: i128, second: i128) -> Bool { first < second }
 
-  places = earlier.map(winner => Scored { id: elsewhere, score: winner.score })
-  Standings { count, leaders: Heap.of(places, is_worse) }
-}
-
-// The lower bound of the last leader, or none while there's a free place. It only ever improves.
-pub inline fn Standings.cutoff(self) -> Scored? {
-  if @leaders.size < @count { none } else { try @leaders.peek() }
-}
+pub fn Standings.new(count: Count) -> Standings { Standings { count } }
 
 pub inline fn Standings.beats_cutoff(self, place: Scored) -> Bool {
-  cutoff = @cutoff() else return true
+  cutoff = @cutoff else return true
   place.is_ahead_of(cutoff)
 }
 
@@ -81,27 +77,67 @@ pub fn Standings.settle(edit self, row: Int, product: Scored) {
   candidate.id = product.id
 }
 
-fn Standings.promote(edit self, lower: Scored) {
-  if @leaders.size < @count {
-    @leaders.push(lower, is_worse)
-  } else {
-    outsider = @leaders.replace_first(lower, is_worse).id
-    if edit @seen.get(outsider) is some(candidate) {
-      candidate.is_leader = false
-      @challengers.push(outsider)
+// Takes the lower bounds of the leaders everywhere else, in place of the last ones.
+pub fn Standings.set_outsiders(edit self, take floors: List<i128>) {
+  if @cutoff is some(cutoff) { floors.retain(floor => floor >= cutoff.score) }
+  @outsiders = Heap.of(floors, is_lower)
+  @refresh_cutoff()
+  while @leaders.size + @outsiders.size > @count {
+    if @cutoff?.id == elsewhere {
+      @outsiders.pop(is_lower)
+    } else if @leaders.pop(is_worse) is some(last) {
+      @demote(last.id)
     }
+
+    @refresh_cutoff()
+  }
+}
+
+// The lower bounds of this segment's leaders, in no order.
+pub fn Standings.leader_floors(self) -> List<Scored> {
+  @leaders.unordered().map(leader => Scored { id: leader.id, score: @floor_of(leader.id) })
+}
+
+fn Standings.floor_of(self, row: Int) -> i128 {
+  @span_of(row)?.floor else panic("a leader has been seen")
+}
+
+fn Standings.promote(edit self, lower: Scored) {
+  if @cutoff is some(last) and last.id != elsewhere {
+    @demote(@leaders.replace_first(lower, is_worse).id)
+  } else {
+    if @cutoff is not none { @outsiders.pop(is_lower) }
+    @leaders.push(lower, is_worse)
   }
 
   @refresh_cutoff()
 }
 
+fn Standings.demote(edit self, row: Int) {
+  edit candidate = @seen.get(row) else panic("a leader has been seen")
+  candidate.is_leader = false
+  @challengers.push(row)
+}
+
 fn Standings.refresh_cutoff(edit self) {
-  loop {
-    last: Scored = @leaders.peek() else return
-    span = @span_of(last.id) else return
-    if span.floor == last.score { return }
-    @leaders.replace_first(Scored { id: last.id, score: span.floor }, is_worse)
+  var last: Scored? = none
+  while @leaders.peek() is some(leader) {
+    current = Scored { id: leader.id, score: @floor_of(leader.id) }
+    last = current
+    if current == leader { break }
+    @leaders.replace_first(current, is_worse)
   }
+
+  if @outsiders.peek() is some(score) and not (last is some(own) and own.score < score) {
+    last = Scored { id: elsewhere, score }
+  }
+
+  @cutoff = if @leaders.size + @outsiders.size < @count { none } else { last }
+}
+
+// The lower bound of the last of this segment's leaders, or none while there's a free place.
+pub fn Standings.last_leader(self) -> Scored? {
+  if @cutoff is none { none } else { try @leaders.peek() }
 }
 
 // Whether the row isn't a leader, but could become one.

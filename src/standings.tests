@@ -3,16 +3,16 @@ import random
 fn between(floor: Int, ceiling: Int) -> Span { Span { floor, ceiling } }
 
 test "the leaders follow the best lower bounds" {
-  var standings = Standings.new(2, [])
+  var standings = Standings.new(2)
   standings.meet(1, between(5, 9))
-  expect standings.cutoff() is none
+  expect standings.cutoff is none
   standings.meet(2, between(5, 5))
   standings.meet(3, between(5, 6))
-  expect standings.cutoff() == Scored { id: 2, score: 5 } and standings.has_rival()
+  expect standings.cutoff == Scored { id: 2, score: 5 } and standings.has_rival()
 
   standings.settle(3, Scored { id: 30, score: 6 })
   standings.settle(1, Scored { id: 10, score: 7 })
-  expect standings.cutoff() == Scored { id: 3, score: 6 } and not standings.has_rival()
+  expect standings.cutoff == Scored { id: 3, score: 6 } and not standings.has_rival()
   expect standings.outcome() == Outcome {
     leaders: [Scored { id: 10, score: 7 }, Scored { id: 30, score: 6 }],
     best_loser: Scored { id: 2, score: 5 },
@@ -20,7 +20,8 @@ test "the leaders follow the best lower bounds" {
 }
 
 test "a winner from another segment shuts out lower scores, but no tie" {
-  var standings = Standings.new(1, [Scored { id: 0, score: 5 }])
+  var standings = Standings.new(1)
+  standings.set_outsiders([5])
   standings.meet(8, between(0, 4))
   standings.meet(9, between(0, 5))
   expect not standings.could_win(8) and standings.could_win(9)
@@ -29,10 +30,14 @@ test "a winner from another segment shuts out lower scores, but no tie" {
 test "the cutoff and the rivals are what sorting every bound would give" (seed: u64) {
   var rng = random.new(seed), spans = Map<Int, Span>()
   count = 1 + rng.below(5)
-  var standings = Standings.new(count, [])
+  var standings = Standings.new(count), outsiders = List.filled(rng.below(7), i128(-1))
+  standings.set_outsiders(outsiders)
   for _ in 0..60 {
     row = rng.below(20)
-    if standings.span_of(row) is some(span) {
+    if rng.below(8) == 0 {
+      for edit floor in outsiders { floor += rng.below(4) }
+      standings.set_outsiders(outsiders)
+    } else if standings.span_of(row) is some(span) {
       floor = min(span.floor + rng.below(4), span.ceiling)
       narrower = Span { floor, ceiling: max(span.ceiling - rng.below(4), floor) }
       spans[row] = narrower
@@ -43,12 +48,14 @@ test "the cutoff and the rivals are what sorting every bound would give" (seed: 
       standings.meet(row, span)
     }
 
-    ranked = spans.entry_list().sorted_by(entry => (-entry.value.floor, entry.key))
-    cutoff = ranked.get(count - 1).map(entry => Scored { id: entry.key, score: entry.value.floor })
-    expect standings.cutoff() == cutoff
+    floors = spans.map((seen, span) => Scored { id: seen, score: span.floor })
+      + outsiders.map(score => Scored { id: elsewhere, score })
+    ranked = floors.sorted_by(floor => (-floor.score, floor.id))
+    expect standings.cutoff == ranked.get(count - 1)
     expect standings.has_rival()
-      == (cutoff is some(last) and ranked[count..].any(entry => {
-        Scored { id: entry.key, score: entry.value.ceiling }.is_ahead_of(last)
+      == (standings.cutoff is some(last) and ranked[count..].any(floor => {
+        spans.get(floor.id) is some(span)
+          and Scored { id: floor.id, score: span.ceiling }.is_ahead_of(last)
       }))
   }
 }

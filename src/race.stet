@@ -1,0 +1,97 @@
+// Searches all of a store's segments in step. The next round always goes to the segment that could
+// have the best unseen product, so none is read for long while another has the winners.
+import ./answer { Count }
+import ./executor { Findings, LookupCost, Search, Term }
+import ./page_file { Reader }
+import ./scores { Scored }
+import ./segment { Segment }
+
+pub type Race {
+  searches: List<Search>,
+  recent: List<Scored>,  // The best of the products that are in no segment.
+  count: Count,
+  running: List<Int>,     // The searches that may still have an unseen product that could win.
+  informed: Int? = none,  // The search that knows the others' leaders as they are now.
+}
+
+pub fn Race.new(
+  reader: Reader,
+  segments: [Segment],
+  terms: [Term],
+  recent: [Scored],
+  count: Count,
+) -> Race {
+  Race {
+    searches: segments.map(stored => Search.new(reader, stored, terms, count)),
+    recent: copy recent,
+    count,
+    running: List.filled_by(segments.size, at => at),
+  }
+}
+
+// Runs every search to its end, and adds what they've found.
+pub fn Race.run(edit self, reader: Reader, lookup_cost: LookupCost, edit findings: Findings) {
+  while @next_turn(reader) is some(at) {
+    @searches[at].read_round(reader, @count)
+    @look_up_promising(reader, lookup_cost)
+  }
+
+  for at in 0..@searches.size {
+    @inform(at)
+    findings.finish(reader, edit @searches[at], @count, lookup_cost)
+  }
+}
+
+// Returns the search to read from, or none if no unseen product could win.
+fn Race.next_turn(edit self, reader: Reader) -> Int? {
+  loop {
+    at = try @front_runner(reader)
+    @inform(at)
+    if @searches[at].has_unseen_threat() and not @loses_tie(reader, at) { return at }
+    @running.retain(other => other != at)
+  }
+}
+
+// Returns the running search that has the best unseen bound.
+fn Race.front_runner(edit self, reader: Reader) -> Int? {
+  bounds = @running.filter_map(at => (at, try @searches[at].unseen_bound()))
+  highest = try bounds.map(((_, bound)) => bound.score).max()
+  tied = bounds.filter(((_, bound)) => bound.score == highest)
+  if tied is [(at, _)] { return at }
+  (try tied.map(((at, bound)) => (@searches[at].identified(reader, bound).id, at)).min()).1
+}
+
+// Tells a search about the leaders everywhere else.
+fn Race.inform(edit self, at: Int) {
+  if @informed == at { return }
+  var floors = @recent.map(product => product.score)
+  for other, search in @searches {
+    if other != at {
+      floors.append(search.standings.leader_floors().map(floor => floor.score))
+    }
+  }
+
+  @searches[at].standings.set_outsiders(floors)
+  @informed = at
+}
+
+// Rows can't be compared between segments, so a search supposes that it may win any tie with an
+// outsider. If that's all that its unseen products can hope for, this asks for the identifiers.
+fn Race.loses_tie(edit self, reader: Reader, at: Int) -> Bool {
+  bound = @searches[at].unseen_bound() else return false
+  if @searches[at].standings.cutoff?.score != bound.score { return false }
+  place = @searches[at].identified(reader, bound)
+  var level = @recent.count(product => not place.is_ahead_of(product))
+  for edit search in @searches { level += search.leaders_level_with(reader, place) }
+  level >= @count
+}
+
+fn Race.look_up_promising(edit self, reader: Reader, lookup_cost: LookupCost) {
+  front = @front_runner(reader) else return
+  unseen = @searches[front].unseen_bound() else return
+  for at, edit search in @searches {
+    lookups = search.lookups
+    search.look_up_promising(reader, unseen, lookup_cost)
+    if search.lookups > lookups and @informed != at { @informed = none }
+  }
+}
