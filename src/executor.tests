@@ -1,6 +1,7 @@
 import random
 import system { FakeDisk }
 import ./index { PageEntries }
+import ./packed { Packed }
 import ./race { Race }
 import ./rows { Rows }
 import ./samples { any_rows, score_all, written }
@@ -25,6 +26,14 @@ fn any_catalog(edit rng: random.Rng) -> Catalog {
   (size, width) = [(1 + rng.below(60), 1 + rng.below(5)), (40, 9), (700, 2), (500, 3)][rng.below(4)]
   weights = List.filled_by(width, _ => [Weight(1), 1, -1, 3, -1000][rng.below(5)])
   Catalog.new(any_rows(edit rng, size, width), weights, [3, 16, 200][rng.below(3)])
+}
+
+// Removes a share of the products, and returns some of their scores as another segment's leaders.
+fn Catalog.move_some_out(edit self, edit rng: random.Rng) -> List<i128> {
+  one_in = [2, 10][rng.below(2)]
+  ids = Packed.of_list(@rows.ids.list().filter(_ => rng.below(one_in) == 0))
+  moved = score_all(@segment.take_out(@reader, ids).lines(), @weights)
+  moved.filter(_ => rng.below(2) == 0).map(product => product.score)
 }
 
 fn Catalog.terms(self) -> List<Term> {
@@ -59,8 +68,15 @@ fn Search.read_plainly(edit self, reader: Reader, lane: Int, entries: Int) {
 }
 
 // Reads any lanes for any lengths, both ways, until no unseen product could win.
-fn Catalog.expect_no_needless_read(self, count: Count, edit rng: random.Rng) {
+fn Catalog.expect_no_needless_read(
+  self,
+  count: Count,
+  edit rng: random.Rng,
+  outsiders: [i128] = [],
+) {
   var fast = @start(count), plain = @start(count)
+  fast.standings.set_outsiders(outsiders)
+  plain.standings.set_outsiders(outsiders)
   while plain.has_unseen_threat() {
     (lane, entries) = (rng.below(@weights.size), [1, 5, 100][rng.below(3)])
     fast.read_entries(@reader, lane, entries)
@@ -91,6 +107,14 @@ test "random catalogs rank as if all were scored, with no needless read" (seed: 
     count = 1 + rng.below([12, 100][rng.below(2)])
     catalog.expect_right(count, cost)
     catalog.expect_no_needless_read(count, edit rng)
+  }
+}
+
+test "dead rows and other segments' leaders cause no needless read" (seed: u64) {
+  var rng = random.new(seed), catalog = any_catalog(edit rng)
+  outsiders = catalog.move_some_out(edit rng)
+  for count in [1, 2 + rng.below(40)] {
+    catalog.expect_no_needless_read(count, edit rng, outsiders)
   }
 }
 

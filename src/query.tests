@@ -1,7 +1,7 @@
 import random
 import system { FakeDisk }
 import ./editor { Editor }
-import ./samples { score_all }
+import ./samples { any_edited_store, score_all }
 import ./store { Refusal }
 
 with Fs, Disk, FileInfo, FileControl = FakeDisk.new()
@@ -23,7 +23,10 @@ fn expect_right(
   cost: LookupCost,
 ) {
   // The terms aren't in the store's order.
-  terms = List.filled_by(3, at => Term { measure: names[at], weight: weights[at] }).reversed()
+  measures = shop.manifest.measures
+  terms = List
+    .filled_by(weights.size, at => Term { measure: measures[at], weight: weights[at] })
+    .reversed()
   (answer, ranking) = (top(shop, terms, count, cost).answer, score_all(lines, weights))
   expect answer.winners == ranking.first_items(count)
 
@@ -76,6 +79,16 @@ test "a query matches scoring every product, whatever edits came before" (seed: 
       count,
       [1, 20, 100_000][rng.below(3)],
     )
+  }
+}
+
+test "a query matches scoring every product, when the winners are in several segments" (seed: u64) {
+  var rng = random.new(seed)
+  width = [1, 2, 3, 9][rng.below(4)]
+  (shop, lines) = any_edited_store(edit rng, width, [2, 9, 100_000][rng.below(3)])
+  for cost in [1, 20, 100_000] {
+    weights = List.filled_by(width, _ => Weight(rng.below(5) - 2))
+    expect_right(shop, lines, weights, 1 + rng.below([5, 60][rng.below(2)]), cost)
   }
 }
 

@@ -1,8 +1,10 @@
 // Generated data for other modules' tests.
 import random
+import ./editor { Editor }
 import ./page_file { Reader, Writer }
 import ./rows { Rows }
 import ./scores { Scored, Weight }
+import ./store { Snapshot }
 
 // Numbers of one of the shapes that a measure may have.
 pub fn any_numbers(edit rng: random.Rng, size: Int) -> List<Int> {
@@ -35,6 +37,38 @@ pub fn any_rows(edit rng: random.Rng, size: Int, width: Int) -> Rows {
   columns =
     [any_ids(edit rng, size)].list() + List.filled_by(width, _ => any_numbers(edit rng, size))
   Rows.of_lines(width, List.filled_by(size, row => columns.map(column => column[row])))
+}
+
+// Makes a store that has two or three segments, dead rows and a recent product. Its values are
+// below `spread`, and each edit's may all be higher than the others'. Returns its live lines too.
+pub fn any_edited_store(
+  edit rng: random.Rng,
+  width: Int,
+  spread: Int,
+) -> (Snapshot, List<List<Int>>) {
+  names = List.filled_by(width, column => "m{column}")
+  store.create("shop", names, [3, 8][rng.below(2)])
+  var editor = Editor.open("shop"), lines = Map<Int, List<Int>>()
+  for size in [[300, 30, 1].list(), [720, 85, 10, 1].list()][rng.below(2)] {
+    first_id = [0, 0, -500][rng.below(3)]
+    var ids = List.filled_by(max(2 * size, 60), at => first_id + at)
+    rng.shuffle(edit ids)
+    low = [0, 0, spread / 2][rng.below(3)]
+    changes = ids[..size].map(id => {
+      [id].list() + List.filled_by(width, _ => low + rng.below(spread - low))
+    })
+
+    editor.put(names, Rows.of_lines(width, changes))
+    for line in changes { lines[line[0]] = line }
+    if size >= 300 {
+      expect editor.remove(ids[..12]) == 12
+      for id in ids[..12] { lines.swap_remove(id) }
+    }
+  }
+
+  snapshot = Snapshot.open("shop")
+  expect snapshot.manifest.segments.size >= 2 and snapshot.manifest.recent.size() == 1
+  (snapshot, lines.values())
 }
 
 // The spec's definition: score every product, and break ties by identifier. Each line is an

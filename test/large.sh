@@ -34,6 +34,13 @@ awk -F, 'NR == 1 || NR % 50 == 0 { print $1 "," $4 }' products.csv | "$PROGRAM" 
 compare 3 2 5 1000
 compare 1 0 -4 20
 
+# This sale has every winner, so a query should read fewer entries than its 2,000 products have.
+awk -F, -v OFS=, 'NR > 1 && NR % 500 == 1 { $4 = 200 } 1' products.csv > sale.csv
+mv sale.csv products.csv
+awk -F, 'NR % 500 == 1 { print $1 "," $4 }' products.csv | "$PROGRAM" shop load -
+compare 1 1 20 20
+tail -n 1 answer | awk -F'[=/ ]' '{ exit !($3 < 6000) }'
+
 # Remove the winners, and rank what's left from a compacted file.
 sed 's/winner id=\([0-9]*\).*/\1/' expected > removed
 "$PROGRAM" shop remove $(cat removed)

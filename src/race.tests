@@ -1,0 +1,60 @@
+import random
+import system { FakeDisk }
+import ./samples { any_edited_store, score_all }
+import ./scores { Weight }
+import ./store { Snapshot }
+
+with Fs, Disk, FileInfo, FileControl = FakeDisk.new()
+
+// Runs a race on a store, and passes it to `inspect` before each round, with the best place that an
+// unseen product of the chosen segment could have.
+fn watch(shop: Snapshot, weights: [Weight], count: Count, inspect: fn(Race, Scored)) {
+  terms = List.filled_by(weights.size, column => Term { column, weight: weights[column] })
+  recent = score_all(shop.manifest.recent.lines(), weights)
+  var race = Race.new(shop.reader, shop.manifest.segments, terms, recent, count)
+  while race.next_turn(shop.reader) is some(at) {
+    bound = race.searches[at].unseen_bound() else panic("it has entries left")
+    unseen = race.searches[at].identified(shop.reader, bound)
+    inspect(race, unseen)
+    race.searches[at].read_round(shop.reader, count)
+    race.look_up_promising(shop.reader, 20)
+  }
+}
+
+fn any_weights(edit rng: random.Rng) -> List<Weight> {
+  List.filled_by(1 + rng.below(3), _ => [Weight(1), 1, -1, 3][rng.below(4)])
+}
+
+test "no segment is read once the bounds of all of them shut out its unseen products" (seed: u64) {
+  var rng = random.new(seed)
+  weights = any_weights(edit rng)
+  (shop, _) = any_edited_store(edit rng, weights.size, [2, 9, 100_000][rng.below(3)])
+  ids = shop.manifest.segments.map(stored => stored.products.read_all(shop.reader).ids.list())
+  for count in [1, 2 + rng.below(40)] {
+    watch(shop, weights, count, (race, unseen) => {
+      var floors = copy race.recent
+      for at, search in race.searches {
+        for row, id in ids[at] {
+          if search.standings.span_of(row) is some(span) {
+            floors.push(Scored { id, score: span.floor })
+          }
+        }
+      }
+
+      expect floors.count(floor => not unseen.is_ahead_of(floor)) < count
+    })
+  }
+}
+
+// With few values each has its own code, so a product's score is known as soon as it's seen.
+test "no segment is read once it can only have products behind the true winners" (seed: u64) {
+  var rng = random.new(seed)
+  weights = any_weights(edit rng)
+  (shop, lines) = any_edited_store(edit rng, weights.size, [2, 9, 200][rng.below(3)])
+  ranking = score_all(lines, weights)
+  for count in [1, 2 + rng.below(40)] {
+    watch(shop, weights, count, (_, unseen) => {
+      expect not ranking[count - 1].is_ahead_of(unseen)
+    })
+  }
+}
