@@ -46,6 +46,39 @@ fn enlarge_shop() {
   _ = output_of("shop load more.csv")
 }
 
+// This shop has two segments, dead rows in the file and in the manifest, and a recent product. Its
+// file has no garbage.
+fn with_layered_shop(scene: fn()) {
+  lines = List.filled_by(120, id => "{id},{id % 5},{id % 7 * 5}\n").join("")
+  bargains = List.filled_by(9, id => "{id},{20 + 4 * id}\n").join("")
+  files = [
+    ("all.csv", "id,rating,discount\n{lines}"),
+    ("bargains.csv", "id,discount\n{bargains}"),
+    ("sale.csv", "id,discount\n4,0\n8,0\n14,70\n70,90\n"),
+  ]
+
+  scenarios.run(main, autostart: false, files: files.map(x => (x.0, x.1.bytes)), () => {
+    _ = output_of("shop create rating discount --page-entries 3")
+    for change in ["load all.csv", "load bargains.csv", "put 20 rating=7"] {
+      _ = output_of("shop {change}")
+    }
+
+    expect output_of("shop top rating=1 -n 200").ends_with("work reads=129/130 lookups=1\n")
+    scene()
+  })
+}
+
+// Changes to that shop. Each one changes the winners of `best_five`, unless it's a compaction.
+table Change     | arguments: Str {
+  put            | "shop put 2 rating=9 discount=99"
+  remove         | "shop remove 4 20 34"
+  merge_segments | "shop load sale.csv"
+  rewrite        | "shop load all.csv"
+  compact        | "shop compact"
+}
+
+const best_five = "shop top rating=10 discount=1 -n 5 --lookup-cost 1"
+
 // The program wrote these files when it kept B+ trees.
 const old_manifest: [u8] = embed "old_store/manifest"
 const old_pages: [u8] = embed "old_store/pages-1"
@@ -287,4 +320,18 @@ test "two commands at once act as if one ran after the other" (
   } else {
     with_shop(() => check_concurrent(first.arguments, second.arguments, reads: reads))
   }
+}
+
+test "a query during an edit or a compaction sees all of it or none" with scenarios {
+  set_time_limit(120s)
+  change = each(Change.all).arguments
+  (paused, other) = each((best_five, change), (change, best_five))
+  with_layered_shop(() => check_concurrent(paused, other, reads: ["shop check", "shop dump"]))
+}
+
+test "an edit isn't lost to a merge or a compaction at the same time" with scenarios {
+  set_time_limit(120s)
+  (put, change) = (Change.put.arguments, each(Change.merge_segments, Change.compact).arguments)
+  (paused, other) = each((put, change), (change, put))
+  with_layered_shop(() => check_concurrent(paused, other, reads: ["shop check", "shop dump"]))
 }
