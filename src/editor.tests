@@ -1,6 +1,7 @@
 import random
 import system { FakeDisk }
 import ./audit
+import ./page_file { Damaged }
 
 with Fs, Disk, FileInfo, FileControl = FakeDisk.new()
 
@@ -78,6 +79,36 @@ test "a new product needs every measure, or none of the edit is made" {
   put(["a", "b"], [[1, 5, 6]])
   expect put(["a"], [[1, 7], [2, 8]]) fails Refusal.incomplete_product(2, "b")
   expect_store_holds(Map.of_pairs([(1, [5, 6])]))
+}
+
+test "an edit or a compaction never copies a damaged byte under a fresh checksum" {
+  set_time_limit(120s)
+  store.create("shop", ["a"], 3)
+  var model = Map.of_pairs(List.filled_by(40, id => (id, [id % 3].list())))
+  put(["a"], model.map((id, values) => [id].list() + values))
+  put(["a"], List.filled_by(4, id => [id, 7].list()))
+  for id in 0..4 { model[id] = [7] }
+  expect Snapshot.open("shop").manifest.segments.map(stored => stored.dead_count()) == [4, 0]
+
+  // These two copy every product, and so all that says which are live.
+  is_compaction = each(true, false)
+  if not is_compaction { model[9] = [8] }
+  sound = copy Fs.files
+  var refusals = 0
+  for at in 0..sound["shop/pages-0"].size {
+    Fs.files = copy sound
+    Fs.files["shop/pages-0"][at] ^= 1 << (at % 8)
+    (if is_compaction { compact() } else { put(["a"], [[9, 8]]) }) catch Damaged(_) {
+      expect Fs.files["shop/manifest"] == sound["shop/manifest"]
+      refusals += 1
+      continue
+    }
+
+    // The damage was in an index, which is made again from the products.
+    expect_store_holds(model)
+  }
+
+  expect 0 < refusals < sound["shop/pages-0"].size
 }
 
 test "a snapshot doesn't see later edits, and outlives its file" {

@@ -303,6 +303,49 @@ test "a damaged byte gives an error, and never a wrong answer" (
   })
 }
 
+type Damage = flip(bit: u8) | zero_from_here | cut_off_here
+
+fn damage_file(path: Str, position: u16, damage: Damage) {
+  var data = read_file_bytes(path) else panic("the store has both files")
+  (at, size) = (Int(position) * 7919 % data.size, data.size)
+  if damage is :flip(bit) { data[at] ^= 1 << (bit % 8) } else { data.truncate(at) }
+  if damage is :zero_from_here { data.grow_to(size, 0) }
+  write_file(path, data)
+}
+
+// Runs a command on the damaged shop. It has to report the damage and print nothing else, or else
+// print what it does for the sound copy.
+fn expect_error_or_same(command: Str) {
+  outcome = run_command(command)
+  if outcome.exit_code == 4 {
+    expect outcome.stdout == "" and outcome.stderr.starts_with("bestfew: the store is damaged: ")
+    return
+  }
+
+  sound = run_command(command.replace("shop ", "sound "))
+  expect (outcome.exit_code, outcome.stdout) == (sound.exit_code, sound.stdout)
+}
+
+test "no command gives a wrong answer from a damaged file, even after an edit" (
+  is_in_manifest: Bool,
+  position: u16,
+  damage: Damage,
+  change: Change,
+) with scenarios {
+  set_time_limit(120s)
+  with_layered_shop(() => {
+    for name in ["manifest", "pages-0"] {
+      write_file("sound/{name}", read_file_bytes("shop/{name}") else panic("it has both files"))
+    }
+
+    damage_file(if is_in_manifest { "shop/manifest" } else { "shop/pages-0" }, position, damage)
+    gets = [0, 4, 20, 40, 70, 119, 500].map(id => "shop get {id}")
+    for command in gets + [best_five] + reads + [change.arguments] + gets + [best_five] + reads {
+      expect_error_or_same(command)
+    }
+  })
+}
+
 table Concurrent | arguments: Str {
   put_rating     | "shop put 2 rating=9"
   put_discount   | "shop put 2 discount=1"
