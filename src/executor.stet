@@ -82,10 +82,13 @@ pub fn Search.new(reader: Reader, segment: Segment, terms: [Term], count: Count)
     segment.lane(reader, term.column, if term.weight > 0 { :highest_first } else { :lowest_first })
   })
 
-  var sieve = Sieve.new()
-  for at, lane in lanes { sieve.add_measure(lane.index.codebook, terms[at].weight) }
   ceilings =
     List.filled_by(terms.size, at => i128(points_for(terms[at].weight, lanes[at].best_value())))
+  var sieve = Sieve.new()
+  for at, lane in lanes {
+    sieve.add_measure(lane.index.codebook, terms[at].weight, ceilings[at])
+  }
+
   Search {
     terms: copy terms,
     lanes,

@@ -57,7 +57,20 @@ pub inline fn Packing.offset_at(self, bytes: [u8], at: Int) -> u64 {
   (bytes.load_le64(bit >> 3) >> (bit & 7)) & masks[@bits]
 }
 
+// What `get` returns.
+pub spec fn Packing.number(self, bytes: [u8], at: Int) -> Int {
+  opaque
+
+  claim Int.min_value() <= result <= Int.max_value()
+
+  bit = at * @bits
+  if bit < 0 or (bit >> 3) + 8 > bytes.size { return 0 }
+  @low +% Int.wrap((bytes.load_le64(bit >> 3) >> (bit & 7)) & masks[@bits])
+}
+
 pub inline fn Packing.get(self, bytes: [u8], at: Int) -> Int {
+  claim result == @number(bytes, at)
+
   @low +% Int.wrap(@offset_at(bytes, at))
 }
 
@@ -126,8 +139,11 @@ pub fn Packed.of_bytes(size: Size, packing: Packing, take bytes: List<u8>) -> Pa
 // Without padding.
 pub fn Packed.as_bytes(self) -> [u8] { @bytes[..@packing.byte_size(@size)] }
 
+pub spec fn Packed.number(self, at: Int) -> Int { @packing.number(@bytes, at) }
+
 pub inline fn Packed.get(self, at: Int) -> Int {
   require 0 <= at < @size
+  claim result == @number(at)
 
   @packing.get(@bytes, at)
 }

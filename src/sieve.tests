@@ -7,7 +7,11 @@ import ./sketch { Sketch }
 fn sift(columns: [List<Int>], weights: [Weight], allowances: [i128]) -> List<List<Int>> {
   sketches = columns.map(values => Sketch.of(Packed.of_list(values)))
   var sieve = Sieve.new()
-  for at, sketch in sketches { sieve.add_measure(sketch.codebook, weights[at]) }
+  for at, sketch in sketches {
+    best = span_of(sketch.codebook, weights[at], 0, 255).ceiling
+    sieve.add_measure(sketch.codebook, weights[at], best)
+  }
+
   allowances.map(allowance => {
     sieve.begin(columns[0].size, allowance, allowance)
     for at, sketch in sketches { sieve.add_codes(at, sketch.codes) }

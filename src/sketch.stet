@@ -9,6 +9,20 @@ pub const code_count = 256
 // The lowest and the highest value that has each code. Both lists are sorted.
 pub data Codebook { lows: Packed, highs: Packed }
 
+pub spec fn Codebook.covers(self, code: Int, value: Int) -> Bool {
+  0 <= code < code_count and @lows.number(code) <= value <= @highs.number(code)
+}
+
+// Each code's range is above those of the codes before it, or is the same.
+pub spec fn Codebook.is_in_order(self) -> Bool {
+  every later in 0..code_count {
+    (low, high) = (@lows.number(later), @highs.number(later))
+    low <= high and every code in 0..later {
+      @highs.number(code) < low or (@lows.number(code) == low and @highs.number(code) == high)
+    }
+  }
+}
+
 pub data Sketch { codebook: Codebook, codes: List<u8> }
 
 pub fn Sketch.of(values: Packed) -> Sketch {
