@@ -27,6 +27,20 @@ pub fn best_of(best: Scored?, other: Scored) -> Scored {
   if best is some(current) and current.is_ahead_of(other) { current } else { other }
 }
 
+// A place in the ranking, for claims. Its score can be of any size.
+pub spec data Place { id: Int, score: Int }
+
+pub spec fn Scored.place(self) -> Place { Place { id: @id, score: @score } }
+
+pub spec fn Place.beats(self, other: Place) -> Bool {
+  @score > other.score or (@score == other.score and @id < other.id)
+}
+
+// Whether there's a bound, and it's at least as good as this place.
+pub spec fn Place.is_within(self, bound: Scored?) -> Bool {
+  bound is some(limit) and not @beats(limit.place())
+}
+
 // Two different products are never level, so there's only one right order.
 claim every a: Scored, b: Scored { a == b or a.is_ahead_of(b) != b.is_ahead_of(a) }
 

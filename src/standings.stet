@@ -1,8 +1,11 @@
 // The bounds of the products that a search has partly seen in one segment, and which of them lead.
 //
 // Rows are in order of identifier, so here a place's `id` is a row.
+//
+// The claims say that no bound is lost or altered. Which rows lead only steers the search, since
+// `answer.justify` checks the winners against the bounds.
 import ./answer { Count }
-import ./scores { Id, Scored, best_of }
+import ./scores { Id, Place, Scored, best_of }
 import ./sieve { Span }
 
 // A product scores within `span`. Its identifier is known once it has been looked up.
@@ -32,7 +35,11 @@ fn is_worse(first: Scored, second: Scored) -> Bool { second.is_ahead_of(first) }
 
 fn is_lower(first: i128, second: i128) -> Bool { first < second }
 
-pub fn Standings.new(count: Count) -> Standings { Standings { count } }
+pub fn Standings.new(count: Count) -> Standings {
+  claim every row: Int { result.record(row) is none }
+
+  Standings { count }
+}
 
 pub inline fn Standings.beats_cutoff(self, place: Scored) -> Bool {
   cutoff = @cutoff else return true
@@ -42,8 +49,35 @@ pub inline fn Standings.beats_cutoff(self, place: Scored) -> Bool {
 // Returns none for a row that hasn't been seen, or was dismissed.
 pub fn Standings.span_of(self, row: Int) -> Span? { @seen.get(row)?.span }
 
+// What's known of a row that has a span.
+pub spec data Record { span: Span, id: Id? }
+
+pub spec fn Standings.record(self, row: Int) -> Record? {
+  if @seen.get(row) is some(candidate) {
+    Record { span: candidate.span, id: candidate.id }
+  } else {
+    none
+  }
+}
+
+pub spec fn Standings.has_bounds_of(self, before: Standings) -> Bool {
+  @best_dismissed == before.best_dismissed and every row: Int { @record(row) == before.record(row) }
+}
+
+// Whether only this row's record has changed, and all that was dismissed is still within a bound.
+pub spec fn Standings.has_other_bounds_of(self, before: Standings, row: Int) -> Bool {
+  (before.best_dismissed is none
+      or (before.best_dismissed is some(bound) and bound.place().is_within(@best_dismissed)))
+    and every other: Int { other == row or @record(other) == before.record(other) }
+}
+
 // Records a row that has no span yet.
 pub fn Standings.meet(edit self, row: Int, span: Span) {
+  claim @has_other_bounds_of(old self, row)
+  claim @record(row) == Record { span, id: none }
+    or (@record(row) == (old self).record(row)
+      and Place { id: row, score: span.ceiling }.is_within(@best_dismissed))
+
   upper = Scored { id: row, score: span.ceiling }
   if not @beats_cutoff(upper) {
     @best_dismissed = best_of(@best_dismissed, upper)
@@ -58,6 +92,9 @@ pub fn Standings.meet(edit self, row: Int, span: Span) {
 
 // Gives a row a span that's within its last one.
 pub fn Standings.narrow(edit self, row: Int, span: Span) {
+  claim @has_other_bounds_of(old self, row)
+  claim (old self).record(row) is some(before) and @record(row) == Record { span, id: before.id }
+
   lower = Scored { id: row, score: span.floor }
   is_ahead = @beats_cutoff(lower)
   edit candidate = @seen.get(row) else panic("only a row that has a span can be narrowed")
@@ -72,6 +109,10 @@ pub fn Standings.narrow(edit self, row: Int, span: Span) {
 
 // Records a direct lookup.
 pub fn Standings.settle(edit self, row: Int, product: Scored) {
+  claim @has_other_bounds_of(old self, row) and (old self).record(row) is not none
+  claim @record(row)
+    == Record { span: Span { floor: product.score, ceiling: product.score }, id: product.id }
+
   @narrow(row, Span { floor: product.score, ceiling: product.score })
   edit candidate = @seen.get(row) else panic("it was just narrowed")
   candidate.id = product.id
@@ -79,6 +120,8 @@ pub fn Standings.settle(edit self, row: Int, product: Scored) {
 
 // Takes the lower bounds of the leaders everywhere else, in place of the last ones.
 pub fn Standings.set_outsiders(edit self, take floors: List<i128>) {
+  claim @has_bounds_of(old self)
+
   if @cutoff is some(cutoff) { floors.retain(floor => floor >= cutoff.score) }
   @outsiders = Heap.of(floors, is_lower)
   @refresh_cutoff()
@@ -103,6 +146,8 @@ fn Standings.floor_of(self, row: Int) -> i128 {
 }
 
 fn Standings.promote(edit self, lower: Scored) {
+  claim @has_bounds_of(old self)
+
   if @cutoff is some(last) and last.id != elsewhere {
     @demote(@leaders.replace_first(lower, is_worse).id)
   } else {
@@ -114,6 +159,8 @@ fn Standings.promote(edit self, lower: Scored) {
 }
 
 fn Standings.demote(edit self, row: Int) {
+  claim @has_bounds_of(old self)
+
   edit candidate = @seen.get(row) else panic("a leader has been seen")
   candidate.is_leader = false
   @challengers.push(row)
@@ -150,6 +197,8 @@ fn Standings.is_rival(self, row: Int) -> Bool {
 // Upper bounds only fall and the cutoff only rises, so a challenger that's ruled out can be
 // forgotten. That makes this cheap enough to ask before every step.
 pub fn Standings.has_rival(edit self) -> Bool {
+  claim @has_bounds_of(old self)
+
   while @challengers.last() is some(row) {
     if @is_rival(row) { return true }
     @challengers.pop()
@@ -184,9 +233,38 @@ pub fn Standings.open_bounds(self) -> List<Scored> {
 // The leaders, by their identifiers and in no order, and the best upper bound of any other row.
 pub data Outcome { leaders: List<Scored>, best_loser: Scored? }
 
+pub spec fn Outcome.accounts_for(self, row: Int, record: Record) -> Bool {
+  (record.id is some(id) and @leaders.has(Scored { id, score: record.span.ceiling }))
+    or Place { id: row, score: record.span.ceiling }.is_within(@best_loser)
+}
+
+pub spec fn Standings.has_looked_up(self, product: Scored) -> Bool {
+  any row: Int {
+    @record(row) is some(record)
+      and record.id == product.id
+      and record.span.ceiling == product.score
+  }
+}
+
 pub fn Standings.outcome(self) -> Outcome {
+  claim if @best_dismissed is some(bound) { bound.place().is_within(result.best_loser) }
+  claim every row: Int {
+    if @record(row) is some(record) { result.accounts_for(row, record) }
+  }
+
+  claim every leader in result.leaders { @has_looked_up(leader) }
+
   var outcome = Outcome { leaders: [], best_loser: @best_dismissed }
   for row, candidate in @seen {
+    invariant if @best_dismissed is some(bound) { bound.place().is_within(outcome.best_loser) }
+    invariant every done: Int {
+      if @record(done) is some(record) and not _rest.has(done) {
+        outcome.accounts_for(done, record)
+      }
+    }
+
+    invariant every leader in outcome.leaders { @has_looked_up(leader) }
+
     score = candidate.span.ceiling
     if candidate.is_leader {
       id = candidate.id else panic("every leader is looked up before the search ends")
