@@ -4,20 +4,18 @@
 // An entry gives one of a product's values exactly, and a range for each of the others. The product
 // is then partly seen, until other lanes or a lookup give the rest.
 import ./answer { Count }
-import ./lane { Lane, Stretch }
-import ./packed { distance, first_where }
+import ./catalog { Product, unstated }
+import ./lane { Stretch }
+import ./packed { first_where }
 import ./page_file { Reader }
-import ./products { Cursor }
-import ./scores { Scored, Weight, best_of, points_for }
-import ./segment { DeadRows, Segment, carried_list }
+import ./scores { Scored, Term, best_of }
+import ./segment { Segment }
 import ./sieve { Sieve, Span, span_of }
+import ./source { Source }
 import ./standings { Standings }
 
 // How many index entries could be read for the price of one lookup.
 pub type LookupCost = Int where it >= 1, "has to be at least 1"
-
-// A measure, and its weight, which isn't 0.
-pub data Term { column: Int, weight: Weight }
 
 // What's known of the products so far. Each one is among the winners, or is no better than one of
 // the bounds.
@@ -64,59 +62,42 @@ pub fn Findings.finish(
 
 // Within a search, a place's `id` is a row.
 pub type Search {
-  terms: List<Term>,
-  lanes: List<Lane>,
-  frontiers: List<Scored>,     // No entry that a lane has left is ahead of its frontier.
-  ceilings: List<i128>,        // Each lane's best points.
-  code_lists: List<List<u8>>,  // Each term's codes by row, unless the lanes carry them.
-  dead: DeadRows,
-  cursor: Cursor,
+  source: Source,
   pub standings: Standings,
   sieve: Sieve,
   survivors: List<Int> = [],
   pub readonly lookups: Size = 0,
 }
 
-pub fn Search.new(reader: Reader, segment: Segment, terms: [Term], count: Count) -> Search {
-  lanes = terms.map(term => {
-    segment.lane(reader, term.column, if term.weight > 0 { :highest_first } else { :lowest_first })
-  })
-
-  ceilings =
-    List.filled_by(terms.size, at => i128(points_for(terms[at].weight, lanes[at].best_value())))
+pub fn Search.new(
+  reader: Reader,
+  segment: Segment,
+  terms: [Term],
+  count: Count,
+  products: ProofOnly<List<Product>> = unstated(),
+) -> Search {
+  source = Source.open(reader, segment, terms, products)
   var sieve = Sieve.new()
-  for at, lane in lanes {
-    sieve.add_measure(lane.index.codebook, terms[at].weight, ceilings[at])
+  for at, term in terms {
+    sieve.add_measure(source.codebooks[at], term.weight, source.ceilings[at])
   }
 
-  Search {
-    terms: copy terms,
-    lanes,
-    frontiers: ceilings.map(score => Scored { id: 0, score }),
-    ceilings,
-    code_lists: terms.filter_map(
-      term => reader.read_record(try segment.code_lists.get(term.column))
-    ),
-    dead: segment.dead_rows(reader),
-    cursor: Cursor.new(segment.products),
-    standings: Standings.new(count),
-    sieve,
-  }
+  Search { source, standings: Standings.new(count), sieve }
 }
 
-fn Search.reads(self) -> Int { @lanes.sum(lane => lane.depth) }
+fn Search.reads(self) -> Int { @source.lanes.sum(lane => lane.depth) }
 
 // Returns the best place that a product could have if no lane has shown it, or none if there's no
 // such product. To reach that score it has to match every lane's frontier, so its row comes after
 // theirs. That lets a query stop in the middle of a long run of ties.
 pub fn Search.unseen_bound(self) -> Scored? {
-  if @lanes.any(lane => lane.entries_left() == 0) { return none }
-  joined(@frontier_apart_from(0), @frontiers[0])
+  if @source.is_exhausted { return none }
+  joined(@frontier_apart_from(0), @source.frontiers[0])
 }
 
 fn Search.frontier_apart_from(self, lane: Int) -> Scored {
   var others = Scored { id: 0, score: 0 }
-  for at, frontier in @frontiers {
+  for at, frontier in @source.frontiers {
     if at != lane { others = joined(others, frontier) }
   }
 
@@ -141,9 +122,9 @@ fn stride_after(reads: Int) -> Int { max(min(3 * reads, 2048), reads / 3) }
 // Reads some more of every lane, unless part of that is enough to shut out the unseen products.
 pub fn Search.read_round(edit self, reader: Reader, count: Count) {
   (steepest, stride) = (@steepest_lane(), max(count, stride_after(@reads())))
-  for turn in 0..@lanes.size {
+  for turn in 0..@source.lanes.size {
     entries = if turn == 0 { stride } else { stride.ceil_div(pace_ratio) }
-    @read_entries(reader, (steepest + turn) % @lanes.size, entries)
+    @read_entries(reader, (steepest + turn) % @source.lanes.size, entries)
   }
 }
 
@@ -155,11 +136,11 @@ fn Search.steepest_lane(self) -> Int {
   }
 
   var steepest = 0, best_slope = 0.0
-  for at, lane in @lanes {
-    descended = F64(@ceilings[at] - @frontiers[at].score)
+  for at, lane in @source.lanes {
+    descended = F64(@source.ceilings[at] - @source.frontiers[at].score)
     var pages = 0
     while lane.milestone(pages) is some(milestone) {
-      gain = F64(@terms[at].weight).abs() * F64(milestone.descent) - descended
+      gain = F64(@source.terms[at].weight).abs() * F64(milestone.descent) - descended
       slope = min(gain, needed) / F64(milestone.entries)
       if slope > best_slope { (steepest, best_slope) = (at, slope) }
       if gain >= needed { break }
@@ -191,9 +172,9 @@ fn Search.promising_leader(self, unseen: Scored) -> Int? {
 
 // Reads this many of a lane's entries, unless fewer are enough to shut out the unseen products.
 fn Search.read_entries(edit self, reader: Reader, lane: Int, entries: Int) {
-  end = @lanes[lane].depth + min(entries, @lanes[lane].entries_left())
-  while @lanes[lane].depth < end and @has_unseen_threat() {
-    stretch = @lanes[lane].next_stretch(reader, end - @lanes[lane].depth)
+  end = @source.lanes[lane].depth + min(entries, @source.lanes[lane].entries_left())
+  while @source.lanes[lane].depth < end and @has_unseen_threat() {
+    stretch = @source.next_stretch(reader, lane, end - @source.lanes[lane].depth)
     @sift(lane, stretch)
     @read_survivors(lane, stretch)
   }
@@ -203,21 +184,22 @@ fn Search.read_entries(edit self, reader: Reader, lane: Int, entries: Int) {
 // The bound for that one holds for all the others.
 fn Search.sift(edit self, lane: Int, stretch: Stretch) {
   Stretch { from, to, is_falling } = stretch
-  page = @lanes[lane].page
   @survivors.clear()
   if @best_loss() is some(loss) {
-    scale = @ceilings.sum() - loss
-    best = @entry_at(lane, if is_falling { to - 1 } else { from })
-    allowance = scale - (@ceilings[lane] - best.score)
+    scale = @source.ceilings.sum() - loss
+    best = @source.entry_at(lane, stretch.best())
+    allowance = scale - (@source.ceilings[lane] - best.score)
     if allowance < 0 { return }
     @sieve.begin(to - from, allowance, scale)
-    for other in 0..@lanes.size {
+    for other in 0..@source.lanes.size {
       if other == lane { continue }
-      if @code_lists.is_empty() {
-        list = carried_list(@terms[lane].column, @terms[other].column)
-        @sieve.add_codes(other, page.codes(list)[from..to])
+      if @source.carried_codes(lane, other) is some(codes) {
+        @sieve.add_codes(other, codes[from..to])
       } else {
-        @sieve.add_codes(other, List.filled_by(to - from, at => @code_at(lane, from + at, other)))
+        @sieve.add_codes(
+          other,
+          List.filled_by(to - from, at => @source.code_at(lane, from + at, other)),
+        )
       }
     }
 
@@ -226,7 +208,9 @@ fn Search.sift(edit self, lane: Int, stretch: Stretch) {
     for at in from..to { @survivors.push(at) }
   }
 
-  if is_falling { @survivors.sort_by(at => ~page.value(at)) }
+  if is_falling {
+    @survivors.sort_by(at => ~@source.lanes[lane].page.value(at))
+  }
 }
 
 fn Search.best_loss(self) -> i128? { @standings.best_dismissed?.score }
@@ -241,44 +225,27 @@ fn Search.read_survivors(edit self, lane: Int, stretch: Stretch) {
     examined += 1
   }
 
-  start = @lanes[lane].depth
+  start = @source.lanes[lane].depth
   var last = start + (stretch.to - stretch.from) - 1
-  if not @leaves_threat(others, lane, @lanes[lane].position_at(last)) {
-    from = if examined > 0 { @lanes[lane].depth_of(@survivors[examined - 1]) } else { start }
+  if not @leaves_threat(others, lane, @source.lanes[lane].position_at(last)) {
+    from = if examined > 0 { @source.lanes[lane].depth_of(@survivors[examined - 1]) } else { start }
     last = first_where(from, last, depth => {
-      not @leaves_threat(others, lane, @lanes[lane].position_at(depth))
+      not @leaves_threat(others, lane, @source.lanes[lane].position_at(depth))
     })
   }
 
-  at = @lanes[lane].position_at(last)
+  at = @source.lanes[lane].position_at(last)
   if @survivors.get(examined) == at { @examine_survivor(lane, at) }
-  @advance_past(lane, at, last)
+  @source.advance_past(lane, at)
 }
 
 // Whether an unseen product could still win, once the lane is read as far as this entry.
 inline fn Search.leaves_threat(self, others: Scored, lane: Int, at: Int) -> Bool {
-  @standings.beats_cutoff(joined(others, @entry_at(lane, at)))
-}
-
-inline fn Search.entry_at(self, lane: Int, at: Int) -> Scored {
-  page = @lanes[lane].page
-  Scored { id: page.row(at), score: points_for(@terms[lane].weight, page.value(at)) }
-}
-
-fn Search.advance_past(edit self, lane: Int, at: Int, depth: Int) {
-  @frontiers[lane] = @entry_at(lane, at)
-  @lanes[lane].advance_to(depth + 1)
-}
-
-// The code that a lane's entry has for another term's measure.
-inline fn Search.code_at(self, lane: Int, at: Int, other: Int) -> u8 {
-  page = @lanes[lane].page
-  if @code_lists.get(other) is some(codes) { return codes[page.row(at)] }
-  page.codes(carried_list(@terms[lane].column, @terms[other].column))[at]
+  @standings.beats_cutoff(joined(others, @source.entry_at(lane, at)))
 }
 
 inline fn Search.code_span(self, term: Int, code: Int) -> Span {
-  span_of(@lanes[term].index.codebook, @terms[term].weight, code, code)
+  span_of(@source.codebooks[term], @source.terms[term].weight, code, code)
 }
 
 // The sieve is coarse, so this first repeats its test exactly.
@@ -289,29 +256,29 @@ fn Search.examine_survivor(edit self, lane: Int, at: Int) {
 
 // Records what an entry says about its product.
 fn Search.examine(edit self, lane: Int, at: Int, span: Span) {
-  Scored { id: row, score: points } = @entry_at(lane, at)
+  Scored { id: row, score: points } = @source.entry_at(lane, at)
   if @standings.span_of(row) is some(known) {
     if known.floor == known.ceiling { return }
 
     // The exact points take the place of what the product's code for this measure had said.
-    code = @lanes[lane].index.codebook.highs.count_below(@lanes[lane].page.value(at))
+    code = @source.codebooks[lane].highs.count_below(@source.lanes[lane].page.value(at))
     coded = @code_span(lane, code)
     @standings.narrow(row, Span {
       floor: known.floor - coded.floor + points,
       ceiling: known.ceiling - coded.ceiling + points,
     })
-  } else if not @dead.has(row) {
+  } else if not @source.is_dead(row) {
     @standings.meet(row, span)
   }
 }
 
 // What an entry says about its product's score, by itself.
 inline fn Search.span_at(self, lane: Int, at: Int) -> Span {
-  points = @entry_at(lane, at).score
+  points = @source.entry_at(lane, at).score
   var span = Span { floor: points, ceiling: points }
-  for other in 0..@lanes.size {
+  for other in 0..@source.lanes.size {
     if other == lane { continue }
-    coded = @code_span(other, @code_at(lane, at, other))
+    coded = @code_span(other, @source.code_at(lane, at, other))
     span = Span { floor: span.floor + coded.floor, ceiling: span.ceiling + coded.ceiling }
   }
 
@@ -321,27 +288,27 @@ inline fn Search.span_at(self, lane: Int, at: Int) -> Span {
 // Once only partly seen products could displace a leader, they're looked up. But if reading all
 // that's left would cost less than that, this reads on until they're ruled out.
 fn Search.read_past_rivals(edit self, reader: Reader, lookup_cost: LookupCost) {
-  entries_left = @lanes.sum(lane => lane.entries_left())
+  entries_left = @source.lanes.sum(lane => lane.entries_left())
   if @standings.rival_count() <= entries_left / lookup_cost { return }
-  while @lanes.any(lane => lane.entries_left() > 0) {
-    for lane in 0..@lanes.size {
+  while @source.lanes.any(lane => lane.entries_left() > 0) {
+    for lane in 0..@source.lanes.size {
       if not @standings.has_rival() { return }
-      if @lanes[lane].entries_left() > 0 { @read_one(reader, lane) }
+      if @source.lanes[lane].entries_left() > 0 { @read_one(reader, lane) }
     }
   }
 }
 
 fn Search.read_one(edit self, reader: Reader, lane: Int) {
-  at = @lanes[lane].next_stretch(reader, 1).from
+  at = @source.next_stretch(reader, lane, 1).from
   @examine(lane, at, @span_at(lane, at))
-  @advance_past(lane, at, @lanes[lane].depth)
+  @source.advance_past(lane, at)
 }
 
 // Looks up the leaders and their rivals. Taking the best first rules out some of the others, but
 // if there are more of them than pages, it's better to read each page once.
 fn Search.look_up_the_rest(edit self, reader: Reader) {
   var open = @standings.open_bounds()
-  if open.size > @cursor.products.page_count() {
+  if open.size > @source.page_count() {
     open.sort_by_int(bound => bound.id)
   } else {
     open.sort_with((first, second) => first.is_ahead_of(second))
@@ -354,10 +321,10 @@ fn Search.look_up_the_rest(edit self, reader: Reader) {
 
 // Fetching just a winner's identifier doesn't count as a lookup.
 fn Search.look_up(edit self, reader: Reader, row: Int) {
-  @cursor.move_to(reader, row)
-  score = @terms.sum(term => i128(points_for(term.weight, @cursor.value(term.column))))
-  if @standings.span_of(row) != Span { floor: score, ceiling: score } { @lookups += 1 }
-  @standings.settle(row, Scored { id: @cursor.id(), score })
+  product = @source.fetch(reader, row)
+  exact = Span { floor: product.score, ceiling: product.score }
+  if @standings.span_of(row) != exact { @lookups += 1 }
+  @standings.settle(row, product)
 }
 
 // How many of the leaders are sure to rank no worse than a place that has its identifier.
@@ -370,6 +337,5 @@ pub fn Search.leaders_level_with(edit self, reader: Reader, place: Scored) -> Si
 
 // Gives a place its row's identifier, which ranks it among other segments' products too.
 pub fn Search.identified(edit self, reader: Reader, place: Scored) -> Scored {
-  @cursor.move_to(reader, place.id)
-  Scored { id: @cursor.id(), score: place.score }
+  Scored { id: @source.fetch_id(reader, place.id), score: place.score }
 }

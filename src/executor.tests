@@ -5,6 +5,7 @@ import ./packed { Packed }
 import ./race { Race }
 import ./rows { Rows }
 import ./samples { any_rows, score_all, written }
+import ./scores { Weight }
 
 with Fs, Disk, FileInfo, FileControl = FakeDisk.new()
 
@@ -81,7 +82,7 @@ fn Catalog.expect_no_needless_read(
     (lane, entries) = (rng.below(@weights.size), [1, 5, 100][rng.below(3)])
     fast.read_entries(@reader, lane, entries)
     plain.read_plainly(@reader, lane, entries)
-    expect fast.reads() == plain.reads() and fast.frontiers == plain.frontiers
+    expect fast.reads() == plain.reads() and fast.source.frontiers == plain.source.frontiers
     expect fast.standings.cutoff == plain.standings.cutoff
   }
 }

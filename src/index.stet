@@ -119,12 +119,35 @@ pub fn Page.load(edit self, reader: Reader, index: Index, number: Int) {
   @codes_at = @rows_at + @rows.byte_size(@size)
 }
 
-pub inline fn Page.value(self, at: Int) -> Int { @values.get(@content, at) }
+// These three say what `value`, `row` and `codes` return.
+pub spec fn Page.value_at(self, at: Int) -> Int { @values.number(@content, at) }
 
-pub inline fn Page.row(self, at: Int) -> Int { @rows.get(@content[@rows_at..], at) }
+pub spec fn Page.row_at(self, at: Int) -> Int {
+  if 0 <= @rows_at <= @content.size { @rows.number(@content[@rows_at..], at) } else { -1 }
+}
+
+pub spec fn Page.code_at(self, list: Int, at: Int) -> u8 {
+  @content.get(@codes_at + list * @size + at) else 0
+}
+
+pub inline fn Page.value(self, at: Int) -> Int {
+  claim result == @value_at(at)
+
+  @values.get(@content, at)
+}
+
+pub inline fn Page.row(self, at: Int) -> Int {
+  claim result == @row_at(at)
+
+  @rows.get(@content[@rows_at..], at)
+}
 
 // Each entry's code from one of the lists that the index carries.
-pub inline fn Page.codes(self, list: Int) -> [u8] { @content[@codes_at + list * @size..][..@size] }
+pub inline fn Page.codes(self, list: Int) -> [u8] {
+  claim every at, code in result { code == @code_at(list, at) }
+
+  @content[@codes_at + list * @size..][..@size]
+}
 
 // The positions that have the same value as this one, from the first to just past the last.
 pub fn Page.run_around(self, at: Int) -> (Int, Int) {

@@ -23,6 +23,11 @@ pub fn Lane.entries_left(self) -> Int { @index.size() - @depth }
 // of equal values, which rank from the last run to the first. Otherwise they rank as they lie.
 pub data Stretch { from: Int, to: Int, is_falling: Bool = false }
 
+// Where an entry with the best value is.
+pub fn Stretch.best(self) -> Int {
+  if @is_falling { @to - 1 } else { @from }
+}
+
 // Returns from 1 to `limit` of the next entries. They don't count as read until `advance_to`.
 pub fn Lane.next_stretch(edit self, reader: Reader, limit: Int) -> Stretch {
   require limit > 0, @entries_left() > 0

@@ -17,10 +17,10 @@ pub data Term { measure: Text, weight: Weight }
 pub data Report { answer: Answer, reads: Size, entries: Size, lookups: Size }
 
 pub fn top(snapshot: Snapshot, terms: [Term], count: Count, lookup_cost: LookupCost) -> Report {
-  var weighed = List<executor.Term>()
+  var weighed = List<scores.Term>()
   for at, column in snapshot.columns_of(terms.map(term => term.measure)) {
     if terms[at].weight != 0 {
-      weighed.push(executor.Term { column, weight: terms[at].weight })
+      weighed.push(scores.Term { column, weight: terms[at].weight })
     }
   }
 
@@ -42,7 +42,7 @@ pub fn top(snapshot: Snapshot, terms: [Term], count: Count, lookup_cost: LookupC
 }
 
 // These are in no index, so each one is looked up.
-fn add_recent(edit findings: Findings, recent: Rows, terms: [executor.Term], count: Count) {
+fn add_recent(edit findings: Findings, recent: Rows, terms: [scores.Term], count: Count) {
   scored = List.filled_by(recent.size(), row => Scored {
     id: recent.ids.get(row),
     score: terms.sum(term => i128(points_for(term.weight, recent.columns[term.column].get(row)))),

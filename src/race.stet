@@ -1,9 +1,9 @@
 // Searches all of a store's segments in step. The next round always goes to the segment that could
 // have the best unseen product, so none is read for long while another has the winners.
 import ./answer { Count }
-import ./executor { Findings, LookupCost, Search, Term }
+import ./executor { Findings, LookupCost, Search }
 import ./page_file { Reader }
-import ./scores { Scored }
+import ./scores { Scored, Term }
 import ./segment { Segment }
 
 pub type Race {

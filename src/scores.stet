@@ -3,6 +3,9 @@
 pub type Id = Int
 pub type Weight = i32
 
+// A measure, and its weight, which isn't 0.
+pub data Term { column: Int, weight: Weight }
+
 // What one measure adds to a score: a weight times a value. A sum of these fits in an i128 unless
 // there are billions of measures.
 pub type Points = i128 where -(1 << 94) <= it <= 1 << 94

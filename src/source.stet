@@ -1,0 +1,245 @@
+// All that a query reads from one segment. This is where the proofs about queries stop.
+//
+// `products` is what the segment is supposed to hold, by row, and `is_faithful` says that every
+// read so far has agreed with that. Neither is ever worked out. The claims here and in the executor
+// hold for any `products` at all, so long as the reads are faithful to them. That they are is only
+// tested.
+import ./catalog { Product }
+import ./lane { Lane, Stretch }
+import ./page_file { Reader }
+import ./products { Cursor }
+import ./scores { Id, Place, Scored, Term, points_for }
+import ./segment { DeadRows, Segment, carried_list }
+import ./sketch { Codebook }
+
+// Each term has a lane. In an entry or a frontier, `id` is a row and `score` is that term's points.
+pub type Source {
+  pub readonly terms: List<Term>,
+  pub readonly lanes: List<Lane>,
+  pub readonly codebooks: List<Codebook>,
+  pub readonly ceilings: List<i128>,  // Each lane's best points.
+  pub readonly frontiers: List<Scored>,  // The last entry that was read from each.
+  pub readonly is_exhausted: Bool = false,  // Whether a lane has been read to its end.
+  code_lists: List<List<u8>>,  // Each term's codes by row, unless the lanes carry them.
+  dead: DeadRows,
+  cursor: Cursor,
+  pub readonly products: ProofOnly<List<Product>>,
+  pub readonly is_faithful: ProofOnly<Bool> = proof_only(false),
+}
+  claim @lanes.size == @terms.size and @codebooks.size == @terms.size
+  claim @ceilings.size == @terms.size and @frontiers.size == @terms.size
+  claim if @is_faithful { @is_true_segment(@products) }
+  claim if @is_faithful and @is_exhausted { has_seen_all(@products, @terms, @frontiers) }
+
+// The rows are in order of identifier, and just the right ones are dead.
+pub spec fn Source.is_true_segment(self, products: [Product]) -> Bool {
+  products.size == @cursor.products.size
+    and (every row in 0..products.size {
+      every lower in 0..row { products[lower].id < products[row].id }
+    })
+    and (every row, product in products {
+      if @dead.has(row) returns is_dead { is_dead != product.is_live }
+    })
+    and every codebook in @codebooks { codebook.is_in_order() }
+}
+
+// Whether a lane that's been read as far as `frontier` has yet to reach this product's row.
+pub spec fn is_unread(product: Product, row: Int, term: Term, frontier: Scored) -> Bool {
+  frontier.place().beats(Place { id: row, score: product.points(term) })
+}
+
+pub spec fn is_unseen(product: Product, row: Int, terms: [Term], frontiers: [Scored]) -> Bool {
+  frontiers.size == terms.size
+    and every lane, term in terms { is_unread(product, row, term, frontiers[lane]) }
+}
+
+pub spec fn has_seen_all(products: [Product], terms: [Term], frontiers: [Scored]) -> Bool {
+  opaque
+
+  every row, product in products { not is_unseen(product, row, terms, frontiers) }
+}
+
+// The entry at a position in the lane's page.
+pub spec fn Source.entry(self, lane: Int, at: Int) -> Place {
+  page = @lanes[lane].page
+  Place { id: page.row_at(at), score: Int(@terms[lane].weight) * page.value_at(at) }
+}
+
+// The code that the entry has for another term's measure.
+pub spec fn Source.code(self, lane: Int, at: Int, other: Int) -> u8 {
+  page = @lanes[lane].page
+  if @code_lists.get(other) is some(codes) { return codes.get(page.row_at(at)) else 0 }
+  page.code_at(carried_list(@terms[lane].column, @terms[other].column), at)
+}
+
+// The entry has its product's value, and its codes stand for that product's other values.
+pub spec fn Source.is_true_entry(self, products: [Product], lane: Int, at: Int) -> Bool {
+  products.get(@entry(lane, at).id) is some(product)
+    and @lanes[lane].page.value_at(at) == product.value(@terms[lane].column)
+    and every other in 0..@terms.size {
+      other == lane
+        or @codebooks[other].covers(@code(lane, at, other), product.value(@terms[other].column))
+    }
+}
+
+// The entries are true, and none has more points than the best one. They skip no row that's unread.
+pub spec fn Source.is_true_stretch(self, products: [Product], lane: Int, stretch: Stretch) -> Bool {
+  every at in stretch.from..stretch.to {
+    @is_true_entry(products, lane, at)
+      and @entry(lane, at).score <= @entry(lane, stretch.best()).score
+      and every row, product in products {
+        not is_unread(product, row, @terms[lane], @frontiers[lane])
+          or @entry(lane, at).beats(Place { id: row, score: product.points(@terms[lane]) })
+          or any shown in stretch.from..stretch.to { @entry(lane, shown).id == row }
+      }
+  }
+}
+
+// Whether this is the same source, with no more trust in it than before.
+pub spec fn Source.continues(self, before: Source) -> Bool {
+  @terms == before.terms
+    and @codebooks == before.codebooks
+    and @ceilings == before.ceilings
+    and @products == before.products
+    and (before.is_faithful or not @is_faithful)
+}
+
+pub fn Source.open(
+  reader: Reader,
+  segment: Segment,
+  terms: [Term],
+  products: ProofOnly<List<Product>>,
+) -> Source {
+  claim if succeeds { result.terms == terms and result.products == products }
+  claim if succeeds and result.is_faithful {
+    every row, product in products { is_unseen(product, row, terms, result.frontiers) }
+  }
+
+  lanes = terms.map(term => {
+    segment.lane(reader, term.column, if term.weight > 0 { :highest_first } else { :lowest_first })
+  })
+
+  ceilings =
+    List.filled_by(terms.size, at => i128(points_for(terms[at].weight, lanes[at].best_value())))
+  var source = Source {
+    terms: copy terms,
+    codebooks: lanes.map(lane => copy lane.index.codebook),
+    lanes,
+    frontiers: ceilings.map(score => Scored { id: -1, score }),
+    ceilings,
+    code_lists: terms.filter_map(
+      term => reader.read_record(try segment.code_lists.get(term.column))
+    ),
+    dead: segment.dead_rows(reader),
+    cursor: Cursor.new(segment.products),
+    products,
+  }
+
+  source.is_faithful = proof_only(
+    source.is_true_segment(products)
+      and every row, product in products { is_unseen(product, row, terms, source.frontiers) },
+  )
+
+  source
+}
+
+// In rows.
+pub fn Source.size(self) -> Size { @cursor.products.size }
+
+pub fn Source.page_count(self) -> Size { @cursor.products.page_count() }
+
+pub fn Source.is_dead(self, row: Int) -> Bool {
+  claim if @is_faithful and @products.get(row) is some(product) { result != product.is_live }
+
+  @dead.has(row)
+}
+
+// Returns from 1 to `limit` of a lane's next entries. They don't count as read until
+// `advance_past`.
+pub fn Source.next_stretch(edit self, reader: Reader, lane: Int, limit: Int) -> Stretch {
+  claim @continues(old self) and @frontiers == old @frontiers
+  claim if succeeds and @is_faithful { @is_true_stretch(@products, lane, result) }
+
+  stretch = @lanes[lane].next_stretch(reader, limit)
+  @is_faithful = proof_only(@is_faithful and @is_true_stretch(@products, lane, stretch))
+  stretch
+}
+
+// Counts the lane as read up to and including the entry at this position.
+pub fn Source.advance_past(edit self, lane: Int, at: Int) {
+  claim @continues(old self)
+  claim @frontiers.size == old @frontiers.size
+  claim @frontiers[lane].place() == (old self).entry(lane, at)
+  claim every other in 0..@terms.size {
+    other == lane or @frontiers[other] == (old @frontiers)[other]
+  }
+
+  @frontiers[lane] = @entry_at(lane, at)
+  @lanes[lane].advance_to(@lanes[lane].depth_of(at) + 1)
+  if @lanes[lane].entries_left() == 0 { @is_exhausted = true }
+
+  // A lane lists every row.
+  @is_faithful =
+    proof_only(@is_faithful and (not @is_exhausted or has_seen_all(@products, @terms, @frontiers)))
+}
+
+pub inline fn Source.entry_at(self, lane: Int, at: Int) -> Scored {
+  claim result.place() == @entry(lane, at)
+
+  page = @lanes[lane].page
+  Scored { id: page.row(at), score: points_for(@terms[lane].weight, page.value(at)) }
+}
+
+pub inline fn Source.code_at(self, lane: Int, at: Int, other: Int) -> u8 {
+  claim result == @code(lane, at, other)
+
+  page = @lanes[lane].page
+  if @code_lists.get(other) is some(codes) { return codes[page.row(at)] }
+  page.codes(carried_list(@terms[lane].column, @terms[other].column))[at]
+}
+
+// Returns a page's codes for another term's measure, or none if the lanes don't carry them.
+pub inline fn Source.carried_codes(self, lane: Int, other: Int) -> [u8]? {
+  claim if result is some(codes) {
+    every at, code in codes { code == @code(lane, at, other) }
+  }
+
+  if not @code_lists.is_empty() { return none }
+  @lanes[lane].page.codes(carried_list(@terms[lane].column, @terms[other].column))
+}
+
+pub fn Source.fetch_id(edit self, reader: Reader, row: Int) -> Id {
+  claim @continues(old self) and @frontiers == old @frontiers
+  claim if succeeds and @is_faithful { @products.get(row)?.id == result }
+
+  @cursor.move_to(reader, row)
+  id = @cursor.id()
+  @is_faithful = proof_only(@is_faithful and @products.get(row)?.id == id)
+  id
+}
+
+// Looks a row up directly, and scores it.
+pub fn Source.fetch(edit self, reader: Reader, row: Int) -> Scored {
+  claim @continues(old self) and @frontiers == old @frontiers
+  claim if succeeds and @is_faithful {
+    @products.get(row) is some(product) and result.place() == product.place(@terms)
+  }
+
+  id = @fetch_id(reader, row)
+  values = @terms.map(term => @cursor.value(term.column))
+  @is_faithful = proof_only(
+    @is_faithful and every at,
+    term in @terms {
+      @products.get(row) is some(product) and values[at] == product.value(term.column)
+    },
+  )
+
+  var score = i128(0)
+  for at, term in @terms {
+    invariant if @is_faithful { score == @products[row].score(@terms[..at]) }
+
+    score += points_for(term.weight, values[at])
+  }
+
+  Scored { id, score }
+}

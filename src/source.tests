@@ -1,0 +1,49 @@
+import random
+import system { FakeDisk }
+import ./catalog { unstated }
+import ./packed { Packed }
+import ./samples { any_rows, written }
+import ./scores { Weight }
+
+with Fs, Disk, FileInfo, FileControl = FakeDisk.new()
+
+// These are the very conditions that make up `is_faithful`, so the proofs apply to real segments.
+test "every read is faithful to the products that were written" (seed: u64) {
+  set_time_limit(120s)
+  var rng = random.new(seed)
+  (size, width) = match rng.below(12) {
+    0 => (300, 2)     // These can have more values than codes.
+    1 | 2 => (20, 9)  // These are too wide to carry codes.
+    else => (1 + rng.below(40), 1 + rng.below(4))
+  }
+
+  rows = any_rows(edit rng, size, width)
+  page_entries = [3, 16][rng.below(2)]
+  (whole, reader) = written((edit writer) => segment.write(edit writer, rows, page_entries))
+  var stored = whole
+  removed = rows.ids.list().filter(_ => rng.below(5) == 0)
+  _ = stored.take_out(reader, Packed.of_list(removed))
+  products = rows.lines().map(line => {
+    Product { id: line[0], values: copy line[1..], is_live: not removed.has(line[0]) }
+  })
+
+  terms = List
+    .filled_by(width, column => Term { column, weight: [Weight(1), -1, 37][rng.below(3)] })
+    .reversed()
+  var source = Source.open(reader, stored, terms, unstated())
+  claim source.is_true_segment(products)
+  claim every row, product in products { is_unseen(product, row, terms, source.frontiers) }
+  for row, product in products {
+    fetched = source.fetch(reader, row)
+    claim fetched.place() == product.place(terms)
+  }
+
+  lane = rng.below(width)
+  while not source.is_exhausted {
+    stretch = source.next_stretch(reader, lane, [1, 5, 100][rng.below(3)])
+    claim source.is_true_stretch(products, lane, stretch)
+    source.advance_past(lane, stretch.from + rng.below(stretch.to - stretch.from))
+  }
+
+  claim has_seen_all(products, terms, source.frontiers)
+}
