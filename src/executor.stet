@@ -3,16 +3,19 @@
 //
 // An entry gives one of a product's values exactly, and a range for each of the others. The product
 // is then partly seen, until other lanes or a lookup give the rest.
+part proofs/executor
+
 import ./answer { Count }
 import ./catalog { Product, unstated }
 import ./lane { Stretch }
 import ./packed { first_where }
 import ./page_file { Reader }
-import ./scores { Scored, Term, best_of }
+import ./scores { Place, Scored, Term, best_of }
 import ./segment { Segment }
-import ./sieve { Sieve, Span, span_of }
-import ./source { Source }
-import ./standings { Standings }
+import ./sieve { Sieve, Span, are_deficits_fair, span_of }
+import ./sketch { Codebook }
+import ./source { Source, has_seen_all, is_unread, is_unseen }
+import ./standings { Record, Standings }
 
 // How many index entries could be read for the price of one lookup.
 pub type LookupCost = Int where it >= 1, "has to be at least 1"
@@ -62,12 +65,36 @@ pub fn Findings.finish(
 
 // Within a search, a place's `id` is a row.
 pub type Search {
-  source: Source,
-  pub standings: Standings,
+  pub readonly source: Source,
+  pub readonly standings: Standings,
   sieve: Sieve,
+  marks: List<Scored>,  // The last entry that was examined in each lane.
   survivors: List<Int> = [],
   pub readonly lookups: Size = 0,
 }
+  claim @marks.size == @source.terms.size and @sieve.deficits().size == @source.terms.size
+  claim if @source.is_faithful {
+    every lane, term in @source.terms {
+      are_deficits_fair(
+        @sieve.deficits()[lane],
+        @source.codebooks[lane],
+        term.weight,
+        @source.ceilings[lane],
+      )
+    }
+  }
+  // Each span that's kept holds its product's score.
+  claim every row: Int {
+    if @source.is_faithful and @standings.record(row) is some(record) {
+      @view(row).agrees_with(record)
+    }
+  }
+  // No row that a lane has passed is forgotten.
+  claim if @source.is_faithful {
+    every row, product in @source.products {
+      @accounts_for(row) or is_unseen(product, row, @source.terms, @source.frontiers)
+    }
+  }
 
 pub fn Search.new(
   reader: Reader,
@@ -76,14 +103,33 @@ pub fn Search.new(
   count: Count,
   products: ProofOnly<List<Product>> = unstated(),
 ) -> Search {
+  claim if succeeds {
+    result.source.terms == terms and result.source.products == products
+  }
+
   source = Source.open(reader, segment, terms, products)
   var sieve = Sieve.new()
   for at, term in terms {
+    invariant sieve.deficits().size == at
+    invariant if source.is_faithful {
+      every lane in 0..at {
+        are_deficits_fair(
+          sieve.deficits()[lane],
+          source.codebooks[lane],
+          terms[lane].weight,
+          source.ceilings[lane],
+        )
+      }
+    }
+
     sieve.add_measure(source.codebooks[at], term.weight, source.ceilings[at])
   }
 
-  Search { source, standings: Standings.new(count), sieve }
+  Search { marks: copy source.frontiers, source, standings: Standings.new(count), sieve }
 }
+
+// Takes the lower bounds of the leaders everywhere else.
+pub fn Search.set_outsiders(edit self, take floors: List<i128>) { @standings.set_outsiders(floors) }
 
 fn Search.reads(self) -> Int { @source.lanes.sum(lane => lane.depth) }
 
@@ -91,8 +137,27 @@ fn Search.reads(self) -> Int { @source.lanes.sum(lane => lane.depth) }
 // such product. To reach that score it has to match every lane's frontier, so its row comes after
 // theirs. That lets a query stop in the middle of a long run of ties.
 pub fn Search.unseen_bound(self) -> Scored? {
+  claim if @source.is_faithful {
+    every row, product in @source.products {
+      if is_unseen(product, row, @source.terms, @source.frontiers) {
+        Place { id: row, score: product.score(@source.terms) }.is_within(result)
+      }
+    }
+  }
+
   if @source.is_exhausted { return none }
-  joined(@frontier_apart_from(0), @source.frontiers[0])
+  var bound = Scored { id: 0, score: 0 }
+  for lane, frontier in @source.frontiers {
+    invariant every row, product in @source.products {
+      if is_unseen(product, row, @source.terms, @source.frontiers) {
+        Place { id: row, score: product.score(@source.terms[..lane]) }.is_within(bound)
+      }
+    }
+
+    bound = joined(bound, frontier)
+  }
+
+  bound
 }
 
 fn Search.frontier_apart_from(self, lane: Int) -> Scored {
@@ -183,60 +248,143 @@ fn Search.read_entries(edit self, reader: Reader, lane: Int, entries: Int) {
 // Lists the entries, in ranking order, that could be better than a product which has already lost.
 // The bound for that one holds for all the others.
 fn Search.sift(edit self, lane: Int, stretch: Stretch) {
-  Stretch { from, to, is_falling } = stretch
+  proved require @can_trust_stretch(lane, stretch)
+  claim @source == old @source and @has_sifted(lane, stretch, 0)
+
   @survivors.clear()
-  if @best_loss() is some(loss) {
-    scale = @source.ceilings.sum() - loss
-    best = @source.entry_at(lane, stretch.best())
-    allowance = scale - (@source.ceilings[lane] - best.score)
-    if allowance < 0 { return }
-    @sieve.begin(to - from, allowance, scale)
-    for other in 0..@source.lanes.size {
-      if other == lane { continue }
-      if @source.carried_codes(lane, other) is some(codes) {
-        @sieve.add_codes(other, codes[from..to])
-      } else {
-        @sieve.add_codes(
-          other,
-          List.filled_by(to - from, at => @source.code_at(lane, from + at, other)),
-        )
+  if @standings.best_dismissed is some(loss) {
+    @drop_losers(lane, stretch, loss.score)
+  } else {
+    for at in stretch.from..stretch.to {
+      invariant every listed: Int { @survivors.has(listed) == (stretch.from <= listed < at) }
+
+      @survivors.push(at)
+    }
+  }
+
+  prove @has_sifted(lane, stretch, 0)
+  spec unsorted = @survivors
+  if stretch.is_falling {
+    @survivors.sort_by(at => ~@source.lanes[lane].page.value(at))
+  }
+
+  prove every at: Int { @survivors.has(at) == unsorted.has(at) }
+}
+
+// Lists the entries as survivors, apart from some whose products score less than `loss`.
+fn Search.drop_losers(edit self, lane: Int, stretch: Stretch, loss: i128) {
+  proved require @can_trust_stretch(lane, stretch) and @survivors.is_empty()
+  claim @source == old @source and @standings == old @standings
+  claim every at in @survivors { stretch.from <= at < stretch.to }
+  claim if @source.is_faithful {
+    every at in stretch.from..stretch.to {
+      @survivors.has(at) or @source.product_at(lane, at).score(@source.terms) < loss
+    }
+  }
+
+  Stretch { from, to, .. } = stretch
+  scale = @source.ceilings.sum() - loss
+  best = @source.entry_at(lane, stretch.best())
+  allowance = scale - (@source.ceilings[lane] - best.score)
+  prove if @source.is_faithful {
+    every at in from..to {
+      deficit = deficit_of(@source, @source.product_at(lane, at), lane, @source.terms.size)
+      deficit >= 0
+        and (deficit <= allowance or @source.product_at(lane, at).score(@source.terms) < loss)
+    }
+  } by {
+    prove every at in from..to {
+      deficit = deficit_of(@source, @source.product_at(lane, at), lane, @source.terms.size)
+      deficit >= 0
+        and (deficit <= allowance or @source.product_at(lane, at).score(@source.terms) < loss)
+    } by {
+      deficits_add_up(@source, @source.product_at(lane, at), lane, @source.terms.size)
+    }
+  }
+
+  if allowance < 0 { return }
+  @sieve.begin(to - from, allowance, scale)
+  for other in 0..@source.lanes.size {
+    invariant @sieve.deficits() == (old @sieve).deficits()
+    invariant @sieve.size() == to - from and @sieve.too_much() > allowance
+    invariant if @source.is_faithful {
+      every at in from..to {
+        @sieve.counted(at - from) <= deficit_of(@source, @source.product_at(lane, at), lane, other)
       }
     }
 
-    @sieve.list_survivors(from, edit @survivors)
-  } else {
-    for at in from..to { @survivors.push(at) }
+    if other == lane { continue }
+    if @source.carried_codes(lane, other) is some(codes) {
+      @sieve.add_codes(other, codes[from..to])
+    } else {
+      codes = List.filled_by(to - from, at => @source.code_at(lane, from + at, other))
+      @sieve.add_codes(other, codes)
+    }
   }
 
-  if is_falling {
-    @survivors.sort_by(at => ~@source.lanes[lane].page.value(at))
-  }
+  @sieve.list_survivors(from, edit @survivors)
 }
 
-fn Search.best_loss(self) -> i128? { @standings.best_dismissed?.score }
-
-// Reads the stretch as far as it's needed. Only a survivor can move the cutoff, so the place to
-// stop can be found by halving, between two of them.
+// Reads the stretch as far as it's needed.
 fn Search.read_survivors(edit self, lane: Int, stretch: Stretch) {
+  proved require @can_trust_stretch(lane, stretch) and @has_sifted(lane, stretch, 0)
+  claim @source.continues(old @source)
+
   others = @frontier_apart_from(lane)
   var examined = 0
   while @survivors.get(examined) is some(at) and @leaves_threat(others, lane, at) {
+    invariant @source == old @source and @has_sifted(lane, stretch, examined)
+
     @examine_survivor(lane, at)
     examined += 1
   }
 
-  start = @source.lanes[lane].depth
-  var last = start + (stretch.to - stretch.from) - 1
-  if not @leaves_threat(others, lane, @source.lanes[lane].position_at(last)) {
-    from = if examined > 0 { @source.lanes[lane].depth_of(@survivors[examined - 1]) } else { start }
-    last = first_where(from, last, depth => {
-      not @leaves_threat(others, lane, @source.lanes[lane].position_at(depth))
-    })
+  // Of the survivors that are left, only one can be as early as this.
+  last = @last_needed(others, lane, stretch, examined)
+  frontier = @source.entry_at(lane, last)
+  for next in examined..@survivors.size {
+    invariant @source == old @source and @survivors == old @survivors
+    invariant if @source.is_faithful {
+      every at in stretch.from..stretch.to {
+        @accounts_for(@source.entry(lane, at).id)
+          or frontier.place().beats(@source.entry(lane, at))
+          or @survivors[next..].has(at)
+      }
+    }
+
+    at = @survivors[next]
+    if not frontier.is_ahead_of(@source.entry_at(lane, at)) { @examine_survivor(lane, at) }
   }
 
-  at = @source.lanes[lane].position_at(last)
-  if @survivors.get(examined) == at { @examine_survivor(lane, at) }
-  @source.advance_past(lane, at)
+  @advance_past(lane, stretch, last)
+}
+
+// Returns the position of the first entry that leaves no threat, or else of the stretch's last.
+// Only a survivor can move the cutoff, so that can be found by halving, between two of them.
+fn Search.last_needed(self, others: Scored, lane: Int, stretch: Stretch, examined: Int) -> Int {
+  reading = @source.lanes[lane]
+  last = reading.depth + (stretch.to - stretch.from) - 1
+  end = reading.position_at(last)
+  if @leaves_threat(others, lane, end) { return end }
+  from = if examined > 0 { reading.depth_of(@survivors[examined - 1]) } else { reading.depth }
+  reading.position_at(
+    first_where(from, last, depth => not @leaves_threat(others, lane, reading.position_at(depth)))
+  )
+}
+
+fn Search.advance_past(edit self, lane: Int, stretch: Stretch, last: Int) {
+  require stretch.from <= last < stretch.to
+  proved require @can_trust_stretch(lane, stretch)
+  proved require if @source.is_faithful {
+    every at in stretch.from..stretch.to {
+      @accounts_for(@source.entry(lane, at).id)
+        or @source.entry(lane, last).beats(@source.entry(lane, at))
+    }
+  }
+
+  claim @source.continues(old @source)
+
+  @source.advance_past(lane, last)
 }
 
 // Whether an unseen product could still win, once the lane is read as far as this entry.
@@ -244,44 +392,90 @@ inline fn Search.leaves_threat(self, others: Scored, lane: Int, at: Int) -> Bool
   @standings.beats_cutoff(joined(others, @source.entry_at(lane, at)))
 }
 
-inline fn Search.code_span(self, term: Int, code: Int) -> Span {
-  span_of(@source.codebooks[term], @source.terms[term].weight, code, code)
+inline fn Search.code_span(self, lane: Int, code: u8) -> Span {
+  require 0 <= lane < @source.terms.size
+  spec term = @source.terms[lane]
+  spec codebook = @source.codebooks[lane]
+  claim every product: Product {
+    if codebook.is_in_order() and codebook.covers(code, product.value(term.column)) {
+      result.floor == coded_floor(product, term, codebook)
+        and result.ceiling == coded_ceiling(product, term, codebook)
+    }
+  }
+
+  span_of(@source.codebooks[lane], @source.terms[lane].weight, code, code)
 }
 
 // The sieve is coarse, so this first repeats its test exactly.
 fn Search.examine_survivor(edit self, lane: Int, at: Int) {
+  proved require @can_trust_entry(lane, at)
+  claim @only_learned_from(old self)
+  claim if @source.is_faithful { @accounts_for(@source.entry(lane, at).id) }
+
   span = @span_at(lane, at)
-  if not (@best_loss() is some(loss) and span.ceiling < loss) { @examine(lane, at, span) }
+  if not (@standings.best_dismissed is some(loss) and span.ceiling < loss.score) {
+    @examine(lane, at, span)
+  }
 }
 
 // Records what an entry says about its product.
 fn Search.examine(edit self, lane: Int, at: Int, span: Span) {
-  Scored { id: row, score: points } = @source.entry_at(lane, at)
-  if @standings.span_of(row) is some(known) {
-    if known.floor == known.ceiling { return }
+  proved require @can_trust_entry(lane, at) and @is_span_of_entry(span, lane, at)
+  claim @only_learned_from(old self)
+  claim if @source.is_faithful { @accounts_for(@source.entry(lane, at).id) }
 
-    // The exact points take the place of what the product's code for this measure had said.
-    code = @source.codebooks[lane].highs.count_below(@source.lanes[lane].page.value(at))
-    coded = @code_span(lane, code)
-    @standings.narrow(row, Span {
-      floor: known.floor - coded.floor + points,
-      ceiling: known.ceiling - coded.ceiling + points,
-    })
+  entry = @source.entry_at(lane, at)
+  if not @marks[lane].is_ahead_of(entry) { panic("a lane's entries are examined once, in order") }
+  row = entry.id
+  prove every other: Int, kept: Span {
+    if @view(other).fits(kept) { @view(other).marked(lane, entry).fits(kept) }
+  } by {
+    marking_keeps_fit(@view(other), lane, entry)
+  }
+
+  if @standings.span_of(row) is some(known) {
+    if known.floor != known.ceiling {
+      // The exact points take the place of what the product's code for this measure had said.
+      code = @source.codebooks[lane].code_for(@source.lanes[lane].page.value(at))
+      coded = @code_span(lane, code)
+      narrower = Span {
+        floor: known.floor - coded.floor + entry.score,
+        ceiling: known.ceiling - coded.ceiling + entry.score,
+      }
+
+      proof if @source.is_faithful {
+        narrowing_keeps_fit(@view(row), lane, entry, known, narrower)
+      }
+
+      @standings.narrow(row, narrower)
+    }
   } else if not @source.is_dead(row) {
     @standings.meet(row, span)
   }
+
+  @marks[lane] = entry
 }
 
 // What an entry says about its product's score, by itself.
 inline fn Search.span_at(self, lane: Int, at: Int) -> Span {
-  points = @source.entry_at(lane, at).score
-  var span = Span { floor: points, ceiling: points }
+  proved require @can_trust_entry(lane, at)
+  claim @is_span_of_entry(result, lane, at)
+
+  entry = @source.entry_at(lane, at)
+  spec view = @view(entry.id).marked(lane, entry)
+  var span = Span { floor: entry.score, ceiling: entry.score }
   for other in 0..@source.lanes.size {
+    invariant if @source.is_faithful {
+      early = if lane >= other { entry.score } else { 0 }
+      span.floor <= view.floors(other) + early and view.ceilings(other) + early <= span.ceiling
+    }
+
     if other == lane { continue }
     coded = @code_span(other, @source.code_at(lane, at, other))
     span = Span { floor: span.floor + coded.floor, ceiling: span.ceiling + coded.ceiling }
   }
 
+  proof span_holds_score(view, span)
   span
 }
 
@@ -299,9 +493,13 @@ fn Search.read_past_rivals(edit self, reader: Reader, lookup_cost: LookupCost) {
 }
 
 fn Search.read_one(edit self, reader: Reader, lane: Int) {
-  at = @source.next_stretch(reader, lane, 1).from
+  require 0 <= lane < @source.lanes.size
+
+  stretch = @source.next_stretch(reader, lane, 1)
+  at = stretch.from
+  if stretch.to != at + 1 { panic("a stretch keeps to its limit") }
   @examine(lane, at, @span_at(lane, at))
-  @source.advance_past(lane, at)
+  @advance_past(lane, stretch, at)
 }
 
 // Looks up the leaders and their rivals. Taking the best first rules out some of the others, but

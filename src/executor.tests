@@ -76,8 +76,8 @@ fn Catalog.expect_no_needless_read(
   outsiders: [i128] = [],
 ) {
   var fast = @start(count), plain = @start(count)
-  fast.standings.set_outsiders(outsiders)
-  plain.standings.set_outsiders(outsiders)
+  fast.set_outsiders(outsiders)
+  plain.set_outsiders(outsiders)
   while plain.has_unseen_threat() {
     (lane, entries) = (rng.below(@weights.size), [1, 5, 100][rng.below(3)])
     fast.read_entries(@reader, lane, entries)

@@ -71,7 +71,7 @@ fn Race.inform(edit self, at: Int) {
     }
   }
 
-  @searches[at].standings.set_outsiders(floors)
+  @searches[at].set_outsiders(floors)
   @informed = at
 }
 

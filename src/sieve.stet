@@ -153,7 +153,9 @@ simd fn add_deficits(deficits: Deficits, codes: [u8], edit sums: [u8]) {
 
 // Adds the positions of the entries that are left, which are counted from `first`.
 pub simd fn Sieve.list_survivors(self, first: Int, edit survivors: List<Int>) {
+  proved require @size() >= 0
   claim every at in 0..@size() { @counted(at) >= @too_much() or survivors.has(first + at) }
+  claim every at in survivors { (old survivors).has(at) or first <= at < first + @size() }
 
   var at: Size = 0
   while at + 64 <= @sums.size {

@@ -23,6 +23,31 @@ pub spec fn Codebook.is_in_order(self) -> Bool {
   }
 }
 
+// The range of the code that stands for a value. If none does, it's just that value.
+pub spec fn Codebook.range_around(self, value: Int) -> (Int, Int) {
+  opaque
+
+  claim result.0 <= value <= result.1
+  claim every code in 0..code_count {
+    if @is_in_order() and @covers(code, value) {
+      result == (@lows.number(code), @highs.number(code))
+    }
+  }
+
+  code =
+    range_list(0, code_count).first_where(each => @covers(each, value)) else return (value, value)
+  (@lows.number(code), @highs.number(code))
+}
+
+// Returns a code that stands for a value that the measure has.
+pub fn Codebook.code_for(self, value: Int) -> u8 {
+  claim @covers(result, value)
+
+  code = u8(@highs.count_below(value))
+  if not (@lows.get(code) <= value <= @highs.get(code)) { panic("every value has a code") }
+  code
+}
+
 pub data Sketch { codebook: Codebook, codes: List<u8> }
 
 pub fn Sketch.of(values: Packed) -> Sketch {

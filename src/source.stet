@@ -31,7 +31,7 @@ pub type Source {
   claim if @is_faithful { @is_true_segment(@products) }
   claim if @is_faithful and @is_exhausted { has_seen_all(@products, @terms, @frontiers) }
 
-// The rows are in order of identifier, and just the right ones are dead.
+// The rows are in order of identifier, just the right ones are dead, and none is over a ceiling.
 pub spec fn Source.is_true_segment(self, products: [Product]) -> Bool {
   products.size == @cursor.products.size
     and (every row in 0..products.size {
@@ -40,7 +40,11 @@ pub spec fn Source.is_true_segment(self, products: [Product]) -> Bool {
     and (every row, product in products {
       if @dead.has(row) returns is_dead { is_dead != product.is_live }
     })
-    and every codebook in @codebooks { codebook.is_in_order() }
+    and (every codebook in @codebooks { codebook.is_in_order() })
+    and @ceilings.size == @terms.size
+    and every product in products {
+      every lane, term in @terms { product.points(term) <= @ceilings[lane] }
+    }
 }
 
 // Whether a lane that's been read as far as `frontier` has yet to reach this product's row.
@@ -64,6 +68,13 @@ pub spec fn Source.entry(self, lane: Int, at: Int) -> Place {
   page = @lanes[lane].page
   Place { id: page.row_at(at), score: Int(@terms[lane].weight) * page.value_at(at) }
 }
+
+pub spec fn Source.product(self, row: Int) -> Product {
+  @products.get(row) else Product { id: 0, values: [], is_live: false }
+}
+
+// The product that an entry is for.
+pub spec fn Source.product_at(self, lane: Int, at: Int) -> Product { @product(@entry(lane, at).id) }
 
 // The code that the entry has for another term's measure.
 pub spec fn Source.code(self, lane: Int, at: Int, other: Int) -> u8 {
