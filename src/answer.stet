@@ -1,5 +1,5 @@
 // A query's answer, and the check that its bounds justify it.
-import ./scores { Scored }
+import ./scores { Place, Scored }
 
 // How many winners to find.
 pub type Count = Int where it >= 1, "has to be at least 1"
@@ -11,6 +11,12 @@ pub type Answer {
   pub readonly unseen_bound: Scored?,
   pub readonly seen_bound: Scored?,
 }
+  claim is_in_order(@winners)
+  // The bounds justify stopping: neither is ahead of a winner.
+  claim every winner in @winners {
+    not (@unseen_bound is some(unseen) and unseen.is_ahead_of(winner))
+      and not (@seen_bound is some(seen) and seen.is_ahead_of(winner))
+  }
 
 spec fn is_in_order(winners: [Scored]) -> Bool {
   every at in 1..winners.size {
@@ -19,22 +25,13 @@ spec fn is_in_order(winners: [Scored]) -> Bool {
   }
 }
 
-spec fn beats(winner: Scored, product: Scored) -> Bool {
-  winner.score > product.score or (winner.score == product.score and winner.id < product.id)
-}
-
-// Whether `bound` is at least as good as the product's true place.
-spec fn is_within(bound: Scored?, product: Scored) -> Bool {
-  bound is some(place) and not beats(product, place)
-}
-
 // The product wins with its true score. Or else every place went to a better one, and it's within
 // one of the bounds.
-spec fn Answer.is_fair_to(self, product: Scored, count: Int) -> Bool {
-  @winners.has(product)
+pub spec fn Answer.is_fair_to(self, product: Place, count: Int) -> Bool {
+  @winners.any(winner => winner.place() == product)
     or (@winners.size == count
-      and @winners.all(winner => beats(winner, product))
-      and (is_within(@unseen_bound, product) or is_within(@seen_bound, product)))
+      and @winners.all(winner => winner.place().beats(product))
+      and (product.is_within(@unseen_bound) or product.is_within(@seen_bound)))
 }
 
 // Returns the answer that has these winners, or none unless they're in order and the bounds shut
@@ -45,24 +42,14 @@ pub fn justify(
   seen_bound: Scored?,
   count: Count,
 ) -> Answer? {
-  claim if result is some(answer) {
-    answer.winners == winners and answer.winners.size <= count and is_in_order(answer.winners)
-  }
+  claim if result is some(answer) { answer.winners == winners and answer.winners.size <= count }
 
-  claim every product: Scored {
+  claim every product: Place {
     if result is some(answer)
-        and (winners.has(product)
-          or is_within(unseen_bound, product)
-          or is_within(seen_bound, product)) {
+        and (winners.any(winner => winner.place() == product)
+          or product.is_within(unseen_bound)
+          or product.is_within(seen_bound)) {
       answer.is_fair_to(product, count)
-    }
-  }
-
-  // The bounds justify stopping: neither is ahead of a winner.
-  claim if result is some(answer) {
-    every winner in answer.winners {
-      not (answer.unseen_bound is some(unseen) and unseen.is_ahead_of(winner))
-        and not (answer.seen_bound is some(seen) and seen.is_ahead_of(winner))
     }
   }
 

@@ -18,5 +18,17 @@ pub spec fn has_live(products: [Product], terms: [Term], place: Place) -> Bool {
   any product in products { product.is_live and product.place(terms) == place }
 }
 
-// For a caller that makes no claim. What it passes has no effect on the run.
-pub fn unstated<T>() -> ProofOnly<List<T>> { proof_only([]) }
+// All of a store's products, where its manifest says that they are.
+pub data Catalog { recent: List<Product> = [], segments: List<List<Product>> = [] }
+
+pub spec fn Catalog.segment(self, at: Int) -> [Product] { @segments.get(at) else [] }
+
+// Whether a live product has this place, among the recent ones or in the first `segments` segments.
+pub spec fn Catalog.ranks(self, segments: Int, terms: [Term], place: Place) -> Bool {
+  has_live(@recent, terms, place) or any at in 0..segments { has_live(@segment(at), terms, place) }
+}
+
+// These are for a caller that makes no claim. What it passes has no effect on the run.
+pub fn unstated_catalog() -> ProofOnly<Catalog> { proof_only(Catalog {}) }
+
+pub fn unstated_products() -> ProofOnly<List<Product>> { proof_only([]) }

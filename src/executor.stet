@@ -6,7 +6,8 @@
 part proofs/executor
 
 import ./answer { Count }
-import ./catalog { Product, unstated }
+import ./catalog { Product, has_live, unstated_products }
+import ./findings { Findings }
 import ./lane { Stretch }
 import ./packed { first_where }
 import ./page_file { Reader }
@@ -19,49 +20,6 @@ import ./standings { Record, Standings }
 
 // How many index entries could be read for the price of one lookup.
 pub type LookupCost = Int where it >= 1, "has to be at least 1"
-
-// What's known of the products so far. Each one is among the winners, or is no better than one of
-// the bounds.
-pub data Findings {
-  winners: List<Scored> = [],  // Best first.
-  unseen_bound: Scored? = none,
-  seen_bound: Scored? = none,
-  reads: Size = 0,
-  lookups: Size = 0,
-}
-
-// Adds products whose scores are exact, and keeps the best `count`.
-pub fn Findings.add_scored(edit self, take scored: List<Scored>, count: Count) {
-  @winners.append(scored)
-  @winners.sort_with((first, second) => first.is_ahead_of(second))
-  if @winners.get(count) is some(loser) { @seen_bound = best_of(@seen_bound, loser) }
-  @winners.truncate(count)
-}
-
-// Adds what a search has found, once no unseen product could win.
-pub fn Findings.finish(
-  edit self,
-  reader: Reader,
-  edit search: Search,
-  count: Count,
-  lookup_cost: LookupCost,
-) {
-  search.read_past_rivals(reader, lookup_cost)
-  search.look_up_the_rest(reader)
-
-  outcome = search.standings.outcome()
-  if outcome.best_loser is some(bound) {
-    @seen_bound = best_of(@seen_bound, search.identified(reader, bound))
-  }
-
-  if search.unseen_bound() is some(bound) {
-    @unseen_bound = best_of(@unseen_bound, search.identified(reader, bound))
-  }
-
-  @add_scored(outcome.leaders, count)
-  @reads += search.reads()
-  @lookups += search.lookups
-}
 
 // Within a search, a place's `id` is a row.
 pub type Search {
@@ -95,13 +53,14 @@ pub type Search {
       @accounts_for(row) or is_unseen(product, row, @source.terms, @source.frontiers)
     }
   }
+  claim every method { @source.continues(old @source) }
 
 pub fn Search.new(
   reader: Reader,
   segment: Segment,
   terms: [Term],
   count: Count,
-  products: ProofOnly<List<Product>> = unstated(),
+  products: ProofOnly<List<Product>> = unstated_products(),
 ) -> Search {
   claim if succeeds {
     result.source.terms == terms and result.source.products == products
@@ -477,6 +436,63 @@ inline fn Search.span_at(self, lane: Int, at: Int) -> Span {
 
   proof span_holds_score(view, span)
   span
+}
+
+// Ends the search, once no unseen product could win.
+pub fn Search.finish(edit self, reader: Reader, lookup_cost: LookupCost) -> Findings {
+  claim if succeeds and result.is_faithful { result.are_true_of(@source.products, @source.terms) }
+
+  @read_past_rivals(reader, lookup_cost)
+  @look_up_the_rest(reader)
+  @findings(reader)
+}
+
+fn Search.findings(edit self, reader: Reader) -> Findings {
+  claim if succeeds and result.is_faithful { result.are_true_of(@source.products, @source.terms) }
+
+  (outcome, unseen) = (@standings.outcome(), @unseen_bound())
+  prove if @source.is_faithful {
+    every row, product in @source.products {
+      place = Place { id: row, score: product.score(@source.terms) }
+      not product.is_live
+        or outcome.leaders.any(leader => leader.place() == product.place(@source.terms))
+        or place.is_within(outcome.best_loser)
+        or place.is_within(unseen)
+    }
+  } by {
+    prove every row: Int, span: Span {
+      if @view(row).fits(span) { @source.product(row).score(@source.terms) <= span.ceiling }
+    } by {
+      span_holds_score(@view(row), span)
+    }
+  }
+
+  prove if @source.is_faithful {
+    every leader in outcome.leaders { has_live(@source.products, @source.terms, leader.place()) }
+  }
+
+  seen_bound = @identified_bound(reader, outcome.best_loser)
+  unseen_bound = @identified_bound(reader, unseen)
+  Findings {
+    winners: outcome.leaders,
+    unseen_bound,
+    seen_bound,
+    reads: @reads(),
+    lookups: @lookups,
+    is_faithful: @source.is_faithful,
+  }
+}
+
+fn Search.identified_bound(edit self, reader: Reader, bound: Scored?) -> Scored? {
+  claim if succeeds and @source.is_faithful {
+    every row, product in @source.products {
+      if (Place { id: row, score: product.score(@source.terms) }).is_within(bound) {
+        product.place(@source.terms).is_within(result)
+      }
+    }
+  }
+
+  @identified(reader, try bound)
 }
 
 // Once only partly seen products could displace a leader, they're looked up. But if reading all

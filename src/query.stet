@@ -1,74 +1,203 @@
 // Finds a store's best products, among its recent ones and in all of its segments.
 import sorted
 import ./answer { Answer, Count, justify }
-import ./executor { Findings, LookupCost }
+import ./catalog { Catalog, Product, has_live, unstated_catalog }
+import ./executor { LookupCost }
+import ./findings { Findings }
 import ./page_file { Reader }
-import ./products { Cursor }
 import ./race { Race }
 import ./rows { Rows }
-import ./scores { Scored, Weight, best_of, points_for }
+import ./scores { Place, Scored, Weight, points_for }
 import ./segment { Segment }
+import ./source { Source }
 import ./store { Snapshot }
 
 pub data Term { measure: Text, weight: Weight }
 
 // The answer, and the work that it took. `entries` is how many reads it would take to see it all.
 // Both count dead rows, which cost as much to read as live ones.
-pub data Report { answer: Answer, reads: Size, entries: Size, lookups: Size }
+pub data Report {
+  answer: Answer,
+  reads: Size,
+  entries: Size,
+  lookups: Size,
+  is_faithful: ProofOnly<Bool>,  // Whether all that was read agreed with the catalog.
+}
 
-pub fn top(snapshot: Snapshot, terms: [Term], count: Count, lookup_cost: LookupCost) -> Report {
+// The terms, with each measure's column in place of its name.
+spec fn by_column(terms: [Term], measures: [Text]) -> [scores.Term] {
+  terms.map(term => scores.Term {
+    column: measures.find(term.measure) else -1,
+    weight: term.weight,
+  })
+}
+
+// `catalog` is what the store is supposed to hold. It's only for the claims, which hold for any.
+pub fn top(
+  snapshot: Snapshot,
+  terms: [Term],
+  count: Count,
+  lookup_cost: LookupCost,
+  catalog: ProofOnly<Catalog> = unstated_catalog(),
+) -> Report {
+  spec segment_count = snapshot.manifest.segments.size
+  spec mix = by_column(terms, snapshot.manifest.measures)
+
+  // There are no more winners than were asked for. Each is a live product, with its true score.
+  claim if succeeds { result.answer.winners.size <= count }
+  claim if succeeds and result.is_faithful {
+    every winner in result.answer.winners { catalog.ranks(segment_count, mix, winner.place()) }
+  }
+
+  // Every other live product is behind all `count` of the winners, and is within a bound.
+  claim every product: Place {
+    if succeeds and result.is_faithful and catalog.ranks(segment_count, mix, product) {
+      result.answer.is_fair_to(product, count)
+    }
+  }
+
+  weighed = weigh(snapshot, terms)
+  found = find(snapshot, weighed, count, lookup_cost, catalog)
+  prove every product: Product { product.place(weighed) == product.place(mix) }
+  prove every place: Place {
+    catalog.ranks(segment_count, weighed, place) == catalog.ranks(segment_count, mix, place)
+  }
+
+  Findings { winners, unseen_bound, seen_bound, reads, lookups, is_faithful } = take found
+  answer =
+    justify(winners, unseen_bound, seen_bound, count) else panic("the search stopped too soon")
+  entries = max(weighed.size, 1) * snapshot.manifest.row_count()
+  Report { answer, reads, entries, lookups, is_faithful }
+}
+
+// Returns the terms that affect a score.
+fn weigh(snapshot: Snapshot, terms: [Term]) -> List<scores.Term> {
+  spec mix = by_column(terms, snapshot.manifest.measures)
+  claim if succeeds {
+    every product: Product { product.score(result) == product.score(mix) }
+  }
+
   var weighed = List<scores.Term>()
   for at, column in snapshot.columns_of(terms.map(term => term.measure)) {
+    invariant every product: Product { product.score(weighed) == product.score(mix[..at]) }
+
     if terms[at].weight != 0 {
       weighed.push(scores.Term { column, weight: terms[at].weight })
     }
   }
 
+  weighed
+}
+
+fn find(
+  snapshot: Snapshot,
+  terms: [scores.Term],
+  count: Count,
+  lookup_cost: LookupCost,
+  catalog: ProofOnly<Catalog>,
+) -> Findings {
+  claim if succeeds and result.is_faithful {
+    result.are_true_so_far(catalog, snapshot.manifest.segments.size, terms)
+  }
+
   var findings = Findings {}
-  add_recent(edit findings, snapshot.manifest.recent, weighed, count)
-  reader = snapshot.reader
-  segments = snapshot.manifest.segments
-  if weighed.is_empty() {
-    for stored in segments { add_lowest_ids(edit findings, reader, stored, count) }
+  findings.add(
+    score_recent(snapshot.manifest.recent, terms, count, proof_only(catalog.recent)),
+    count,
+  )
+  prove if findings.is_faithful { findings.are_true_so_far(catalog, 0, terms) }
+  (reader, segments) = (snapshot.reader, snapshot.manifest.segments)
+  if terms.is_empty() {
+    for at, stored in segments {
+      invariant if findings.is_faithful { findings.are_true_so_far(catalog, at, terms) }
+
+      findings.add(lowest_ids(reader, stored, count, proof_only(catalog.segment(at))), count)
+    }
   } else {
-    var race = Race.new(reader, segments, weighed, findings.winners, count)
+    var race = Race.new(reader, segments, terms, findings.winners, count, catalog)
     race.run(reader, lookup_cost, edit findings)
   }
 
-  Findings { winners, unseen_bound, seen_bound, reads, lookups } = take findings
-  answer =
-    justify(winners, unseen_bound, seen_bound, count) else panic("the search stopped too soon")
-  Report { answer, reads, entries: max(weighed.size, 1) * snapshot.manifest.row_count(), lookups }
+  findings
+}
+
+// Whether the rows are just these products, and they're all live.
+spec fn holds(rows: Rows, products: [Product]) -> Bool {
+  products.size == rows.size() and every row, product in products {
+    product.is_live
+      and product.id == rows.ids.number(row)
+      and every column, values in rows.columns { product.value(column) == values.number(row) }
+  }
 }
 
 // These are in no index, so each one is looked up.
-fn add_recent(edit findings: Findings, recent: Rows, terms: [scores.Term], count: Count) {
-  scored = List.filled_by(recent.size(), row => Scored {
-    id: recent.ids.get(row),
-    score: terms.sum(term => i128(points_for(term.weight, recent.columns[term.column].get(row)))),
-  })
+fn score_recent(
+  recent: Rows,
+  terms: [scores.Term],
+  count: Count,
+  products: ProofOnly<List<Product>>,
+) -> Findings {
+  claim if result.is_faithful { result.are_true_of(products, terms) }
+
+  var scored = List<Scored>()
+  for row in 0..recent.size() {
+    invariant scored.size == row
+    invariant if holds(recent, products) {
+      every done in 0..row { scored[done].place() == products[done].place(terms) }
+    }
+
+    var score = i128(0)
+    for at, term in terms {
+      invariant if holds(recent, products) { score == products[row].score(terms[..at]) }
+
+      score += points_for(term.weight, recent.columns[term.column].get(row))
+    }
+
+    scored.push(Scored { id: recent.ids.get(row), score })
+  }
 
   // The best loser gives the bound for the others.
   best = sorted.smallest(scored, min(count, scored.size) + 1, (a, b) => a.is_ahead_of(b))
-  findings.add_scored(best, count)
-  findings.lookups += scored.size
+  seen_bound: Scored? = best.get(count)
+  Findings {
+    winners: scored.filter(
+      product => not (seen_bound is some(loser) and not product.is_ahead_of(loser))
+    ),
+    seen_bound,
+    lookups: scored.size,
+    is_faithful: proof_only(holds(recent, products)),
+  }
 }
 
 // With no weights every product scores 0, so the ranking is the order of the rows.
-fn add_lowest_ids(edit findings: Findings, reader: Reader, stored: Segment, count: Count) {
-  dead = stored.dead_rows(reader)
-  var cursor = Cursor.new(stored.products), lowest = List<Scored>()
-  for row in 0..stored.size() {
-    if lowest.size == count {
-      findings.unseen_bound = best_of(findings.unseen_bound, lowest[count - 1])
-      break
+fn lowest_ids(
+  reader: Reader,
+  stored: Segment,
+  count: Count,
+  products: ProofOnly<List<Product>>,
+) -> Findings {
+  claim if succeeds and result.is_faithful { result.are_true_of(products, []) }
+
+  var source = Source.open(reader, stored, [], products), winners = List<Scored>(), row = 0
+  while row < source.size() and winners.size < count {
+    invariant source.products == products and source.terms.is_empty() and 0 <= row
+    invariant if source.is_faithful {
+      (every done, product in products {
+        done >= row
+          or not product.is_live
+          or winners.any(winner => winner.place() == product.place([]))
+      })
+        and (every winner in winners { has_live(products, [], winner.place()) })
+        and (winners.last() is none
+          or (winners.last() is some(last)
+            and last.score == 0
+            and every later in row..products.size { last.id < products[later].id }))
     }
 
-    findings.reads += 1
-    if dead.has(row) { continue }
-    cursor.move_to(reader, row)
-    lowest.push(Scored { id: cursor.id(), score: 0 })
+    if not source.is_dead(row) { winners.push(source.fetch(reader, row)) }
+    row += 1
   }
 
-  findings.add_scored(lowest, count)
+  unseen_bound: Scored? = if row < source.size() { winners[count - 1] } else { none }
+  Findings { winners, unseen_bound, reads: row, is_faithful: source.is_faithful }
 }

@@ -1,17 +1,31 @@
 // Searches all of a store's segments in step. The next round always goes to the segment that could
 // have the best unseen product, so none is read for long while another has the winners.
 import ./answer { Count }
-import ./executor { Findings, LookupCost, Search }
+import ./catalog { Catalog, unstated_catalog }
+import ./executor { LookupCost, Search }
+import ./findings { Findings }
 import ./page_file { Reader }
 import ./scores { Scored, Term }
 import ./segment { Segment }
 
 pub type Race {
-  searches: List<Search>,
+  pub readonly searches: List<Search>,
   recent: List<Scored>,  // The best of the products that are in no segment.
   count: Count,
   running: List<Int>,     // The searches that may still have an unseen product that could win.
   informed: Int? = none,  // The search that knows the others' leaders as they are now.
+  pub readonly catalog: ProofOnly<Catalog>,
+  pub readonly terms: ProofOnly<List<Term>>,
+}
+  claim are_searches_of(@searches, @catalog, @terms)
+  claim every method {
+    @searches.size == old @searches.size and @catalog == old @catalog and @terms == old @terms
+  }
+
+spec fn are_searches_of(searches: [Search], catalog: Catalog, terms: [Term]) -> Bool {
+  every at, search in searches {
+    search.source.products == catalog.segment(at) and search.source.terms == terms
+  }
 }
 
 pub fn Race.new(
@@ -20,25 +34,41 @@ pub fn Race.new(
   terms: [Term],
   recent: [Scored],
   count: Count,
+  catalog: ProofOnly<Catalog> = unstated_catalog(),
 ) -> Race {
-  Race {
-    searches: segments.map(stored => Search.new(reader, stored, terms, count)),
-    recent: copy recent,
-    count,
-    running: List.filled_by(segments.size, at => at),
+  claim if succeeds {
+    result.searches.size == segments.size and result.catalog == catalog and result.terms == terms
   }
+
+  var searches = List<Search>()
+  for at, stored in segments {
+    invariant searches.size == at and are_searches_of(searches, catalog, terms)
+
+    searches.push(Search.new(reader, stored, terms, count, proof_only(catalog.segment(at))))
+  }
+
+  running = List.filled_by(segments.size, at => at)
+  Race { searches, recent: copy recent, count, running, catalog, terms: proof_only(terms) }
 }
 
 // Runs every search to its end, and adds what they've found.
 pub fn Race.run(edit self, reader: Reader, lookup_cost: LookupCost, edit findings: Findings) {
+  proved require if findings.is_faithful { findings.are_true_so_far(@catalog, 0, @terms) }
+  claim if succeeds and findings.is_faithful {
+    findings.are_true_so_far(@catalog, @searches.size, @terms)
+  }
+
   while @next_turn(reader) is some(at) {
     @searches[at].read_round(reader, @count)
     @look_up_promising(reader, lookup_cost)
   }
 
   for at in 0..@searches.size {
+    invariant @searches.size == old @searches.size
+    invariant if findings.is_faithful { findings.are_true_so_far(@catalog, at, @terms) }
+
     @inform(at)
-    findings.finish(reader, edit @searches[at], @count, lookup_cost)
+    findings.add(@searches[at].finish(reader, lookup_cost), @count)
   }
 }
 

@@ -1,6 +1,6 @@
 import random
 import system { FakeDisk }
-import ./catalog { unstated }
+import ./catalog { unstated_products }
 import ./packed { Packed }
 import ./samples { any_rows, written }
 import ./scores { Weight }
@@ -30,7 +30,7 @@ test "every read is faithful to the products that were written" (seed: u64) {
   terms = List
     .filled_by(width, column => Term { column, weight: [Weight(1), -1, 37][rng.below(3)] })
     .reversed()
-  var source = Source.open(reader, stored, terms, unstated())
+  var source = Source.open(reader, stored, terms, unstated_products())
   claim source.is_true_segment(products)
   claim every row, product in products { is_unseen(product, row, terms, source.frontiers) }
   for row, product in products {

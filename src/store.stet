@@ -99,6 +99,11 @@ fn read_manifest(folder: Path) -> Decoded {
 
 // Returns each named measure's position in a product's row.
 pub fn Snapshot.columns_of(self, names: [Text]) -> List<Int> {
+  claim if succeeds { result.size == names.size }
+  claim if succeeds {
+    every at, column in result { @manifest.measures.find(names[at]) == column }
+  }
+
   var columns = List<Int>()
   for name in names {
     column = @manifest.measures.find(name) else fail Refusal.unknown_measure(name)
