@@ -1,7 +1,10 @@
 // Lists of whole numbers that take only as many bits as their range needs. They have the same
 // bytes in memory and on disk, so any one number can be read without decoding the others.
+part proofs/packed
 
 import bytes { Bytes }
+import lemmas
+import cursor/low_bits
 
 // A number is read with one load of 8 bytes, so that many have to follow the last one.
 pub const padding = 8
@@ -31,9 +34,13 @@ pub fn Packing.new(low: Int, high: Int) -> Packing {
 
 // The tightest packing for these numbers.
 pub inline fn Packing.fitting(size: Size, number_at: fn(Int) -> Int) -> Packing {
+  claim result.bits > 0 or every at in 0..size { number_at(at) == result.low }
+
   if size == 0 { return Packing.new(0, 0) }
   var low = Int.max_value(), high = Int.min_value()
   for at in 0..size {
+    invariant every done in 0..at { low <= number_at(done) <= high }
+
     number = number_at(at)
     (low, high) = (min(low, number), max(high, number))
   }
@@ -76,22 +83,71 @@ pub inline fn Packing.get(self, bytes: [u8], at: Int) -> Int {
 
 // Adds the numbers to `out`, without padding.
 pub inline fn Packing.append(self, edit out: List<u8>, size: Size, number_at: fn(Int) -> Int) {
+  claim out.size == old out.size + @byte_size(size)
+  claim if (old out).is_empty() and @bits > 0 {
+    every at in 0..size {
+      has_field(out, at * @bits, @bits, distance(@low, number_at(at)))
+    }
+  }
+
   if @bits == 0 { return }
   start = out.size
   out.grow_by(@byte_size(size) + padding, 0)
-  edit room = out[start..]
   var word = u64(0), bit = 0
   for at in 0..size {
-    offset = distance(@low, number_at(at))
-    if offset > masks[@bits] { panic("a number is outside its packing") }
-    word |= offset <<% (bit & 7)
-    room.store_le64(bit >> 3, word)
-    whole_bits = ((bit & 7) + @bits) & ~7
-    word = if @bits == 64 { 0 } else { word >> (whole_bits & 63) }
+    invariant out.size == start + @byte_size(size) + padding
+    invariant bit == at * @bits and has_unfinished_byte(word, out[start..], bit)
+    invariant every done in 0..at {
+      done * @bits + @bits <= bit
+        and has_field(out[start..], done * @bits, @bits, distance(@low, number_at(done)))
+    }
+
+    word = write_field(edit out[start..], bit, @bits, distance(@low, number_at(at)), word)
     bit += @bits
   }
 
   out.truncate(out.size - padding)
+}
+
+// Writes a field after the bits in `unfinished`, and returns those of the byte that it ends in.
+inline fn write_field(
+  edit bytes: [u8],
+  start: Int,
+  bits: Bits,
+  offset: u64,
+  unfinished: u64,
+) -> u64 {
+  proved require fits_a_word(start, bits) and has_unfinished_byte(unfinished, bytes, start)
+  claim every at in 0..start { low_bits.bit_at(bytes, at) == low_bits.bit_at(old bytes, at) }
+  claim has_field(bytes, start, bits, offset) and has_unfinished_byte(result, bytes, start + bits)
+
+  if offset > masks[bits] { panic("a number is outside its packing") }
+  proof masks_are_right(bits)
+  word = unfinished | (offset <<% (start & 7))
+  prove every at in 0..64 {
+    has_bit(word, at)
+      == if at < start % 8 { has_bit(unfinished, at) } else { has_bit(offset, at - start % 8) }
+  } by {
+    joined_bits(unfinished, offset <<% (start & 7), at)
+    shifted_bits(offset, start % 8, at)
+  }
+
+  prove every at in bits..64 { not has_bit(offset, at) } by { masked_bits(offset, bits, at) }
+  bytes.store_le64(start >> 3, word)
+  proof low_bits.stored_word_matches(word, bytes, start / 8)
+  prove every at in start - start % 8..start - start % 8 + 64 {
+    low_bits.bit_at(bytes, at) == Int(has_bit(word, at - (start - start % 8)))
+  }
+
+  whole_bits = ((start & 7) + bits) & ~7
+  prove whole_bits == (start % 8 + bits) / 8 * 8
+  prove every at in 0..64 {
+    has_bit(word >> (whole_bits & 63), at) == has_bit(word, at + whole_bits % 64)
+  } by {
+    shifted_bits(word, whole_bits % 64, at)
+  }
+
+  if bits == 64 { 0 } else { word >> (whole_bits & 63) }
 }
 
 pub type Packed { pub readonly size: Size, pub readonly packing: Packing, bytes: List<u8> }
@@ -100,33 +156,60 @@ pub Packed is Bytes
 
 pub fn Packed.empty() -> Packed { Packed.of_list([]) }
 
+// A packing of no bits takes every number to be its `low`, and doesn't ask for them.
 pub inline fn Packed.of(size: Size, packing: Packing, number_at: fn(Int) -> Int) -> Packed {
+  claim result.size == size
+  claim every at in 0..size {
+    result.number(at) == if packing.bits > 0 { number_at(at) } else { packing.low }
+  }
+
   var bytes = List<u8>()
   bytes.reserve_exact(packing.byte_size(size) + padding)
   packing.append(edit bytes, size, number_at)
-  Packed.of_bytes(size, packing, bytes)
+  packed = Packed.of_bytes(size, packing, bytes)
+  prove every at in 0..size {
+    packed.number(at) == if packing.bits > 0 { number_at(at) } else { packing.low }
+  } by {
+    field_reads_back(
+      packing,
+      packed.bytes,
+      at,
+      if packing.bits > 0 { number_at(at) } else { packing.low },
+    )
+  }
+
+  packed
 }
 
 // Asks for each number twice, to find the tightest packing first.
 pub inline fn Packed.fitted(size: Size, number_at: fn(Int) -> Int) -> Packed {
+  claim result.size == size and every at in 0..size { result.number(at) == number_at(at) }
+
   Packed.of(size, Packing.fitting(size, number_at), number_at)
 }
 
-// Asks for each number once. They have to fit `packing`, and are packed again if fewer bits will
-// do.
+// Usually asks for each number once. They have to fit `packing`, and are packed again if fewer bits
+// will do.
 pub inline fn Packed.within(size: Size, packing: Packing, number_at: fn(Int) -> Int) -> Packed {
-  var low = packing.high, high = packing.low
-  loose = Packed.of(size, packing, at => {
-    number = number_at(at)
-    (low, high) = (min(low, number), max(high, number))
-    number
-  })
+  claim result.size == size and every at in 0..size { result.number(at) == number_at(at) }
 
-  if size == 0 or packing.bits == 0 or Packing.new(low, high).bits == packing.bits { return loose }
-  Packed.of(size, Packing.new(low, high), at => loose.get(at))
+  if packing.bits == 0 { return Packed.fitted(size, number_at) }
+  Packed.of(size, packing, number_at).tightened()
 }
 
-pub fn Packed.of_list(numbers: [Int]) -> Packed { Packed.fitted(numbers.size, at => numbers[at]) }
+fn Packed.tightened(take self) -> Packed {
+  claim result.size == old @size
+    and every at in 0..result.size { result.number(at) == (old self).number(at) }
+
+  tight = Packing.fitting(@size, at => @get(at))
+  if tight.bits == @packing.bits { self } else { Packed.of(@size, tight, at => @get(at)) }
+}
+
+pub fn Packed.of_list(numbers: [Int]) -> Packed {
+  claim result.size == numbers.size and every at, number in numbers { result.number(at) == number }
+
+  Packed.fitted(numbers.size, at => numbers[at])
+}
 
 // Takes what `Packing.append` wrote.
 pub fn Packed.of_bytes(size: Size, packing: Packing, take bytes: List<u8>) -> Packed {

@@ -28,10 +28,9 @@ pub fn RowSet.of_bytes(limit: Size, count: Size, take content: List<u8>) -> RowS
 // The rows have to be rising, and below `limit`.
 pub fn RowSet.of(limit: Size, rows: [Int]) -> RowSet {
   shape = RowSet.of_bytes(limit, rows.size, [])
-  var content = List<u8>(), start = 0
+  var content = List<u8>()
   shape.starts.append(edit content, shape.bucket_count + 1, bucket => {
-    while start < rows.size and rows[start] >> shape.low_bits < bucket { start += 1 }
-    start
+    first_where(0, rows.size, at => rows[at] >> shape.low_bits >= bucket)
   })
 
   shape.lows.append(edit content, rows.size, at => rows[at] & shape.lows.high)

@@ -70,25 +70,18 @@ pub data UnknownId { id: Id }
 // Sets these columns to the values in `changes`. If that has products that aren't here, it changes
 // nothing and fails with the lowest.
 pub fn Rows.update(edit self, columns: [Int], take changes: Rows) {
-  var row = 0
+  // The changed rows are numbered on from the last of these.
+  var picks = List.filled_by(@size(), row => u32(row)), row = 0
   for at in 0..changes.size() {
     id = changes.ids.get(at)
     while row < @size() and @ids.get(row) < id { row += 1 }
     if row == @size() or @ids.get(row) != id { fail UnknownId { id } }
+    picks[row] = u32(@size() + at)
   }
 
   for at, column in columns {
-    @columns[column] = updated(@ids, @columns[column], changes.ids, changes.columns[at])
+    @columns[column] = pick(@columns[column], changes.columns[at], picks)
   }
-}
-
-fn updated(ids: Packed, values: Packed, changed_ids: Packed, changed: Packed) -> Packed {
-  var next = 0
-  Packed.within(ids.size, covering(values, changed), row => {
-    if next == changed.size or changed_ids.get(next) != ids.get(row) { return values.get(row) }
-    next += 1
-    changed.get(next - 1)
-  })
 }
 
 // This is small enough that a block is still in the fastest cache when it's packed.
