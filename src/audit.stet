@@ -26,7 +26,9 @@ pub fn check(snapshot: Snapshot) {
     rows = stored.products.read_all(snapshot.reader)
     indexes = stored.indexes.map(link => Index.read_from(snapshot.reader, link))
     for column, name in manifest.measures {
-      if not has_right_entries(snapshot.reader, indexes[column], rows.columns[column]) {
+      index = indexes[column]
+      if not index.codebook.check_order()
+          or not has_right_entries(snapshot.reader, index, rows.columns[column]) {
         fail mismatch(name)
       }
     }

@@ -14,13 +14,31 @@ pub spec fn Codebook.covers(self, code: Int, value: Int) -> Bool {
 }
 
 // Each code's range is above those of the codes before it, or is the same.
-pub spec fn Codebook.is_in_order(self) -> Bool {
-  every later in 0..code_count {
+pub spec fn Codebook.is_in_order(self) -> Bool { @is_in_order_below(code_count) }
+
+spec fn Codebook.is_in_order_below(self, end: Int) -> Bool {
+  every later in 0..end {
     (low, high) = (@lows.number(later), @highs.number(later))
     low <= high and every code in 0..later {
       @highs.number(code) < low or (@lows.number(code) == low and @highs.number(code) == high)
     }
   }
+}
+
+pub fn Codebook.check_order(self) -> Bool {
+  claim if result { @is_in_order() }
+
+  for later in 0..code_count {
+    invariant @is_in_order_below(later)
+
+    (low, high) = (@lows.get(later), @highs.get(later))
+    if low > high { return false }
+    if later == 0 { continue }
+    before = (@lows.get(later - 1), @highs.get(later - 1))
+    if before.1 >= low and before != (low, high) { return false }
+  }
+
+  true
 }
 
 // The range of the code that stands for a value. If none does, it's just that value.
@@ -52,29 +70,32 @@ pub data Sketch { codebook: Codebook, codes: List<u8> }
 
 pub fn Sketch.of(values: Packed) -> Sketch {
   require values.size > 0
+  claim result.codes.size == values.size and result.codebook.is_in_order()
+  claim every row, code in result.codes { result.codebook.covers(code, values.number(row)) }
 
-  cuts = cuts_for(values)
-  var lows = [u64.max_value(); code_count], highs = [u64(0); code_count]
-  codes = codes_for(values, cuts)
+  codes = codes_for(values, cuts_for(values))
+  var lows = [Int.max_value(); code_count], highs = [Int.min_value(); code_count]
   for row, code in codes {
-    offset = values.offset_at(row)
-    if offset < lows[code] { lows[code] = offset }
-    if offset > highs[code] { highs[code] = offset }
+    invariant every done in 0..row {
+      lows[codes[done]] <= values.number(done) <= highs[codes[done]]
+    }
+
+    value = values.get(row)
+    if value < lows[code] { lows[code] = value }
+    if value > highs[code] { highs[code] = value }
   }
 
   // A code that no value has takes the range of the next one in use, or else of the last.
   var used = codes.max() else panic("there's a value")
   for code in reverse 0..code_count {
+    invariant every row, each in codes { lows[each] <= values.number(row) <= highs[each] }
+
     if lows[code] <= highs[code] { used = u8(code) }
     (lows[code], highs[code]) = (lows[used], highs[used])
   }
 
-  low = values.packing.low
-  codebook = Codebook {
-    lows: Packed.fitted(code_count, code => Int(i128(low) + i128(lows[code]))),
-    highs: Packed.fitted(code_count, code => Int(i128(low) + i128(highs[code]))),
-  }
-
+  codebook = Codebook { lows: Packed.of_list(lows), highs: Packed.of_list(highs) }
+  if not codebook.check_order() { panic("a higher value never has a lower code") }
   Sketch { codebook, codes }
 }
 
@@ -83,6 +104,8 @@ type Cuts = [u64; code_count]
 
 // Looking codes up is quicker than searching for them, if the table isn't longer than the values.
 fn codes_for(values: Packed, cuts: Cuts) -> List<u8> {
+  claim result.size == values.size
+
   last_cut = cuts[code_count - 1]
   if last_cut >= u64(values.size) {
     return List.filled_by(values.size, row => code_of(cuts, values.offset_at(row)))

@@ -22,6 +22,15 @@ test "a measure with few values has a code for each" (values: List<Int>) {
   expect widths(values.first_items(code_count)).all(width => width == 0)
 }
 
+test "ranges that overlap or are out of order are noticed" {
+  sound = Packed.of_list(List.filled_by(code_count, code => code / 2 * 10))
+  expect Codebook { lows: sound, highs: sound }.check_order()
+
+  var highs = sound.list()
+  highs[101] = each(499, 510)
+  expect not Codebook { lows: sound, highs: Packed.of_list(highs) }.check_order()
+}
+
 test "an outlier leaves the other ranges narrow" {
   values = List.filled_by(3000, at => if at == 0 { Int.max_value() } else { at })
   expect widths(values).all(width => width <= 32)
