@@ -18,6 +18,9 @@ pub spec fn has_live(products: [Product], terms: [Term], place: Place) -> Bool {
   any product in products { product.is_live and product.place(terms) == place }
 }
 
+// One value of one product.
+pub data Cell { id: Id, column: Int, value: Int }
+
 // All of a store's products, where its manifest says that they are.
 pub data Catalog { recent: List<Product> = [], segments: List<List<Product>> = [] }
 

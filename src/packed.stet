@@ -151,6 +151,7 @@ inline fn write_field(
 }
 
 pub type Packed { pub readonly size: Size, pub readonly packing: Packing, bytes: List<u8> }
+  claim @bytes.size == (@size * @packing.bits + 7) / 8 + padding
 
 pub Packed is Bytes
 
@@ -227,6 +228,7 @@ pub spec fn Packed.number(self, at: Int) -> Int { @packing.number(@bytes, at) }
 pub inline fn Packed.get(self, at: Int) -> Int {
   require 0 <= at < @size
   claim result == @number(at)
+  claim never panics
 
   @packing.get(@bytes, at)
 }
