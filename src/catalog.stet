@@ -21,6 +21,20 @@ pub spec fn has_live(products: [Product], terms: [Term], place: Place) -> Bool {
 // One value of one product.
 pub data Cell { id: Id, column: Int, value: Int }
 
+// Every product has this cell, as it's 0 in any column that isn't a measure's.
+pub spec fn id_cell(id: Id) -> Cell { Cell { id, column: -1, value: 0 } }
+
+pub spec fn Product.has(self, cell: Cell) -> Bool {
+  @id == cell.id and @value(cell.column) == cell.value
+}
+
+// Whether a live product has the cell, apart from those in the `dropped` rows.
+pub spec fn has_cell(products: [Product], dropped: [Int], cell: Cell) -> Bool {
+  any row, product in products {
+    product.is_live and not dropped.has(row) and product.has(cell)
+  }
+}
+
 // All of a store's products, where its manifest says that they are.
 pub data Catalog { recent: List<Product> = [], segments: List<List<Product>> = [] }
 
@@ -29,6 +43,25 @@ pub spec fn Catalog.segment(self, at: Int) -> [Product] { @segments.get(at) else
 // Whether a live product has this place, among the recent ones or in the first `segments` segments.
 pub spec fn Catalog.ranks(self, segments: Int, terms: [Term], place: Place) -> Bool {
   has_live(@recent, terms, place) or any at in 0..segments { has_live(@segment(at), terms, place) }
+}
+
+// Whether a live product has the cell, among the recent ones or in the segments from `first` to
+// `end`.
+pub spec fn Catalog.has(self, first: Int, end: Int, cell: Cell) -> Bool {
+  has_cell(@recent, [], cell) or any at in first..end { has_cell(@segment(at), [], cell) }
+}
+
+// No product is live in two of the first `segments` segments, or in one of them and the recent
+// ones.
+pub spec fn Catalog.has_each_once(self, segments: Int) -> Bool {
+  every at in 0..segments {
+    every id: Id {
+      if has_cell(@segment(at), [], id_cell(id)) {
+        not has_cell(@recent, [], id_cell(id))
+          and every older in 0..at { not has_cell(@segment(older), [], id_cell(id)) }
+      }
+    }
+  }
 }
 
 // These are for a caller that makes no claim. What it passes has no effect on the run.

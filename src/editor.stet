@@ -1,9 +1,10 @@
-// Changes a store. An edit takes the products that it touches out of their segments, changes them,
-// and saves them as recent ones or as a new segment. It syncs any pages that it adds, and then
-// replaces the manifest. Until that last step, nothing refers to them.
+// Changes a store. An edit makes a Draft, and saves its recent products in the manifest or as a new
+// segment. It syncs any pages that it adds, and then replaces the manifest. Until that last step,
+// nothing refers to them.
 import io
+import ./catalog { Catalog, Cell, unstated_catalog }
+import ./draft { Draft }
 import ./manifest { Contents }
-import ./packed { Packed }
 import ./page_file { Writer }
 import ./rows { Rows, UnknownId }
 import ./scores { Id }
@@ -28,59 +29,70 @@ pub fn Editor.open(folder: Path) -> Editor {
   Editor { folder, lock, snapshot: Snapshot.open(folder) }
 }
 
-// Sets the named measures of each product in `changes`, which is added if it's new.
-pub fn Editor.put(edit self, names: [Text], take changes: Rows) {
-  require changes.columns.size == names.size
+// Whether the store had the cell before the edit. `catalog` is only for claims, which hold for any.
+spec fn had(snapshot: Snapshot, catalog: Catalog, cell: Cell) -> Bool {
+  catalog.has(0, snapshot.manifest.segments.size, cell)
+}
 
-  columns = @snapshot.columns_of(names)
-  var next = @draft_for(changes.ids)
-  if next.measures.first_where(name => not names.has(name)) is some(unnamed) {
-    next.recent.update(columns, changes) catch UnknownId { id } {
-      fail Refusal.incomplete_product(id, unnamed)
+// Sets the named measures of each product in `changes`, which is added if it's new.
+pub fn Editor.put(
+  edit self,
+  names: [Text],
+  take changes: Rows,
+  catalog: ProofOnly<Catalog> = unstated_catalog(),
+) {
+  spec given = old changes
+  spec snapshot = old @snapshot
+
+  // What's saved has the new values in place of the old, and every other value as it was.
+  claim if succeeds { Editor.commit returned _ }
+  claim before Editor.commit(_, saved) {
+    every id: Id, measure: Text, value: Int {
+      if saved.is_faithful and snapshot.manifest.measures.find(measure) is some(column) {
+        saved.has(Cell { id, column, value })
+          == if given.has_id(id) and names.find(measure) is some(at) {
+            given.has(Cell { id, column: at, value })
+          } else {
+            had(snapshot, catalog, Cell { id, column, value })
+          }
+      }
     }
-  } else {
-    var ordered = List.filled(columns.size, Packed.empty())
-    for at, values in take changes.columns { ordered[columns[at]] = values }
-    next.recent = next.recent.merged([], Rows { ids: take changes.ids, columns: ordered })
   }
 
-  @commit(next)
+  columns = @snapshot.columns_of(names)
+  var draft = Draft.new(@snapshot, segments_to_keep(@snapshot.manifest, changes.size()), catalog)
+  draft.put(@snapshot.reader, columns, changes) catch UnknownId { id } {
+    unnamed = draft.unnamed_column(columns) else panic("a product with every measure can be added")
+    fail Refusal.incomplete_product(id, draft.next.measures[unnamed])
+  }
+
+  @commit(draft)
 }
 
 // Returns how many of the products were there.
-pub fn Editor.remove(edit self, ids: [Id]) -> Size {
-  distinct = Set.of(ids).keys().sorted()
-  var next = @draft_for(Packed.of_list(distinct))
-  rows = distinct.filter_map(id => next.recent.ids.find(id))
-  next.recent = next.recent.merged(rows, Rows.empty(next.measures.size))
-  @commit(next)
-  rows.size
-}
-
-// Returns a manifest for the same products, in which any that have these rising identifiers are
-// recent. So are those of the segments that are due to be merged.
-fn Editor.draft_for(self, ids: Packed) -> Contents {
-  var next = @draft_keeping(segments_to_keep(@snapshot.manifest, ids.size))
-  for edit stored in next.segments {
-    next.recent = next.recent.merged([], stored.take_out(@snapshot.reader, ids))
+pub fn Editor.remove(
+  edit self,
+  ids: [Id],
+  catalog: ProofOnly<Catalog> = unstated_catalog(),
+) -> Size {
+  // What's saved has none of these products, and all of the others as they were.
+  claim if succeeds { Editor.commit returned _ }
+  claim before Editor.commit(_, saved) {
+    every cell: Cell {
+      if saved.is_faithful {
+        saved.has(cell) == (had(old @snapshot, catalog, cell) and not ids.has(cell.id))
+      }
+    }
   }
 
-  next
-}
-
-fn Editor.draft_keeping(self, kept: Int) -> Contents {
-  current = @snapshot.manifest
-  Contents {
-    ..Contents.new(current.measures, current.page_entries),
-    segments: copy current.segments[..kept],
-    recent: @snapshot.products_from(kept),
-    generation: current.generation,
-    size: current.size,
-  }
+  var draft = Draft.new(@snapshot, segments_to_keep(@snapshot.manifest, Set.of(ids).size), catalog)
+  removed = draft.remove(@snapshot.reader, ids)
+  @commit(draft)
+  removed
 }
 
 // How many of the oldest segments an edit of `edited` products leaves where they are.
-fn segments_to_keep(current: Contents, edited: Size) -> Int {
+fn segments_to_keep(current: Contents, edited: Size) -> Size {
   segments = current.segments
   var kept = segments.find_where(stored => stored.dead_count() * dead_ratio > stored.size())
     else segments.size
@@ -102,11 +114,13 @@ fn is_compact(next: Contents) -> Bool {
     and next.segments.all(stored => stored.newly_dead.size <= limit)
 }
 
-fn Editor.commit(edit self, take next: Contents) {
+fn Editor.commit(edit self, take draft: Draft) {
   // The manifest is replaced just once, and only when any pages that were added are durable.
   claim io.save.calls.size <= 1
   claim before io.save(_, _) { Writer.open never called or io.File.sync returned _ }
   claim if succeeds { io.save returned _ }
+
+  var next = draft.into_contents()
 
   // If nothing in the file is kept, the store moves to a new one. Queries that have the old one
   // open can finish.
@@ -148,8 +162,15 @@ pub fn Editor.reclaim_space(edit self) {
 }
 
 // Moves all the products to one segment in a new file, and removes the old file.
-pub fn Editor.compact(edit self) {
-  @commit(@draft_keeping(0))
+pub fn Editor.compact(edit self, catalog: ProofOnly<Catalog> = unstated_catalog()) {
+  // What's saved has every product as it was.
+  claim before Editor.commit(_, saved) {
+    every cell: Cell {
+      if saved.is_faithful { saved.has(cell) == had(old @snapshot, catalog, cell) }
+    }
+  }
+
+  @commit(Draft.new(@snapshot, 0, catalog))
   @remove_older_files()
 }
 

@@ -1,10 +1,9 @@
 import random
 import system { FakeDisk }
 import ./index { PageEntries }
-import ./packed { Packed }
 import ./race { Race }
 import ./rows { Rows }
-import ./samples { any_rows, score_all, written }
+import ./samples { any_rows, score_all, take_out, written }
 import ./scores { Weight }
 
 with Fs, Disk, FileInfo, FileControl = FakeDisk.new()
@@ -32,8 +31,8 @@ fn any_catalog(edit rng: random.Rng) -> Catalog {
 // Removes a share of the products, and returns some of their scores as another segment's leaders.
 fn Catalog.move_some_out(edit self, edit rng: random.Rng) -> List<i128> {
   one_in = [2, 10][rng.below(2)]
-  ids = Packed.of_list(@rows.ids.list().filter(_ => rng.below(one_in) == 0))
-  moved = score_all(@segment.take_out(@reader, ids).lines(), @weights)
+  ids = @rows.ids.list().filter(_ => rng.below(one_in) == 0)
+  moved = score_all(take_out(edit @segment, @reader, ids).lines(), @weights)
   moved.filter(_ => rng.below(2) == 0).map(product => product.score)
 }
 

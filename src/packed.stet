@@ -225,6 +225,10 @@ pub fn Packed.as_bytes(self) -> [u8] { @bytes[..@packing.byte_size(@size)] }
 
 pub spec fn Packed.number(self, at: Int) -> Int { @packing.number(@bytes, at) }
 
+pub spec fn Packed.has(self, number: Int) -> Bool {
+  any at in 0..@size { @number(at) == number }
+}
+
 pub inline fn Packed.get(self, at: Int) -> Int {
   require 0 <= at < @size
   claim result == @number(at)

@@ -121,15 +121,6 @@ fn find(
   findings
 }
 
-// Whether the rows are just these products, and they're all live.
-spec fn holds(rows: Rows, products: [Product]) -> Bool {
-  products.size == rows.size() and every row, product in products {
-    product.is_live
-      and product.id == rows.ids.number(row)
-      and every column, values in rows.columns { product.value(column) == values.number(row) }
-  }
-}
-
 // These are in no index, so each one is looked up.
 fn score_recent(
   recent: Rows,
@@ -142,13 +133,13 @@ fn score_recent(
   var scored = List<Scored>()
   for row in 0..recent.size() {
     invariant scored.size == row
-    invariant if holds(recent, products) {
+    invariant if recent.holds(products) {
       every done in 0..row { scored[done].place() == products[done].place(terms) }
     }
 
     var score = i128(0)
     for at, term in terms {
-      invariant if holds(recent, products) { score == products[row].score(terms[..at]) }
+      invariant if recent.holds(products) { score == products[row].score(terms[..at]) }
 
       score += points_for(term.weight, recent.columns[term.column].get(row))
     }
@@ -165,7 +156,7 @@ fn score_recent(
     ),
     seen_bound,
     lookups: scored.size,
-    is_faithful: proof_only(holds(recent, products)),
+    is_faithful: proof_only(recent.holds(products) and products.all(product => product.is_live)),
   }
 }
 

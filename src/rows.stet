@@ -1,7 +1,7 @@
 // Products in memory, in order of identifier, with a packed column for each measure.
 part proofs/rows
 
-import ./catalog { Cell }
+import ./catalog { Cell, Product }
 import ./ordering { sort_positions }
 import ./packed { Packed, Packing }
 import ./scores { Id }
@@ -39,8 +39,17 @@ pub spec fn Rows.has(self, cell: Cell) -> Bool {
   any row in 0..@ids.size { @has_at(row, cell) }
 }
 
-pub spec fn Rows.has_id(self, id: Int) -> Bool {
-  any row in 0..@ids.size { @ids.number(row) == id }
+pub spec fn Rows.has_id(self, id: Int) -> Bool { @ids.has(id) }
+
+pub spec fn Rows.is_product(self, row: Int, product: Product) -> Bool {
+  product.id == @ids.number(row)
+    and product.values.size == @columns.size
+    and every column, values in @columns { product.values[column] == values.number(row) }
+}
+
+// Whether the rows are just these products.
+pub spec fn Rows.holds(self, products: [Product]) -> Bool {
+  products.size == @ids.size and every row, product in products { @is_product(row, product) }
 }
 
 // Every column has every row, and the identifiers rise, so that no product is here twice.
@@ -50,6 +59,57 @@ pub spec fn Rows.is_sound(self, width: Int) -> Bool {
     and every row in 0..@ids.size {
       every lower in 0..row { @ids.number(lower) < @ids.number(row) }
     }
+}
+
+pub fn Rows.check(self, width: Int) -> Bool {
+  claim if result { @is_sound(width) }
+
+  for row in 1..@size() {
+    invariant every done in 0..min(row, @ids.size) {
+      every lower in 0..done { @ids.number(lower) < @ids.number(done) }
+    }
+
+    if @ids.get(row - 1) >= @ids.get(row) { return false }
+  }
+
+  @columns.size == width and @columns.all(values => values.size == @size())
+}
+
+// Returns the rows that have these identifiers.
+pub fn Rows.rows_of(self, ids: Set<Id>) -> List<Int> {
+  claim is_rising(result)
+  claim every row in 0..@ids.size { result.has(row) == ids.has(@ids.number(row)) }
+
+  var rows = List<Int>()
+  for row in 0..@size() {
+    invariant is_rising(rows) and rows.all(found => found < row)
+    invariant every done in 0..row { rows.has(done) == ids.has(@ids.number(done)) }
+
+    if ids.has(@ids.get(row)) { rows.push(row) }
+  }
+
+  rows
+}
+
+// Moves each column to its position in `columns`, which has all those below `width`.
+pub fn Rows.arranged(take self, columns: [Int], width: Size) -> Rows {
+  proved require @is_sound(columns.size) and are_distinct(columns, width)
+  proved require every column in 0..width { columns.has(column) }
+  spec given = old self
+  claim result.ids == given.ids and result.is_sound(width)
+  claim every cell: Cell {
+    if 0 <= cell.column < width { result.has(cell) == is_change(columns, given, cell) }
+  }
+
+  var ordered = List.filled(width, Packed.empty())
+  for at, values in take @columns {
+    invariant ordered.size == width
+      and every done in 0..at { ordered[columns[done]] == given.columns[done] }
+
+    ordered[columns[at]] = values
+  }
+
+  Rows { ids: take @ids, columns: ordered }
 }
 
 pub spec fn is_rising(rows: [Int]) -> Bool {
@@ -183,7 +243,7 @@ pub fn Rows.update(edit self, columns: [Int], changes: Rows) {
   spec is_valid = before.is_sound(before.columns.size)
     and changes.is_sound(columns.size)
     and are_distinct(columns, before.columns.size)
-  claim @ids == before.ids
+  claim @ids == before.ids and (succeeds or self == before)
   claim if succeeds and is_valid { @is_sound(before.columns.size) }
   claim every cell: Cell {
     if succeeds and is_valid {

@@ -1,9 +1,11 @@
 // Generated data for other modules' tests.
 import random
 import ./editor { Editor }
+import ./packed { Packed }
 import ./page_file { Reader, Writer }
 import ./rows { Rows }
 import ./scores { Scored, Weight }
+import ./segment { Segment }
 import ./store { Snapshot }
 
 // Numbers of one of the shapes that a measure may have.
@@ -82,6 +84,13 @@ pub fn score_all(lines: [List<Int>], weights: [Weight]) -> List<Scored> {
   }
 
   ranking.sorted_by(scored => (-scored.score, scored.id))
+}
+
+// Returns a segment's live products that have these rising identifiers, and lists them as dead.
+pub fn take_out(edit stored: Segment, reader: Reader, ids: [Int]) -> Rows {
+  (found, rows) = stored.find_live(reader, Packed.of_list(ids))
+  stored.list_as_dead(rows)
+  found
 }
 
 // Makes a new file with whatever `add` writes, and opens it to read.

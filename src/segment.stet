@@ -101,12 +101,13 @@ pub fn Segment.find_live(self, reader: Reader, ids: Packed) -> (Rows, List<Int>)
   (found.finish(), rows)
 }
 
-// Returns the live products that have these rising identifiers, and lists their rows as dead.
-pub fn Segment.take_out(edit self, reader: Reader, ids: Packed) -> Rows {
-  (found, rows) = @find_live(reader, ids)
+pub fn Segment.list_as_dead(edit self, rows: [Int]) {
+  claim every row: Int {
+    @newly_dead.has(row) == ((old @newly_dead).has(row) or rows.has(row))
+  }
+
   @newly_dead.extend(rows)
   @newly_dead.sort()
-  found
 }
 
 // Moves the newly dead rows out of the Segment and into the file.

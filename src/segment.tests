@@ -1,4 +1,5 @@
 import system { FakeDisk }
+import ./samples { take_out }
 
 with Fs, Disk, FileInfo, FileControl = FakeDisk.new()
 
@@ -13,11 +14,11 @@ test "a product is taken out only once, whether or not its row was saved as dead
   _ = writer.finish()
   reader = Reader.open("pages")
 
-  expect segment.take_out(reader, Packed.of_list([5, 30, 490])).lines() == [[30, 27], [490, 441]]
+  expect take_out(edit segment, reader, [5, 30, 490]).lines() == [[30, 27], [490, 441]]
   if each(false, true) { segment.save_dead_rows(reader, edit writer) }
   expect writer.finish() == segment.used_bytes()
 
-  expect segment.take_out(reader, Packed.of_list([0, 30])).lines() == [[0, 0]]
+  expect take_out(edit segment, reader, [0, 30]).lines() == [[0, 0]]
   expect segment.dead_rows(reader).list() == [0, 3, 49] and segment.live_count() == 47
 }
 

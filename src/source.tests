@@ -1,8 +1,7 @@
 import random
 import system { FakeDisk }
 import ./catalog { unstated_products }
-import ./packed { Packed }
-import ./samples { any_rows, written }
+import ./samples { any_rows, take_out, written }
 import ./scores { Weight }
 
 with Fs, Disk, FileInfo, FileControl = FakeDisk.new()
@@ -22,7 +21,7 @@ test "every read is faithful to the products that were written" (seed: u64) {
   (whole, reader) = written((edit writer) => segment.write(edit writer, rows, page_entries))
   var stored = whole
   removed = rows.ids.list().filter(_ => rng.below(5) == 0)
-  _ = stored.take_out(reader, Packed.of_list(removed))
+  _ = take_out(edit stored, reader, removed)
   products = rows.lines().map(line => {
     Product { id: line[0], values: copy line[1..], is_live: not removed.has(line[0]) }
   })

@@ -1,12 +1,13 @@
 // A store is a folder with a manifest and a file of pages. This module creates one and reads it.
 import file_trees
 import io
+import ./catalog { Catalog, Cell, Product, has_cell, id_cell, unstated_catalog }
 import ./index { PageEntries, default_page_entries }
 import ./legacy
 import ./manifest { Decoded, Contents, is_measure_name }
 import ./packed { Packed }
 import ./page_file { Damaged, Reader }
-import ./rows { Rows }
+import ./rows { Rows, are_distinct, is_rising }
 import ./scores { Id }
 
 // A request that doesn't fit the store. Nothing was changed.
@@ -99,7 +100,10 @@ fn read_manifest(folder: Path) -> Decoded {
 
 // Returns each named measure's position in a product's row.
 pub fn Snapshot.columns_of(self, names: [Text]) -> List<Int> {
-  claim if succeeds { result.size == names.size }
+  claim if succeeds {
+    result.size == names.size and are_distinct(result, @manifest.measures.size)
+  }
+
   claim if succeeds {
     every at, column in result { @manifest.measures.find(names[at]) == column }
   }
@@ -126,11 +130,72 @@ pub fn Snapshot.get(self, id: Id) -> List<Int>? {
 }
 
 // Returns the recent products, and the live ones of the segments from `first` on.
-pub fn Snapshot.products_from(self, first: Int) -> Rows {
-  var rows = copy @manifest.recent
-  for stored in reverse @manifest.segments[first..] {
-    rows = stored.products.read_all(@reader).merged(stored.dead_rows(@reader).list(), rows)
+pub fn Snapshot.products_from(self, first: Int) -> Rows { @gather(first, unstated_catalog()).0 }
+
+// Does the same, and says whether all that it read agreed with the catalog.
+pub fn Snapshot.gather(self, first: Int, catalog: ProofOnly<Catalog>) -> (Rows, ProofOnly<Bool>) {
+  require 0 <= first <= @manifest.segments.size
+  spec end = @manifest.segments.size
+  spec width = @manifest.measures.size
+  claim if succeeds and result.1 { result.0.is_sound(width) and catalog.has_each_once(end) }
+  claim every cell: Cell {
+    if succeeds and result.1 { result.0.has(cell) == catalog.has(first, end, cell) }
   }
 
-  rows
+  var rows = copy @manifest.recent
+  var is_faithful: ProofOnly<Bool> =
+    proof_only(catalog.has_each_once(end) and is_true_read(catalog.recent, rows, [], width))
+  prove every cell: Cell {
+    if is_faithful { rows.has(cell) == has_cell(catalog.recent, [], cell) }
+  } by {
+    read_cells(catalog.recent, rows, [], width, cell)
+  }
+
+  for at in reverse first..@manifest.segments.size {
+    invariant if is_faithful { rows.is_sound(width) and catalog.has_each_once(end) }
+    invariant every cell: Cell {
+      if is_faithful { rows.has(cell) == catalog.has(at, end, cell) }
+    }
+
+    stored = @manifest.segments[at]
+    (older, dead) = (stored.products.read_all(@reader), stored.dead_rows(@reader).list())
+    spec products = catalog.segment(at)
+    is_faithful = proof_only(is_faithful and is_true_read(products, older, dead, width))
+    prove every cell: Cell {
+      if is_faithful { older.has_kept(dead, cell) == has_cell(products, [], cell) }
+    } by {
+      read_cells(products, older, dead, width, cell)
+    }
+
+    prove every id: Id { rows.has_id(id) == rows.has(id_cell(id)) }
+    prove every cell: Cell {
+      if has_cell(products, [], cell) { has_cell(products, [], id_cell(cell.id)) }
+    }
+
+    prove every cell: Cell {
+      if is_faithful and has_cell(products, [], cell) { not rows.has_id(cell.id) }
+    }
+
+    rows = older.merged(dead, rows)
+  }
+
+  (rows, is_faithful)
+}
+
+// The rows are these products, and `dead` lists just the ones that aren't live.
+pub spec fn is_true_read(products: [Product], rows: Rows, dead: [Int], width: Int) -> Bool {
+  rows.is_sound(width)
+    and rows.holds(products)
+    and is_rising(dead)
+    and every row, product in products { dead.has(row) != product.is_live }
+}
+
+proof fn read_cells(products: [Product], rows: Rows, dead: [Int], width: Int, cell: Cell) {
+  claim if is_true_read(products, rows, dead, width) {
+    rows.has_kept(dead, cell) == has_cell(products, [], cell)
+  }
+
+  if is_true_read(products, rows, dead, width) {
+    prove every row, product in products { rows.has_at(row, cell) == product.has(cell) }
+  }
 }

@@ -1,0 +1,38 @@
+import random
+import system { FakeDisk }
+import ./page_file { Writer }
+import ./segment
+import ./samples { any_rows, take_out, written }
+import ./store { is_true_read }
+
+with Fs, Disk, FileInfo, FileControl = FakeDisk.new()
+
+// These are the very conditions that make up `is_faithful`, so the proofs apply to real segments.
+test "an edit's reads are faithful to the products that were written" (seed: u64) {
+  var rng = random.new(seed)
+  width = 1 + rng.below(3)
+  rows = any_rows(edit rng, 1 + rng.below(100), width)
+  (whole, reader) = written((edit writer) => segment.write(edit writer, rows, 16))
+  var stored = whole
+  removed = rows.ids.list().filter(_ => rng.below(5) == 0)
+  _ = take_out(edit stored, reader, removed)
+  if rng.below(2) == 0 {
+    var writer = Writer.open("pages", stored.byte_size)
+    stored.save_dead_rows(reader, edit writer)
+    _ = writer.finish()
+  }
+
+  products = rows.lines().map(line => {
+    Product { id: line[0], values: copy line[1..], is_live: not removed.has(line[0]) }
+  })
+
+  (all, dead) = (stored.products.read_all(reader), stored.dead_rows(reader).list())
+  claim is_true_read(products, all, dead, width)
+
+  // Some of these aren't there.
+  ids = Set.of(rows.ids.list().filter(_ => rng.below(3) == 0).map(id => id + rng.below(2)))
+  wanted = Packed.of_list(ids.keys().sorted())
+  (found, found_rows) = stored.find_live(reader, wanted)
+  claim found.is_sound(width)
+    and is_true_find(products, stored.newly_dead, wanted, found, found_rows)
+}
