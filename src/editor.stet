@@ -120,6 +120,14 @@ fn Editor.commit(edit self, take draft: Draft) {
   claim before io.save(_, _) { Writer.open never called or io.File.sync returned _ }
   claim if succeeds { io.save returned _ }
 
+  // It has the draft's segments. The draft's recent products are in it, or in one more segment.
+  spec drafted = old draft.next
+  claim before io.save(_, data) { last Contents.encode returned encoded and encoded == data }
+  claim before Contents.encode(saved) {
+    (saved.segments == drafted.segments and saved.recent == drafted.recent)
+      or is_written_out(saved, drafted)
+  }
+
   var next = draft.into_contents()
 
   // If nothing in the file is kept, the store moves to a new one. Queries that have the old one
@@ -140,9 +148,20 @@ fn Editor.commit(edit self, take draft: Draft) {
   if is_moving { @snapshot = Snapshot.open(@folder) } else { @snapshot.manifest = next }
 }
 
+spec fn is_written_out(saved: Contents, drafted: Contents) -> Bool {
+  kept = drafted.segments.size
+  saved.recent.ids.size == 0
+    and saved.segments.size == kept + Int(drafted.recent.ids.size > 0)
+    and (every at in 0..kept { saved.segments[at].has_pages_of(drafted.segments[at]) })
+    and (drafted.recent.ids.size == 0 or any segment.write(_, rows, _) returned added {
+      rows == drafted.recent and added == saved.segments[kept]
+    })
+}
+
 // Moves the recent products and the newly dead rows from the manifest to the file.
 fn Editor.add_pages(self, path: Path, edit next: Contents) {
   claim if succeeds { io.File.sync returned _ }
+  claim if succeeds { is_written_out(next, old next) }
 
   var writer = Writer.open(path, next.size)
   for edit stored in next.segments { stored.save_dead_rows(@snapshot.reader, edit writer) }

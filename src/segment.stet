@@ -28,6 +28,17 @@ pub data SavedRows { count: Size, link: Link }
 pub fn write(edit writer: Writer, rows: Rows, page_entries: PageEntries) -> Segment {
   require rows.size() > 0
 
+  // The products and every index are written from these same rows, each index from its own column.
+  claim if succeeds {
+    any products.write(_, written) returned stored { written == rows and stored == result.products }
+  }
+
+  claim if succeeds {
+    result.indexes.size == rows.columns.size and are_indexes_of(result.indexes, rows)
+  }
+
+  claim if succeeds { result.dead is none and result.newly_dead.is_empty() }
+
   start = writer.end()
   stored = products.write(edit writer, rows)
   var builder = Builder.new(page_entries, stored.salt)
@@ -42,11 +53,15 @@ pub fn write(edit writer: Writer, rows: Rows, page_entries: PageEntries) -> Segm
     })
 
     for column, values in rows.columns {
+      invariant indexes.size == column and are_indexes_of(indexes, rows)
+
       others = List.filled_by(width, other => other).filter(other => other != column)
       indexes.push(builder.write(edit writer, values, codebooks[column], grid, others))
     }
   } else {
-    for values in rows.columns {
+    for column, values in rows.columns {
+      invariant indexes.size == column and are_indexes_of(indexes, rows)
+
       sketch = Sketch.of(values)
       code_lists.push(writer.add_record(sketch.codes))
       indexes.push(builder.write(edit writer, values, sketch.codebook, CodeGrid.new(0, 0), []))
@@ -54,6 +69,14 @@ pub fn write(edit writer: Writer, rows: Rows, page_entries: PageEntries) -> Segm
   }
 
   Segment { products: stored, indexes, code_lists, byte_size: writer.end() - start }
+}
+
+spec fn are_indexes_of(indexes: [Link], rows: Rows) -> Bool {
+  every column, index in indexes {
+    any Builder.write(values: values) returned link {
+      link == index and rows.columns.get(column) == values
+    }
+  }
 }
 
 pub fn Segment.size(self) -> Size { @products.size }
@@ -110,8 +133,14 @@ pub fn Segment.list_as_dead(edit self, rows: [Int]) {
   @newly_dead.sort()
 }
 
+pub spec fn Segment.has_pages_of(self, other: Segment) -> Bool {
+  @products == other.products and @indexes == other.indexes and @code_lists == other.code_lists
+}
+
 // Moves the newly dead rows out of the Segment and into the file.
 pub fn Segment.save_dead_rows(edit self, reader: Reader, edit writer: Writer) {
+  claim @has_pages_of(old self)
+
   if @newly_dead.is_empty() { return }
   all = @dead_rows(reader).list()
   link = writer.add_record(RowSet.of(@size(), all).as_bytes())
