@@ -21,6 +21,8 @@ pub fn Reader.open(path: Path) -> Reader { Reader { file: io.open(path) } }
 
 // The result has room for a packed list's padding.
 pub fn Reader.read_record(self, link: Link) -> List<u8> {
+  claim if succeeds { crc.crc32c(0, result) == link.checksum }
+
   var record = List.filled(link.size + padding, u8(0))
   record.truncate(link.size)
   @fill(link.at, edit record)
@@ -31,14 +33,27 @@ pub fn Reader.read_record(self, link: Link) -> List<u8> {
 // Reads `count` pages of `size` bytes each, with their seals, into the start of `buffer`. That
 // grows if it has to, so that padding follows them.
 pub fn Reader.read_pages(self, at: Int, size: Int, count: Int, salt: u32, edit buffer: List<u8>) {
+  claim if succeeds {
+    every page in 0..count { is_sealed(buffer, page * size, size, at, salt) }
+  }
+
   buffer.grow_to(size * count + padding, 0)
   @fill(at, edit buffer[..size * count])
   for page in 0..count {
+    invariant every done in 0..page { is_sealed(buffer, done * size, size, at, salt) }
+
     (start, end) = (page * size, (page + 1) * size - seal_bytes)
     if buffer.load_le32(end) != seal_for(buffer[start..end], at + start, salt) {
       fail @damaged(at + start, "has the wrong checksum")
     }
   }
+}
+
+// Whether the page at `start` of a buffer that was read from `at` ends with its own checksum.
+spec fn is_sealed(buffer: [u8], start: Int, size: Int, at: Int, salt: u32) -> Bool {
+  end = start + size - seal_bytes
+  0 <= start <= end <= buffer.size - seal_bytes
+    and buffer.load_le32(end) == crc.crc32c(salt ^ u32.wrap(at + start), buffer[start..end])
 }
 
 fn Reader.fill(self, at: Int, edit into: [u8]) {
