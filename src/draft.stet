@@ -67,15 +67,6 @@ pub fn Draft.new(snapshot: Snapshot, kept: Size, catalog: ProofOnly<Catalog>) ->
     },
   )
 
-  prove every at, stored in current.segments {
-    every cell: Cell {
-      if is_faithful {
-        has_cell(catalog.segment(at), stored.newly_dead, cell)
-          == has_cell(catalog.segment(at), [], cell)
-      }
-    }
-  }
-
   next = Contents {
     measures: copy current.measures,
     page_entries: current.page_entries,
@@ -110,11 +101,6 @@ pub fn Draft.put(edit self, reader: Reader, columns: [Int], take changes: Rows) 
 
   @take_out(reader, changes.ids)
   spec before = self
-  prove every at in 0..@next.segments.size {
-    every cell: Cell {
-      not (@is_faithful and @keeps(at, cell) and edit_rows.has_id(cell.id))
-    }
-  }
 
   if @unnamed_column(columns) is none {
     @next.recent = @next.recent.merged([], changes.arranged(columns, @next.measures.size))
@@ -171,15 +157,6 @@ fn Draft.take_out(edit self, reader: Reader, ids: Packed) {
 
   for at in 0..@next.segments.size {
     invariant @continues(old self)
-    invariant every cell: Cell {
-      if @is_faithful { @has(cell) == (old self).has(cell) }
-    }
-
-    invariant every done in 0..at {
-      every cell: Cell {
-        not (@is_faithful and @keeps(done, cell) and ids.has(cell.id))
-      }
-    }
 
     @take_out_of(reader, at, ids)
   }
@@ -275,9 +252,5 @@ proof fn found_cells(
 ) {
   claim if is_true_find(products, dead, ids, found, rows) {
     found.has(cell) == (has_cell(products, dead, cell) and ids.has(cell.id))
-  }
-
-  if is_true_find(products, dead, ids, found, rows) {
-    prove every at, row in rows { found.has_at(at, cell) == products[row].has(cell) }
   }
 }

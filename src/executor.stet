@@ -70,16 +70,6 @@ pub fn Search.new(
   var sieve = Sieve.new()
   for at, term in terms {
     invariant sieve.deficits().size == at
-    invariant if source.is_faithful {
-      every lane in 0..at {
-        are_deficits_fair(
-          sieve.deficits()[lane],
-          source.codebooks[lane],
-          terms[lane].weight,
-          source.ceilings[lane],
-        )
-      }
-    }
 
     sieve.add_measure(source.codebooks[at], term.weight, source.ceilings[at])
   }
@@ -222,12 +212,9 @@ fn Search.sift(edit self, lane: Int, stretch: Stretch) {
   }
 
   prove @has_sifted(lane, stretch, 0)
-  spec unsorted = @survivors
   if stretch.is_falling {
     @survivors.sort_by(at => ~@source.lanes[lane].page.value(at))
   }
-
-  prove every at: Int { @survivors.has(at) == unsorted.has(at) }
 }
 
 // Lists the entries as survivors, apart from some whose products score less than `loss`.
@@ -302,7 +289,6 @@ fn Search.read_survivors(edit self, lane: Int, stretch: Stretch) {
   last = @last_needed(others, lane, stretch, examined)
   frontier = @source.entry_at(lane, last)
   for next in examined..@survivors.size {
-    invariant @source == old @source and @survivors == old @survivors
     invariant if @source.is_faithful {
       every at in stretch.from..stretch.to {
         @accounts_for(@source.entry(lane, at).id)

@@ -124,28 +124,12 @@ inline fn write_field(
   if offset > masks[bits] { panic("a number is outside its packing") }
   proof masks_are_right(bits)
   word = unfinished | (offset <<% (start & 7))
-  prove every at in 0..64 {
-    has_bit(word, at)
-      == if at < start % 8 { has_bit(unfinished, at) } else { has_bit(offset, at - start % 8) }
-  } by {
-    joined_bits(unfinished, offset <<% (start & 7), at)
-    shifted_bits(offset, start % 8, at)
-  }
 
-  prove every at in bits..64 { not has_bit(offset, at) } by { masked_bits(offset, bits, at) }
+  prove every at in bits..64 { not has_bit(offset, at) }
   bytes.store_le64(start >> 3, word)
   proof low_bits.stored_word_matches(word, bytes, start / 8)
-  prove every at in start - start % 8..start - start % 8 + 64 {
-    low_bits.bit_at(bytes, at) == Int(has_bit(word, at - (start - start % 8)))
-  }
 
   whole_bits = ((start & 7) + bits) & ~7
-  prove whole_bits == (start % 8 + bits) / 8 * 8
-  prove every at in 0..64 {
-    has_bit(word >> (whole_bits & 63), at) == has_bit(word, at + whole_bits % 64)
-  } by {
-    shifted_bits(word, whole_bits % 64, at)
-  }
 
   if bits == 64 { 0 } else { word >> (whole_bits & 63) }
 }

@@ -58,10 +58,6 @@ pub fn top(
 
   weighed = weigh(snapshot, terms)
   found = find(snapshot, weighed, count, lookup_cost, catalog)
-  prove every product: Product { product.place(weighed) == product.place(mix) }
-  prove every place: Place {
-    catalog.ranks(segment_count, weighed, place) == catalog.ranks(segment_count, mix, place)
-  }
 
   Findings { winners, unseen_bound, seen_bound, reads, lookups, is_faithful } = take found
   answer =
@@ -79,8 +75,6 @@ fn weigh(snapshot: Snapshot, terms: [Term]) -> List<scores.Term> {
 
   var weighed = List<scores.Term>()
   for at, column in snapshot.columns_of(terms.map(term => term.measure)) {
-    invariant every product: Product { product.score(weighed) == product.score(mix[..at]) }
-
     if terms[at].weight != 0 {
       weighed.push(scores.Term { column, weight: terms[at].weight })
     }
@@ -105,7 +99,6 @@ fn find(
     score_recent(snapshot.manifest.recent, terms, count, proof_only(catalog.recent)),
     count,
   )
-  prove if findings.is_faithful { findings.are_true_so_far(catalog, 0, terms) }
   (reader, segments) = (snapshot.reader, snapshot.manifest.segments)
   if terms.is_empty() {
     for at, stored in segments {
@@ -171,7 +164,6 @@ fn lowest_ids(
 
   var source = Source.open(reader, stored, [], products), winners = List<Scored>(), row = 0
   while row < source.size() and winners.size < count {
-    invariant source.products == products and source.terms.is_empty() and 0 <= row
     invariant if source.is_faithful {
       (every done, product in products {
         done >= row

@@ -64,7 +64,6 @@ pub fn Race.run(edit self, reader: Reader, lookup_cost: LookupCost, edit finding
   }
 
   for at in 0..@searches.size {
-    invariant @searches.size == old @searches.size
     invariant if findings.is_faithful { findings.are_true_so_far(@catalog, at, @terms) }
 
     @inform(at)

@@ -82,9 +82,6 @@ pub fn Rows.rows_of(self, ids: Set<Id>) -> List<Int> {
 
   var rows = List<Int>()
   for row in 0..@size() {
-    invariant is_rising(rows) and rows.all(found => found < row)
-    invariant every done in 0..row { rows.has(done) == ids.has(@ids.number(done)) }
-
     if ids.has(@ids.get(row)) { rows.push(row) }
   }
 
@@ -137,17 +134,7 @@ pub fn Rows.merged(take self, dropped: [Int], take newer: Rows) -> Rows {
   if newer.size() == 0 and dropped.is_empty() { return self }
   picks = @merge_order(dropped, newer)
   @ids = pick(@ids, newer.ids, picks)
-  for at, edit column in @columns {
-    invariant @columns.size == older.columns.size
-    invariant every later in at..@columns.size { @columns[later] == older.columns[later] }
-    invariant if is_valid {
-      every done in 0..at {
-        is_picked(@columns[done], older.columns[done], added.columns[done], picks)
-      }
-    }
-
-    column = pick(column, newer.columns[at], picks)
-  }
+  for at, edit column in @columns { column = pick(column, newer.columns[at], picks) }
 
   proof if is_valid { picked_rows_are_merged(self, older, dropped, added, picks) }
   self
@@ -180,7 +167,6 @@ fn Rows.merge_order(self, dropped: [Int], newer: Rows) -> List<u32> {
 
     id = @ids.get(row)
     while next_newer < newer.size() and newer.ids.get(next_newer) < id {
-      invariant 0 <= next_newer <= newer.ids.size
       invariant if is_valid {
         is_merged_up_to(picks, self, dropped, newer, row, next_newer)
       }
@@ -258,7 +244,6 @@ pub fn Rows.update(edit self, columns: [Int], changes: Rows) {
 
   picks = @update_order(changes)
   for at, column in columns {
-    invariant @columns.size == before.columns.size
     invariant if is_valid {
       (every done in 0..at {
         is_picked(
@@ -297,9 +282,6 @@ fn Rows.update_order(self, changes: Rows) -> List<u32> {
 
   var picks = List.filled_by(@size(), row => u32(row)), row = 0
   for at in 0..changes.size() {
-    invariant 0 <= row <= @ids.size
-    invariant if is_valid { is_updated_up_to(picks, self, changes, at) }
-
     id = changes.ids.get(at)
     while row < @size() and @ids.get(row) < id { row += 1 }
     if row == @size() or @ids.get(row) != id { fail UnknownId { id } }

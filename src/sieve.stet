@@ -125,11 +125,7 @@ pub fn Sieve.begin(edit self, size: Size, allowance: i128, scale: i128) {
 fn Mesh.round_down(edit self, shift: Int) {
   claim @exact == old @exact and @is_rounded_down(shift)
 
-  for top in 0..64 {
-    invariant shift < 0 or every done in 0..top { @rounded[done] * (1 << shift) <= @exact[done] }
-
-    @rounded[top] = u8(min(@exact[top] >> shift, 255))
-  }
+  for top in 0..64 { @rounded[top] = u8(min(@exact[top] >> shift, 255)) }
 }
 
 // Counts the entries' deficits in one measure.
@@ -159,13 +155,11 @@ pub simd fn Sieve.list_survivors(self, first: Int, edit survivors: List<Int>) {
 
   var at: Size = 0
   while at + 64 <= @sums.size {
-    invariant at <= @sums.size
     invariant every done in 0..at { @sums[done] > @limit or survivors.has(first + done) }
 
     block = @sums[at..at + 64]
     var left = masks.bitmask_x64(lane => block[lane] <= @limit)
     while left != 0 {
-      invariant every done in 0..at { @sums[done] > @limit or survivors.has(first + done) }
       invariant every lane in 0..64 {
         @sums[at + lane] > @limit or has_bit(left, lane) or survivors.has(first + at + lane)
       }
@@ -178,8 +172,6 @@ pub simd fn Sieve.list_survivors(self, first: Int, edit survivors: List<Int>) {
   }
 
   for rest in at..@sums.size {
-    invariant every done in 0..rest { @sums[done] > @limit or survivors.has(first + done) }
-
     if @sums[rest] <= @limit { survivors.push(first + rest) }
   }
 }

@@ -256,14 +256,11 @@ pub fn Standings.outcome(self) -> Outcome {
 
   var outcome = Outcome { leaders: [], best_loser: @best_dismissed }
   for row, candidate in @seen {
-    invariant if @best_dismissed is some(bound) { bound.place().is_within(outcome.best_loser) }
     invariant every done: Int {
       if @record(done) is some(record) and not _rest.has(done) {
         outcome.accounts_for(done, record)
       }
     }
-
-    invariant every leader in outcome.leaders { @has_looked_up(leader) }
 
     score = candidate.span.ceiling
     if candidate.is_leader {

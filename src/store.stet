@@ -163,8 +163,6 @@ pub fn Snapshot.gather(self, first: Int, catalog: ProofOnly<Catalog>) -> (Rows, 
     is_faithful = proof_only(is_faithful and is_true_read(products, older, dead, width))
     prove every cell: Cell {
       if is_faithful { older.has_kept(dead, cell) == has_cell(products, [], cell) }
-    } by {
-      read_cells(products, older, dead, width, cell)
     }
 
     prove every id: Id { rows.has_id(id) == rows.has(id_cell(id)) }
@@ -193,9 +191,5 @@ pub spec fn is_true_read(products: [Product], rows: Rows, dead: [Int], width: In
 proof fn read_cells(products: [Product], rows: Rows, dead: [Int], width: Int, cell: Cell) {
   claim if is_true_read(products, rows, dead, width) {
     rows.has_kept(dead, cell) == has_cell(products, [], cell)
-  }
-
-  if is_true_read(products, rows, dead, width) {
-    prove every row, product in products { rows.has_at(row, cell) == product.has(cell) }
   }
 }

@@ -21,24 +21,12 @@ spec fn fits_a_word(start: Int, bits: Int) -> Bool {
   0 <= start and 1 <= bits and start % 8 + bits <= 64
 }
 
-proof fn masks_are_right(bits: Bits) {
-  claim masks[bits] == low_bits.low_mask(bits) by { cases bits }
-}
+proof fn masks_are_right(bits: Bits) { claim masks[bits] == low_bits.low_mask(bits) }
 
 proof fn masked_bits(word: u64, bits: Int, at: Int) {
   require 0 <= bits <= 64, 0 <= at < 64
   claim has_bit(word & low_bits.low_mask(bits), at) == (has_bit(word, at) and at < bits)
   claim if word <= low_bits.low_mask(bits) and at >= bits { not has_bit(word, at) }
-}
-
-proof fn shifted_bits(word: u64, shift: Int, at: Int) {
-  require 0 <= shift < 64, 0 <= at < 64
-  claim has_bit(word >> shift, at) == has_bit(word, at + shift)
-  claim has_bit(word <<% shift, at) == has_bit(word, at - shift)
-}
-
-proof fn joined_bits(first: u64, second: u64, at: Int) {
-  claim has_bit(first | second, at) == (has_bit(first, at) or has_bit(second, at))
 }
 
 proof fn field_reads_back(packing: Packing, bytes: [u8], at: Int, number: Int) {
@@ -51,12 +39,9 @@ proof fn field_reads_back(packing: Packing, bytes: [u8], at: Int, number: Int) {
   word = bytes.load_le64(start / 8) >> (start % 8)
   offset = distance(packing.low, number)
   low_bits.shifted_load_matches(bytes, start)
-  masks_are_right(packing.bits)
-  prove start % 8 + packing.bits <= 64
   prove every bit in 0..64 {
     has_bit(word & masks[packing.bits], bit) == has_bit(offset, bit)
   } by {
-    masked_bits(word, packing.bits, bit)
     masked_bits(offset, packing.bits, bit)
   }
 

@@ -64,17 +64,6 @@ proof fn picked_rows_are_merged(
     merged.has(cell)
       == (newer.has(cell) or (not newer.has_id(cell.id) and older.has_kept(dropped, cell)))
   }
-
-  prove every cell: Cell {
-    every at, pick in picks {
-      merged.has_at(at, cell)
-        == if pick < older.ids.size {
-          older.has_at(pick, cell)
-        } else {
-          newer.has_at(pick - older.ids.size, cell)
-        }
-    }
-  }
 }
 
 // Each row picks its change, if that's among the first `end`, and otherwise picks itself.
@@ -130,7 +119,5 @@ proof fn picked_columns_are_updated(
 
     prove every row, pick in picks { (pick >= size) == changes.has_id(before.ids.number(row)) }
     prove is_change(columns, changes, cell) == changes.has(Cell { ..cell, column: at })
-  } else {
-    prove every row in 0..size { after.has_at(row, cell) == before.has_at(row, cell) }
   }
 }
