@@ -1,5 +1,5 @@
-// The products as they really are, and their true scores. The claims about queries are stated in
-// these terms. No query works any of this out.
+// The products as they really are, and their true scores. The claims about queries and edits are
+// stated in these terms. No command works any of this out.
 import ./scores { Id, Place, Term }
 
 // A row of a segment, or a recent product. A row is dead if its product was changed or removed.

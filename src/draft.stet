@@ -58,15 +58,6 @@ pub fn Draft.new(snapshot: Snapshot, kept: Size, catalog: ProofOnly<Catalog>) ->
 
   current = snapshot.manifest
   (recent, is_gathered) = snapshot.gather(kept, catalog)
-  is_faithful: ProofOnly<Bool> = proof_only(
-    is_gathered and every at,
-    stored in current.segments {
-      every row, product in catalog.segment(at) {
-        not (product.is_live and stored.newly_dead.has(row))
-      }
-    },
-  )
-
   next = Contents {
     measures: copy current.measures,
     page_entries: current.page_entries,
@@ -76,7 +67,19 @@ pub fn Draft.new(snapshot: Snapshot, kept: Size, catalog: ProofOnly<Catalog>) ->
     size: current.size,
   }
 
-  Draft { next, catalog, is_faithful }
+  Draft {
+    next,
+    catalog,
+    is_faithful: proof_only(is_gathered and lists_no_live_row(current, catalog)),
+  }
+}
+
+spec fn lists_no_live_row(manifest: Contents, catalog: Catalog) -> Bool {
+  every at, stored in manifest.segments {
+    every row, product in catalog.segment(at) {
+      not (product.is_live and stored.newly_dead.has(row))
+    }
+  }
 }
 
 pub fn Draft.into_contents(take self) -> Contents { take @next }
@@ -86,13 +89,13 @@ pub fn Draft.into_contents(take self) -> Contents { take @next }
 pub fn Draft.put(edit self, reader: Reader, columns: [Int], take changes: Rows) {
   require changes.check(columns.size)
   proved require are_distinct(columns, @width())
-  spec edit_rows = old changes
+  spec given = old changes
   claim @continues(old self)
   claim every cell: Cell {
     if succeeds and @is_faithful and 0 <= cell.column < @width() {
       @has(cell)
-        == if is_changed(columns, edit_rows, cell) {
-          is_change(columns, edit_rows, cell)
+        == if is_changed(columns, given, cell) {
+          is_change(columns, given, cell)
         } else {
           (old self).has(cell)
         }
@@ -100,8 +103,6 @@ pub fn Draft.put(edit self, reader: Reader, columns: [Int], take changes: Rows) 
   }
 
   @take_out(reader, changes.ids)
-  spec before = self
-
   if @unnamed_column(columns) is none {
     @next.recent = @next.recent.merged([], changes.arranged(columns, @next.measures.size))
   } else {
@@ -192,6 +193,7 @@ fn Draft.take_out_of(edit self, reader: Reader, at: Int, ids: Packed) {
     found_cells(products, dead, ids, found, rows, cell)
   }
 
+  // No product that was found is recent already, so the merge replaces nothing.
   prove every cell: Cell {
     if before.keeps(at, cell) { before.keeps(at, id_cell(cell.id)) }
   }

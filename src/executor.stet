@@ -11,11 +11,11 @@ import ./findings { Findings }
 import ./lane { Stretch }
 import ./packed { first_where }
 import ./page_file { Reader }
-import ./scores { Place, Scored, Term, best_of }
+import ./scores { Place, Scored, Term }
 import ./segment { Segment }
 import ./sieve { Sieve, Span, are_deficits_fair, span_of }
 import ./sketch { Codebook }
-import ./source { Source, has_seen_all, is_unread, is_unseen }
+import ./source { Source, is_unread, is_unseen }
 import ./standings { Record, Standings }
 
 // How many index entries could be read for the price of one lookup.
@@ -232,20 +232,16 @@ fn Search.drop_losers(edit self, lane: Int, stretch: Stretch, loss: i128) {
   scale = @source.ceilings.sum() - loss
   best = @source.entry_at(lane, stretch.best())
   allowance = scale - (@source.ceilings[lane] - best.score)
-  prove if @source.is_faithful {
-    every at in from..to {
+
+  // A product whose deficits in the other lanes are over the allowance scores less than `loss`.
+  prove every at in from..to {
+    if @source.is_faithful {
       deficit = deficit_of(@source, @source.product_at(lane, at), lane, @source.terms.size)
       deficit >= 0
         and (deficit <= allowance or @source.product_at(lane, at).score(@source.terms) < loss)
     }
   } by {
-    prove every at in from..to {
-      deficit = deficit_of(@source, @source.product_at(lane, at), lane, @source.terms.size)
-      deficit >= 0
-        and (deficit <= allowance or @source.product_at(lane, at).score(@source.terms) < loss)
-    } by {
-      deficits_add_up(@source, @source.product_at(lane, at), lane, @source.terms.size)
-    }
+    deficits_add_up(@source, @source.product_at(lane, at), lane, @source.terms.size)
   }
 
   if allowance < 0 { return }
@@ -285,7 +281,8 @@ fn Search.read_survivors(edit self, lane: Int, stretch: Stretch) {
     examined += 1
   }
 
-  // Of the survivors that are left, only one can be as early as this.
+  // The last entry to be read may be a survivor too. Asking about all that are left spares a proof
+  // that they're in order.
   last = @last_needed(others, lane, stretch, examined)
   frontier = @source.entry_at(lane, last)
   for next in examined..@survivors.size {
@@ -372,6 +369,8 @@ fn Search.examine(edit self, lane: Int, at: Int, span: Span) {
   entry = @source.entry_at(lane, at)
   if not @marks[lane].is_ahead_of(entry) { panic("a lane's entries are examined once, in order") }
   row = entry.id
+
+  // Moving the mark keeps the spans of the other rows true.
   prove every other: Int, kept: Span {
     if @view(other).fits(kept) { @view(other).marked(lane, entry).fits(kept) }
   } by {

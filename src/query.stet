@@ -144,9 +144,11 @@ fn score_recent(
   best = sorted.smallest(scored, min(count, scored.size) + 1, (a, b) => a.is_ahead_of(b))
   seen_bound: Scored? = best.get(count)
   Findings {
-    winners: scored.filter(
-      product => not (seen_bound is some(loser) and not product.is_ahead_of(loser))
-    ),
+    winners: scored.filter(product => if seen_bound is some(loser) {
+      product.is_ahead_of(loser)
+    } else {
+      true
+    }),
     seen_bound,
     lookups: scored.size,
     is_faithful: proof_only(recent.holds(products) and products.all(product => product.is_live)),

@@ -165,6 +165,7 @@ pub fn Snapshot.gather(self, first: Int, catalog: ProofOnly<Catalog>) -> (Rows, 
       if is_faithful { older.has_kept(dead, cell) == has_cell(products, [], cell) }
     }
 
+    // No product that's live here is in a newer place too, so the merge replaces nothing.
     prove every id: Id { rows.has_id(id) == rows.has(id_cell(id)) }
     prove every cell: Cell {
       if has_cell(products, [], cell) { has_cell(products, [], id_cell(cell.id)) }
