@@ -61,6 +61,8 @@ pub fn Editor.put(
 
   columns = @snapshot.columns_of(names)
   var draft = Draft.new(@snapshot, segments_to_keep(@snapshot.manifest, changes.size()), catalog)
+
+  // allow(slow-guard): One pass over the identifiers spares a proof of the sort that ordered them.
   draft.put(@snapshot.reader, columns, changes) catch UnknownId { id } {
     unnamed = draft.unnamed_column(columns) else panic("a product with every measure can be added")
     fail Refusal.incomplete_product(id, draft.next.measures[unnamed])

@@ -326,7 +326,7 @@ fn Search.advance_past(edit self, lane: Int, stretch: Stretch, last: Int) {
 
   claim @source.continues(old @source)
 
-  @source.advance_past(lane, last)
+  @source.advance_past(lane, stretch, last)
 }
 
 // Whether an unseen product could still win, once the lane is read as far as this entry.
@@ -459,7 +459,7 @@ fn Search.findings(edit self, reader: Reader) -> Findings {
   seen_bound = @identified_bound(reader, outcome.best_loser)
   unseen_bound = @identified_bound(reader, unseen)
   Findings {
-    winners: outcome.leaders,
+    winners: take outcome.leaders,
     unseen_bound,
     seen_bound,
     reads: @reads(),

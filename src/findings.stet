@@ -32,21 +32,22 @@ pub spec fn Findings.are_true_so_far(self, catalog: Catalog, segments: Int, term
 }
 
 // Adds the findings about some other products, and keeps the best `count` winners, in order.
-pub fn Findings.add(edit self, other: Findings, count: Count) {
+pub fn Findings.add(edit self, take other: Findings, count: Count) {
+  spec added = old other
   claim every place: Place {
-    if (old self).covers(place) or other.covers(place) { @covers(place) }
+    if (old self).covers(place) or added.covers(place) { @covers(place) }
   }
 
-  claim every winner in @winners { (old @winners).has(winner) or other.winners.has(winner) }
-  claim @is_faithful == (old @is_faithful and other.is_faithful)
+  claim every winner in @winners { (old @winners).has(winner) or added.winners.has(winner) }
+  claim @is_faithful == (old @is_faithful and added.is_faithful)
 
   if other.unseen_bound is some(bound) { @unseen_bound = best_of(@unseen_bound, bound) }
   if other.seen_bound is some(bound) { @seen_bound = best_of(@seen_bound, bound) }
-  @winners.extend(other.winners)
+  @winners.append(take other.winners)
   @keep_best(count)
   @reads += other.reads
   @lookups += other.lookups
-  @is_faithful = proof_only(@is_faithful and other.is_faithful)
+  @is_faithful = proof_only(@is_faithful and added.is_faithful)
 }
 
 fn Findings.keep_best(edit self, count: Count) {

@@ -28,7 +28,7 @@ pub fn Stretch.best(self) -> Int {
   if @is_falling { @to - 1 } else { @from }
 }
 
-// Returns from 1 to `limit` of the next entries. They don't count as read until `advance_to`.
+// Returns from 1 to `limit` of the next entries. They don't count as read until `advance_past`.
 pub fn Lane.next_stretch(edit self, reader: Reader, limit: Int) -> Stretch {
   require limit > 0, @entries_left() > 0
 
@@ -62,10 +62,11 @@ fn Lane.next_page(self) -> Int {
   first + (end - 1 - mirrored)
 }
 
-pub fn Lane.advance_to(edit self, depth: Int) {
-  require @depth <= depth <= @page_depth + @page.size
+// Counts the entries as read, up to and including the one at this position in the stretch.
+pub fn Lane.advance_past(edit self, stretch: Stretch, at: Int) {
+  require stretch.from <= at < stretch.to
 
-  @depth = depth
+  @depth = 1 + if stretch.is_falling { @depth_of(at) } else { @depth + (at - stretch.from) }
 }
 
 // Where the entry at this depth is in the page.

@@ -24,18 +24,21 @@ fn scanned(
   var lane = Lane.new(Index.read_from(reader, link), direction), found = List<(Int, Int)>()
   while lane.entries_left() > 0 {
     limit = [1, 2, 7, Int.max_value()][rng.below(4)]
-    Stretch { from, to, is_falling } = lane.next_stretch(reader, limit)
+    stretch = lane.next_stretch(reader, limit)
+    Stretch { from, to, is_falling } = stretch
     expect 1 <= to - from <= limit and lane.page.size <= page_entries
 
     var positions = List.filled_by(to - from, at => from + at)
     if is_falling { positions.sort_by(at => ~lane.page.value(at)) }
-    for at in positions.first_items(1 + rng.below(2 * positions.size)) {
+    positions.truncate(1 + rng.below(2 * positions.size))
+    for at in positions {
       expect lane.depth_of(at) == found.size and lane.position_at(found.size) == at
       expect lane.page.codes(0)[at] == codes[lane.page.row(at)]
       found.push((lane.page.value(at), lane.page.row(at)))
     }
 
-    lane.advance_to(found.size)
+    lane.advance_past(stretch, positions[positions.size - 1])
+    expect lane.depth == found.size
   }
 
   expect lane.best_value() == found[0].0

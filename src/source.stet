@@ -176,8 +176,8 @@ pub fn Source.next_stretch(edit self, reader: Reader, lane: Int, limit: Int) -> 
   stretch
 }
 
-// Counts the lane as read up to and including the entry at this position.
-pub fn Source.advance_past(edit self, lane: Int, at: Int) {
+// Counts the lane as read up to and including the stretch's entry at this position.
+pub fn Source.advance_past(edit self, lane: Int, stretch: Stretch, at: Int) {
   claim @continues(old self)
   claim @frontiers.size == old @frontiers.size
   claim @frontiers[lane].place() == (old self).entry(lane, at)
@@ -186,7 +186,7 @@ pub fn Source.advance_past(edit self, lane: Int, at: Int) {
   }
 
   @frontiers[lane] = @entry_at(lane, at)
-  @lanes[lane].advance_to(@lanes[lane].depth_of(at) + 1)
+  @lanes[lane].advance_past(stretch, at)
   if @lanes[lane].entries_left() == 0 { @is_exhausted = true }
 
   // A lane lists every row.
@@ -237,19 +237,16 @@ pub fn Source.fetch(edit self, reader: Reader, row: Int) -> Scored {
   }
 
   id = @fetch_id(reader, row)
-  values = @terms.map(term => @cursor.value(term.column))
-  @is_faithful = proof_only(
-    @is_faithful and every at,
-    term in @terms {
-      @products.get(row) is some(product) and values[at] == product.value(term.column)
-    },
-  )
-
   var score = i128(0)
   for at, term in @terms {
-    invariant if @is_faithful { score == @products[row].score(@terms[..at]) }
+    invariant @continues(old self)
+    invariant if @is_faithful {
+      @products.get(row)?.id == id and score == @product(row).score(@terms[..at])
+    }
 
-    score += points_for(term.weight, values[at])
+    value = @cursor.value(term.column)
+    @is_faithful = proof_only(@is_faithful and value == @product(row).value(term.column))
+    score += points_for(term.weight, value)
   }
 
   Scored { id, score }

@@ -41,7 +41,7 @@ test "every read is faithful to the products that were written" (seed: u64) {
   while not source.is_exhausted {
     stretch = source.next_stretch(reader, lane, [1, 5, 100][rng.below(3)])
     claim source.is_true_stretch(products, lane, stretch)
-    source.advance_past(lane, stretch.from + rng.below(stretch.to - stretch.from))
+    source.advance_past(lane, stretch, stretch.from + rng.below(stretch.to - stretch.from))
   }
 
   claim has_seen_all(products, terms, source.frontiers)
