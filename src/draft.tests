@@ -27,6 +27,7 @@ test "an edit's reads are faithful to the products that were written" (seed: u64
   })
 
   (all, dead) = (stored.products.read_all(reader), stored.dead_rows(reader).list())
+  expect all.lines() == rows.lines()
   claim is_true_read(products, all, dead, width)
 
   // Some of these aren't there.

@@ -118,6 +118,40 @@ test "dead rows and other segments' leaders cause no needless read" (seed: u64) 
   }
 }
 
+fn expect_no_needless_read_for_rivals(seed: u64) {
+  var rng = random.new(seed)
+  values = List.filled_by(600, _ => List.filled_by(2, _ => rng.below(1000)))
+  (catalog, count) = (Catalog.of(values), 20 + rng.below(100))
+  var search = catalog.start(count)
+  while search.has_unseen_threat() { search.read_round(catalog.reader, count) }
+
+  var plain = copy search, turn = 0
+  while plain.standings.rival_count() > 0 and plain.reads() < 1200 {
+    if plain.source.lanes[turn % 2].entries_left() > 0 { plain.read_one(catalog.reader, turn % 2) }
+    turn += 1
+  }
+
+  search.read_past_rivals(catalog.reader, Int.max_value())
+  expect search.reads() == plain.reads()
+
+  // A rival can only outlast the indexes if one of its entries was sifted out or dismissed, and so
+  // never narrowed its span.
+  for row, pair in values {
+    if search.standings.span_of(row) is some(span) and search.standings.is_rival(row) {
+      expect span.floor < span.ceiling
+      expect search.standings.best_dismissed is some(loss) and pair.sum() <= loss.score
+    }
+  }
+}
+
+test "reading on past the rivals stops at the entry that rules out the last of them" (seed: u64) {
+  expect_no_needless_read_for_rivals(seed)
+}
+
+test "reading on ends with the indexes, if only a lookup can rule a rival out" {
+  expect_no_needless_read_for_rivals(each(u64(16426957178289769297), 10099327111188913781))
+}
+
 test "every product is within the bounds that are kept for it, seen or not" (seed: u64) {
   var rng = random.new(seed)
   catalog = any_catalog(edit rng)

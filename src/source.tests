@@ -34,6 +34,7 @@ test "every read is faithful to the products that were written" (seed: u64) {
   claim every row, product in products { is_unseen(product, row, terms, source.frontiers) }
   for row, product in products {
     fetched = source.fetch(reader, row)
+    expect fetched.id == product.id
     claim fetched.place() == product.place(terms)
   }
 

@@ -188,7 +188,7 @@ pub fn Standings.last_leader(self) -> Scored? {
 }
 
 // Whether the row isn't a leader, but could become one.
-fn Standings.is_rival(self, row: Int) -> Bool {
+pub fn Standings.is_rival(self, row: Int) -> Bool {
   @seen.get(row) is some(candidate)
     and not candidate.is_leader
     and @beats_cutoff(Scored { id: row, score: candidate.span.ceiling })
