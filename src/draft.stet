@@ -38,10 +38,20 @@ pub spec fn Draft.has(self, cell: Cell) -> Bool {
   @next.recent.has(cell) or any at in 0..@next.segments.size { @keeps(at, cell) }
 }
 
+// Whether its segments are the first of these, unchanged but for their newly dead rows.
+pub spec fn Draft.has_segments_of(self, manifest: Contents) -> Bool {
+  every at, stored in @next.segments {
+    manifest.segments.get(at) is some(other)
+      and stored.has_pages_of(other)
+      and stored.dead == other.dead
+  }
+}
+
 spec fn Draft.continues(self, before: Draft) -> Bool {
   @catalog == before.catalog
     and @next.measures == before.next.measures
     and @next.segments.size == before.next.segments.size
+    and @has_segments_of(before.next)
     and (before.is_faithful or not @is_faithful)
 }
 
@@ -49,7 +59,10 @@ spec fn Draft.continues(self, before: Draft) -> Bool {
 // the others become recent.
 pub fn Draft.new(snapshot: Snapshot, kept: Size, catalog: ProofOnly<Catalog>) -> Draft {
   require kept <= snapshot.manifest.segments.size
-  claim if succeeds { result.next.measures == snapshot.manifest.measures }
+  claim if succeeds {
+    result.next.measures == snapshot.manifest.measures and result.has_segments_of(snapshot.manifest)
+  }
+
   claim every cell: Cell {
     if succeeds and result.is_faithful {
       result.has(cell) == catalog.has(0, snapshot.manifest.segments.size, cell)

@@ -46,6 +46,7 @@ pub fn Editor.put(
 
   // What's saved has the new values in place of the old, and every other value as it was.
   claim if succeeds { Editor.commit returned _ }
+  claim before Editor.commit(_, saved) { saved.has_segments_of(old @snapshot.manifest) }
   claim before Editor.commit(_, saved) {
     every id: Id, measure: Text, value: Int {
       if saved.is_faithful and snapshot.manifest.measures.find(measure) is some(column) {
@@ -79,6 +80,7 @@ pub fn Editor.remove(
 ) -> Size {
   // What's saved has none of these products, and all of the others as they were.
   claim if succeeds { Editor.commit returned _ }
+  claim before Editor.commit(_, saved) { saved.has_segments_of(old @snapshot.manifest) }
   claim before Editor.commit(_, saved) {
     every cell: Cell {
       if saved.is_faithful {
