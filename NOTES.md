@@ -4,8 +4,9 @@
 - **What is an identifier?** Here it's a whole number, and the lower one wins a tie. A shop with text SKUs has to number them.
 - **How large are the whole numbers?** The spec doesn't say. Identifiers and values have 64 bits and weights have 32, all signed, so a score always fits in 128 bits and is never rounded.
 - **Can a product lack a measure?** Here it can't. A "missing value" is taken to mean one that the query hasn't read yet.
-- **Does "in step" mean at the same pace?** Here it doesn't. Each round reads from every weighed index, but much further in the one that helps most.
+- **Does "in step" mean at the same pace?** Here it doesn't. Each round reads from every weighed index of one segment, but much further in the one that helps most. It goes to the segment that could have the best unseen product.
 - **May a few products be scored outright?** Here the last few hundred to be edited are, until they're indexed together. So are all the products of a store in the old format, until its next edit.
+- **How soon must a query see that nothing can displace a winner?** Here it goes by the bounds that it keeps, at every entry. Two things can make it read further than one that knew more. A tie between segments needs identifiers, which are only fetched between rounds. And an entry that's set aside as a loser's doesn't narrow that product's bounds, so with a very high `--lookup-cost` a query may read to the end and still have to look it up.
 
 ## Rules that must always hold
 1. I get the same winners, with the same scores and in the same order, as if every product had been scored. Of two that tie, the lower identifier comes first.
@@ -24,7 +25,7 @@
 - With fewer products than were asked for, they all win.
 - A bound is a limit and not a product: its identifier only says how a tie would go.
 - The `bound` and `work` lines depend on how the store's edits have been merged, so two stores with the same products may print different ones. The winners never differ.
-- Both numbers in `reads` include the old entries of products that were changed or removed, until their segment is rewritten.
+- Both numbers in `reads` include the old entries of products that were changed or removed, until their segment is rewritten. If all weights are 0, they count rows, and up to `-n` live ones are read from each segment.
 - `lookups` counts the products whose values were fetched. Fetching only a winner's identifier isn't counted.
 - A segment holds under 2^32 products, so a store with more than that can't be compacted, checked or dumped.
 - An edit that fails with a disk error may have been made, but never in part.

@@ -55,15 +55,16 @@ for a damaged store.
 - **Indexes.** Beside its own value, an entry has a one-byte code for each of the product's other
   measures, which stands for a narrow range (`sketch.stet`). So one entry gives close upper and lower
   bounds, and few products need a lookup. With over eight measures, the codes are kept apart.
-- **Queries.** `executor.stet` reads every weighed index in each round, and takes the longest stride
-  in the one that lowers the unseen bound fastest. `sieve.stet` rules out most entries with vector
+- **Queries.** `race.stet` gives each round to the segment that could have the best unseen product.
+  `executor.stet` then reads each of its weighed indexes, and takes the longest stride in the one
+  that lowers the unseen bound fastest. `sieve.stet` rules out most entries with vector
   instructions, `standings.stet` keeps the bounds of the rest, and `answer.stet` checks that they
   justify the answer.
 - **Storage.** A store has a few segments, each with some products and their indexes, in one file of
-  checksummed pages. An edit (`editor.stet`) lists the old rows as dead, adds a segment, syncs it,
-  and replaces a small manifest that names them all. Small segments are merged as they build up. The
-  last few hundred products to be edited wait in the manifest itself, and every query scores them.
-  Edits take turns, and queries read a snapshot without a lock.
+  checksummed pages. An edit (`draft.stet`, `editor.stet`) lists the old rows as dead, adds a
+  segment, syncs it, and replaces a small manifest that names them all. Small segments are merged as
+  they build up. The last few hundred products to be edited wait in the manifest itself, and every
+  query scores them. Edits take turns, and queries read a snapshot without a lock.
 - **Old stores.** One that was written with B+ trees still opens, but every command reads all of its
   products until an edit or `compact` converts it. The earlier program can't read it after that.
 
@@ -86,25 +87,56 @@ The program uses one thread on purpose. With threads, every command takes 0.3 ms
 
 ## What's proved, and what's tested
 
-**Proved:**
-- In any answer, the winners are in order with ties by identifier, and neither bound is ahead of a
-  winner. A product that lost and is within one of the bounds lost only because every place went to
-  a better one. That the winners' scores are true, and that the bounds cover every other product, is
-  only tested.
-- A weight times a value is exact, and a range of values gives a range of points that holds them all.
-- Saving an edit replaces the manifest at most once, and doesn't succeed otherwise. If it opened the
-  pages file to add to it, it has synced that first.
+The numbers are those of the rules in NOTES.md.
 
-**Checked on every query:** that the search has read enough for its bounds to shut out the rest. Its
-answer has to pass the proved check, or it would panic. Each page's checksum is checked as it's read.
+**Proved of a query** (rules 1 and 2, on `query.top`), if what it reads is true to the products:
+- Each winner is a product of the store, with its true score. They're in order, with ties by
+  identifier, and there are no more than were asked for.
+- A product only loses if every place went to a better one. It's then no better than one of the two
+  bounds, and neither bound is ahead of a winner.
+- That covers the sieve, the bounds kept for each product, dead rows, recent products, several
+  segments, and any weights.
+
+**Proved of an edit** (rule 4, on `Editor.put`, `remove`, `compact` and `commit`), if what it reads
+is true to the products and each of them was live in one place:
+- In the draft that it saves, each product is still live in just one place. The changed ones have
+  their new values, the removed ones are gone, and every other value is as it was.
+- The manifest has that draft's segments. Its recent products are in the manifest too, or else a new
+  segment's products and each of its indexes are written from those same rows.
+
+**Proved with no condition:**
+- Each value is within the range of the code that it's given, and packing a list of numbers changes
+  none of them.
+- Saving an edit replaces the manifest at most once, and doesn't succeed otherwise. If it opened the
+  pages file to add to it, it has synced that first (rules 4 and 5).
+- A read of a page or a record only succeeds if its checksum is right (rule 6).
+
+**Where the proofs stop.** They don't look inside the pages file. The condition above is called
+`is_faithful`, and is spelled out in `source.stet` for a query, and in `store.stet` and `draft.stet`
+for an edit. It says that an index gives every row in order with its true value and codes, that a
+lookup gives the right product, and that just the right rows are dead. The tests ask those same
+conditions of segments that were really written, but that they hold is only tested. So are these:
+- Sorting an index, writing and finding its pages, and saving the list of dead rows.
+- The step from one command to the next: that the files which an edit leaves read back as its draft.
+- Turning a command line or a CSV file into a query or an edit, which includes sorting its lines,
+  and printing the answer.
+
+**Checked at run time,** with a panic if it fails:
+- On every query, that the search has read enough for its bounds to shut out the rest, and that the
+  entries which it examines come in order. That it always passes, and always ends, is only tested.
+- On a `put` or a `load`, that the changes are in order of identifier. Whenever a segment is
+  written, that each measure's codes are in order of value.
 
 **Only tested:**
-- That every product's score is within the bounds that are kept for it, seen or not, and so that the
-  winners are the right ones. Queries are compared with scoring every product, on random catalogs,
-  after random edits, and on a million products.
-- That the search always reaches an answer, and stops at the same entry as one that examines every
-  entry in turn.
+- That no read is needless (rule 3). Within a segment, the search stops at the same entry as one
+  that asks before every entry, with dead rows and other segments' leaders too. A segment gets no
+  further round once the bounds in the whole store shut it out.
+- The whole path from the files to the winners. Queries are compared with scoring every product, on
+  random catalogs, after random edits, and on a million products. So are `get` and `dump` with a
+  model.
+- That an edit is whole and durable (rules 4 and 5). The tests simulate a kill, a power cut and a
+  failing disk at each file operation. They also run queries, edits and compactions at the same
+  time, on a store with several segments.
+- That a damaged file gives every command an error or the right answer, and that no edit or
+  compaction copies the damage under a fresh checksum (rule 6).
 - That the fast CSV parser agrees with the library's, and that an old store reads as it did.
-- That an edit reaches every index, and is whole and durable. The tests simulate a kill, a power cut
-  and a failing disk at each file operation, and run commands at the same time.
-- That a damaged file gives an error and never a wrong answer.
