@@ -3,7 +3,6 @@
 part proofs/packed
 
 import bytes { Bytes }
-import lemmas
 import cursor/low_bits
 
 // A number is read with one load of 8 bytes, so that many have to follow the last one.

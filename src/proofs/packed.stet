@@ -29,6 +29,12 @@ proof fn masked_bits(word: u64, bits: Int, at: Int) {
   claim if word <= low_bits.low_mask(bits) and at >= bits { not has_bit(word, at) }
 }
 
+proof fn bits_decide_word(first: u64, second: u64) {
+  claim if every at in 0..64 { has_bit(first, at) == has_bit(second, at) } {
+    first == second
+  } by bits
+}
+
 proof fn field_reads_back(packing: Packing, bytes: [u8], at: Int, number: Int) {
   require Int.min_value() <= number <= Int.max_value()
   require 0 <= at, at * packing.bits / 8 + 8 <= bytes.size
@@ -45,5 +51,5 @@ proof fn field_reads_back(packing: Packing, bytes: [u8], at: Int, number: Int) {
     masked_bits(offset, packing.bits, bit)
   }
 
-  lemmas.same_bits_are_equal(word & masks[packing.bits], offset)
+  bits_decide_word(word & masks[packing.bits], offset)
 }
