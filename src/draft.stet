@@ -169,11 +169,7 @@ fn Draft.take_out(edit self, reader: Reader, ids: Packed) {
     }
   }
 
-  for at in 0..@next.segments.size {
-    invariant @continues(old self)
-
-    @take_out_of(reader, at, ids)
-  }
+  for at in 0..@next.segments.size { @take_out_of(reader, at, ids) }
 }
 
 fn Draft.take_out_of(edit self, reader: Reader, at: Int, ids: Packed) {

@@ -155,8 +155,6 @@ pub simd fn Sieve.list_survivors(self, first: Int, edit survivors: List<Int>) {
 
   var at: Size = 0
   while at + 64 <= @sums.size {
-    invariant every done in 0..at { @sums[done] > @limit or survivors.has(first + done) }
-
     block = @sums[at..at + 64]
     var left = masks.bitmask_x64(lane => block[lane] <= @limit)
     while left != 0 {

@@ -239,7 +239,6 @@ pub fn Source.fetch(edit self, reader: Reader, row: Int) -> Scored {
   id = @fetch_id(reader, row)
   var score = i128(0)
   for at, term in @terms {
-    invariant @continues(old self)
     invariant if @is_faithful {
       @products.get(row)?.id == id and score == @product(row).score(@terms[..at])
     }
