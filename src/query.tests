@@ -153,6 +153,25 @@ test "a segment isn't read if it could only lose a tie" {
   expect report.answer.winners.map(winner => winner.id) == [0, 1, 2] and report.reads == 3
 }
 
+fn top_one(lines: [List<Int>], cost: LookupCost) -> Report {
+  top(shop_with(lines), names[..2].map(measure => Term { measure, weight: 1 }), 1, cost)
+}
+
+test "reading in place of lookups stops once the last rival is ruled out" {
+  // Only 998 and 999 have the best rating, and they're 98th and 99th for freshness. Just before
+  // them there come products whose rating is lower, but has the same code.
+  lines = List.filled_by(1000, id => [id, id / 2 * 1000, (1900 - id) % 1000, 0].list())
+  report = top_one(lines, 1_000_000)
+  expect report.answer.winners == [Scored { id: 998, score: 499_902 }]
+  expect report.reads == 200 and report.lookups == 0
+}
+
+test "reading in place of lookups doesn't make more of them necessary" {
+  // The measures nearly cancel out, so most products are rivals until both indexes have shown them.
+  report = top_one(List.filled_by(1000, id => [id, 10 * id, id * 37 % 10 - 10 * id, 0].list()), 20)
+  expect report.reads == 2000 and report.lookups == 0
+}
+
 test "the work counts the dead rows that were read" {
   _ = shop_with(List.filled_by(200, id => [id, -id, 0, 0].list()))
   var editor = Editor.open("shop")
