@@ -427,6 +427,9 @@ inline fn Search.span_at(self, lane: Int, at: Int) -> Span {
 pub fn Search.finish(edit self, reader: Reader, lookup_cost: LookupCost) -> Findings {
   claim if succeeds and result.is_faithful { result.are_true_of(@source.products, @source.terms) }
 
+  // Whatever else it reads, no product that has already lost costs it any more work.
+  claim @standings.has_no_new_row_since(old @standings)
+
   @read_past_rivals(reader, lookup_cost)
   @look_up_the_rest(reader)
   @findings(reader)

@@ -118,15 +118,17 @@ test "dead rows and other segments' leaders cause no needless read" (seed: u64) 
   }
 }
 
-fn expect_no_needless_read_for_rivals(seed: u64) {
-  var rng = random.new(seed)
-  values = List.filled_by(600, _ => List.filled_by(2, _ => rng.below(1000)))
-  (catalog, count) = (Catalog.of(values), 20 + rng.below(100))
+// A product that has no span when the unseen ones are shut out has lost, whatever is read later.
+fn expect_no_needless_read_for_rivals(values: [List<Int>], count: Count) {
+  catalog = Catalog.of(values)
   var search = catalog.start(count)
   while search.has_unseen_threat() { search.read_round(catalog.reader, count) }
 
+  rows = List.filled_by(values.size, row => row)
+  known = rows.filter(row => search.standings.span_of(row) is not none)
+  best_dismissed = search.standings.best_dismissed
   var plain = copy search, turn = 0
-  while plain.standings.rival_count() > 0 and plain.reads() < 1200 {
+  while known.any(row => plain.standings.is_rival(row)) and plain.reads() < 2 * values.size {
     if plain.source.lanes[turn % 2].entries_left() > 0 { plain.read_one(catalog.reader, turn % 2) }
     turn += 1
   }
@@ -134,22 +136,41 @@ fn expect_no_needless_read_for_rivals(seed: u64) {
   search.read_past_rivals(catalog.reader, Int.max_value())
   expect search.reads() == plain.reads()
 
-  // A rival can only outlast the indexes if one of its entries was sifted out or dismissed, and so
-  // never narrowed its span.
+  // A rival can only outlast the indexes if one of its entries had been sifted out or dismissed,
+  // and so never narrowed its span.
   for row, pair in values {
     if search.standings.span_of(row) is some(span) and search.standings.is_rival(row) {
       expect span.floor < span.ceiling
-      expect search.standings.best_dismissed is some(loss) and pair.sum() <= loss.score
+      expect best_dismissed is some(loss) and pair.sum() <= loss.score
     }
   }
 }
 
+fn independent_pairs(edit rng: random.Rng) -> List<List<Int>> {
+  List.filled_by(600, _ => List.filled_by(2, _ => rng.below(1000)))
+}
+
+// In the first two shapes, a code's range is wide beside the gaps between the best scores.
+fn any_pairs(edit rng: random.Rng) -> List<List<Int>> {
+  match rng.below(3) {
+    0 => List.filled_by(600, _ => [1000 * rng.below(400), rng.below(1000)].list())
+    1 => List.filled_by(600, id => [10 * id, rng.below(30) - 10 * id].list())
+    else => independent_pairs(edit rng)
+  }
+}
+
 test "reading on past the rivals stops at the entry that rules out the last of them" (seed: u64) {
-  expect_no_needless_read_for_rivals(seed)
+  var rng = random.new(seed)
+  values = any_pairs(edit rng)
+  for count in [1 + rng.below(19), 20 + rng.below(100)] {
+    expect_no_needless_read_for_rivals(values, count)
+  }
 }
 
 test "reading on ends with the indexes, if only a lookup can rule a rival out" {
-  expect_no_needless_read_for_rivals(each(u64(16426957178289769297), 10099327111188913781))
+  var rng = random.new(each(u64(16426957178289769297), 10099327111188913781))
+  values = independent_pairs(edit rng)
+  expect_no_needless_read_for_rivals(values, 20 + rng.below(100))
 }
 
 test "every product is within the bounds that are kept for it, seen or not" (seed: u64) {

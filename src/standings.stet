@@ -71,6 +71,11 @@ pub spec fn Standings.has_other_bounds_of(self, before: Standings, row: Int) -> 
     and every other: Int { other == row or @record(other) == before.record(other) }
 }
 
+// Only a row that has a record can be a leader or a rival.
+pub spec fn Standings.has_no_new_row_since(self, before: Standings) -> Bool {
+  every row: Int { @record(row) is none or before.record(row) is not none }
+}
+
 // Records a row that has no span yet.
 pub fn Standings.meet(edit self, row: Int, span: Span) {
   claim @has_other_bounds_of(old self, row)
