@@ -486,23 +486,34 @@ fn Search.identified_bound(edit self, reader: Reader, bound: Scored?) -> Scored?
 // Once only partly seen products could displace a leader, they're looked up. But if reading all
 // that's left would cost less than that, this reads on until they're ruled out.
 fn Search.read_past_rivals(edit self, reader: Reader, lookup_cost: LookupCost) {
+  claim @standings.has_no_new_row_since(old @standings)
+
   entries_left = @source.lanes.sum(lane => lane.entries_left())
   if @standings.rival_count() <= entries_left / lookup_cost { return }
+
+  // The unseen products have lost, though the codes in their entries may be too wide to show it.
+  if @unseen_bound() is some(unseen) { @standings.dismiss(unseen) }
   while @source.lanes.any(lane => lane.entries_left() > 0) {
     for lane in 0..@source.lanes.size {
       if not @standings.has_rival() { return }
-      if @source.lanes[lane].entries_left() > 0 { @read_one(reader, lane) }
+      if @source.lanes[lane].entries_left() > 0 { @narrow_by_next(reader, lane) }
     }
   }
 }
 
-fn Search.read_one(edit self, reader: Reader, lane: Int) {
+// Reads one entry, which only matters if its row has a span.
+fn Search.narrow_by_next(edit self, reader: Reader, lane: Int) {
   require 0 <= lane < @source.lanes.size
+  proved require @accounts_for_all()
+  claim @accounts_for_all() and @standings.has_no_new_row_since(old @standings)
 
   stretch = @source.next_stretch(reader, lane, 1)
   at = stretch.from
   if stretch.to != at + 1 { panic("a stretch keeps to its limit") }
-  @examine(lane, at, @span_at(lane, at))
+  if @standings.span_of(@source.entry_at(lane, at).id) is not none {
+    @examine(lane, at, @span_at(lane, at))
+  }
+
   @advance_past(lane, stretch, at)
 }
 

@@ -60,6 +60,13 @@ fn Catalog.expect_right(self, count: Count, cost: LookupCost) {
   }
 }
 
+// Reads an entry and examines it, whatever is known of its row.
+fn Search.read_one(edit self, reader: Reader, lane: Int) {
+  stretch = @source.next_stretch(reader, lane, 1)
+  @examine(lane, stretch.from, @span_at(lane, stretch.from))
+  @advance_past(lane, stretch, stretch.from)
+}
+
 // The plain version of `read_entries`, which examines each entry and asks before every one.
 fn Search.read_plainly(edit self, reader: Reader, lane: Int, entries: Int) {
   for _ in 0..entries {
@@ -118,8 +125,9 @@ test "dead rows and other segments' leaders cause no needless read" (seed: u64) 
   }
 }
 
-// A product that has no span when the unseen ones are shut out has lost, whatever is read later.
-fn expect_no_needless_read_for_rivals(values: [List<Int>], count: Count) {
+// Reads on past the rivals, and expects no needless read. A product that has no span when the
+// unseen ones are shut out has lost, whatever is read later.
+fn read_on(values: [List<Int>], count: Count) -> Search {
   catalog = Catalog.of(values)
   var search = catalog.start(count)
   while search.has_unseen_threat() { search.read_round(catalog.reader, count) }
@@ -144,6 +152,8 @@ fn expect_no_needless_read_for_rivals(values: [List<Int>], count: Count) {
       expect best_dismissed is some(loss) and pair.sum() <= loss.score
     }
   }
+
+  search
 }
 
 fn independent_pairs(edit rng: random.Rng) -> List<List<Int>> {
@@ -162,15 +172,20 @@ fn any_pairs(edit rng: random.Rng) -> List<List<Int>> {
 test "reading on past the rivals stops at the entry that rules out the last of them" (seed: u64) {
   var rng = random.new(seed)
   values = any_pairs(edit rng)
-  for count in [1 + rng.below(19), 20 + rng.below(100)] {
-    expect_no_needless_read_for_rivals(values, count)
-  }
+  for count in [1 + rng.below(19), 20 + rng.below(100)] { _ = read_on(values, count) }
+}
+
+test "reading on isn't kept up by products that it comes across" {
+  var rng = random.new(each(u64(16426957178289769297), 10099327111188913781))
+  values = independent_pairs(edit rng)
+  expect read_on(values, 20 + rng.below(100)).standings.rival_count() == 0
 }
 
 test "reading on ends with the indexes, if only a lookup can rule a rival out" {
-  var rng = random.new(each(u64(16426957178289769297), 10099327111188913781))
-  values = independent_pairs(edit rng)
-  expect_no_needless_read_for_rivals(values, 20 + rng.below(100))
+  var rng = random.new(each(u64(60), 99))
+  values = any_pairs(edit rng)
+  search = read_on(values, 20 + rng.below(100))
+  expect search.reads() == 1200 and search.standings.rival_count() > 0
 }
 
 test "every product is within the bounds that are kept for it, seen or not" (seed: u64) {

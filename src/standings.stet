@@ -27,7 +27,7 @@ pub type Standings {
   pub readonly cutoff: Scored? = none,
   challengers: List<Int> = [],  // Includes each seen row that could still displace a leader.
 
-  // The best upper bound among the products that had lost as soon as they were seen.
+  // The best upper bound among the products that had lost by the time that they were seen.
   pub readonly best_dismissed: Scored? = none,
 }
 
@@ -85,7 +85,7 @@ pub fn Standings.meet(edit self, row: Int, span: Span) {
 
   upper = Scored { id: row, score: span.ceiling }
   if not @beats_cutoff(upper) {
-    @best_dismissed = best_of(@best_dismissed, upper)
+    @dismiss(upper)
     return
   }
 
@@ -93,6 +93,11 @@ pub fn Standings.meet(edit self, row: Int, span: Span) {
   is_leader = @beats_cutoff(lower)
   @seen[row] = Candidate { span, is_leader }
   if is_leader { @promote(lower) } else { @challengers.push(row) }
+}
+
+// Gives up on rows that have no span, and are no better than this.
+pub fn Standings.dismiss(edit self, upper: Scored) {
+  @best_dismissed = best_of(@best_dismissed, upper)
 }
 
 // Gives a row a span that's within its last one.

@@ -144,6 +144,10 @@ spec fn is_accounted_for(standings: Standings, source: Source, row: Int) -> Bool
 
 spec fn Search.accounts_for(self, row: Int) -> Bool { is_accounted_for(@standings, @source, row) }
 
+spec fn Search.accounts_for_all(self) -> Bool {
+  not @source.is_faithful or every row in 0..@source.products.size { @accounts_for(row) }
+}
+
 // It has read nothing new, and has lost track of no row.
 spec fn Search.only_learned_from(self, before: Search) -> Bool {
   @source == before.source
