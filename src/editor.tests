@@ -137,6 +137,14 @@ test "a compaction that runs out of room gives the room back" {
   expect io.list_names("shop") == ["manifest", "pages-0"]
 }
 
+test "a load that runs out of room leaves enough for a put" {
+  store.create("shop", ["a"], 3)
+  put(["a"], List.filled_by(400, id => [id, id].list()))
+  Fs.free_bytes = 500
+  expect put(["a"], List.filled_by(40, id => [id, -id].list())) fails io.Error { reason: :full, .. }
+  expect put(["a"], [[1, 7]]) succeeds
+}
+
 test "a file that an interrupted compaction left is removed without another" {
   store.create("shop", ["a"], 3)
   put(["a"], [[1, 5]])
