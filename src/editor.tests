@@ -145,6 +145,40 @@ test "a load that runs out of room leaves enough for a put" {
   expect put(["a"], [[1, 7]]) succeeds
 }
 
+// Each of these saves a store of 60 products in a different way.
+table Way          | edited: Size {
+  in_the_manifest  | 1
+  in_a_new_segment | 5
+  in_a_new_file    | 30
+}
+
+fn edit_by(way: Way) {
+  put(["a"], List.filled_by(way.edited, id => [id, -1].list()))
+}
+
+fn with_sixty_products() {
+  store.create("shop", ["a"], 3)
+  put(["a"], List.filled_by(60, id => [id, id].list()))
+}
+
+test "wherever an edit runs out of room, it leaves the files as they were" {
+  with_sixty_products()
+  (way, before) = (each(Way.all), copy Fs.files)
+  var room = 0
+  loop {
+    Fs.free_bytes = room
+    edit_by(way) catch io.Error { reason: :full, .. } {
+      expect Fs.files == before
+      room += 1
+      continue
+    }
+
+    break
+  }
+
+  expect room > 0 and Snapshot.open("shop").get(0) == [-1]
+}
+
 test "a file that an interrupted compaction left is removed without another" {
   store.create("shop", ["a"], 3)
   put(["a"], [[1, 5]])
