@@ -138,18 +138,29 @@ fn Editor.commit(edit self, take draft: Draft) {
   // open can finish.
   is_moving = next.segments.is_empty() and next.size > 0
   if is_moving { (next.generation, next.size) = (next.generation + 1, 0) }
-  if not is_compact(next) {
-    path: Path = "{@folder}/{pages_name(next.generation)}"
-    @add_pages(path, edit next) catch e {
-      if is_moving { io.remove(path) }  // The disk may be full.
-      fail e
-    }
+  {
+    if not is_compact(next) { @add_pages(@pages_path(next.generation), edit next) }
+
+    // This is saved even if nothing changed. An earlier run may have been killed when the same edit
+    // was visible, but not yet durable.
+    io.save("{@folder}/manifest", next.encode())
+  } catch e {
+    @give_back_room() catch _ {}  // The first failure is the one to report.
+    fail e
   }
 
-  // This is saved even if nothing changed. An earlier run may have been killed when the same edit
-  // was visible, but not yet durable.
-  io.save("{@folder}/manifest", next.encode())
   if is_moving { @snapshot = Snapshot.open(@folder) } else { @snapshot.manifest = next }
+}
+
+fn Editor.pages_path(self, generation: Size) -> Path { "{@folder}/{pages_name(generation)}" }
+
+// Removes the pages that a failed edit wrote, which may have filled the disk. The manifest is read
+// again, since a save that fails may still have replaced it.
+fn Editor.give_back_room(self) {
+  snapshot = Snapshot.open(@folder)
+  saved = snapshot.manifest
+  io.remove(@pages_path(saved.generation + 1))
+  _ = Writer.open(@pages_path(saved.generation), saved.size)  // This cuts off the rest.
 }
 
 spec fn is_written_out(saved: Contents, drafted: Contents) -> Bool {
