@@ -1,5 +1,7 @@
+import file_details
 import random
 import system { FakeDisk }
+import unix
 import ./audit
 import ./page_file { Damaged }
 
@@ -187,4 +189,15 @@ test "a file that an interrupted compaction left is removed without another" {
   var editor = Editor.open("shop")
   editor.reclaim_space()
   expect io.list_names("shop") == ["manifest", "pages-1"]
+}
+
+fn metadata_of(name: Str) -> unix.Metadata {
+  file_details.metadata("shop/{name}", follow: true) else panic("the store has that file")
+}
+
+test "a private store is still private after a compaction" {
+  with_sixty_products()
+  for name in io.list_names("shop") { file_details.chmod("shop/{name}", 0o600) }
+  compact()
+  expect metadata_of("manifest").mode == 0o600 and metadata_of("pages-1").mode == 0o600
 }
