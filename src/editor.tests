@@ -201,3 +201,20 @@ test "a private store is still private after a compaction" {
   compact()
   expect metadata_of("manifest").mode == 0o600 and metadata_of("pages-1").mode == 0o600
 }
+
+test "no edit changes who may use the store's files" {
+  with_sixty_products()
+  (mode, user, group) = (each(0o600, 0o664), each(0, 1000), each(0, 50))
+  for name in io.list_names("shop") {
+    file_details.chown("shop/{name}", user, group)
+    file_details.chmod("shop/{name}", mode)
+  }
+
+  Fs.default_umask = each(0, 0o077)
+  if each(false, true) { Fs.files["shop/pages-1"] = [1] }  // An edit that was killed left this.
+  edit_by(each(Way.all))
+  for name in ["manifest", pages_name(Snapshot.open("shop").manifest.generation)] {
+    file = metadata_of(name)
+    expect (file.mode, file.user, file.group) == (mode, user, group)
+  }
+}
