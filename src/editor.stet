@@ -139,6 +139,7 @@ fn Editor.commit(edit self, take draft: Draft) {
   is_moving = next.segments.is_empty() and next.size > 0
   if is_moving { (next.generation, next.size) = (next.generation + 1, 0) }
   {
+    if is_moving { @create_next_file() }
     if not is_compact(next) { @add_pages(@pages_path(next.generation), edit next) }
 
     // This is saved even if nothing changed. An earlier run may have been killed when the same edit
@@ -153,6 +154,14 @@ fn Editor.commit(edit self, take draft: Draft) {
 }
 
 fn Editor.pages_path(self, generation: Size) -> Path { "{@folder}/{pages_name(generation)}" }
+
+// The new file gets the old one's owner and permissions, as a saved manifest does.
+fn Editor.create_next_file(self) {
+  generation = @snapshot.manifest.generation
+  path = @pages_path(generation + 1)
+  io.remove(path, durable: false)  // An edit that was killed may have left one.
+  _ = io.create_new(path, replacing: @pages_path(generation))
+}
 
 // Removes the pages that a failed edit wrote, which may have filled the disk. The manifest is read
 // again, since a save that fails may still have replaced it.
