@@ -31,3 +31,4 @@
 - An edit keeps the permissions and the group of the store's files, and their owner too if root runs it.
 - An edit that fails with a disk error may have been made, but never in part. If it wasn't, it gives back the room that it took. One that's killed leaves that to a later edit.
 - An edit that's saved exits with 0 even if reclaiming space then fails. It prints a warning, and the next edit tries again.
+- A `remove` that can't print its count exits with 3, though the products are gone.

@@ -67,7 +67,8 @@ Assignment is Shown, FromText {
   }
 }
 
-fn run(folder: Path, command: Command) {
+// `add` writes to standard output, in order with the lines that are printed.
+fn run(folder: Path, command: Command, add: fn([u8]) fails io.Error) {
   match command {
     :create(measures, options) => store.create(folder, measures, options.page_entries)
     :put(id, values) => edit_store(folder, (edit editor) => {
@@ -82,7 +83,7 @@ fn run(folder: Path, command: Command) {
     :dump => {
       snapshot = Snapshot.open(folder)
       rows = snapshot.products_from(0)
-      io.with_stdout(add => sheet.write(snapshot.manifest.measures, rows, add))
+      sheet.write(snapshot.manifest.measures, rows, add)
     }
     :top(weights, options) => print_top(folder, weights, options)
     :check => {
@@ -150,7 +151,9 @@ fn explain(refusal: Refusal) -> LogLine {
 
 fn main() -> u8 {
   options = cli.read<Options>("bestfew") catch e { return cli.report(e) }
-  run(options.store.path(), options.command) catch e {
+
+  // This fails if any output was lost, even a line that was printed.
+  io.with_stdout(add => run(options.store.path(), options.command, add)) catch e {
     return match e {
       Refusal(refusal) => io.report(1, "bestfew: {explain(refusal)}")
       BadLine(bad) => io.report(1, "bestfew: line {bad.line}: {system.unquoted_line(bad.problem)}")
