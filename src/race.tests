@@ -6,12 +6,16 @@ import ./store { Snapshot }
 
 with Fs, Disk, FileInfo, FileControl = FakeDisk.new()
 
+fn start(shop: Snapshot, weights: [Weight], count: Count) -> Race {
+  terms = List.filled_by(weights.size, column => Term { column, weight: weights[column] })
+  recent = score_all(shop.manifest.recent.lines(), weights)
+  Race.new(shop.reader, shop.manifest.segments, terms, recent, count)
+}
+
 // Runs a race on a store, and passes it to `inspect` before each round, with the best place that an
 // unseen product of the chosen segment could have.
 fn watch(shop: Snapshot, weights: [Weight], count: Count, inspect: fn(Race, Scored)) {
-  terms = List.filled_by(weights.size, column => Term { column, weight: weights[column] })
-  recent = score_all(shop.manifest.recent.lines(), weights)
-  var race = Race.new(shop.reader, shop.manifest.segments, terms, recent, count)
+  var race = start(shop, weights, count)
   while race.next_turn(shop.reader) is some(at) {
     bound = race.searches[at].unseen_bound() else panic("it has entries left")
     unseen = race.searches[at].identified(shop.reader, bound)
@@ -57,4 +61,47 @@ test "no segment is read once it can only have products behind the true winners"
       expect not ranking[count - 1].is_ahead_of(unseen)
     })
   }
+}
+
+// The plain version of `Race.run`, which tells a search about the others before every step.
+fn Race.run_plainly(edit self, reader: Reader, lookup_cost: LookupCost) {
+  loop {
+    @informed = none
+    at = @next_turn(reader) else break
+    @searches[at].read_round(reader, @count)
+    @look_up_promising(reader, lookup_cost)
+  }
+
+  for at in 0..@searches.size {
+    @informed = none
+    @inform(at)
+    _ = @searches[at].finish(reader, lookup_cost)
+  }
+}
+
+fn Race.work(self) -> List<(List<Int>, Size)> {
+  @searches.map(search => (search.source.lanes.map(lane => lane.depth), search.lookups))
+}
+
+fn expect_same_work_as_plain_race(seed: u64) {
+  var rng = random.new(seed)
+  weights = any_weights(edit rng) + [1]
+  (shop, _) = any_edited_store(edit rng, weights.size, 100_000)
+  for count in 1..40 {
+    var race = start(shop, weights, count), findings = Findings {}
+    var plain = copy race
+    lookup_cost = [1, 1, 20][rng.below(3)]
+    race.run(shop.reader, lookup_cost, edit findings)
+    plain.run_plainly(shop.reader, lookup_cost)
+    expect race.work() == plain.work()
+  }
+}
+
+test "no search does any work for lack of news from the others" (seed: u64) {
+  expect_same_work_as_plain_race(seed)
+}
+
+// Few stores make a difference here, so these are kept.
+test "early lookups are made, and the other searches hear of them" {
+  expect_same_work_as_plain_race(each(u64(769448940211633430), 7658200749477715128))
 }
