@@ -5,7 +5,7 @@ import io
 import ./catalog { Catalog, Cell, unstated_catalog }
 import ./draft { Draft }
 import ./manifest { Contents }
-import ./page_file { Writer }
+import ./page_file { Writer, are_writes_synced }
 import ./rows { Rows, UnknownId }
 import ./scores { Id }
 import ./segment
@@ -122,6 +122,7 @@ fn Editor.commit(edit self, take draft: Draft) {
   // The manifest is replaced just once, and only when any pages that were added are durable.
   claim io.save.calls.size <= 1
   claim before io.save(_, _) { Writer.open never called or io.File.sync returned _ }
+  claim before io.save(_, _) { are_writes_synced() }
   claim if succeeds { io.save returned _ }
 
   // It has the draft's segments. The draft's recent products are in it, or in one more segment.
@@ -184,7 +185,7 @@ spec fn is_written_out(saved: Contents, drafted: Contents) -> Bool {
 
 // Moves the recent products and the newly dead rows from the manifest to the file.
 fn Editor.add_pages(self, path: Path, edit next: Contents) {
-  claim if succeeds { io.File.sync returned _ }
+  claim if succeeds { io.File.sync returned _ and are_writes_synced() }
   claim if succeeds { is_written_out(next, old next) }
 
   var writer = Writer.open(path, next.size)

@@ -96,9 +96,15 @@ pub inline fn Writer.add_page(edit self, salt: u32, append: fn(edit List<u8>)) {
   if @buffer.size >= buffer_bytes { @flush() }
 }
 
+pub spec fn are_writes_synced() -> Bool {
+  after io.File.write_at(_, _, _) returned _ { io.File.sync returned _ }
+}
+
 // Makes everything durable, and returns where it ends.
 pub fn Writer.finish(edit self) -> Size {
-  claim if succeeds { io.File.sync returned _ }
+  claim if succeeds {
+    io.File.sync returned _ and are_writes_synced() and @buffer.is_empty()
+  }
 
   @flush()
   @file.sync()
