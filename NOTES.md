@@ -7,6 +7,8 @@
 - **Does "in step" mean at the same pace?** Here it doesn't. Each round reads from every weighed index of one segment, but much further in the one that helps most. It goes to the segment that could have the best unseen product.
 - **May a few products be scored outright?** Here the last few hundred to be edited are, until they're indexed together. So are all the products of a store in the old format, until its next edit.
 - **How soon must a query see that nothing can displace a winner?** Here it goes by the bounds that it keeps, at every entry. Two things can make it read further than one that knew more. A tie between segments needs identifiers, which are only fetched between rounds. And an entry that's set aside as a loser's doesn't narrow that product's bounds, so a query that reads on to spare itself lookups may reach the end and still have to look that product up. That's rare, and takes a very high `--lookup-cost` or measures that nearly cancel out. Ruling it out would mean checking the row of every entry, which would slow all queries.
+- **May two stores share their files by hard links,** as after `cp -al`? Here they may not, and nothing checks. An edit to one cuts off the pages that the other has added since, which loses that store's edit and leaves it damaged. An edit could look for a second link, and rewrite the store in a file of its own.
+- **Should a CSV file have to end with a line ending?** Here it needn't, as is usual. So one that's cut off inside its very last number is loaded with the shorter number.
 
 ## Rules that must always hold
 1. I get the same winners, with the same scores and in the same order, as if every product had been scored. Of two that tie, the lower identifier comes first.

@@ -81,7 +81,8 @@ measures. It takes about 1 s, and its queries read 1% of the index entries.
 
 `dump`, `check` and `compact` hold all the products in memory too. The worst case for a query is
 measures that cancel out so that all scores are close. Then nearly everything has to be read, which
-takes about 0.5 s, far longer than a plain scan would.
+takes about 0.5 s, far longer than a plain scan would. Weighing many measures at once is slow too:
+about 0.5 s for 20 of them.
 
 The program uses one thread on purpose. With threads, every command takes 0.3 ms longer to start.
 
@@ -90,10 +91,9 @@ The program uses one thread on purpose. With threads, every command takes 0.3 ms
 The numbers are those of the rules in NOTES.md.
 
 **Proved of a query** (rules 1 and 2, on `query.top`), if what it reads is true to the products:
-- Each winner is a product of the store, with its true score. They're in order, with ties by
-  identifier, and there are no more than were asked for.
-- A product only loses if every place went to a better one. It's then no better than one of the two
-  bounds, and neither bound is ahead of a winner.
+- Each winner is a product of the store, with its true score.
+- Every other product is no better than one of the two bounds. With the check on every query that's
+  listed below, a product only loses if every place went to a better one.
 - That covers the sieve, the bounds kept for each product, dead rows, recent products, several
   segments, and any weights.
 
@@ -105,11 +105,14 @@ is true to the products and each of them was live in one place:
   segment's products and each of its indexes are written from those same rows.
 
 **Proved with no condition:**
-- Each value is within the range of the code that it's given, and packing a list of numbers changes
-  none of them.
-- Saving an edit replaces the manifest at most once, and doesn't succeed otherwise. If it opened the
-  pages file to add to it, it has synced that first (rules 4 and 5).
-- A read of a page or a record only succeeds if its checksum is right (rule 6).
+- Each value is within the range of the code that it's given, and a list of numbers that's packed in
+  memory reads back unchanged.
+- Once a segment's unseen products are shut out, reading on takes up no other product (part of
+  rule 3).
+- An edit only succeeds if it has replaced the manifest, and it does that just once. All that it has
+  written to the pages file is synced first (rules 4 and 5).
+- A read from the pages file only succeeds if its checksum is right (rule 6). The manifest's
+  checksum is only tested.
 
 **Where the proofs stop.** They don't look inside the pages file. The condition above is called
 `is_faithful`, and is spelled out in `source.stet` for a query, and in `store.stet` and `draft.stet`
@@ -118,12 +121,14 @@ lookup gives the right product, and that just the right rows are dead. The tests
 conditions of segments that were really written, but that they hold is only tested. So are these:
 - Sorting an index, writing and finding its pages, and saving the list of dead rows.
 - The step from one command to the next: that the files which an edit leaves read back as its draft.
-- Turning a command line or a CSV file into a query or an edit, which includes sorting its lines,
-  and printing the answer.
+- Turning a command line or a CSV file into a query or an edit, which includes packing and sorting
+  its lines, and printing the answer.
 
 **Checked at run time,** with a panic if it fails:
-- On every query, that the search has read enough for its bounds to shut out the rest, and that the
-  entries which it examines come in order. That it always passes, and always ends, is only tested.
+- On every query, that the winners are in order, with ties by identifier, and are no more than were
+  asked for. Unless both bounds are `none`, every place is filled and neither is ahead of a winner.
+  The entries that it examines have to come in order too. That a query always passes these checks,
+  and always ends, is only tested.
 - On a `put` or a `load`, that the changes are in order of identifier. Whenever a segment is
   written, that each measure's codes are in order of value.
 
@@ -139,4 +144,5 @@ conditions of segments that were really written, but that they hold is only test
   time, on a store with several segments.
 - That a damaged file gives every command an error or the right answer, and that no edit or
   compaction copies the damage under a fresh checksum (rule 6).
+- That an edit keeps the files' permissions, and gives its room back if the disk fills up.
 - That the fast CSV parser agrees with the library's, and that an old store reads as it did.
