@@ -50,6 +50,9 @@ means that there's no such product.
 It exits with 1 for a refused request, 2 for a bad command line, 3 for a failed read or write, and 4
 for a damaged store.
 
+A CSV file needs no final line ending. So **one that's cut off inside its last number loads the
+shorter number**, with no error. Check that a download or an export is whole before you load it.
+
 ## How it works
 
 - **Indexes.** Beside its own value, an entry has a one-byte code for each of the product's other
