@@ -180,6 +180,40 @@ test "a request that doesn't fit the store is refused" with scenarios {
   })
 }
 
+test "a file needs no final line ending, a product needs every measure, and a weight has 32 bits"
+    with scenarios {
+  scenarios.run(main, autostart: false, () => {
+    write_file("p.csv", "id,rating,discount\n1,48,10\n2,45,30\n3,30,0\n4,48,5\n-5,20,15")
+    expect output_of("shop create rating discount") == ""
+    expect output_of("shop load p.csv") == ""
+    expect output_of("shop top rating=1 -n 2") == """
+      winner id=1 score=48
+      winner id=4 score=48
+      bound unseen id=4 score=48
+      bound seen none
+      work reads=2/5 lookups=0
+
+      """
+    expect output_of("shop put 3 rating=49") == ""
+    expect output_of("shop top rating=2 discount=-1 -n 9") == """
+      winner id=3 score=98
+      winner id=4 score=91
+      winner id=1 score=86
+      winner id=2 score=60
+      winner id=-5 score=25
+      bound unseen none
+      bound seen none
+      work reads=5/10 lookups=0
+
+      """
+    expect_error("shop put 6 rating=50", 1, "product 6 is new, so it needs a value for discount")
+    too_heavy = run_command("shop top rating=2147483648")
+    expect (too_heavy.exit_code, too_heavy.stdout) == (2, "") and too_heavy.stderr.contains("32")
+    expect output_of("shop dump")
+      == "id,rating,discount\n-5,20,15\n1,48,10\n2,45,30\n3,49,0\n4,48,5\n"
+  })
+}
+
 test "whatever fails, a store is created whole or not at all" with scenarios {
   scenarios.run(main, autostart: false, () => {
     check_all_or_nothing("shop create rating", reads: ["shop get 1"])
