@@ -165,6 +165,7 @@ fn with_sixty_products() {
 
 test "wherever an edit runs out of room, it leaves the files as they were" {
   with_sixty_products()
+  if each(false, true) { link_copy() }
   (way, before) = (each(Way.all), copy Fs.files)
   var room = 0
   loop {
@@ -202,6 +203,21 @@ test "a private store is still private after a compaction" {
   expect metadata_of("manifest").mode == 0o600 and metadata_of("pages-1").mode == 0o600
 }
 
+// Does what `cp -al shop copy` does.
+fn link_copy() {
+  io.make_folders("copy")
+  for name in io.list_names("shop") { file_details.make_hard_link("shop/{name}", "copy/{name}") }
+}
+
+test "after a linked copy, only the first edit needs a new file" {
+  with_sixty_products()
+  link_copy()
+  edit_by(each(Way.in_the_manifest, Way.in_a_new_segment))
+  own = metadata_of("pages-1")
+  edit_by(each(Way.in_the_manifest, Way.in_a_new_segment))
+  expect Snapshot.open("shop").manifest.generation == 1 and own.is_same_file(metadata_of("pages-1"))
+}
+
 test "no edit changes who may use the store's files" {
   with_sixty_products()
   (mode, user, group) = (each(0o600, 0o664), each(0, 1000), each(0, 50))
@@ -210,6 +226,7 @@ test "no edit changes who may use the store's files" {
     file_details.chmod("shop/{name}", mode)
   }
 
+  if each(false, true) { link_copy() }
   Fs.default_umask = each(0, 0o077)
   if each(false, true) { Fs.files["shop/pages-1"] = [1] }  // An edit that was killed left this.
   edit_by(each(Way.all))

@@ -1,6 +1,9 @@
 // These tests run the real main on a simulated machine.
+import file_details
+import random
 import server/scenarios {
-  CommandResult, check_all_or_nothing, check_concurrent, read_file_bytes, run_command, write_file,
+  CommandResult, check_all_or_nothing, check_concurrent, main_host, read_file_bytes, run_command,
+  write_file,
 }
 
 fn output_of(command: Str) -> Text {
@@ -411,4 +414,130 @@ test "an edit isn't lost to a merge or a compaction at the same time" with scena
   (put, change) = (Change.put.arguments, each(Change.merge_segments, Change.compact).arguments)
   (paused, other) = each((put, change), (change, put))
   with_layered_shop(() => check_concurrent(paused, other, reads: ["shop check", "shop dump"]))
+}
+
+// Each file's name and contents.
+fn files_of(folder: Str) -> List<(Text, List<u8>)> {
+  main_host().run_function(() => {
+    io.list_names("./{folder}").map(name => (copy name, io.read("./{folder}/{name}")))
+  })
+}
+
+// Does what `cp -al` does.
+fn link_store(from: Str, to: Str) {
+  main_host().run_function(() => {
+    io.make_folders("./{to}")
+    for name in io.list_names("./{from}") {
+      file_details.make_hard_link("./{from}/{name}", "./{to}/{name}")
+    }
+  })
+}
+
+fn copy_store(from: Str, to: Str) {
+  for (name, data) in files_of(from) { write_file("{to}/{name}", data) }
+}
+
+// Runs a command that's written for the shop on this store.
+fn run_on(folder: Str, command: Str) -> CommandResult {
+  run_command(command.replace("shop ", "{folder} "))
+}
+
+type Shop = empty | layered | old_format
+
+// Each has the layered shop's CSV files beside it, so any Change can be tried.
+fn with_any_shop(kind: Shop, scene: fn()) {
+  with_layered_shop(() => {
+    if kind is not :layered { main_host().run_function(() => io.remove_tree("shop")) }
+    match kind {
+      :empty => _ = output_of("shop create rating discount --page-entries 3")
+      :layered => {}
+      :old_format => {
+        write_file("shop/manifest", old_manifest)
+        write_file("shop/pages-1", old_pages)
+      }
+    }
+
+    scene()
+  })
+}
+
+// Most are small loads that differ, so that two stores would add different pages at the same place.
+fn any_change(edit rng: random.Rng) -> Text {
+  if rng.below(3) == 0 { return Change.all[rng.below(Change.all.size)].arguments }
+  lines = List.filled_by(4, _ => "{rng.below(150)},{rng.below(9)},{rng.below(99)}\n").join("")
+  write_file("drawn.csv", "id,rating,discount\n{lines}")
+  "shop load drawn.csv"
+}
+
+// Each linked store has a twin that shares nothing, and that gets the same commands.
+test "stores that share files answer just as separate copies do" (seed: u64) with scenarios {
+  set_time_limit(120s)
+  with_any_shop(each(Shop.all), () => {
+    copy_store("shop", "linked0")
+    copy_store("shop", "separate0")
+    var rng = random.new(seed), stores = 1
+    for _ in 0..12 {
+      at = rng.below(stores)
+      if stores == 1 or rng.below(4) == 0 {
+        link_store("linked{at}", "linked{stores}")
+        copy_store("separate{at}", "separate{stores}")
+        stores += 1
+        continue
+      }
+
+      change = any_change(edit rng)
+      expect run_on("linked{at}", change) == run_on("separate{at}", change)
+      for other in 0..stores {
+        for command in ["shop check", "shop dump", best_five] {
+          expect run_on("linked{other}", command) == run_on("separate{other}", command)
+        }
+      }
+    }
+  })
+}
+
+test "whatever fails, an edit changes no file of a linked copy" with scenarios {
+  set_time_limit(120s)
+  (kind, change) = (each(Shop.all), each(Change.put, Change.merge_segments, Change.compact))
+  with_any_shop(kind, () => {
+    link_store("shop", "copy")
+    before = files_of("copy")
+    simulate(() => { _ = run_command(change.arguments) })
+    expect files_of("copy") == before
+  })
+}
+
+// The program used to add to a shared file, so one store may have pages past the other's end.
+test "whatever fails, an edit keeps the pages that a linked store has added" with scenarios {
+  set_time_limit(120s)
+  with_layered_shop(() => {
+    earlier = read_file_bytes("shop/manifest") else panic("the store has a manifest")
+    _ = output_of(Change.merge_segments.arguments)
+    link_store("shop", "copy")
+    main_host().run_function(() => io.save("copy/manifest", earlier))
+    before = files_of("shop")
+    simulate(() => { _ = run_on("copy", "shop load bargains.csv") })
+    expect files_of("shop") == before
+    expect output_of("copy check") == "ok: 120 products\n"
+  })
+}
+
+test "whatever fails, an edit to a linked store is made whole or not at all" with scenarios {
+  set_time_limit(120s)
+  change = each(Change.put, Change.merge_segments)
+  with_layered_shop(() => {
+    link_store("shop", "copy")
+    check_all_or_nothing(change.arguments, reads: reads, ignored_files: pages_files)
+  })
+}
+
+test "linked stores can be edited and read at the same time" with scenarios {
+  set_time_limit(120s)
+  edit_shop = each(Change.put, Change.merge_segments, Change.compact).arguments
+  on_copy = each("copy load bargains.csv", "copy dump")
+  (paused, other) = each((edit_shop, on_copy), (on_copy, edit_shop))
+  with_layered_shop(() => {
+    link_store("shop", "copy")
+    check_concurrent(paused, other, reads: ["shop check", "shop dump", "copy check", "copy dump"])
+  })
 }
