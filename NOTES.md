@@ -28,6 +28,7 @@ None.
 - Both numbers in `reads` include the old entries of products that were changed or removed, until their segment is rewritten. If all weights are 0, they count rows, and up to `-n` live ones are read from each segment.
 - `lookups` counts the products whose values were fetched. Fetching only a winner's identifier isn't counted.
 - A segment holds under 2^32 products, so a store with more than that can't be compacted, checked or dumped.
+- A store that's copied by hard links is separate from then on, unless an edit was running. One edit to each may take as long as a `compact`.
 - An edit keeps the permissions and the group of the store's files, and their owner too if root runs it.
 - An edit that fails with a disk error may have been made, but never in part. If it wasn't, it gives back the room that it took. One that's killed leaves that to a later edit.
 - An edit that's saved exits with 0 even if reclaiming space then fails. It prints a warning, and the next edit tries again.

@@ -53,6 +53,23 @@ for a damaged store.
 A CSV file needs no final line ending. So **one that's cut off inside its last number loads the
 shorter number**, with no error. Check that a download or an export is whole before you load it.
 
+### Copying a store
+
+Copy its whole folder **while no edit is running**. Nothing is promised of a copy that's taken during
+a `put`, `load`, `remove` or `compact`, but queries can carry on. Edits lock the folder, so `flock`
+waits for one that's running and holds off the rest:
+
+```sh
+flock shop cp -a shop backup && sync  # A full copy.
+flock shop cp -al shop trial && sync  # A quick one, by hard links.
+```
+
+Either way, the two are separate stores from then on. The first edit to a store whose pages are
+still linked copies them to a file of its own, so it needs room for that, and is about as slow as
+`cp`. It may print a notice that "a saved file had other names", which is harmless. Until that edit,
+the two have the same bytes on the disk, so a `chmod` or a bad block affects both, and so would an
+edit by an earlier version of this program. A copy that's made of symbolic links can't be opened.
+
 ## How it works
 
 - **Indexes.** Beside its own value, an entry has a one-byte code for each of the product's other
@@ -114,8 +131,8 @@ is true to the products and each of them was live in one place:
   rule 3).
 - An edit only succeeds if it has replaced the manifest, and it does that just once. All that it has
   written to the pages file is synced first (rules 4 and 5).
-- A read from the pages file only succeeds if its checksum is right (rule 6). The manifest's
-  checksum is only tested.
+- A read from the pages file only succeeds if its checksum is right (rule 6), apart from the copying
+  of a linked file, which keeps the old checksums. The manifest's checksum is only tested.
 
 **Where the proofs stop.** They don't look inside the pages file. The condition above is called
 `is_faithful`, and is spelled out in `source.stet` for a query, and in `store.stet` and `draft.stet`
@@ -147,5 +164,8 @@ conditions of segments that were really written, but that they hold is only test
   time, on a store with several segments.
 - That a damaged file gives every command an error or the right answer, and that no edit or
   compaction copies the damage under a fresh checksum (rule 6).
+- That stores which share files by hard links act as separate ones (rule 7). After random copies and
+  edits, each answers just as a full copy does. No edit changes a byte of another's files, even if
+  it's killed or the disk fails, and they can be edited at the same time.
 - That an edit keeps the files' permissions, and gives its room back if the disk fills up.
 - That the fast CSV parser agrees with the library's, and that an old store reads as it did.

@@ -135,12 +135,16 @@ fn Editor.commit(edit self, take draft: Draft) {
 
   var next = draft.into_contents()
 
-  // If nothing in the file is kept, the store moves to a new one. Queries that have the old one
-  // open can finish.
-  is_moving = next.segments.is_empty() and next.size > 0
-  if is_moving { (next.generation, next.size) = (next.generation + 1, 0) }
+  // The store moves to a new file if nothing in this one is kept, or if it's shared. Queries that
+  // have the old one open can finish.
+  kept_bytes = if next.segments.is_empty() { 0 } else { next.size }
+  is_moving = kept_bytes < next.size or @snapshot.reader.is_shared()
+  if is_moving {
+    (next.generation, next.size) = (next.generation + 1, kept_bytes)
+  }
+
   {
-    if is_moving { @create_next_file() }
+    if is_moving { @create_next_file(kept_bytes) }
     if not is_compact(next) { @add_pages(@pages_path(next.generation), edit next) }
 
     // This is saved even if nothing changed. An earlier run may have been killed when the same edit
@@ -156,12 +160,17 @@ fn Editor.commit(edit self, take draft: Draft) {
 
 fn Editor.pages_path(self, generation: Size) -> Path { "{@folder}/{pages_name(generation)}" }
 
-// The new file gets the old one's owner and permissions, as a saved manifest does.
-fn Editor.create_next_file(self) {
+// The new file starts with `kept_bytes` of the old one. It gets that one's owner and permissions,
+// as a saved manifest does.
+fn Editor.create_next_file(self, kept_bytes: Size) {
   generation = @snapshot.manifest.generation
   path = @pages_path(generation + 1)
   io.remove(path, durable: false)  // An edit that was killed may have left one.
   _ = io.create_new(path, replacing: @pages_path(generation))
+  if kept_bytes == 0 { return }
+  var writer = Writer.open(path, 0)
+  writer.copy_start_of(@snapshot.reader, kept_bytes)
+  _ = writer.finish()
 }
 
 // Removes the pages that a failed edit wrote, which may have filled the disk. The manifest is read
@@ -170,6 +179,7 @@ fn Editor.give_back_room(self) {
   snapshot = Snapshot.open(@folder)
   saved = snapshot.manifest
   io.remove(@pages_path(saved.generation + 1))
+  if snapshot.reader.is_shared() { return }
   _ = Writer.open(@pages_path(saved.generation), saved.size)  // This cuts off the rest.
 }
 

@@ -210,7 +210,8 @@ fn link_copy() {
 }
 
 test "after a linked copy, only the first edit needs a new file" {
-  with_sixty_products()
+  store.create("shop", ["a"], 3)
+  put(["a"], List.filled_by(400, id => [id, id].list()))
   link_copy()
   edit_by(each(Way.in_the_manifest, Way.in_a_new_segment))
   own = metadata_of("pages-1")

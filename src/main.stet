@@ -6,7 +6,7 @@ import ./answer { Count }
 import ./audit
 import ./editor { Editor }
 import ./index { PageEntries, default_page_entries }
-import ./page_file { Damaged, Reader }
+import ./page_file { Damaged, Reader, Writer }
 import ./executor { LookupCost }
 import ./query { Term }
 import ./rows { Rows }
@@ -15,9 +15,11 @@ import ./sheet { BadLine }
 import ./store { Refusal, Snapshot }
 
 // A new command can't go around the code that the other claims are about. Only a commit replaces a
-// manifest, and pages are only read by the two calls that test their checksums.
+// manifest. Pages are only read by the two calls that test their checksums, and by the one that
+// copies them along with those checksums.
 claim never uses io.save except [Editor.commit, store.create]
 claim never uses io.File.read_at except [Reader.read_record, Reader.read_pages]
+claim never uses io.File.read_with except [Writer.copy_start_of]
 
 // Keeps products in a folder with a sorted index for each measure, and finds the best few by any
 // weights without scoring them all.

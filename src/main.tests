@@ -423,13 +423,15 @@ fn files_of(folder: Str) -> List<(Text, List<u8>)> {
   })
 }
 
-// Does what `cp -al` does.
+// Does what `cp -al` and then `sync` do.
 fn link_store(from: Str, to: Str) {
   main_host().run_function(() => {
     io.make_folders("./{to}")
     for name in io.list_names("./{from}") {
       file_details.make_hard_link("./{from}/{name}", "./{to}/{name}")
     }
+
+    io.sync("./{to}")
   })
 }
 

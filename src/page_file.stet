@@ -4,6 +4,7 @@
 // - A *page* is found by its position, and ends with its own. That's seeded with the position and
 //   with a salt from the page's owner, so a page that's whole but in the wrong place is noticed.
 import crc
+import file_details
 import io
 import ./packed { padding }
 
@@ -18,6 +19,10 @@ fn seal_for(content: [u8], at: Int, salt: u32) -> u32 { crc.crc32c(salt ^ u32.wr
 pub type Reader { file: io.File }
 
 pub fn Reader.open(path: Path) -> Reader { Reader { file: io.open(path) } }
+
+// Whether the file has another name, as it does after `cp -al`. Another store may then be using it,
+// so it mustn't be added to or cut.
+pub fn Reader.is_shared(self) -> Bool { file_details.metadata_of(@file).links > 1 }
 
 // The result has room for a packed list's padding.
 pub fn Reader.read_record(self, link: Link) -> List<u8> {
@@ -94,6 +99,17 @@ pub inline fn Writer.add_page(edit self, salt: u32, append: fn(edit List<u8>)) {
   append(edit @buffer)
   @buffer.put_le32(seal_for(@buffer[start..], @flushed + start, salt))
   if @buffer.size >= buffer_bytes { @flush() }
+}
+
+// Starts the file with the first `size` bytes of another. They keep their places and their
+// checksums, so whatever referred to them still does, and any damage is still noticed.
+pub fn Writer.copy_start_of(edit self, reader: Reader, size: Size) {
+  require @end() == 0
+
+  reader.file.read_with(max_bytes: size, chunk => {
+    @buffer.extend(chunk)
+    if @buffer.size >= buffer_bytes { @flush() }
+  })
 }
 
 pub spec fn are_writes_synced() -> Bool {
