@@ -25,6 +25,10 @@ pub type Draft {
       not (@is_faithful and @keeps(at, id_cell(id)) and @next.recent.has(id_cell(id)))
     }
   }
+  // Only a false read clears the flag.
+  claim every method {
+    if old @is_faithful and are_finds_true() { @is_faithful }
+  }
 
 pub spec fn Draft.width(self) -> Int { @next.measures.size }
 
@@ -47,6 +51,23 @@ pub spec fn Draft.has_segments_of(self, manifest: Contents) -> Bool {
   }
 }
 
+// Every search of a segment so far has agreed with the catalog.
+spec fn are_finds_true() -> Bool {
+  every Draft.find_live(draft, _, at, ids) returned found {
+    draft.next.segments.get(at) is some(stored)
+      and found.0.is_sound(draft.width())
+      and is_true_find(draft.catalog.segment(at), stored.newly_dead, ids, found.0, found.1)
+  }
+}
+
+// All that an edit has read so far has agreed with the catalog. Each edit claims that its draft is
+// then faithful, so a slip that cleared the flag can't leave the other claims empty.
+pub spec fn are_reads_true(snapshot: Snapshot, catalog: Catalog) -> Bool {
+  snapshot.are_reads_true(catalog)
+    and lists_no_live_row(snapshot.manifest, catalog)
+    and are_finds_true()
+}
+
 spec fn Draft.continues(self, before: Draft) -> Bool {
   @catalog == before.catalog
     and @next.measures == before.next.measures
@@ -59,6 +80,7 @@ spec fn Draft.continues(self, before: Draft) -> Bool {
 // the others become recent.
 pub fn Draft.new(snapshot: Snapshot, kept: Size, catalog: ProofOnly<Catalog>) -> Draft {
   require kept <= snapshot.manifest.segments.size
+  claim if succeeds and are_reads_true(snapshot, catalog) { result.is_faithful }
   claim if succeeds {
     result.next.measures == snapshot.manifest.measures and result.has_segments_of(snapshot.manifest)
   }
@@ -188,7 +210,7 @@ fn Draft.take_out_of(edit self, reader: Reader, at: Int, ids: Packed) {
     other == at or @next.segments[other] == before.next.segments[other]
   }
 
-  (found, rows) = @next.segments[at].find_live(reader, ids)
+  (found, rows) = @find_live(reader, at, ids)
   spec products = @catalog.segment(at)
   spec dead = @next.segments[at].newly_dead
   is_faithful: ProofOnly<Bool> = proof_only(
@@ -233,6 +255,10 @@ fn Draft.take_out_of(edit self, reader: Reader, at: Int, ids: Packed) {
   }
 
   @is_faithful = is_faithful
+}
+
+fn Draft.find_live(self, reader: Reader, at: Int, ids: Packed) -> (Rows, List<Int>) {
+  @next.segments[at].find_live(reader, ids)
 }
 
 // What `Segment.find_live` has to return: just the rows that are live and wanted, and their

@@ -29,6 +29,10 @@ test "an edit's reads are faithful to the products that were written" (seed: u64
   (all, dead) = (stored.products.read_all(reader), stored.dead_rows(reader).list())
   expect all.lines() == rows.lines()
   claim is_true_read(products, all, dead, width)
+  catalog = Catalog { segments: [copy products] }
+  names = List.filled_by(width, column => "m{column}")
+  claim catalog.has_each_once(1)
+    and lists_no_live_row(Contents { ..Contents.new(names, 16), segments: [stored] }, catalog)
 
   // Some of these aren't there.
   ids = Set.of(rows.ids.list().filter(_ => rng.below(3) == 0).map(id => id + rng.below(2)))

@@ -3,7 +3,7 @@
 // nothing refers to them.
 import io
 import ./catalog { Catalog, Cell, unstated_catalog }
-import ./draft { Draft }
+import ./draft { Draft, are_reads_true }
 import ./manifest { Contents }
 import ./page_file { Writer, are_writes_synced }
 import ./rows { Rows, UnknownId }
@@ -60,6 +60,11 @@ pub fn Editor.put(
     }
   }
 
+  // True reads are enough for that.
+  claim before Editor.commit(_, saved) {
+    if are_reads_true(old @snapshot, catalog) { saved.is_faithful }
+  }
+
   columns = @snapshot.columns_of(names)
   var draft = Draft.new(@snapshot, segments_to_keep(@snapshot.manifest, changes.size()), catalog)
 
@@ -87,6 +92,11 @@ pub fn Editor.remove(
         saved.has(cell) == (had(old @snapshot, catalog, cell) and not ids.has(cell.id))
       }
     }
+  }
+
+  // True reads are enough for that.
+  claim before Editor.commit(_, saved) {
+    if are_reads_true(old @snapshot, catalog) { saved.is_faithful }
   }
 
   var draft = Draft.new(@snapshot, segments_to_keep(@snapshot.manifest, Set.of(ids).size), catalog)
@@ -222,6 +232,11 @@ pub fn Editor.compact(edit self, catalog: ProofOnly<Catalog> = unstated_catalog(
     every cell: Cell {
       if saved.is_faithful { saved.has(cell) == had(old @snapshot, catalog, cell) }
     }
+  }
+
+  // True reads are enough for that.
+  claim before Editor.commit(_, saved) {
+    if are_reads_true(old @snapshot, catalog) { saved.is_faithful }
   }
 
   @commit(Draft.new(@snapshot, 0, catalog))

@@ -137,6 +137,7 @@ pub fn Snapshot.gather(self, first: Int, catalog: ProofOnly<Catalog>) -> (Rows, 
   require 0 <= first <= @manifest.segments.size
   spec end = @manifest.segments.size
   spec width = @manifest.measures.size
+  claim if succeeds and @are_reads_true(catalog) { result.1 }
   claim if succeeds and result.1 { result.0.is_sound(width) and catalog.has_each_once(end) }
   claim every cell: Cell {
     if succeeds and result.1 { result.0.has(cell) == catalog.has(first, end, cell) }
@@ -152,13 +153,13 @@ pub fn Snapshot.gather(self, first: Int, catalog: ProofOnly<Catalog>) -> (Rows, 
   }
 
   for at in reverse first..@manifest.segments.size {
+    invariant if @are_reads_true(catalog) { is_faithful }
     invariant if is_faithful { rows.is_sound(width) and catalog.has_each_once(end) }
     invariant every cell: Cell {
       if is_faithful { rows.has(cell) == catalog.has(at, end, cell) }
     }
 
-    stored = @manifest.segments[at]
-    (older, dead) = (stored.products.read_all(@reader), stored.dead_rows(@reader).list())
+    (older, dead) = @read_segment(at)
     spec products = catalog.segment(at)
     is_faithful = proof_only(is_faithful and is_true_read(products, older, dead, width))
     prove every cell: Cell {
@@ -179,6 +180,23 @@ pub fn Snapshot.gather(self, first: Int, catalog: ProofOnly<Catalog>) -> (Rows, 
   }
 
   (rows, is_faithful)
+}
+
+// Returns all of a segment's rows, and lists those that are dead.
+fn Snapshot.read_segment(self, at: Int) -> (Rows, List<Int>) {
+  stored = @manifest.segments[at]
+  (stored.products.read_all(@reader), stored.dead_rows(@reader).list())
+}
+
+// The catalog has each product in one place. The recent products agree with it, and so has every
+// segment that's been read so far.
+pub spec fn Snapshot.are_reads_true(self, catalog: Catalog) -> Bool {
+  width = @manifest.measures.size
+  catalog.has_each_once(@manifest.segments.size)
+    and is_true_read(catalog.recent, @manifest.recent, [], width)
+    and every Snapshot.read_segment(_, at) returned got {
+      is_true_read(catalog.segment(at), got.0, got.1, width)
+    }
 }
 
 // The rows are these products, and `dead` lists just the ones that aren't live.
