@@ -15,7 +15,7 @@ import ./scores { Place, Scored, Term }
 import ./segment { Segment }
 import ./sieve { Sieve, Span, are_deficits_fair, span_of }
 import ./sketch { Codebook }
-import ./source { Source, is_unread, is_unseen }
+import ./source { Source, are_reads_true, is_unread, is_unseen }
 import ./standings { Record, Standings }
 
 // How many index entries could be read for the price of one lookup.
@@ -54,6 +54,10 @@ pub type Search {
     }
   }
   claim every method { @source.continues(old @source) }
+  // Only a false read clears the flag.
+  claim every method {
+    if succeeds and old @source.is_faithful and are_reads_true() { @source.is_faithful }
+  }
 
 pub fn Search.new(
   reader: Reader,
@@ -65,6 +69,8 @@ pub fn Search.new(
   claim if succeeds {
     result.source.terms == terms and result.source.products == products
   }
+
+  claim if succeeds and are_reads_true() { result.source.is_faithful }
 
   source = Source.open(reader, segment, terms, products)
   var sieve = Sieve.new()
@@ -188,6 +194,8 @@ fn Search.promising_leader(self, unseen: Scored) -> Int? {
 fn Search.read_entries(edit self, reader: Reader, lane: Int, entries: Int) {
   end = @source.lanes[lane].depth + min(entries, @source.lanes[lane].entries_left())
   while @source.lanes[lane].depth < end and @has_unseen_threat() {
+    invariant if old @source.is_faithful and are_reads_true() { @source.is_faithful }
+
     stretch = @source.next_stretch(reader, lane, end - @source.lanes[lane].depth)
     @sift(lane, stretch)
     @read_survivors(lane, stretch)
@@ -426,6 +434,7 @@ inline fn Search.span_at(self, lane: Int, at: Int) -> Span {
 // Ends the search, once no unseen product could win.
 pub fn Search.finish(edit self, reader: Reader, lookup_cost: LookupCost) -> Findings {
   claim if succeeds and result.is_faithful { result.are_true_of(@source.products, @source.terms) }
+  claim if succeeds { result.is_faithful == @source.is_faithful }
 
   // Whatever else it reads, no product that has already lost costs it any more work.
   claim @standings.has_no_new_row_since(old @standings)
@@ -437,6 +446,7 @@ pub fn Search.finish(edit self, reader: Reader, lookup_cost: LookupCost) -> Find
 
 fn Search.findings(edit self, reader: Reader) -> Findings {
   claim if succeeds and result.is_faithful { result.are_true_of(@source.products, @source.terms) }
+  claim if succeeds { result.is_faithful == @source.is_faithful }
 
   (outcome, unseen) = (@standings.outcome(), @unseen_bound())
   prove if @source.is_faithful {

@@ -9,7 +9,7 @@ import ./race { Race }
 import ./rows { Rows }
 import ./scores { Place, Scored, Weight, points_for }
 import ./segment { Segment }
-import ./source { Source }
+import ./source { Source, are_reads_true }
 import ./store { Snapshot }
 
 pub data Term { measure: Text, weight: Weight }
@@ -30,6 +30,11 @@ spec fn by_column(terms: [Term], measures: [Text]) -> [scores.Term] {
     column: measures.find(term.measure) else -1,
     weight: term.weight,
   })
+}
+
+// The manifest's recent rows are just these products.
+spec fn is_true_recent(recent: Rows, products: [Product]) -> Bool {
+  recent.holds(products) and products.all(product => product.is_live)
 }
 
 // `catalog` is what the store is supposed to hold. It's only for the claims, which hold for any.
@@ -54,6 +59,13 @@ pub fn top(
     if succeeds and result.is_faithful and catalog.ranks(segment_count, mix, product) {
       result.answer.is_fair_to(product, count)
     }
+  }
+
+  // True reads are enough for those two.
+  claim if succeeds
+      and is_true_recent(snapshot.manifest.recent, catalog.recent)
+      and are_reads_true() {
+    result.is_faithful
   }
 
   weighed = weigh(snapshot, terms)
@@ -94,6 +106,12 @@ fn find(
     result.are_true_so_far(catalog, snapshot.manifest.segments.size, terms)
   }
 
+  claim if succeeds
+      and is_true_recent(snapshot.manifest.recent, catalog.recent)
+      and are_reads_true() {
+    result.is_faithful
+  }
+
   var findings = Findings {}
   findings.add(
     score_recent(snapshot.manifest.recent, terms, count, proof_only(catalog.recent)),
@@ -102,6 +120,10 @@ fn find(
   (reader, segments) = (snapshot.reader, snapshot.manifest.segments)
   if terms.is_empty() {
     for at, stored in segments {
+      invariant if is_true_recent(snapshot.manifest.recent, catalog.recent) and are_reads_true() {
+        findings.is_faithful
+      }
+
       invariant if findings.is_faithful { findings.are_true_so_far(catalog, at, terms) }
 
       findings.add(lowest_ids(reader, stored, count, proof_only(catalog.segment(at))), count)
@@ -122,6 +144,7 @@ fn score_recent(
   products: ProofOnly<List<Product>>,
 ) -> Findings {
   claim if result.is_faithful { result.are_true_of(products, terms) }
+  claim if is_true_recent(recent, products) { result.is_faithful }
 
   var scored = List<Scored>()
   for row in 0..recent.size() {
@@ -151,7 +174,7 @@ fn score_recent(
     }),
     seen_bound,
     lookups: scored.size,
-    is_faithful: proof_only(recent.holds(products) and products.all(product => product.is_live)),
+    is_faithful: proof_only(is_true_recent(recent, products)),
   }
 }
 
@@ -163,9 +186,11 @@ fn lowest_ids(
   products: ProofOnly<List<Product>>,
 ) -> Findings {
   claim if succeeds and result.is_faithful { result.are_true_of(products, []) }
+  claim if succeeds and are_reads_true() { result.is_faithful }
 
   var source = Source.open(reader, stored, [], products), winners = List<Scored>(), row = 0
   while row < source.size() and winners.size < count {
+    invariant if are_reads_true() { source.is_faithful }
     invariant if source.is_faithful {
       (every done, product in products {
         done >= row

@@ -1,5 +1,6 @@
 import random
 import system { FakeDisk }
+import ./catalog { Product }
 import ./editor { Editor }
 import ./samples { any_edited_store, score_all }
 import ./store { Refusal }
@@ -186,4 +187,14 @@ test "an empty store has no winners, and still refuses an unknown measure" {
   expect top(shop, [Term { measure: "price", weight: 0 }], 5, 10) fails Refusal.unknown_measure(
     "price"
   )
+}
+
+test "the recent products are true to what was put" {
+  _ = shop_with(List.filled_by(40, id => [id, 1, 2, 3].list()))
+  var editor = Editor.open("shop")
+  editor.put(["discount"], Rows.of_lines(1, [[9, -5], [7, 50]]))
+  snapshot = Snapshot.open("shop")
+  recent = snapshot.manifest.recent
+  products = [Product { id: 7, values: [1, 2, 50] }, Product { id: 9, values: [1, 2, -5] }]
+  claim is_true_recent(recent, products)
 }

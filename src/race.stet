@@ -7,6 +7,7 @@ import ./findings { Findings }
 import ./page_file { Reader }
 import ./scores { Scored, Term }
 import ./segment { Segment }
+import ./source { are_reads_true }
 
 pub type Race {
   pub readonly searches: List<Search>,
@@ -21,6 +22,14 @@ pub type Race {
   claim every method {
     @searches.size == old @searches.size and @catalog == old @catalog and @terms == old @terms
   }
+  // Only a false read clears a search's flag.
+  claim every method {
+    if succeeds and are_faithful(old @searches) and are_reads_true() { are_faithful(@searches) }
+  }
+
+spec fn are_faithful(searches: [Search]) -> Bool {
+  every search in searches { search.source.is_faithful }
+}
 
 spec fn are_searches_of(searches: [Search], catalog: Catalog, terms: [Term]) -> Bool {
   every at, search in searches {
@@ -40,9 +49,12 @@ pub fn Race.new(
     result.searches.size == segments.size and result.catalog == catalog and result.terms == terms
   }
 
+  claim if succeeds and are_reads_true() { are_faithful(result.searches) }
+
   var searches = List<Search>()
   for at, stored in segments {
     invariant searches.size == at and are_searches_of(searches, catalog, terms)
+    invariant if are_reads_true() { are_faithful(searches) }
 
     searches.push(Search.new(reader, stored, terms, count, proof_only(catalog.segment(at))))
   }
@@ -58,12 +70,25 @@ pub fn Race.run(edit self, reader: Reader, lookup_cost: LookupCost, edit finding
     findings.are_true_so_far(@catalog, @searches.size, @terms)
   }
 
+  claim if succeeds
+      and old findings.is_faithful
+      and are_faithful(old @searches)
+      and are_reads_true() {
+    findings.is_faithful
+  }
+
   while @next_turn(reader) is some(at) {
+    invariant if are_faithful(old @searches) and are_reads_true() { are_faithful(@searches) }
+
     @searches[at].read_round(reader, @count)
     @look_up_promising(reader, lookup_cost)
   }
 
   for at in 0..@searches.size {
+    invariant if are_faithful(old @searches) and are_reads_true() {
+      are_faithful(@searches) and findings.is_faithful == old findings.is_faithful
+    }
+
     invariant if findings.is_faithful { findings.are_true_so_far(@catalog, at, @terms) }
 
     @inform(at)

@@ -2,8 +2,8 @@
 //
 // `products` is what the segment is supposed to hold, by row, and `is_faithful` says that every
 // read so far has agreed with that. Neither is ever worked out. The claims here and in the executor
-// hold for any `products` at all, so long as the reads are faithful to them. That they are is only
-// tested.
+// hold for any `products` at all, so long as the reads are true to them. `are_reads_true` says what
+// that takes, and that they are is only tested.
 import ./catalog { Product }
 import ./lane { Lane, Stretch }
 import ./page_file { Reader }
@@ -106,6 +106,34 @@ pub spec fn Source.is_true_stretch(self, products: [Product], lane: Int, stretch
   }
 }
 
+// The source has just been opened on these products, and has seen none of them.
+pub spec fn Source.is_true_start(self, products: [Product]) -> Bool {
+  @is_true_segment(products)
+    and every row, product in products { is_unseen(product, row, @terms, @frontiers) }
+}
+
+// The row that was looked up last has this product's values.
+pub spec fn Source.is_true_lookup(self, product: Product) -> Bool {
+  every term in @terms {
+    if @cursor.value(term.column) returns value { value == product.value(term.column) }
+  }
+}
+
+// Every read so far, from any source, has agreed with that source's products. This doesn't mention
+// `is_faithful`. A query claims that it's then faithful, so a slip that cleared the flag can't
+// leave the other claims empty.
+pub spec fn are_reads_true() -> Bool {
+  (every Source.open(_, _, _, products) returned source { source.is_true_start(products) })
+    and (every Source.next_stretch(source, _, lane, _) returned stretch {
+      0 <= lane < source.terms.size and source.is_true_stretch(source.products, lane, stretch)
+    })
+    and (every Source.advance_past(source, _, _, _) returned _ {
+      not source.is_exhausted or has_seen_all(source.products, source.terms, source.frontiers)
+    })
+    and (every Source.fetch_id(source, _, row) returned id { source.products.get(row)?.id == id })
+    and every Source.fetch(source, _, row) returned _ { source.is_true_lookup(source.product(row)) }
+}
+
 // Whether this is the same source, with no more trust in it than before.
 pub spec fn Source.continues(self, before: Source) -> Bool {
   @terms == before.terms
@@ -122,6 +150,7 @@ pub fn Source.open(
   products: ProofOnly<List<Product>>,
 ) -> Source {
   claim if succeeds { result.terms == terms and result.products == products }
+  claim if succeeds and result.is_true_start(products) { result.is_faithful }
   claim if succeeds and result.is_faithful {
     every row, product in products { is_unseen(product, row, terms, result.frontiers) }
   }
@@ -146,11 +175,7 @@ pub fn Source.open(
     products,
   }
 
-  source.is_faithful = proof_only(
-    source.is_true_segment(products)
-      and every row, product in products { is_unseen(product, row, terms, source.frontiers) },
-  )
-
+  source.is_faithful = proof_only(source.is_true_start(products))
   source
 }
 
@@ -170,6 +195,9 @@ pub fn Source.is_dead(self, row: Int) -> Bool {
 pub fn Source.next_stretch(edit self, reader: Reader, lane: Int, limit: Int) -> Stretch {
   claim @continues(old self) and @frontiers == old @frontiers
   claim if succeeds and @is_faithful { @is_true_stretch(@products, lane, result) }
+  claim if succeeds and old @is_faithful and @is_true_stretch(@products, lane, result) {
+    @is_faithful
+  }
 
   stretch = @lanes[lane].next_stretch(reader, limit)
   @is_faithful = proof_only(@is_faithful and @is_true_stretch(@products, lane, stretch))
@@ -236,9 +264,17 @@ pub fn Source.fetch(edit self, reader: Reader, row: Int) -> Scored {
     @products.get(row) is some(product) and result.place() == product.place(@terms)
   }
 
+  claim if succeeds and old @is_faithful and are_reads_true() and @is_true_lookup(@product(row)) {
+    @is_faithful
+  }
+
   id = @fetch_id(reader, row)
   var score = i128(0)
   for at, term in @terms {
+    invariant if old @is_faithful and are_reads_true() and @is_true_lookup(@product(row)) {
+      @is_faithful
+    }
+
     invariant if @is_faithful {
       @products.get(row)?.id == id and score == @product(row).score(@terms[..at])
     }

@@ -6,7 +6,7 @@ import ./scores { Weight }
 
 with Fs, Disk, FileInfo, FileControl = FakeDisk.new()
 
-// These are the very conditions that make up `is_faithful`, so the proofs apply to real segments.
+// These are the very conditions of `are_reads_true`, so the proofs apply to real segments.
 test "every read is faithful to the products that were written" (seed: u64) {
   set_time_limit(120s)
   var rng = random.new(seed)
@@ -30,12 +30,11 @@ test "every read is faithful to the products that were written" (seed: u64) {
     .filled_by(width, column => Term { column, weight: [Weight(1), -1, 37][rng.below(3)] })
     .reversed()
   var source = Source.open(reader, stored, terms, unstated_products())
-  claim source.is_true_segment(products)
-  claim every row, product in products { is_unseen(product, row, terms, source.frontiers) }
+  claim source.is_true_start(products)
   for row, product in products {
     fetched = source.fetch(reader, row)
     expect fetched.id == product.id
-    claim fetched.place() == product.place(terms)
+    claim source.is_true_lookup(product) and fetched.place() == product.place(terms)
   }
 
   lane = rng.below(width)
