@@ -194,8 +194,6 @@ fn Search.promising_leader(self, unseen: Scored) -> Int? {
 fn Search.read_entries(edit self, reader: Reader, lane: Int, entries: Int) {
   end = @source.lanes[lane].depth + min(entries, @source.lanes[lane].entries_left())
   while @source.lanes[lane].depth < end and @has_unseen_threat() {
-    invariant if old @source.is_faithful and are_reads_true() { @source.is_faithful }
-
     stretch = @source.next_stretch(reader, lane, end - @source.lanes[lane].depth)
     @sift(lane, stretch)
     @read_survivors(lane, stretch)

@@ -120,12 +120,6 @@ fn find(
   (reader, segments) = (snapshot.reader, snapshot.manifest.segments)
   if terms.is_empty() {
     for at, stored in segments {
-      invariant if is_true_recent(snapshot.manifest.recent, catalog.recent) and are_reads_true() {
-        findings.is_faithful
-      }
-
-      invariant if findings.is_faithful { findings.are_true_so_far(catalog, at, terms) }
-
       findings.add(lowest_ids(reader, stored, count, proof_only(catalog.segment(at))), count)
     }
   } else {

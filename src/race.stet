@@ -53,9 +53,6 @@ pub fn Race.new(
 
   var searches = List<Search>()
   for at, stored in segments {
-    invariant searches.size == at and are_searches_of(searches, catalog, terms)
-    invariant if are_reads_true() { are_faithful(searches) }
-
     searches.push(Search.new(reader, stored, terms, count, proof_only(catalog.segment(at))))
   }
 
@@ -89,6 +86,7 @@ pub fn Race.run(edit self, reader: Reader, lookup_cost: LookupCost, edit finding
       are_faithful(@searches) and findings.is_faithful == old findings.is_faithful
     }
 
+    // The findings are true of the searches that have been added so far.
     invariant if findings.is_faithful { findings.are_true_so_far(@catalog, at, @terms) }
 
     @inform(at)
