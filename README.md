@@ -55,9 +55,9 @@ shorter number**, with no error. Check that a download or an export is whole bef
 
 ### Copying a store
 
-Copy its whole folder **while no edit is running**. Nothing is promised of a copy that's taken during
-a `put`, `load`, `remove` or `compact`, but queries can carry on. Edits lock the folder, so `flock`
-waits for one that's running and holds off the rest:
+Copy its whole folder **while no edit is running**. Nothing is promised of a copy that's taken
+during a `put`, `load`, `remove` or `compact`, but queries can carry on. Edits lock the folder, so
+`flock` waits for one that's running and holds off the rest:
 
 ```sh
 flock shop cp -a shop backup && sync  # A full copy.
@@ -136,15 +136,15 @@ is true to the products and each of them was live in one place:
 
 **True reads are enough.** Those proofs go by a flag, `is_faithful`, that each read updates. It's
 proved that the flag is true at the end of a query, and in the draft that an edit saves, whenever
-all the reads were true. That covers every place that sets it or passes it on, so a slip that
+their conditions are met. That covers every place that sets it or passes it on, so a slip that
 cleared it would fail a proof.
 
 **Where the proofs stop.** They don't look inside the pages file. What makes a read true is spelled
 out by `are_reads_true`, in `source.stet` for a query and in `draft.stet` for an edit, and by
-`is_true_recent` in `query.stet`. They say that an index gives every row in order with its true value
-and codes, that a lookup gives the right product, and that just the right rows are dead. The tests
-ask those same conditions of segments that were really written, but that they hold is only tested.
-No proof would notice if one were reworded to ask too much. These are only tested too:
+`is_true_recent` in `query.stet`. They say that an index gives every row in order with its true
+value and codes, that a lookup gives the right product, and that just the right rows are dead. The
+tests ask those same conditions of segments that were really written, but that they hold is only
+tested. No proof would notice if one were reworded to ask too much. These are only tested too:
 - Sorting an index, writing and finding its pages, and saving the list of dead rows.
 - The step from one command to the next: that the files which an edit leaves read back as its draft.
 - Turning a command line or a CSV file into a query or an edit, which includes packing and sorting
