@@ -4,9 +4,9 @@
 None.
 
 ## Rules that must always hold
-1. I get the same winners, with the same scores and in the same order, as if every product had been scored. Of two that tie, the lower identifier comes first.
-2. Reading never stops while an unseen or partly seen product could displace a winner, and no product that lost is better than the bound that I'm shown.
-3. Once nothing can displace a winner, by the bounds that the query keeps, no index is read any deeper.
+1. I get the same winners, with the same scores and in the same order, as if every product had been scored in a store that holds only the ones that match my filter. One that fails it never wins, and never costs a matching product its place. Of two that tie, the lower identifier comes first.
+2. Reading never stops while an unseen or partly seen product that matches could displace a winner, and no matching product that lost is better than the bound that I'm shown.
+3. Once nothing that could still match can displace a winner, by the bounds that the query keeps, no index is read any deeper.
 4. My edit reaches every index or none, whatever fails or crashes, and no query sees half of it.
 5. An edit that I was told is saved is never lost, even to a power cut or to someone else's edit.
 6. A damaged file gives me an error, and never a wrong answer.
@@ -19,13 +19,16 @@ None.
 - A CSV file's first column is `id`. The others are any of the measures, in any order. If an identifier repeats, its last line counts.
 - A CSV file needs no final line ending.
 - Removing a product that isn't there succeeds, so a removal can safely be run again.
-- A measure that a query leaves out has the weight 0. If all weights are 0, the lowest identifiers win.
-- With fewer products than were asked for, they all win.
+- A measure that a query leaves out has the weight 0. If all weights are 0, the lowest matching identifiers win.
+- If fewer products match than were asked for, they all win, and both bounds are `none`. No match isn't an error, even if the conditions contradict each other.
+- A filter sees the same moment of the store as the scores do. It works on a store of any format or width, and writes nothing.
+- A condition with an unknown name exits with 1. One with no `=` or a bad set exits with 2, which comes first: the set is empty, has an empty item or `..`, a range that runs backward, or a number that doesn't fit. Neither prints anything to standard output.
 - Indexes may be read at unequal paces. The last few hundred edited products, and those of a store in the old format, may be scored outright.
 - A tie between segments, or an entry that was set aside as a loser's, may cost extra reads. Queries aren't slowed to save them.
 - A bound is a limit and not a product: its identifier only says how a tie would go.
 - The `bound` and `work` lines depend on how the store's edits have been merged, so two stores with the same products may print different ones. The winners never differ.
 - Both numbers in `reads` include the old entries of products that were changed or removed, until their segment is rewritten. If all weights are 0, they count rows, and up to `-n` live ones are read from each segment.
+- The `work` line counts the reads and lookups that a filter causes. The total in `reads` takes in the index of each filtered measure once, weighed or not. `id` has no index.
 - `lookups` counts the products whose values were fetched. Fetching only a winner's identifier isn't counted.
 - A segment holds under 2^32 products, so a store with more than that can't be compacted, checked or dumped.
 - A store that's copied by hard links is separate from then on, unless an edit was running. One edit to each may take as long as a `compact`.
