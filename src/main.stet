@@ -5,7 +5,9 @@ import system
 import ./answer { Count }
 import ./audit
 import ./editor { Editor }
+import ./filter { Condition, filter_for }
 import ./index { PageEntries, default_page_entries }
+import ./number_set { NumberSet }
 import ./page_file { Damaged, Reader, Writer }
 import ./executor { LookupCost }
 import ./query { Term }
@@ -33,7 +35,7 @@ type Command =
   | load(file: cli.FileOrDash)              // add or change the products in a CSV file, as one edit
   | remove(ids: Ids)                        // remove products
   | get(id: Id)                             // print a product
-  | dump                                    // print every product as CSV
+  | dump(FilterOptions)                     // print the products as CSV
   | top(weights: Weights, TopOptions)       // find the best, as in: top rating=5 price=-1
   | check                                   // verify every page, and that the indexes agree
   | compact                                 // reclaim the space of old pages now
@@ -48,6 +50,28 @@ data TopOptions {
 }
 
 TopOptions is cli.Cli { count as "-n --count" }
+
+// These are read later, since the messages from `cli` wouldn't quote a bad one.
+data FilterOptions {
+  wanted: List<Text>,    // keep the products whose id or measure is in a set, such as 7,10..50,99..
+  unwanted: List<Text>,  // leave out the products whose id or measure is in a set
+}
+
+FilterOptions is cli.Cli {
+  wanted as "--where NAME=SET", unwanted as "--except NAME=SET"
+}
+
+data BadCondition { text: Text }
+
+fn FilterOptions.conditions(self) -> List<Condition> {
+  @wanted.map(text => parse_condition(text))
+    + @unwanted.map(text => parse_condition(text).negated())
+}
+
+fn parse_condition(text: Str) -> Condition {
+  (name, some(set)) = text.cut('=') else fail BadCondition { text }
+  Condition { name, allowed: NumberSet.parse(set) else fail BadCondition { text } }
+}
 
 type Names = List<Text> where it.size > 0
 type Ids = List<Id> where it.size > 0
@@ -82,10 +106,12 @@ fn run(folder: Path, command: Command, add: fn([u8]) fails io.Error) {
       Console.print("removed {editor.remove(ids).with_noun("product", "products")}")
     })
     :get(id) => print_product(folder, id)
-    :dump => {
+    :dump(filtering) => {
+      conditions = filtering.conditions()
       snapshot = Snapshot.open(folder)
+      filter = filter_for(conditions, snapshot.manifest.measures)
       rows = snapshot.products_from(0)
-      sheet.write(snapshot.manifest.measures, rows, add)
+      sheet.write(snapshot.manifest.measures, rows, filter, add)
     }
     :top(weights, options) => print_top(folder, weights, options)
     :check => {
@@ -151,6 +177,8 @@ fn explain(refusal: Refusal) -> LogLine {
   }
 }
 
+const set_help: Literal = "write NAME=SET, with 64-bit numbers or rising ranges, as in id=7,10..50"
+
 fn main() -> u8 {
   options = cli.read<Options>("bestfew") catch e { return cli.report(e) }
 
@@ -159,6 +187,7 @@ fn main() -> u8 {
     return match e {
       Refusal(refusal) => io.report(1, "bestfew: {explain(refusal)}")
       BadLine(bad) => io.report(1, "bestfew: line {bad.line}: {system.unquoted_line(bad.problem)}")
+      BadCondition(bad) => io.report(2, "bestfew: can't read the condition {bad.text}: {set_help}")
       io.Error(error) => io.report(3, "bestfew: {error}")
       Damaged(damage) =>
         io.report(4, "bestfew: the store is damaged: {system.unquoted_line(damage.detail)}")

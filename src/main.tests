@@ -217,6 +217,53 @@ test "a file needs no final line ending, a product needs every measure, and a we
   })
 }
 
+const mall_products = """
+  id,rating,discount,price,in_stock,category
+  1,48,10,999,1,3
+  2,45,30,1000,1,3
+  3,50,40,2500,0,3
+  4,40,5,5000,1,7
+  5,49,0,5001,1,7
+  -6,45,30,3000,1,12
+  7,30,20,4000,1,9
+  8,47,26,1500,1,10
+  9,20,-5,2000,1,19
+
+  """
+
+// With small pages its products are in a segment, and otherwise they're all recent.
+fn with_mall(scene: fn()) {
+  scenarios.run(main, autostart: false, files: [("p.csv", mall_products.bytes)], () => {
+    options = each("", " --page-entries 3")
+    expect output_of("mall create rating discount price in_stock category{options}") == ""
+    expect output_of("mall load p.csv") == ""
+    scene()
+  })
+}
+
+test "dump prints its header and the matching products" with scenarios {
+  with_mall(() => {
+    header = "id,rating,discount,price,in_stock,category\n"
+    expect output_of("mall dump --where price=3000.. --except category=9")
+      == "{header}-6,45,30,3000,1,12\n4,40,5,5000,1,7\n5,49,0,5001,1,7\n"
+    expect output_of("mall dump --where id=..3 --except id=2 --where id=0.. --except in_stock=0")
+      == "{header}1,48,10,999,1,3\n"
+    expect output_of("mall dump --where id=1 --except id=1") == header
+  })
+}
+
+test "an unknown name or a bad set is quoted, and nothing is printed" with scenarios {
+  with_mall(() => {
+    command = "mall dump {each("--where", "--except")}"
+    expect_error("{command} color=2", 1, "there's no measure named color")
+    for set in ["=5000..1000", "=", "=1,,2", "=..", "=9223372036854775808", ""] {
+      outcome = run_command("{command} price{set} --where color=2")
+      expect (outcome.exit_code, outcome.stdout) == (2, "")
+        and outcome.stderr.contains("price{set}")
+    }
+  })
+}
+
 test "whatever fails, a store is created whole or not at all" with scenarios {
   scenarios.run(main, autostart: false, () => {
     check_all_or_nothing("shop create rating", reads: ["shop get 1"])

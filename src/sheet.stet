@@ -4,6 +4,7 @@
 // has anything else, the rest is left to the csv library, which also words every mistake.
 import csv
 import io
+import ./filter { Check, row_passes }
 import ./rows { Collector, Rows }
 
 pub data Sheet { measures: List<Text>, rows: Rows }
@@ -164,11 +165,12 @@ inline fn leading_digits(word: u64) -> (u64, Int) {
   ((myriads *% (1 + (10_000 << 32))) >> 32, count)
 }
 
-// Writes every product in order of identifier, a piece at a time.
-pub fn write<E>(measures: [Text], rows: Rows, add: fn([u8]) fails E) {
+// Writes the products that match the filter, in order of identifier and a piece at a time.
+pub fn write<E>(measures: [Text], rows: Rows, filter: [Check], add: fn([u8]) fails E) {
   add("id,{measures.join(",")}\n")
   var line = ""
   for row in 0..rows.size() {
+    if not row_passes(rows, row, filter) { continue }
     line.clear()
     line.add("{rows.ids.get(row)}")
     for column in rows.columns { line.add(",{column.get(row)}") }
