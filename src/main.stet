@@ -47,6 +47,7 @@ data CreateOptions {
 data TopOptions {
   count: Count = 20,             // how many winners to find
   lookup_cost: LookupCost = 20,  // how many index entries cost as much to read as one lookup
+  brief: Bool,                   // print only the winners
 }
 
 TopOptions is cli.Cli { count as "-n --count" }
@@ -156,6 +157,7 @@ fn print_top(folder: Path, weights: Weights, options: TopOptions) {
   terms = weights.map(weight => Term { measure: weight.name, weight: Weight(weight.number) })
   report = query.top(snapshot, terms, options.count, options.lookup_cost)
   for winner in report.answer.winners { Console.print("winner {describe(winner)}") }
+  if options.brief { return }
   Console.print("bound unseen {describe(report.answer.unseen_bound)}")
   Console.print("bound seen {describe(report.answer.seen_bound)}")
   Console.print("work reads={report.reads}/{report.entries} lookups={report.lookups}")

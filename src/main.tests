@@ -165,6 +165,13 @@ test "top prints the winners, the bounds and the work" with scenarios {
   })
 }
 
+test "a brief top prints only the winners" with scenarios {
+  with_shop(() => {
+    expect output_of("shop top rating=10 discount=1 -n 2 --brief")
+      == "winner id=2 score=70\nwinner id=1 score=50\n"
+  })
+}
+
 test "a request that doesn't fit the store is refused" with scenarios {
   with_shop(() => {
     expect_error("shop create a", 1, "that folder isn't empty")
