@@ -1,5 +1,6 @@
 // The products as they really are, and their true scores. The claims about queries and edits are
 // stated in these terms. No command works any of this out.
+import ./filter { Check, passes }
 import ./scores { Id, Place, Term }
 
 // A row of a segment, or a recent product. A row is dead if its product was changed or removed.
@@ -13,9 +14,11 @@ pub spec fn Product.score(self, terms: [Term]) -> Int { terms.sum(term => @point
 
 pub spec fn Product.place(self, terms: [Term]) -> Place { Place { id: @id, score: @score(terms) } }
 
-// Whether one of the live products has this identifier and this score.
-pub spec fn has_live(products: [Product], terms: [Term], place: Place) -> Bool {
-  any product in products { product.is_live and product.place(terms) == place }
+pub spec fn Product.is_match(self, filter: [Check]) -> Bool { @is_live and passes(self, filter) }
+
+// Whether one of the matching products has this identifier and this score.
+pub spec fn has_match(products: [Product], filter: [Check], terms: [Term], place: Place) -> Bool {
+  any product in products { product.is_match(filter) and product.place(terms) == place }
 }
 
 // One value of one product.
@@ -40,9 +43,16 @@ pub data Catalog { recent: List<Product> = [], segments: List<List<Product>> = [
 
 pub spec fn Catalog.segment(self, at: Int) -> [Product] { @segments.get(at) else [] }
 
-// Whether a live product has this place, among the recent ones or in the first `segments` segments.
-pub spec fn Catalog.ranks(self, segments: Int, terms: [Term], place: Place) -> Bool {
-  has_live(@recent, terms, place) or any at in 0..segments { has_live(@segment(at), terms, place) }
+// Whether a match has this place, among the recent products or in the first `segments` segments.
+pub spec fn Catalog.ranks(
+  self,
+  segments: Int,
+  filter: [Check],
+  terms: [Term],
+  place: Place,
+) -> Bool {
+  has_match(@recent, filter, terms, place)
+    or any at in 0..segments { has_match(@segment(at), filter, terms, place) }
 }
 
 // Whether a live product has the cell, among the recent ones or in the segments from `first` to

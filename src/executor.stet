@@ -6,7 +6,8 @@
 part proofs/executor
 
 import ./answer { Count }
-import ./catalog { Product, has_live, unstated_products }
+import ./catalog { Product, has_match, unstated_products }
+import ./filter { Check }
 import ./findings { Findings }
 import ./lane { Stretch }
 import ./packed { first_where }
@@ -44,7 +45,7 @@ pub type Search {
   // Each span that's kept holds its product's score.
   claim every row: Int {
     if @source.is_faithful and @standings.record(row) is some(record) {
-      @view(row).agrees_with(record)
+      @view(row).agrees_with(record, @source.filter)
     }
   }
   // No row that a lane has passed is forgotten.
@@ -62,17 +63,20 @@ pub type Search {
 pub fn Search.new(
   reader: Reader,
   segment: Segment,
+  filter: [Check],
   terms: [Term],
   count: Count,
   products: ProofOnly<List<Product>> = unstated_products(),
 ) -> Search {
   claim if succeeds {
-    result.source.terms == terms and result.source.products == products
+    result.source.filter == filter
+      and result.source.terms == terms
+      and result.source.products == products
   }
 
   claim if succeeds and are_reads_true() { result.source.is_faithful }
 
-  source = Source.open(reader, segment, terms, products)
+  source = Source.open(reader, segment, filter, terms, products)
   var sieve = Sieve.new()
   for at, term in terms {
     invariant sieve.deficits().size == at
@@ -196,7 +200,7 @@ fn Search.read_entries(edit self, reader: Reader, lane: Int, entries: Int) {
   while @source.lanes[lane].depth < end and @has_unseen_threat() {
     stretch = @source.next_stretch(reader, lane, end - @source.lanes[lane].depth)
     @sift(lane, stretch)
-    @read_survivors(lane, stretch)
+    @read_survivors(reader, lane, stretch)
   }
 }
 
@@ -274,7 +278,7 @@ fn Search.drop_losers(edit self, lane: Int, stretch: Stretch, loss: i128) {
 }
 
 // Reads the stretch as far as it's needed.
-fn Search.read_survivors(edit self, lane: Int, stretch: Stretch) {
+fn Search.read_survivors(edit self, reader: Reader, lane: Int, stretch: Stretch) {
   proved require @can_trust_stretch(lane, stretch) and @has_sifted(lane, stretch, 0)
   claim @source.continues(old @source)
 
@@ -283,7 +287,7 @@ fn Search.read_survivors(edit self, lane: Int, stretch: Stretch) {
   while @survivors.get(examined) is some(at) and @leaves_threat(others, lane, at) {
     invariant @source == old @source and @has_sifted(lane, stretch, examined)
 
-    @examine_survivor(lane, at)
+    @examine_survivor(reader, lane, at)
     examined += 1
   }
 
@@ -301,7 +305,7 @@ fn Search.read_survivors(edit self, lane: Int, stretch: Stretch) {
     }
 
     at = @survivors[next]
-    if not frontier.is_ahead_of(@source.entry_at(lane, at)) { @examine_survivor(lane, at) }
+    if not frontier.is_ahead_of(@source.entry_at(lane, at)) { @examine_survivor(reader, lane, at) }
   }
 
   @advance_past(lane, stretch, last)
@@ -355,19 +359,19 @@ inline fn Search.code_span(self, lane: Int, code: u8) -> Span {
 }
 
 // The sieve is coarse, so this first repeats its test exactly.
-fn Search.examine_survivor(edit self, lane: Int, at: Int) {
+fn Search.examine_survivor(edit self, reader: Reader, lane: Int, at: Int) {
   proved require @can_trust_entry(lane, at)
   claim @only_learned_from(old self)
   claim if @source.is_faithful { @accounts_for(@source.entry(lane, at).id) }
 
   span = @span_at(lane, at)
   if not (@standings.best_dismissed is some(loss) and span.ceiling < loss.score) {
-    @examine(lane, at, span)
+    @examine(reader, lane, at, span)
   }
 }
 
 // Records what an entry says about its product.
-fn Search.examine(edit self, lane: Int, at: Int, span: Span) {
+fn Search.examine(edit self, reader: Reader, lane: Int, at: Int, span: Span) {
   proved require @can_trust_entry(lane, at) and @is_span_of_entry(span, lane, at)
   claim @only_learned_from(old self)
   claim if @source.is_faithful { @accounts_for(@source.entry(lane, at).id) }
@@ -400,10 +404,30 @@ fn Search.examine(edit self, lane: Int, at: Int, span: Span) {
       @standings.narrow(row, narrower)
     }
   } else if not @source.is_dead(row) {
-    @standings.meet(row, span)
+    @meet(reader, row, span)
   }
 
   @marks[lane] = entry
+}
+
+// Only a row that's known to match gets a span, so no other can raise the cutoff.
+inline fn Search.meet(edit self, reader: Reader, row: Int, span: Span) {
+  upper = Scored { id: row, score: span.ceiling }
+  if not @source.needs_lookups() {
+    @standings.meet(row, span)
+  } else if @standings.beats_cutoff(upper) {
+    @meet_by_lookup(reader, row)
+  } else {
+    @standings.dismiss(upper)
+  }
+}
+
+// Takes up a live row that has no span, if it passes the filter.
+fn Search.meet_by_lookup(edit self, reader: Reader, row: Int) {
+  @lookups += 1
+  product = @source.fetch_match(reader, row) else return
+  @standings.meet(row, Span { floor: product.score, ceiling: product.score })
+  if @standings.span_of(row) is not none { @standings.settle(row, product) }
 }
 
 // What an entry says about its product's score, by itself.
@@ -431,7 +455,10 @@ inline fn Search.span_at(self, lane: Int, at: Int) -> Span {
 
 // Ends the search, once no unseen product could win.
 pub fn Search.finish(edit self, reader: Reader, lookup_cost: LookupCost) -> Findings {
-  claim if succeeds and result.is_faithful { result.are_true_of(@source.products, @source.terms) }
+  claim if succeeds and result.is_faithful {
+    result.are_true_of(@source.products, @source.filter, @source.terms)
+  }
+
   claim if succeeds { result.is_faithful == @source.is_faithful }
 
   // Whatever else it reads, no product that has already lost costs it any more work.
@@ -443,14 +470,17 @@ pub fn Search.finish(edit self, reader: Reader, lookup_cost: LookupCost) -> Find
 }
 
 fn Search.findings(edit self, reader: Reader) -> Findings {
-  claim if succeeds and result.is_faithful { result.are_true_of(@source.products, @source.terms) }
+  claim if succeeds and result.is_faithful {
+    result.are_true_of(@source.products, @source.filter, @source.terms)
+  }
+
   claim if succeeds { result.is_faithful == @source.is_faithful }
 
   (outcome, unseen) = (@standings.outcome(), @unseen_bound())
   prove if @source.is_faithful {
     every row, product in @source.products {
       place = Place { id: row, score: product.score(@source.terms) }
-      not product.is_live
+      not product.is_match(@source.filter)
         or outcome.leaders.any(leader => leader.place() == product.place(@source.terms))
         or place.is_within(outcome.best_loser)
         or place.is_within(unseen)
@@ -464,7 +494,9 @@ fn Search.findings(edit self, reader: Reader) -> Findings {
   }
 
   prove if @source.is_faithful {
-    every leader in outcome.leaders { has_live(@source.products, @source.terms, leader.place()) }
+    every leader in outcome.leaders {
+      has_match(@source.products, @source.filter, @source.terms, leader.place())
+    }
   }
 
   seen_bound = @identified_bound(reader, outcome.best_loser)
@@ -519,7 +551,7 @@ fn Search.narrow_by_next(edit self, reader: Reader, lane: Int) {
   at = stretch.from
   if stretch.to != at + 1 { panic("a stretch keeps to its limit") }
   if @standings.span_of(@source.entry_at(lane, at).id) is not none {
-    @examine(lane, at, @span_at(lane, at))
+    @examine(reader, lane, at, @span_at(lane, at))
   }
 
   @advance_past(lane, stretch, at)

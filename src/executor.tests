@@ -8,7 +8,13 @@ import ./scores { Weight }
 
 with Fs, Disk, FileInfo, FileControl = FakeDisk.new()
 
-type Catalog { rows: Rows, weights: List<Weight>, segment: Segment, reader: Reader }
+type Catalog {
+  rows: Rows,
+  weights: List<Weight>,
+  segment: Segment,
+  reader: Reader,
+  filter: List<Check> = [],
+}
 
 fn Catalog.new(rows: Rows, weights: [Weight], page_entries: PageEntries = 16) -> Catalog {
   (stored, reader) = written((edit writer) => segment.write(edit writer, rows, page_entries))
@@ -42,12 +48,14 @@ fn Catalog.terms(self) -> List<Term> {
 
 fn Catalog.run(self, count: Count, cost: LookupCost) -> Findings {
   var findings = Findings {}
-  var race = Race.new(@reader, [@segment], @terms(), [], count)
+  var race = Race.new(@reader, [@segment], @filter, @terms(), [], count)
   race.run(@reader, cost, edit findings)
   findings
 }
 
-fn Catalog.start(self, count: Count) -> Search { Search.new(@reader, @segment, @terms(), count) }
+fn Catalog.start(self, count: Count) -> Search {
+  Search.new(@reader, @segment, @filter, @terms(), count)
+}
 
 fn Catalog.expect_right(self, count: Count, cost: LookupCost) {
   findings = @run(count, cost)
@@ -63,7 +71,7 @@ fn Catalog.expect_right(self, count: Count, cost: LookupCost) {
 // Reads an entry and examines it, whatever is known of its row.
 fn Search.read_one(edit self, reader: Reader, lane: Int) {
   stretch = @source.next_stretch(reader, lane, 1)
-  @examine(lane, stretch.from, @span_at(lane, stretch.from))
+  @examine(reader, lane, stretch.from, @span_at(lane, stretch.from))
   @advance_past(lane, stretch, stretch.from)
 }
 

@@ -27,8 +27,26 @@ pub spec fn passes(product: Product, filter: [Check]) -> Bool {
   every check in filter { check.is_passed_by(product) }
 }
 
+// The conditions just as they were given, with a check for each.
+pub spec fn by_field(conditions: [Condition], measures: [Text]) -> [Check] {
+  conditions.map(condition => Check {
+    field: if condition.name == "id" {
+      :id
+    } else {
+      :measure(measures.find(condition.name) else -1)
+    },
+    allowed: condition.allowed,
+  })
+}
+
 // Returns a filter that has one check for each name.
 pub fn filter_for(conditions: [Condition], measures: [Text]) -> List<Check> {
+  claim if succeeds {
+    every product: Product {
+      passes(product, result) == passes(product, by_field(conditions, measures))
+    }
+  }
+
   var filter = List<Check>()
   for name, alike in conditions.group_by(condition => condition.name) {
     refused = NumberSet.of(alike.flat_map(condition => condition.allowed.complement().ranges))

@@ -1,6 +1,7 @@
 // What a query has found out about some of a store's products.
 import ./answer { Count }
-import ./catalog { Catalog, Product, has_live }
+import ./catalog { Catalog, Product, has_match }
+import ./filter { Check }
 import ./scores { Place, Scored, Term, best_of }
 
 pub data Findings {
@@ -19,16 +20,29 @@ pub spec fn Findings.covers(self, place: Place) -> Bool {
     or place.is_within(@seen_bound)
 }
 
-// They cover every live product, and each winner is one of those, with its true score.
-pub spec fn Findings.are_true_of(self, products: [Product], terms: [Term]) -> Bool {
-  (every place: Place { @covers(place) or not has_live(products, terms, place) })
-    and every winner in @winners { has_live(products, terms, winner.place()) }
+// They cover every matching product, and each winner is one of those, with its true score.
+pub spec fn Findings.are_true_of(
+  self,
+  products: [Product],
+  filter: [Check],
+  terms: [Term],
+) -> Bool {
+  (every place: Place {
+    @covers(place) or not has_match(products, filter, terms, place)
+  }) and every winner in @winners { has_match(products, filter, terms, winner.place()) }
 }
 
 // The same, for the recent products and the first `segments` segments.
-pub spec fn Findings.are_true_so_far(self, catalog: Catalog, segments: Int, terms: [Term]) -> Bool {
-  (every place: Place { @covers(place) or not catalog.ranks(segments, terms, place) })
-    and every winner in @winners { catalog.ranks(segments, terms, winner.place()) }
+pub spec fn Findings.are_true_so_far(
+  self,
+  catalog: Catalog,
+  segments: Int,
+  filter: [Check],
+  terms: [Term],
+) -> Bool {
+  (every place: Place {
+    @covers(place) or not catalog.ranks(segments, filter, terms, place)
+  }) and every winner in @winners { catalog.ranks(segments, filter, terms, winner.place()) }
 }
 
 // Adds the findings about some other products, and keeps the best `count` winners, in order.

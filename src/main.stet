@@ -31,14 +31,14 @@ Options is cli.Cli { store as "STORE", command as "COMMAND" }
 
 type Command =
   | create(measures: Names, CreateOptions)  // make an empty store
-  | put(id: Id, values: Assignments)        // add or change a product, as in: put 7 rating=450
-  | load(file: cli.FileOrDash)              // add or change the products in a CSV file, as one edit
-  | remove(ids: Ids)                        // remove products
-  | get(id: Id)                             // print a product
-  | dump(FilterOptions)                     // print the products as CSV
-  | top(weights: Weights, TopOptions)       // find the best, as in: top rating=5 price=-1
-  | check                                   // verify every page, and that the indexes agree
-  | compact                                 // reclaim the space of old pages now
+  | put(id: Id, values: Assignments)  // add or change a product, as in: put 7 rating=450
+  | load(file: cli.FileOrDash)  // add or change the products in a CSV file, as one edit
+  | remove(ids: Ids)  // remove products
+  | get(id: Id)  // print a product
+  | dump(FilterOptions)  // print the products as CSV
+  | top(weights: Weights, TopOptions, FilterOptions)  // find the best, as in: top rating=5 price=-1
+  | check  // verify every page, and that the indexes agree
+  | compact  // reclaim the space of old pages now
 
 data CreateOptions {
   page_entries: PageEntries = default_page_entries,  // how many entries a page of an index holds
@@ -114,7 +114,7 @@ fn run(folder: Path, command: Command, add: fn([u8]) fails io.Error) {
       rows = snapshot.products_from(0)
       sheet.write(snapshot.manifest.measures, rows, filter, add)
     }
-    :top(weights, options) => print_top(folder, weights, options)
+    :top(weights, options, filtering) => print_top(folder, filtering.conditions(), weights, options)
     :check => {
       snapshot = Snapshot.open(folder)
       audit.check(snapshot)
@@ -152,10 +152,10 @@ fn print_product(folder: Path, id: Id) {
   Console.print(List.filled_by(values.size, at => "{measures[at]}={values[at]}").join(" "))
 }
 
-fn print_top(folder: Path, weights: Weights, options: TopOptions) {
+fn print_top(folder: Path, conditions: [Condition], weights: Weights, options: TopOptions) {
   snapshot = Snapshot.open(folder)
   terms = weights.map(weight => Term { measure: weight.name, weight: Weight(weight.number) })
-  report = query.top(snapshot, terms, options.count, options.lookup_cost)
+  report = query.top(snapshot, conditions, terms, options.count, options.lookup_cost)
   for winner in report.answer.winners { Console.print("winner {describe(winner)}") }
   if options.brief { return }
   Console.print("bound unseen {describe(report.answer.unseen_bound)}")

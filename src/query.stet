@@ -1,8 +1,9 @@
-// Finds a store's best products, among its recent ones and in all of its segments.
+// Finds a store's best matching products, among its recent ones and in all of its segments.
 import sorted
 import ./answer { Answer, Count, justify }
-import ./catalog { Catalog, Product, has_live, unstated_catalog }
+import ./catalog { Catalog, Product, has_match, unstated_catalog }
 import ./executor { LookupCost }
+import ./filter { Check, Condition, by_field, filter_for, row_passes }
 import ./findings { Findings }
 import ./page_file { Reader }
 import ./race { Race }
@@ -40,6 +41,7 @@ spec fn is_true_recent(recent: Rows, products: [Product]) -> Bool {
 // `catalog` is what the store is supposed to hold. It's only for the claims, which hold for any.
 pub fn top(
   snapshot: Snapshot,
+  conditions: [Condition],
   terms: [Term],
   count: Count,
   lookup_cost: LookupCost,
@@ -47,16 +49,20 @@ pub fn top(
 ) -> Report {
   spec segment_count = snapshot.manifest.segments.size
   spec mix = by_column(terms, snapshot.manifest.measures)
+  spec wanted = by_field(conditions, snapshot.manifest.measures)
 
-  // There are no more winners than were asked for. Each is a live product, with its true score.
+  // There are no more winners than were asked for. Each is a live product that passes every
+  // condition, with its true score.
   claim if succeeds { result.answer.winners.size <= count }
   claim if succeeds and result.is_faithful {
-    every winner in result.answer.winners { catalog.ranks(segment_count, mix, winner.place()) }
+    every winner in result.answer.winners {
+      catalog.ranks(segment_count, wanted, mix, winner.place())
+    }
   }
 
-  // Every other live product is behind all `count` of the winners, and is within a bound.
+  // Every other matching product is behind all `count` of the winners, and is within a bound.
   claim every product: Place {
-    if succeeds and result.is_faithful and catalog.ranks(segment_count, mix, product) {
+    if succeeds and result.is_faithful and catalog.ranks(segment_count, wanted, mix, product) {
       result.answer.is_fair_to(product, count)
     }
   }
@@ -69,12 +75,17 @@ pub fn top(
   }
 
   weighed = weigh(snapshot, terms)
-  found = find(snapshot, weighed, count, lookup_cost, catalog)
+  filter = filter_for(conditions, snapshot.manifest.measures)
+  found = find(snapshot, filter, weighed, count, lookup_cost, catalog)
 
   Findings { winners, unseen_bound, seen_bound, reads, lookups, is_faithful } = take found
   answer =
     justify(winners, unseen_bound, seen_bound, count) else panic("the search stopped too soon")
-  entries = max(weighed.size, 1) * snapshot.manifest.row_count()
+  only_filtered = filter.count(check => {
+    check.field is :measure(column) and not weighed.any(term => term.column == column)
+  })
+
+  entries = (max(weighed.size, 1) + only_filtered) * snapshot.manifest.row_count()
   Report { answer, reads, entries, lookups, is_faithful }
 }
 
@@ -97,13 +108,14 @@ fn weigh(snapshot: Snapshot, terms: [Term]) -> List<scores.Term> {
 
 fn find(
   snapshot: Snapshot,
+  filter: [Check],
   terms: [scores.Term],
   count: Count,
   lookup_cost: LookupCost,
   catalog: ProofOnly<Catalog>,
 ) -> Findings {
   claim if succeeds and result.is_faithful {
-    result.are_true_so_far(catalog, snapshot.manifest.segments.size, terms)
+    result.are_true_so_far(catalog, snapshot.manifest.segments.size, filter, terms)
   }
 
   claim if succeeds
@@ -114,16 +126,19 @@ fn find(
 
   var findings = Findings {}
   findings.add(
-    score_recent(snapshot.manifest.recent, terms, count, proof_only(catalog.recent)),
+    score_recent(snapshot.manifest.recent, filter, terms, count, proof_only(catalog.recent)),
     count,
   )
   (reader, segments) = (snapshot.reader, snapshot.manifest.segments)
   if terms.is_empty() {
     for at, stored in segments {
-      findings.add(lowest_ids(reader, stored, count, proof_only(catalog.segment(at))), count)
+      findings.add(
+        lowest_ids(reader, stored, filter, count, proof_only(catalog.segment(at))),
+        count,
+      )
     }
   } else {
-    var race = Race.new(reader, segments, terms, findings.winners, count, catalog)
+    var race = Race.new(reader, segments, filter, terms, findings.winners, count, catalog)
     race.run(reader, lookup_cost, edit findings)
   }
 
@@ -133,20 +148,24 @@ fn find(
 // These are in no index, so each one is looked up.
 fn score_recent(
   recent: Rows,
+  filter: [Check],
   terms: [scores.Term],
   count: Count,
   products: ProofOnly<List<Product>>,
 ) -> Findings {
-  claim if result.is_faithful { result.are_true_of(products, terms) }
+  claim if result.is_faithful { result.are_true_of(products, filter, terms) }
   claim if is_true_recent(recent, products) { result.is_faithful }
 
   var scored = List<Scored>()
   for row in 0..recent.size() {
-    invariant scored.size == row
-    invariant if recent.holds(products) {
-      every done in 0..row { scored[done].place() == products[done].place(terms) }
+    invariant every place: Place {
+      if recent.holds(products) {
+        scored.any(each => each.place() == place)
+          == has_match(products[..row], filter, terms, place)
+      }
     }
 
+    if not row_passes(recent, row, filter) { continue }
     var score = i128(0)
     for at, term in terms {
       invariant if recent.holds(products) { score == products[row].score(terms[..at]) }
@@ -167,7 +186,7 @@ fn score_recent(
       true
     }),
     seen_bound,
-    lookups: scored.size,
+    lookups: recent.size(),
     is_faithful: proof_only(is_true_recent(recent, products)),
   }
 }
@@ -176,32 +195,38 @@ fn score_recent(
 fn lowest_ids(
   reader: Reader,
   stored: Segment,
+  filter: [Check],
   count: Count,
   products: ProofOnly<List<Product>>,
 ) -> Findings {
-  claim if succeeds and result.is_faithful { result.are_true_of(products, []) }
+  claim if succeeds and result.is_faithful { result.are_true_of(products, filter, []) }
   claim if succeeds and are_reads_true() { result.is_faithful }
 
-  var source = Source.open(reader, stored, [], products), winners = List<Scored>(), row = 0
+  var source = Source.open(reader, stored, filter, [], products)
+  var winners = List<Scored>(), row = 0, lookups = 0
   while row < source.size() and winners.size < count {
     invariant if are_reads_true() { source.is_faithful }
     invariant if source.is_faithful {
       (every done, product in products {
         done >= row
-          or not product.is_live
+          or not product.is_match(filter)
           or winners.any(winner => winner.place() == product.place([]))
       })
-        and (every winner in winners { has_live(products, [], winner.place()) })
+        and (every winner in winners { has_match(products, filter, [], winner.place()) })
         and (winners.last() is none
           or (winners.last() is some(last)
             and last.score == 0
             and every later in row..products.size { last.id < products[later].id }))
     }
 
-    if not source.is_dead(row) { winners.push(source.fetch(reader, row)) }
+    if not source.is_dead(row) {
+      lookups += Int(source.needs_lookups())
+      if source.fetch_match(reader, row) is some(product) { winners.push(product) }
+    }
+
     row += 1
   }
 
   unseen_bound: Scored? = if row < source.size() { winners[count - 1] } else { none }
-  Findings { winners, unseen_bound, reads: row, is_faithful: source.is_faithful }
+  Findings { winners, unseen_bound, reads: row, lookups, is_faithful: source.is_faithful }
 }

@@ -2,7 +2,9 @@ import random
 import system { FakeDisk }
 import ./catalog { Product }
 import ./editor { Editor }
-import ./samples { any_edited_store, score_all }
+import ./samples {
+  Clause, any_clauses, any_edited_store, any_rows, conditions_for, matching, score_all,
+}
 import ./store { Refusal }
 
 with Fs, Disk, FileInfo, FileControl = FakeDisk.new()
@@ -22,13 +24,16 @@ fn expect_right(
   weights: [Weight],
   count: Count,
   cost: LookupCost,
+  clauses: [Clause] = [],
 ) {
   // The terms aren't in the store's order.
   measures = shop.manifest.measures
   terms = List
     .filled_by(weights.size, at => Term { measure: measures[at], weight: weights[at] })
     .reversed()
-  (answer, ranking) = (top(shop, terms, count, cost).answer, score_all(lines, weights))
+  report = top(shop, conditions_for(clauses, measures), terms, count, cost)
+  expect report.reads <= report.entries
+  (answer, ranking) = (report.answer, score_all(matching(lines, clauses), weights))
   expect answer.winners == ranking.first_items(count)
 
   bounds = [answer.unseen_bound, answer.seen_bound].filter_map(bound => bound)
@@ -93,6 +98,27 @@ test "a query matches scoring every product, when the winners are in several seg
   }
 }
 
+fn expect_filters_right(shop: Snapshot, lines: [List<Int>], edit rng: random.Rng) {
+  for cost in [1, 20, 20, 100_000] {
+    weights = shop.manifest.measures.map(_ => [Weight(0), 0, 1, -1, 3][rng.below(5)])
+    count = 1 + rng.below([5, 60][rng.below(2)])
+    expect_right(shop, lines, weights, count, cost, any_clauses(edit rng, lines))
+  }
+}
+
+test "a filtered query matches scoring just the products that pass" (seed: u64) {
+  var rng = random.new(seed)
+  lines = any_rows(edit rng, 1 + rng.below([20, 700][rng.below(2)]), 3).lines()
+  expect_filters_right(shop_with(lines), lines, edit rng)
+}
+
+test "a filter sees the latest values, in stores with several segments and any width" (seed: u64) {
+  var rng = random.new(seed)
+  width = [1, 2, 3, 9][rng.below(4)]
+  (shop, lines) = any_edited_store(edit rng, width, [2, 9, 100_000][rng.below(3)])
+  expect_filters_right(shop, lines, edit rng)
+}
+
 test "the largest values, weights, counts and identifiers rank exactly" {
   (low, high) = (Int.min_value(), Int.max_value())
   lines: List<List<Int>> = [
@@ -110,7 +136,7 @@ test "the largest values, weights, counts and identifiers rank exactly" {
 
 test "a long run of ties is cut short, whatever the weight's sign" {
   shop = shop_with(List.filled_by(200, id => [id, id % 2, 0, 0].list()))
-  report = top(shop, [Term { measure: "rating", weight: each(1, -1, 0) }], 5, 10)
+  report = top(shop, [], [Term { measure: "rating", weight: each(1, -1, 0) }], 5, 10)
   expect report.reads == 5 and report.lookups == 0 and report.entries == 200
 }
 
@@ -134,7 +160,7 @@ fn shop_with_segments(older: [List<Int>], newer: [List<Int>]) -> Snapshot {
 }
 
 fn top_three(shop: Snapshot) -> Report {
-  top(shop, names[..2].map(measure => Term { measure, weight: 1 }), 3, 20)
+  top(shop, [], names[..2].map(measure => Term { measure, weight: 1 }), 3, 20)
 }
 
 test "a segment isn't read if another has every winner, whichever is older" {
@@ -155,7 +181,7 @@ test "a segment isn't read if it could only lose a tie" {
 }
 
 fn top_one(lines: [List<Int>], cost: LookupCost) -> Report {
-  top(shop_with(lines), names[..2].map(measure => Term { measure, weight: 1 }), 1, cost)
+  top(shop_with(lines), [], names[..2].map(measure => Term { measure, weight: 1 }), 1, cost)
 }
 
 test "reading in place of lookups stops once the last rival is ruled out" {
@@ -177,14 +203,14 @@ test "the work counts the dead rows that were read" {
   _ = shop_with(List.filled_by(200, id => [id, -id, 0, 0].list()))
   var editor = Editor.open("shop")
   expect editor.remove(List.filled_by(10, id => id)) == 10
-  report = top(Snapshot.open("shop"), [Term { measure: "rating", weight: each(1, 0) }], 5, 10)
+  report = top(Snapshot.open("shop"), [], [Term { measure: "rating", weight: each(1, 0) }], 5, 10)
   expect report.reads == 15 and report.entries == 200
 }
 
 test "an empty store has no winners, and still refuses an unknown measure" {
   shop = shop_with([])
-  expect top(shop, [Term { measure: "rating", weight: 1 }], 5, 10).answer.winners.is_empty()
-  expect top(shop, [Term { measure: "price", weight: 0 }], 5, 10) fails Refusal.unknown_measure(
+  expect top(shop, [], [Term { measure: "rating", weight: 1 }], 5, 10).answer.winners.is_empty()
+  expect top(shop, [], [Term { measure: "price", weight: 0 }], 5, 10) fails Refusal.unknown_measure(
     "price"
   )
 }

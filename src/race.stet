@@ -3,6 +3,7 @@
 import ./answer { Count }
 import ./catalog { Catalog, unstated_catalog }
 import ./executor { LookupCost, Search }
+import ./filter { Check }
 import ./findings { Findings }
 import ./page_file { Reader }
 import ./scores { Scored, Term }
@@ -16,11 +17,15 @@ pub type Race {
   running: List<Int>,     // The searches that may still have an unseen product that could win.
   informed: Int? = none,  // The search that knows the others' leaders as they are now.
   pub readonly catalog: ProofOnly<Catalog>,
+  pub readonly filter: ProofOnly<List<Check>>,
   pub readonly terms: ProofOnly<List<Term>>,
 }
-  claim are_searches_of(@searches, @catalog, @terms)
+  claim are_searches_of(@searches, @catalog, @filter, @terms)
   claim every method {
-    @searches.size == old @searches.size and @catalog == old @catalog and @terms == old @terms
+    @searches.size == old @searches.size
+      and @catalog == old @catalog
+      and @filter == old @filter
+      and @terms == old @terms
   }
   // Only a false read clears a search's flag.
   claim every method {
@@ -31,40 +36,59 @@ spec fn are_faithful(searches: [Search]) -> Bool {
   every search in searches { search.source.is_faithful }
 }
 
-spec fn are_searches_of(searches: [Search], catalog: Catalog, terms: [Term]) -> Bool {
+spec fn are_searches_of(
+  searches: [Search],
+  catalog: Catalog,
+  filter: [Check],
+  terms: [Term],
+) -> Bool {
   every at, search in searches {
-    search.source.products == catalog.segment(at) and search.source.terms == terms
+    search.source.products == catalog.segment(at)
+      and search.source.filter == filter
+      and search.source.terms == terms
   }
 }
 
 pub fn Race.new(
   reader: Reader,
   segments: [Segment],
+  filter: [Check],
   terms: [Term],
   recent: [Scored],
   count: Count,
   catalog: ProofOnly<Catalog> = unstated_catalog(),
 ) -> Race {
   claim if succeeds {
-    result.searches.size == segments.size and result.catalog == catalog and result.terms == terms
+    result.searches.size == segments.size
+      and result.catalog == catalog
+      and result.filter == filter
+      and result.terms == terms
   }
 
   claim if succeeds and are_reads_true() { are_faithful(result.searches) }
 
   var searches = List<Search>()
   for at, stored in segments {
-    searches.push(Search.new(reader, stored, terms, count, proof_only(catalog.segment(at))))
+    searches.push(Search.new(reader, stored, filter, terms, count, proof_only(catalog.segment(at))))
   }
 
   running = List.filled_by(segments.size, at => at)
-  Race { searches, recent: copy recent, count, running, catalog, terms: proof_only(terms) }
+  Race {
+    searches,
+    recent: copy recent,
+    count,
+    running,
+    catalog,
+    filter: proof_only(filter),
+    terms: proof_only(terms),
+  }
 }
 
 // Runs every search to its end, and adds what they've found.
 pub fn Race.run(edit self, reader: Reader, lookup_cost: LookupCost, edit findings: Findings) {
-  proved require if findings.is_faithful { findings.are_true_so_far(@catalog, 0, @terms) }
+  proved require if findings.is_faithful { findings.are_true_so_far(@catalog, 0, @filter, @terms) }
   claim if succeeds and findings.is_faithful {
-    findings.are_true_so_far(@catalog, @searches.size, @terms)
+    findings.are_true_so_far(@catalog, @searches.size, @filter, @terms)
   }
 
   claim if succeeds
@@ -87,7 +111,7 @@ pub fn Race.run(edit self, reader: Reader, lookup_cost: LookupCost, edit finding
     }
 
     // The findings are true of the searches that have been added so far.
-    invariant if findings.is_faithful { findings.are_true_so_far(@catalog, at, @terms) }
+    invariant if findings.is_faithful { findings.are_true_so_far(@catalog, at, @filter, @terms) }
 
     @inform(at)
     findings.add(@searches[at].finish(reader, lookup_cost), @count)

@@ -1,6 +1,8 @@
 // Generated data for other modules' tests.
 import random
 import ./editor { Editor }
+import ./filter { Check, Condition, filter_for }
+import ./number_set { NumberSet, Range }
 import ./packed { Packed }
 import ./page_file { Reader, Writer }
 import ./rows { Rows }
@@ -84,6 +86,63 @@ pub fn score_all(lines: [List<Int>], weights: [Weight]) -> List<Scored> {
   }
 
   ranking.sorted_by(scored => (-scored.score, scored.id))
+}
+
+// A `--where` or an `--except`, on one of a line's numbers.
+pub data Clause { position: Int, items: List<Range>, is_except: Bool = false }
+
+// The ticket's definition of a filter.
+pub fn matching(lines: [List<Int>], clauses: [Clause]) -> List<List<Int>> {
+  lines.filter(line => clauses.all(clause => {
+    clause.items.any(item => item.low <= line[clause.position] <= item.high) != clause.is_except
+  }))
+}
+
+// Up to three clauses, whose items end at or beside these lines' numbers.
+pub fn any_clauses(edit rng: random.Rng, lines: [List<Int>]) -> List<Clause> {
+  List.filled_by(rng.below(4), _ => {
+    position = rng.below(lines[0].size)
+    numbers = lines.map(line => line[position])
+    items = match rng.below(3) {
+      0 => List.filled_by(1 + rng.below(lines.size), _ => only(any_near(edit rng, numbers)))
+      else => List.filled_by(1 + rng.below(3), _ => any_item(edit rng, numbers))
+    }
+
+    Clause { position, items, is_except: rng.below(3) == 0 }
+  })
+}
+
+pub fn only(number: Int) -> Range { Range { low: number, high: number } }
+
+pub fn any_item(edit rng: random.Rng, numbers: [Int]) -> Range {
+  (first, second) = (any_near(edit rng, numbers), any_near(edit rng, numbers))
+  match rng.below(6) {
+    0 => only(first)
+    1 => Range { low: first, high: Int.max_value() }
+    2 => Range { low: Int.min_value(), high: first }
+    else => Range { low: min(first, second), high: max(first, second) }
+  }
+}
+
+fn any_near(edit rng: random.Rng, numbers: [Int]) -> Int {
+  numbers[rng.below(numbers.size)] +% [-1, 0, 0, 0, 1][rng.below(5)]
+}
+
+pub fn conditions_for(clauses: [Clause], measures: [Text]) -> List<Condition> {
+  clauses.map(clause => {
+    name = if clause.position == 0 { "id" } else { measures[clause.position - 1] }
+    condition = Condition { name, allowed: NumberSet.of(clause.items) }
+    if clause.is_except { condition.negated() } else { condition }
+  })
+}
+
+pub fn filter_of(clauses: [Clause], width: Int) -> List<Check> {
+  measures = List.filled_by(width, column => "m{column}")
+  filter_for(conditions_for(clauses, measures), measures)
+}
+
+pub fn any_filter(edit rng: random.Rng, rows: Rows) -> List<Check> {
+  filter_of(any_clauses(edit rng, rows.lines()), rows.columns.size)
 }
 
 // Returns a segment's live products that have these rising identifiers, and lists them as dead.

@@ -5,6 +5,7 @@
 // hold for any `products` at all, so long as the reads are true to them. `are_reads_true` says what
 // that takes, and that they are is only tested.
 import ./catalog { Product }
+import ./filter { Check, passes }
 import ./lane { Lane, Stretch }
 import ./page_file { Reader }
 import ./products { Cursor }
@@ -14,6 +15,7 @@ import ./sketch { Codebook }
 
 // Each term has a lane. In an entry or a frontier, `id` is a row and `score` is that term's points.
 pub type Source {
+  pub readonly filter: List<Check>,
   pub readonly terms: List<Term>,
   pub readonly lanes: List<Lane>,
   pub readonly codebooks: List<Codebook>,
@@ -114,16 +116,20 @@ pub spec fn Source.is_true_start(self, products: [Product]) -> Bool {
 
 // The row that was looked up last has this product's values.
 pub spec fn Source.is_true_lookup(self, product: Product) -> Bool {
-  every term in @terms {
-    if @cursor.value(term.column) returns value { value == product.value(term.column) }
+  (every term in @terms { @is_true_value(product, term.column) }) and every check in @filter {
+    if check.field is :measure(column) { @is_true_value(product, column) }
   }
+}
+
+spec fn Source.is_true_value(self, product: Product, column: Int) -> Bool {
+  if @cursor.value(column) returns value { value == product.value(column) }
 }
 
 // Every read so far, from any source, has agreed with that source's products. This doesn't mention
 // `is_faithful`. A query claims that it's then faithful, so a slip that cleared the flag can't
 // leave the other claims empty.
 pub spec fn are_reads_true() -> Bool {
-  (every Source.open(_, _, _, products) returned source { source.is_true_start(products) })
+  (every Source.open(_, _, _, _, products) returned source { source.is_true_start(products) })
     and (every Source.next_stretch(source, _, lane, _) returned stretch {
       0 <= lane < source.terms.size and source.is_true_stretch(source.products, lane, stretch)
     })
@@ -136,7 +142,8 @@ pub spec fn are_reads_true() -> Bool {
 
 // Whether this is the same source, with no more trust in it than before.
 pub spec fn Source.continues(self, before: Source) -> Bool {
-  @terms == before.terms
+  @filter == before.filter
+    and @terms == before.terms
     and @codebooks == before.codebooks
     and @ceilings == before.ceilings
     and @products == before.products
@@ -146,10 +153,14 @@ pub spec fn Source.continues(self, before: Source) -> Bool {
 pub fn Source.open(
   reader: Reader,
   segment: Segment,
+  filter: [Check],
   terms: [Term],
   products: ProofOnly<List<Product>>,
 ) -> Source {
-  claim if succeeds { result.terms == terms and result.products == products }
+  claim if succeeds {
+    result.filter == filter and result.terms == terms and result.products == products
+  }
+
   claim if succeeds and result.is_true_start(products) { result.is_faithful }
   claim if succeeds and result.is_faithful {
     every row, product in products { is_unseen(product, row, terms, result.frontiers) }
@@ -162,6 +173,7 @@ pub fn Source.open(
   ceilings =
     List.filled_by(terms.size, at => i128(points_for(terms[at].weight, lanes[at].best_value())))
   var source = Source {
+    filter: copy filter,
     terms: copy terms,
     codebooks: lanes.map(lane => copy lane.index.codebook),
     lanes,
@@ -285,4 +297,18 @@ pub fn Source.fetch(edit self, reader: Reader, row: Int) -> Scored {
   }
 
   Scored { id, score }
+}
+
+// Whether only a lookup can tell that a row passes the filter.
+pub fn Source.needs_lookups(self) -> Bool { not @filter.is_empty() }
+
+// Does the same as `fetch`, but returns none if the row fails the filter.
+pub fn Source.fetch_match(edit self, reader: Reader, row: Int) -> Scored? {
+  scored = @fetch(reader, row)
+  is_match = @filter.all(check => match check.field {
+    :id => check.allowed.has(scored.id)
+    :measure(column) => check.allowed.has(@cursor.value(column))
+  })
+
+  if is_match { scored } else { none }
 }

@@ -1,7 +1,7 @@
 import random
 import system { FakeDisk }
 import ./catalog { unstated_products }
-import ./samples { any_rows, take_out, written }
+import ./samples { any_filter, any_rows, take_out, written }
 import ./scores { Weight }
 
 with Fs, Disk, FileInfo, FileControl = FakeDisk.new()
@@ -29,7 +29,8 @@ test "every read is faithful to the products that were written" (seed: u64) {
   terms = List
     .filled_by(width, column => Term { column, weight: [Weight(1), -1, 37][rng.below(3)] })
     .reversed()
-  var source = Source.open(reader, stored, terms, unstated_products())
+  filter = any_filter(edit rng, rows)
+  var source = Source.open(reader, stored, filter, terms, unstated_products())
   claim source.is_true_start(products)
   for row, product in products {
     fetched = source.fetch(reader, row)

@@ -126,18 +126,18 @@ proof fn narrowing_keeps_fit(view: View, lane: Int, mark: Scored, span: Span, na
   marking_changes_one_lane(view, lane, mark)
 }
 
-// The record is of a live product. It has its exact score, or else a span that fits.
-spec fn View.agrees_with(self, record: Record) -> Bool {
-  @product.is_live
+// The record is of a matching product. It has its exact score, or else a span that fits.
+spec fn View.agrees_with(self, record: Record, filter: [Check]) -> Bool {
+  @product.is_match(filter)
     and (record.id is none or record.id == @product.id)
     and (record.span.floor == @product.score(@terms) == record.span.ceiling
       or (record.id is none and @fits(record.span)))
 }
 
-// The row is dead or has a record, or else the bound for those that were dismissed covers it.
+// The row is no match or has a record, or else the bound for those that were dismissed covers it.
 spec fn is_accounted_for(standings: Standings, source: Source, row: Int) -> Bool {
   source.products.get(row) is some(product)
-    and (not product.is_live
+    and (not product.is_match(source.filter)
       or standings.record(row) is not none
       or Place { id: row, score: product.score(source.terms) }.is_within(standings.best_dismissed))
 }
