@@ -90,15 +90,16 @@ pub fn Search.new(
 // Takes the lower bounds of the leaders everywhere else.
 pub fn Search.set_outsiders(edit self, take floors: List<i128>) { @standings.set_outsiders(floors) }
 
-fn Search.reads(self) -> Int { @source.lanes.sum(lane => lane.depth) }
+fn Search.reads(self) -> Int { @source.lanes.sum(lane => lane.reads()) }
 
-// Returns the best place that a product could have if no lane has shown it, or none if there's no
+// Returns the best place that a match could have if no lane has shown it, or none if there's no
 // such product. To reach that score it has to match every lane's frontier, so its row comes after
 // theirs. That lets a query stop in the middle of a long run of ties.
 pub fn Search.unseen_bound(self) -> Scored? {
   claim if @source.is_faithful {
     every row, product in @source.products {
-      if is_unseen(product, row, @source.terms, @source.frontiers) {
+      if product.is_match(@source.filter)
+          and is_unseen(product, row, @source.terms, @source.frontiers) {
         Place { id: row, score: product.score(@source.terms) }.is_within(result)
       }
     }
@@ -108,7 +109,8 @@ pub fn Search.unseen_bound(self) -> Scored? {
   var bound = Scored { id: 0, score: 0 }
   for lane, frontier in @source.frontiers {
     invariant every row, product in @source.products {
-      if is_unseen(product, row, @source.terms, @source.frontiers) {
+      if product.is_match(@source.filter)
+          and is_unseen(product, row, @source.terms, @source.frontiers) {
         Place { id: row, score: product.score(@source.terms[..lane]) }.is_within(bound)
       }
     }
@@ -196,9 +198,9 @@ fn Search.promising_leader(self, unseen: Scored) -> Int? {
 
 // Reads this many of a lane's entries, unless fewer are enough to shut out the unseen products.
 fn Search.read_entries(edit self, reader: Reader, lane: Int, entries: Int) {
-  end = @source.lanes[lane].depth + min(entries, @source.lanes[lane].entries_left())
-  while @source.lanes[lane].depth < end and @has_unseen_threat() {
-    stretch = @source.next_stretch(reader, lane, end - @source.lanes[lane].depth)
+  end = @source.lanes[lane].reads() + min(entries, @source.lanes[lane].entries_left())
+  while @source.lanes[lane].reads() < end and @has_unseen_threat() {
+    stretch = @source.next_stretch(reader, lane, end - @source.lanes[lane].reads())
     @sift(lane, stretch)
     @read_survivors(reader, lane, stretch)
   }
@@ -234,7 +236,9 @@ fn Search.drop_losers(edit self, lane: Int, stretch: Stretch, loss: i128) {
   claim every at in @survivors { stretch.from <= at < stretch.to }
   claim if @source.is_faithful {
     every at in stretch.from..stretch.to {
-      @survivors.has(at) or @source.product_at(lane, at).score(@source.terms) < loss
+      @survivors.has(at)
+        or not @source.is_match_at(lane, at)
+        or @source.product_at(lane, at).score(@source.terms) < loss
     }
   }
 
@@ -245,7 +249,7 @@ fn Search.drop_losers(edit self, lane: Int, stretch: Stretch, loss: i128) {
 
   // A product whose deficits in the other lanes are over the allowance scores less than `loss`.
   prove every at in from..to {
-    if @source.is_faithful {
+    if @source.is_faithful and @source.is_match_at(lane, at) {
       deficit = deficit_of(@source, @source.product_at(lane, at), lane, @source.terms.size)
       deficit >= 0
         and (deficit <= allowance or @source.product_at(lane, at).score(@source.terms) < loss)
@@ -261,7 +265,9 @@ fn Search.drop_losers(edit self, lane: Int, stretch: Stretch, loss: i128) {
     invariant @sieve.size() == to - from and @sieve.too_much() > allowance
     invariant if @source.is_faithful {
       every at in from..to {
-        @sieve.counted(at - from) <= deficit_of(@source, @source.product_at(lane, at), lane, other)
+        not @source.is_match_at(lane, at)
+          or @sieve.counted(at - from)
+            <= deficit_of(@source, @source.product_at(lane, at), lane, other)
       }
     }
 

@@ -4,6 +4,7 @@
 // A run of equal values is either inside one page, or has pages to itself. That lets it be read by
 // rising row from either end of the index.
 import bytes { Bytes }
+import ./number_set { NumberSet }
 import ./ordering { sort_positions }
 import ./packed { Packed, Packing, first_where }
 import ./page_file { Damaged, Link, Reader, Writer, seal_bytes }
@@ -96,6 +97,24 @@ pub fn Index.page_count(self) -> Size { @lows.size }
 
 // In entries.
 pub fn Index.size(self) -> Int { @starts.get(@page_count()) }
+
+// Returns where the entries that have these values are. It only reads the pages in which a range
+// starts or ends.
+pub fn Index.positions_of(self, reader: Reader, values: NumberSet) -> NumberSet {
+  values.positions_in(@size(), edges => @count_below(reader, edges))
+}
+
+fn Index.count_below(self, reader: Reader, values: [Int]) -> List<Int> {
+  var page = Page.empty(), loaded: Int? = none
+  values.map(value => {
+    number = @highs.count_below(value)
+    start = @starts.get(number)
+    if number == @page_count() or @lows.get(number) >= value { return start }
+    if loaded != number { page.load(reader, self, number) }
+    loaded = number
+    start + first_where(0, page.size, at => page.value(at) >= value)
+  })
+}
 
 // A page as it was read. The next one is read into the same memory.
 pub type Page {

@@ -281,7 +281,7 @@ test "conditions that contradict each other leave no winner and no bound" with s
   with_mall(() => {
     query = "mall top price=1 --where price=..2999 --where price=3000.."
     expect output_of("{query} --brief") == ""
-    expect output_of(query).starts_with("bound unseen none\nbound seen none\nwork ")
+    expect output_of(query).starts_with("bound unseen none\nbound seen none\nwork reads=0/9 ")
   })
 }
 

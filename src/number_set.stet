@@ -81,3 +81,26 @@ pub fn NumberSet.complement(self) -> NumberSet {
   gaps.push(Range { low, high: Int.max_value() })
   NumberSet { ranges: gaps }
 }
+
+// How many numbers it has.
+pub fn NumberSet.count(self) -> i128 { @ranges.sum(range => i128(range.high) - range.low + 1) }
+
+// Returns the positions that its numbers have in a sorted list of this size. `count_below` is given
+// some rising numbers, and says how many in the list are below each.
+pub fn NumberSet.positions_in<E>(
+  self,
+  size: Int,
+  count_below: fn([Int]) -> List<Int> fails E,
+) -> NumberSet {
+  var edges = List<Int>()
+  for range in @ranges {
+    edges.push(range.low)
+    if range.high < Int.max_value() { edges.push(range.high + 1) }
+  }
+
+  counts = count_below(edges) + [size]
+  NumberSet.of(List.filled_by(@ranges.size, at => Range {
+    low: counts[2 * at],
+    high: counts[2 * at + 1] - 1,
+  }))
+}

@@ -2,6 +2,7 @@ import random
 import system { FakeDisk }
 import ./catalog { Product }
 import ./editor { Editor }
+import ./number_set { NumberSet }
 import ./samples {
   Clause, any_clauses, any_edited_store, any_rows, conditions_for, matching, score_all,
 }
@@ -138,6 +139,16 @@ test "a long run of ties is cut short, whatever the weight's sign" {
   shop = shop_with(List.filled_by(200, id => [id, id % 2, 0, 0].list()))
   report = top(shop, [], [Term { measure: "rating", weight: each(1, -1, 0) }], 5, 10)
   expect report.reads == 5 and report.lookups == 0 and report.entries == 200
+}
+
+fn condition(name: Str, set: Str) -> Condition {
+  Condition { name, allowed: NumberSet.parse(set) else panic("the set is well formed") }
+}
+
+test "a weighed index is only read where its values pass the filter" {
+  shop = shop_with(List.filled_by(900, id => [id, id, 0, 0].list()))
+  terms = [Term { measure: "rating", weight: each(1, -1) }]
+  expect top(shop, [condition("rating", "50,200..700,800..801")], terms, 5, 10).reads == 5
 }
 
 // Products that all score 400, and that only a long search can tell apart.

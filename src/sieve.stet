@@ -63,7 +63,9 @@ pub spec fn are_deficits_fair(
   best: Int,
 ) -> Bool {
   every code: u8, value: Int {
-    if codebook.covers(code, value) { deficits[code / 4] <= best - Int(weight) * value }
+    if codebook.covers(code, value) and Int(weight) * value <= best {
+      deficits[code / 4] <= best - Int(weight) * value
+    }
   }
 }
 
@@ -90,12 +92,16 @@ pub fn Sieve.add_measure(edit self, codebook: Codebook, weight: Weight, best: i1
   var exact = [i128(0); 64]
   for top in 0..64 {
     invariant every code: u8, value: Int {
-      if codebook.is_in_order() and code / 4 < top and codebook.covers(code, value) {
+      if codebook.is_in_order()
+          and code / 4 < top
+          and codebook.covers(code, value)
+          and Int(weight) * value <= best {
         exact[code / 4] <= best - Int(weight) * value
       }
     }
 
-    exact[top] = best - span_of(codebook, weight, 4 * top, 4 * top + 3).ceiling
+    // A code's range may reach past the best value that a filter allows.
+    exact[top] = max(best - span_of(codebook, weight, 4 * top, 4 * top + 3).ceiling, 0)
   }
 
   @meshes.push(Mesh { exact })

@@ -31,9 +31,10 @@ pub type Source {
   claim @lanes.size == @terms.size and @codebooks.size == @terms.size
   claim @ceilings.size == @terms.size and @frontiers.size == @terms.size
   claim if @is_faithful { @is_true_segment(@products) }
-  claim if @is_faithful and @is_exhausted { has_seen_all(@products, @terms, @frontiers) }
+  claim if @is_faithful and @is_exhausted { has_seen_all(@products, @filter, @terms, @frontiers) }
 
-// The rows are in order of identifier, just the right ones are dead, and none is over a ceiling.
+// The rows are in order of identifier, just the right ones are dead, and no match is over a
+// ceiling.
 pub spec fn Source.is_true_segment(self, products: [Product]) -> Bool {
   products.size == @cursor.products.size
     and (every row in 0..products.size {
@@ -45,7 +46,8 @@ pub spec fn Source.is_true_segment(self, products: [Product]) -> Bool {
     and (every codebook in @codebooks { codebook.is_in_order() })
     and @ceilings.size == @terms.size
     and every product in products {
-      every lane, term in @terms { product.points(term) <= @ceilings[lane] }
+      not product.is_match(@filter)
+        or every lane, term in @terms { product.points(term) <= @ceilings[lane] }
     }
 }
 
@@ -59,10 +61,17 @@ pub spec fn is_unseen(product: Product, row: Int, terms: [Term], frontiers: [Sco
     and every lane, term in terms { is_unread(product, row, term, frontiers[lane]) }
 }
 
-pub spec fn has_seen_all(products: [Product], terms: [Term], frontiers: [Scored]) -> Bool {
+pub spec fn has_seen_all(
+  products: [Product],
+  filter: [Check],
+  terms: [Term],
+  frontiers: [Scored],
+) -> Bool {
   opaque
 
-  every row, product in products { not is_unseen(product, row, terms, frontiers) }
+  every row, product in products {
+    not (product.is_match(filter) and is_unseen(product, row, terms, frontiers))
+  }
 }
 
 // The entry at a position in the lane's page.
@@ -77,6 +86,10 @@ pub spec fn Source.product(self, row: Int) -> Product {
 
 // The product that an entry is for.
 pub spec fn Source.product_at(self, lane: Int, at: Int) -> Product { @product(@entry(lane, at).id) }
+
+pub spec fn Source.is_match_at(self, lane: Int, at: Int) -> Bool {
+  @product_at(lane, at).is_match(@filter)
+}
 
 // The code that the entry has for another term's measure.
 pub spec fn Source.code(self, lane: Int, at: Int, other: Int) -> u8 {
@@ -95,23 +108,27 @@ pub spec fn Source.is_true_entry(self, products: [Product], lane: Int, at: Int) 
     }
 }
 
-// The entries are true, and none has more points than the best one. They skip no row that's unread.
+// The entries are true, and none has more points than the best one. They skip no unread match.
 pub spec fn Source.is_true_stretch(self, products: [Product], lane: Int, stretch: Stretch) -> Bool {
   every at in stretch.from..stretch.to {
     @is_true_entry(products, lane, at)
       and @entry(lane, at).score <= @entry(lane, stretch.best()).score
       and every row, product in products {
-        not is_unread(product, row, @terms[lane], @frontiers[lane])
+        not product.is_match(@filter)
+          or not is_unread(product, row, @terms[lane], @frontiers[lane])
           or @entry(lane, at).beats(Place { id: row, score: product.points(@terms[lane]) })
           or any shown in stretch.from..stretch.to { @entry(lane, shown).id == row }
       }
   }
 }
 
-// The source has just been opened on these products, and has seen none of them.
+// The source has just been opened on these products, and has seen none that match.
 pub spec fn Source.is_true_start(self, products: [Product]) -> Bool {
   @is_true_segment(products)
-    and every row, product in products { is_unseen(product, row, @terms, @frontiers) }
+    and (not @is_exhausted or has_seen_all(products, @filter, @terms, @frontiers))
+    and every row, product in products {
+      not product.is_match(@filter) or is_unseen(product, row, @terms, @frontiers)
+    }
 }
 
 // The row that was looked up last has this product's values.
@@ -134,7 +151,8 @@ pub spec fn are_reads_true() -> Bool {
       0 <= lane < source.terms.size and source.is_true_stretch(source.products, lane, stretch)
     })
     and (every Source.advance_past(source, _, _, _) returned _ {
-      not source.is_exhausted or has_seen_all(source.products, source.terms, source.frontiers)
+      not source.is_exhausted
+        or has_seen_all(source.products, source.filter, source.terms, source.frontiers)
     })
     and (every Source.fetch_id(source, _, row) returned id { source.products.get(row)?.id == id })
     and every Source.fetch(source, _, row) returned _ { source.is_true_lookup(source.product(row)) }
@@ -163,19 +181,31 @@ pub fn Source.open(
 
   claim if succeeds and result.is_true_start(products) { result.is_faithful }
   claim if succeeds and result.is_faithful {
-    every row, product in products { is_unseen(product, row, terms, result.frontiers) }
+    every row, product in products {
+      not product.is_match(filter) or is_unseen(product, row, terms, result.frontiers)
+    }
   }
 
   lanes = terms.map(term => {
-    segment.lane(reader, term.column, if term.weight > 0 { :highest_first } else { :lowest_first })
+    var lane = segment.lane(
+      reader,
+      term.column,
+      if term.weight > 0 { :highest_first } else { :lowest_first },
+    )
+    if filter.first_where(check => check.field == :measure(term.column)) is some(check) {
+      lane.keep_to(reader, lane.index.positions_of(reader, check.allowed))
+    }
+
+    lane
   })
 
   ceilings =
-    List.filled_by(terms.size, at => i128(points_for(terms[at].weight, lanes[at].best_value())))
+    List.filled_by(terms.size, at => i128(points_for(terms[at].weight, lanes[at].best_value)))
   var source = Source {
     filter: copy filter,
     terms: copy terms,
     codebooks: lanes.map(lane => copy lane.index.codebook),
+    is_exhausted: lanes.any(lane => lane.entries_left() == 0),
     lanes,
     frontiers: ceilings.map(score => Scored { id: -1, score }),
     ceilings,
@@ -229,9 +259,10 @@ pub fn Source.advance_past(edit self, lane: Int, stretch: Stretch, at: Int) {
   @lanes[lane].advance_past(stretch, at)
   if @lanes[lane].entries_left() == 0 { @is_exhausted = true }
 
-  // A lane lists every row.
-  @is_faithful =
-    proof_only(@is_faithful and (not @is_exhausted or has_seen_all(@products, @terms, @frontiers)))
+  // A lane lists every row that matches.
+  @is_faithful = proof_only(
+    @is_faithful and (not @is_exhausted or has_seen_all(@products, @filter, @terms, @frontiers))
+  )
 }
 
 pub inline fn Source.entry_at(self, lane: Int, at: Int) -> Scored {

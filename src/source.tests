@@ -45,5 +45,5 @@ test "every read is faithful to the products that were written" (seed: u64) {
     source.advance_past(lane, stretch, stretch.from + rng.below(stretch.to - stretch.from))
   }
 
-  claim has_seen_all(products, terms, source.frontiers)
+  claim has_seen_all(products, filter, terms, source.frontiers)
 }
