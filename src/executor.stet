@@ -2,7 +2,8 @@
 // stops at the first entry after which nothing could displace its leaders.
 //
 // An entry gives one of a product's values exactly, and a range for each of the others. The product
-// is then partly seen, until other lanes or a lookup give the rest.
+// is then partly seen, until other lanes or a lookup give the rest. If a filter leaves only a few
+// candidates, they're all looked up instead.
 part proofs/executor
 
 import ./answer { Count }
@@ -30,6 +31,7 @@ pub type Search {
   marks: List<Scored>,  // The last entry that was examined in each lane.
   survivors: List<Int> = [],
   pub readonly lookups: Size = 0,
+  has_met_all: Bool = false,  // Whether it has gone through the candidates, so that none is unseen.
 }
   claim @marks.size == @source.terms.size and @sieve.deficits().size == @source.terms.size
   claim if @source.is_faithful {
@@ -54,6 +56,7 @@ pub type Search {
       @accounts_for(row) or is_unseen(product, row, @source.terms, @source.frontiers)
     }
   }
+  claim if @has_met_all { @accounts_for_all() }
   claim every method { @source.continues(old @source) }
   // Only a false read clears the flag.
   claim every method {
@@ -96,7 +99,7 @@ fn Search.reads(self) -> Int { @source.lanes.sum(lane => lane.reads()) }
 // such product. To reach that score it has to match every lane's frontier, so its row comes after
 // theirs. That lets a query stop in the middle of a long run of ties.
 pub fn Search.unseen_bound(self) -> Scored? {
-  claim if @source.is_faithful {
+  claim if @source.is_faithful and not @has_met_all {
     every row, product in @source.products {
       if product.is_match(@source.filter)
           and is_unseen(product, row, @source.terms, @source.frontiers) {
@@ -105,7 +108,7 @@ pub fn Search.unseen_bound(self) -> Scored? {
     }
   }
 
-  if @source.is_exhausted { return none }
+  if @source.is_exhausted or @has_met_all { return none }
   var bound = Scored { id: 0, score: 0 }
   for lane, frontier in @source.frontiers {
     invariant every row, product in @source.products {
@@ -200,14 +203,35 @@ fn Search.promising_leader(self, unseen: Scored) -> Int? {
 fn Search.read_entries(edit self, reader: Reader, lane: Int, entries: Int) {
   end = @source.lanes[lane].reads() + min(entries, @source.lanes[lane].entries_left())
   while @source.lanes[lane].reads() < end and @has_unseen_threat() {
+    if @source.screen.is_next_due(@lookups) {
+      @apply_checks(reader)
+      continue
+    }
+
     stretch = @source.next_stretch(reader, lane, end - @source.lanes[lane].reads())
     @sift(lane, stretch)
     @read_survivors(reader, lane, stretch)
   }
 }
 
-// Lists the entries, in ranking order, that could be better than a product which has already lost.
-// The bound for that one holds for all the others.
+// Applies the checks that are due. If few candidates are left, it looks them all up.
+fn Search.apply_checks(edit self, reader: Reader) {
+  @source.apply_checks(reader, @lookups)
+  if not @source.screen.has_few_candidates { return }
+  var from = 0
+  while @source.next_candidate(from) is some(row) {
+    if @standings.span_of(row) is none and not @source.is_dead(row) {
+      @meet_by_lookup(reader, row, none)
+    }
+
+    from = row + 1
+  }
+
+  @has_met_all = true
+}
+
+// Lists the candidates' entries, in ranking order, that could be better than a product which has
+// already lost. The bound for that one holds for all the others.
 fn Search.sift(edit self, lane: Int, stretch: Stretch) {
   proved require @can_trust_stretch(lane, stretch)
   claim @source == old @source and @has_sifted(lane, stretch, 0)
@@ -221,6 +245,11 @@ fn Search.sift(edit self, lane: Int, stretch: Stretch) {
 
       @survivors.push(at)
     }
+  }
+
+  if not @source.filter.is_empty() {
+    page = @source.lanes[lane].page
+    @survivors.retain(at => @source.screen.is_candidate(page.row(at)))
   }
 
   prove @has_sifted(lane, stretch, 0)
@@ -419,20 +448,21 @@ fn Search.examine(edit self, reader: Reader, lane: Int, at: Int, span: Span) {
 // Only a row that's known to match gets a span, so no other can raise the cutoff.
 inline fn Search.meet(edit self, reader: Reader, row: Int, span: Span) {
   upper = Scored { id: row, score: span.ceiling }
-  if not @source.needs_lookups() {
+  if not @source.screen.needs_lookups() {
     @standings.meet(row, span)
   } else if @standings.beats_cutoff(upper) {
-    @meet_by_lookup(reader, row)
+    @meet_by_lookup(reader, row, span)
   } else {
     @standings.dismiss(upper)
   }
 }
 
-// Takes up a live row that has no span, if it passes the filter.
-fn Search.meet_by_lookup(edit self, reader: Reader, row: Int) {
+// Takes up a live row that has no span, if it passes the filter. One that's met by its entry's span
+// keeps a record even if it turns out to lose, so that the next lane doesn't look it up again.
+fn Search.meet_by_lookup(edit self, reader: Reader, row: Int, span: Span?) {
   @lookups += 1
   product = @source.fetch_match(reader, row) else return
-  @standings.meet(row, Span { floor: product.score, ceiling: product.score })
+  @standings.meet(row, span else Span { floor: product.score, ceiling: product.score })
   if @standings.span_of(row) is not none { @standings.settle(row, product) }
 }
 
@@ -511,7 +541,7 @@ fn Search.findings(edit self, reader: Reader) -> Findings {
     winners: take outcome.leaders,
     unseen_bound,
     seen_bound,
-    reads: @reads(),
+    reads: @reads() + @source.screen.reads,
     lookups: @lookups,
     is_faithful: @source.is_faithful,
   }

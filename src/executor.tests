@@ -3,7 +3,7 @@ import system { FakeDisk }
 import ./index { PageEntries }
 import ./race { Race }
 import ./rows { Rows }
-import ./samples { any_rows, score_all, take_out, written }
+import ./samples { any_filter, any_rows, score_all, take_out, written }
 import ./scores { Weight }
 
 with Fs, Disk, FileInfo, FileControl = FakeDisk.new()
@@ -68,10 +68,13 @@ fn Catalog.expect_right(self, count: Count, cost: LookupCost) {
   }
 }
 
-// Reads an entry and examines it, whatever is known of its row.
+// Reads an entry and examines it, whatever is known of its score.
 fn Search.read_one(edit self, reader: Reader, lane: Int) {
   stretch = @source.next_stretch(reader, lane, 1)
-  @examine(reader, lane, stretch.from, @span_at(lane, stretch.from))
+  if @source.screen.is_candidate(@source.entry_at(lane, stretch.from).id) {
+    @examine(reader, lane, stretch.from, @span_at(lane, stretch.from))
+  }
+
   @advance_past(lane, stretch, stretch.from)
 }
 
@@ -88,10 +91,13 @@ fn Catalog.expect_no_needless_read(
   count: Count,
   edit rng: random.Rng,
   outsiders: [i128] = [],
+  lookups_so_far: Size = 0,
 ) {
-  var fast = @start(count), plain = @start(count)
+  var fast = @start(count)
   fast.set_outsiders(outsiders)
-  plain.set_outsiders(outsiders)
+  fast.lookups = lookups_so_far
+  fast.apply_checks(@reader)
+  var plain = copy fast
   while plain.has_unseen_threat() {
     (lane, entries) = (rng.below(@weights.size), [1, 5, 100][rng.below(3)])
     fast.read_entries(@reader, lane, entries)
@@ -130,6 +136,18 @@ test "dead rows and other segments' leaders cause no needless read" (seed: u64) 
   outsiders = catalog.move_some_out(edit rng)
   for count in [1, 2 + rng.below(40)] {
     catalog.expect_no_needless_read(count, edit rng, outsiders)
+  }
+}
+
+test "a filter causes no needless read, whether its checks are pending or applied" (seed: u64) {
+  var rng = random.new(seed), catalog = any_catalog(edit rng)
+  catalog.filter = any_filter(edit rng, catalog.rows)
+  outsiders = catalog.move_some_out(edit rng).first_items(rng.below(10))
+  for count in [1, 2 + rng.below(40)] {
+    catalog.expect_no_needless_read(count, edit rng, outsiders, lookups_so_far: 1_000_000)
+
+    // With more rows, a check could come due on the way, and the plain version never applies one.
+    if catalog.rows.size() <= 500 { catalog.expect_no_needless_read(count, edit rng, outsiders) }
   }
 }
 

@@ -8,6 +8,7 @@ import ./number_set { NumberSet }
 import ./ordering { sort_positions }
 import ./packed { Packed, Packing, first_where }
 import ./page_file { Damaged, Link, Reader, Writer, seal_bytes }
+import ./row_mask { RowMask }
 import ./sketch { CodeGrid, Codebook }
 
 // The most entries in a page.
@@ -114,6 +115,27 @@ fn Index.count_below(self, reader: Reader, values: [Int]) -> List<Int> {
     loaded = number
     start + first_where(0, page.size, at => page.value(at) >= value)
   })
+}
+
+// Returns the rows of the entries at these positions.
+pub fn Index.rows_at(self, reader: Reader, positions: NumberSet) -> RowMask {
+  var rows = RowMask.new(@size()), page = Page.empty(), start = 0
+  for range in positions.ranges {
+    var from = range.low
+    while from <= range.high {
+      if from >= start + page.size {
+        number = @starts.count_below(from + 1) - 1
+        page.load(reader, self, number)
+        start = @starts.get(number)
+      }
+
+      to = min(range.high + 1, start + page.size)
+      for at in from - start..to - start { rows.add(page.row(at)) }
+      from = to
+    }
+  }
+
+  rows
 }
 
 // A page as it was read. The next one is read into the same memory.

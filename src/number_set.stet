@@ -82,6 +82,12 @@ pub fn NumberSet.complement(self) -> NumberSet {
   NumberSet { ranges: gaps }
 }
 
+// Returns the other positions in a list of this size.
+pub fn NumberSet.others_below(self, size: Int) -> NumberSet {
+  outside = [Range { low: Int.min_value(), high: -1 }, Range { low: size, high: Int.max_value() }]
+  NumberSet.of(@ranges + outside).complement()
+}
+
 // How many numbers it has.
 pub fn NumberSet.count(self) -> i128 { @ranges.sum(range => i128(range.high) - range.low + 1) }
 

@@ -203,7 +203,7 @@ fn lowest_ids(
   claim if succeeds and are_reads_true() { result.is_faithful }
 
   var source = Source.open(reader, stored, filter, [], products)
-  var winners = List<Scored>(), row = 0, lookups = 0
+  var winners = List<Scored>(), row = 0, reads = 0, lookups = 0
   while row < source.size() and winners.size < count {
     invariant if are_reads_true() { source.is_faithful }
     invariant if source.is_faithful {
@@ -219,8 +219,12 @@ fn lowest_ids(
             and every later in row..products.size { last.id < products[later].id }))
     }
 
+    source.apply_checks(reader, lookups)
+    row = source.next_candidate(row) else source.size()
+    if row == source.size() { break }
+    reads += 1
     if not source.is_dead(row) {
-      lookups += Int(source.needs_lookups())
+      lookups += Int(source.screen.needs_lookups())
       if source.fetch_match(reader, row) is some(product) { winners.push(product) }
     }
 
@@ -228,5 +232,11 @@ fn lowest_ids(
   }
 
   unseen_bound: Scored? = if row < source.size() { winners[count - 1] } else { none }
-  Findings { winners, unseen_bound, reads: row, lookups, is_faithful: source.is_faithful }
+  Findings {
+    winners,
+    unseen_bound,
+    reads: reads + source.screen.reads,
+    lookups,
+    is_faithful: source.is_faithful,
+  }
 }

@@ -33,7 +33,7 @@ fn expect_right(
     .filled_by(weights.size, at => Term { measure: measures[at], weight: weights[at] })
     .reversed()
   report = top(shop, conditions_for(clauses, measures), terms, count, cost)
-  expect report.reads <= report.entries
+  expect report.reads <= report.entries and report.lookups <= shop.manifest.row_count()
   (answer, ranking) = (report.answer, score_all(matching(lines, clauses), weights))
   expect answer.winners == ranking.first_items(count)
 
@@ -149,6 +149,43 @@ test "a weighed index is only read where its values pass the filter" {
   shop = shop_with(List.filled_by(900, id => [id, id, 0, 0].list()))
   terms = [Term { measure: "rating", weight: each(1, -1) }]
   expect top(shop, [condition("rating", "50,200..700,800..801")], terms, 5, 10).reads == 5
+}
+
+// Every product scores 4,000 by the first two measures. A thousand have no discount, and the others
+// have one of 100.
+fn large_shop() -> Snapshot {
+  store.create("shop", names, 64)
+  var editor = Editor.open("shop")
+  lines = List.filled_by(
+    4000,
+    at => [3 * at, at, 4000 - at, if at < 1000 { 0 } else { 1 + at % 100 }].list(),
+  )
+  editor.put(names, Rows.of_lines(3, lines))
+  Snapshot.open("shop")
+}
+
+fn work_for(shop: Snapshot, conditions: [Condition], weights: [Weight]) -> (Size, Size) {
+  terms = List.filled_by(weights.size, at => Term { measure: names[at], weight: weights[at] })
+  report = top(shop, conditions, terms, 5, 20)
+  (report.reads, report.lookups)
+}
+
+test "if few products pass one condition, only they are read and looked up" {
+  shop = large_shop()
+  conditions = [condition("rating", "500.."), condition("discount", "7")]
+  expect work_for(shop, conditions, [1, 1]) == (30, 30)
+  expect work_for(shop, conditions, [0]) == (35, 5)
+  expect work_for(shop, [condition("discount", "101")], [1, 1]) == (0, 0)
+  expect work_for(shop, [condition("discount", "7")], [0, 0, 1]) == (5, 5)
+}
+
+test "a condition that most products pass is only tried on those that could win" {
+  expect work_for(large_shop(), [condition("discount", "99").negated()], [1]) == (6, 6)
+}
+
+test "a condition's index takes the place of lookups that keep failing" {
+  (reads, lookups) = work_for(large_shop(), [condition("discount", "1..")], [each(-1, 0)])
+  expect 1005 <= reads <= 2005 and lookups < 600
 }
 
 // Products that all score 400, and that only a long search can tell apart.

@@ -10,6 +10,7 @@ import ./lane { Lane, Stretch }
 import ./page_file { Reader }
 import ./products { Cursor }
 import ./scores { Id, Place, Scored, Term, points_for }
+import ./screen { Failures, Screen }
 import ./segment { DeadRows, Segment, carried_list }
 import ./sketch { Codebook }
 
@@ -19,9 +20,10 @@ pub type Source {
   pub readonly terms: List<Term>,
   pub readonly lanes: List<Lane>,
   pub readonly codebooks: List<Codebook>,
-  pub readonly ceilings: List<i128>,  // Each lane's best points.
-  pub readonly frontiers: List<Scored>,  // The last entry that was read from each.
+  pub readonly ceilings: List<i128>,        // Each lane's best points.
+  pub readonly frontiers: List<Scored>,     // The last entry that was read from each.
   pub readonly is_exhausted: Bool = false,  // Whether a lane has been read to its end.
+  pub readonly screen: Screen,
   code_lists: List<List<u8>>,  // Each term's codes by row, unless the lanes carry them.
   dead: DeadRows,
   cursor: Cursor,
@@ -186,16 +188,14 @@ pub fn Source.open(
     }
   }
 
+  screen = Screen.open(reader, segment, filter, terms)
   lanes = terms.map(term => {
     var lane = segment.lane(
       reader,
       term.column,
       if term.weight > 0 { :highest_first } else { :lowest_first },
     )
-    if filter.first_where(check => check.field == :measure(term.column)) is some(check) {
-      lane.keep_to(reader, lane.index.positions_of(reader, check.allowed))
-    }
-
+    if screen.positions_in(term.column) is some(positions) { lane.keep_to(reader, positions) }
     lane
   })
 
@@ -209,6 +209,7 @@ pub fn Source.open(
     lanes,
     frontiers: ceilings.map(score => Scored { id: -1, score }),
     ceilings,
+    screen,
     code_lists: terms.filter_map(
       term => reader.read_record(try segment.code_lists.get(term.column))
     ),
@@ -330,9 +331,6 @@ pub fn Source.fetch(edit self, reader: Reader, row: Int) -> Scored {
   Scored { id, score }
 }
 
-// Whether only a lookup can tell that a row passes the filter.
-pub fn Source.needs_lookups(self) -> Bool { not @filter.is_empty() }
-
 // Does the same as `fetch`, but returns none if the row fails the filter.
 pub fn Source.fetch_match(edit self, reader: Reader, row: Int) -> Scored? {
   scored = @fetch(reader, row)
@@ -341,5 +339,23 @@ pub fn Source.fetch_match(edit self, reader: Reader, row: Int) -> Scored? {
     :measure(column) => check.allowed.has(@cursor.value(column))
   })
 
-  if is_match { scored } else { none }
+  if is_match { return scored }
+  @screen.rule_out(row)
+  none
+}
+
+// Applies each of the filter's checks that's due after this many lookups.
+pub fn Source.apply_checks(edit self, reader: Reader, lookups: Int) {
+  while @screen.is_next_due(lookups) { @screen.apply_next(@read_failures(reader)) }
+}
+
+fn Source.read_failures(self, reader: Reader) -> Failures { @screen.read_failures(reader) }
+
+// Returns the first candidate from this row on.
+pub fn Source.next_candidate(self, from: Int) -> Int? {
+  for row in from..@size() {
+    if @screen.is_candidate(row) { return row }
+  }
+
+  none
 }

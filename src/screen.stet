@@ -1,0 +1,126 @@
+// Keeps track of which of a segment's rows could still pass a filter. Those are its *candidates*.
+//
+// A check is *pending* at first, and a row has to be looked up to try it. That's cheapest if most
+// rows pass. A check can also be *applied* to all the rows at once, from its measure's index.
+// That's done straight away if few rows pass it, and otherwise once the lookups have cost as much.
+import ./catalog { Product }
+import ./filter { Check }
+import ./index { Index }
+import ./number_set { NumberSet }
+import ./page_file { Reader }
+import ./products { Products }
+import ./row_mask { RowMask }
+import ./scores { Term }
+import ./segment { Segment }
+
+// Taking just the rows of this many entries is about as slow as one lookup.
+const entries_per_lookup = 256
+
+// This many lookups take too little time to be worth saving.
+const free_lookups = 512
+
+// Where the rows that pass a check are listed.
+type Listing = entries(Index, positions: NumberSet) | ids
+
+data Pending {
+  check: Check,
+  listing: Listing,
+  passing: Int,  // No more rows pass it than this.
+  due: Int,      // It's applied after this many lookups.
+}
+
+pub type Screen {
+  products: Products,
+  pending: List<Pending>,  // The next one to apply is last.
+  ruled_out: RowMask,
+  pub readonly has_few_candidates: Bool = false,
+  pub readonly reads: Int = 0,
+}
+
+// Whether the product is a candidate, and passes the pending checks.
+pub spec fn Screen.lets_through(self, row: Int, product: Product) -> Bool {
+  not @ruled_out.holds(row) and every waiting in @pending { waiting.check.is_passed_by(product) }
+}
+
+// The fewer rows match, the deeper a search has to read to find them. Up to about this many, it's
+// quicker to look them all up.
+fn few_rows(size: Size) -> Int { 4 * size.isqrt() }
+
+pub fn Screen.open(reader: Reader, segment: Segment, filter: [Check], terms: [Term]) -> Screen {
+  var pending = filter.map(check => plan(reader, segment, check, terms))
+  pending.sort_by(waiting => (-waiting.due, -waiting.passing))
+  Screen {
+    products: segment.products,
+    pending,
+    ruled_out: RowMask.new(if filter.is_empty() { 0 } else { segment.size() }),
+  }
+}
+
+fn plan(reader: Reader, segment: Segment, check: Check, terms: [Term]) -> Pending {
+  size = segment.size()
+  :measure(column) = check.field
+    else return Pending { check, listing: :ids, passing: size, due: Int.max_value() }
+
+  index = Index.read_from(reader, segment.indexes[column])
+  positions = index.positions_of(reader, check.allowed)
+  passing = Int(positions.count())
+
+  // If nothing else is weighed, the search only comes to rows that pass, and the best come first.
+  is_ranked = terms is [term] and term.column == column
+  due = if passing <= few_rows(size) and not is_ranked {
+    0
+  } else {
+    free_lookups + min(passing, size - passing) / entries_per_lookup
+  }
+
+  Pending { check, listing: :entries(index, positions), passing, due }
+}
+
+// Where the entries that pass are in a measure's index, if a check of that measure is pending.
+pub fn Screen.positions_in(self, column: Int) -> NumberSet? {
+  waiting = try @pending.first_where(each => each.check.field == :measure(column))
+  if waiting.listing is :entries(_, positions) { positions } else { none }
+}
+
+// Whether only a lookup can tell that a candidate passes the filter.
+pub fn Screen.needs_lookups(self) -> Bool { not @pending.is_empty() }
+
+pub inline fn Screen.is_candidate(self, row: Int) -> Bool { not @ruled_out.has(row) }
+
+pub fn Screen.rule_out(edit self, row: Int) { @ruled_out.add(row) }
+
+// Whether the next check is worth applying, after this many lookups.
+pub fn Screen.is_next_due(self, lookups: Int) -> Bool {
+  @pending.last() is some(next) and next.due <= lookups and not @has_few_candidates
+}
+
+// The rows that fail a check, and how many entries were read to find them.
+pub data Failures { rows: RowMask, reads: Int }
+
+// Finds the rows that fail the next check.
+pub fn Screen.read_failures(self, reader: Reader) -> Failures {
+  next = @pending.last() else panic("a check is due")
+  match next.listing {
+    :entries(index, positions) => failures_in(reader, index, positions)
+    :ids => panic("identifiers are only looked up")
+  }
+}
+
+// Reads the entries that pass, or the others if they're fewer.
+fn failures_in(reader: Reader, index: Index, passing: NumberSet) -> Failures {
+  (size, count) = (index.size(), Int(passing.count()))
+  if count > size / 2 {
+    return Failures { rows: index.rows_at(reader, passing.others_below(size)), reads: size - count }
+  }
+
+  var rows = index.rows_at(reader, passing)
+  rows.invert(size)
+  Failures { rows, reads: count }
+}
+
+pub fn Screen.apply_next(edit self, failures: Failures) {
+  @pending.pop()
+  @ruled_out.add_all(failures.rows)
+  @reads += failures.reads
+  @has_few_candidates = @products.size - @ruled_out.count() <= few_rows(@products.size)
+}
