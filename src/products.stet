@@ -3,6 +3,7 @@
 // The pages are small and all of one size, so a row is one short read away, with no tree above it.
 // Each has a slice of every packed column.
 import crc
+import ./number_set { NumberSet }
 import ./packed { Packed, Packing, first_where, padding }
 import ./page_file { Reader, Writer, seal_bytes }
 import ./rows { Rows }
@@ -123,7 +124,27 @@ inline fn Cursor.slice(self, page: Int, at: Int) -> [u8] {
 
 // Calls `found` with the row and the line of each product that has one of these rising identifiers.
 pub fn Products.find_all(self, reader: Reader, ids: Packed, found: fn(Int, [Int])) {
-  var cursor = Cursor.new(self), line = List.filled(@packings.size, 0)
+  var line = List.filled(@packings.size, 0)
+  @seek_all(reader, ids, (cursor, row, is_there) => {
+    if not is_there { return }
+    for column, edit cell in line { cell = cursor.cell(row, column) }
+    found(row, line)
+  })
+}
+
+// Returns the rows that have these identifiers.
+pub fn Products.rows_of(self, reader: Reader, ids: NumberSet) -> NumberSet {
+  ids.positions_in(@size, edges => {
+    var rows = List<Int>()
+    @seek_all(reader, Packed.of_list(edges), (_, row, _) => rows.push(row))
+    rows
+  })
+}
+
+// For each of these rising identifiers in turn, calls `visit` with how many products have a lower
+// one, and whether the next row has this one. If so, that row is in the cursor's pages.
+inline fn Products.seek_all(self, reader: Reader, ids: Packed, visit: fn(Cursor, Int, Bool)) {
+  var cursor = Cursor.new(self)
   var parts = [Part { from_page: 0, to_page: @page_count(), from_id: 0, to_id: ids.size }].list()
   while parts.pop() is some(part) {
     (pages, wanted) = (part.to_page - part.from_page, part.to_id - part.from_id)
@@ -144,9 +165,7 @@ pub fn Products.find_all(self, reader: Reader, ids: Packed, found: fn(Int, [Int]
     for at in part.from_id..part.to_id {
       id = ids.get(at)
       row = first_where(first_row, end_row, other => cursor.cell(other, 0) >= id)
-      if row == end_row or cursor.cell(row, 0) != id { continue }
-      for column, edit cell in line { cell = cursor.cell(row, column) }
-      found(row, line)
+      visit(cursor, row, row < end_row and cursor.cell(row, 0) == id)
     }
   }
 }

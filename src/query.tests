@@ -179,6 +179,13 @@ test "if few products pass one condition, only they are read and looked up" {
   expect work_for(shop, [condition("discount", "7")], [0, 0, 1]) == (5, 5)
 }
 
+test "a list or a range of identifiers leads straight to its rows" {
+  shop = large_shop()
+  expect work_for(shop, [condition("id", "..3,4,300..330,11997..")], [1, 1]) == (0, 14)
+  expect work_for(shop, [condition("id", "6000..")], [0]) == (5, 0)
+  expect work_for(shop, [condition("id", "5,11997").negated()], [1]) == (6, 6)
+}
+
 test "a condition that most products pass is only tried on those that could win" {
   expect work_for(large_shop(), [condition("discount", "99").negated()], [1]) == (6, 6)
 }

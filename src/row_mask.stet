@@ -1,4 +1,5 @@
 // A set of a segment's rows, with a bit for each.
+import ./number_set { NumberSet }
 
 pub type RowMask { words: List<u64> }
 
@@ -7,6 +8,18 @@ pub fn RowMask.new(size: Size) -> RowMask {
   claim every row: Int { not result.holds(row) }
 
   RowMask { words: List.filled(size.ceil_div(64), 0) }
+}
+
+pub fn RowMask.of(size: Size, rows: NumberSet) -> RowMask {
+  var mask = RowMask.new(size)
+  for range in rows.ranges {
+    for at in range.low / 64..=range.high / 64 {
+      (first, last) = (max(range.low - 64 * at, 0), min(range.high - 64 * at, 63))
+      mask.words[at] |= (~u64(0) <<% first) & (~u64(0) >> (63 - last))
+    }
+  }
+
+  mask
 }
 
 pub spec fn RowMask.holds(self, row: Int) -> Bool {

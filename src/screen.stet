@@ -1,8 +1,9 @@
 // Keeps track of which of a segment's rows could still pass a filter. Those are its *candidates*.
 //
 // A check is *pending* at first, and a row has to be looked up to try it. That's cheapest if most
-// rows pass. A check can also be *applied* to all the rows at once, from its measure's index.
-// That's done straight away if few rows pass it, and otherwise once the lookups have cost as much.
+// rows pass. A check can also be *applied* to all the rows at once, from its measure's index or the
+// order of the identifiers. That's done straight away if few rows pass it, and otherwise once the
+// lookups have cost as much.
 import ./catalog { Product }
 import ./filter { Check }
 import ./index { Index }
@@ -15,6 +16,9 @@ import ./segment { Segment }
 
 // Taking just the rows of this many entries is about as slow as one lookup.
 const entries_per_lookup = 256
+
+// Finding the rows in a range of identifiers is about as slow as this many lookups.
+const lookups_per_range = 2
 
 // This many lookups take too little time to be worth saving.
 const free_lookups = 512
@@ -58,9 +62,7 @@ pub fn Screen.open(reader: Reader, segment: Segment, filter: [Check], terms: [Te
 
 fn plan(reader: Reader, segment: Segment, check: Check, terms: [Term]) -> Pending {
   size = segment.size()
-  :measure(column) = check.field
-    else return Pending { check, listing: :ids, passing: size, due: Int.max_value() }
-
+  :measure(column) = check.field else return plan_for_ids(check, size)
   index = Index.read_from(reader, segment.indexes[column])
   positions = index.positions_of(reader, check.allowed)
   passing = Int(positions.count())
@@ -74,6 +76,19 @@ fn plan(reader: Reader, segment: Segment, check: Check, terms: [Term]) -> Pendin
   }
 
   Pending { check, listing: :entries(index, positions), passing, due }
+}
+
+// Counting the rows that pass would cost as much as applying the check. But no two have the same
+// identifier, so the set's own size gives limits. It's only put off if most rows are sure to pass.
+fn plan_for_ids(check: Check, size: Size) -> Pending {
+  refused = check.allowed.complement()
+  due = if refused.count() < size / 2 {
+    free_lookups + lookups_per_range * refused.ranges.size
+  } else {
+    0
+  }
+
+  Pending { check, listing: :ids, passing: Int(min(check.allowed.count(), size)), due }
 }
 
 // Where the entries that pass are in a measure's index, if a check of that measure is pending.
@@ -102,7 +117,10 @@ pub fn Screen.read_failures(self, reader: Reader) -> Failures {
   next = @pending.last() else panic("a check is due")
   match next.listing {
     :entries(index, positions) => failures_in(reader, index, positions)
-    :ids => panic("identifiers are only looked up")
+    :ids => {
+      failing = @products.rows_of(reader, next.check.allowed.complement())
+      Failures { rows: RowMask.of(@products.size, failing), reads: 0 }
+    }
   }
 }
 

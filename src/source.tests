@@ -29,7 +29,7 @@ test "every read is faithful to the products that were written" (seed: u64) {
   terms = List
     .filled_by(width, column => Term { column, weight: [Weight(1), -1, 37][rng.below(3)] })
     .reversed()
-  filter = any_filter(edit rng, rows)
+  filter: List<Check> = if each(false, true) { any_filter(edit rng, rows) } else { [] }
   var source = Source.open(reader, stored, filter, terms, unstated_products())
   claim source.is_true_start(products)
   for row, product in products {
