@@ -220,6 +220,10 @@ fn Search.apply_checks(edit self, reader: Reader) {
   if not @source.screen.has_few_candidates { return }
   var from = 0
   while @source.next_candidate(from) is some(row) {
+    invariant if @source.is_faithful {
+      every done in 0..min(from, @source.products.size) { @accounts_for(done) }
+    }
+
     if @standings.span_of(row) is none and not @source.is_dead(row) {
       @meet_by_lookup(reader, row, none)
     }
@@ -320,7 +324,7 @@ fn Search.read_survivors(edit self, reader: Reader, lane: Int, stretch: Stretch)
   others = @frontier_apart_from(lane)
   var examined = 0
   while @survivors.get(examined) is some(at) and @leaves_threat(others, lane, at) {
-    invariant @source == old @source and @has_sifted(lane, stretch, examined)
+    invariant @source.has_lanes_of(old @source) and @has_sifted(lane, stretch, examined)
 
     @examine_survivor(reader, lane, at)
     examined += 1
@@ -397,7 +401,7 @@ inline fn Search.code_span(self, lane: Int, code: u8) -> Span {
 fn Search.examine_survivor(edit self, reader: Reader, lane: Int, at: Int) {
   proved require @can_trust_entry(lane, at)
   claim @only_learned_from(old self)
-  claim if @source.is_faithful { @accounts_for(@source.entry(lane, at).id) }
+  claim if succeeds and @source.is_faithful { @accounts_for(@source.entry(lane, at).id) }
 
   span = @span_at(lane, at)
   if not (@standings.best_dismissed is some(loss) and span.ceiling < loss.score) {
@@ -409,7 +413,7 @@ fn Search.examine_survivor(edit self, reader: Reader, lane: Int, at: Int) {
 fn Search.examine(edit self, reader: Reader, lane: Int, at: Int, span: Span) {
   proved require @can_trust_entry(lane, at) and @is_span_of_entry(span, lane, at)
   claim @only_learned_from(old self)
-  claim if @source.is_faithful { @accounts_for(@source.entry(lane, at).id) }
+  claim if succeeds and @source.is_faithful { @accounts_for(@source.entry(lane, at).id) }
 
   entry = @source.entry_at(lane, at)
   if not @marks[lane].is_ahead_of(entry) { panic("a lane's entries are examined once, in order") }
@@ -438,28 +442,32 @@ fn Search.examine(edit self, reader: Reader, lane: Int, at: Int, span: Span) {
 
       @standings.narrow(row, narrower)
     }
-  } else if not @source.is_dead(row) {
-    @meet(reader, row, span)
+  } else if @source.screen.is_candidate(row) and not @source.is_dead(row) {
+    // Only a row that's known to match gets a span, so no other can raise the cutoff.
+    upper = Scored { id: row, score: span.ceiling }
+    if not @source.screen.needs_lookups() {
+      @standings.meet(row, span)
+    } else if @standings.beats_cutoff(upper) {
+      @meet_by_lookup(reader, row, span)
+    } else {
+      @standings.dismiss(upper)
+    }
   }
 
   @marks[lane] = entry
 }
 
-// Only a row that's known to match gets a span, so no other can raise the cutoff.
-inline fn Search.meet(edit self, reader: Reader, row: Int, span: Span) {
-  upper = Scored { id: row, score: span.ceiling }
-  if not @source.screen.needs_lookups() {
-    @standings.meet(row, span)
-  } else if @standings.beats_cutoff(upper) {
-    @meet_by_lookup(reader, row, span)
-  } else {
-    @standings.dismiss(upper)
-  }
-}
-
 // Takes up a live row that has no span, if it passes the filter. One that's met by its entry's span
 // keeps a record even if it turns out to lose, so that the next lane doesn't look it up again.
 fn Search.meet_by_lookup(edit self, reader: Reader, row: Int, span: Span?) {
+  proved require @is_new_and_live(row)
+  proved require if @source.is_faithful and span is some(known) {
+    @source.product(row).score(@source.terms) <= known.ceiling
+  }
+
+  claim @only_learned_from(old self)
+  claim if succeeds and @source.is_faithful { @accounts_for(row) }
+
   @lookups += 1
   product = @source.fetch_match(reader, row) else return
   @standings.meet(row, span else Span { floor: product.score, ceiling: product.score })

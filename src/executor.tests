@@ -68,13 +68,10 @@ fn Catalog.expect_right(self, count: Count, cost: LookupCost) {
   }
 }
 
-// Reads an entry and examines it, whatever is known of its score.
+// Reads an entry and examines it, whatever is known of its row.
 fn Search.read_one(edit self, reader: Reader, lane: Int) {
   stretch = @source.next_stretch(reader, lane, 1)
-  if @source.screen.is_candidate(@source.entry_at(lane, stretch.from).id) {
-    @examine(reader, lane, stretch.from, @span_at(lane, stretch.from))
-  }
-
+  @examine(reader, lane, stretch.from, @span_at(lane, stretch.from))
   @advance_past(lane, stretch, stretch.from)
 }
 

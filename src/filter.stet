@@ -1,6 +1,6 @@
 // A filter is a list of checks. A product matches it by passing them all.
 import ./catalog { Product }
-import ./number_set { NumberSet }
+import ./number_set { NumberSet, Range, is_in_any }
 import ./rows { Rows }
 import ./store { Refusal }
 
@@ -29,6 +29,9 @@ pub spec fn passes(product: Product, filter: [Check]) -> Bool {
 
 // The conditions just as they were given, with a check for each.
 pub spec fn by_field(conditions: [Condition], measures: [Text]) -> [Check] {
+  require measures.size <= Int.max_value()
+  claim result.size == conditions.size
+
   conditions.map(condition => Check {
     field: if condition.name == "id" {
       :id
@@ -47,13 +50,52 @@ pub fn filter_for(conditions: [Condition], measures: [Text]) -> List<Check> {
     }
   }
 
-  var filter = List<Check>()
-  for name, alike in conditions.group_by(condition => condition.name) {
-    refused = NumberSet.of(alike.flat_map(condition => condition.allowed.complement().ranges))
-    filter.push(Check { field: field_named(name, measures), allowed: refused.complement() })
+  checks = conditions.map(condition => Check {
+    field: field_named(condition.name, measures),
+    allowed: condition.allowed,
+  })
+
+  prove checks == by_field(conditions, measures)
+  merged(checks)
+}
+
+fn merged(checks: [Check]) -> List<Check> {
+  claim every product: Product { passes(product, result) == passes(product, checks) }
+
+  var filter = List<Check>(), fields = List<Field>()
+  for at, check in checks {
+    invariant every done in 0..at { fields.has(checks[done].field) }
+    invariant every product: Product {
+      passes(product, filter)
+        == every each in checks { not fields.has(each.field) or each.is_passed_by(product) }
+    }
+
+    if fields.has(check.field) { continue }
+    fields.push(check.field)
+    filter.push(merged_for(check.field, checks))
   }
 
   filter
+}
+
+// Returns one check that stands for all those of a field.
+fn merged_for(field: Field, checks: [Check]) -> Check {
+  claim every product: Product {
+    result.is_passed_by(product)
+      == every check in checks { check.field != field or check.is_passed_by(product) }
+  }
+
+  var refused = List<Range>()
+  for at, check in checks {
+    invariant every number in Int.min_value()..=Int.max_value() {
+      is_in_any(refused, number)
+        == any done in checks[..at] { done.field == field and not done.allowed.holds(number) }
+    }
+
+    if check.field == field { refused.extend(check.allowed.complement().ranges) }
+  }
+
+  Check { field, allowed: NumberSet.of(refused).complement() }
 }
 
 fn field_named(name: Text, measures: [Text]) -> Field {
@@ -62,6 +104,10 @@ fn field_named(name: Text, measures: [Text]) -> Field {
 }
 
 pub fn row_passes(rows: Rows, row: Int, filter: [Check]) -> Bool {
+  claim every product: Product {
+    if rows.is_product(row, product) { result == passes(product, filter) }
+  }
+
   filter.all(check => match check.field {
     :id => check.allowed.has(rows.ids.get(row))
     :measure(column) => check.allowed.has(rows.columns[column].get(row))

@@ -159,7 +159,7 @@ fn score_recent(
   var scored = List<Scored>()
   for row in 0..recent.size() {
     invariant every place: Place {
-      if recent.holds(products) {
+      if is_true_recent(recent, products) {
         scored.any(each => each.place() == place)
           == has_match(products[..row], filter, terms, place)
       }

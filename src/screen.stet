@@ -5,7 +5,7 @@
 // order of the identifiers. That's done straight away if few rows pass it, and otherwise once the
 // lookups have cost as much.
 import ./catalog { Product }
-import ./filter { Check }
+import ./filter { Check, passes }
 import ./index { Index }
 import ./number_set { NumberSet }
 import ./page_file { Reader }
@@ -46,11 +46,21 @@ pub spec fn Screen.lets_through(self, row: Int, product: Product) -> Bool {
   not @ruled_out.holds(row) and every waiting in @pending { waiting.check.is_passed_by(product) }
 }
 
+pub spec fn Screen.is_true_to(self, products: [Product], filter: [Check]) -> Bool {
+  every row, product in products { @lets_through(row, product) == passes(product, filter) }
+}
+
 // The fewer rows match, the deeper a search has to read to find them. Up to about this many, it's
 // quicker to look them all up.
 fn few_rows(size: Size) -> Int { 4 * size.isqrt() }
 
 pub fn Screen.open(reader: Reader, segment: Segment, filter: [Check], terms: [Term]) -> Screen {
+  claim if succeeds {
+    every row: Int, product: Product {
+      result.lets_through(row, product) == passes(product, filter)
+    }
+  }
+
   var pending = filter.map(check => plan(reader, segment, check, terms))
   pending.sort_by(waiting => (-waiting.due, -waiting.passing))
   Screen {
@@ -61,6 +71,8 @@ pub fn Screen.open(reader: Reader, segment: Segment, filter: [Check], terms: [Te
 }
 
 fn plan(reader: Reader, segment: Segment, check: Check, terms: [Term]) -> Pending {
+  claim if succeeds { result.check == check }
+
   size = segment.size()
   :measure(column) = check.field else return plan_for_ids(check, size)
   index = Index.read_from(reader, segment.indexes[column])
@@ -102,7 +114,13 @@ pub fn Screen.needs_lookups(self) -> Bool { not @pending.is_empty() }
 
 pub inline fn Screen.is_candidate(self, row: Int) -> Bool { not @ruled_out.has(row) }
 
-pub fn Screen.rule_out(edit self, row: Int) { @ruled_out.add(row) }
+pub fn Screen.rule_out(edit self, row: Int) {
+  claim every other: Int, product: Product {
+    @lets_through(other, product) == (other != row and (old self).lets_through(other, product))
+  }
+
+  @ruled_out.add(row)
+}
 
 // Whether the next check is worth applying, after this many lookups.
 pub fn Screen.is_next_due(self, lookups: Int) -> Bool {
@@ -111,6 +129,13 @@ pub fn Screen.is_next_due(self, lookups: Int) -> Bool {
 
 // The rows that fail a check, and how many entries were read to find them.
 pub data Failures { rows: RowMask, reads: Int }
+
+// They're just the rows whose products fail the next check.
+pub spec fn Screen.are_true_failures(self, products: [Product], failures: Failures) -> Bool {
+  @pending.last() is some(next) and every row, product in products {
+    failures.rows.holds(row) != next.check.is_passed_by(product)
+  }
+}
 
 // Finds the rows that fail the next check.
 pub fn Screen.read_failures(self, reader: Reader) -> Failures {
@@ -137,6 +162,13 @@ fn failures_in(reader: Reader, index: Index, passing: NumberSet) -> Failures {
 }
 
 pub fn Screen.apply_next(edit self, failures: Failures) {
+  claim every row: Int, product: Product {
+    if (old @pending).last() is some(next)
+        and failures.rows.holds(row) != next.check.is_passed_by(product) {
+      @lets_through(row, product) == (old self).lets_through(row, product)
+    }
+  }
+
   @pending.pop()
   @ruled_out.add_all(failures.rows)
   @reads += failures.reads

@@ -33,6 +33,7 @@ pub type Source {
   claim @lanes.size == @terms.size and @codebooks.size == @terms.size
   claim @ceilings.size == @terms.size and @frontiers.size == @terms.size
   claim if @is_faithful { @is_true_segment(@products) }
+  claim if @is_faithful { @screen.is_true_to(@products, @filter) }
   claim if @is_faithful and @is_exhausted { has_seen_all(@products, @filter, @terms, @frontiers) }
 
 // The rows are in order of identifier, just the right ones are dead, and no match is over a
@@ -156,6 +157,9 @@ pub spec fn are_reads_true() -> Bool {
       not source.is_exhausted
         or has_seen_all(source.products, source.filter, source.terms, source.frontiers)
     })
+    and (every Source.read_failures(source, _) returned failures {
+      source.screen.are_true_failures(source.products, failures)
+    })
     and (every Source.fetch_id(source, _, row) returned id { source.products.get(row)?.id == id })
     and every Source.fetch(source, _, row) returned _ { source.is_true_lookup(source.product(row)) }
 }
@@ -168,6 +172,14 @@ pub spec fn Source.continues(self, before: Source) -> Bool {
     and @ceilings == before.ceilings
     and @products == before.products
     and (before.is_faithful or not @is_faithful)
+}
+
+// The same, and its lanes are where they were.
+pub spec fn Source.has_lanes_of(self, before: Source) -> Bool {
+  @continues(before)
+    and @lanes == before.lanes
+    and @frontiers == before.frontiers
+    and @code_lists == before.code_lists
 }
 
 pub fn Source.open(
@@ -292,7 +304,7 @@ pub inline fn Source.carried_codes(self, lane: Int, other: Int) -> [u8]? {
 }
 
 pub fn Source.fetch_id(edit self, reader: Reader, row: Int) -> Id {
-  claim @continues(old self) and @frontiers == old @frontiers
+  claim @has_lanes_of(old self)
   claim if succeeds and @is_faithful { @products.get(row)?.id == result }
 
   @cursor.move_to(reader, row)
@@ -303,7 +315,7 @@ pub fn Source.fetch_id(edit self, reader: Reader, row: Int) -> Id {
 
 // Looks a row up directly, and scores it.
 pub fn Source.fetch(edit self, reader: Reader, row: Int) -> Scored {
-  claim @continues(old self) and @frontiers == old @frontiers
+  claim @has_lanes_of(old self)
   claim if succeeds and @is_faithful {
     @products.get(row) is some(product) and result.place() == product.place(@terms)
   }
@@ -333,7 +345,17 @@ pub fn Source.fetch(edit self, reader: Reader, row: Int) -> Scored {
 
 // Does the same as `fetch`, but returns none if the row fails the filter.
 pub fn Source.fetch_match(edit self, reader: Reader, row: Int) -> Scored? {
+  claim @has_lanes_of(old self)
+  claim if succeeds and old @is_faithful and are_reads_true() { @is_faithful }
+  claim if succeeds and @is_faithful {
+    @products.get(row) is some(product) and match result {
+      some(scored) => passes(product, @filter) and scored.place() == product.place(@terms)
+      none => not passes(product, @filter)
+    }
+  }
+
   scored = @fetch(reader, row)
+  @is_faithful = proof_only(@is_faithful and @is_true_lookup(@product(row)))
   is_match = @filter.all(check => match check.field {
     :id => check.allowed.has(scored.id)
     :measure(column) => check.allowed.has(@cursor.value(column))
@@ -346,13 +368,27 @@ pub fn Source.fetch_match(edit self, reader: Reader, row: Int) -> Scored? {
 
 // Applies each of the filter's checks that's due after this many lookups.
 pub fn Source.apply_checks(edit self, reader: Reader, lookups: Int) {
-  while @screen.is_next_due(lookups) { @screen.apply_next(@read_failures(reader)) }
+  claim @has_lanes_of(old self)
+  claim if succeeds and old @is_faithful and are_reads_true() { @is_faithful }
+
+  while @screen.is_next_due(lookups) {
+    failures = @read_failures(reader)
+    @is_faithful = proof_only(@is_faithful and @screen.are_true_failures(@products, failures))
+    @screen.apply_next(failures)
+  }
 }
 
 fn Source.read_failures(self, reader: Reader) -> Failures { @screen.read_failures(reader) }
 
 // Returns the first candidate from this row on.
 pub fn Source.next_candidate(self, from: Int) -> Int? {
+  claim if result is some(row) { from <= row < @size() }
+  claim if @is_faithful {
+    every row, product in @products {
+      if from <= row < (result else @products.size) { not passes(product, @filter) }
+    }
+  }
+
   for row in from..@size() {
     if @screen.is_candidate(row) { return row }
   }

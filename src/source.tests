@@ -38,6 +38,12 @@ test "every read is faithful to the products that were written" (seed: u64) {
     claim source.is_true_lookup(product) and fetched.place() == product.place(terms)
   }
 
+  while source.screen.needs_lookups() {
+    failures = source.read_failures(reader)
+    claim source.screen.are_true_failures(products, failures)
+    source.screen.apply_next(failures)
+  }
+
   lane = rng.below(width)
   while not source.is_exhausted {
     stretch = source.next_stretch(reader, lane, [1, 5, 100][rng.below(3)])

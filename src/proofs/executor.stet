@@ -148,11 +148,16 @@ spec fn Search.accounts_for_all(self) -> Bool {
   not @source.is_faithful or every row in 0..@source.products.size { @accounts_for(row) }
 }
 
-// It has read nothing new, and has lost track of no row.
+// It has read no more entries, and has lost track of no row.
 spec fn Search.only_learned_from(self, before: Search) -> Bool {
-  @source == before.source
+  @source.has_lanes_of(before.source)
     and @survivors == before.survivors
-    and every row: Int { @accounts_for(row) or not before.accounts_for(row) }
+    and (not @source.is_faithful
+      or every row: Int { @accounts_for(row) or not before.accounts_for(row) })
+}
+
+spec fn Search.is_new_and_live(self, row: Int) -> Bool {
+  @standings.record(row) is none and (not @source.is_faithful or @source.product(row).is_live)
 }
 
 spec fn Search.can_trust_entry(self, lane: Int, at: Int) -> Bool {
