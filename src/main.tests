@@ -82,6 +82,13 @@ table Change     | arguments: Str {
 
 const best_five = "shop top rating=10 discount=1 -n 5 --lookup-cost 1"
 
+// These look rows up, read a filtered measure's index, and seek identifiers.
+const filtered_tops: List<Text> = [
+  "shop top rating=10 discount=1 -n 5 --where rating=2.. --except id=34",
+  "shop top rating=1 -n 5 --where discount=30..",
+  "shop top discount=1 -n 5 --where id=2..14,70",
+]
+
 // The program wrote these files when it kept B+ trees.
 const old_manifest: [u8] = embed "old_store/manifest"
 const old_pages: [u8] = embed "old_store/pages-1"
@@ -488,9 +495,8 @@ test "no command gives a wrong answer from a damaged file, even after an edit" (
 
     damage_file(if is_in_manifest { "shop/manifest" } else { "shop/pages-0" }, position, damage)
     gets = [0, 4, 20, 40, 70, 119, 500].map(id => "shop get {id}")
-    for command in gets + [best_five] + reads + [change.arguments] + gets + [best_five] + reads {
-      expect_error_or_same(command)
-    }
+    queries = gets + [best_five] + filtered_tops + reads
+    for command in queries + [change.arguments] + queries { expect_error_or_same(command) }
   })
 }
 
@@ -518,6 +524,13 @@ test "a query during an edit or a compaction sees all of it or none" with scenar
   change = each(Change.all).arguments
   (paused, other) = each((best_five, change), (change, best_five))
   with_layered_shop(() => check_concurrent(paused, other, reads: ["shop check", "shop dump"]))
+}
+
+test "a filter sees the same moment of the store as the scores do" with scenarios {
+  set_time_limit(120s)
+  (top, change) = (each(filtered_tops), each(Change.put, Change.merge_segments).arguments)
+  (paused, other) = each((top[..], change), (change, top[..]))
+  with_layered_shop(() => check_concurrent(paused, other, reads: ["shop dump"]))
 }
 
 test "an edit isn't lost to a merge or a compaction at the same time" with scenarios {
