@@ -179,7 +179,11 @@ fn explain(refusal: Refusal) -> LogLine {
   }
 }
 
-const set_help: Literal = "write NAME=SET, with 64-bit numbers or rising ranges, as in id=7,10..50"
+// A LogLine's own quoting would cut a long set short, maybe before its fault.
+fn BadCondition.message(self) -> LogLine {
+  quoted = system.unquoted_line("\"{@text}\"")
+  "{quoted} has to be NAME=SET, with 64-bit numbers or rising ranges, as in id=7,10..50"
+}
 
 fn main() -> u8 {
   options = cli.read<Options>("bestfew") catch e { return cli.report(e) }
@@ -189,7 +193,7 @@ fn main() -> u8 {
     return match e {
       Refusal(refusal) => io.report(1, "bestfew: {explain(refusal)}")
       BadLine(bad) => io.report(1, "bestfew: line {bad.line}: {system.unquoted_line(bad.problem)}")
-      BadCondition(bad) => io.report(2, "bestfew: can't read the condition {bad.text}: {set_help}")
+      BadCondition(bad) => io.report(2, "bestfew: {bad.message()}")
       io.Error(error) => io.report(3, "bestfew: {error}")
       Damaged(damage) =>
         io.report(4, "bestfew: the store is damaged: {system.unquoted_line(damage.detail)}")

@@ -327,7 +327,8 @@ test "an unknown name or a bad set is quoted, and nothing is printed" with scena
   with_mall(() => {
     command = "mall {each("dump", "top rating=1")} {each("--where", "--except")}"
     expect_error("{command} color=2", 1, "there's no measure named color")
-    for set in ["=5000..1000", "=", "=1,,2", "=..", "=9223372036854775808", ""] {
+    long = "={"12,".repeat(1000)}9..8"
+    for set in ["=5000..1000", "=", "=1,,2", "=..", "=9223372036854775808", "", long[..]] {
       outcome = run_command("{command} price{set} --where color=2")
       expect (outcome.exit_code, outcome.stdout) == (2, "")
         and outcome.stderr.contains("price{set}")
