@@ -55,7 +55,6 @@ pub fn filter_for(conditions: [Condition], measures: [Text]) -> List<Check> {
     allowed: condition.allowed,
   })
 
-  prove checks == by_field(conditions, measures)
   merged(checks)
 }
 

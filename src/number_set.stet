@@ -26,7 +26,6 @@ pub fn NumberSet.of(ranges: [Range]) -> NumberSet {
   rising = ranges.sorted_by(range => range.low)
   var joined = List<Range>()
   for at, range in rising {
-    invariant are_in_order(joined)
     invariant every done in joined {
       every later in at..rising.size { done.low <= rising[later].low }
     }

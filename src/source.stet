@@ -331,6 +331,7 @@ pub fn Source.fetch(edit self, reader: Reader, row: Int) -> Scored {
       @is_faithful
     }
 
+    // The score so far is the product's, by the terms that have been read.
     invariant if @is_faithful {
       @products.get(row)?.id == id and score == @product(row).score(@terms[..at])
     }
