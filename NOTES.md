@@ -24,11 +24,12 @@ None.
 - A filter sees the same moment of the store as the scores do. It works on a store of any format or width, and writes nothing.
 - A condition with an unknown name exits with 1. One with no `=` or a bad set exits with 2, which comes first: the set is empty, has an empty item or `..`, a range that runs backward, or a number that doesn't fit. Neither prints anything to standard output.
 - Indexes may be read at unequal paces. The last few hundred edited products, and those of a store in the old format, may be scored outright.
+- If a filter leaves only a few of a segment's products, they may all be looked up. `--lookup-cost` has no say in that, or in when a filtered measure's index is read.
 - A tie between segments, or an entry that was set aside as a loser's, may cost extra reads. Queries aren't slowed to save them.
 - A bound is a limit and not a product: its identifier only says how a tie would go.
 - The `bound` and `work` lines depend on how the store's edits have been merged, so two stores with the same products may print different ones. The winners never differ.
-- Both numbers in `reads` include the old entries of products that were changed or removed, until their segment is rewritten. If all weights are 0, they count rows, and up to `-n` live ones are read from each segment.
-- The `work` line counts the reads and lookups that a filter causes. The total in `reads` takes in the index of each filtered measure once, weighed or not. `id` has no index.
+- Both numbers in `reads` include the old entries of products that were changed or removed, until their segment is rewritten. If all weights are 0, they count rows, which are read until each segment has given `-n` live ones that match.
+- The `work` line counts the reads and lookups that a filter causes. The total in `reads` takes in the index of each filtered measure once, weighed or not. `id` has no index. If all weights are 0, those indexes add to the rows. Seeking where a range starts or ends isn't counted, nor are the entries that it skips.
 - `lookups` counts the products whose values were fetched. Fetching only a winner's identifier isn't counted.
 - A segment holds under 2^32 products, so a store with more than that can't be compacted, checked or dumped.
 - A store that's copied by hard links is separate from then on, unless an edit was running. One edit to each may take as long as a `compact`.

@@ -42,8 +42,8 @@ means that there's no such product.
 | `put ID MEASURE=VALUE...` | Adds a product, or changes some of its values |
 | `load FILE` | Does the same for each line of a CSV file (`-` for standard input), as one edit |
 | `remove ID...` | Removes products, as one edit |
-| `get ID`, `dump` | Prints one product, or all of them as CSV |
-| `top MEASURE=WEIGHT...` | Prints the best 20, or `-n` of them. `--lookup-cost N` says how many index entries cost as much as one direct lookup (20), which changes the work but never the winners |
+| `get ID`, `dump` | Prints one product, or all that match a filter as CSV |
+| `top MEASURE=WEIGHT...` | Prints the best 20, or `-n` of them. `--lookup-cost N` says how many index entries cost as much as one direct lookup (20), which changes the work but never the winners. `--brief` prints only the `winner` lines |
 | `check` | Verifies every page in use, and that each index matches the products |
 | `compact` | Reclaims the space of old pages. Edits do this too, when over half the file is garbage or they rewrite every product |
 
@@ -52,6 +52,22 @@ for a damaged store.
 
 A CSV file needs no final line ending. So **one that's cut off inside its last number loads the
 shorter number**, with no error. Check that a download or an export is whole before you load it.
+
+### Filters
+
+`top` and `dump` take any number of conditions, and keep to the products that pass them all.
+
+```sh
+bestfew shop top rating=3 freshness=1 discount=2 --where discount=5.. --except id=2,7 -n 2 --brief
+```
+```text
+winner id=1 score=254
+winner id=4 score=167
+```
+`--where NAME=SET` passes a product whose value is in the set, and `--except NAME=SET` one whose
+value isn't. NAME is `id` or any measure. SET has commas between its items, each of which is a
+number (`7`) or a range that includes its ends (`10..50`, `-9..-3`, `10..`, `..50`). A filter
+changes no score, and the `bound` lines cover just the matching products.
 
 ### Copying a store
 
@@ -80,6 +96,10 @@ edit by an earlier version of this program. A copy that's made of symbolic links
   that lowers the unseen bound fastest. `sieve.stet` rules out most entries with vector
   instructions, `standings.stet` keeps the bounds of the rest, and `answer.stet` checks that they
   justify the answer.
+- **Filters.** A weighed index skips the values that fail (`lane.stet`). A product that could win is
+  looked up to see if it matches, until it's cheaper to rule rows out in bulk from the filtered
+  measure's index (`screen.stet`). If only a few rows are left, about 4,000 of a million, they're
+  all looked up and the search ends. `dump` reads every product, whatever its filter.
 - **Storage.** A store has a few segments, each with some products and their indexes, in one file of
   checksummed pages. An edit (`draft.stet`, `editor.stet`) lists the old rows as dead, adds a
   segment, syncs it, and replaces a small manifest that names them all. Small segments are merged as
@@ -99,6 +119,16 @@ measures. It takes about 1 s, and its queries read 1% of the index entries.
 | Loading 5,000 changes | 9 ms | 2 MB |
 | Loading a million products, or a change to each | 250 ms | 27 MB |
 
+With seven measures, a filtered top 20 takes about this long, depending on the weights:
+
+| Filter | Time |
+|-|-|
+| In stock, or the dearest under a price | 0.5 to 1.5 ms |
+| All but 5,000 identifiers | 1 to 1.5 ms, or up to 6 if they're the best 5,000 |
+| One seller, or an empty category | 1 ms |
+| A list of 1,000 identifiers | 2 to 5 ms |
+| In stock, in a price range and in one of 50 categories | 1 to 3 ms, or up to 7 if it ranks last |
+
 `dump`, `check` and `compact` hold all the products in memory too. The worst case for a query is
 measures that cancel out so that all scores are close. Then nearly everything has to be read, which
 takes about 0.5 s, far longer than a plain scan would. Weighing many measures at once is slow too:
@@ -111,11 +141,11 @@ The program uses one thread on purpose. With threads, every command takes 0.3 ms
 The numbers are those of the rules in NOTES.md.
 
 **Proved of a query** (rules 1 and 2, on `query.top`), if what it reads is true to the products:
-- Each winner is a product of the store, with its true score.
-- Every other product is no better than one of the two bounds. With the check on every query that's
-  listed below, a product only loses if every place went to a better one.
+- Each winner is a product of the store that passes every condition, with its true score.
+- Every other matching product is no better than one of the two bounds. With the check on every
+  query that's listed below, it only loses if every place went to a better one that matches.
 - That covers the sieve, the bounds kept for each product, dead rows, recent products, several
-  segments, and any weights.
+  segments, any weights, and any conditions or none.
 
 **Proved of an edit** (rule 4, on `Editor.put`, `remove`, `compact` and `commit`), if what it reads
 is true to the products and each of them was live in one place:
@@ -141,14 +171,16 @@ cleared it would fail a proof.
 
 **Where the proofs stop.** They don't look inside the pages file. What makes a read true is spelled
 out by `are_reads_true`, in `source.stet` for a query and in `draft.stet` for an edit, and by
-`is_true_recent` in `query.stet`. They say that an index gives every row in order with its true
-value and codes, that a lookup gives the right product, and that just the right rows are dead. The
-tests ask those same conditions of segments that were really written, but that they hold is only
-tested. No proof would notice if one were reworded to ask too much. These are only tested too:
+`is_true_recent` in `query.stet`. They say that an index gives every matching row in order with its
+true value and codes, that a lookup gives the right product, that the rows which are ruled out in
+bulk are just those that fail that condition, and that just the right rows are dead. The tests ask
+those same conditions of segments that were really written, but that they hold is only tested. No
+proof would notice if one were reworded to ask too much. These are only tested too:
 - Sorting an index, writing and finding its pages, and saving the list of dead rows.
+- Finding where a set's ranges start and end, in an index or among the identifiers.
 - The step from one command to the next: that the files which an edit leaves read back as its draft.
-- Turning a command line or a CSV file into a query or an edit, which includes packing and sorting
-  its lines, and printing the answer.
+- Turning a command line or a CSV file into a query or an edit, which includes reading its
+  conditions, packing and sorting its lines, and printing the answer.
 
 **Checked at run time,** with a panic if it fails:
 - On every query, that the winners are in order, with ties by identifier, and are no more than were
@@ -160,11 +192,13 @@ tested. No proof would notice if one were reworded to ask too much. These are on
 
 **Only tested:**
 - That no read is needless (rule 3). Within a segment, the search stops at the same entry as one
-  that asks before every entry, with dead rows and other segments' leaders too. A segment gets no
-  further round once the bounds in the whole store shut it out.
+  that asks before every entry, with dead rows, filters and other segments' leaders too. A segment
+  gets no further round once the bounds in the whole store shut it out.
 - The whole path from the files to the winners. Queries are compared with scoring every product, on
-  random catalogs, after random edits, and on a million products. So are `get` and `dump` with a
-  model.
+  random catalogs, after random edits, and on a million products, with filters and without. So are
+  `get` and `dump` with a model.
+- That both bounds are `none` if too few products match, and that a filter takes little work. Its
+  times are only measured by hand.
 - That an edit is whole and durable (rules 4 and 5). The tests simulate a kill, a power cut and a
   failing disk at each file operation. They also run queries, edits and compactions at the same
   time, on a store with several segments.
