@@ -128,6 +128,13 @@ fn any_near(edit rng: random.Rng, numbers: [Int]) -> Int {
   numbers[rng.below(numbers.size)] +% [-1, 0, 0, 0, 1][rng.below(5)]
 }
 
+// Fewer than `count` different identifiers, at or beside these. Half of the time, they're drawn
+// from just the first few.
+pub fn any_pins(edit rng: random.Rng, ids: [Int], count: Int) -> List<Int> {
+  numbers = if rng.below(2) == 0 { ids } else { ids.first_items(count) }
+  Set.of(List.filled_by(rng.below(count), _ => any_near(edit rng, numbers))).keys()
+}
+
 pub fn conditions_for(clauses: [Clause], measures: [Text]) -> List<Condition> {
   clauses.map(clause => {
     name = if clause.position == 0 { "id" } else { measures[clause.position - 1] }

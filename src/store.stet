@@ -129,6 +129,16 @@ pub fn Snapshot.get(self, id: Id) -> List<Int>? {
   none
 }
 
+// Returns the products that have these identifiers. A segment's dead rows are only read once.
+pub fn Snapshot.get_all(self, ids: Set<Id>) -> Rows {
+  (recent, width) = (@manifest.recent, @manifest.measures.size)
+  if ids.is_empty() { return Rows.empty(width) }
+  var lines = ids.filter_map(id => recent.line_at(try recent.ids.find(id)))
+  rising = Packed.of_list(ids.keys().sorted())
+  for stored in @manifest.segments { lines.append(stored.find_live(@reader, rising).0.lines()) }
+  Rows.of_lines(width, lines)
+}
+
 // Returns the recent products, and the live ones of the segments from `first` on.
 pub fn Snapshot.products_from(self, first: Int) -> Rows { @gather(first, unstated_catalog()).0 }
 

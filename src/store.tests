@@ -1,4 +1,6 @@
+import random
 import system { FakeDisk }
+import ./samples { any_edited_store, any_pins }
 
 with Fs, Disk, FileInfo, FileControl = FakeDisk.new()
 
@@ -27,4 +29,14 @@ test "a store without its pages is damaged" {
   create("shop", ["a"], 3)
   io.remove("shop/pages-0")
   expect Snapshot.open("shop") fails Damaged { detail: "pages-0 is missing" }
+}
+
+test "getting several products gives the latest values of those that are there" (seed: u64) {
+  var rng = random.new(seed)
+  width = [1, 3, 9][rng.below(3)]
+  (shop, lines) = any_edited_store(edit rng, width, 1000)
+  for count in [1, 5, 2000] {
+    ids = Set.of(any_pins(edit rng, lines.map(line => line[0]), count))
+    expect shop.get_all(ids).lines() == lines.filter(line => ids.has(line[0])).sorted()
+  }
 }
