@@ -3,21 +3,22 @@ import sorted
 import ./answer { Answer, Count, justify }
 import ./catalog { Catalog, Product, has_match, unstated_catalog }
 import ./executor { LookupCost }
-import ./filter { Check, Condition, by_field, filter_for, row_passes }
+import ./filter { Check, Condition, by_field, filter_for, leaving_out, row_passes }
 import ./findings { Findings }
 import ./page_file { Reader }
 import ./race { Race }
 import ./rows { Rows }
-import ./scores { Place, Scored, Weight, points_for }
+import ./scores { Id, Place, Scored, Weight, points_for }
 import ./segment { Segment }
 import ./source { Source, are_reads_true }
 import ./store { Snapshot }
 
 pub data Term { measure: Text, weight: Weight }
 
-// The answer, and the work that it took. `entries` is how many reads it would take to see it all.
+// A page, and the work that it took. `entries` is how many reads it would take to see it all.
 // Both count dead rows, which cost as much to read as live ones.
 pub data Report {
+  pinned: List<Scored>,  // These lead the page, and the answer is about all the other products.
   answer: Answer,
   reads: Size,
   entries: Size,
@@ -45,25 +46,28 @@ pub fn top(
   terms: [Term],
   count: Count,
   lookup_cost: LookupCost,
+  pins: Set<Id> = Set(),
   catalog: ProofOnly<Catalog> = unstated_catalog(),
 ) -> Report {
+  require pins.size < count
   spec segment_count = snapshot.manifest.segments.size
   spec mix = by_column(terms, snapshot.manifest.measures)
   spec wanted = by_field(conditions, snapshot.manifest.measures)
 
-  // There are no more winners than were asked for. Each is a live product that passes every
-  // condition, with its true score.
-  claim if succeeds { result.answer.winners.size <= count }
+  // The page has no more products than were asked for. Each winner is a live product that passes
+  // every condition, with its true score.
+  claim if succeeds { result.pinned.size + result.answer.winners.size <= count }
   claim if succeeds and result.is_faithful {
     every winner in result.answer.winners {
       catalog.ranks(segment_count, wanted, mix, winner.place())
     }
   }
 
-  // Every other matching product is behind all `count` of the winners, and is within a bound.
+  // A matching product that isn't a pin wins. Or else it's behind all of the winners, which fill
+  // the page, and is within a bound.
   claim every product: Place {
     if succeeds and result.is_faithful and catalog.ranks(segment_count, wanted, mix, product) {
-      result.answer.is_fair_to(product, count)
+      pins.has(product.id) or result.answer.is_fair_to(product, count - result.pinned.size)
     }
   }
 
@@ -76,17 +80,53 @@ pub fn top(
 
   weighed = weigh(snapshot, terms)
   filter = filter_for(conditions, snapshot.manifest.measures)
-  found = find(snapshot, filter, weighed, count, lookup_cost, catalog)
+  held = snapshot.get_all(pins)
+  pinned = score_pins(held, filter, weighed, pins)
+  places = count - pinned.size
+  found =
+    find(snapshot, leaving_out(filter, held.ids.list()), weighed, places, lookup_cost, catalog)
 
   Findings { winners, unseen_bound, seen_bound, reads, lookups, is_faithful } = take found
   answer =
-    justify(winners, unseen_bound, seen_bound, count) else panic("the search stopped too soon")
+    justify(winners, unseen_bound, seen_bound, places) else panic("the search stopped too soon")
   only_filtered = filter.count(check => {
     check.field is :measure(column) and not weighed.any(term => term.column == column)
   })
 
   entries = (max(weighed.size, 1) + only_filtered) * snapshot.manifest.row_count()
-  Report { answer, reads, entries, lookups, is_faithful }
+
+  // The recent products have all been counted already.
+  pin_lookups = held.ids.list().count(id => snapshot.manifest.recent.ids.find(id) is none)
+  Report { pinned, answer, reads, entries, lookups: lookups + pin_lookups, is_faithful }
+}
+
+// Returns the products that lead the page, in the order of the pins. One that fails the filter is
+// passed over, or it would cost a matching product its place.
+fn score_pins(held: Rows, filter: [Check], terms: [scores.Term], pins: Set<Id>) -> List<Scored> {
+  var pinned = List<Scored>()
+  for id in pins {
+    row = held.ids.find(id) else continue
+    if row_passes(held, row, filter) { pinned.push(score_row(held, row, terms)) }
+  }
+
+  pinned
+}
+
+inline fn score_row(rows: Rows, row: Int, terms: [scores.Term]) -> Scored {
+  claim every product: Product {
+    if rows.is_product(row, product) { result.place() == product.place(terms) }
+  }
+
+  var score = i128(0)
+  for at, term in terms {
+    invariant every product: Product {
+      if rows.is_product(row, product) { score == product.score(terms[..at]) }
+    }
+
+    score += points_for(term.weight, rows.columns[term.column].get(row))
+  }
+
+  Scored { id: rows.ids.get(row), score }
 }
 
 // Returns the terms that affect a score.
@@ -165,15 +205,7 @@ fn score_recent(
       }
     }
 
-    if not row_passes(recent, row, filter) { continue }
-    var score = i128(0)
-    for at, term in terms {
-      invariant if recent.holds(products) { score == products[row].score(terms[..at]) }
-
-      score += points_for(term.weight, recent.columns[term.column].get(row))
-    }
-
-    scored.push(Scored { id: recent.ids.get(row), score })
+    if row_passes(recent, row, filter) { scored.push(score_row(recent, row, terms)) }
   }
 
   // The best loser gives the bound for the others.

@@ -4,7 +4,8 @@ import ./catalog { Product }
 import ./editor { Editor }
 import ./number_set { NumberSet }
 import ./samples {
-  Clause, any_clauses, any_edited_store, any_rows, conditions_for, matching, score_all,
+  Clause, any_clauses, any_edited_store, any_pins, any_rows, conditions_for, matching, score_all,
+  split_by_pins,
 }
 import ./store { Refusal }
 
@@ -26,20 +27,22 @@ fn expect_right(
   count: Count,
   cost: LookupCost,
   clauses: [Clause] = [],
+  pins: [Id] = [],
 ) {
   // The terms aren't in the store's order.
   measures = shop.manifest.measures
   terms = List
     .filled_by(weights.size, at => Term { measure: measures[at], weight: weights[at] })
     .reversed()
-  report = top(shop, conditions_for(clauses, measures), terms, count, cost)
+  report = top(shop, conditions_for(clauses, measures), terms, count, cost, Set.of(pins))
   expect report.reads <= report.entries and report.lookups <= shop.manifest.row_count()
-  (answer, ranking) = (report.answer, score_all(matching(lines, clauses), weights))
-  expect answer.winners == ranking.first_items(count)
+  (pinned, ranking) = split_by_pins(score_all(matching(lines, clauses), weights), pins)
+  (answer, places) = (report.answer, count - pinned.size)
+  expect report.pinned == pinned and answer.winners == ranking.first_items(places)
 
   bounds = [answer.unseen_bound, answer.seen_bound].filter_map(bound => bound)
-  if ranking.get(count) is some(loser) { expect bounds.any(bound => not loser.is_ahead_of(bound)) }
-  if count > ranking.size { expect bounds.is_empty() }
+  if ranking.get(places) is some(loser) { expect bounds.any(bound => not loser.is_ahead_of(bound)) }
+  if places > ranking.size { expect bounds.is_empty() }
 }
 
 test "a query matches scoring every product, whatever the weights' signs" (seed: u64) {
@@ -120,6 +123,30 @@ test "a filter sees the latest values, in stores with several segments and any w
   expect_filters_right(shop, lines, edit rng)
 }
 
+// The pins are often among the best products, and may be missing or fail the filter.
+fn expect_pins_right(shop: Snapshot, lines: [List<Int>], edit rng: random.Rng) {
+  for cost in [1, 20, 20, 100_000] {
+    weights = shop.manifest.measures.map(_ => [Weight(0), 0, 1, -1, 3][rng.below(5)])
+    count = 2 + rng.below([5, 60][rng.below(2)])
+    pins = any_pins(edit rng, score_all(lines, weights).map(product => product.id), count)
+    clauses: List<Clause> = if rng.below(2) == 0 { [] } else { any_clauses(edit rng, lines) }
+    expect_right(shop, lines, weights, count, cost, clauses, pins)
+  }
+}
+
+test "the pins lead the page, and the best of the others fill it" (seed: u64) {
+  var rng = random.new(seed)
+  lines = any_rows(edit rng, 1 + rng.below([20, 700][rng.below(2)]), 3).lines()
+  expect_pins_right(shop_with(lines), lines, edit rng)
+}
+
+test "a pin has its latest values, in stores with several segments and any width" (seed: u64) {
+  var rng = random.new(seed)
+  width = [1, 2, 3, 9][rng.below(4)]
+  (shop, lines) = any_edited_store(edit rng, width, [2, 9, 100_000][rng.below(3)])
+  expect_pins_right(shop, lines, edit rng)
+}
+
 test "the largest values, weights, counts and identifiers rank exactly" {
   (low, high) = (Int.min_value(), Int.max_value())
   lines: List<List<Int>> = [
@@ -132,6 +159,10 @@ test "the largest values, weights, counts and identifiers rank exactly" {
   weights = [each(i32.min_value(), i32.max_value()), i32.max_value(), each(i32.min_value(), 1)]
   for count in [1, 3, high] {
     for cost in [1, high] { expect_right(shop, lines, weights, count, cost) }
+  }
+
+  for count in [3, high] {
+    expect_right(shop, lines, weights, count, 1, pins: [high, low])
   }
 }
 
@@ -193,6 +224,32 @@ test "a condition that most products pass is only tried on those that could win"
 test "a condition's index takes the place of lookups that keep failing" {
   (reads, lookups) = work_for(large_shop(), [condition("discount", "1..")], [each(-1, 0)])
   expect 1005 <= reads <= 2005 and lookups < 600
+}
+
+test "a pin costs one lookup, and an index is only read for the places that are left" {
+  _ = large_shop()
+  var editor = Editor.open("shop")
+  editor.put(["rating"], Rows.of_lines(1, [[30, 0]]))
+  (shop, terms) = (Snapshot.open("shop"), [Term { measure: "rating", weight: 1 }])
+
+  // These are the worst, a recent one, a missing one and the best.
+  for (pins, reads, lookups) in [
+    ([0, 3], 3, 3),
+    ([0, 30], 3, 2),
+    ([0, 1], 4, 2),
+    ([0, 11997], 4, 3),
+  ] {
+    report = top(shop, [], terms, 5, 20, Set.of(pins))
+    expect (report.reads, report.entries, report.lookups) == (reads, 4001, lookups)
+  }
+}
+
+test "a pin that would have lost isn't taken for a product that's off the page" {
+  // It comes first in one index, and every other product that's read wins.
+  shop = shop_with(List.filled_by(100, id => [id, id, id, 0].list()) + [[500, 100, 0, 0].list()])
+  terms = names[..2].map(measure => Term { measure, weight: 1 })
+  expect top(shop, [], terms, 1, 20).answer.seen_bound == Scored { id: 500, score: 100 }
+  expect top(shop, [], terms, 2, 20, Set.of([500])).answer.seen_bound is none
 }
 
 // Products that all score 400, and that only a long search can tell apart.

@@ -88,6 +88,12 @@ pub fn score_all(lines: [List<Int>], weights: [Weight]) -> List<Scored> {
   ranking.sorted_by(scored => (-scored.score, scored.id))
 }
 
+// The ticket's definition of a page: the pins that are in the ranking, and then all the others.
+pub fn split_by_pins(ranking: [Scored], pins: [Int]) -> (List<Scored>, List<Scored>) {
+  pinned = pins.flat_map(id => ranking.filter(product => product.id == id))
+  (pinned, ranking.filter(product => not pins.has(product.id)))
+}
+
 // A `--where` or an `--except`, on one of a line's numbers.
 pub data Clause { position: Int, items: List<Range>, is_except: Bool = false }
 

@@ -30,7 +30,7 @@ data Pending {
   check: Check,
   listing: Listing,
   passing: Int,  // No more rows pass it than this.
-  due: Int,      // It's applied after this many lookups.
+  due: Int,      // It's applied after this many lookups. The lowest goes first.
 }
 
 pub type Screen {
@@ -94,7 +94,9 @@ fn plan(reader: Reader, segment: Segment, check: Check, terms: [Term]) -> Pendin
 // identifier, so the set's own size gives limits. It's only put off if most rows are sure to pass.
 fn plan_for_ids(check: Check, size: Size) -> Pending {
   refused = check.allowed.complement()
-  due = if refused.count() < size / 2 {
+  due = if check.is_first {
+    -1
+  } else if refused.count() < size / 2 {
     free_lookups + lookups_per_range * refused.ranges.size
   } else {
     0
