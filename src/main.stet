@@ -45,12 +45,28 @@ data CreateOptions {
 }
 
 data TopOptions {
-  count: Count = 20,             // how many winners to find
+  count: Count = 20,             // how many products to print
+  pins: List<cli.AnyText>,       // put these products first, as in 17,42
   lookup_cost: LookupCost = 20,  // how many index entries cost as much to read as one lookup
-  brief: Bool,                   // print only the winners
+  brief: Bool,                   // print only the products
 }
 
-TopOptions is cli.Cli { count as "-n --count" }
+TopOptions is cli.Cli { count as "-n --count", pins as "--pin IDS" }
+
+type BadPins = not_ids(list: Text) | too_many(pins: Size, count: Count)
+
+// Each identifier is where it first appears.
+fn TopOptions.pinned_ids(self) -> Set<Id> {
+  claim if succeeds { result.size < @count }
+
+  var ids = Set<Id>()
+  for list in @pins.map(given => given.text()) {
+    for item in list.split(',') { ids.add(item.to_int() else fail BadPins.not_ids(list)) }
+  }
+
+  if ids.size >= @count { fail BadPins.too_many(ids.size, @count) }
+  ids
+}
 
 // These are read later, since the messages from `cli` wouldn't quote a bad one.
 data FilterOptions {
@@ -153,9 +169,11 @@ fn print_product(folder: Path, id: Id) {
 }
 
 fn print_top(folder: Path, conditions: [Condition], weights: Weights, options: TopOptions) {
+  pins = options.pinned_ids()
   snapshot = Snapshot.open(folder)
   terms = weights.map(weight => Term { measure: weight.name, weight: Weight(weight.number) })
-  report = query.top(snapshot, conditions, terms, options.count, options.lookup_cost)
+  report = query.top(snapshot, conditions, terms, options.count, options.lookup_cost, pins)
+  for product in report.pinned { Console.print("pinned {describe(product)}") }
   for winner in report.answer.winners { Console.print("winner {describe(winner)}") }
   if options.brief { return }
   Console.print("bound unseen {describe(report.answer.unseen_bound)}")
@@ -179,10 +197,19 @@ fn explain(refusal: Refusal) -> LogLine {
   }
 }
 
-// A LogLine's own quoting would cut a long set short, maybe before its fault.
+// A LogLine's own quoting would cut a long list short, maybe before its fault.
+fn quoted(text: Str) -> LogLine { system.unquoted_line("\"{text}\"") }
+
 fn BadCondition.message(self) -> LogLine {
-  quoted = system.unquoted_line("\"{@text}\"")
-  "{quoted} has to be NAME=SET, with 64-bit numbers or rising ranges, as in id=7,10..50"
+  "{quoted(@text)} has to be NAME=SET, with 64-bit numbers or rising ranges, as in id=7,10..50"
+}
+
+fn BadPins.message(self) -> LogLine {
+  match self {
+    :not_ids(list) => "--pin {quoted(list)} has to be a list of 64-bit identifiers, as in 17,42"
+    :too_many(pins, count) =>
+      "--pin has to leave a place for a winner, but it takes {pins} and -n is {count}"
+  }
 }
 
 fn main() -> u8 {
@@ -194,6 +221,7 @@ fn main() -> u8 {
       Refusal(refusal) => io.report(1, "bestfew: {explain(refusal)}")
       BadLine(bad) => io.report(1, "bestfew: line {bad.line}: {system.unquoted_line(bad.problem)}")
       BadCondition(bad) => io.report(2, "bestfew: {bad.message()}")
+      BadPins(bad) => io.report(2, "bestfew: {bad.message()}")
       io.Error(error) => io.report(3, "bestfew: {error}")
       Damaged(damage) =>
         io.report(4, "bestfew: the store is damaged: {system.unquoted_line(damage.detail)}")

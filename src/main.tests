@@ -89,6 +89,9 @@ const filtered_tops: List<Text> = [
   "shop top discount=1 -n 5 --where id=2..14,70",
 ]
 
+// These pins are in each of the segments and among the recent products, and one is missing.
+const pinned_top = "shop top rating=10 discount=1 -n 8 --pin 70,4,500,20,2"
+
 // The program wrote these files when it kept B+ trees.
 const old_manifest: [u8] = embed "old_store/manifest"
 const old_pages: [u8] = embed "old_store/pages-1"
@@ -336,6 +339,125 @@ test "an unknown name or a bad set is quoted, and nothing is printed" with scena
   })
 }
 
+const front_products = """
+  id,rating,discount,in_stock
+  1,48,10,1
+  2,45,30,1
+  3,50,40,0
+  4,40,5,1
+  5,10,0,1
+  -6,45,30,1
+  7,30,20,1
+  8,47,26,1
+
+  """
+
+fn with_front(scene: fn()) {
+  scenarios.run(main, autostart: false, files: [("p.csv", front_products.bytes)], () => {
+    expect output_of("front create rating discount in_stock") == ""
+    expect output_of("front load p.csv") == ""
+    scene()
+  })
+}
+
+test "pinned products come first, in the order that they were given" with scenarios {
+  with_front(() => {
+    best = "front top rating=3 discount=2"
+    expect output_of("{best} --pin 5,2 -n 4 --brief") == """
+      pinned id=5 score=30
+      pinned id=2 score=195
+      winner id=3 score=230
+      winner id=-6 score=195
+
+      """
+    expect output_of("{best} --pin 7,99,-6 --pin 7,4 -n 5 --brief") == """
+      pinned id=7 score=130
+      pinned id=-6 score=195
+      pinned id=4 score=130
+      winner id=3 score=230
+      winner id=2 score=195
+
+      """
+    expect output_of("{best} --where in_stock=1 --pin 5 -n 3 --brief")
+      == "pinned id=5 score=30\nwinner id=-6 score=195\nwinner id=2 score=195\n"
+    expect output_of("front top discount=-1 --pin 3 --brief") == """
+      pinned id=3 score=-40
+      winner id=5 score=0
+      winner id=4 score=-5
+      winner id=1 score=-10
+      winner id=7 score=-20
+      winner id=8 score=-26
+      winner id=-6 score=-30
+      winner id=2 score=-30
+
+      """
+  })
+}
+
+test "the bounds leave out the pinned products, and the work counts them" with scenarios {
+  with_front(() => {
+    expect output_of("front top rating=1 --pin -6,3 -n 3") == """
+      pinned id=-6 score=45
+      pinned id=3 score=50
+      winner id=1 score=48
+      bound unseen none
+      bound seen id=8 score=47
+      work reads=0/8 lookups=8
+
+      """
+  })
+}
+
+test "a pin that's gone or fails the filter takes no place" with scenarios {
+  with_front(() => {
+    query = "front top rating=1 -n 2"
+    expect output_of("{query} --pin 99") == output_of(query)
+    expect output_of("{query} --pin 3 {each("--where in_stock=1", "--except id=3")} --brief")
+      == "winner id=1 score=48\nwinner id=8 score=47\n"
+    _ = output_of("front remove 3")
+    expect output_of("{query} --pin 3 --brief") == "winner id=1 score=48\nwinner id=8 score=47\n"
+  })
+}
+
+test "pins work on a store in the old format, and write nothing" with scenarios {
+  with_old_shop(() => {
+    before = files_of("shop")
+    expect output_of("shop top rating=1 --pin 29,8,9 -n 4 --brief") == """
+      pinned id=29 score=0
+      pinned id=8 score=6
+      winner id=57 score=6
+      winner id=-13 score=5
+
+      """
+    expect files_of("shop") == before
+  })
+}
+
+test "the different pins have to leave a place for a winner, even if they're gone" with scenarios {
+  with_front(() => {
+    message = "--pin has to leave a place for a winner, but it takes"
+    expect_error("front top rating=1 --pin 1,2 -n 2", 2, "{message} 2 and -n is 2")
+    expect_error("none top color=1 --pin 97 --pin 98,99 -n 2", 2, "{message} 3 and -n is 2")
+    twenty = List.filled_by(20, id => "{id}").join(",")
+    expect_error("front top rating=1 --pin {twenty}", 2, "{message} 20 and -n is 20")
+    expect output_of("front top rating=1 --pin 1,01 --pin 1 -n 2 --brief")
+      == "pinned id=1 score=48\nwinner id=3 score=50\n"
+  })
+}
+
+test "a bad list of pins is quoted, and nothing is printed" with scenarios {
+  with_front(() => {
+    long = "{"12,".repeat(1000)}x"
+    for list in ["1..3", "", ",", "1,", "1,,2", "1.5", "-x", "9223372036854775808", long[..]] {
+      expect_error(
+        "front top color=1 --pin 4 --pin '{list}'",
+        2,
+        "--pin \"{list}\" has to be a list of 64-bit identifiers, as in 17,42",
+      )
+    }
+  })
+}
+
 test "whatever fails, a store is created whole or not at all" with scenarios {
   scenarios.run(main, autostart: false, () => {
     check_all_or_nothing("shop create rating", reads: ["shop get 1"])
@@ -496,7 +618,7 @@ test "no command gives a wrong answer from a damaged file, even after an edit" (
 
     damage_file(if is_in_manifest { "shop/manifest" } else { "shop/pages-0" }, position, damage)
     gets = [0, 4, 20, 40, 70, 119, 500].map(id => "shop get {id}")
-    queries = gets + [best_five] + filtered_tops + reads
+    queries = gets + [best_five, pinned_top] + filtered_tops + reads
     for command in queries + [change.arguments] + queries { expect_error_or_same(command) }
   })
 }
@@ -531,6 +653,13 @@ test "a filter sees the same moment of the store as the scores do" with scenario
   set_time_limit(120s)
   (top, change) = (each(filtered_tops), each(Change.put, Change.merge_segments).arguments)
   (paused, other) = each((top[..], change), (change, top[..]))
+  with_layered_shop(() => check_concurrent(paused, other, reads: ["shop dump"]))
+}
+
+test "the pins see the same moment of the store as the winners do" with scenarios {
+  set_time_limit(120s)
+  change = each(Change.put, Change.remove, Change.merge_segments).arguments
+  (paused, other) = each((pinned_top, change), (change, pinned_top))
   with_layered_shop(() => check_concurrent(paused, other, reads: ["shop dump"]))
 }
 
