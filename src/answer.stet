@@ -25,6 +25,13 @@ spec fn is_in_order(winners: [Scored]) -> Bool {
   }
 }
 
+pub proof fn order_is_strict(winners: [Scored], earlier: Int, later: Int) {
+  require is_in_order(winners) and 0 <= earlier < later < winners.size
+  claim winners[earlier].place().beats(winners[later].place())
+
+  if earlier + 1 < later { order_is_strict(winners, earlier, later - 1) }
+}
+
 // The product wins with its true score. Or else every place went to a better one, and it's within
 // one of the bounds.
 pub spec fn Answer.is_fair_to(self, product: Place, count: Int) -> Bool {

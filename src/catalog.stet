@@ -74,6 +74,39 @@ pub spec fn Catalog.has_each_once(self, segments: Int) -> Bool {
   }
 }
 
+// The same, and none is listed twice in one of those places.
+pub spec fn Catalog.has_distinct_ids(self, segments: Int) -> Bool {
+  @has_each_once(segments)
+    and are_ids_distinct(@recent)
+    and every at in 0..segments { are_ids_distinct(@segment(at)) }
+}
+
+spec fn are_ids_distinct(products: [Product]) -> Bool {
+  every row, product in products {
+    every lower in 0..row { products[lower].id != product.id }
+  }
+}
+
+pub proof fn one_place_each(
+  catalog: Catalog,
+  segments: Int,
+  filter: [Check],
+  terms: [Term],
+  first: Place,
+  second: Place,
+) {
+  require catalog.has_distinct_ids(segments)
+  require catalog.ranks(segments, filter, terms, first)
+  require catalog.ranks(segments, filter, terms, second)
+  claim first.id != second.id or first == second
+
+  prove every at in 0..segments {
+    if has_match(catalog.segment(at), filter, terms, first) {
+      has_cell(catalog.segment(at), [], id_cell(first.id))
+    }
+  }
+}
+
 // These are for a caller that makes no claim. What it passes has no effect on the run.
 pub fn unstated_catalog() -> ProofOnly<Catalog> { proof_only(Catalog {}) }
 

@@ -1,14 +1,15 @@
 // Finds a store's best matching products, among its recent ones and in all of its segments.
 import sorted
-import ./answer { Answer, Count, justify }
-import ./catalog { Catalog, Product, has_match, unstated_catalog }
+import ./answer { Answer, Count, justify, order_is_strict }
+import ./catalog { Catalog, Product, has_match, one_place_each, unstated_catalog }
 import ./executor { LookupCost }
-import ./filter { Check, Condition, by_field, filter_for, leaving_out, row_passes }
+import ./filter { Check, Condition, by_field, filter_for, row_passes }
 import ./findings { Findings }
+import ./head { Head, are_in_order_of }
 import ./page_file { Reader }
 import ./race { Race }
 import ./rows { Rows }
-import ./scores { Id, Place, Scored, Weight, points_for }
+import ./scores { Id, Place, Scored, Weight }
 import ./segment { Segment }
 import ./source { Source, are_reads_true }
 import ./store { Snapshot }
@@ -39,6 +40,12 @@ spec fn is_true_recent(recent: Rows, products: [Product]) -> Bool {
   recent.holds(products) and products.all(product => product.is_live)
 }
 
+spec fn has_no_repeat(page: [Scored]) -> Bool {
+  every at, product in page {
+    every earlier in 0..at { page[earlier].id != product.id }
+  }
+}
+
 // `catalog` is what the store is supposed to hold. It's only for the claims, which hold for any.
 pub fn top(
   snapshot: Snapshot,
@@ -63,6 +70,25 @@ pub fn top(
     }
   }
 
+  // The pinned products are just the matching ones that have those identifiers, with their true
+  // scores and in the order of the pins. None of them is a winner too.
+  claim every product: Place {
+    if succeeds and result.is_faithful {
+      result.pinned.any(pin => pin.place() == product)
+        == (pins.has(product.id) and catalog.ranks(segment_count, wanted, mix, product))
+    }
+  }
+
+  claim if succeeds { are_in_order_of(result.pinned, pins) }
+  claim if succeeds and result.is_faithful {
+    every winner in result.answer.winners { not pins.has(winner.id) }
+  }
+
+  // No product is on the page twice, unless it's in the store twice.
+  claim if succeeds and result.is_faithful and catalog.has_distinct_ids(segment_count) {
+    has_no_repeat(result.pinned + result.answer.winners)
+  }
+
   // A matching product that isn't a pin wins. Or else it's behind all of the winners, which fill
   // the page, and is within a bound.
   claim every product: Place {
@@ -71,62 +97,66 @@ pub fn top(
     }
   }
 
-  // True reads are enough for those two.
+  // True reads are enough for all of those.
   claim if succeeds
       and is_true_recent(snapshot.manifest.recent, catalog.recent)
+      and snapshot.are_gets_true(catalog)
       and are_reads_true() {
     result.is_faithful
   }
 
   weighed = weigh(snapshot, terms)
   filter = filter_for(conditions, snapshot.manifest.measures)
-  held = snapshot.get_all(pins)
-  pinned = score_pins(held, filter, weighed, pins)
-  places = count - pinned.size
-  found =
-    find(snapshot, leaving_out(filter, held.ids.list()), weighed, places, lookup_cost, catalog)
+  head = Head.look_up(snapshot, filter, weighed, pins, catalog)
+  places = count - head.pinned.size
+  found = find(snapshot, head.others, weighed, places, lookup_cost, catalog)
 
   Findings { winners, unseen_bound, seen_bound, reads, lookups, is_faithful } = take found
   answer =
     justify(winners, unseen_bound, seen_bound, places) else panic("the search stopped too soon")
+  proof if is_faithful and catalog.has_distinct_ids(segment_count) {
+    winners_differ(answer, catalog, segment_count, head.others, weighed)
+  }
+
   only_filtered = filter.count(check => {
     check.field is :measure(column) and not weighed.any(term => term.column == column)
   })
 
   entries = (max(weighed.size, 1) + only_filtered) * snapshot.manifest.row_count()
-
-  // The recent products have all been counted already.
-  pin_lookups = held.ids.list().count(id => snapshot.manifest.recent.ids.find(id) is none)
-  Report { pinned, answer, reads, entries, lookups: lookups + pin_lookups, is_faithful }
+  Report {
+    pinned: head.pinned,
+    answer,
+    reads,
+    entries,
+    lookups: lookups + head.lookups,
+    is_faithful: proof_only(is_faithful and head.is_faithful),
+  }
 }
 
-// Returns the products that lead the page, in the order of the pins. One that fails the filter is
-// passed over, or it would cost a matching product its place.
-fn score_pins(held: Rows, filter: [Check], terms: [scores.Term], pins: Set<Id>) -> List<Scored> {
-  var pinned = List<Scored>()
-  for id in pins {
-    row = held.ids.find(id) else continue
-    if row_passes(held, row, filter) { pinned.push(score_row(held, row, terms)) }
+proof fn winners_differ(
+  answer: Answer,
+  catalog: Catalog,
+  segments: Int,
+  filter: [Check],
+  terms: [scores.Term],
+) {
+  require catalog.has_distinct_ids(segments)
+  require every winner in answer.winners { catalog.ranks(segments, filter, terms, winner.place()) }
+  claim has_no_repeat(answer.winners)
+
+  prove every at, winner in answer.winners {
+    every earlier in 0..at { answer.winners[earlier].id != winner.id }
+  } by {
+    order_is_strict(answer.winners, earlier, at)
+    one_place_each(
+      catalog,
+      segments,
+      filter,
+      terms,
+      answer.winners[earlier].place(),
+      winner.place(),
+    )
   }
-
-  pinned
-}
-
-inline fn score_row(rows: Rows, row: Int, terms: [scores.Term]) -> Scored {
-  claim every product: Product {
-    if rows.is_product(row, product) { result.place() == product.place(terms) }
-  }
-
-  var score = i128(0)
-  for at, term in terms {
-    invariant every product: Product {
-      if rows.is_product(row, product) { score == product.score(terms[..at]) }
-    }
-
-    score += points_for(term.weight, rows.columns[term.column].get(row))
-  }
-
-  Scored { id: rows.ids.get(row), score }
 }
 
 // Returns the terms that affect a score.
@@ -205,7 +235,7 @@ fn score_recent(
       }
     }
 
-    if row_passes(recent, row, filter) { scored.push(score_row(recent, row, terms)) }
+    if row_passes(recent, row, filter) { scored.push(recent.score_at(row, terms)) }
   }
 
   // The best loser gives the bound for the others.

@@ -4,7 +4,7 @@ part proofs/rows
 import ./catalog { Cell, Product }
 import ./ordering { sort_positions }
 import ./packed { Packed, Packing }
-import ./scores { Id }
+import ./scores { Id, Scored, Term, points_for }
 
 pub data Rows { ids: Packed, columns: List<Packed> }
 
@@ -26,6 +26,23 @@ pub fn Rows.values_at(self, row: Int) -> List<Int> { @columns.map(column => colu
 pub fn Rows.line_at(self, row: Int) -> List<Int> { [@ids.get(row)].list() + @values_at(row) }
 
 pub fn Rows.lines(self) -> List<List<Int>> { List.filled_by(@size(), row => @line_at(row)) }
+
+pub inline fn Rows.score_at(self, row: Int, terms: [Term]) -> Scored {
+  claim every product: Product {
+    if @is_product(row, product) { result.place() == product.place(terms) }
+  }
+
+  var score = i128(0)
+  for at, term in terms {
+    invariant every product: Product {
+      if @is_product(row, product) { score == product.score(terms[..at]) }
+    }
+
+    score += points_for(term.weight, @columns[term.column].get(row))
+  }
+
+  Scored { id: @ids.get(row), score }
+}
 
 pub spec fn Rows.value(self, row: Int, column: Int) -> Int {
   if @columns.get(column) is some(values) { values.number(row) } else { 0 }

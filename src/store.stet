@@ -139,6 +139,34 @@ pub fn Snapshot.get_all(self, ids: Set<Id>) -> Rows {
   Rows.of_lines(width, lines)
 }
 
+pub spec fn Snapshot.are_gets_true(self, catalog: Catalog) -> Bool {
+  every Snapshot.get_all(_, ids) returned found { @is_true_get(catalog, ids, found) }
+}
+
+// What `get_all` has to return: just the live products that have these identifiers.
+pub spec fn Snapshot.is_true_get(self, catalog: Catalog, ids: Set<Id>, found: Rows) -> Bool {
+  end = @manifest.segments.size
+  found.is_sound(@manifest.measures.size)
+    and (every row in 0..found.ids.size {
+      ids.has(found.ids.number(row))
+        and (is_live_in(catalog.recent, found, row)
+          or any at in 0..end { is_live_in(catalog.segment(at), found, row) })
+    })
+    and are_all_found(catalog.recent, ids, found)
+    and every at in 0..end { are_all_found(catalog.segment(at), ids, found) }
+}
+
+pub spec fn is_live_in(products: [Product], found: Rows, row: Int) -> Bool {
+  any product in products { product.is_live and found.is_product(row, product) }
+}
+
+pub spec fn are_all_found(products: [Product], ids: Set<Id>, found: Rows) -> Bool {
+  every product in products {
+    not (product.is_live and ids.has(product.id))
+      or any row in 0..found.ids.size { found.is_product(row, product) }
+  }
+}
+
 // Returns the recent products, and the live ones of the segments from `first` on.
 pub fn Snapshot.products_from(self, first: Int) -> Rows { @gather(first, unstated_catalog()).0 }
 

@@ -40,3 +40,28 @@ test "getting several products gives the latest values of those that are there" 
     expect shop.get_all(ids).lines() == lines.filter(line => ids.has(line[0])).sorted()
   }
 }
+
+fn products_of(rows: Rows, dead: [Int]) -> List<Product> {
+  List.filled_by(rows.size(), row => {
+    Product { id: rows.ids.get(row), values: rows.values_at(row), is_live: not dead.has(row) }
+  })
+}
+
+// This is the very condition of `are_gets_true`, so the proofs about pins apply to real stores.
+test "getting several products is faithful to those in the segments" (seed: u64) {
+  var rng = random.new(seed)
+  (shop, lines) = any_edited_store(edit rng, 2, 1000)
+  catalog = Catalog {
+    recent: products_of(shop.manifest.recent, []),
+    segments: List.filled_by(shop.manifest.segments.size, at => {
+      (rows, dead) = shop.read_segment(at)
+      products_of(rows, dead)
+    }),
+  }
+
+  ids = Set.of(
+    any_pins(edit rng, lines.map(line => line[0]), 30) + [shop.manifest.recent.ids.get(0)]
+  )
+  found = shop.get_all(ids)
+  claim shop.is_true_get(catalog, ids, found)
+}
