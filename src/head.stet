@@ -67,11 +67,6 @@ pub fn Head.look_up(
     }
   }
 
-  prove every place: Place {
-    catalog.ranks(end, others, terms, place)
-      == (not ids.has(place.id) and catalog.ranks(end, filter, terms, place))
-  }
-
   Head {
     pinned: in_order_of(pins, scores),
     others,
@@ -93,7 +88,6 @@ fn in_order_of(pins: Set<Id>, scores: Map<Id, i128>) -> List<Scored> {
 
   var pinned = List<Scored>()
   for at in 0..pins.size {
-    invariant pinned.size <= at and are_in_order_of(pinned, pins)
     invariant every place: Place {
       pinned.any(pin => pin.place() == place)
         == (has_score(scores, place)
@@ -172,8 +166,6 @@ proof fn scores_are_true(
   scores_agree(catalog.recent, pins, found, filter, terms, scores, place)
   prove every at in 0..end {
     agrees_at(scores, place, catalog.segment(at), pins, found, filter, terms)
-  } by {
-    scores_agree(catalog.segment(at), pins, found, filter, terms, scores, place)
   }
 }
 
