@@ -43,7 +43,7 @@ means that there's no such product.
 | `load FILE` | Does the same for each line of a CSV file (`-` for standard input), as one edit |
 | `remove ID...` | Removes products, as one edit |
 | `get ID`, `dump` | Prints one product, or all that match a filter as CSV |
-| `top MEASURE=WEIGHT...` | Prints the best 20, or `-n` of them. `--lookup-cost N` says how many index entries cost as much as one direct lookup (20), which changes the work but never the winners. `--brief` prints only the `winner` lines |
+| `top MEASURE=WEIGHT...` | Prints the best 20, or `-n` of them. `--lookup-cost N` says how many index entries cost as much as one direct lookup (20), which changes the work but never the winners. `--brief` prints only the `pinned` and `winner` lines |
 | `check` | Verifies every page in use, and that each index matches the products |
 | `compact` | Reclaims the space of old pages. Edits do this too, when over half the file is garbage or they rewrite every product |
 
@@ -68,6 +68,25 @@ winner id=4 score=167
 value isn't. NAME is `id` or any measure. SET has commas between its items, each of which is a
 number (`7`) or a range that includes its ends (`10..50`, `-9..-3`, `10..`, `..50`). A filter
 changes no score, and the `bound` lines cover just the matching products.
+
+### Pins
+
+`top --pin` puts some products at the head of the page, in the order given, however low they score.
+
+```sh
+bestfew shop top rating=3 freshness=1 discount=2 --pin 7,99,1 -n 4 --brief
+```
+```text
+pinned id=7 score=35
+pinned id=1 score=254
+winner id=2 score=280
+winner id=4 score=167
+```
+It takes identifiers with commas between them, and no ranges. It may be repeated, and an identifier
+counts once, where it first appears. Each pinned product takes one of the `-n` places, and the best
+of the others fill the rest. A pin is passed over, and takes no place, if it isn't in the store **or
+fails the filter**. There have to be fewer different identifiers than `-n`. The `bound` lines cover
+the matching products that aren't on the page, and the `work` line counts the pins' lookups.
 
 ### Copying a store
 
@@ -100,6 +119,8 @@ edit by an earlier version of this program. A copy that's made of symbolic links
   looked up to see if it matches, until it's cheaper to rule rows out in bulk from the filtered
   measure's index (`screen.stet`). If only a few rows are left, about 4,000 of a million, they're
   all looked up and the search ends. `dump` reads every product, whatever its filter.
+- **Pins.** They're looked up first (`head.stet`). Their rows are then ruled out, and the search is
+  only for the places that are left.
 - **Storage.** A store has a few segments, each with some products and their indexes, in one file of
   checksummed pages. An edit (`draft.stet`, `editor.stet`) lists the old rows as dead, adds a
   segment, syncs it, and replaces a small manifest that names them all. Small segments are merged as
@@ -129,6 +150,8 @@ With seven measures, a filtered top 20 takes about this long, depending on the w
 | A list of 1,000 identifiers | 2 to 5 ms |
 | In stock, in a price range and in one of 50 categories | 1 to 3 ms, or up to 7 if it ranks last |
 
+Ten pins add up to 0.2 ms to a top 20, and 0.4 ms to a top 1,000.
+
 `dump`, `check` and `compact` hold all the products in memory too. The worst case for a query is
 measures that cancel out so that all scores are close. Then nearly everything has to be read, which
 takes about 0.5 s, far longer than a plain scan would. Weighing many measures at once is slow too:
@@ -140,10 +163,16 @@ The program uses one thread on purpose. With threads, every command takes 0.3 ms
 
 The numbers are those of the rules in NOTES.md.
 
-**Proved of a query** (rules 1 and 2, on `query.top`), if what it reads is true to the products:
-- Each winner is a product of the store that passes every condition, with its true score.
+**Proved of a query** (rules 1, 2, 8 and 9, on `query.top`), if what it reads is true to the products:
+- The pinned products are just those of the pins that are in the store and pass every condition,
+  with their true scores and in the order given.
+- Each winner is a product of the store that passes every condition and isn't pinned, with its true
+  score.
 - Every other matching product is no better than one of the two bounds. With the check on every
-  query that's listed below, it only loses if every place went to a better one that matches.
+  query that's listed below, it only loses if every place that the pins left went to a better one
+  that matches.
+- No product is on the page twice, if the store has each just once, and the page has no more than
+  were asked for. Both go by the check on the winners too.
 - That covers the sieve, the bounds kept for each product, dead rows, recent products, several
   segments, any weights, and any conditions or none.
 
@@ -170,9 +199,10 @@ their conditions are met. That covers every place that sets it or passes it on, 
 cleared it would fail a proof.
 
 **Where the proofs stop.** They don't look inside the pages file. What makes a read true is spelled
-out by `are_reads_true`, in `source.stet` for a query and in `draft.stet` for an edit, and by
-`is_true_recent` in `query.stet`. They say that an index gives every matching row in order with its
-true value and codes, that a lookup gives the right product, that the rows which are ruled out in
+out by `are_reads_true`, in `source.stet` for a query and in `draft.stet` for an edit, by
+`is_true_recent` in `query.stet`, and by `are_gets_true` in `store.stet`. They say that an index
+gives every matching row in order with its true value and codes, that a lookup gives the right
+product, that looking up the pins finds just the live ones, that the rows which are ruled out in
 bulk are just those that fail that condition, and that just the right rows are dead. The tests ask
 those same conditions of segments that were really written, but that they hold is only tested. No
 proof would notice if one were reworded to ask too much. These are only tested too:
@@ -180,7 +210,7 @@ proof would notice if one were reworded to ask too much. These are only tested t
 - Finding where a set's ranges start and end, in an index or among the identifiers.
 - The step from one command to the next: that the files which an edit leaves read back as its draft.
 - Turning a command line or a CSV file into a query or an edit, which includes reading its
-  conditions, packing and sorting its lines, and printing the answer.
+  conditions and pins, packing and sorting its lines, and printing the answer.
 
 **Checked at run time,** with a panic if it fails:
 - On every query, that the winners are in order, with ties by identifier, and are no more than were
@@ -195,10 +225,10 @@ proof would notice if one were reworded to ask too much. These are only tested t
   that asks before every entry, with dead rows, filters and other segments' leaders too. A segment
   gets no further round once the bounds in the whole store shut it out.
 - The whole path from the files to the winners. Queries are compared with scoring every product, on
-  random catalogs, after random edits, and on a million products, with filters and without. So are
-  `get` and `dump` with a model.
-- That both bounds are `none` if too few products match, and that a filter takes little work. Its
-  times are only measured by hand.
+  random catalogs, after random edits, and on a million products, with filters or pins and without.
+  So are `get` and `dump` with a model.
+- That both bounds are `none` if too few products match, and that filters and pins take little work.
+  Their times are only measured by hand.
 - That an edit is whole and durable (rules 4 and 5). The tests simulate a kill, a power cut and a
   failing disk at each file operation. They also run queries, edits and compactions at the same
   time, on a store with several segments.
