@@ -150,7 +150,7 @@ With seven measures, a filtered top 20 takes about this long, depending on the w
 | A list of 1,000 identifiers | 2 to 5 ms |
 | In stock, in a price range and in one of 50 categories | 1 to 3 ms, or up to 7 if it ranks last |
 
-Ten pins add up to 0.2 ms to a top 20, and 0.4 ms to a top 1,000.
+With ten pins, those top 20s take about 0.2 ms longer, and a top 1,000 about 0.4 ms.
 
 `dump`, `check` and `compact` hold all the products in memory too. The worst case for a query is
 measures that cancel out so that all scores are close. Then nearly everything has to be read, which
