@@ -161,56 +161,61 @@ The program uses one thread on purpose. With threads, every command takes 0.3 ms
 
 ## What's proved, and what's tested
 
-The numbers are those of the rules in NOTES.md.
+The numbers are those of the rules in NOTES.md. The proofs are about the queries and edits that
+succeed, and it's only tested that a good request does. Most of them suppose that the files *read
+back truly*, which is spelled out under "Where the proofs stop".
 
-**Proved of a query** (rules 1, 2, 8 and 9, on `query.top`), if what it reads is true to the products:
+**Proved of a query** (rules 1, 2, 8 and 9, on `query.top`), if the files read back truly:
 - The pinned products are just those of the pins that are in the store and pass every condition,
   with their true scores and in the order given.
 - Each winner is a product of the store that passes every condition and isn't pinned, with its true
   score.
-- Every other matching product is no better than one of the two bounds. With the check on every
-  query that's listed below, it only loses if every place that the pins left went to a better one
-  that matches.
+- Every other matching product is no better than one of the two bounds. It only loses if every place
+  that the pins left went to a better product that matches.
 - No product is on the page twice, if the store has each just once, and the page has no more than
-  were asked for. Both go by the check on the winners too.
-- That covers the sieve, the bounds kept for each product, dead rows, recent products, several
-  segments, any weights, and any conditions or none.
+  were asked for.
 
-**Proved of an edit** (rule 4, on `Editor.put`, `remove`, `compact` and `commit`), if what it reads
-is true to the products and each of them was live in one place:
-- In the draft that it saves, each product is still live in just one place. The changed ones have
-  their new values, the removed ones are gone, and every other value is as it was.
-- The manifest has that draft's segments. Its recent products are in the manifest too, or else a new
-  segment's products and each of its indexes are written from those same rows.
+Those hold for any weights and filter, however the products are spread over segments. The last two
+rely on a check in every query, which also makes sure that the winners are in order (see below).
 
-**Proved with no condition:**
-- Each value is within the range of the code that it's given, and a list of numbers that's packed in
-  memory reads back unchanged.
-- Once a segment's unseen products are shut out, reading on takes up no other product (part of
-  rule 3).
-- An edit only succeeds if it has replaced the manifest, and it does that just once. All that it has
-  written to the pages file is synced first (rules 4 and 5).
-- A read from the pages file only succeeds if its checksum is right (rule 6), apart from the copying
-  of a linked file, which keeps the old checksums. The manifest's checksum is only tested.
+**Proved of an edit** (part of rule 4, on `Editor.put`, `remove`, `compact` and `commit`), if the
+files read back truly and the store had each product just once:
+- In what it sets out to save, each product is still there just once. The changed ones have their
+  new values, the removed ones are gone, and every other value is as it was.
+- The new manifest names every segment that the edit kept. The other products are in the manifest
+  itself, or in a new segment whose products and indexes are all written from the same rows.
 
-**True reads are enough.** Those proofs go by a flag, `is_faithful`, that each read updates. It's
-proved that the flag is true at the end of a query, and in the draft that an edit saves, whenever
-their conditions are met. That covers every place that sets it or passes it on, so a slip that
-cleared it would fail a proof.
+**Proved whatever the files hold:**
+- Each value is within the range of its one-byte code, and packing a list of numbers in memory
+  changes none of them.
+- Once a query has ruled out a segment's unseen products, none of them becomes a contender again,
+  however much more it reads (part of rule 3).
+- An edit is saved by replacing the manifest just once, and only after all that it wrote to the
+  pages file is synced (part of rules 4 and 5). A compaction that follows counts as another edit.
+- A read from the pages file only succeeds if its checksum is right (part of rule 6), apart from the
+  copying of a linked file, which keeps the old checksums. The manifest's checksum is only tested.
 
-**Where the proofs stop.** They don't look inside the pages file. What makes a read true is spelled
-out by `are_reads_true`, in `source.stet` for a query and in `draft.stet` for an edit, by
-`is_true_recent` in `query.stet`, and by `are_gets_true` in `store.stet`. They say that an index
-gives every matching row in order with its true value and codes, that a lookup gives the right
-product, that looking up the pins finds just the live ones, that the rows which are ruled out in
-bulk are just those that fail that condition, and that just the right rows are dead. The tests ask
-those same conditions of segments that were really written, but that they hold is only tested. No
-proof would notice if one were reworded to ask too much. These are only tested too:
+**Where the proofs stop.** They don't look inside the pages file, so **that the files read back
+truly is only tested**. It means that:
+- An index gives every matching row in order, with its true value and codes.
+- A lookup gives the right product, and looking up the pins finds just those that are in the store.
+- The rows that a condition rules out in bulk are just those that fail it.
+- The rows that are marked as dead are just those of changed or removed products.
+
+The tests ask those same conditions of segments that were really written. In the code they're
+`are_reads_true` (source.stet and draft.stet), `is_true_recent` (query.stet) and `are_gets_true`
+(store.stet). The claims track them with a flag, `is_faithful`, and it's proved that true reads keep
+it true. No proof would notice if a condition were reworded to ask too much.
+
+These are only tested too:
 - Sorting an index, writing and finding its pages, and saving the list of dead rows.
 - Finding where a set's ranges start and end, in an index or among the identifiers.
-- The step from one command to the next: that the files which an edit leaves read back as its draft.
+- That the next command reads back what an edit set out to save.
+- That edits take turns, and write and remove the right files. **They don't if the store is replaced
+  during an edit,** by `mv` or by switching a link. That can destroy the new store (REVIEWS.md).
 - Turning a command line or a CSV file into a query or an edit, which includes reading its
-  conditions and pins, packing and sorting its lines, and printing the answer.
+  conditions and pins, and sorting its lines and joining them into packed lists.
+- Printing the answer, and the counts in the `work` line.
 
 **Checked at run time,** with a panic if it fails:
 - On every query, that the winners are in order, with ties by identifier, and are no more than were
