@@ -78,3 +78,92 @@ README.md or NOTES.md names each of these, so I don't count them as bugs.
   that's reached through a link.
 
 I didn't try a real power cut, a second user, or the limit of 2^32 products.
+
+## 2027-01-09, a second look, at 507b11d
+
+The code hasn't changed, so the two bugs above are still open. I found three more, all at the edges:
+the input file, the advice on copying, and the store's path. I found no wrong winner, score or bound.
+
+### 3. A CSV file that's overwritten during its load saves numbers that were never in it
+
+Every value is 1999 in one export, and 2000 in the next:
+
+```sh
+rows() { echo id,a,b; seq 1000000 | sed "s/$/,$1,$1/"; }
+rows 1999 > feed.csv; rows 2000 > new.csv
+bestfew shop create a b
+bestfew shop load feed.csv &
+sleep 0.005; dd if=new.csv of=feed.csv bs=1M conv=notrunc  # Overwrites it in place.
+wait $!  # Exits with 0.
+bestfew shop dump | cut -d, -f2- | sort | uniq -c
+```
+
+**Right:** all of one export, or an error and no change. A load is one edit, and no product should
+get a value that nobody gave it. README.md warns of a file that's cut off, but both of these are
+whole.
+
+**Seen** (20 runs of 20): exit 0, no warning, and part of each export. In 7 runs a product also had a
+value from neither: **1000, 1900, 1990 or 2999**. Such a product can lead every page, and `check`
+says ok.
+
+A plain `cp new.csv feed.csv` was caught in 60 runs of 60, with exit 3 and "it's busy". But if the
+load was paused during the `cp` (`kill -STOP`, then `-CONT`), it mixed the two in 20 runs of 20.
+Replacing the file by `mv` was safe in 30 runs.
+
+### 4. README.md's way to copy a store makes no copy, if the store is reached through a link
+
+```sh
+bestfew v1 create a; bestfew v1 put 1 a=5; ln -s v1 shop
+flock shop cp -a shop backup && sync  # These two lines are README.md's.
+flock shop cp -al shop trial && sync
+bestfew trial remove 1
+bestfew shop get 1; bestfew backup get 1
+```
+
+**Right:** `a=5` twice, or else `trial` is refused. README.md says "the two are separate stores from
+then on", and that a copy made of symbolic links can't be opened.
+
+**Seen:** "there's no product 1" twice. `backup` and `trial` are only links to `v1`, so the
+experiment changed the live store, and there's no backup, though `bestfew backup check` says ok.
+
+The same lines also mislead when they're run a second time, with no link. The new copy lands in
+`backup/shop`, and `bestfew backup` goes on giving the old values. Both are how `cp` works, so the
+fault is in the advice.
+
+### 5. A store that's named as `shop/.` can be read, but not edited
+
+**Right:** `bestfew shop/. put 1 a=7` works, as it does with `.`, `shop/` and `shop/./`.
+
+**Seen:** `put`, `load`, `remove`, `compact` and `create` exit with 3: "(an invalid path, such as one
+with a name that's empty, . or .., or contains a slash)". `get`, `dump`, `top` and `check` work on
+that same path. Nothing is lost.
+
+### For the owner to decide
+
+**Is the slowest query acceptable?** README.md names both of these cases, but gives "about 0.5 s"
+for the worst. These are top 20s of a million random products, with every weight 1. The time for
+`dump` shows what reading every product takes.
+
+| Measures weighed | `top` | `dump` |
+|-|-|-|
+| 8, in pairs that cancel out | 3.8 s | 0.1 s |
+| 20, in pairs that cancel out | 26 s | 0.3 s |
+| 20, 50, 100 and 200 unrelated ones, in a store of 200 | 1, 3, 7 and 40 s | 2.9 s |
+
+### What I tried, and found nothing in
+
+- 7,174 random stores and 428,208 queries, compared with scoring every product. They had
+  `--page-entries` from 3, and `--lookup-cost` from 1, each up to 2^63 - 1. There were up to 40
+  measures, and removals of an index's best products. The B+ tree program, built from d476f62, wrote
+  the first edits of 1,802 of the stores.
+- 10,324 runs in which `strace` made one real system call fail, or killed the command there, on
+  plain, linked and old-format stores. Each edit was whole or absent, and worked when it was run
+  again. The only panics came from failing the runtime's opening check of its standard streams.
+- 100 million products in a 6 GB pages file: `load`, `dump`, `top`, edits, `check` and `compact`.
+  Also stores with 3,000 and 20,000 measures, and `-n 100000` over several segments.
+- 32 writers and 16 readers at once for 90 s, through 10,000 changes of pages file. Also an edit
+  that was waiting for the lock while its store was swapped inside `flock`.
+- Closed and non-blocking standard streams, a limit on file size, named pipes, lone CRs in a CSV
+  file, odd folder names, odd spellings of numbers, and 100,000 arguments.
+
+I didn't try a real power cut, a second user, or the limit of 2^32 products either.
