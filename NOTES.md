@@ -1,7 +1,7 @@
 # Notes
 
 ## Open questions
-- Should a pin override a filter? The ticket on pins doesn't say, and rule 1 says that a product which fails my filter never costs a matching one its place. So such a pin is passed over, like one that isn't in the store: `--where in_stock=1 --pin 3` doesn't show 3 once it's sold out.
+None.
 
 ## Rules that must always hold
 1. I get the same winners, with the same scores and in the same order, as if every product had been scored in a store that holds only the ones that match my filter. They're the best of those that I didn't pin, for the places that my pins leave. One that fails my filter never wins, and never costs a matching product its place. Of two that tie, the lower identifier comes first.
@@ -25,6 +25,7 @@
 - If fewer products match than were asked for, they're all on the page, and both bounds are `none`. No match isn't an error, even if the conditions contradict each other.
 - Filters and pins see the same moment of the store as the scores do. They work on a store of any format or width, and write nothing.
 - A condition with an unknown name exits with 1. One with no `=` or a bad set exits with 2, which comes first: the set is empty, has an empty item or `..`, a range that runs backward, or a number that doesn't fit. Neither prints anything to standard output.
+- A pin doesn't override a filter, since a sold-out product mustn't lead the page. It's passed over without notice, and takes no place.
 - A pin that's passed over still counts toward the limit of fewer different identifiers than `-n`, which is 20 if it's not given. That limit and a bad list of pins are reported before the store is opened, and the message for a bad list quotes all of it.
 - Indexes may be read at unequal paces. The last few hundred edited products, and those of a store in the old format, may be scored outright.
 - If a filter or the pins leave only a few of a segment's products, they may all be looked up. `--lookup-cost` has no say in that, or in when a filtered measure's index is read.
