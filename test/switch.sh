@@ -53,3 +53,16 @@ for way in link move; do
   diff -r first old
   test "$("$PROGRAM" new get 7)" = "a=-1 b=-1"
 done
+
+# Queries answer from one store or the other, however often the link changes.
+start link
+(for _ in $(seq 5000); do
+  [ ! -e finished ] || break
+  for store in new old; do ln -s $store next; mv -T next shop; done
+done) &
+trap 'touch finished; wait' EXIT
+for _ in $(seq 400); do
+  "$PROGRAM" shop top a=1 b=1 -n 1 --brief >> answers || echo "exit $?" >> answers
+done
+if grep -vxE 'winner id=(776999|2330999) score=1775|exit [13]' answers; then exit 1; fi
+grep -q '^winner' answers
