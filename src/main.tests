@@ -797,3 +797,21 @@ test "linked stores can be edited and read at the same time" with scenarios {
     check_concurrent(paused, other, reads: ["shop check", "shop dump", "copy check", "copy dump"])
   })
 }
+
+test "a store can be created and edited by a name that ends in a dot" with scenarios {
+  scenarios.run(main, autostart: false, () => {
+    header = "id,rating,discount,in_stock\n"
+    lines = "1,48,10,1\n2,45,30,1\n3,50,40,1\n4,40,5,1\n5,10,0,1\n6,30,20,1\n"
+    write_file("p.csv", "{header}{lines}")
+    expect output_of("outlet/. create rating discount in_stock") == ""
+    expect output_of("outlet/. load p.csv") == ""
+    expect output_of("outlet/. put 3 in_stock=0") == ""
+    expect output_of("./outlet/./. remove 2 99") == "removed 1 product\n"
+    expect output_of("outlet/. compact") == ""
+    expect output_of("outlet dump")
+      == "{header}1,48,10,1\n3,50,40,0\n4,40,5,1\n5,10,0,1\n6,30,20,1\n"
+    expect output_of("outlet/. top rating=3 discount=2 --where in_stock=1 --pin 3,5 -n 3 --brief")
+      == "pinned id=5 score=30\nwinner id=1 score=164\nwinner id=4 score=130\n"
+    expect_error("nowhere/. put 1 rating=1", 1, "there's no store in that folder")
+  })
+}
