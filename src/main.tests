@@ -5,6 +5,7 @@ import server/scenarios {
   CommandResult, check_all_or_nothing, check_concurrent, main_host, read_file_bytes, run_command,
   write_file,
 }
+import sim
 
 fn output_of(command: Str) -> Text {
   outcome = run_command(command)
@@ -671,9 +672,12 @@ test "an edit isn't lost to a merge or a compaction at the same time" with scena
 }
 
 // Each file's name and contents.
-fn files_of(folder: Str) -> List<(Text, List<u8>)> {
+type Files = List<(Text, List<u8>)>
+
+fn files_of(folder: Str) -> Files {
   main_host().run_function(() => {
-    io.list_names("./{folder}").map(name => (copy name, io.read("./{folder}/{name}")))
+    path = system.any_path(folder)
+    io.list_names(path).map(name => (copy name, io.read("{path}/{name}")))
   })
 }
 
@@ -813,5 +817,142 @@ test "a store can be created and edited by a name that ends in a dot" with scena
     expect output_of("outlet/. top rating=3 discount=2 --where in_stock=1 --pin 3,5 -n 3 --brief")
       == "pinned id=5 score=30\nwinner id=1 score=164\nwinner id=4 score=130\n"
     expect_error("nowhere/. put 1 rating=1", 1, "there's no store in that folder")
+  })
+}
+
+// One of each command, and of each way to save an edit.
+fn every_command() -> List<Text> {
+  ["shop create a", "shop get 4", "shop dump", "shop check", best_five, pinned_top].map(x => copy x)
+    + Change.all.map(change => copy change.arguments)
+}
+
+const spellings: List<Text> = [
+  "place/.",
+  "place/",
+  "place/./",
+  "place//.",
+  "./place/./.",
+  "shop/../place/.",
+]
+
+type Place = nothing | empty_folder | store | link_to_store
+
+// Runs the command on a fresh place. Returns its result, and the files that are then there.
+fn outcome_at(place: Place, spelling: Str, command: Str) -> (CommandResult, Files?) {
+  remove_all(["place", "target"])
+  match place {
+    :nothing => {}
+    :empty_folder => main_host().run_function(() => io.make_folders("place"))
+    :store => copy_store("shop", "place")
+    :link_to_store => {
+      copy_store("shop", "target")
+      main_host().run_function(() => file_details.make_symlink("target", "place"))
+    }
+  }
+
+  result = run_on(spelling, command)
+  (
+    result,
+    if main_host().run_function(() => io.exists("place")) { files_of("place") } else { none },
+  )
+}
+
+fn remove_all(names: [Str]) {
+  main_host().run_function(() => for name in names { io.remove_tree("./{name}") })
+}
+
+test "a command does the same however its folder's name is spelled" with scenarios {
+  set_time_limit(120s)
+  (place, command) = (each(Place.all), each(every_command()))
+  with_layered_shop(() => {
+    expected = outcome_at(place, "place", command)
+    for spelling in spellings { expect outcome_at(place, spelling, command) == expected }
+  })
+}
+
+// How `live` comes to be the store `new`, in place of the store `old`.
+type Switch = link | link_above | move
+
+// With `link_above`, the stores are one folder further down.
+fn Switch.store_in(self, folder: Str) -> Text {
+  if self is :link_above { "{folder}/store" } else { folder }
+}
+
+// The old store starts as a copy of `shop`, and the new one as a copy of `rebuilt`.
+fn Switch.prepare(self) {
+  remove_all(["live", "old", "new"])
+  copy_store("shop", @store_in(if self is :move { "live" } else { "old" }))
+  copy_store("rebuilt", @store_in("new"))
+  if self is not :move {
+    main_host().run_function(() => file_details.make_symlink("old", "live"))
+  }
+}
+
+fn Switch.make(self) {
+  main_host().run_function(() => {
+    if self is :move {
+      io.rename("live", "old")
+      io.rename("new", "live")
+    } else {
+      file_details.make_symlink("new", "next")
+      io.rename("next", "live")
+    }
+  })
+}
+
+// Beside the layered shop is a rebuilt one, with other products in files of the same names.
+fn with_rebuilt_shop(scene: fn()) {
+  with_layered_shop(() => {
+    lines = List.filled_by(150, id => "{id + 1},{id % 9},{id % 4}\n").join("")
+    _ = output_of("rebuilt create rating discount --page-entries 3")
+    expect run_command("rebuilt load -", input: "id,rating,discount\n0,0,0\n{lines}").exit_code == 0
+    scene()
+  })
+}
+
+// What the command prints and leaves if it has a copy of this store to itself.
+fn outcome_alone(folder: Str, command: Str) -> (CommandResult, Files) {
+  remove_all(["alone"])
+  copy_store(folder, "alone")
+  (run_on("alone", command), files_of("alone"))
+}
+
+// Tries the command again and again, with `interrupt` before each of its file operations in turn.
+fn at_each_operation(
+  command: Str,
+  prepare: fn(),
+  interrupt: concurrent fn(),
+  verify: fn(CommandResult),
+) {
+  var operation = 1
+  loop {
+    prepare()
+    (result, interruption) =
+      sim.pause_at_file_operation(operation, 1m, () => run_command(command), _ => interrupt())
+    if interruption is none { break }
+    verify(result)
+    operation += 1
+  }
+
+  expect operation > 1
+}
+
+test "whenever the store is switched, a command uses one and leaves the other alone"
+    with scenarios {
+  set_time_limit(120s)
+  (switch, command) = (each(Switch.all), each(every_command()))
+  with_rebuilt_shop(() => {
+    (on_old, on_new) = (outcome_alone("shop", command), outcome_alone("rebuilt", command))
+    allowed = [(on_old.0, on_old.1, files_of("rebuilt")), (on_new.0, files_of("shop"), on_new.1)]
+    live = switch.store_in("live")
+    on_live = command.replace("shop ", "{live} ")
+    at_each_operation(
+      on_live,
+      () => switch.prepare(),
+      () => switch.make(),
+      result => {
+        expect allowed.has((result, files_of(switch.store_in("old")), files_of(live)))
+      },
+    )
   })
 }
