@@ -23,6 +23,17 @@ claim never uses io.save except [Editor.commit, store.create]
 claim never uses io.File.read_at except [Reader.read_record, Reader.read_pages]
 claim never uses io.File.read_with except [Writer.copy_start_of]
 
+// A path may lead to another store each time that it's followed. So a store's files are only
+// reached through a folder that's open.
+claim never uses files except [
+  io.Folder.open_to_read, io.Folder.open_to_edit, io.make_folders, io.stat,
+  io.Folder.create_new, io.Folder.list, io.Folder.list_names, io.Folder.lock, io.Folder.open,
+  io.Folder.open_to_write, io.Folder.read, io.Folder.remove, io.Folder.save, io.Folder.stat,
+  io.Folder.sync,
+  io.File.read_at, io.File.read_with, io.File.resize, io.File.size, io.File.sync, io.File.write_at,
+  Reader.is_shared, io.reader_or_stdin, sheet.read_from,
+]
+
 // Keeps products in a folder with a sorted index for each measure, and finds the best few by any
 // weights without scoring them all.
 data Options { store: cli.File, command: Command }
