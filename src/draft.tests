@@ -2,7 +2,7 @@ import random
 import system { FakeDisk }
 import ./page_file { Writer }
 import ./segment
-import ./samples { any_rows, take_out, written }
+import ./samples { any_rows, here, take_out, written }
 import ./store { is_true_read }
 
 with Fs, Disk, FileInfo, FileControl = FakeDisk.new()
@@ -17,7 +17,7 @@ test "an edit's reads are faithful to the products that were written" (seed: u64
   removed = rows.ids.list().filter(_ => rng.below(5) == 0)
   _ = take_out(edit stored, reader, removed)
   if rng.below(2) == 0 {
-    var writer = Writer.open("pages", stored.byte_size)
+    var writer = Writer.open(here(), "pages", stored.byte_size)
     stored.save_dead_rows(reader, edit writer)
     _ = writer.finish()
   }

@@ -22,11 +22,12 @@ const dead_ratio = 4
 const recent_cells = 2048
 
 // Other editors wait until this one is dropped.
-pub unique type Editor { folder: Path, lock: io.Lock, snapshot: Snapshot }
+pub unique type Editor { folder: io.Folder, lock: io.Lock, snapshot: Snapshot }
 
-pub fn Editor.open(folder: Path) -> Editor {
-  lock = io.lock("{folder}/") catch io.Error { reason: :missing, .. } { fail Refusal.not_a_store }
-  Editor { folder, lock, snapshot: Snapshot.open(folder) }
+pub fn Editor.open(path: Path) -> Editor {
+  (folder, lock) = store.lock_folder(path)
+  snapshot = Snapshot.of(folder)
+  Editor { folder, lock, snapshot }
 }
 
 // Whether the store had the cell before the edit. `catalog` is only for claims, which hold for any.
@@ -130,14 +131,17 @@ fn is_compact(next: Contents) -> Bool {
 
 fn Editor.commit(edit self, take draft: Draft) {
   // The manifest is replaced just once, and only when any pages that were added are durable.
-  claim io.save.calls.size <= 1
-  claim before io.save(_, _) { Writer.open never called or io.File.sync returned _ }
-  claim before io.save(_, _) { are_writes_synced() }
-  claim if succeeds { io.save returned _ }
+  claim io.Folder.save.calls.size <= 1
+  claim before io.Folder.save(_, _, _) { Writer.open never called or io.File.sync returned _ }
+  claim before io.Folder.save(_, _, _) { are_writes_synced() }
+  claim if succeeds { io.Folder.save returned _ }
 
   // It has the draft's segments. The draft's recent products are in it, or in one more segment.
   spec drafted = old draft.next
-  claim before io.save(_, data) { last Contents.encode returned encoded and encoded == data }
+  claim before io.Folder.save(_, _, data) {
+    last Contents.encode returned encoded and encoded == data
+  }
+
   claim before Contents.encode(saved) {
     (saved.segments == drafted.segments and saved.recent == drafted.recent)
       or is_written_out(saved, drafted)
@@ -155,30 +159,28 @@ fn Editor.commit(edit self, take draft: Draft) {
 
   {
     if is_moving { @create_next_file(kept_bytes) }
-    if not is_compact(next) { @add_pages(@pages_path(next.generation), edit next) }
+    if not is_compact(next) { @add_pages(edit next) }
 
     // This is saved even if nothing changed. An earlier run may have been killed when the same edit
     // was visible, but not yet durable.
-    io.save("{@folder}/manifest", next.encode())
+    @folder.save("manifest", next.encode())
   } catch e {
     @give_back_room() catch _ {}  // The first failure is the one to report.
     fail e
   }
 
-  if is_moving { @snapshot = Snapshot.open(@folder) } else { @snapshot.manifest = next }
+  if is_moving { @snapshot = Snapshot.of(@folder) } else { @snapshot.manifest = next }
 }
-
-fn Editor.pages_path(self, generation: Size) -> Path { "{@folder}/{pages_name(generation)}" }
 
 // The new file starts with `kept_bytes` of the old one. It gets that one's owner and permissions,
 // as a saved manifest does.
 fn Editor.create_next_file(self, kept_bytes: Size) {
   generation = @snapshot.manifest.generation
-  path = @pages_path(generation + 1)
-  io.remove(path, durable: false)  // An edit that was killed may have left one.
-  _ = io.create_new(path, replacing: @pages_path(generation))
+  name = pages_name(generation + 1)
+  @folder.remove(name, durable: false)  // An edit that was killed may have left one.
+  _ = @folder.create_new(name, replacing: pages_name(generation))
   if kept_bytes == 0 { return }
-  var writer = Writer.open(path, 0)
+  var writer = Writer.open(@folder, name, 0)
   writer.copy_start_of(@snapshot.reader, kept_bytes)
   _ = writer.finish()
 }
@@ -186,11 +188,11 @@ fn Editor.create_next_file(self, kept_bytes: Size) {
 // Removes the pages that a failed edit wrote, which may have filled the disk. The manifest is read
 // again, since a save that fails may still have replaced it.
 fn Editor.give_back_room(self) {
-  snapshot = Snapshot.open(@folder)
+  snapshot = Snapshot.of(@folder)
   saved = snapshot.manifest
-  io.remove(@pages_path(saved.generation + 1))
+  @folder.remove(pages_name(saved.generation + 1))
   if snapshot.reader.is_shared() { return }
-  _ = Writer.open(@pages_path(saved.generation), saved.size)  // This cuts off the rest.
+  _ = Writer.open(@folder, pages_name(saved.generation), saved.size)  // This cuts off the rest.
 }
 
 spec fn is_written_out(saved: Contents, drafted: Contents) -> Bool {
@@ -204,11 +206,11 @@ spec fn is_written_out(saved: Contents, drafted: Contents) -> Bool {
 }
 
 // Moves the recent products and the newly dead rows from the manifest to the file.
-fn Editor.add_pages(self, path: Path, edit next: Contents) {
+fn Editor.add_pages(self, edit next: Contents) {
   claim if succeeds { io.File.sync returned _ and are_writes_synced() }
   claim if succeeds { is_written_out(next, old next) }
 
-  var writer = Writer.open(path, next.size)
+  var writer = Writer.open(@folder, pages_name(next.generation), next.size)
   for edit stored in next.segments { stored.save_dead_rows(@snapshot.reader, edit writer) }
   rows = replace(edit next.recent, Rows.empty(next.measures.size))
   if rows.size() > 0 {
@@ -244,10 +246,10 @@ pub fn Editor.compact(edit self, catalog: ProofOnly<Catalog> = unstated_catalog(
 }
 
 fn Editor.remove_older_files(self) {
-  for name in io.list_names(@folder) {
+  for name in @folder.list_names() {
     if generation_of(name) is some(older) and older < @snapshot.manifest.generation {
-      io.sync(@folder)  // Until then, a power cut could bring back a manifest that names this file.
-      io.remove("{@folder}/{name}")
+      @folder.sync()  // Until then, a power cut could bring back a manifest that names this file.
+      @folder.remove(name)
     }
   }
 }

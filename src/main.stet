@@ -19,19 +19,40 @@ import ./store { Refusal, Snapshot }
 // A new command can't go around the code that the other claims are about. Only a commit replaces a
 // manifest. Pages are only read by the two calls that test their checksums, and by the one that
 // copies them along with those checksums.
-claim never uses io.save except [Editor.commit, store.create]
+claim never uses io.Folder.save except [Editor.commit, store.create]
 claim never uses io.File.read_at except [Reader.read_record, Reader.read_pages]
 claim never uses io.File.read_with except [Writer.copy_start_of]
 
 // A path may lead to another store each time that it's followed. So a store's files are only
-// reached through a folder that's open.
+// reached through a folder that's open, and no folder is opened once a file in one has been read.
+claim before io.Folder.open_to_read(_) { io.Folder.read never called }
+claim before io.Folder.open_to_edit(_) { io.Folder.read never called }
+
 claim never uses files except [
-  io.Folder.open_to_read, io.Folder.open_to_edit, io.make_folders, io.stat,
-  io.Folder.create_new, io.Folder.list, io.Folder.list_names, io.Folder.lock, io.Folder.open,
-  io.Folder.open_to_write, io.Folder.read, io.Folder.remove, io.Folder.save, io.Folder.stat,
+  io.Folder.open_to_read,
+  io.Folder.open_to_edit,
+  io.make_folders,
+  io.stat,
+  io.Folder.create_new,
+  io.Folder.list,
+  io.Folder.list_names,
+  io.Folder.lock,
+  io.Folder.open,
+  io.Folder.open_to_write,
+  io.Folder.read,
+  io.Folder.remove,
+  io.Folder.save,
+  io.Folder.stat,
   io.Folder.sync,
-  io.File.read_at, io.File.read_with, io.File.resize, io.File.size, io.File.sync, io.File.write_at,
-  Reader.is_shared, io.reader_or_stdin, sheet.read_from,
+  io.File.read_at,
+  io.File.read_with,
+  io.File.resize,
+  io.File.size,
+  io.File.sync,
+  io.File.write_at,
+  Reader.is_shared,
+  io.reader_or_stdin,
+  sheet.read_from,
 ]
 
 // Keeps products in a folder with a sorted index for each measure, and finds the best few by any

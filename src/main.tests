@@ -918,19 +918,18 @@ fn outcome_alone(folder: Str, command: Str) -> (CommandResult, Files) {
 }
 
 // Tries the command again and again, with `interrupt` before each of its file operations in turn.
-fn at_each_operation(
+fn at_each_operation<T>(
   command: Str,
   prepare: fn(),
-  interrupt: concurrent fn(),
-  verify: fn(CommandResult),
+  interrupt: concurrent fn() -> T,
+  verify: fn(CommandResult, T),
 ) {
   var operation = 1
   loop {
     prepare()
     (result, interruption) =
       sim.pause_at_file_operation(operation, 1m, () => run_command(command), _ => interrupt())
-    if interruption is none { break }
-    verify(result)
+    verify(result, interruption else break)
     operation += 1
   }
 
@@ -950,9 +949,46 @@ test "whenever the store is switched, a command uses one and leaves the other al
       on_live,
       () => switch.prepare(),
       () => switch.make(),
-      result => {
+      (result, _) => {
         expect allowed.has((result, files_of(switch.store_in("old")), files_of(live)))
       },
     )
+  })
+}
+
+// Does what `flock live` does around the switch, unless it would have to wait. Returns the old
+// store's files as they were then.
+fn Switch.make_if_unlocked(self) -> Files? {
+  live = @store_in("live")
+  is_free = main_host().run_function(() => {
+    _lock = io.lock(system.any_path(live), 0s) catch io.Error { reason: :busy, .. } { return false }
+    true
+  })
+
+  if not is_free { return none }
+  @make()
+  files_of(@store_in("old"))
+}
+
+test "no edit goes into a store that was retired between edits" with scenarios {
+  set_time_limit(120s)
+  (switch, change) = (each(Switch.all), each(Change.put, Change.compact))
+  with_rebuilt_shop(() => {
+    on_live = change.arguments.replace("shop ", "{switch.store_in("live")} ")
+    var switches = 0
+    at_each_operation(
+      on_live,
+      () => switch.prepare(),
+      () => switch.make_if_unlocked(),
+      (result, retired) => {
+        expect result == CommandResult {}
+        if retired is some(files) {
+          expect files_of(switch.store_in("old")) == files
+          switches += 1
+        }
+      },
+    )
+
+    expect switches > 1
   })
 }

@@ -18,7 +18,7 @@ fn seal_for(content: [u8], at: Int, salt: u32) -> u32 { crc.crc32c(salt ^ u32.wr
 
 pub type Reader { file: io.File }
 
-pub fn Reader.open(path: Path) -> Reader { Reader { file: io.open(path) } }
+pub fn Reader.open(folder: io.Folder, name: Str) -> Reader { Reader { file: folder.open(name) } }
 
 // Whether the file has another name, as it does after `cp -al`. Another store may then be using it,
 // so it mustn't be added to or cut.
@@ -76,8 +76,8 @@ pub type Writer { file: io.File, flushed: Size, buffer: List<u8> = [] }
 
 // Opens the file to add to it at `end`. Anything past that was left by an edit that didn't finish,
 // and is cut off, since after a failed sync those bytes can't be trusted even if they're rewritten.
-pub fn Writer.open(path: Path, end: Size) -> Writer {
-  file = io.open_to_write(path, create: end == 0)
+pub fn Writer.open(folder: io.Folder, name: Str, end: Size) -> Writer {
+  file = folder.open_to_write(name, create: end == 0)
   size = file.size()
   if size < end { fail Damaged { detail: "{file.name} is cut short" } }
   if size > end { file.resize(end) }

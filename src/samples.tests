@@ -1,4 +1,5 @@
 // Generated data for other modules' tests.
+import io
 import random
 import ./editor { Editor }
 import ./filter { Check, Condition, filter_for }
@@ -165,10 +166,12 @@ pub fn take_out(edit stored: Segment, reader: Reader, ids: [Int]) -> Rows {
   found
 }
 
+pub fn here() -> io.Folder { io.Folder.open_to_edit(".") }
+
 // Makes a new file with whatever `add` writes, and opens it to read.
 pub fn written<T, E>(add: fn(edit Writer) -> T fails E) -> (T, Reader) {
-  var writer = Writer.open("pages", 0)
+  var writer = Writer.open(here(), "pages", 0)
   added = add(edit writer)
   _ = writer.finish()
-  (added, Reader.open("pages"))
+  (added, Reader.open(here(), "pages"))
 }

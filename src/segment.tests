@@ -1,5 +1,5 @@
 import system { FakeDisk }
-import ./samples { take_out }
+import ./samples { here, take_out }
 
 with Fs, Disk, FileInfo, FileControl = FakeDisk.new()
 
@@ -9,10 +9,10 @@ fn sample(width: Size) -> Rows {
 }
 
 test "a product is taken out only once, whether or not its row was saved as dead" {
-  var writer = Writer.open("pages", 0)
+  var writer = Writer.open(here(), "pages", 0)
   var segment = write(edit writer, sample(1), 3)
   _ = writer.finish()
-  reader = Reader.open("pages")
+  reader = Reader.open(here(), "pages")
 
   expect take_out(edit segment, reader, [5, 30, 490]).lines() == [[30, 27], [490, 441]]
   if each(false, true) { segment.save_dead_rows(reader, edit writer) }
@@ -24,7 +24,7 @@ test "a product is taken out only once, whether or not its row was saved as dead
 
 test "a wide segment takes room in proportion to its measures" {
   sizes = [20, 40].map(width => {
-    var writer = Writer.open("pages", 0)
+    var writer = Writer.open(here(), "pages", 0)
     write(edit writer, sample(width), 100).byte_size
   })
 

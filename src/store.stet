@@ -1,4 +1,7 @@
 // A store is a folder with a manifest and a file of pages. This module creates one and reads it.
+//
+// A command opens the folder once and finds each file in it, so it keeps to one store even if
+// that's moved, or its path is switched to another.
 import file_trees
 import io
 import ./catalog { Catalog, Cell, Product, has_cell, id_cell, unstated_catalog }
@@ -28,24 +31,41 @@ pub fn generation_of(name: Str) -> Size? {
   if pages_name(generation) == name { generation } else { none }
 }
 
-pub fn create(folder: Path, names: [Text], page_entries: PageEntries) {
+pub fn create(path: Path, names: [Text], page_entries: PageEntries) {
   for at, name in names {
     if not is_measure_name(name) { fail Refusal.bad_measure_name(name) }
     if names[..at].has(name) { fail Refusal.repeated_measure(name) }
   }
 
-  io.make_folders(folder)
-  _lock = io.lock("{folder}/")
-  if not io.list(folder).all(entry => is_left_by_create(entry.name, entry.stat.size)) {
+  io.make_folders(path)
+  (folder, _lock) = lock_folder(path)
+  if not folder.list().all(entry => is_left_by_create(entry.name, entry.stat.size)) {
     fail Refusal.folder_in_use
   }
 
-  io.save("{folder}/{pages_name(0)}", [])
-  io.save("{folder}/manifest", Contents.new(names, page_entries).encode())
+  folder.save(pages_name(0), [])
+  folder.save("manifest", Contents.new(names, page_entries).encode())
 }
 
 fn is_left_by_create(name: Str, size: Size) -> Bool {
   file_trees.is_unfinished(name) or (name == pages_name(0) and size == 0)
+}
+
+// Waits until no other edit has the folder. If `path` is switched to another meanwhile, it waits
+// for that one instead.
+pub fn lock_folder(path: Path) -> (io.Folder, io.Lock) {
+  loop {
+    folder = io.Folder.open_to_edit(path) catch io.Error { reason: :missing, .. } {
+      fail Refusal.not_a_store
+    }
+
+    lock = folder.lock()
+    if is_at(folder, path) { return (folder, lock) }
+  }
+}
+
+fn is_at(folder: io.Folder, path: Path) -> Bool {
+  io.stat(path) is some(there) and folder.stat() is some(opened) and opened.is_same_file(there)
 }
 
 // The store as it was at one moment. Later edits don't show in it, and don't wait for it.
@@ -57,11 +77,19 @@ pub type Snapshot {
   pub legacy: legacy.Manifest? = none,
 }
 
-pub fn Snapshot.open(folder: Path) -> Snapshot {
+pub fn Snapshot.open(path: Path) -> Snapshot {
+  folder = io.Folder.open_to_read(path) catch io.Error { reason: :missing, .. } {
+    fail Refusal.not_a_store
+  }
+
+  Snapshot.of(folder)
+}
+
+pub fn Snapshot.of(folder: io.Folder) -> Snapshot {
   var current = read_manifest(folder)
   loop {
     name = pages_name(current.generation())
-    reader = Reader.open("{folder}/{name}") catch io.Error { reason: :missing, .. } {
+    reader = Reader.open(folder, name) catch io.Error { reason: :missing, .. } {
       // A compaction may have moved the store to a new file since the manifest was read.
       latest = read_manifest(folder)
       if latest.generation() == current.generation() {
@@ -90,8 +118,8 @@ fn converted(trees: legacy.Manifest, reader: Reader) -> Contents {
   }
 }
 
-fn read_manifest(folder: Path) -> Decoded {
-  data = io.read("{folder}/manifest") catch io.Error { reason: :missing, .. } {
+fn read_manifest(folder: io.Folder) -> Decoded {
+  data = folder.read("manifest") catch io.Error { reason: :missing, .. } {
     fail Refusal.not_a_store
   }
 
