@@ -992,3 +992,35 @@ test "no edit goes into a store that was retired between edits" with scenarios {
     expect switches > 1
   })
 }
+
+// `rm -r old` takes one file at a time, so a command that has it open may find any part of it.
+test "a command doesn't blame the store if the one it has open is retired and removed"
+    with scenarios {
+  set_time_limit(120s)
+  (switch, gone) = (each(Switch.link, Switch.move), each("pages-", "manifest"))
+  command = each("shop get 4", "shop check", Change.put.arguments, Change.compact.arguments)
+  with_rebuilt_shop(() => {
+    (on_old, on_new) = (outcome_alone("shop", command), outcome_alone("rebuilt", command))
+    at_each_operation(
+      command.replace("shop ", "live "),
+      () => switch.prepare(),
+      () => {
+        switch.make()
+        main_host().run_function(
+          () => for name in io.list_names("old") {
+            if name.starts_with(gone) { io.remove("old/{name}") }
+          }
+        )
+      },
+      (result, _) => {
+        if files_of("live") != files_of("rebuilt") {
+          expect (result, files_of("live")) == on_new
+        } else {
+          expect result == on_old.0
+            or result == on_new.0
+            or (result.exit_code, result.stdout) == (3, "")
+        }
+      },
+    )
+  })
+}
