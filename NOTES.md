@@ -14,6 +14,7 @@ None.
 8. No product is on a page twice, and a page never has more than `-n` products.
 9. A pin never changes a score, or the order of the winners among themselves.
 10. A command reads and changes just one store, even if that store is moved or replaced while it runs.
+11. I'm told that a store is damaged only if it is.
 
 ## Other rules
 - Identifiers are whole numbers. They and the values have 64 bits, and weights have 32, all signed. A score is never rounded.
@@ -39,6 +40,7 @@ None.
 - A segment holds under 2^32 products, so a store with more than that can't be compacted, checked or dumped.
 - A store that's copied by hard links is separate from then on, unless an edit was running. One edit to each may take as long as a `compact`.
 - An edit goes into the store that its path names when it gets the lock, and stays there if that's then moved. One that's waiting during a switch goes into the new store, or exits with 1 if there's none just then.
+- If the old store is removed after a switch, a command that had begun on it may exit with 3.
 - `shop`, `shop/` and `shop/.` are the same store to every command, even if the folder isn't there yet.
 - Every command needs permission to list the store's folder, and the store's own files can't be symbolic links.
 - An edit keeps the permissions and the group of the store's files, and their owner too if root runs it.

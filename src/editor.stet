@@ -22,12 +22,12 @@ const dead_ratio = 4
 const recent_cells = 2048
 
 // Other editors wait until this one is dropped.
-pub unique type Editor { folder: io.Folder, lock: io.Lock, snapshot: Snapshot }
+pub unique type Editor { path: Path, folder: io.Folder, lock: io.Lock, snapshot: Snapshot }
 
 pub fn Editor.open(path: Path) -> Editor {
   (folder, lock) = store.lock_folder(path)
-  snapshot = Snapshot.of(folder)
-  Editor { folder, lock, snapshot }
+  snapshot = Snapshot.of(folder, path)
+  Editor { path, folder, lock, snapshot }
 }
 
 // Whether the store had the cell before the edit. `catalog` is only for claims, which hold for any.
@@ -169,7 +169,7 @@ fn Editor.commit(edit self, take draft: Draft) {
     fail e
   }
 
-  if is_moving { @snapshot = Snapshot.of(@folder) } else { @snapshot.manifest = next }
+  if is_moving { @snapshot = Snapshot.of(@folder, @path) } else { @snapshot.manifest = next }
 }
 
 // The new file starts with `kept_bytes` of the old one. It gets that one's owner and permissions,
@@ -188,7 +188,7 @@ fn Editor.create_next_file(self, kept_bytes: Size) {
 // Removes the pages that a failed edit wrote, which may have filled the disk. The manifest is read
 // again, since a save that fails may still have replaced it.
 fn Editor.give_back_room(self) {
-  snapshot = Snapshot.of(@folder)
+  snapshot = Snapshot.of(@folder, @path)
   saved = snapshot.manifest
   @folder.remove(pages_name(saved.generation + 1))
   if snapshot.reader.is_shared() { return }

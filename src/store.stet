@@ -82,10 +82,19 @@ pub fn Snapshot.open(path: Path) -> Snapshot {
     fail Refusal.not_a_store
   }
 
-  Snapshot.of(folder)
+  Snapshot.of(folder, path)
 }
 
-pub fn Snapshot.of(folder: io.Folder) -> Snapshot {
+// `path` is what the folder was opened by. If that has been switched, the folder may be in the
+// middle of being removed, so a file that it lacks says nothing about the store that's there now.
+pub fn Snapshot.of(folder: io.Folder, path: Path) -> Snapshot {
+  read_snapshot(folder) catch e {
+    if not is_at(folder, path) { fail io.error(path, :changed) }
+    fail e
+  }
+}
+
+fn read_snapshot(folder: io.Folder) -> Snapshot {
   var current = read_manifest(folder)
   loop {
     name = pages_name(current.generation())
