@@ -15,6 +15,7 @@ None.
 9. A pin never changes a score, or the order of the winners among themselves.
 10. A command reads and changes just one store, even if that store is moved or replaced while it runs.
 11. I'm told that a store is damaged only if it is.
+12. A load that sees its file change saves none of it.
 
 ## Other rules
 - Identifiers are whole numbers. They and the values have 64 bits, and weights have 32, all signed. A score is never rounded.
@@ -22,6 +23,7 @@ None.
 - Every product has a value for every measure, so a new one needs them all. If one line of a load is wrong, none of it is applied.
 - A CSV file's first column is `id`. The others are any of the measures, in any order. If an identifier repeats, its last line counts.
 - A CSV file needs no final line ending.
+- A file that changes during its load exits with 3, even if what was read also has a wrong line. It's watched until it has been parsed, and not while the load waits its turn or saves.
 - Removing a product that isn't there succeeds, so a removal can safely be run again.
 - A measure that a query leaves out has the weight 0. If all weights are 0, the lowest matching identifiers win.
 - If fewer products match than were asked for, they're all on the page, and both bounds are `none`. No match isn't an error, even if the conditions contradict each other.

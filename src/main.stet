@@ -51,8 +51,7 @@ claim never uses files except [
   io.File.sync,
   io.File.write_at,
   Reader.is_shared,
-  io.reader_or_stdin,
-  sheet.read_from,
+  sheet.read_unchanged,
 ]
 
 // Keeps products in a folder with a sorted index for each measure, and finds the best few by any
@@ -186,7 +185,7 @@ fn edit_store<E>(folder: Path, change: fn(edit Editor) fails E) {
 
 // The input is read before the store is locked, so that a slow pipe holds up no other edit.
 fn load(folder: Path, file: Path?) {
-  var loaded = sheet.read_from(io.reader_or_stdin(file))
+  var loaded = sheet.read_unchanged(file)
   edit_store(folder, (edit editor) => {
     rows = replace(edit loaded.rows, Rows.empty(0))  // The editor would otherwise get a copy.
     editor.put(loaded.measures, rows)

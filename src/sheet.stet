@@ -10,7 +10,34 @@ import ./rows { Collector, Rows }
 pub data Sheet { measures: List<Text>, rows: Rows }
 pub data BadLine { line: Size, problem: Text }
 
-pub fn read_from(take input: io.Reader) -> Sheet {
+// Reads the file at `path`, or else standard input. If that's a file whose size or time changes
+// meanwhile, this fails with `changed`, whatever the mix of its versions looked like.
+pub fn read_unchanged(path: Path?) -> Sheet {
+  file = if path is some(named) { io.open(named) } else { io.open_stdin() }
+  before = version_of(file)
+  sheet = read_from(if file is some(opened) { opened.reader() } else { io.stdin() }) catch e {
+    if version_of(file) != before { fail changed(path) }
+    fail e
+  }
+
+  if version_of(file) != before { fail changed(path) }
+  sheet
+}
+
+// Returns none for a pipe or a terminal. Standard input may be a file even if it couldn't be opened
+// as one, as when a script has read its first line.
+fn version_of(file: io.File?) -> io.Stat? {
+  stat = if file is some(opened) { opened.stat() } else { try io.stat("/dev/stdin") }
+  if stat.kind is :file { stat } else { none }
+}
+
+fn changed(path: Path?) -> io.Error {
+  if path is some(named) { return io.error(named, :changed) }
+  note = " ({io.real_path("/dev/stdin")})" catch _ { "" }  // It may have no name any more.
+  io.Error { path: "standard input{note}", reason: :changed }
+}
+
+fn read_from(take input: io.Reader) -> Sheet {
   header_size = first_line_size(edit input)
   measures = header_of(input.buffered()[..header_size].utf8_lossy()) catch _ {
     // The header may yet be good, if it isn't all on the first line.

@@ -18,7 +18,7 @@ partly_read() { { read -r _; exec "$PROGRAM" shop load -; } < feed.csv; }
 # that got too far first is tried again.
 pause_a_load() {
   for _ in $(seq 100); do
-    rm -rf shop feed.csv
+    rm -rf shop feed.csv message
     "$PROGRAM" shop create a b
     if [ "$1" = partly_read ]; then cp titled.csv feed.csv; else cp old.csv feed.csv; fi
     touch -t 202001010000 feed.csv  # So that a change can't fall within the same tick.
@@ -27,7 +27,7 @@ pause_a_load() {
     while [ "$bytes" -lt 100000 ] && [ ! -s message ] && read -r _ bytes < /proc/$load/io; do :; done
     kill -STOP $load || :
     sleep 0.05
-    if read -r _ bytes < /proc/$load/io && [ "$bytes" -lt 15000000 ]; then return; fi
+    if read -r _ bytes < /proc/$load/io && [ "$bytes" -lt 15000000 ]; then return 0; fi
     kill -CONT $load || :
     wait $load
   done
