@@ -95,9 +95,13 @@ during a `put`, `load`, `remove` or `compact`, but queries can carry on. Edits l
 `flock` waits for one that's running and holds off the rest:
 
 ```sh
-flock shop cp -a shop backup && sync  # A full copy.
-flock shop cp -al shop trial && sync  # A quick one, by hard links.
+(to=$PWD/backup; cd ./shop && mkdir -m 700 "$to" && flock . cp -a . "$to" && sync)  # A full copy.
+(to=$PWD/trial; cd ./shop && mkdir -m 700 "$to" && flock . cp -al . "$to" && sync)  # A quick one, by hard links.
 ```
+
+The `cd` makes them copy the store itself if `shop` is a link, and keep to it if that's switched.
+The `mkdir` makes them fail, and change nothing, if the destination exists. The copy ends up with
+the store's permissions. If `cp` fails, remove what it left.
 
 Either way, the two are separate stores from then on. The first edit to a store whose pages are
 still linked copies them to a file of its own, so it needs room for that, and is about as slow as

@@ -66,3 +66,19 @@ for shop in folder link absolute_link link_to_link; do
   rm -rf shop backup trial
   for copy in backup trial; do refused $copy "no shop"; done
 done
+
+# A copy waits for an edit, and keeps to the store that it waited for.
+for copy in backup trial; do
+  start link
+  "$PROGRAM" other create b
+  exec 9< shop
+  flock 9
+  (exec 9<&-; $copy) & copying=$!
+  for _ in $(seq 1000); do [ -d $copy ] || sleep 0.01; done
+  sleep 0.1
+  test -z "$(ls $copy)"
+  ln -sfn other shop
+  exec 9<&-
+  wait $copying
+  test "$("$PROGRAM" $copy get 1)" = a=5
+done
