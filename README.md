@@ -53,6 +53,19 @@ for a damaged store.
 A CSV file needs no final line ending. So **one that's cut off inside its last number loads the
 shorter number**, with no error. Check that a download or an export is whole before you load it.
 
+If a file's size or modification time changes while `load` reads it, the load exits with 3 and saves
+nothing. That goes for `load - < FILE` too. **It can miss:**
+- A change that keeps the size and the time. That's one within a tick of the disk's clock since the
+  last (a few milliseconds, or 2 s on FAT), one that puts the old time back as `cp -p` can, or a
+  write through a memory mapping. A network disk may also report a change late.
+- A file that's already half written when the load opens it, if its writer is paused for the whole
+  load, or is in the middle of one long write.
+- Any change behind a pipe, as in `cat FILE | bestfew shop load -`.
+- Without /dev/stdin, a change to standard input that's partly read or is open for writing too.
+
+So have an export write to another name, and then `mv` it into place. A load that's running goes on
+with the file that it opened.
+
 ### Filters
 
 `top` and `dump` take any number of conditions, and keep to the products that pass them all.
@@ -87,6 +100,26 @@ counts once, where it first appears. Each pinned product takes one of the `-n` p
 of the others fill the rest. A pin is passed over, and takes no place, if it isn't in the store **or
 fails the filter**. There have to be fewer different identifiers than `-n`. The `bound` lines cover
 the matching products that aren't on the page, and the `work` line counts the pins' lookups.
+
+### Switching to a rebuilt store
+
+Build the new store beside the live one, as `new`, and switch inside `flock`. Use the first line if
+`shop` is a symbolic link, and the second if it's the folder itself:
+
+```sh
+flock shop/ ln -sfT new shop && sync  # Switches the link.
+flock shop/ sh -c 'mv -T shop old && mv -T new shop' && sync  # Moves the folders.
+```
+
+`flock` waits for an edit that's running, and those that are waiting go into the new store. A link
+is better, since a command that comes between the two moves finds no store, and exits with 1. Edits
+that were saved in the old store aren't carried over. Only remove it after the switch, and never
+switch by copying files into the live folder.
+
+Without `flock`, an edit that's running still goes wholly into one store and leaves the other
+untouched. But it may finish in the old one, **with exit 0, after you've switched**. Either way, a
+query answers from one store or the other. A command that starts just as a link changes may exit
+with 3 and "access is denied", and can be run again.
 
 ### Copying a store
 
@@ -129,7 +162,8 @@ edit by an earlier version of this program. A copy that's made of symbolic links
   checksummed pages. An edit (`draft.stet`, `editor.stet`) lists the old rows as dead, adds a
   segment, syncs it, and replaces a small manifest that names them all. Small segments are merged as
   they build up. The last few hundred products to be edited wait in the manifest itself, and every
-  query scores them. Edits take turns, and queries read a snapshot without a lock.
+  query scores them. Edits take turns, and queries read a snapshot without a lock. A command holds
+  the store's folder open, and finds each file in that and not by its path.
 - **Old stores.** One that was written with B+ trees still opens, but every command reads all of its
   products until an edit or `compact` converts it. The earlier program can't read it after that.
 
@@ -198,6 +232,8 @@ files read back truly and the store had each product just once:
   pages file is synced (part of rules 4 and 5). A compaction that follows counts as another edit.
 - A read from the pages file only succeeds if its checksum is right (part of rule 6), apart from the
   copying of a linked file, which keeps the old checksums. The manifest's checksum is only tested.
+- Apart from a load's input, files are only read and written through a folder that's held open, and
+  a command opens no folder once it has read a manifest (part of rule 10).
 
 **Where the proofs stop.** They don't look inside the pages file, so **that the files read back
 truly is only tested**. It means that:
@@ -215,8 +251,7 @@ These are only tested too:
 - Sorting an index, writing and finding its pages, and saving the list of dead rows.
 - Finding where a set's ranges start and end, in an index or among the identifiers.
 - That the next command reads back what an edit set out to save.
-- That edits take turns, and write and remove the right files. **They don't if the store is replaced
-  during an edit,** by `mv` or by switching a link. That can destroy the new store (REVIEWS.md).
+- That edits take turns, and write and remove the right files.
 - Turning a command line or a CSV file into a query or an edit, which includes reading its
   conditions and pins, and sorting its lines and joining them into packed lists.
 - Printing the answer, and the counts in the `work` line.
@@ -246,5 +281,11 @@ These are only tested too:
 - That stores which share files by hard links act as separate ones (rule 7). After random copies and
   edits, each answers just as a full copy does. No edit changes a byte of another's files, even if
   it's killed or the disk fails, and they can be edited at the same time.
+- That a command keeps to one store, and doesn't call a sound one damaged (rules 10 and 11). The
+  tests switch the store before each file operation of each command, and also remove the old one.
+  An edit that's waiting goes into the new store.
+- That a load which sees its file change saves nothing (rule 12). The tests rewrite the file before
+  each file operation, and pause real loads by name and from standard input.
+- That the lines above for switching and copying work. A test runs them as they're printed.
 - That an edit keeps the files' permissions, and gives its room back if the disk fills up.
 - That the fast CSV parser agrees with the library's, and that an old store reads as it did.

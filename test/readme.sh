@@ -1,5 +1,5 @@
 #!/bin/sh
-# Runs README.md's lines for copying a store just as they're printed, with $PROGRAM on a real disk.
+# Runs README.md's lines for copying and switching a store, just as they're printed.
 set -eu
 
 readme=$(cd "$(dirname "$0")/.." && pwd)/README.md
@@ -81,4 +81,14 @@ for copy in backup trial; do
   exec 9<&-
   wait $copying
   test "$("$PROGRAM" $copy get 1)" = a=5
+done
+
+for shop in link folder; do
+  start $shop
+  "$PROGRAM" new create a
+  "$PROGRAM" new put 1 a=9
+  if [ $shop = link ]; then printed "Switches the link."; else printed "Moves the folders."; fi
+  test "$("$PROGRAM" shop get 1)" = a=9
+  if [ $shop = link ]; then retired=stores/v1; else retired=old; fi
+  test "$("$PROGRAM" $retired get 1)" = a=5
 done
