@@ -1,5 +1,7 @@
 # Reviews
 
+Bugs 1 to 5 below have since been fixed, and the question on pins and filters is settled in NOTES.md.
+
 ## 2027-01-09, at c95935f
 
 Two bugs, both when a store is replaced while it's in use. I found no wrong winner, score or bound.
