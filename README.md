@@ -34,7 +34,8 @@ work reads=7/21 lookups=0
 A score is the sum of each weight times its value, and a tie goes to the lower identifier. Weights
 may be negative. The two `bound` lines justify stopping. They give the best place that a product
 could have if it was never seen, or was seen and lost, and neither is ahead of a winner. `none`
-means that there's no such product.
+means that there's no such product. A bound is a limit and not a product: its identifier only says
+how a tie would go.
 
 | `bestfew STORE …` | What it does |
 |-|-|
@@ -97,8 +98,9 @@ winner id=4 score=167
 ```
 It takes identifiers with commas between them, and no ranges. It may be repeated, and an identifier
 counts once, where it first appears. Each pinned product takes one of the `-n` places, and the best
-of the others fill the rest. A pin is passed over, and takes no place, if it isn't in the store **or
-fails the filter**. There have to be fewer different identifiers than `-n`. The `bound` lines cover
+of the others fill the rest. A pin is passed over without notice, and takes no place, if it isn't in
+the store **or fails the filter**.
+There have to be fewer different identifiers than `-n`. The `bound` lines cover
 the matching products that aren't on the page, and the `work` line counts the pins' lookups.
 
 ### Switching to a rebuilt store
@@ -162,7 +164,7 @@ edit by an earlier version of this program. A copy that's made of symbolic links
   checksummed pages. An edit (`draft.stet`, `editor.stet`) lists the old rows as dead, adds a
   segment, syncs it, and replaces a small manifest that names them all. Small segments are merged as
   they build up. The last few hundred products to be edited wait in the manifest itself, and every
-  query scores them. Edits take turns, and queries read a snapshot without a lock. A command holds
+  query scores them. Edits take turns, and queries read a snapshot, with no lock and no writes. A command holds
   the store's folder open, and finds each file in that and not by its path.
 - **Old stores.** One that was written with B+ trees still opens, but every command reads all of its
   products until an edit or `compact` converts it. The earlier program can't read it after that.
@@ -203,7 +205,7 @@ The numbers are those of the rules in NOTES.md. The proofs are about the queries
 succeed, and it's only tested that a good request does. Most of them suppose that the files *read
 back truly*, which is spelled out under "Where the proofs stop".
 
-**Proved of a query** (rules 1, 2, 8 and 9, on `query.top`), if the files read back truly:
+**Proved of a query** (rules 1, 2 and 8, on `query.top`), if the files read back truly:
 - The pinned products are just those of the pins that are in the store and pass every condition,
   with their true scores and in the order given.
 - Each winner is a product of the store that passes every condition and isn't pinned, with its true
@@ -233,7 +235,7 @@ files read back truly and the store had each product just once:
 - A read from the pages file only succeeds if its checksum is right (part of rule 6), apart from the
   copying of a linked file, which keeps the old checksums. The manifest's checksum is only tested.
 - Apart from a load's input, files are only read and written through a folder that's held open, and
-  a command opens no folder once it has read a manifest (part of rule 10).
+  a command opens no folder once it has read a manifest (part of rule 7).
 
 **Where the proofs stop.** They don't look inside the pages file, so **that the files read back
 truly is only tested**. It means that:
@@ -281,10 +283,10 @@ These are only tested too:
 - That stores which share files by hard links act as separate ones (rule 7). After random copies and
   edits, each answers just as a full copy does. No edit changes a byte of another's files, even if
   it's killed or the disk fails, and they can be edited at the same time.
-- That a command keeps to one store, and doesn't call a sound one damaged (rules 10 and 11). The
+- That a command keeps to one store, and doesn't call a sound one damaged (rules 6 and 7). The
   tests switch the store before each file operation of each command, and also remove the old one.
   An edit that's waiting goes into the new store.
-- That a load which sees its file change saves nothing (rule 12). The tests rewrite the file before
+- That a load which sees its file change saves nothing (rule 9). The tests rewrite the file before
   each file operation, and pause real loads by name and from standard input.
 - That the lines above for switching and copying work. A test runs them as they're printed.
 - That an edit keeps the files' permissions, and gives its room back if the disk fills up.
