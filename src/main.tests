@@ -17,62 +17,98 @@ fn expect_error(command: Str, exit_code: u8, message: Str) {
   expect run_command(command) == CommandResult { exit_code, stderr: "bestfew: {message}\n" }
 }
 
-// The shop has enough products that each of its indexes has two pages. Every edit rewrites it.
+// The small shop's products, and a change to them.
 const products = "id,rating,discount\n1,5,0\n2,4,30\n3,3,10\n4,1,5\n"
 const sale = "id,discount\n4,50\n1,40\n"
 
-const shop_files = [("products.csv", products), ("sale.csv", sale)]
+// Each shop is a store in the folder `shop`, with a rating and a discount for each product.
+type Shop =
+  | empty
+  | small  // Each of its indexes has two pages. Every edit rewrites it.
+  | large  // A put only changes its manifest, and a load of big_sale.csv adds a segment.
+  | layered  // It has two segments, a recent product, and dead rows in both files, but no garbage.
+  | old_format  // The program wrote it when it kept B+ trees.
 
-fn with_shop(scene: fn()) {
-  scenarios.run(main, autostart: false, files: shop_files.map(x => (x.0, x.1.bytes)), () => {
-    open_shop()
+// Starts a machine that has the shop, and the CSV files that tests load into it.
+fn with_shop(shop: Shop, scene: fn()) {
+  on_machine(shop.files(), () => {
+    shop.build()
     scene()
   })
 }
 
-fn open_shop() {
-  _ = output_of("shop create rating discount --page-entries 3")
-  _ = output_of("shop load products.csv")
+fn on_machine(files: Files, scene: fn()) {
+  scenarios.run(main, autostart: false, files: borrowed(files), scene)
 }
 
-// In this shop a put only changes the manifest, and a load of big_sale.csv adds a segment.
-fn with_large_shop(scene: fn()) {
-  with_shop(() => {
-    enlarge_shop()
-    scene()
-  })
+// The same, but no query prints its `work` line.
+fn on_machine_without_work(files: Files, scene: fn()) {
+  scenarios.run(main_without_work, autostart: false, files: borrowed(files), scene)
 }
 
-fn enlarge_shop() {
+fn borrowed(files: Files) -> List<(Str, [u8])> { files.map(file => (file.0[..], file.1[..])) }
+
+fn Shop.files(self) -> Files {
+  match self {
+    :small => [csv_file("products.csv", products), csv_file("sale.csv", sale)]
+    :large => Shop.small.files() + large_sheets()
+    :empty | :layered => layered_sheets()
+    :old_format =>
+      layered_sheets() + [("shop/manifest", copy old_manifest), ("shop/pages-1", copy old_pages)]
+  }
+}
+
+fn Shop.build(self) {
+  if self is not :old_format {
+    _ = output_of("shop create rating discount --page-entries 3")
+  }
+
+  edits: List<Text> = match self {
+    :empty | :old_format => []
+    :small => ["load products.csv"]
+    :large => ["load products.csv", "load more.csv"]
+    :layered => ["load all.csv", "load bargains.csv", "put 20 rating=7"]
+  }
+
+  for command in edits { _ = output_of("shop {command}") }
+  if self is :layered {
+    expect output_of("shop top rating=1 -n 200").ends_with("work reads=129/130 lookups=1\n")
+  }
+}
+
+fn csv_file(name: Str, text: Str) -> (Text, List<u8>) { (name, copy text.bytes) }
+
+fn large_sheets() -> Files {
   lines = List.filled_by(66, at => "{at + 5},{at % 5},{at % 3 * 10}\n").join("")
-  write_file("more.csv", "id,rating,discount\n{lines}")
-  write_file("big_sale.csv", "{sale}9,0\n70,5\n")
-  _ = output_of("shop load more.csv")
+  [
+    csv_file("more.csv", "id,rating,discount\n{lines}"),
+    csv_file("big_sale.csv", "{sale}9,0\n70,5\n"),
+  ]
 }
 
-// This shop has two segments, dead rows in the file and in the manifest, and a recent product. Its
-// file has no garbage.
-fn with_layered_shop(scene: fn()) {
+fn layered_sheets() -> Files {
   lines = List.filled_by(120, id => "{id},{id % 5},{id % 7 * 5}\n").join("")
   bargains = List.filled_by(9, id => "{id},{20 + 4 * id}\n").join("")
-  files = [
-    ("all.csv", "id,rating,discount\n{lines}"),
-    ("bargains.csv", "id,discount\n{bargains}"),
-    ("sale.csv", "id,discount\n4,0\n8,0\n14,70\n70,90\n"),
+  [
+    csv_file("all.csv", "id,rating,discount\n{lines}"),
+    csv_file("bargains.csv", "id,discount\n{bargains}"),
+    csv_file("sale.csv", "id,discount\n4,0\n8,0\n14,70\n70,90\n"),
   ]
+}
 
-  scenarios.run(main, autostart: false, files: files.map(x => (x.0, x.1.bytes)), () => {
-    _ = output_of("shop create rating discount --page-entries 3")
-    for change in ["load all.csv", "load bargains.csv", "put 20 rating=7"] {
-      _ = output_of("shop {change}")
-    }
-
-    expect output_of("shop top rating=1 -n 200").ends_with("work reads=129/130 lookups=1\n")
+// Starts a machine that has a store of these products, with the measures in their header.
+fn with_products(store: Str, csv: Str, scene: fn()) {
+  on_machine([csv_file("p.csv", csv)], () => {
+    measures = csv.lines()[0].trim_prefix("id,").replace(",", " ")
+    options = each("", " --page-entries 3")  // Its indexes have one page each, or else several.
+    expect output_of("{store} create {measures}{options}") == ""
+    expect output_of("{store} load p.csv") == ""
     scene()
   })
 }
 
-// Changes to that shop. Each one changes the winners of `best_five`, unless it's a compaction.
+// Changes to the layered shop. Each one changes the winners of `best_five`, unless it's a
+// compaction.
 table Change     | arguments: Str {
   put            | "shop put 2 rating=9 discount=99"
   remove         | "shop remove 4 20 34"
@@ -93,7 +129,6 @@ const filtered_tops: List<Text> = [
 // These pins are in each of the segments and among the recent products, and one is missing.
 const pinned_top = "shop top rating=10 discount=1 -n 8 --pin 70,4,500,20,2"
 
-// The program wrote these files when it kept B+ trees.
 const old_manifest: [u8] = embed "old_store/manifest"
 const old_pages: [u8] = embed "old_store/pages-1"
 const old_products = """
@@ -112,11 +147,6 @@ const old_products = """
 
   """
 
-fn with_old_shop(scene: fn()) {
-  files = [("shop/manifest", old_manifest), ("shop/pages-1", old_pages)]
-  scenarios.run(main, autostart: false, files: files, scene)
-}
-
 // Between them, these read the products and the whole of each index. Everything wins, since the
 // bounds for products that lose depend on how the store is divided into segments.
 const reads: List<Text> = [
@@ -130,7 +160,7 @@ const reads: List<Text> = [
 const pages_files: List<Text> = ["shop/pages-0", "shop/pages-1", "shop/pages-2"]
 
 test "products can be added, changed and removed" with scenarios {
-  with_shop(() => {
+  with_shop(:small, () => {
     expect output_of("shop get 2") == "rating=4 discount=30\n"
     expect output_of("shop put 2 discount=-7") == ""
     expect output_of("shop get 2") == "rating=4 discount=-7\n"
@@ -140,7 +170,7 @@ test "products can be added, changed and removed" with scenarios {
 }
 
 test "a load changes the columns that it has, or nothing if a line is wrong" with scenarios {
-  with_shop(() => {
+  with_shop(:small, () => {
     expect run_command("shop load -", input: "id,rating\n1,0\n2\n")
       == CommandResult { exit_code: 1, stderr: "bestfew: line 3: expected 2 cells\n" }
     expect run_command("shop load missing.csv").exit_code == 3
@@ -152,7 +182,7 @@ test "a load changes the columns that it has, or nothing if a line is wrong" wit
 }
 
 test "top prints the winners, the bounds and the work" with scenarios {
-  with_shop(() => {
+  with_shop(:small, () => {
     expect output_of("shop top rating=10 discount=1 -n 1") == """
       winner id=2 score=70
       bound unseen id=2 score=70
@@ -177,14 +207,14 @@ test "top prints the winners, the bounds and the work" with scenarios {
 }
 
 test "a brief top prints only the winners" with scenarios {
-  with_shop(() => {
+  with_shop(:small, () => {
     expect output_of("shop top rating=10 discount=1 -n 2 --brief")
       == "winner id=2 score=70\nwinner id=1 score=50\n"
   })
 }
 
 test "a request that doesn't fit the store is refused" with scenarios {
-  with_shop(() => {
+  with_shop(:small, () => {
     expect_error("shop create a", 1, "that folder isn't empty")
     expect_error(
       "new create id",
@@ -203,7 +233,7 @@ test "a request that doesn't fit the store is refused" with scenarios {
 
 test "a file needs no final line ending, a product needs every measure, and a weight has 32 bits"
     with scenarios {
-  scenarios.run(main, autostart: false, () => {
+  on_machine([], () => {
     write_file("p.csv", "id,rating,discount\n1,48,10\n2,45,30\n3,30,0\n4,48,5\n-5,20,15")
     expect output_of("shop create rating discount") == ""
     expect output_of("shop load p.csv") == ""
@@ -249,18 +279,8 @@ const mall_products = """
 
   """
 
-// Its indexes have one page each, or else several.
-fn with_mall(scene: fn()) {
-  scenarios.run(main, autostart: false, files: [("p.csv", mall_products.bytes)], () => {
-    options = each("", " --page-entries 3")
-    expect output_of("mall create rating discount price in_stock category{options}") == ""
-    expect output_of("mall load p.csv") == ""
-    scene()
-  })
-}
-
 test "dump prints its header and the matching products" with scenarios {
-  with_mall(() => {
+  with_products("mall", mall_products, () => {
     header = "id,rating,discount,price,in_stock,category\n"
     expect output_of("mall dump --where price=3000.. --except category=9")
       == "{header}-6,45,30,3000,1,12\n4,40,5,5000,1,7\n5,49,0,5001,1,7\n"
@@ -271,7 +291,7 @@ test "dump prints its header and the matching products" with scenarios {
 }
 
 test "top ranks only the matching products" with scenarios {
-  with_mall(() => {
+  with_products("mall", mall_products, () => {
     best = "mall top rating=3 discount=2"
     expect output_of("{best} --where in_stock=1 --where price=1000..5000 -n 4 --brief") == """
       winner id=-6 score=195
@@ -289,7 +309,7 @@ test "top ranks only the matching products" with scenarios {
 }
 
 test "conditions that contradict each other leave no winner and no bound" with scenarios {
-  with_mall(() => {
+  with_products("mall", mall_products, () => {
     query = "mall top price=1 --where price=..2999 --where price=3000.."
     expect output_of("{query} --brief") == ""
     expect output_of(query).starts_with("bound unseen none\nbound seen none\nwork reads=0/9 ")
@@ -297,7 +317,7 @@ test "conditions that contradict each other leave no winner and no bound" with s
 }
 
 test "the total of reads takes in each filtered measure's index once" with scenarios {
-  with_mall(() => {
+  with_products("mall", mall_products, () => {
     filter = "--where price=0.. --except price=7 --where rating=0.. --except id=1"
     expect output_of("mall top rating=1 discount=1 {filter}").contains("/27 ")
     expect output_of("mall top price=1 rating=0 {filter}").contains("/18 ")
@@ -306,7 +326,7 @@ test "the total of reads takes in each filtered measure's index once" with scena
 }
 
 test "a sold-out product is gone from the next query, and a restocked one is back" with scenarios {
-  with_mall(() => {
+  with_products("mall", mall_products, () => {
     query = "mall top rating=1 --where in_stock=1 -n 1 --brief"
     expect output_of(query) == "winner id=5 score=49\n"
     _ = output_of("mall put 5 in_stock=0")
@@ -317,7 +337,7 @@ test "a sold-out product is gone from the next query, and a restocked one is bac
 }
 
 test "a filter works on a store in the old format, and writes nothing" with scenarios {
-  with_old_shop(() => {
+  with_shop(:old_format, () => {
     before = files_of("shop")
     filter = "--where rating=5.. --except id=8,36"
     expect output_of("shop top discount=1 {filter} --brief")
@@ -328,7 +348,7 @@ test "a filter works on a store in the old format, and writes nothing" with scen
 }
 
 test "an unknown name or a bad set is quoted, and nothing is printed" with scenarios {
-  with_mall(() => {
+  with_products("mall", mall_products, () => {
     command = "mall {each("dump", "top rating=1")} {each("--where", "--except")}"
     expect_error("{command} color=2", 1, "there's no measure named color")
     long = "={"12,".repeat(1000)}9..8"
@@ -353,16 +373,8 @@ const front_products = """
 
   """
 
-fn with_front(scene: fn()) {
-  scenarios.run(main, autostart: false, files: [("p.csv", front_products.bytes)], () => {
-    expect output_of("front create rating discount in_stock") == ""
-    expect output_of("front load p.csv") == ""
-    scene()
-  })
-}
-
 test "pinned products come first, in the order that they were given" with scenarios {
-  with_front(() => {
+  with_products("front", front_products, () => {
     best = "front top rating=3 discount=2"
     expect output_of("{best} --pin 5,2 -n 4 --brief") == """
       pinned id=5 score=30
@@ -396,7 +408,7 @@ test "pinned products come first, in the order that they were given" with scenar
 }
 
 test "the bounds leave out the pinned products, and the work counts them" with scenarios {
-  with_front(() => {
+  with_products("front", front_products, () => {
     expect output_of("front top rating=1 --pin -6,3 -n 3") == """
       pinned id=-6 score=45
       pinned id=3 score=50
@@ -410,7 +422,7 @@ test "the bounds leave out the pinned products, and the work counts them" with s
 }
 
 test "a pin that's gone or fails the filter takes no place" with scenarios {
-  with_front(() => {
+  with_products("front", front_products, () => {
     query = "front top rating=1 -n 2"
     expect output_of("{query} --pin 99") == output_of(query)
     expect output_of("{query} --pin 3 {each("--where in_stock=1", "--except id=3")} --brief")
@@ -421,7 +433,7 @@ test "a pin that's gone or fails the filter takes no place" with scenarios {
 }
 
 test "pins work on a store in the old format, and write nothing" with scenarios {
-  with_old_shop(() => {
+  with_shop(:old_format, () => {
     before = files_of("shop")
     expect output_of("shop top rating=1 --pin 29,8,9 -n 4 --brief") == """
       pinned id=29 score=0
@@ -435,7 +447,7 @@ test "pins work on a store in the old format, and write nothing" with scenarios 
 }
 
 test "the different pins have to leave a place for a winner, even if they're gone" with scenarios {
-  with_front(() => {
+  with_products("front", front_products, () => {
     message = "--pin has to leave a place for a winner, but it takes"
     expect_error("front top rating=1 --pin 1,2 -n 2", 2, "{message} 2 and -n is 2")
     expect_error("none top color=1 --pin 97 --pin 98,99 -n 2", 2, "{message} 3 and -n is 2")
@@ -447,7 +459,7 @@ test "the different pins have to leave a place for a winner, even if they're gon
 }
 
 test "a bad list of pins is quoted, and nothing is printed" with scenarios {
-  with_front(() => {
+  with_products("front", front_products, () => {
     long = "{"12,".repeat(1000)}x"
     for list in ["1..3", "", ",", "1,", "1,,2", "1.5", "-x", "9223372036854775808", long[..]] {
       expect_error(
@@ -460,7 +472,7 @@ test "a bad list of pins is quoted, and nothing is printed" with scenarios {
 }
 
 test "whatever fails, a store is created whole or not at all" with scenarios {
-  scenarios.run(main, autostart: false, () => {
+  on_machine([], () => {
     check_all_or_nothing("shop create rating", reads: ["shop get 1"])
   })
 }
@@ -468,14 +480,14 @@ test "whatever fails, a store is created whole or not at all" with scenarios {
 test "whatever fails, an edit is made whole or not at all" with scenarios {
   set_time_limit(120s)
   command = each("shop put 2 rating=0 discount=1", "shop remove 2 3", "shop load sale.csv")
-  with_shop(() => check_all_or_nothing(command, reads: reads, ignored_files: pages_files))
+  with_shop(:small, () => check_all_or_nothing(command, reads: reads, ignored_files: pages_files))
 }
 
 test "whatever fails, an edit that keeps the older segments is made whole or not at all"
     with scenarios {
   set_time_limit(120s)
   command = each("shop put 2 rating=0 discount=1", "shop remove 2 3", "shop load big_sale.csv")
-  with_large_shop(() => check_all_or_nothing(command, reads: reads, ignored_files: pages_files))
+  with_shop(:large, () => check_all_or_nothing(command, reads: reads, ignored_files: pages_files))
 }
 
 // After this, one more load of big_sale.csv makes most of the file garbage.
@@ -486,7 +498,7 @@ fn build_up_garbage() {
 
 test "whatever fails, compaction loses nothing" with scenarios {
   set_time_limit(120s)
-  with_large_shop(() => {
+  with_shop(:large, () => {
     build_up_garbage()
     check_all_or_nothing("shop compact", reads: reads, ignored_files: pages_files)
   })
@@ -510,17 +522,15 @@ fn main_without_work() -> u8 {
 // The edit succeeds even if it can't compact, and then a query has dead rows to read as well.
 test "whatever fails, an edit that goes on to compact loses nothing" with scenarios {
   set_time_limit(120s)
-  files = shop_files.map(x => (x.0, x.1.bytes))
-  scenarios.run(main_without_work, autostart: false, files: files, () => {
-    open_shop()
-    enlarge_shop()
+  on_machine_without_work(Shop.large.files(), () => {
+    Shop.large.build()
     build_up_garbage()
     check_all_or_nothing("shop load big_sale.csv", reads: reads, ignored_files: pages_files)
   })
 }
 
 test "edits compact the store as garbage builds up" with scenarios {
-  with_large_shop(() => {
+  with_shop(:large, () => {
     build_up_garbage()
     _ = output_of("shop load big_sale.csv")
     expect read_file_bytes("shop/pages-1") is none and read_file_bytes("shop/pages-2") is not none
@@ -528,7 +538,7 @@ test "edits compact the store as garbage builds up" with scenarios {
 }
 
 test "a store in the old format is read as it is, and converted by its next edit" with scenarios {
-  with_old_shop(() => {
+  with_shop(:old_format, () => {
     for is_converted in [false, true] {
       expect output_of("shop dump") == old_products
       expect output_of("shop get 57") == "rating=6 discount=20\n"
@@ -542,13 +552,13 @@ test "a store in the old format is read as it is, and converted by its next edit
 }
 
 test "whatever fails, an old store is converted whole or not at all" with scenarios {
-  with_old_shop(() => {
+  with_shop(:old_format, () => {
     check_all_or_nothing("shop put 1 rating=9", reads: reads, ignored_files: pages_files)
   })
 }
 
 test "damage to an old store's products or indexes is noticed" with scenarios {
-  with_old_shop(() => {
+  with_shop(:old_format, () => {
     var data = copy old_pages
     at = each(data.size - 1, 300)
     data[at] ^= 1
@@ -562,7 +572,7 @@ test "a damaged byte gives an error, and never a wrong answer" (
   position: u16,
   bit: u8,
 ) with scenarios {
-  with_large_shop(() => {
+  with_shop(:large, () => {
     // This leaves two segments and some dead rows, but no garbage, which `check` doesn't read.
     _ = output_of("shop load big_sale.csv")
     expect output_of("shop check") == "ok: 70 products\n"
@@ -612,7 +622,7 @@ test "no command gives a wrong answer from a damaged file, even after an edit" (
   change: Change,
 ) with scenarios {
   set_time_limit(120s)
-  with_layered_shop(() => {
+  with_shop(:layered, () => {
     for name in ["manifest", "pages-0"] {
       write_file("sound/{name}", read_file_bytes("shop/{name}") else panic("it has both files"))
     }
@@ -636,39 +646,36 @@ test "two commands at once act as if one ran after the other" (
   second: Concurrent,
   is_large: Bool,
 ) with scenarios {
-  if is_large {
-    with_large_shop(() => check_concurrent(first.arguments, second.arguments, reads: reads))
-  } else {
-    with_shop(() => check_concurrent(first.arguments, second.arguments, reads: reads))
-  }
+  shop = if is_large { Shop.large } else { Shop.small }
+  with_shop(shop, () => check_concurrent(first.arguments, second.arguments, reads: reads))
 }
 
 test "a query during an edit or a compaction sees all of it or none" with scenarios {
   set_time_limit(120s)
   change = each(Change.all).arguments
   (paused, other) = each((best_five, change), (change, best_five))
-  with_layered_shop(() => check_concurrent(paused, other, reads: ["shop check", "shop dump"]))
+  with_shop(:layered, () => check_concurrent(paused, other, reads: ["shop check", "shop dump"]))
 }
 
 test "a filter sees the same moment of the store as the scores do" with scenarios {
   set_time_limit(120s)
   (top, change) = (each(filtered_tops), each(Change.put, Change.merge_segments).arguments)
   (paused, other) = each((top[..], change), (change, top[..]))
-  with_layered_shop(() => check_concurrent(paused, other, reads: ["shop dump"]))
+  with_shop(:layered, () => check_concurrent(paused, other, reads: ["shop dump"]))
 }
 
 test "the pins see the same moment of the store as the winners do" with scenarios {
   set_time_limit(120s)
   change = each(Change.put, Change.remove, Change.merge_segments).arguments
   (paused, other) = each((pinned_top, change), (change, pinned_top))
-  with_layered_shop(() => check_concurrent(paused, other, reads: ["shop dump"]))
+  with_shop(:layered, () => check_concurrent(paused, other, reads: ["shop dump"]))
 }
 
 test "an edit isn't lost to a merge or a compaction at the same time" with scenarios {
   set_time_limit(120s)
   (put, change) = (Change.put.arguments, each(Change.merge_segments, Change.compact).arguments)
   (paused, other) = each((put, change), (change, put))
-  with_layered_shop(() => check_concurrent(paused, other, reads: ["shop check", "shop dump"]))
+  with_shop(:layered, () => check_concurrent(paused, other, reads: ["shop check", "shop dump"]))
 }
 
 // Each file's name and contents.
@@ -702,25 +709,6 @@ fn run_on(folder: Str, command: Str) -> CommandResult {
   run_command(command.replace("shop ", "{folder} "))
 }
 
-type Shop = empty | layered | old_format
-
-// Each has the layered shop's CSV files beside it, so any Change can be tried.
-fn with_any_shop(kind: Shop, scene: fn()) {
-  with_layered_shop(() => {
-    if kind is not :layered { main_host().run_function(() => io.remove_tree("shop")) }
-    match kind {
-      :empty => _ = output_of("shop create rating discount --page-entries 3")
-      :layered => {}
-      :old_format => {
-        write_file("shop/manifest", old_manifest)
-        write_file("shop/pages-1", old_pages)
-      }
-    }
-
-    scene()
-  })
-}
-
 // Most are small loads that differ, so that two stores would add different pages at the same place.
 fn any_change(edit rng: random.Rng) -> Text {
   if rng.below(3) == 0 { return Change.all[rng.below(Change.all.size)].arguments }
@@ -732,7 +720,7 @@ fn any_change(edit rng: random.Rng) -> Text {
 // Each linked store has a twin that shares nothing, and that gets the same commands.
 test "stores that share files answer just as separate copies do" (seed: u64) with scenarios {
   set_time_limit(120s)
-  with_any_shop(each(Shop.all), () => {
+  with_shop(each(Shop.empty, Shop.layered, Shop.old_format), () => {
     copy_store("shop", "linked0")
     copy_store("shop", "separate0")
     var rng = random.new(seed), stores = 1
@@ -758,8 +746,11 @@ test "stores that share files answer just as separate copies do" (seed: u64) wit
 
 test "whatever fails, an edit changes no file of a linked copy" with scenarios {
   set_time_limit(120s)
-  (kind, change) = (each(Shop.all), each(Change.put, Change.merge_segments, Change.compact))
-  with_any_shop(kind, () => {
+  (kind, change) = (
+    each(Shop.empty, Shop.layered, Shop.old_format),
+    each(Change.put, Change.merge_segments, Change.compact),
+  )
+  with_shop(kind, () => {
     link_store("shop", "copy")
     before = files_of("copy")
     simulate(() => { _ = run_command(change.arguments) })
@@ -770,7 +761,7 @@ test "whatever fails, an edit changes no file of a linked copy" with scenarios {
 // The program used to add to a shared file, so one store may have pages past the other's end.
 test "whatever fails, an edit keeps the pages that a linked store has added" with scenarios {
   set_time_limit(120s)
-  with_layered_shop(() => {
+  with_shop(:layered, () => {
     earlier = read_file_bytes("shop/manifest") else panic("the store has a manifest")
     _ = output_of(Change.merge_segments.arguments)
     link_store("shop", "copy")
@@ -785,7 +776,7 @@ test "whatever fails, an edit keeps the pages that a linked store has added" wit
 test "whatever fails, an edit to a linked store is made whole or not at all" with scenarios {
   set_time_limit(120s)
   change = each(Change.put, Change.merge_segments)
-  with_layered_shop(() => {
+  with_shop(:layered, () => {
     link_store("shop", "copy")
     check_all_or_nothing(change.arguments, reads: reads, ignored_files: pages_files)
   })
@@ -796,14 +787,14 @@ test "linked stores can be edited and read at the same time" with scenarios {
   edit_shop = each(Change.put, Change.merge_segments, Change.compact).arguments
   on_copy = each("copy load bargains.csv", "copy dump")
   (paused, other) = each((edit_shop, on_copy), (on_copy, edit_shop))
-  with_layered_shop(() => {
+  with_shop(:layered, () => {
     link_store("shop", "copy")
     check_concurrent(paused, other, reads: ["shop check", "shop dump", "copy check", "copy dump"])
   })
 }
 
 test "a store can be created and edited by a name that ends in a dot" with scenarios {
-  scenarios.run(main, autostart: false, () => {
+  on_machine([], () => {
     header = "id,rating,discount,in_stock\n"
     lines = "1,48,10,1\n2,45,30,1\n3,50,40,1\n4,40,5,1\n5,10,0,1\n6,30,20,1\n"
     write_file("p.csv", "{header}{lines}")
@@ -864,7 +855,7 @@ fn remove_all(names: [Str]) {
 test "a command does the same however its folder's name is spelled" with scenarios {
   set_time_limit(120s)
   (place, command) = (each(Place.all), each(every_command()))
-  with_layered_shop(() => {
+  with_shop(:layered, () => {
     expected = outcome_at(place, "place", command)
     for spelling in spellings { expect outcome_at(place, spelling, command) == expected }
   })
@@ -900,14 +891,11 @@ fn Switch.make(self) {
   })
 }
 
-// Beside the layered shop is a rebuilt one, with other products in files of the same names.
-fn with_rebuilt_shop(scene: fn()) {
-  with_layered_shop(() => {
-    lines = List.filled_by(150, id => "{id + 1},{id % 9},{id % 4}\n").join("")
-    _ = output_of("rebuilt create rating discount --page-entries 3")
-    expect run_command("rebuilt load -", input: "id,rating,discount\n0,0,0\n{lines}").exit_code == 0
-    scene()
-  })
+// Builds a store beside the layered shop, with other products in files of the same names.
+fn rebuild_shop() {
+  lines = List.filled_by(150, id => "{id + 1},{id % 9},{id % 4}\n").join("")
+  _ = output_of("rebuilt create rating discount --page-entries 3")
+  expect run_command("rebuilt load -", input: "id,rating,discount\n0,0,0\n{lines}").exit_code == 0
 }
 
 // What the command prints and leaves if it has a copy of this store to itself.
@@ -940,7 +928,8 @@ test "whenever the store is switched, a command uses one and leaves the other al
     with scenarios {
   set_time_limit(120s)
   (switch, command) = (each(Switch.all), each(every_command()))
-  with_rebuilt_shop(() => {
+  with_shop(:layered, () => {
+    rebuild_shop()
     (on_old, on_new) = (outcome_alone("shop", command), outcome_alone("rebuilt", command))
     allowed = [(on_old.0, on_old.1, files_of("rebuilt")), (on_new.0, files_of("shop"), on_new.1)]
     live = switch.store_in("live")
@@ -973,7 +962,8 @@ fn Switch.make_if_unlocked(self) -> Files? {
 test "no edit goes into a store that was retired between edits" with scenarios {
   set_time_limit(120s)
   (switch, change) = (each(Switch.all), each(Change.put, Change.compact))
-  with_rebuilt_shop(() => {
+  with_shop(:layered, () => {
+    rebuild_shop()
     on_live = change.arguments.replace("shop ", "{switch.store_in("live")} ")
     var switches = 0
     at_each_operation(
@@ -999,7 +989,8 @@ test "a command doesn't blame the store if the one it has open is retired and re
   set_time_limit(120s)
   (switch, gone) = (each(Switch.link, Switch.move), each("pages-", "manifest"))
   command = each("shop get 4", "shop check", Change.put.arguments, Change.compact.arguments)
-  with_rebuilt_shop(() => {
+  with_shop(:layered, () => {
+    rebuild_shop()
     (on_old, on_new) = (outcome_alone("shop", command), outcome_alone("rebuilt", command))
     at_each_operation(
       command.replace("shop ", "live "),
@@ -1048,7 +1039,7 @@ test "whenever its file is rewritten, a load takes one version whole or saves no
   set_time_limit(120s)
   (first, second) = (feed_of("1999"), each(Export.all).text())
   (before, after) = each((first, second), (second, first))
-  with_shop(() => {
+  with_shop(:small, () => {
     undisturbed = [before, after].map(version => {
       write_file("feed.csv", version)
       outcome_alone("shop", "shop load feed.csv")
