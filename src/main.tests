@@ -13,6 +13,9 @@ fn output_of(command: Str) -> Text {
   outcome.stdout
 }
 
+// `command` is what follows the store's name, so that one command can be tried on several stores.
+fn run_on(store: Str, command: Str) -> CommandResult { run_command("{store} {command}") }
+
 fn expect_error(command: Str, exit_code: u8, message: Str) {
   expect run_command(command) == CommandResult { exit_code, stderr: "bestfew: {message}\n" }
 }
@@ -110,24 +113,24 @@ fn with_products(store: Str, csv: Str, scene: fn()) {
 // Changes to the layered shop. Each one changes the winners of `best_five`, unless it's a
 // compaction.
 table Change     | arguments: Str {
-  put            | "shop put 2 rating=9 discount=99"
-  remove         | "shop remove 4 20 34"
-  merge_segments | "shop load sale.csv"
-  rewrite        | "shop load all.csv"
-  compact        | "shop compact"
+  put            | "put 2 rating=9 discount=99"
+  remove         | "remove 4 20 34"
+  merge_segments | "load sale.csv"
+  rewrite        | "load all.csv"
+  compact        | "compact"
 }
 
-const best_five = "shop top rating=10 discount=1 -n 5 --lookup-cost 1"
+const best_five = "top rating=10 discount=1 -n 5 --lookup-cost 1"
 
 // These look rows up, read a filtered measure's index, and seek identifiers.
 const filtered_tops: List<Text> = [
-  "shop top rating=10 discount=1 -n 5 --where rating=2.. --except id=34",
-  "shop top rating=1 -n 5 --where discount=30..",
-  "shop top discount=1 -n 5 --where id=2..14,70",
+  "top rating=10 discount=1 -n 5 --where rating=2.. --except id=34",
+  "top rating=1 -n 5 --where discount=30..",
+  "top discount=1 -n 5 --where id=2..14,70",
 ]
 
 // These pins are in each of the segments and among the recent products, and one is missing.
-const pinned_top = "shop top rating=10 discount=1 -n 8 --pin 70,4,500,20,2"
+const pinned_top = "top rating=10 discount=1 -n 8 --pin 70,4,500,20,2"
 
 const old_manifest: [u8] = embed "old_store/manifest"
 const old_pages: [u8] = embed "old_store/pages-1"
@@ -149,15 +152,24 @@ const old_products = """
 
 // Between them, these read the products and the whole of each index. Everything wins, since the
 // bounds for products that lose depend on how the store is divided into segments.
-const reads: List<Text> = [
-  "shop check",
-  "shop dump",
-  "shop top rating=1 -n 99",
-  "shop top discount=1 -n 99",
-]
+const full_reads: List<Text> = ["check", "dump", "top rating=1 -n 99", "top discount=1 -n 99"]
 
 // An edit succeeds even if it can't reclaim space, so which of these are left may vary.
 const pages_files: List<Text> = ["shop/pages-0", "shop/pages-1", "shop/pages-2"]
+
+// Tries a kill, a power cut and a failing disk at each file operation of an edit to the shop.
+fn expect_all_or_nothing(command: Str) {
+  check_all_or_nothing("shop {command}", reads: on_shop(full_reads), ignored_files: pages_files)
+}
+
+// Runs two commands on the shop at once, with each in turn as the one that's paused. The commands
+// in `reads` then have to print what they would if one had run after the other.
+fn expect_turns_taken(first: Str, second: Str, reads: [Text]) {
+  (paused, other) = each((first, second), (second, first))
+  check_concurrent("shop {paused}", "shop {other}", reads: on_shop(reads))
+}
+
+fn on_shop(commands: [Text]) -> List<Text> { commands.map(command => "shop {command}") }
 
 test "products can be added, changed and removed" with scenarios {
   with_shop(:small, () => {
@@ -479,15 +491,15 @@ test "whatever fails, a store is created whole or not at all" with scenarios {
 
 test "whatever fails, an edit is made whole or not at all" with scenarios {
   set_time_limit(120s)
-  command = each("shop put 2 rating=0 discount=1", "shop remove 2 3", "shop load sale.csv")
-  with_shop(:small, () => check_all_or_nothing(command, reads: reads, ignored_files: pages_files))
+  command = each("put 2 rating=0 discount=1", "remove 2 3", "load sale.csv")
+  with_shop(:small, () => expect_all_or_nothing(command))
 }
 
 test "whatever fails, an edit that keeps the older segments is made whole or not at all"
     with scenarios {
   set_time_limit(120s)
-  command = each("shop put 2 rating=0 discount=1", "shop remove 2 3", "shop load big_sale.csv")
-  with_shop(:large, () => check_all_or_nothing(command, reads: reads, ignored_files: pages_files))
+  command = each("put 2 rating=0 discount=1", "remove 2 3", "load big_sale.csv")
+  with_shop(:large, () => expect_all_or_nothing(command))
 }
 
 // After this, one more load of big_sale.csv makes most of the file garbage.
@@ -500,7 +512,7 @@ test "whatever fails, compaction loses nothing" with scenarios {
   set_time_limit(120s)
   with_shop(:large, () => {
     build_up_garbage()
-    check_all_or_nothing("shop compact", reads: reads, ignored_files: pages_files)
+    expect_all_or_nothing("compact")
   })
 }
 
@@ -525,7 +537,7 @@ test "whatever fails, an edit that goes on to compact loses nothing" with scenar
   on_machine_without_work(Shop.large.files(), () => {
     Shop.large.build()
     build_up_garbage()
-    check_all_or_nothing("shop load big_sale.csv", reads: reads, ignored_files: pages_files)
+    expect_all_or_nothing("load big_sale.csv")
   })
 }
 
@@ -552,9 +564,7 @@ test "a store in the old format is read as it is, and converted by its next edit
 }
 
 test "whatever fails, an old store is converted whole or not at all" with scenarios {
-  with_shop(:old_format, () => {
-    check_all_or_nothing("shop put 1 rating=9", reads: reads, ignored_files: pages_files)
-  })
+  with_shop(:old_format, () => { expect_all_or_nothing("put 1 rating=9") })
 }
 
 test "damage to an old store's products or indexes is noticed" with scenarios {
@@ -605,13 +615,13 @@ fn damage_file(path: Str, position: u16, damage: Damage) {
 // Runs a command on the damaged shop. It has to report the damage and print nothing else, or else
 // print what it does for the sound copy.
 fn expect_error_or_same(command: Str) {
-  outcome = run_command(command)
+  outcome = run_on("shop", command)
   if outcome.exit_code == 4 {
     expect outcome.stdout == "" and outcome.stderr.starts_with("bestfew: the store is damaged: ")
     return
   }
 
-  sound = run_command(command.replace("shop ", "sound "))
+  sound = run_on("sound", command)
   expect (outcome.exit_code, outcome.stdout) == (sound.exit_code, sound.stdout)
 }
 
@@ -628,17 +638,17 @@ test "no command gives a wrong answer from a damaged file, even after an edit" (
     }
 
     damage_file(if is_in_manifest { "shop/manifest" } else { "shop/pages-0" }, position, damage)
-    gets = [0, 4, 20, 40, 70, 119, 500].map(id => "shop get {id}")
-    queries = gets + [best_five, pinned_top] + filtered_tops + reads
+    gets = [0, 4, 20, 40, 70, 119, 500].map(id => "get {id}")
+    queries = gets + [best_five, pinned_top] + filtered_tops + full_reads
     for command in queries + [change.arguments] + queries { expect_error_or_same(command) }
   })
 }
 
 table Concurrent | arguments: Str {
-  put_rating     | "shop put 2 rating=9"
-  put_discount   | "shop put 2 discount=1"
-  remove         | "shop remove 2 3"
-  get            | "shop get 2"
+  put_rating     | "put 2 rating=9"
+  put_discount   | "put 2 discount=1"
+  remove         | "remove 2 3"
+  get            | "get 2"
 }
 
 test "two commands at once act as if one ran after the other" (
@@ -647,35 +657,37 @@ test "two commands at once act as if one ran after the other" (
   is_large: Bool,
 ) with scenarios {
   shop = if is_large { Shop.large } else { Shop.small }
-  with_shop(shop, () => check_concurrent(first.arguments, second.arguments, reads: reads))
+  with_shop(shop, () => {
+    check_concurrent(
+      "shop {first.arguments}",
+      "shop {second.arguments}",
+      reads: on_shop(full_reads),
+    )
+  })
 }
 
 test "a query during an edit or a compaction sees all of it or none" with scenarios {
   set_time_limit(120s)
   change = each(Change.all).arguments
-  (paused, other) = each((best_five, change), (change, best_five))
-  with_shop(:layered, () => check_concurrent(paused, other, reads: ["shop check", "shop dump"]))
+  with_shop(:layered, () => expect_turns_taken(best_five, change, reads: ["check", "dump"]))
 }
 
 test "a filter sees the same moment of the store as the scores do" with scenarios {
   set_time_limit(120s)
   (top, change) = (each(filtered_tops), each(Change.put, Change.merge_segments).arguments)
-  (paused, other) = each((top[..], change), (change, top[..]))
-  with_shop(:layered, () => check_concurrent(paused, other, reads: ["shop dump"]))
+  with_shop(:layered, () => expect_turns_taken(top, change, reads: ["dump"]))
 }
 
 test "the pins see the same moment of the store as the winners do" with scenarios {
   set_time_limit(120s)
   change = each(Change.put, Change.remove, Change.merge_segments).arguments
-  (paused, other) = each((pinned_top, change), (change, pinned_top))
-  with_shop(:layered, () => check_concurrent(paused, other, reads: ["shop dump"]))
+  with_shop(:layered, () => expect_turns_taken(pinned_top, change, reads: ["dump"]))
 }
 
 test "an edit isn't lost to a merge or a compaction at the same time" with scenarios {
   set_time_limit(120s)
   (put, change) = (Change.put.arguments, each(Change.merge_segments, Change.compact).arguments)
-  (paused, other) = each((put, change), (change, put))
-  with_shop(:layered, () => check_concurrent(paused, other, reads: ["shop check", "shop dump"]))
+  with_shop(:layered, () => expect_turns_taken(put, change, reads: ["check", "dump"]))
 }
 
 // Each file's name and contents.
@@ -704,17 +716,12 @@ fn copy_store(from: Str, to: Str) {
   for (name, data) in files_of(from) { write_file("{to}/{name}", data) }
 }
 
-// Runs a command that's written for the shop on this store.
-fn run_on(folder: Str, command: Str) -> CommandResult {
-  run_command(command.replace("shop ", "{folder} "))
-}
-
 // Most are small loads that differ, so that two stores would add different pages at the same place.
 fn any_change(edit rng: random.Rng) -> Text {
   if rng.below(3) == 0 { return Change.all[rng.below(Change.all.size)].arguments }
   lines = List.filled_by(4, _ => "{rng.below(150)},{rng.below(9)},{rng.below(99)}\n").join("")
   write_file("drawn.csv", "id,rating,discount\n{lines}")
-  "shop load drawn.csv"
+  "load drawn.csv"
 }
 
 // Each linked store has a twin that shares nothing, and that gets the same commands.
@@ -736,7 +743,7 @@ test "stores that share files answer just as separate copies do" (seed: u64) wit
       change = any_change(edit rng)
       expect run_on("linked{at}", change) == run_on("separate{at}", change)
       for other in 0..stores {
-        for command in ["shop check", "shop dump", best_five] {
+        for command in ["check", "dump", best_five] {
           expect run_on("linked{other}", command) == run_on("separate{other}", command)
         }
       }
@@ -753,7 +760,7 @@ test "whatever fails, an edit changes no file of a linked copy" with scenarios {
   with_shop(kind, () => {
     link_store("shop", "copy")
     before = files_of("copy")
-    simulate(() => { _ = run_command(change.arguments) })
+    simulate(() => { _ = run_on("shop", change.arguments) })
     expect files_of("copy") == before
   })
 }
@@ -763,11 +770,11 @@ test "whatever fails, an edit keeps the pages that a linked store has added" wit
   set_time_limit(120s)
   with_shop(:layered, () => {
     earlier = read_file_bytes("shop/manifest") else panic("the store has a manifest")
-    _ = output_of(Change.merge_segments.arguments)
+    _ = output_of("shop {Change.merge_segments.arguments}")
     link_store("shop", "copy")
     main_host().run_function(() => io.save("copy/manifest", earlier))
     before = files_of("shop")
-    simulate(() => { _ = run_on("copy", "shop load bargains.csv") })
+    simulate(() => { _ = run_on("copy", "load bargains.csv") })
     expect files_of("shop") == before
     expect output_of("copy check") == "ok: 120 products\n"
   })
@@ -778,15 +785,16 @@ test "whatever fails, an edit to a linked store is made whole or not at all" wit
   change = each(Change.put, Change.merge_segments)
   with_shop(:layered, () => {
     link_store("shop", "copy")
-    check_all_or_nothing(change.arguments, reads: reads, ignored_files: pages_files)
+    expect_all_or_nothing(change.arguments)
   })
 }
 
 test "linked stores can be edited and read at the same time" with scenarios {
   set_time_limit(120s)
-  edit_shop = each(Change.put, Change.merge_segments, Change.compact).arguments
+  change = each(Change.put, Change.merge_segments, Change.compact)
+  edit_shop = "shop {change.arguments}"
   on_copy = each("copy load bargains.csv", "copy dump")
-  (paused, other) = each((edit_shop, on_copy), (on_copy, edit_shop))
+  (paused, other) = each((edit_shop[..], on_copy), (on_copy, edit_shop[..]))
   with_shop(:layered, () => {
     link_store("shop", "copy")
     check_concurrent(paused, other, reads: ["shop check", "shop dump", "copy check", "copy dump"])
@@ -813,7 +821,7 @@ test "a store can be created and edited by a name that ends in a dot" with scena
 
 // One of each command, and of each way to save an edit.
 fn every_command() -> List<Text> {
-  ["shop create a", "shop get 4", "shop dump", "shop check", best_five, pinned_top].map(x => copy x)
+  ["create a", "get 4", "dump", "check", best_five, pinned_top].map(x => copy x)
     + Change.all.map(change => copy change.arguments)
 }
 
@@ -933,9 +941,8 @@ test "whenever the store is switched, a command uses one and leaves the other al
     (on_old, on_new) = (outcome_alone("shop", command), outcome_alone("rebuilt", command))
     allowed = [(on_old.0, on_old.1, files_of("rebuilt")), (on_new.0, files_of("shop"), on_new.1)]
     live = switch.store_in("live")
-    on_live = command.replace("shop ", "{live} ")
     at_each_operation(
-      on_live,
+      "{live} {command}",
       () => switch.prepare(),
       () => switch.make(),
       (result, _) => {
@@ -964,10 +971,9 @@ test "no edit goes into a store that was retired between edits" with scenarios {
   (switch, change) = (each(Switch.all), each(Change.put, Change.compact))
   with_shop(:layered, () => {
     rebuild_shop()
-    on_live = change.arguments.replace("shop ", "{switch.store_in("live")} ")
     var switches = 0
     at_each_operation(
-      on_live,
+      "{switch.store_in("live")} {change.arguments}",
       () => switch.prepare(),
       () => switch.make_if_unlocked(),
       (result, retired) => {
@@ -988,12 +994,12 @@ test "a command doesn't blame the store if the one it has open is retired and re
     with scenarios {
   set_time_limit(120s)
   (switch, gone) = (each(Switch.link, Switch.move), each("pages-", "manifest"))
-  command = each("shop get 4", "shop check", Change.put.arguments, Change.compact.arguments)
+  command = each("get 4", "check", Change.put.arguments, Change.compact.arguments)
   with_shop(:layered, () => {
     rebuild_shop()
     (on_old, on_new) = (outcome_alone("shop", command), outcome_alone("rebuilt", command))
     at_each_operation(
-      command.replace("shop ", "live "),
+      "live {command}",
       () => switch.prepare(),
       () => {
         switch.make()
@@ -1042,7 +1048,7 @@ test "whenever its file is rewritten, a load takes one version whole or saves no
   with_shop(:small, () => {
     undisturbed = [before, after].map(version => {
       write_file("feed.csv", version)
-      outcome_alone("shop", "shop load feed.csv")
+      outcome_alone("shop", "load feed.csv")
     })
 
     var refusals = 0
