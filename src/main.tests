@@ -567,16 +567,25 @@ test "whatever fails, an old store is converted whole or not at all" with scenar
   with_shop(:old_format, () => { expect_all_or_nothing("put 1 rating=9") })
 }
 
+type Damage = flip(bit: u8) | zero_from_here | cut_off_here
+
+// A position that's past the end of the file wraps around.
+fn damage_file(path: Str, position: Size, damage: Damage) {
+  var data = read_file_bytes(path) else panic("the store has both files")
+  (at, size) = (position % data.size, data.size)
+  if damage is :flip(bit) { data[at] ^= 1 << (bit % 8) } else { data.truncate(at) }
+  if damage is :zero_from_here { data.grow_to(size, 0) }
+  write_file(path, data)
+}
+
 test "damage to an old store's products or indexes is noticed" with scenarios {
   with_shop(:old_format, () => {
-    var data = copy old_pages
-    at = each(data.size - 1, 300)
-    data[at] ^= 1
-    write_file("shop/pages-1", data)
+    damage_file("shop/pages-1", each(old_pages.size - 1, 300), :flip(0))
     expect run_command("shop check").exit_code == 4
   })
 }
 
+// This is the test in which `check` has to notice the damage, wherever it is.
 test "a damaged byte gives an error, and never a wrong answer" (
   is_in_manifest: Bool,
   position: u16,
@@ -589,27 +598,12 @@ test "a damaged byte gives an error, and never a wrong answer" (
     query = "shop top rating=10 discount=1 -n 2 --lookup-cost 1"
     right_answer = output_of(query)
 
-    path = if is_in_manifest { "shop/manifest" } else { "shop/pages-1" }
-    var data = read_file_bytes(path) else panic("the store has both files")
-    at = Int(position) % data.size
-    data[at] ^= 1 << (bit % 8)
-    write_file(path, data)
-
+    damage_file(if is_in_manifest { "shop/manifest" } else { "shop/pages-1" }, position, :flip(bit))
     expect run_command("shop check").exit_code == 4
     outcome = run_command(query)
     expect (outcome.exit_code, outcome.stdout) == (4, "")
       or outcome == CommandResult { stdout: right_answer }
   })
-}
-
-type Damage = flip(bit: u8) | zero_from_here | cut_off_here
-
-fn damage_file(path: Str, position: u16, damage: Damage) {
-  var data = read_file_bytes(path) else panic("the store has both files")
-  (at, size) = (Int(position) * 7919 % data.size, data.size)
-  if damage is :flip(bit) { data[at] ^= 1 << (bit % 8) } else { data.truncate(at) }
-  if damage is :zero_from_here { data.grow_to(size, 0) }
-  write_file(path, data)
 }
 
 // Runs a command on the damaged shop. It has to report the damage and print nothing else, or else
@@ -633,11 +627,11 @@ test "no command gives a wrong answer from a damaged file, even after an edit" (
 ) with scenarios {
   set_time_limit(120s)
   with_shop(:layered, () => {
-    for name in ["manifest", "pages-0"] {
-      write_file("sound/{name}", read_file_bytes("shop/{name}") else panic("it has both files"))
-    }
+    copy_store("shop", "sound")
 
-    damage_file(if is_in_manifest { "shop/manifest" } else { "shop/pages-0" }, position, damage)
+    // Generated numbers tend to be small, so a prime spreads them over the file.
+    path = if is_in_manifest { "shop/manifest" } else { "shop/pages-0" }
+    damage_file(path, Int(position) * 7919, damage)
     gets = [0, 4, 20, 40, 70, 119, 500].map(id => "get {id}")
     queries = gets + [best_five, pinned_top] + filtered_tops + full_reads
     for command in queries + [change.arguments] + queries { expect_error_or_same(command) }
