@@ -1,46 +1,21 @@
 // These tests run the real main on a simulated machine.
 import file_details
 import random
+import sim
 import server/scenarios {
   CommandResult, check_all_or_nothing, check_concurrent, main_host, read_file_bytes, run_command,
   write_file,
 }
-import sim
-
-fn output_of(command: Str) -> Text {
-  outcome = run_command(command)
-  expect outcome.exit_code == 0 and outcome.stderr == ""
-  outcome.stdout
+import ./commands/helpers/folders { Files, copy_store, files_of, link_store, remove_all }
+import ./commands/helpers/shops {
+  Change, Shop, best_five, every_command, filtered_tops, full_reads, old_pages, pinned_top,
+  products, sale, with_products, with_shop,
+}
+import ./commands/helpers/interruptions {
+  at_each_operation, expect_all_or_nothing, expect_turns_taken, on_shop, outcome_alone,
 }
 
-// `command` is what follows the store's name, so that one command can be tried on several stores.
-fn run_on(store: Str, command: Str) -> CommandResult { run_command("{store} {command}") }
-
-fn expect_error(command: Str, exit_code: u8, message: Str) {
-  expect run_command(command) == CommandResult { exit_code, stderr: "bestfew: {message}\n" }
-}
-
-// The small shop's products, and a change to them.
-const products = "id,rating,discount\n1,5,0\n2,4,30\n3,3,10\n4,1,5\n"
-const sale = "id,discount\n4,50\n1,40\n"
-
-// Each shop is a store in the folder `shop`, with a rating and a discount for each product.
-type Shop =
-  | empty
-  | small  // Each of its indexes has two pages. Every edit rewrites it.
-  | large  // A put only changes its manifest, and a load of big_sale.csv adds a segment.
-  | layered  // It has two segments, a recent product, and dead rows in both files, but no garbage.
-  | old_format  // The program wrote it when it kept B+ trees.
-
-// Starts a machine that has the shop, and the CSV files that tests load into it.
-fn with_shop(shop: Shop, scene: fn()) {
-  on_machine(shop.files(), () => {
-    shop.build()
-    scene()
-  })
-}
-
-fn on_machine(files: Files, scene: fn()) {
+pub fn on_machine(files: Files, scene: fn()) {
   scenarios.run(main, autostart: false, files: borrowed(files), scene)
 }
 
@@ -51,89 +26,34 @@ fn on_machine_without_work(files: Files, scene: fn()) {
 
 fn borrowed(files: Files) -> List<(Str, [u8])> { files.map(file => (file.0[..], file.1[..])) }
 
-fn Shop.files(self) -> Files {
-  match self {
-    :small => [csv_file("products.csv", products), csv_file("sale.csv", sale)]
-    :large => Shop.small.files() + large_sheets()
-    :empty | :layered => layered_sheets()
-    :old_format =>
-      layered_sheets() + [("shop/manifest", copy old_manifest), ("shop/pages-1", copy old_pages)]
-  }
-}
+// Prints all but a query's `work` line.
+type WithoutWork {}
 
-fn Shop.build(self) {
-  if self is not :old_format {
-    _ = output_of("shop create rating discount --page-entries 3")
+WithoutWork is Console {
+  fn print(self, line: Str) {
+    if not line.starts_with("work ") { Console.print(line) }
   }
 
-  edits: List<Text> = match self {
-    :empty | :old_format => []
-    :small => ["load products.csv"]
-    :large => ["load products.csv", "load more.csv"]
-    :layered => ["load all.csv", "load bargains.csv", "put 20 rating=7"]
-  }
-
-  for command in edits { _ = output_of("shop {command}") }
-  if self is :layered {
-    expect output_of("shop top rating=1 -n 200").ends_with("work reads=129/130 lookups=1\n")
-  }
+  forward line
 }
 
-fn csv_file(name: Str, text: Str) -> (Text, List<u8>) { (name, copy text.bytes) }
-
-fn large_sheets() -> Files {
-  lines = List.filled_by(66, at => "{at + 5},{at % 5},{at % 3 * 10}\n").join("")
-  [
-    csv_file("more.csv", "id,rating,discount\n{lines}"),
-    csv_file("big_sale.csv", "{sale}9,0\n70,5\n"),
-  ]
+fn main_without_work() -> u8 {
+  with Console = WithoutWork {} { main() }
 }
 
-fn layered_sheets() -> Files {
-  lines = List.filled_by(120, id => "{id},{id % 5},{id % 7 * 5}\n").join("")
-  bargains = List.filled_by(9, id => "{id},{20 + 4 * id}\n").join("")
-  [
-    csv_file("all.csv", "id,rating,discount\n{lines}"),
-    csv_file("bargains.csv", "id,discount\n{bargains}"),
-    csv_file("sale.csv", "id,discount\n4,0\n8,0\n14,70\n70,90\n"),
-  ]
+pub fn output_of(command: Str) -> Text {
+  outcome = run_command(command)
+  expect outcome.exit_code == 0 and outcome.stderr == ""
+  outcome.stdout
 }
 
-// Starts a machine that has a store of these products, with the measures in their header.
-fn with_products(store: Str, csv: Str, scene: fn()) {
-  on_machine([csv_file("p.csv", csv)], () => {
-    measures = csv.lines()[0].trim_prefix("id,").replace(",", " ")
-    options = each("", " --page-entries 3")  // Its indexes have one page each, or else several.
-    expect output_of("{store} create {measures}{options}") == ""
-    expect output_of("{store} load p.csv") == ""
-    scene()
-  })
+// `command` is what follows the store's name, so that one command can be tried on several stores.
+pub fn run_on(store: Str, command: Str) -> CommandResult { run_command("{store} {command}") }
+
+fn expect_error(command: Str, exit_code: u8, message: Str) {
+  expect run_command(command) == CommandResult { exit_code, stderr: "bestfew: {message}\n" }
 }
 
-// Changes to the layered shop. Each one changes the winners of `best_five`, unless it's a
-// compaction.
-table Change     | arguments: Str {
-  put            | "put 2 rating=9 discount=99"
-  remove         | "remove 4 20 34"
-  merge_segments | "load sale.csv"
-  rewrite        | "load all.csv"
-  compact        | "compact"
-}
-
-const best_five = "top rating=10 discount=1 -n 5 --lookup-cost 1"
-
-// These look rows up, read a filtered measure's index, and seek identifiers.
-const filtered_tops: List<Text> = [
-  "top rating=10 discount=1 -n 5 --where rating=2.. --except id=34",
-  "top rating=1 -n 5 --where discount=30..",
-  "top discount=1 -n 5 --where id=2..14,70",
-]
-
-// These pins are in each of the segments and among the recent products, and one is missing.
-const pinned_top = "top rating=10 discount=1 -n 8 --pin 70,4,500,20,2"
-
-const old_manifest: [u8] = embed "old_store/manifest"
-const old_pages: [u8] = embed "old_store/pages-1"
 const old_products = """
   id,rating,discount
   -13,5,10
@@ -149,27 +69,6 @@ const old_products = """
   64,4,0
 
   """
-
-// Between them, these read the products and the whole of each index. Everything wins, since the
-// bounds for products that lose depend on how the store is divided into segments.
-const full_reads: List<Text> = ["check", "dump", "top rating=1 -n 99", "top discount=1 -n 99"]
-
-// An edit succeeds even if it can't reclaim space, so which of these are left may vary.
-const pages_files: List<Text> = ["shop/pages-0", "shop/pages-1", "shop/pages-2"]
-
-// Tries a kill, a power cut and a failing disk at each file operation of an edit to the shop.
-fn expect_all_or_nothing(command: Str) {
-  check_all_or_nothing("shop {command}", reads: on_shop(full_reads), ignored_files: pages_files)
-}
-
-// Runs two commands on the shop at once, with each in turn as the one that's paused. The commands
-// in `reads` then have to print what they would if one had run after the other.
-fn expect_turns_taken(first: Str, second: Str, reads: [Text]) {
-  (paused, other) = each((first, second), (second, first))
-  check_concurrent("shop {paused}", "shop {other}", reads: on_shop(reads))
-}
-
-fn on_shop(commands: [Text]) -> List<Text> { commands.map(command => "shop {command}") }
 
 test "products can be added, changed and removed" with scenarios {
   with_shop(:small, () => {
@@ -516,21 +415,6 @@ test "whatever fails, compaction loses nothing" with scenarios {
   })
 }
 
-// Prints all but a query's `work` line.
-type WithoutWork {}
-
-WithoutWork is Console {
-  fn print(self, line: Str) {
-    if not line.starts_with("work ") { Console.print(line) }
-  }
-
-  forward line
-}
-
-fn main_without_work() -> u8 {
-  with Console = WithoutWork {} { main() }
-}
-
 // The edit succeeds even if it can't compact, and then a query has dead rows to read as well.
 test "whatever fails, an edit that goes on to compact loses nothing" with scenarios {
   set_time_limit(120s)
@@ -684,32 +568,6 @@ test "an edit isn't lost to a merge or a compaction at the same time" with scena
   with_shop(:layered, () => expect_turns_taken(put, change, reads: ["check", "dump"]))
 }
 
-// Each file's name and contents.
-type Files = List<(Text, List<u8>)>
-
-fn files_of(folder: Str) -> Files {
-  main_host().run_function(() => {
-    path = system.any_path(folder)
-    io.list_names(path).map(name => (copy name, io.read("{path}/{name}")))
-  })
-}
-
-// Does what `cp -al` and then `sync` do.
-fn link_store(from: Str, to: Str) {
-  main_host().run_function(() => {
-    io.make_folders("./{to}")
-    for name in io.list_names("./{from}") {
-      file_details.make_hard_link("./{from}/{name}", "./{to}/{name}")
-    }
-
-    io.sync("./{to}")
-  })
-}
-
-fn copy_store(from: Str, to: Str) {
-  for (name, data) in files_of(from) { write_file("{to}/{name}", data) }
-}
-
 // Most are small loads that differ, so that two stores would add different pages at the same place.
 fn any_change(edit rng: random.Rng) -> Text {
   if rng.below(3) == 0 { return Change.all[rng.below(Change.all.size)].arguments }
@@ -813,12 +671,6 @@ test "a store can be created and edited by a name that ends in a dot" with scena
   })
 }
 
-// One of each command, and of each way to save an edit.
-fn every_command() -> List<Text> {
-  ["create a", "get 4", "dump", "check", best_five, pinned_top].map(x => copy x)
-    + Change.all.map(change => copy change.arguments)
-}
-
 const spellings: List<Text> = [
   "place/.",
   "place/",
@@ -848,10 +700,6 @@ fn outcome_at(place: Place, spelling: Str, command: Str) -> (CommandResult, File
     result,
     if main_host().run_function(() => io.exists("place")) { files_of("place") } else { none },
   )
-}
-
-fn remove_all(names: [Str]) {
-  main_host().run_function(() => for name in names { io.remove_tree("./{name}") })
 }
 
 test "a command does the same however its folder's name is spelled" with scenarios {
@@ -898,32 +746,6 @@ fn rebuild_shop() {
   lines = List.filled_by(150, id => "{id + 1},{id % 9},{id % 4}\n").join("")
   _ = output_of("rebuilt create rating discount --page-entries 3")
   expect run_command("rebuilt load -", input: "id,rating,discount\n0,0,0\n{lines}").exit_code == 0
-}
-
-// What the command prints and leaves if it has a copy of this store to itself.
-fn outcome_alone(folder: Str, command: Str) -> (CommandResult, Files) {
-  remove_all(["alone"])
-  copy_store(folder, "alone")
-  (run_on("alone", command), files_of("alone"))
-}
-
-// Tries the command again and again, with `interrupt` before each of its file operations in turn.
-fn at_each_operation<T>(
-  command: Str,
-  prepare: fn(),
-  interrupt: concurrent fn() -> T,
-  verify: fn(CommandResult, T),
-) {
-  var operation = 1
-  loop {
-    prepare()
-    (result, interruption) =
-      sim.pause_at_file_operation(operation, 1m, () => run_command(command), _ => interrupt())
-    verify(result, interruption else break)
-    operation += 1
-  }
-
-  expect operation > 1
 }
 
 test "whenever the store is switched, a command uses one and leaves the other alone"
