@@ -9,7 +9,7 @@ import server/scenarios {
 import ./commands/helpers/folders { Files, copy_store, files_of, link_store, remove_all }
 import ./commands/helpers/shops {
   Change, Shop, best_five, every_command, filtered_tops, full_reads, old_pages, pinned_top,
-  products, sale, with_products, with_shop,
+  with_shop,
 }
 import ./commands/helpers/interruptions {
   at_each_operation, expect_all_or_nothing, expect_turns_taken, on_shop, outcome_alone,
@@ -50,336 +50,8 @@ pub fn output_of(command: Str) -> Text {
 // `command` is what follows the store's name, so that one command can be tried on several stores.
 pub fn run_on(store: Str, command: Str) -> CommandResult { run_command("{store} {command}") }
 
-fn expect_error(command: Str, exit_code: u8, message: Str) {
+pub fn expect_error(command: Str, exit_code: u8, message: Str) {
   expect run_command(command) == CommandResult { exit_code, stderr: "bestfew: {message}\n" }
-}
-
-const old_products = """
-  id,rating,discount
-  -13,5,10
-  -6,3,20
-  1,1,0
-  8,6,9223372036854775807
-  22,2,0
-  29,0,10
-  36,5,20
-  43,3,0
-  50,1,10
-  57,6,20
-  64,4,0
-
-  """
-
-test "products can be added, changed and removed" with scenarios {
-  with_shop(:small, () => {
-    expect output_of("shop get 2") == "rating=4 discount=30\n"
-    expect output_of("shop put 2 discount=-7") == ""
-    expect output_of("shop get 2") == "rating=4 discount=-7\n"
-    expect output_of("shop remove 2 2 99") == "removed 1 product\n"
-    expect_error("shop get 2", 1, "there's no product 2")
-  })
-}
-
-test "a load changes the columns that it has, or nothing if a line is wrong" with scenarios {
-  with_shop(:small, () => {
-    expect run_command("shop load -", input: "id,rating\n1,0\n2\n")
-      == CommandResult { exit_code: 1, stderr: "bestfew: line 3: expected 2 cells\n" }
-    expect run_command("shop load missing.csv").exit_code == 3
-    expect output_of("shop dump") == products
-
-    expect run_command("shop load -", input: sale) == CommandResult {}
-    expect output_of("shop dump") == "id,rating,discount\n1,5,40\n2,4,30\n3,3,10\n4,1,50\n"
-  })
-}
-
-test "top prints the winners, the bounds and the work" with scenarios {
-  with_shop(:small, () => {
-    expect output_of("shop top rating=10 discount=1 -n 1") == """
-      winner id=2 score=70
-      bound unseen id=2 score=70
-      bound seen id=1 score=50
-      work reads=3/8 lookups=0
-
-      """
-    expect output_of("shop top discount=-1") == """
-      winner id=1 score=0
-      winner id=4 score=-5
-      winner id=3 score=-10
-      winner id=2 score=-30
-      bound unseen none
-      bound seen none
-      work reads=4/4 lookups=0
-
-      """
-    expect run_command("shop top rating=2147483648").exit_code == 2
-    expect run_command("shop top rating=1 -n 0").exit_code == 2
-    expect run_command("shop top rating=1 --lookup-cost 0").exit_code == 2
-  })
-}
-
-test "a brief top prints only the winners" with scenarios {
-  with_shop(:small, () => {
-    expect output_of("shop top rating=10 discount=1 -n 2 --brief")
-      == "winner id=2 score=70\nwinner id=1 score=50\n"
-  })
-}
-
-test "a request that doesn't fit the store is refused" with scenarios {
-  with_shop(:small, () => {
-    expect_error("shop create a", 1, "that folder isn't empty")
-    expect_error(
-      "new create id",
-      1,
-      "can't name a measure id: use letters, digits and _, but not id",
-    )
-    expect_error("none get 1", 1, "there's no store in that folder")
-    expect_error("none remove 1", 1, "there's no store in that folder")
-    expect_error("shop put 1 price=3", 1, "there's no measure named price")
-    expect_error("shop put 1 rating=3 rating=4", 1, "the measure rating is named twice")
-    expect_error("shop put 9 rating=3", 1, "product 9 is new, so it needs a value for discount")
-    expect run_command("shop put 1 rating=4.5").exit_code == 2
-    expect run_command("shop put 1 rating=9223372036854775808").exit_code == 2
-  })
-}
-
-test "a file needs no final line ending, a product needs every measure, and a weight has 32 bits"
-    with scenarios {
-  on_machine([], () => {
-    write_file("p.csv", "id,rating,discount\n1,48,10\n2,45,30\n3,30,0\n4,48,5\n-5,20,15")
-    expect output_of("shop create rating discount") == ""
-    expect output_of("shop load p.csv") == ""
-    expect output_of("shop top rating=1 -n 2") == """
-      winner id=1 score=48
-      winner id=4 score=48
-      bound unseen id=4 score=48
-      bound seen none
-      work reads=2/5 lookups=0
-
-      """
-    expect output_of("shop put 3 rating=49") == ""
-    expect output_of("shop top rating=2 discount=-1 -n 9") == """
-      winner id=3 score=98
-      winner id=4 score=91
-      winner id=1 score=86
-      winner id=2 score=60
-      winner id=-5 score=25
-      bound unseen none
-      bound seen none
-      work reads=5/10 lookups=0
-
-      """
-    expect_error("shop put 6 rating=50", 1, "product 6 is new, so it needs a value for discount")
-    too_heavy = run_command("shop top rating=2147483648")
-    expect (too_heavy.exit_code, too_heavy.stdout) == (2, "") and too_heavy.stderr.contains("32")
-    expect output_of("shop dump")
-      == "id,rating,discount\n-5,20,15\n1,48,10\n2,45,30\n3,49,0\n4,48,5\n"
-  })
-}
-
-const mall_products = """
-  id,rating,discount,price,in_stock,category
-  1,48,10,999,1,3
-  2,45,30,1000,1,3
-  3,50,40,2500,0,3
-  4,40,5,5000,1,7
-  5,49,0,5001,1,7
-  -6,45,30,3000,1,12
-  7,30,20,4000,1,9
-  8,47,26,1500,1,10
-  9,20,-5,2000,1,19
-
-  """
-
-test "dump prints its header and the matching products" with scenarios {
-  with_products("mall", mall_products, () => {
-    header = "id,rating,discount,price,in_stock,category\n"
-    expect output_of("mall dump --where price=3000.. --except category=9")
-      == "{header}-6,45,30,3000,1,12\n4,40,5,5000,1,7\n5,49,0,5001,1,7\n"
-    expect output_of("mall dump --where id=..3 --except id=2 --where id=0.. --except in_stock=0")
-      == "{header}1,48,10,999,1,3\n"
-    expect output_of("mall dump --where id=1 --except id=1") == header
-  })
-}
-
-test "top ranks only the matching products" with scenarios {
-  with_products("mall", mall_products, () => {
-    best = "mall top rating=3 discount=2"
-    expect output_of("{best} --where in_stock=1 --where price=1000..5000 -n 4 --brief") == """
-      winner id=-6 score=195
-      winner id=2 score=195
-      winner id=8 score=193
-      winner id=4 score=130
-
-      """
-    picky = "--where category=10..19,3,12 --except id=2,-6,99 --except discount=-9..-3"
-    expect output_of("{best} {picky} --brief")
-      == "winner id=3 score=230\nwinner id=8 score=193\nwinner id=1 score=164\n"
-    expect output_of("mall top rating=0 --where category=7.. --except id=4 -n 2 --brief")
-      == "winner id=-6 score=0\nwinner id=5 score=0\n"
-  })
-}
-
-test "conditions that contradict each other leave no winner and no bound" with scenarios {
-  with_products("mall", mall_products, () => {
-    query = "mall top price=1 --where price=..2999 --where price=3000.."
-    expect output_of("{query} --brief") == ""
-    expect output_of(query).starts_with("bound unseen none\nbound seen none\nwork reads=0/9 ")
-  })
-}
-
-test "the total of reads takes in each filtered measure's index once" with scenarios {
-  with_products("mall", mall_products, () => {
-    filter = "--where price=0.. --except price=7 --where rating=0.. --except id=1"
-    expect output_of("mall top rating=1 discount=1 {filter}").contains("/27 ")
-    expect output_of("mall top price=1 rating=0 {filter}").contains("/18 ")
-    expect output_of("mall top price=0 {filter}").contains("/27 ")
-  })
-}
-
-test "a sold-out product is gone from the next query, and a restocked one is back" with scenarios {
-  with_products("mall", mall_products, () => {
-    query = "mall top rating=1 --where in_stock=1 -n 1 --brief"
-    expect output_of(query) == "winner id=5 score=49\n"
-    _ = output_of("mall put 5 in_stock=0")
-    expect output_of(query) == "winner id=1 score=48\n"
-    _ = output_of("mall put 3 in_stock=1")
-    expect output_of(query) == "winner id=3 score=50\n"
-  })
-}
-
-test "a filter works on a store in the old format, and writes nothing" with scenarios {
-  with_shop(:old_format, () => {
-    before = files_of("shop")
-    filter = "--where rating=5.. --except id=8,36"
-    expect output_of("shop top discount=1 {filter} --brief")
-      == "winner id=57 score=20\nwinner id=-13 score=10\n"
-    expect output_of("shop dump {filter}") == "id,rating,discount\n-13,5,10\n57,6,20\n"
-    expect files_of("shop") == before
-  })
-}
-
-test "an unknown name or a bad set is quoted, and nothing is printed" with scenarios {
-  with_products("mall", mall_products, () => {
-    command = "mall {each("dump", "top rating=1")} {each("--where", "--except")}"
-    expect_error("{command} color=2", 1, "there's no measure named color")
-    long = "={"12,".repeat(1000)}9..8"
-    for set in ["=5000..1000", "=", "=1,,2", "=..", "=9223372036854775808", "", long[..]] {
-      outcome = run_command("{command} price{set} --where color=2")
-      expect (outcome.exit_code, outcome.stdout) == (2, "")
-        and outcome.stderr.contains("price{set}")
-    }
-  })
-}
-
-const front_products = """
-  id,rating,discount,in_stock
-  1,48,10,1
-  2,45,30,1
-  3,50,40,0
-  4,40,5,1
-  5,10,0,1
-  -6,45,30,1
-  7,30,20,1
-  8,47,26,1
-
-  """
-
-test "pinned products come first, in the order that they were given" with scenarios {
-  with_products("front", front_products, () => {
-    best = "front top rating=3 discount=2"
-    expect output_of("{best} --pin 5,2 -n 4 --brief") == """
-      pinned id=5 score=30
-      pinned id=2 score=195
-      winner id=3 score=230
-      winner id=-6 score=195
-
-      """
-    expect output_of("{best} --pin 7,99,-6 --pin 7,4 -n 5 --brief") == """
-      pinned id=7 score=130
-      pinned id=-6 score=195
-      pinned id=4 score=130
-      winner id=3 score=230
-      winner id=2 score=195
-
-      """
-    expect output_of("{best} --where in_stock=1 --pin 5 -n 3 --brief")
-      == "pinned id=5 score=30\nwinner id=-6 score=195\nwinner id=2 score=195\n"
-    expect output_of("front top discount=-1 --pin 3 --brief") == """
-      pinned id=3 score=-40
-      winner id=5 score=0
-      winner id=4 score=-5
-      winner id=1 score=-10
-      winner id=7 score=-20
-      winner id=8 score=-26
-      winner id=-6 score=-30
-      winner id=2 score=-30
-
-      """
-  })
-}
-
-test "the bounds leave out the pinned products, and the work counts them" with scenarios {
-  with_products("front", front_products, () => {
-    expect output_of("front top rating=1 --pin -6,3 -n 3") == """
-      pinned id=-6 score=45
-      pinned id=3 score=50
-      winner id=1 score=48
-      bound unseen none
-      bound seen id=8 score=47
-      work reads=0/8 lookups=8
-
-      """
-  })
-}
-
-test "a pin that's gone or fails the filter takes no place" with scenarios {
-  with_products("front", front_products, () => {
-    query = "front top rating=1 -n 2"
-    expect output_of("{query} --pin 99") == output_of(query)
-    expect output_of("{query} --pin 3 {each("--where in_stock=1", "--except id=3")} --brief")
-      == "winner id=1 score=48\nwinner id=8 score=47\n"
-    _ = output_of("front remove 3")
-    expect output_of("{query} --pin 3 --brief") == "winner id=1 score=48\nwinner id=8 score=47\n"
-  })
-}
-
-test "pins work on a store in the old format, and write nothing" with scenarios {
-  with_shop(:old_format, () => {
-    before = files_of("shop")
-    expect output_of("shop top rating=1 --pin 29,8,9 -n 4 --brief") == """
-      pinned id=29 score=0
-      pinned id=8 score=6
-      winner id=57 score=6
-      winner id=-13 score=5
-
-      """
-    expect files_of("shop") == before
-  })
-}
-
-test "the different pins have to leave a place for a winner, even if they're gone" with scenarios {
-  with_products("front", front_products, () => {
-    message = "--pin has to leave a place for a winner, but it takes"
-    expect_error("front top rating=1 --pin 1,2 -n 2", 2, "{message} 2 and -n is 2")
-    expect_error("none top color=1 --pin 97 --pin 98,99 -n 2", 2, "{message} 3 and -n is 2")
-    twenty = List.filled_by(20, id => "{id}").join(",")
-    expect_error("front top rating=1 --pin {twenty}", 2, "{message} 20 and -n is 20")
-    expect output_of("front top rating=1 --pin 1,01 --pin 1 -n 2 --brief")
-      == "pinned id=1 score=48\nwinner id=3 score=50\n"
-  })
-}
-
-test "a bad list of pins is quoted, and nothing is printed" with scenarios {
-  with_products("front", front_products, () => {
-    long = "{"12,".repeat(1000)}x"
-    for list in ["1..3", "", ",", "1,", "1,,2", "1.5", "-x", "9223372036854775808", long[..]] {
-      expect_error(
-        "front top color=1 --pin 4 --pin '{list}'",
-        2,
-        "--pin \"{list}\" has to be a list of 64-bit identifiers, as in 17,42",
-      )
-    }
-  })
 }
 
 test "whatever fails, a store is created whole or not at all" with scenarios {
@@ -431,24 +103,6 @@ test "edits compact the store as garbage builds up" with scenarios {
     _ = output_of("shop load big_sale.csv")
     expect read_file_bytes("shop/pages-1") is none and read_file_bytes("shop/pages-2") is not none
   })
-}
-
-test "a store in the old format is read as it is, and converted by its next edit" with scenarios {
-  with_shop(:old_format, () => {
-    for is_converted in [false, true] {
-      expect output_of("shop dump") == old_products
-      expect output_of("shop get 57") == "rating=6 discount=20\n"
-      expect output_of("shop check") == "ok: 11 products\n"
-      expect output_of("shop top rating=3 discount=-1 -n 2")
-        .starts_with("winner id=64 score=12\nwinner id=43 score=9\nbound ")
-      expect (read_file_bytes("shop/pages-1") is none) == is_converted
-      _ = output_of(each("shop put 1 rating=1", "shop compact"))
-    }
-  })
-}
-
-test "whatever fails, an old store is converted whole or not at all" with scenarios {
-  with_shop(:old_format, () => { expect_all_or_nothing("put 1 rating=9") })
 }
 
 type Damage = flip(bit: u8) | zero_from_here | cut_off_here
