@@ -3,24 +3,18 @@ import file_details
 import random
 import sim
 import server/scenarios {
-  CommandResult, check_all_or_nothing, check_concurrent, main_host, read_file_bytes, run_command,
-  write_file,
+  CommandResult, check_concurrent, main_host, read_file_bytes, run_command, write_file,
 }
 import ./commands/helpers/folders { Files, copy_store, files_of, link_store, remove_all }
-import ./commands/helpers/shops {
-  Change, Shop, best_five, every_command, filtered_tops, full_reads, old_pages, pinned_top,
-  with_shop,
-}
-import ./commands/helpers/interruptions {
-  at_each_operation, expect_all_or_nothing, expect_turns_taken, on_shop, outcome_alone,
-}
+import ./commands/helpers/shops { Change, Shop, best_five, every_command, with_shop }
+import ./commands/helpers/interruptions { at_each_operation, expect_all_or_nothing, outcome_alone }
 
 pub fn on_machine(files: Files, scene: fn()) {
   scenarios.run(main, autostart: false, files: borrowed(files), scene)
 }
 
 // The same, but no query prints its `work` line.
-fn on_machine_without_work(files: Files, scene: fn()) {
+pub fn on_machine_without_work(files: Files, scene: fn()) {
   scenarios.run(main_without_work, autostart: false, files: borrowed(files), scene)
 }
 
@@ -52,174 +46,6 @@ pub fn run_on(store: Str, command: Str) -> CommandResult { run_command("{store} 
 
 pub fn expect_error(command: Str, exit_code: u8, message: Str) {
   expect run_command(command) == CommandResult { exit_code, stderr: "bestfew: {message}\n" }
-}
-
-test "whatever fails, a store is created whole or not at all" with scenarios {
-  on_machine([], () => {
-    check_all_or_nothing("shop create rating", reads: ["shop get 1"])
-  })
-}
-
-test "whatever fails, an edit is made whole or not at all" with scenarios {
-  set_time_limit(120s)
-  command = each("put 2 rating=0 discount=1", "remove 2 3", "load sale.csv")
-  with_shop(:small, () => expect_all_or_nothing(command))
-}
-
-test "whatever fails, an edit that keeps the older segments is made whole or not at all"
-    with scenarios {
-  set_time_limit(120s)
-  command = each("put 2 rating=0 discount=1", "remove 2 3", "load big_sale.csv")
-  with_shop(:large, () => expect_all_or_nothing(command))
-}
-
-// After this, one more load of big_sale.csv makes most of the file garbage.
-fn build_up_garbage() {
-  for _ in 0..3 { _ = output_of("shop load big_sale.csv") }
-  expect read_file_bytes("shop/pages-1") is not none
-}
-
-test "whatever fails, compaction loses nothing" with scenarios {
-  set_time_limit(120s)
-  with_shop(:large, () => {
-    build_up_garbage()
-    expect_all_or_nothing("compact")
-  })
-}
-
-// The edit succeeds even if it can't compact, and then a query has dead rows to read as well.
-test "whatever fails, an edit that goes on to compact loses nothing" with scenarios {
-  set_time_limit(120s)
-  on_machine_without_work(Shop.large.files(), () => {
-    Shop.large.build()
-    build_up_garbage()
-    expect_all_or_nothing("load big_sale.csv")
-  })
-}
-
-test "edits compact the store as garbage builds up" with scenarios {
-  with_shop(:large, () => {
-    build_up_garbage()
-    _ = output_of("shop load big_sale.csv")
-    expect read_file_bytes("shop/pages-1") is none and read_file_bytes("shop/pages-2") is not none
-  })
-}
-
-type Damage = flip(bit: u8) | zero_from_here | cut_off_here
-
-// A position that's past the end of the file wraps around.
-fn damage_file(path: Str, position: Size, damage: Damage) {
-  var data = read_file_bytes(path) else panic("the store has both files")
-  (at, size) = (position % data.size, data.size)
-  if damage is :flip(bit) { data[at] ^= 1 << (bit % 8) } else { data.truncate(at) }
-  if damage is :zero_from_here { data.grow_to(size, 0) }
-  write_file(path, data)
-}
-
-test "damage to an old store's products or indexes is noticed" with scenarios {
-  with_shop(:old_format, () => {
-    damage_file("shop/pages-1", each(old_pages.size - 1, 300), :flip(0))
-    expect run_command("shop check").exit_code == 4
-  })
-}
-
-// This is the test in which `check` has to notice the damage, wherever it is.
-test "a damaged byte gives an error, and never a wrong answer" (
-  is_in_manifest: Bool,
-  position: u16,
-  bit: u8,
-) with scenarios {
-  with_shop(:large, () => {
-    // This leaves two segments and some dead rows, but no garbage, which `check` doesn't read.
-    _ = output_of("shop load big_sale.csv")
-    expect output_of("shop check") == "ok: 70 products\n"
-    query = "shop top rating=10 discount=1 -n 2 --lookup-cost 1"
-    right_answer = output_of(query)
-
-    damage_file(if is_in_manifest { "shop/manifest" } else { "shop/pages-1" }, position, :flip(bit))
-    expect run_command("shop check").exit_code == 4
-    outcome = run_command(query)
-    expect (outcome.exit_code, outcome.stdout) == (4, "")
-      or outcome == CommandResult { stdout: right_answer }
-  })
-}
-
-// Runs a command on the damaged shop. It has to report the damage and print nothing else, or else
-// print what it does for the sound copy.
-fn expect_error_or_same(command: Str) {
-  outcome = run_on("shop", command)
-  if outcome.exit_code == 4 {
-    expect outcome.stdout == "" and outcome.stderr.starts_with("bestfew: the store is damaged: ")
-    return
-  }
-
-  sound = run_on("sound", command)
-  expect (outcome.exit_code, outcome.stdout) == (sound.exit_code, sound.stdout)
-}
-
-test "no command gives a wrong answer from a damaged file, even after an edit" (
-  is_in_manifest: Bool,
-  position: u16,
-  damage: Damage,
-  change: Change,
-) with scenarios {
-  set_time_limit(120s)
-  with_shop(:layered, () => {
-    copy_store("shop", "sound")
-
-    // Generated numbers tend to be small, so a prime spreads them over the file.
-    path = if is_in_manifest { "shop/manifest" } else { "shop/pages-0" }
-    damage_file(path, Int(position) * 7919, damage)
-    gets = [0, 4, 20, 40, 70, 119, 500].map(id => "get {id}")
-    queries = gets + [best_five, pinned_top] + filtered_tops + full_reads
-    for command in queries + [change.arguments] + queries { expect_error_or_same(command) }
-  })
-}
-
-table Concurrent | arguments: Str {
-  put_rating     | "put 2 rating=9"
-  put_discount   | "put 2 discount=1"
-  remove         | "remove 2 3"
-  get            | "get 2"
-}
-
-test "two commands at once act as if one ran after the other" (
-  first: Concurrent,
-  second: Concurrent,
-  is_large: Bool,
-) with scenarios {
-  shop = if is_large { Shop.large } else { Shop.small }
-  with_shop(shop, () => {
-    check_concurrent(
-      "shop {first.arguments}",
-      "shop {second.arguments}",
-      reads: on_shop(full_reads),
-    )
-  })
-}
-
-test "a query during an edit or a compaction sees all of it or none" with scenarios {
-  set_time_limit(120s)
-  change = each(Change.all).arguments
-  with_shop(:layered, () => expect_turns_taken(best_five, change, reads: ["check", "dump"]))
-}
-
-test "a filter sees the same moment of the store as the scores do" with scenarios {
-  set_time_limit(120s)
-  (top, change) = (each(filtered_tops), each(Change.put, Change.merge_segments).arguments)
-  with_shop(:layered, () => expect_turns_taken(top, change, reads: ["dump"]))
-}
-
-test "the pins see the same moment of the store as the winners do" with scenarios {
-  set_time_limit(120s)
-  change = each(Change.put, Change.remove, Change.merge_segments).arguments
-  with_shop(:layered, () => expect_turns_taken(pinned_top, change, reads: ["dump"]))
-}
-
-test "an edit isn't lost to a merge or a compaction at the same time" with scenarios {
-  set_time_limit(120s)
-  (put, change) = (Change.put.arguments, each(Change.merge_segments, Change.compact).arguments)
-  with_shop(:layered, () => expect_turns_taken(put, change, reads: ["check", "dump"]))
 }
 
 // Most are small loads that differ, so that two stores would add different pages at the same place.
