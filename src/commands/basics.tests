@@ -108,3 +108,27 @@ test "a file needs no final line ending, a product needs every measure, and a we
       == "id,rating,discount\n-5,20,15\n1,48,10\n2,45,30\n3,49,0\n4,48,5\n"
   })
 }
+
+test "an untidy CSV file loads, and scores may be huge or all 0" with scenarios {
+  on_machine([], () => {
+    expect output_of("depot create rating price --page-entries 3") == ""
+    lines = "3,500,40\r\n\"1\",900,48\r\n\r\n2,9223372036854775807,45\r\n3,700,41\r\n-4,-20,10\r\n"
+    expect run_command("depot load -", input: "id,price,rating\r\n{lines}") == CommandResult {}
+
+    write_file("bad.csv", "id,price\n1,1\n3,2.5\n")
+    refused = run_command("depot load bad.csv")
+    expect (refused.exit_code, refused.stdout) == (1, "") and refused.stderr.contains("line 3")
+    expect output_of("depot get 1") == "rating=48 price=900\n"
+
+    expect output_of("depot top price=2147483647 rating=-1 -n 3 --lookup-cost 1 --brief") == """
+      winner id=2 score=19807040619342712359383728084
+      winner id=1 score=1932735282252
+      winner id=3 score=1503238552859
+
+      """
+    expect output_of("depot top rating=0 --except id=1 --pin 3 -n 3 --brief")
+      == "pinned id=3 score=0\nwinner id=-4 score=0\nwinner id=2 score=0\n"
+    expect_error("depot create rating", 1, "that folder isn't empty")
+    expect output_of("depot check") == "ok: 4 products\n"
+  })
+}
