@@ -1,8 +1,7 @@
 import random
 import system { FakeDisk }
 import ./page_file { Writer }
-import ./segment
-import ./samples { any_rows, here, take_out, written }
+import ./samples { any_rows, any_segment_of, here }
 import ./store { is_true_read }
 
 with Fs, Disk, FileInfo, FileControl = FakeDisk.new()
@@ -12,19 +11,13 @@ test "an edit's reads are faithful to the products that were written" (seed: u64
   var rng = random.new(seed)
   width = 1 + rng.below(3)
   rows = any_rows(edit rng, 1 + rng.below(100), width)
-  (whole, reader) = written((edit writer) => segment.write(edit writer, rows, 16))
-  var stored = whole
-  removed = rows.ids.list().filter(_ => rng.below(5) == 0)
-  _ = take_out(edit stored, reader, removed)
+  (unsaved, reader, products) = any_segment_of(edit rng, rows, 16)
+  var stored = unsaved
   if rng.below(2) == 0 {
     var writer = Writer.open(here(), "pages", stored.byte_size)
     stored.save_dead_rows(reader, edit writer)
     _ = writer.finish()
   }
-
-  products = rows.lines().map(line => {
-    Product { id: line[0], values: copy line[1..], is_live: not removed.has(line[0]) }
-  })
 
   (all, dead) = (stored.products.read_all(reader), stored.dead_rows(reader).list())
   expect all.lines() == rows.lines()

@@ -2,10 +2,11 @@ import random
 import system { FakeDisk }
 import ./catalog { Product }
 import ./editor { Editor }
+import ./index { PageEntries }
 import ./number_set { NumberSet }
 import ./samples {
-  Clause, any_clauses, any_edited_store, any_pins, any_rows, conditions_for, matching, score_all,
-  split_by_pins,
+  Clause, any_clauses, any_edited_store, any_pins, any_rows, conditions_for, matching, put_lines,
+  score_all, split_by_pins,
 }
 import ./store { Refusal }
 
@@ -13,11 +14,9 @@ with Fs, Disk, FileInfo, FileControl = FakeDisk.new()
 
 const names: List<Text> = ["rating", "freshness", "discount"]
 
-fn shop_with(lines: [List<Int>]) -> Snapshot {
-  store.create("shop", names, 3)
-  var editor = Editor.open("shop")
-  editor.put(names, Rows.of_lines(3, lines))
-  Snapshot.open("shop")
+fn shop_with(lines: [List<Int>], page_entries: PageEntries = 3) -> Snapshot {
+  store.create("shop", names, page_entries)
+  put_lines(names, lines)
 }
 
 fn expect_right(
@@ -69,14 +68,14 @@ test "a query matches scoring every product, whatever edits came before" (seed: 
         + List.filled_by(3, _ => rng.below(spread))
     })
 
-    var editor = Editor.open("shop")
-    editor.put(names, Rows.of_lines(3, lines))
+    _ = put_lines(names, lines)
     for line in lines { model[line[0]] = line }
 
     // A dead row matters most when it would have won.
     weights = List.filled_by(3, _ => Weight(rng.below(3) - 1))
     if rng.below(2) == 0 {
       winner = score_all(model.values(), weights)[0].id
+      var editor = Editor.open("shop")
       expect editor.remove([winner]) == 1
       model.swap_remove(winner)
     }
@@ -102,49 +101,49 @@ test "a query matches scoring every product, when the winners are in several seg
   }
 }
 
-fn expect_filters_right(shop: Snapshot, lines: [List<Int>], edit rng: random.Rng) {
+// The pins are often among the best products, and may be missing or fail the filter. Half of the
+// queries that have pins have no filter.
+fn expect_any_queries_right(
+  shop: Snapshot,
+  lines: [List<Int>],
+  edit rng: random.Rng,
+  has_pins: Bool,
+) {
   for cost in [1, 20, 20, 100_000] {
     weights = shop.manifest.measures.map(_ => [Weight(0), 0, 1, -1, 3][rng.below(5)])
-    count = 1 + rng.below([5, 60][rng.below(2)])
-    expect_right(shop, lines, weights, count, cost, any_clauses(edit rng, lines))
+    count = (if has_pins { 2 } else { 1 }) + rng.below([5, 60][rng.below(2)])
+    ranked_ids = score_all(lines, weights).map(product => product.id)
+    pins: List<Id> = if has_pins { any_pins(edit rng, ranked_ids, count) } else { [] }
+    has_filter = not has_pins or rng.below(2) == 1
+    clauses: List<Clause> = if has_filter { any_clauses(edit rng, lines) } else { [] }
+    expect_right(shop, lines, weights, count, cost, clauses, pins)
   }
 }
 
 test "a filtered query matches scoring just the products that pass" (seed: u64) {
   var rng = random.new(seed)
   lines = any_rows(edit rng, 1 + rng.below([20, 700][rng.below(2)]), 3).lines()
-  expect_filters_right(shop_with(lines), lines, edit rng)
+  expect_any_queries_right(shop_with(lines), lines, edit rng, has_pins: false)
 }
 
 test "a filter sees the latest values, in stores with several segments and any width" (seed: u64) {
   var rng = random.new(seed)
   width = [1, 2, 3, 9][rng.below(4)]
   (shop, lines) = any_edited_store(edit rng, width, [2, 9, 100_000][rng.below(3)])
-  expect_filters_right(shop, lines, edit rng)
-}
-
-// The pins are often among the best products, and may be missing or fail the filter.
-fn expect_pins_right(shop: Snapshot, lines: [List<Int>], edit rng: random.Rng) {
-  for cost in [1, 20, 20, 100_000] {
-    weights = shop.manifest.measures.map(_ => [Weight(0), 0, 1, -1, 3][rng.below(5)])
-    count = 2 + rng.below([5, 60][rng.below(2)])
-    pins = any_pins(edit rng, score_all(lines, weights).map(product => product.id), count)
-    clauses: List<Clause> = if rng.below(2) == 0 { [] } else { any_clauses(edit rng, lines) }
-    expect_right(shop, lines, weights, count, cost, clauses, pins)
-  }
+  expect_any_queries_right(shop, lines, edit rng, has_pins: false)
 }
 
 test "the pins lead the page, and the best of the others fill it" (seed: u64) {
   var rng = random.new(seed)
   lines = any_rows(edit rng, 1 + rng.below([20, 700][rng.below(2)]), 3).lines()
-  expect_pins_right(shop_with(lines), lines, edit rng)
+  expect_any_queries_right(shop_with(lines), lines, edit rng, has_pins: true)
 }
 
 test "a pin has its latest values, in stores with several segments and any width" (seed: u64) {
   var rng = random.new(seed)
   width = [1, 2, 3, 9][rng.below(4)]
   (shop, lines) = any_edited_store(edit rng, width, [2, 9, 100_000][rng.below(3)])
-  expect_pins_right(shop, lines, edit rng)
+  expect_any_queries_right(shop, lines, edit rng, has_pins: true)
 }
 
 test "the largest values, weights, counts and identifiers rank exactly" {
@@ -185,14 +184,11 @@ test "a weighed index is only read where its values pass the filter" {
 // Every product scores 4,000 by the first two measures. A thousand have no discount, and the others
 // have one of 100.
 fn large_shop() -> Snapshot {
-  store.create("shop", names, 64)
-  var editor = Editor.open("shop")
   lines = List.filled_by(
     4000,
     at => [3 * at, at, 4000 - at, if at < 1000 { 0 } else { 1 + at % 100 }].list(),
   )
-  editor.put(names, Rows.of_lines(3, lines))
-  Snapshot.open("shop")
+  shop_with(lines, page_entries: 64)
 }
 
 fn work_for(shop: Snapshot, conditions: [Condition], weights: [Weight]) -> (Size, Size) {
@@ -228,9 +224,8 @@ test "a condition's index takes the place of lookups that keep failing" {
 
 test "a pin costs one lookup, and an index is only read for the places that are left" {
   _ = large_shop()
-  var editor = Editor.open("shop")
-  editor.put(["rating"], Rows.of_lines(1, [[30, 0]]))
-  (shop, terms) = (Snapshot.open("shop"), [Term { measure: "rating", weight: 1 }])
+  shop = put_lines(["rating"], [[30, 0]])
+  terms = [Term { measure: "rating", weight: 1 }]
 
   // These are the worst, a recent one, a missing one and the best.
   for (pins, reads, lookups) in [
@@ -264,9 +259,7 @@ fn clear_products(first_id: Int, size: Int) -> List<List<Int>> {
 
 fn shop_with_segments(older: [List<Int>], newer: [List<Int>]) -> Snapshot {
   _ = shop_with(older)
-  var editor = Editor.open("shop")
-  editor.put(names, Rows.of_lines(3, newer))
-  shop = Snapshot.open("shop")
+  shop = put_lines(names, newer)
   expect shop.manifest.segments.size == 2
   shop
 }
@@ -329,9 +322,7 @@ test "an empty store has no winners, and still refuses an unknown measure" {
 
 test "the recent products are true to what was put" {
   _ = shop_with(List.filled_by(40, id => [id, 1, 2, 3].list()))
-  var editor = Editor.open("shop")
-  editor.put(["discount"], Rows.of_lines(1, [[9, -5], [7, 50]]))
-  snapshot = Snapshot.open("shop")
+  snapshot = put_lines(["discount"], [[9, -5], [7, 50]])
   recent = snapshot.manifest.recent
   products = [Product { id: 7, values: [1, 2, 50] }, Product { id: 9, values: [1, 2, -5] }]
   claim is_true_recent(recent, products)

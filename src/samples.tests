@@ -1,8 +1,10 @@
-// Generated data for other modules' tests.
+// Generated data, slow models and other helpers for the modules' tests.
 import io
 import random
+import ./catalog { Product }
 import ./editor { Editor }
 import ./filter { Check, Condition, filter_for }
+import ./index { PageEntries }
 import ./number_set { NumberSet, Range }
 import ./packed { Packed }
 import ./page_file { Reader, Writer }
@@ -42,6 +44,14 @@ pub fn any_rows(edit rng: random.Rng, size: Int, width: Int) -> Rows {
   columns =
     [any_ids(edit rng, size)].list() + List.filled_by(width, _ => any_numbers(edit rng, size))
   Rows.of_lines(width, List.filled_by(size, row => columns.map(column => column[row])))
+}
+
+// Makes one edit to the store `shop`, and returns it as it then is. Each line is an identifier and
+// its values for the named measures.
+pub fn put_lines(names: [Text], lines: [List<Int>]) -> Snapshot {
+  var editor = Editor.open("shop")
+  editor.put(names, Rows.of_lines(names.size, lines))
+  Snapshot.open("shop")
 }
 
 // Makes a store that has two or three segments, dead rows and a recent product. Its values are
@@ -89,7 +99,7 @@ pub fn score_all(lines: [List<Int>], weights: [Weight]) -> List<Scored> {
   ranking.sorted_by(scored => (-scored.score, scored.id))
 }
 
-// The ticket's definition of a page: the pins that are in the ranking, and then all the others.
+// The plain version of a page: the pins that are in the ranking, and then all the others.
 pub fn split_by_pins(ranking: [Scored], pins: [Int]) -> (List<Scored>, List<Scored>) {
   pinned = pins.flat_map(id => ranking.filter(product => product.id == id))
   (pinned, ranking.filter(product => not pins.has(product.id)))
@@ -98,7 +108,8 @@ pub fn split_by_pins(ranking: [Scored], pins: [Int]) -> (List<Scored>, List<Scor
 // A `--where` or an `--except`, on one of a line's numbers.
 pub data Clause { position: Int, items: List<Range>, is_except: Bool = false }
 
-// The ticket's definition of a filter.
+// The plain version of a filter: a line has to be in an item of each `--where`, and in no item of
+// any `--except`.
 pub fn matching(lines: [List<Int>], clauses: [Clause]) -> List<List<Int>> {
   lines.filter(line => clauses.all(clause => {
     clause.items.any(item => item.low <= line[clause.position] <= item.high) != clause.is_except
@@ -164,6 +175,24 @@ pub fn take_out(edit stored: Segment, reader: Reader, ids: [Int]) -> Rows {
   (found, rows) = stored.find_live(reader, Packed.of_list(ids))
   stored.list_as_dead(rows)
   found
+}
+
+// Writes the rows as a segment, and lists about a fifth of them as dead. Returns the products that
+// it's then supposed to hold too.
+pub fn any_segment_of(
+  edit rng: random.Rng,
+  rows: Rows,
+  page_entries: PageEntries,
+) -> (Segment, Reader, List<Product>) {
+  (whole, reader) = written((edit writer) => segment.write(edit writer, rows, page_entries))
+  var stored = whole
+  removed = rows.ids.list().filter(_ => rng.below(5) == 0)
+  _ = take_out(edit stored, reader, removed)
+  products = rows.lines().map(line => {
+    Product { id: line[0], values: copy line[1..], is_live: not removed.has(line[0]) }
+  })
+
+  (stored, reader, products)
 }
 
 pub fn here() -> io.Folder { io.Folder.open_to_edit(".") }

@@ -1,7 +1,7 @@
 import random
 import system { FakeDisk }
 import ./catalog { unstated_products }
-import ./samples { any_filter, any_rows, take_out, written }
+import ./samples { any_filter, any_rows, any_segment_of }
 import ./scores { Weight }
 
 with Fs, Disk, FileInfo, FileControl = FakeDisk.new()
@@ -18,14 +18,7 @@ test "every read is faithful to the products that were written" (seed: u64) {
 
   rows = any_rows(edit rng, size, width)
   page_entries = [3, 16][rng.below(2)]
-  (whole, reader) = written((edit writer) => segment.write(edit writer, rows, page_entries))
-  var stored = whole
-  removed = rows.ids.list().filter(_ => rng.below(5) == 0)
-  _ = take_out(edit stored, reader, removed)
-  products = rows.lines().map(line => {
-    Product { id: line[0], values: copy line[1..], is_live: not removed.has(line[0]) }
-  })
-
+  (stored, reader, products) = any_segment_of(edit rng, rows, page_entries)
   terms = List
     .filled_by(width, column => Term { column, weight: [Weight(1), -1, 37][rng.below(3)] })
     .reversed()
