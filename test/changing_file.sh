@@ -1,12 +1,13 @@
 #!/bin/sh
 # Runs the built program, $PROGRAM, on a CSV file that changes in the middle of its load.
 set -eu
+. "$(dirname "$0")/helpers.sh"
 
-[ -r /proc/self/io ] || { echo "there's no /proc/PID/io to follow a load by" > "$SKIP_FILE"; exit 0; }
+[ -r /proc/self/io ] || skip "there's no /proc/PID/io to follow a load by"
 
-rows() { echo id,a,b; seq 1000000 | sed "s/$/,$1,$1/"; }
-rows 1999 > old.csv
-rows 2000 > new.csv
+feed_of() { echo id,a,b; seq 1000000 | sed "s/$/,$1,$1/"; }
+feed_of 1999 > old.csv
+feed_of 2000 > new.csv
 { echo "a line that isn't part of the sheet"; cat old.csv; } > titled.csv
 
 by_name() { exec "$PROGRAM" shop load feed.csv; }

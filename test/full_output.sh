@@ -1,8 +1,9 @@
 #!/bin/sh
 # Runs the built program, $PROGRAM, with its output going to a full disk.
 set -eu
+. "$(dirname "$0")/helpers.sh"
 
-[ -w /dev/full ] || { echo "skipped: there's no /dev/full here"; exit 0; }
+[ -w /dev/full ] || skip "there's no /dev/full here"
 
 "$PROGRAM" shop create rating
 "$PROGRAM" shop put 1 rating=5

@@ -1,6 +1,7 @@
 #!/bin/sh
 # Compares the built program, $PROGRAM, with scoring every one of a million products.
 set -eu
+. "$(dirname "$0")/helpers.sh"
 
 awk 'BEGIN {
   srand(1)
@@ -20,7 +21,8 @@ compare() {
   awk -F, -v r="$1" -v f="$2" -v d="$3" 'NR > 1 { print $2 * r + $3 * f + $4 * d, $1 }' products.csv |
     LC_ALL=C sort -k1,1nr -k2,2n | awk -v n="$4" 'NR <= n { print "winner id=" $2 " score=" $1 }' > expected
   grep '^winner' answer | diff expected -
-  tail -n 1 answer | awk -F'[=/ ]' '{ print; exit !($3 * 5 < $4) }'
+  read_work
+  test $((reads * 5)) -lt "$entries"
 }
 
 compare 3 2 5 20
@@ -39,7 +41,7 @@ awk -F, -v OFS=, 'NR > 1 && NR % 500 == 1 { $4 = 200 } 1' products.csv > sale.cs
 mv sale.csv products.csv
 awk -F, 'NR % 500 == 1 { print $1 "," $4 }' products.csv | "$PROGRAM" shop load -
 compare 1 1 20 20
-tail -n 1 answer | awk -F'[=/ ]' '{ exit !($3 < 6000) }'
+test "$reads" -lt 6000
 
 # Remove the winners, and rank what's left from a compacted file.
 sed 's/winner id=\([0-9]*\).*/\1/' expected > removed

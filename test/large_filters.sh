@@ -1,6 +1,7 @@
 #!/bin/sh
 # Compares the filters of the built program, $PROGRAM, with trying every one of a million products.
 set -eu
+. "$(dirname "$0")/helpers.sh"
 
 awk 'BEGIN {
   srand(1)
@@ -24,7 +25,8 @@ compare() {
   shift 3
   "$PROGRAM" shop top "$@" > answer
   sed -n '/^winner/p' answer | diff expected -
-  tail -n 1 answer | awk -F'[=/ ]' -v limit="$limit" '{ print; exit !($3 + $6 < limit) }'
+  read_work
+  test $((reads + lookups)) -lt "$limit"
 }
 
 # Most products pass these.

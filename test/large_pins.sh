@@ -1,6 +1,7 @@
 #!/bin/sh
 # Compares the pins of the built program, $PROGRAM, with scoring every one of a million products.
 set -eu
+. "$(dirname "$0")/helpers.sh"
 
 awk 'BEGIN {
   srand(1)
@@ -26,8 +27,9 @@ compare() {
   lists=$(awk '{ printf "%s%s", NR % 5000 == 1 ? " --pin " : ",", $1 }' pins)
   "$PROGRAM" shop top rating=3 discount=2 -n "$1" $lists > answer
   grep -E '^(pinned|winner)' answer | diff expected -
-  tail -n 1 answer |
-    awk -F'[=/ ]' -v reads="$2" -v lookups="$3" '{ print; exit !($3 < reads && $6 < lookups) }'
+  read_work
+  test "$reads" -lt "$2"
+  test "$lookups" -lt "$3"
 }
 
 # Ten from all over the store, and then the best ten.

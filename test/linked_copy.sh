@@ -1,8 +1,7 @@
 #!/bin/sh
 # Runs the built program, $PROGRAM, on a real disk, with a store that's copied by hard links.
 set -eu
-
-rows() { echo id,a,b; seq "$1" "$2" | awk '{print $1 "," $1 % 1000 "," $1 % 777}'; }
+. "$(dirname "$0")/helpers.sh"
 
 "$PROGRAM" shop create a b
 rows 1 50000 | "$PROGRAM" shop load -

@@ -1,8 +1,7 @@
 #!/bin/sh
 # Runs the built program, $PROGRAM, on a real disk, while `shop` is switched to another store.
 set -eu
-
-rows() { echo id,a,b; seq "$1" "$2" | awk '{print $1 "," $1 % 1000 "," $1 % 777}'; }
+. "$(dirname "$0")/helpers.sh"
 
 "$PROGRAM" first create a b
 rows 1 1000000 > all.csv
