@@ -62,8 +62,8 @@ spec fn are_finds_true() -> Bool {
 
 // All that an edit has read so far has agreed with the catalog. Each edit claims that its draft is
 // then faithful, so a slip that cleared the flag can't leave the other claims empty.
-pub spec fn are_reads_true(snapshot: Snapshot, catalog: Catalog) -> Bool {
-  snapshot.are_reads_true(catalog)
+pub spec fn are_edit_reads_true(snapshot: Snapshot, catalog: Catalog) -> Bool {
+  snapshot.are_gathers_true(catalog)
     and lists_no_live_row(snapshot.manifest, catalog)
     and are_finds_true()
 }
@@ -80,7 +80,7 @@ spec fn Draft.continues(self, before: Draft) -> Bool {
 // the others become recent.
 pub fn Draft.new(snapshot: Snapshot, kept: Size, catalog: ProofOnly<Catalog>) -> Draft {
   require kept <= snapshot.manifest.segments.size
-  claim if succeeds and are_reads_true(snapshot, catalog) { result.is_faithful }
+  claim if succeeds and are_edit_reads_true(snapshot, catalog) { result.is_faithful }
   claim if succeeds {
     result.next.measures == snapshot.manifest.measures and result.has_segments_of(snapshot.manifest)
   }
@@ -122,7 +122,7 @@ pub fn Draft.into_contents(take self) -> Contents { take @next }
 // Sets these columns of each product in `changes`. Unless that's all of them, it fails with
 // UnknownId for a product that's new.
 pub fn Draft.put(edit self, reader: Reader, columns: [Int], take changes: Rows) {
-  require changes.check(columns.size)
+  require changes.is_well_formed(columns.size)
   proved require are_distinct(columns, @width())
   spec given = old changes
   claim @continues(old self)

@@ -6,7 +6,7 @@ import ./store { is_true_read }
 
 with Fs, Disk, FileInfo, FileControl = FakeDisk.new()
 
-// These are the very conditions of `are_reads_true`, so the proofs apply to real segments.
+// These are the very conditions of `are_edit_reads_true`, so the proofs apply to real segments.
 test "an edit's reads are faithful to the products that were written" (seed: u64) {
   var rng = random.new(seed)
   width = 1 + rng.below(3)

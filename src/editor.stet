@@ -3,7 +3,7 @@
 // nothing refers to them.
 import io
 import ./catalog { Catalog, Cell, unstated_catalog }
-import ./draft { Draft, are_reads_true }
+import ./draft { Draft, are_edit_reads_true }
 import ./manifest { Contents }
 import ./page_file { Writer, are_writes_synced }
 import ./rows { Rows, UnknownId }
@@ -63,7 +63,7 @@ pub fn Editor.put(
 
   // True reads are enough for that.
   claim before Editor.commit(_, saved) {
-    if are_reads_true(old @snapshot, catalog) { saved.is_faithful }
+    if are_edit_reads_true(old @snapshot, catalog) { saved.is_faithful }
   }
 
   columns = @snapshot.columns_of(names)
@@ -97,7 +97,7 @@ pub fn Editor.remove(
 
   // True reads are enough for that.
   claim before Editor.commit(_, saved) {
-    if are_reads_true(old @snapshot, catalog) { saved.is_faithful }
+    if are_edit_reads_true(old @snapshot, catalog) { saved.is_faithful }
   }
 
   var draft = Draft.new(@snapshot, segments_to_keep(@snapshot.manifest, Set.of(ids).size), catalog)
@@ -238,7 +238,7 @@ pub fn Editor.compact(edit self, catalog: ProofOnly<Catalog> = unstated_catalog(
 
   // True reads are enough for that.
   claim before Editor.commit(_, saved) {
-    if are_reads_true(old @snapshot, catalog) { saved.is_faithful }
+    if are_edit_reads_true(old @snapshot, catalog) { saved.is_faithful }
   }
 
   @commit(Draft.new(@snapshot, 0, catalog))

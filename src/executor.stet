@@ -17,7 +17,7 @@ import ./scores { Place, Scored, Term }
 import ./segment { Segment }
 import ./sieve { Sieve, Span, are_deficits_fair, span_of }
 import ./sketch { Codebook }
-import ./source { Source, are_reads_true, is_unread, is_unseen }
+import ./source { Source, are_query_reads_true, is_unread, is_unseen }
 import ./standings { Record, Standings }
 
 // How many index entries could be read for the price of one lookup.
@@ -60,7 +60,7 @@ pub type Search {
   claim every method { @source.continues(old @source) }
   // Only a false read clears the flag.
   claim every method {
-    if succeeds and old @source.is_faithful and are_reads_true() { @source.is_faithful }
+    if succeeds and old @source.is_faithful and are_query_reads_true() { @source.is_faithful }
   }
 
 pub fn Search.new(
@@ -77,7 +77,7 @@ pub fn Search.new(
       and result.source.products == products
   }
 
-  claim if succeeds and are_reads_true() { result.source.is_faithful }
+  claim if succeeds and are_query_reads_true() { result.source.is_faithful }
 
   source = Source.open(reader, segment, filter, terms, products)
   var sieve = Sieve.new()

@@ -8,7 +8,8 @@ import ./scores { Weight }
 
 with Fs, Disk, FileInfo, FileControl = FakeDisk.new()
 
-type Catalog {
+// A segment that has been written, and the weights and filter to search it by.
+type Trial {
   rows: Rows,
   weights: List<Weight>,
   segment: Segment,
@@ -16,48 +17,48 @@ type Catalog {
   filter: List<Check> = [],
 }
 
-fn Catalog.new(rows: Rows, weights: [Weight], page_entries: PageEntries = 16) -> Catalog {
+fn Trial.new(rows: Rows, weights: [Weight], page_entries: PageEntries = 16) -> Trial {
   (stored, reader) = written((edit writer) => segment.write(edit writer, rows, page_entries))
-  Catalog { rows, weights: copy weights, segment: stored, reader }
+  Trial { rows, weights: copy weights, segment: stored, reader }
 }
 
 // Each product's values, at its identifier. Every measure has the weight 1.
-fn Catalog.of(values: [List<Int>]) -> Catalog {
+fn Trial.of(values: [List<Int>]) -> Trial {
   lines = List.filled_by(values.size, id => [id].list() + values[id])
-  Catalog.new(Rows.of_lines(values[0].size, lines), values[0].map(_ => Weight(1)))
+  Trial.new(Rows.of_lines(values[0].size, lines), values[0].map(_ => Weight(1)))
 }
 
 // Some are too wide for their indexes to carry codes, and some have more values than codes.
-fn any_catalog(edit rng: random.Rng) -> Catalog {
+fn any_trial(edit rng: random.Rng) -> Trial {
   (size, width) = [(1 + rng.below(60), 1 + rng.below(5)), (40, 9), (700, 2), (500, 3)][rng.below(4)]
   weights = List.filled_by(width, _ => [Weight(1), 1, -1, 3, -1000][rng.below(5)])
-  Catalog.new(any_rows(edit rng, size, width), weights, [3, 16, 200][rng.below(3)])
+  Trial.new(any_rows(edit rng, size, width), weights, [3, 16, 200][rng.below(3)])
 }
 
 // Removes a share of the products, and returns some of their scores as another segment's leaders.
-fn Catalog.move_some_out(edit self, edit rng: random.Rng) -> List<i128> {
+fn Trial.move_some_out(edit self, edit rng: random.Rng) -> List<i128> {
   one_in = [2, 10][rng.below(2)]
   ids = @rows.ids.list().filter(_ => rng.below(one_in) == 0)
   moved = score_all(take_out(edit @segment, @reader, ids).lines(), @weights)
   moved.filter(_ => rng.below(2) == 0).map(product => product.score)
 }
 
-fn Catalog.terms(self) -> List<Term> {
+fn Trial.terms(self) -> List<Term> {
   List.filled_by(@weights.size, column => Term { column, weight: @weights[column] }).reversed()
 }
 
-fn Catalog.run(self, count: Count, cost: LookupCost) -> Findings {
+fn Trial.run(self, count: Count, cost: LookupCost) -> Findings {
   var findings = Findings {}
   var race = Race.new(@reader, [@segment], @filter, @terms(), [], count)
   race.run(@reader, cost, edit findings)
   findings
 }
 
-fn Catalog.start(self, count: Count) -> Search {
+fn Trial.start(self, count: Count) -> Search {
   Search.new(@reader, @segment, @filter, @terms(), count)
 }
 
-fn Catalog.expect_right(self, count: Count, cost: LookupCost) {
+fn Trial.expect_right(self, count: Count, cost: LookupCost) {
   findings = @run(count, cost)
   ranking = score_all(@rows.lines(), @weights)
   expect findings.winners == ranking.first_items(count)
@@ -83,7 +84,7 @@ fn Search.read_plainly(edit self, reader: Reader, lane: Int, entries: Int) {
 }
 
 // Reads any lanes for any lengths, both ways, until no unseen product could win.
-fn Catalog.expect_no_needless_read(
+fn Trial.expect_no_needless_read(
   self,
   count: Count,
   edit rng: random.Rng,
@@ -108,63 +109,60 @@ test "every tiny catalog ranks as if all of it were scored, with no needless rea
   set_time_limit(120s)
   var rng = random.new(1)
   for code in 0..729 {
-    catalog = Catalog.of(
-      List.filled_by(3, id => List.filled_by(2, lane => code / 3.pow(2 * id + lane) % 3))
-    )
+    trial =
+      Trial.of(List.filled_by(3, id => List.filled_by(2, lane => code / 3.pow(2 * id + lane) % 3)))
     for count in 1..=4 {
-      for cost in [1, 100] { catalog.expect_right(count, cost) }
-      catalog.expect_no_needless_read(count, edit rng)
+      for cost in [1, 100] { trial.expect_right(count, cost) }
+      trial.expect_no_needless_read(count, edit rng)
     }
   }
 }
 
 test "random catalogs rank as if all were scored, with no needless read" (seed: u64) {
   var rng = random.new(seed)
-  catalog = any_catalog(edit rng)
+  trial = any_trial(edit rng)
   for cost in [1, 20, Int.max_value()] {
     count = 1 + rng.below([12, 100][rng.below(2)])
-    catalog.expect_right(count, cost)
-    catalog.expect_no_needless_read(count, edit rng)
+    trial.expect_right(count, cost)
+    trial.expect_no_needless_read(count, edit rng)
   }
 }
 
 test "dead rows and other segments' leaders cause no needless read" (seed: u64) {
-  var rng = random.new(seed), catalog = any_catalog(edit rng)
-  outsiders = catalog.move_some_out(edit rng)
-  for count in [1, 2 + rng.below(40)] {
-    catalog.expect_no_needless_read(count, edit rng, outsiders)
-  }
+  var rng = random.new(seed), trial = any_trial(edit rng)
+  outsiders = trial.move_some_out(edit rng)
+  for count in [1, 2 + rng.below(40)] { trial.expect_no_needless_read(count, edit rng, outsiders) }
 }
 
 test "a filter causes no needless read, whether its checks are pending or applied" (seed: u64) {
-  var rng = random.new(seed), catalog = any_catalog(edit rng)
-  catalog.filter = any_filter(edit rng, catalog.rows)
-  outsiders = catalog.move_some_out(edit rng).first_items(rng.below(10))
+  var rng = random.new(seed), trial = any_trial(edit rng)
+  trial.filter = any_filter(edit rng, trial.rows)
+  outsiders = trial.move_some_out(edit rng).first_items(rng.below(10))
   for count in [1, 2 + rng.below(40)] {
-    catalog.expect_no_needless_read(count, edit rng, outsiders, lookups_so_far: 1_000_000)
+    trial.expect_no_needless_read(count, edit rng, outsiders, lookups_so_far: 1_000_000)
 
     // With more rows, a check could come due on the way, and the plain version never applies one.
-    if catalog.rows.size() <= 500 { catalog.expect_no_needless_read(count, edit rng, outsiders) }
+    if trial.rows.size() <= 500 { trial.expect_no_needless_read(count, edit rng, outsiders) }
   }
 }
 
 // Reads on past the rivals, and expects no needless read. A product that has no span when the
 // unseen ones are shut out has lost, whatever is read later.
 fn read_on(values: [List<Int>], count: Count) -> Search {
-  catalog = Catalog.of(values)
-  var search = catalog.start(count)
-  while search.has_unseen_threat() { search.read_round(catalog.reader, count) }
+  trial = Trial.of(values)
+  var search = trial.start(count)
+  while search.has_unseen_threat() { search.read_round(trial.reader, count) }
 
   rows = List.filled_by(values.size, row => row)
   known = rows.filter(row => search.standings.span_of(row) is not none)
   best_dismissed = search.standings.best_dismissed
   var plain = copy search, turn = 0
   while known.any(row => plain.standings.is_rival(row)) and plain.reads() < 2 * values.size {
-    if plain.source.lanes[turn % 2].entries_left() > 0 { plain.read_one(catalog.reader, turn % 2) }
+    if plain.source.lanes[turn % 2].entries_left() > 0 { plain.read_one(trial.reader, turn % 2) }
     turn += 1
   }
 
-  search.read_past_rivals(catalog.reader, Int.max_value())
+  search.read_past_rivals(trial.reader, Int.max_value())
   expect search.reads() == plain.reads()
 
   // A rival can only outlast the indexes if one of its entries had been sifted out or dismissed,
@@ -213,11 +211,11 @@ test "reading on ends with the indexes, if only a lookup can rule a rival out" {
 
 test "every product is within the bounds that are kept for it, seen or not" (seed: u64) {
   var rng = random.new(seed)
-  catalog = any_catalog(edit rng)
-  scores = score_all(catalog.rows.lines(), catalog.weights).sorted_by(scored => scored.id)
-  var search = catalog.start(1 + rng.below(30))
+  trial = any_trial(edit rng)
+  scores = score_all(trial.rows.lines(), trial.weights).sorted_by(scored => scored.id)
+  var search = trial.start(1 + rng.below(30))
   for _ in 0..6 {
-    search.read_entries(catalog.reader, rng.below(catalog.weights.size), 1 + rng.below(80))
+    search.read_entries(trial.reader, rng.below(trial.weights.size), 1 + rng.below(80))
     bounds = [search.unseen_bound(), search.standings.best_dismissed].filter_map(bound => bound)
     for row, scored in scores {
       match search.standings.span_of(row) {
@@ -229,21 +227,21 @@ test "every product is within the bounds that are kept for it, seen or not" (see
 }
 
 test "when everything ties, only the winners are read" {
-  findings = Catalog.of(List.filled(1000, [7, 7, 7])).run(20, 10)
+  findings = Trial.of(List.filled(1000, [7, 7, 7])).run(20, 10)
   expect findings.winners.map(winner => winner.id) == List.filled_by(20, id => id)
   expect findings.reads == 20 and findings.lookups == 0
 }
 
 test "lower bounds settle the winners, and only they are looked up" {
   // The second lane is in the opposite order, but is too small to matter.
-  findings = Catalog.of(List.filled_by(1000, id => [id * 10_000, -id])).run(5, 1_000_000)
+  findings = Trial.of(List.filled_by(1000, id => [id * 10_000, -id])).run(5, 1_000_000)
   expect findings.reads == 7 and findings.lookups == 5
 }
 
 test "cheap lookups replace reads, and dear ones are avoided" {
   var rng = random.new(1)
-  catalog = Catalog.of(List.filled_by(2000, _ => List.filled_by(3, _ => rng.below(1000))))
-  (cheap, dear) = (catalog.run(100, 1), catalog.run(100, 100_000))
+  trial = Trial.of(List.filled_by(2000, _ => List.filled_by(3, _ => rng.below(1000))))
+  (cheap, dear) = (trial.run(100, 1), trial.run(100, 100_000))
   expect cheap.winners == dear.winners
   expect cheap.reads < 2000 and cheap.reads < dear.reads
   expect dear.lookups < cheap.lookups

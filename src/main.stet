@@ -10,7 +10,7 @@ import ./index { PageEntries, default_page_entries }
 import ./number_set { NumberSet }
 import ./page_file { Damaged, Reader, Writer }
 import ./executor { LookupCost }
-import ./query { Term }
+import ./query { NamedWeight }
 import ./rows { Rows }
 import ./scores { Id, Scored, Weight }
 import ./sheet { BadLine }
@@ -202,8 +202,8 @@ fn print_product(folder: Path, id: Id) {
 fn print_top(folder: Path, conditions: [Condition], weights: Weights, options: TopOptions) {
   pins = options.pinned_ids()
   snapshot = Snapshot.open(folder)
-  terms = weights.map(weight => Term { measure: weight.name, weight: Weight(weight.number) })
-  report = query.top(snapshot, conditions, terms, options.count, options.lookup_cost, pins)
+  named = weights.map(weight => NamedWeight { measure: weight.name, weight: Weight(weight.number) })
+  report = query.top(snapshot, conditions, named, options.count, options.lookup_cost, pins)
   for product in report.pinned { Console.print("pinned {describe(product)}") }
   for winner in report.answer.winners { Console.print("winner {describe(winner)}") }
   if options.brief { return }

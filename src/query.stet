@@ -9,12 +9,13 @@ import ./head { Head, are_in_order_of }
 import ./page_file { Reader }
 import ./race { Race }
 import ./rows { Rows }
-import ./scores { Id, Place, Scored, Weight }
+import ./scores { Id, Place, Scored, Term, Weight }
 import ./segment { Segment }
-import ./source { Source, are_reads_true }
+import ./source { Source, are_query_reads_true }
 import ./store { Snapshot }
 
-pub data Term { measure: Text, weight: Weight }
+// A weight as the command line gives it.
+pub data NamedWeight { measure: Text, weight: Weight }
 
 // A page, and the work that it took. `entries` is how many reads it would take to see it all.
 // Both count dead rows, which cost as much to read as live ones.
@@ -27,12 +28,9 @@ pub data Report {
   is_faithful: ProofOnly<Bool>,  // Whether all that was read agreed with the catalog.
 }
 
-// The terms, with each measure's column in place of its name.
-spec fn by_column(terms: [Term], measures: [Text]) -> [scores.Term] {
-  terms.map(term => scores.Term {
-    column: measures.find(term.measure) else -1,
-    weight: term.weight,
-  })
+// The weights, with each measure's column in place of its name.
+spec fn by_column(weights: [NamedWeight], measures: [Text]) -> [Term] {
+  weights.map(named => Term { column: measures.find(named.measure) else -1, weight: named.weight })
 }
 
 // The manifest's recent rows are just these products.
@@ -50,7 +48,7 @@ spec fn has_no_repeat(page: [Scored]) -> Bool {
 pub fn top(
   snapshot: Snapshot,
   conditions: [Condition],
-  terms: [Term],
+  weights: [NamedWeight],
   count: Count,
   lookup_cost: LookupCost,
   pins: Set<Id> = Set(),
@@ -58,7 +56,7 @@ pub fn top(
 ) -> Report {
   require pins.size < count
   spec segment_count = snapshot.manifest.segments.size
-  spec mix = by_column(terms, snapshot.manifest.measures)
+  spec mix = by_column(weights, snapshot.manifest.measures)
   spec wanted = by_field(conditions, snapshot.manifest.measures)
 
   // The page has no more products than were asked for. Each winner is a live product that passes
@@ -101,11 +99,11 @@ pub fn top(
   claim if succeeds
       and is_true_recent(snapshot.manifest.recent, catalog.recent)
       and snapshot.are_gets_true(catalog)
-      and are_reads_true() {
+      and are_query_reads_true() {
     result.is_faithful
   }
 
-  weighed = weigh(snapshot, terms)
+  weighed = weigh(snapshot, weights)
   filter = filter_for(conditions, snapshot.manifest.measures)
   head = Head.look_up(snapshot, filter, weighed, pins, catalog)
   places = count - head.pinned.size
@@ -138,7 +136,7 @@ proof fn winners_differ(
   catalog: Catalog,
   segments: Int,
   filter: [Check],
-  terms: [scores.Term],
+  terms: [Term],
 ) {
   require catalog.has_distinct_ids(segments)
   require every winner in answer.winners { catalog.ranks(segments, filter, terms, winner.place()) }
@@ -160,17 +158,15 @@ proof fn winners_differ(
 }
 
 // Returns the terms that affect a score.
-fn weigh(snapshot: Snapshot, terms: [Term]) -> List<scores.Term> {
-  spec mix = by_column(terms, snapshot.manifest.measures)
+fn weigh(snapshot: Snapshot, weights: [NamedWeight]) -> List<Term> {
+  spec mix = by_column(weights, snapshot.manifest.measures)
   claim if succeeds {
     every product: Product { product.score(result) == product.score(mix) }
   }
 
-  var weighed = List<scores.Term>()
-  for at, column in snapshot.columns_of(terms.map(term => term.measure)) {
-    if terms[at].weight != 0 {
-      weighed.push(scores.Term { column, weight: terms[at].weight })
-    }
+  var weighed = List<Term>()
+  for at, column in snapshot.columns_of(weights.map(named => named.measure)) {
+    if weights[at].weight != 0 { weighed.push(Term { column, weight: weights[at].weight }) }
   }
 
   weighed
@@ -179,7 +175,7 @@ fn weigh(snapshot: Snapshot, terms: [Term]) -> List<scores.Term> {
 fn find(
   snapshot: Snapshot,
   filter: [Check],
-  terms: [scores.Term],
+  terms: [Term],
   count: Count,
   lookup_cost: LookupCost,
   catalog: ProofOnly<Catalog>,
@@ -190,7 +186,7 @@ fn find(
 
   claim if succeeds
       and is_true_recent(snapshot.manifest.recent, catalog.recent)
-      and are_reads_true() {
+      and are_query_reads_true() {
     result.is_faithful
   }
 
@@ -219,7 +215,7 @@ fn find(
 fn score_recent(
   recent: Rows,
   filter: [Check],
-  terms: [scores.Term],
+  terms: [Term],
   count: Count,
   products: ProofOnly<List<Product>>,
 ) -> Findings {
@@ -262,12 +258,12 @@ fn lowest_ids(
   products: ProofOnly<List<Product>>,
 ) -> Findings {
   claim if succeeds and result.is_faithful { result.are_true_of(products, filter, []) }
-  claim if succeeds and are_reads_true() { result.is_faithful }
+  claim if succeeds and are_query_reads_true() { result.is_faithful }
 
   var source = Source.open(reader, stored, filter, [], products)
   var winners = List<Scored>(), row = 0, reads = 0, lookups = 0
   while row < source.size() and winners.size < count {
-    invariant if are_reads_true() { source.is_faithful }
+    invariant if are_query_reads_true() { source.is_faithful }
     invariant if source.is_faithful {
       (every done, product in products {
         done >= row

@@ -28,12 +28,12 @@ fn expect_right(
   clauses: [Clause] = [],
   pins: [Id] = [],
 ) {
-  // The terms aren't in the store's order.
+  // The weights aren't in the store's order.
   measures = shop.manifest.measures
-  terms = List
-    .filled_by(weights.size, at => Term { measure: measures[at], weight: weights[at] })
+  named = List
+    .filled_by(weights.size, at => NamedWeight { measure: measures[at], weight: weights[at] })
     .reversed()
-  report = top(shop, conditions_for(clauses, measures), terms, count, cost, Set.of(pins))
+  report = top(shop, conditions_for(clauses, measures), named, count, cost, Set.of(pins))
   expect report.reads <= report.entries and report.lookups <= shop.manifest.row_count()
   (pinned, ranking) = split_by_pins(score_all(matching(lines, clauses), weights), pins)
   (answer, places) = (report.answer, count - pinned.size)
@@ -167,7 +167,7 @@ test "the largest values, weights, counts and identifiers rank exactly" {
 
 test "a long run of ties is cut short, whatever the weight's sign" {
   shop = shop_with(List.filled_by(200, id => [id, id % 2, 0, 0].list()))
-  report = top(shop, [], [Term { measure: "rating", weight: each(1, -1, 0) }], 5, 10)
+  report = top(shop, [], [NamedWeight { measure: "rating", weight: each(1, -1, 0) }], 5, 10)
   expect report.reads == 5 and report.lookups == 0 and report.entries == 200
 }
 
@@ -177,8 +177,8 @@ fn condition(name: Str, set: Str) -> Condition {
 
 test "a weighed index is only read where its values pass the filter" {
   shop = shop_with(List.filled_by(900, id => [id, id, 0, 0].list()))
-  terms = [Term { measure: "rating", weight: each(1, -1) }]
-  expect top(shop, [condition("rating", "50,200..700,800..801")], terms, 5, 10).reads == 5
+  named = [NamedWeight { measure: "rating", weight: each(1, -1) }]
+  expect top(shop, [condition("rating", "50,200..700,800..801")], named, 5, 10).reads == 5
 }
 
 // Every product scores 4,000 by the first two measures. A thousand have no discount, and the others
@@ -192,8 +192,9 @@ fn large_shop() -> Snapshot {
 }
 
 fn work_for(shop: Snapshot, conditions: [Condition], weights: [Weight]) -> (Size, Size) {
-  terms = List.filled_by(weights.size, at => Term { measure: names[at], weight: weights[at] })
-  report = top(shop, conditions, terms, 5, 20)
+  named =
+    List.filled_by(weights.size, at => NamedWeight { measure: names[at], weight: weights[at] })
+  report = top(shop, conditions, named, 5, 20)
   (report.reads, report.lookups)
 }
 
@@ -225,7 +226,7 @@ test "a condition's index takes the place of lookups that keep failing" {
 test "a pin costs one lookup, and an index is only read for the places that are left" {
   _ = large_shop()
   shop = put_lines(["rating"], [[30, 0]])
-  terms = [Term { measure: "rating", weight: 1 }]
+  named = [NamedWeight { measure: "rating", weight: 1 }]
 
   // These are the worst, a recent one, a missing one and the best.
   for (pins, reads, lookups) in [
@@ -234,7 +235,7 @@ test "a pin costs one lookup, and an index is only read for the places that are 
     ([0, 1], 4, 2),
     ([0, 11997], 4, 3),
   ] {
-    report = top(shop, [], terms, 5, 20, Set.of(pins))
+    report = top(shop, [], named, 5, 20, Set.of(pins))
     expect (report.reads, report.entries, report.lookups) == (reads, 4001, lookups)
   }
 }
@@ -242,9 +243,9 @@ test "a pin costs one lookup, and an index is only read for the places that are 
 test "a pin that would have lost isn't taken for a product that's off the page" {
   // It comes first in one index, and every other product that's read wins.
   shop = shop_with(List.filled_by(100, id => [id, id, id, 0].list()) + [[500, 100, 0, 0].list()])
-  terms = names[..2].map(measure => Term { measure, weight: 1 })
-  expect top(shop, [], terms, 1, 20).answer.seen_bound == Scored { id: 500, score: 100 }
-  expect top(shop, [], terms, 2, 20, Set.of([500])).answer.seen_bound is none
+  named = names[..2].map(measure => NamedWeight { measure, weight: 1 })
+  expect top(shop, [], named, 1, 20).answer.seen_bound == Scored { id: 500, score: 100 }
+  expect top(shop, [], named, 2, 20, Set.of([500])).answer.seen_bound is none
 }
 
 // Products that all score 400, and that only a long search can tell apart.
@@ -265,7 +266,7 @@ fn shop_with_segments(older: [List<Int>], newer: [List<Int>]) -> Snapshot {
 }
 
 fn top_three(shop: Snapshot) -> Report {
-  top(shop, [], names[..2].map(measure => Term { measure, weight: 1 }), 3, 20)
+  top(shop, [], names[..2].map(measure => NamedWeight { measure, weight: 1 }), 3, 20)
 }
 
 test "a segment isn't read if another has every winner, whichever is older" {
@@ -286,7 +287,7 @@ test "a segment isn't read if it could only lose a tie" {
 }
 
 fn top_one(lines: [List<Int>], cost: LookupCost) -> Report {
-  top(shop_with(lines), [], names[..2].map(measure => Term { measure, weight: 1 }), 1, cost)
+  top(shop_with(lines), [], names[..2].map(measure => NamedWeight { measure, weight: 1 }), 1, cost)
 }
 
 test "reading in place of lookups stops once the last rival is ruled out" {
@@ -308,16 +309,22 @@ test "the work counts the dead rows that were read" {
   _ = shop_with(List.filled_by(200, id => [id, -id, 0, 0].list()))
   var editor = Editor.open("shop")
   expect editor.remove(List.filled_by(10, id => id)) == 10
-  report = top(Snapshot.open("shop"), [], [Term { measure: "rating", weight: each(1, 0) }], 5, 10)
+  report =
+    top(Snapshot.open("shop"), [], [NamedWeight { measure: "rating", weight: each(1, 0) }], 5, 10)
   expect report.reads == 15 and report.entries == 200
 }
 
 test "an empty store has no winners, and still refuses an unknown measure" {
   shop = shop_with([])
-  expect top(shop, [], [Term { measure: "rating", weight: 1 }], 5, 10).answer.winners.is_empty()
-  expect top(shop, [], [Term { measure: "price", weight: 0 }], 5, 10) fails Refusal.unknown_measure(
-    "price"
-  )
+  expect top(shop, [], [NamedWeight { measure: "rating", weight: 1 }], 5, 10).answer.winners
+    .is_empty()
+  expect top(
+    shop,
+    [],
+    [NamedWeight { measure: "price", weight: 0 }],
+    5,
+    10,
+  ) fails Refusal.unknown_measure("price")
 }
 
 test "the recent products are true to what was put" {

@@ -8,7 +8,7 @@ import ./findings { Findings }
 import ./page_file { Reader }
 import ./scores { Scored, Term }
 import ./segment { Segment }
-import ./source { are_reads_true }
+import ./source { are_query_reads_true }
 
 pub type Race {
   pub readonly searches: List<Search>,
@@ -29,7 +29,9 @@ pub type Race {
   }
   // Only a false read clears a search's flag.
   claim every method {
-    if succeeds and are_faithful(old @searches) and are_reads_true() { are_faithful(@searches) }
+    if succeeds and are_faithful(old @searches) and are_query_reads_true() {
+      are_faithful(@searches)
+    }
   }
 
 spec fn are_faithful(searches: [Search]) -> Bool {
@@ -65,7 +67,7 @@ pub fn Race.new(
       and result.terms == terms
   }
 
-  claim if succeeds and are_reads_true() { are_faithful(result.searches) }
+  claim if succeeds and are_query_reads_true() { are_faithful(result.searches) }
 
   var searches = List<Search>()
   for at, stored in segments {
@@ -94,19 +96,19 @@ pub fn Race.run(edit self, reader: Reader, lookup_cost: LookupCost, edit finding
   claim if succeeds
       and old findings.is_faithful
       and are_faithful(old @searches)
-      and are_reads_true() {
+      and are_query_reads_true() {
     findings.is_faithful
   }
 
   while @next_turn(reader) is some(at) {
-    invariant if are_faithful(old @searches) and are_reads_true() { are_faithful(@searches) }
+    invariant if are_faithful(old @searches) and are_query_reads_true() { are_faithful(@searches) }
 
     @searches[at].read_round(reader, @count)
     @look_up_promising(reader, lookup_cost)
   }
 
   for at in 0..@searches.size {
-    invariant if are_faithful(old @searches) and are_reads_true() {
+    invariant if are_faithful(old @searches) and are_query_reads_true() {
       are_faithful(@searches) and findings.is_faithful == old findings.is_faithful
     }
 

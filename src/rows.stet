@@ -78,7 +78,8 @@ pub spec fn Rows.is_sound(self, width: Int) -> Bool {
     }
 }
 
-pub fn Rows.check(self, width: Int) -> Bool {
+// Tests at run time what `is_sound` states.
+pub fn Rows.is_well_formed(self, width: Int) -> Bool {
   claim if result { @is_sound(width) }
 
   for row in 1..@size() {

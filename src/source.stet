@@ -2,8 +2,8 @@
 //
 // `products` is what the segment is supposed to hold, by row, and `is_faithful` says that every
 // read so far has agreed with that. Neither is ever worked out. The claims here and in the executor
-// hold for any `products` at all, so long as the reads are true to them. `are_reads_true` says what
-// that takes, and that they are is only tested.
+// hold for any `products` at all, so long as the reads are true to them. `are_query_reads_true`
+// says what that takes, and that they are is only tested.
 import ./catalog { Product }
 import ./filter { Check, passes }
 import ./lane { Lane, Stretch }
@@ -148,7 +148,7 @@ spec fn Source.is_true_value(self, product: Product, column: Int) -> Bool {
 // Every read so far, from any source, has agreed with that source's products. This doesn't mention
 // `is_faithful`. A query claims that it's then faithful, so a slip that cleared the flag can't
 // leave the other claims empty.
-pub spec fn are_reads_true() -> Bool {
+pub spec fn are_query_reads_true() -> Bool {
   (every Source.open(_, _, _, _, products) returned source { source.is_true_start(products) })
     and (every Source.next_stretch(source, _, lane, _) returned stretch {
       0 <= lane < source.terms.size and source.is_true_stretch(source.products, lane, stretch)
@@ -320,14 +320,17 @@ pub fn Source.fetch(edit self, reader: Reader, row: Int) -> Scored {
     @products.get(row) is some(product) and result.place() == product.place(@terms)
   }
 
-  claim if succeeds and old @is_faithful and are_reads_true() and @is_true_lookup(@product(row)) {
+  claim if succeeds
+      and old @is_faithful
+      and are_query_reads_true()
+      and @is_true_lookup(@product(row)) {
     @is_faithful
   }
 
   id = @fetch_id(reader, row)
   var score = i128(0)
   for at, term in @terms {
-    invariant if old @is_faithful and are_reads_true() and @is_true_lookup(@product(row)) {
+    invariant if old @is_faithful and are_query_reads_true() and @is_true_lookup(@product(row)) {
       @is_faithful
     }
 
@@ -347,7 +350,7 @@ pub fn Source.fetch(edit self, reader: Reader, row: Int) -> Scored {
 // Does the same as `fetch`, but returns none if the row fails the filter.
 pub fn Source.fetch_match(edit self, reader: Reader, row: Int) -> Scored? {
   claim @has_lanes_of(old self)
-  claim if succeeds and old @is_faithful and are_reads_true() { @is_faithful }
+  claim if succeeds and old @is_faithful and are_query_reads_true() { @is_faithful }
   claim if succeeds and @is_faithful {
     @products.get(row) is some(product) and match result {
       some(scored) => passes(product, @filter) and scored.place() == product.place(@terms)
@@ -370,7 +373,7 @@ pub fn Source.fetch_match(edit self, reader: Reader, row: Int) -> Scored? {
 // Applies each of the filter's checks that's due after this many lookups.
 pub fn Source.apply_checks(edit self, reader: Reader, lookups: Int) {
   claim @has_lanes_of(old self)
-  claim if succeeds and old @is_faithful and are_reads_true() { @is_faithful }
+  claim if succeeds and old @is_faithful and are_query_reads_true() { @is_faithful }
 
   while @screen.is_next_due(lookups) {
     failures = @read_failures(reader)

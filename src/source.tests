@@ -6,7 +6,7 @@ import ./scores { Weight }
 
 with Fs, Disk, FileInfo, FileControl = FakeDisk.new()
 
-// These are the very conditions of `are_reads_true`, so the proofs apply to real segments.
+// These are the very conditions of `are_query_reads_true`, so the proofs apply to real segments.
 test "every read is faithful to the products that were written" (seed: u64) {
   set_time_limit(120s)
   var rng = random.new(seed)

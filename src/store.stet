@@ -212,7 +212,7 @@ pub fn Snapshot.gather(self, first: Int, catalog: ProofOnly<Catalog>) -> (Rows, 
   require 0 <= first <= @manifest.segments.size
   spec end = @manifest.segments.size
   spec width = @manifest.measures.size
-  claim if succeeds and @are_reads_true(catalog) { result.1 }
+  claim if succeeds and @are_gathers_true(catalog) { result.1 }
   claim if succeeds and result.1 { result.0.is_sound(width) and catalog.has_each_once(end) }
   claim every cell: Cell {
     if succeeds and result.1 { result.0.has(cell) == catalog.has(first, end, cell) }
@@ -228,7 +228,7 @@ pub fn Snapshot.gather(self, first: Int, catalog: ProofOnly<Catalog>) -> (Rows, 
   }
 
   for at in reverse first..@manifest.segments.size {
-    invariant if @are_reads_true(catalog) { is_faithful }
+    invariant if @are_gathers_true(catalog) { is_faithful }
     invariant if is_faithful { rows.is_sound(width) and catalog.has_each_once(end) }
     invariant every cell: Cell {
       if is_faithful { rows.has(cell) == catalog.has(at, end, cell) }
@@ -265,7 +265,7 @@ fn Snapshot.read_segment(self, at: Int) -> (Rows, List<Int>) {
 
 // The catalog has each product in one place. The recent products agree with it, and so has every
 // segment that's been read so far.
-pub spec fn Snapshot.are_reads_true(self, catalog: Catalog) -> Bool {
+pub spec fn Snapshot.are_gathers_true(self, catalog: Catalog) -> Bool {
   width = @manifest.measures.size
   catalog.has_each_once(@manifest.segments.size)
     and is_true_read(catalog.recent, @manifest.recent, [], width)

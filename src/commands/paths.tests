@@ -15,12 +15,13 @@ const spellings: List<Text> = [
   "shop/../place/.",
 ]
 
-type Place = nothing | empty_folder | store | link_to_store
+// What has the name `place` before a command runs.
+type Occupant = nothing | empty_folder | store | link_to_store
 
-// Runs the command on a fresh place. Returns its result, and the files that are then there.
-fn outcome_at(place: Place, spelling: Str, command: Str) -> (CommandResult, Files?) {
+// Runs the command on a fresh `place`. Returns its result, and the files that are then there.
+fn outcome_at(occupant: Occupant, spelling: Str, command: Str) -> (CommandResult, Files?) {
   remove_all(["place", "target"])
-  match place {
+  match occupant {
     :nothing => {}
     :empty_folder => main_host().run_function(() => io.make_folders("place"))
     :store => copy_store("shop", "place")
@@ -57,9 +58,9 @@ test "a store can be created and edited by a name that ends in a dot" with scena
 
 test "a command does the same however its folder's name is spelled" with scenarios {
   set_time_limit(120s)
-  (place, command) = (each(Place.all), each(every_command()))
+  (occupant, command) = (each(Occupant.all), each(every_command()))
   with_shop(:layered, () => {
-    expected = outcome_at(place, "place", command)
-    for spelling in spellings { expect outcome_at(place, spelling, command) == expected }
+    expected = outcome_at(occupant, "place", command)
+    for spelling in spellings { expect outcome_at(occupant, spelling, command) == expected }
   })
 }
