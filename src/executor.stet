@@ -13,7 +13,8 @@ import ./findings { Findings }
 import ./lane { Stretch }
 import ./packed { first_where }
 import ./page_file { Reader }
-import ./scores { Place, Scored, Term }
+import ./row_scores { RowPlace, ScoredRow }
+import ./scores { Scored, Term }
 import ./segment { Segment }
 import ./sieve { Sieve, Span, are_deficits_fair, span_of }
 import ./sketch { Codebook }
@@ -23,12 +24,11 @@ import ./standings { Record, Standings }
 // How many index entries could be read for the price of one lookup.
 pub type LookupCost = Int where it >= 1, "has to be at least 1"
 
-// Within a search, a place's `id` is a row.
 pub type Search {
   pub readonly source: Source,
   pub readonly standings: Standings,
   sieve: Sieve,
-  marks: List<Scored>,  // The last entry that was examined in each lane.
+  marks: List<ScoredRow>,  // The last entry that was examined in each lane.
   survivors: List<Int> = [],
   pub readonly lookups: Size = 0,
   has_met_all: Bool = false,  // Whether it has gone through the candidates, so that none is unseen.
@@ -98,23 +98,23 @@ fn Search.reads(self) -> Int { @source.lanes.sum(lane => lane.reads()) }
 // Returns the best place that a match could have if no lane has shown it, or none if there's no
 // such product. To reach that score it has to match every lane's frontier, so its row comes after
 // theirs. That lets a query stop in the middle of a long run of ties.
-pub fn Search.unseen_bound(self) -> Scored? {
+pub fn Search.unseen_bound(self) -> ScoredRow? {
   claim if @source.is_faithful and not @has_met_all {
     every row, product in @source.products {
       if product.is_match(@source.filter)
           and is_unseen(product, row, @source.terms, @source.frontiers) {
-        Place { id: row, score: product.score(@source.terms) }.is_within(result)
+        RowPlace { row, score: product.score(@source.terms) }.is_within(result)
       }
     }
   }
 
   if @source.is_exhausted or @has_met_all { return none }
-  var bound = Scored { id: 0, score: 0 }
+  var bound = ScoredRow { row: 0, score: 0 }
   for lane, frontier in @source.frontiers {
     invariant every row, product in @source.products {
       if product.is_match(@source.filter)
           and is_unseen(product, row, @source.terms, @source.frontiers) {
-        Place { id: row, score: product.score(@source.terms[..lane]) }.is_within(bound)
+        RowPlace { row, score: product.score(@source.terms[..lane]) }.is_within(bound)
       }
     }
 
@@ -124,8 +124,8 @@ pub fn Search.unseen_bound(self) -> Scored? {
   bound
 }
 
-fn Search.frontier_apart_from(self, lane: Int) -> Scored {
-  var others = Scored { id: 0, score: 0 }
+fn Search.frontier_apart_from(self, lane: Int) -> ScoredRow {
+  var others = ScoredRow { row: 0, score: 0 }
   for at, frontier in @source.frontiers {
     if at != lane { others = joined(others, frontier) }
   }
@@ -133,8 +133,8 @@ fn Search.frontier_apart_from(self, lane: Int) -> Scored {
   others
 }
 
-fn joined(first: Scored, second: Scored) -> Scored {
-  Scored { id: max(first.id, second.id), score: first.score + second.score }
+fn joined(first: ScoredRow, second: ScoredRow) -> ScoredRow {
+  ScoredRow { row: max(first.row, second.row), score: first.score + second.score }
 }
 
 pub fn Search.has_unseen_threat(self) -> Bool {
@@ -181,11 +181,12 @@ fn Search.steepest_lane(self) -> Int {
 }
 
 // Looks up the last leaders while their exact scores might shut out a product that ranks at
-// `unseen`, and the lookups have cost less than the reads.
+// `unseen`, and the lookups have cost less than the reads. If that's another segment's row, a tie
+// with it is only a guess, which can't change the winners.
 pub fn Search.look_up_promising(
   edit self,
   reader: Reader,
-  unseen: Scored,
+  unseen: ScoredRow,
   lookup_cost: LookupCost,
 ) {
   while @lookups < @reads() / lookup_cost and @promising_leader(unseen) is some(row) {
@@ -193,10 +194,10 @@ pub fn Search.look_up_promising(
   }
 }
 
-fn Search.promising_leader(self, unseen: Scored) -> Int? {
+fn Search.promising_leader(self, unseen: ScoredRow) -> Int? {
   last = try @standings.last_leader()
-  upper = Scored { id: last.id, score: (try @standings.span_of(last.id)).ceiling }
-  if unseen.is_ahead_of(last) and upper.is_ahead_of(unseen) { last.id } else { none }
+  upper = ScoredRow { row: last.row, score: (try @standings.span_of(last.row)).ceiling }
+  if unseen.is_ahead_of(last) and upper.is_ahead_of(unseen) { last.row } else { none }
 }
 
 // Reads this many of a lane's entries, unless fewer are enough to shut out the unseen products.
@@ -337,7 +338,7 @@ fn Search.read_survivors(edit self, reader: Reader, lane: Int, stretch: Stretch)
   for next in examined..@survivors.size {
     invariant if @source.is_faithful {
       every at in stretch.from..stretch.to {
-        @accounts_for(@source.entry(lane, at).id)
+        @accounts_for(@source.entry(lane, at).row)
           or frontier.place().beats(@source.entry(lane, at))
           or @survivors[next..].has(at)
       }
@@ -352,7 +353,7 @@ fn Search.read_survivors(edit self, reader: Reader, lane: Int, stretch: Stretch)
 
 // Returns the position of the first entry that leaves no threat, or else of the stretch's last.
 // Only a survivor can move the cutoff, so that can be found by halving, between two of them.
-fn Search.last_needed(self, others: Scored, lane: Int, stretch: Stretch, examined: Int) -> Int {
+fn Search.last_needed(self, others: ScoredRow, lane: Int, stretch: Stretch, examined: Int) -> Int {
   reading = @source.lanes[lane]
   last = reading.depth + (stretch.to - stretch.from) - 1
   end = reading.position_at(last)
@@ -368,7 +369,7 @@ fn Search.advance_past(edit self, lane: Int, stretch: Stretch, last: Int) {
   proved require @can_trust_stretch(lane, stretch)
   proved require if @source.is_faithful {
     every at in stretch.from..stretch.to {
-      @accounts_for(@source.entry(lane, at).id)
+      @accounts_for(@source.entry(lane, at).row)
         or @source.entry(lane, last).beats(@source.entry(lane, at))
     }
   }
@@ -379,7 +380,7 @@ fn Search.advance_past(edit self, lane: Int, stretch: Stretch, last: Int) {
 }
 
 // Whether an unseen product could still win, once the lane is read as far as this entry.
-inline fn Search.leaves_threat(self, others: Scored, lane: Int, at: Int) -> Bool {
+inline fn Search.leaves_threat(self, others: ScoredRow, lane: Int, at: Int) -> Bool {
   @standings.beats_cutoff(joined(others, @source.entry_at(lane, at)))
 }
 
@@ -401,7 +402,7 @@ inline fn Search.code_span(self, lane: Int, code: u8) -> Span {
 fn Search.examine_survivor(edit self, reader: Reader, lane: Int, at: Int) {
   proved require @can_trust_entry(lane, at)
   claim @only_learned_from(old self)
-  claim if succeeds and @source.is_faithful { @accounts_for(@source.entry(lane, at).id) }
+  claim if succeeds and @source.is_faithful { @accounts_for(@source.entry(lane, at).row) }
 
   span = @span_at(lane, at)
   if not (@standings.best_dismissed is some(loss) and span.ceiling < loss.score) {
@@ -413,11 +414,11 @@ fn Search.examine_survivor(edit self, reader: Reader, lane: Int, at: Int) {
 fn Search.examine(edit self, reader: Reader, lane: Int, at: Int, span: Span) {
   proved require @can_trust_entry(lane, at) and @is_span_of_entry(span, lane, at)
   claim @only_learned_from(old self)
-  claim if succeeds and @source.is_faithful { @accounts_for(@source.entry(lane, at).id) }
+  claim if succeeds and @source.is_faithful { @accounts_for(@source.entry(lane, at).row) }
 
   entry = @source.entry_at(lane, at)
   if not @marks[lane].is_ahead_of(entry) { panic("a lane's entries are examined once, in order") }
-  row = entry.id
+  row = entry.row
 
   // Moving the mark keeps the spans of the other rows true.
   prove every other: Int, kept: Span {
@@ -444,7 +445,7 @@ fn Search.examine(edit self, reader: Reader, lane: Int, at: Int, span: Span) {
     }
   } else if @source.screen.is_candidate(row) and not @source.is_dead(row) {
     // Only a row that's known to match gets a span, so no other can raise the cutoff.
-    upper = Scored { id: row, score: span.ceiling }
+    upper = ScoredRow { row, score: span.ceiling }
     if not @source.screen.needs_lookups() {
       @standings.meet(row, span)
     } else if @standings.beats_cutoff(upper) {
@@ -480,7 +481,7 @@ inline fn Search.span_at(self, lane: Int, at: Int) -> Span {
   claim @is_span_of_entry(result, lane, at)
 
   entry = @source.entry_at(lane, at)
-  spec view = @view(entry.id).marked(lane, entry)
+  spec view = @view(entry.row).marked(lane, entry)
   var span = Span { floor: entry.score, ceiling: entry.score }
   for other in 0..@source.lanes.size {
     invariant if @source.is_faithful {
@@ -523,7 +524,7 @@ fn Search.findings(edit self, reader: Reader) -> Findings {
   (outcome, unseen) = (@standings.outcome(), @unseen_bound())
   prove if @source.is_faithful {
     every row, product in @source.products {
-      place = Place { id: row, score: product.score(@source.terms) }
+      place = RowPlace { row, score: product.score(@source.terms) }
       not product.is_match(@source.filter)
         or outcome.leaders.any(leader => leader.place() == product.place(@source.terms))
         or place.is_within(outcome.best_loser)
@@ -555,10 +556,10 @@ fn Search.findings(edit self, reader: Reader) -> Findings {
   }
 }
 
-fn Search.identified_bound(edit self, reader: Reader, bound: Scored?) -> Scored? {
+fn Search.identified_bound(edit self, reader: Reader, bound: ScoredRow?) -> Scored? {
   claim if succeeds and @source.is_faithful {
     every row, product in @source.products {
-      if (Place { id: row, score: product.score(@source.terms) }).is_within(bound) {
+      if (RowPlace { row, score: product.score(@source.terms) }).is_within(bound) {
         product.place(@source.terms).is_within(result)
       }
     }
@@ -594,7 +595,7 @@ fn Search.narrow_by_next(edit self, reader: Reader, lane: Int) {
   stretch = @source.next_stretch(reader, lane, 1)
   at = stretch.from
   if stretch.to != at + 1 { panic("a stretch keeps to its limit") }
-  if @standings.span_of(@source.entry_at(lane, at).id) is not none {
+  if @standings.span_of(@source.entry_at(lane, at).row) is not none {
     @examine(reader, lane, at, @span_at(lane, at))
   }
 
@@ -606,13 +607,13 @@ fn Search.narrow_by_next(edit self, reader: Reader, lane: Int) {
 fn Search.look_up_the_rest(edit self, reader: Reader) {
   var open = @standings.open_bounds()
   if open.size > @source.page_count() {
-    open.sort_by_int(bound => bound.id)
+    open.sort_by_int(bound => bound.row)
   } else {
     open.sort_with((first, second) => first.is_ahead_of(second))
   }
 
   for bound in open {
-    if @standings.could_win(bound.id) { @look_up(reader, bound.id) }
+    if @standings.could_win(bound.row) { @look_up(reader, bound.row) }
   }
 }
 
@@ -627,12 +628,12 @@ fn Search.look_up(edit self, reader: Reader, row: Int) {
 // How many of the leaders are sure to rank no worse than a place that has its identifier.
 pub fn Search.leaders_level_with(edit self, reader: Reader, place: Scored) -> Size {
   floors = @standings.leader_floors()
-  tied = floors.filter(floor => floor.score == place.score).sorted_by(floor => floor.id)
+  tied = floors.filter(floor => floor.score == place.score).sorted_by(floor => floor.row)
   floors.count(floor => floor.score > place.score)
     + first_where(0, tied.size, at => @identified(reader, tied[at]).id > place.id)
 }
 
 // Gives a place its row's identifier, which ranks it among other segments' products too.
-pub fn Search.identified(edit self, reader: Reader, place: Scored) -> Scored {
-  Scored { id: @source.fetch_id(reader, place.id), score: place.score }
+pub fn Search.identified(edit self, reader: Reader, place: ScoredRow) -> Scored {
+  Scored { id: @source.fetch_id(reader, place.row), score: place.score }
 }

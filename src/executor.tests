@@ -220,7 +220,8 @@ test "every product is within the bounds that are kept for it, seen or not" (see
     for row, scored in scores {
       match search.standings.span_of(row) {
         some(span) => expect span.floor <= scored.score <= span.ceiling
-        none => expect bounds.any(bound => not Scored { ..scored, id: row }.is_ahead_of(bound))
+        none =>
+          expect bounds.any(bound => not ScoredRow { row, score: scored.score }.is_ahead_of(bound))
       }
     }
   }

@@ -17,7 +17,7 @@ pub fn points_for(weight: Weight, value: Int) -> Points {
   i128(weight) * value
 }
 
-// A place in the ranking. It's also an index's entry, with that measure's points as the score.
+// A place in the ranking. Within a segment, a search uses a ScoredRow instead.
 pub data Scored { id: Id, score: i128 }
 
 // A higher score ranks first, and a tie goes to the lower identifier.

@@ -9,19 +9,20 @@ import ./filter { Check, passes }
 import ./lane { Lane, Stretch }
 import ./page_file { Reader }
 import ./products { Cursor }
-import ./scores { Id, Place, Scored, Term, points_for }
+import ./row_scores { RowPlace, ScoredRow }
+import ./scores { Id, Scored, Term, points_for }
 import ./screen { Failures, Screen }
 import ./segment { DeadRows, Segment, carried_list }
 import ./sketch { Codebook }
 
-// Each term has a lane. In an entry or a frontier, `id` is a row and `score` is that term's points.
+// Each term has a lane. In an entry or a frontier, `score` is that term's points.
 pub type Source {
   pub readonly filter: List<Check>,
   pub readonly terms: List<Term>,
   pub readonly lanes: List<Lane>,
   pub readonly codebooks: List<Codebook>,
   pub readonly ceilings: List<i128>,        // Each lane's best points.
-  pub readonly frontiers: List<Scored>,     // The last entry that was read from each.
+  pub readonly frontiers: List<ScoredRow>,  // The last entry that was read from each.
   pub readonly is_exhausted: Bool = false,  // Whether a lane has been read to its end.
   pub readonly screen: Screen,
   code_lists: List<List<u8>>,  // Each term's codes by row, unless the lanes carry them.
@@ -55,11 +56,11 @@ pub spec fn Source.is_true_segment(self, products: [Product]) -> Bool {
 }
 
 // Whether a lane that's been read as far as `frontier` has yet to reach this product's row.
-pub spec fn is_unread(product: Product, row: Int, term: Term, frontier: Scored) -> Bool {
-  frontier.place().beats(Place { id: row, score: product.points(term) })
+pub spec fn is_unread(product: Product, row: Int, term: Term, frontier: ScoredRow) -> Bool {
+  frontier.place().beats(RowPlace { row, score: product.points(term) })
 }
 
-pub spec fn is_unseen(product: Product, row: Int, terms: [Term], frontiers: [Scored]) -> Bool {
+pub spec fn is_unseen(product: Product, row: Int, terms: [Term], frontiers: [ScoredRow]) -> Bool {
   frontiers.size == terms.size
     and every lane, term in terms { is_unread(product, row, term, frontiers[lane]) }
 }
@@ -68,7 +69,7 @@ pub spec fn has_seen_all(
   products: [Product],
   filter: [Check],
   terms: [Term],
-  frontiers: [Scored],
+  frontiers: [ScoredRow],
 ) -> Bool {
   opaque
 
@@ -78,9 +79,9 @@ pub spec fn has_seen_all(
 }
 
 // The entry at a position in the lane's page.
-pub spec fn Source.entry(self, lane: Int, at: Int) -> Place {
+pub spec fn Source.entry(self, lane: Int, at: Int) -> RowPlace {
   page = @lanes[lane].page
-  Place { id: page.row_at(at), score: Int(@terms[lane].weight) * page.value_at(at) }
+  RowPlace { row: page.row_at(at), score: Int(@terms[lane].weight) * page.value_at(at) }
 }
 
 pub spec fn Source.product(self, row: Int) -> Product {
@@ -88,7 +89,9 @@ pub spec fn Source.product(self, row: Int) -> Product {
 }
 
 // The product that an entry is for.
-pub spec fn Source.product_at(self, lane: Int, at: Int) -> Product { @product(@entry(lane, at).id) }
+pub spec fn Source.product_at(self, lane: Int, at: Int) -> Product {
+  @product(@entry(lane, at).row)
+}
 
 pub spec fn Source.is_match_at(self, lane: Int, at: Int) -> Bool {
   @product_at(lane, at).is_match(@filter)
@@ -103,7 +106,7 @@ pub spec fn Source.code(self, lane: Int, at: Int, other: Int) -> u8 {
 
 // The entry has its product's value, and its codes stand for that product's other values.
 pub spec fn Source.is_true_entry(self, products: [Product], lane: Int, at: Int) -> Bool {
-  products.get(@entry(lane, at).id) is some(product)
+  products.get(@entry(lane, at).row) is some(product)
     and @lanes[lane].page.value_at(at) == product.value(@terms[lane].column)
     and every other in 0..@terms.size {
       other == lane
@@ -119,8 +122,8 @@ pub spec fn Source.is_true_stretch(self, products: [Product], lane: Int, stretch
       and every row, product in products {
         not product.is_match(@filter)
           or not is_unread(product, row, @terms[lane], @frontiers[lane])
-          or @entry(lane, at).beats(Place { id: row, score: product.points(@terms[lane]) })
-          or any shown in stretch.from..stretch.to { @entry(lane, shown).id == row }
+          or @entry(lane, at).beats(RowPlace { row, score: product.points(@terms[lane]) })
+          or any shown in stretch.from..stretch.to { @entry(lane, shown).row == row }
       }
   }
 }
@@ -219,7 +222,7 @@ pub fn Source.open(
     codebooks: lanes.map(lane => copy lane.index.codebook),
     is_exhausted: lanes.any(lane => lane.entries_left() == 0),
     lanes,
-    frontiers: ceilings.map(score => Scored { id: -1, score }),
+    frontiers: ceilings.map(score => ScoredRow { row: -1, score }),
     ceilings,
     screen,
     code_lists: terms.filter_map(
@@ -278,11 +281,11 @@ pub fn Source.advance_past(edit self, lane: Int, stretch: Stretch, at: Int) {
   )
 }
 
-pub inline fn Source.entry_at(self, lane: Int, at: Int) -> Scored {
+pub inline fn Source.entry_at(self, lane: Int, at: Int) -> ScoredRow {
   claim result.place() == @entry(lane, at)
 
   page = @lanes[lane].page
-  Scored { id: page.row(at), score: points_for(@terms[lane].weight, page.value(at)) }
+  ScoredRow { row: page.row(at), score: points_for(@terms[lane].weight, page.value(at)) }
 }
 
 pub inline fn Source.code_at(self, lane: Int, at: Int, other: Int) -> u8 {

@@ -1,11 +1,10 @@
 // The bounds of the products that a search has partly seen in one segment, and which of them lead.
 //
-// Rows are in order of identifier, so here a place's `id` is a row.
-//
 // The claims say that no bound is lost or altered. Which rows lead only steers the search, since
 // `answer.justify` checks the winners against the bounds.
 import ./answer { Count }
-import ./scores { Id, Place, Scored, best_of }
+import ./row_scores { RowPlace, ScoredRow, best_row_of }
+import ./scores { Id, Scored }
 import ./sieve { Span }
 
 // A product scores within `span`. Its identifier is known once it has been looked up.
@@ -20,18 +19,18 @@ pub type Standings {
 
   // These two have the best `count` lower bounds between them, each with its worst on top. A
   // leader's may be out of date, unless it's on top. The outsiders are in other segments.
-  leaders: Heap<Scored> = Heap(),
+  leaders: Heap<ScoredRow> = Heap(),
   outsiders: Heap<i128> = Heap(),
 
   // The worst of those, or none while there's a free place. It only ever improves.
-  pub readonly cutoff: Scored? = none,
+  pub readonly cutoff: ScoredRow? = none,
   challengers: List<Int> = [],  // Includes each seen row that could still displace a leader.
 
   // The best upper bound among the products that had lost by the time that they were seen.
-  pub readonly best_dismissed: Scored? = none,
+  pub readonly best_dismissed: ScoredRow? = none,
 }
 
-fn is_worse(first: Scored, second: Scored) -> Bool { second.is_ahead_of(first) }
+fn is_worse(first: ScoredRow, second: ScoredRow) -> Bool { second.is_ahead_of(first) }
 
 fn is_lower(first: i128, second: i128) -> Bool { first < second }
 
@@ -41,7 +40,7 @@ pub fn Standings.new(count: Count) -> Standings {
   Standings { count }
 }
 
-pub inline fn Standings.beats_cutoff(self, place: Scored) -> Bool {
+pub inline fn Standings.beats_cutoff(self, place: ScoredRow) -> Bool {
   cutoff = @cutoff else return true
   place.is_ahead_of(cutoff)
 }
@@ -81,23 +80,23 @@ pub fn Standings.meet(edit self, row: Int, span: Span) {
   claim @has_other_bounds_of(old self, row)
   claim @record(row) == Record { span, id: none }
     or (@record(row) == (old self).record(row)
-      and Place { id: row, score: span.ceiling }.is_within(@best_dismissed))
+      and RowPlace { row, score: span.ceiling }.is_within(@best_dismissed))
 
-  upper = Scored { id: row, score: span.ceiling }
+  upper = ScoredRow { row, score: span.ceiling }
   if not @beats_cutoff(upper) {
     @dismiss(upper)
     return
   }
 
-  lower = Scored { id: row, score: span.floor }
+  lower = ScoredRow { row, score: span.floor }
   is_leader = @beats_cutoff(lower)
   @seen[row] = Candidate { span, is_leader }
   if is_leader { @promote(lower) } else { @challengers.push(row) }
 }
 
 // Gives up on rows that have no span, and are no better than this.
-pub fn Standings.dismiss(edit self, upper: Scored) {
-  @best_dismissed = best_of(@best_dismissed, upper)
+pub fn Standings.dismiss(edit self, upper: ScoredRow) {
+  @best_dismissed = best_row_of(@best_dismissed, upper)
 }
 
 // Gives a row a span that's within its last one.
@@ -105,7 +104,7 @@ pub fn Standings.narrow(edit self, row: Int, span: Span) {
   claim @has_other_bounds_of(old self, row)
   claim (old self).record(row) is some(before) and @record(row) == Record { span, id: before.id }
 
-  lower = Scored { id: row, score: span.floor }
+  lower = ScoredRow { row, score: span.floor }
   is_ahead = @beats_cutoff(lower)
   edit candidate = @seen.get(row) else panic("only a row that has a span can be narrowed")
   candidate.span = span
@@ -136,10 +135,10 @@ pub fn Standings.set_outsiders(edit self, take floors: List<i128>) {
   @outsiders = Heap.of(floors, is_lower)
   @refresh_cutoff()
   while @leaders.size + @outsiders.size > @count {
-    if @cutoff?.id == elsewhere {
+    if @cutoff?.row == elsewhere {
       @outsiders.pop(is_lower)
     } else if @leaders.pop(is_worse) is some(last) {
-      @demote(last.id)
+      @demote(last.row)
     }
 
     @refresh_cutoff()
@@ -147,19 +146,19 @@ pub fn Standings.set_outsiders(edit self, take floors: List<i128>) {
 }
 
 // The lower bounds of this segment's leaders, in no order.
-pub fn Standings.leader_floors(self) -> List<Scored> {
-  @leaders.unordered().map(leader => Scored { id: leader.id, score: @floor_of(leader.id) })
+pub fn Standings.leader_floors(self) -> List<ScoredRow> {
+  @leaders.unordered().map(leader => ScoredRow { row: leader.row, score: @floor_of(leader.row) })
 }
 
 fn Standings.floor_of(self, row: Int) -> i128 {
   @span_of(row)?.floor else panic("a leader has been seen")
 }
 
-fn Standings.promote(edit self, lower: Scored) {
+fn Standings.promote(edit self, lower: ScoredRow) {
   claim @has_bounds_of(old self)
 
-  if @cutoff is some(last) and last.id != elsewhere {
-    @demote(@leaders.replace_first(lower, is_worse).id)
+  if @cutoff is some(last) and last.row != elsewhere {
+    @demote(@leaders.replace_first(lower, is_worse).row)
   } else {
     if @cutoff is not none { @outsiders.pop(is_lower) }
     @leaders.push(lower, is_worse)
@@ -177,23 +176,23 @@ fn Standings.demote(edit self, row: Int) {
 }
 
 fn Standings.refresh_cutoff(edit self) {
-  var last: Scored? = none
+  var last: ScoredRow? = none
   while @leaders.peek() is some(leader) {
-    current = Scored { id: leader.id, score: @floor_of(leader.id) }
+    current = ScoredRow { row: leader.row, score: @floor_of(leader.row) }
     last = current
     if current == leader { break }
     @leaders.replace_first(current, is_worse)
   }
 
   if @outsiders.peek() is some(score) and not (last is some(own) and own.score < score) {
-    last = Scored { id: elsewhere, score }
+    last = ScoredRow { row: elsewhere, score }
   }
 
   @cutoff = if @leaders.size + @outsiders.size < @count { none } else { last }
 }
 
 // The lower bound of the last of this segment's leaders, or none while there's a free place.
-pub fn Standings.last_leader(self) -> Scored? {
+pub fn Standings.last_leader(self) -> ScoredRow? {
   if @cutoff is none { none } else { try @leaders.peek() }
 }
 
@@ -201,7 +200,7 @@ pub fn Standings.last_leader(self) -> Scored? {
 pub fn Standings.is_rival(self, row: Int) -> Bool {
   @seen.get(row) is some(candidate)
     and not candidate.is_leader
-    and @beats_cutoff(Scored { id: row, score: candidate.span.ceiling })
+    and @beats_cutoff(ScoredRow { row, score: candidate.span.ceiling })
 }
 
 // Upper bounds only fall and the cutoff only rises, so a challenger that's ruled out can be
@@ -219,7 +218,7 @@ pub fn Standings.has_rival(edit self) -> Bool {
 
 pub fn Standings.rival_count(self) -> Size {
   @seen.count((row, candidate) => {
-    not candidate.is_leader and @beats_cutoff(Scored { id: row, score: candidate.span.ceiling })
+    not candidate.is_leader and @beats_cutoff(ScoredRow { row, score: candidate.span.ceiling })
   })
 }
 
@@ -229,9 +228,9 @@ pub fn Standings.could_win(self, row: Int) -> Bool {
 }
 
 // The upper bounds of the rows that could win, and haven't been looked up.
-pub fn Standings.open_bounds(self) -> List<Scored> {
+pub fn Standings.open_bounds(self) -> List<ScoredRow> {
   @seen.filter_map((row, candidate) => {
-    upper = Scored { id: row, score: candidate.span.ceiling }
+    upper = ScoredRow { row, score: candidate.span.ceiling }
     if candidate.id is none and (candidate.is_leader or @beats_cutoff(upper)) {
       upper
     } else {
@@ -241,11 +240,11 @@ pub fn Standings.open_bounds(self) -> List<Scored> {
 }
 
 // The leaders, by their identifiers and in no order, and the best upper bound of any other row.
-pub data Outcome { leaders: List<Scored>, best_loser: Scored? }
+pub data Outcome { leaders: List<Scored>, best_loser: ScoredRow? }
 
 pub spec fn Outcome.accounts_for(self, row: Int, record: Record) -> Bool {
   (record.id is some(id) and @leaders.has(Scored { id, score: record.span.ceiling }))
-    or Place { id: row, score: record.span.ceiling }.is_within(@best_loser)
+    or RowPlace { row, score: record.span.ceiling }.is_within(@best_loser)
 }
 
 pub spec fn Standings.has_looked_up(self, product: Scored) -> Bool {
@@ -277,7 +276,7 @@ pub fn Standings.outcome(self) -> Outcome {
       id = candidate.id else panic("every leader is looked up before the search ends")
       outcome.leaders.push(Scored { id, score })
     } else {
-      outcome.best_loser = best_of(outcome.best_loser, Scored { id: row, score })
+      outcome.best_loser = best_row_of(outcome.best_loser, ScoredRow { row, score })
     }
   }
 

@@ -8,14 +8,14 @@ test "the leaders follow the best lower bounds" {
   expect standings.cutoff is none
   standings.meet(2, between(5, 5))
   standings.meet(3, between(5, 6))
-  expect standings.cutoff == Scored { id: 2, score: 5 } and standings.has_rival()
+  expect standings.cutoff == ScoredRow { row: 2, score: 5 } and standings.has_rival()
 
   standings.settle(3, Scored { id: 30, score: 6 })
   standings.settle(1, Scored { id: 10, score: 7 })
-  expect standings.cutoff == Scored { id: 3, score: 6 } and not standings.has_rival()
+  expect standings.cutoff == ScoredRow { row: 3, score: 6 } and not standings.has_rival()
   expect standings.outcome() == Outcome {
     leaders: [Scored { id: 10, score: 7 }, Scored { id: 30, score: 6 }],
-    best_loser: Scored { id: 2, score: 5 },
+    best_loser: ScoredRow { row: 2, score: 5 },
   }
 }
 
@@ -48,14 +48,14 @@ test "the cutoff and the rivals are what sorting every bound would give" (seed: 
       standings.meet(row, span)
     }
 
-    floors = spans.map((seen, span) => Scored { id: seen, score: span.floor })
-      + outsiders.map(score => Scored { id: elsewhere, score })
-    ranked = floors.sorted_by(floor => (-floor.score, floor.id))
+    floors = spans.map((seen, span) => ScoredRow { row: seen, score: span.floor })
+      + outsiders.map(score => ScoredRow { row: elsewhere, score })
+    ranked = floors.sorted_by(floor => (-floor.score, floor.row))
     expect standings.cutoff == ranked.get(count - 1)
     expect standings.has_rival()
       == (standings.cutoff is some(last) and ranked[count..].any(floor => {
-        spans.get(floor.id) is some(span)
-          and Scored { id: floor.id, score: span.ceiling }.is_ahead_of(last)
+        spans.get(floor.row) is some(span)
+          and ScoredRow { row: floor.row, score: span.ceiling }.is_ahead_of(last)
       }))
   }
 }

@@ -21,7 +21,13 @@ spec fn coded_ceiling(product: Product, term: Term, codebook: Codebook) -> Int {
 }
 
 // What a search can know of one product's points in each lane.
-spec data View { product: Product, row: Int, terms: [Term], codebooks: [Codebook], marks: [Scored] }
+spec data View {
+  product: Product,
+  row: Int,
+  terms: [Term],
+  codebooks: [Codebook],
+  marks: [ScoredRow],
+}
 
 spec fn Search.view(self, row: Int) -> View {
   View {
@@ -33,7 +39,7 @@ spec fn Search.view(self, row: Int) -> View {
   }
 }
 
-spec fn View.marked(self, lane: Int, mark: Scored) -> View {
+spec fn View.marked(self, lane: Int, mark: ScoredRow) -> View {
   if 0 <= lane < @marks.size {
     View { ..self, marks: @marks.with_item_at(lane, mark) }
   } else {
@@ -92,7 +98,7 @@ proof fn span_holds_score(view: View, span: Span) {
 }
 
 // Moving one lane's mark changes only that lane's part of a sum.
-proof fn marking_changes_one_lane(view: View, lane: Int, mark: Scored) {
+proof fn marking_changes_one_lane(view: View, lane: Int, mark: ScoredRow) {
   require 0 <= lane < view.terms.size
 
   spec after = view.marked(lane, mark)
@@ -104,7 +110,7 @@ proof fn marking_changes_one_lane(view: View, lane: Int, mark: Scored) {
   sum_differs_at(range_list(0, lanes), lane, at => after.ceiling(at), at => view.ceiling(at))
 }
 
-proof fn marking_keeps_fit(view: View, lane: Int, mark: Scored) {
+proof fn marking_keeps_fit(view: View, lane: Int, mark: ScoredRow) {
   require 0 <= lane < view.terms.size, view.marks.size == view.terms.size
   require view.marks[lane].place().beats(mark.place())
   claim every span: Span {
@@ -115,8 +121,8 @@ proof fn marking_keeps_fit(view: View, lane: Int, mark: Scored) {
 }
 
 // When the mark moves to the product itself, its points can take the place of its code's.
-proof fn narrowing_keeps_fit(view: View, lane: Int, mark: Scored, span: Span, narrower: Span) {
-  require view.is_coded(lane), mark.id == view.row, mark.score == view.points(lane)
+proof fn narrowing_keeps_fit(view: View, lane: Int, mark: ScoredRow, span: Span, narrower: Span) {
+  require view.is_coded(lane), mark.row == view.row, mark.score == view.points(lane)
   claim if view.fits(span)
       and narrower.floor == span.floor - view.floor(lane) + mark.score
       and narrower.ceiling == span.ceiling - view.ceiling(lane) + mark.score {
@@ -139,7 +145,7 @@ spec fn is_accounted_for(standings: Standings, source: Source, row: Int) -> Bool
   source.products.get(row) is some(product)
     and (not product.is_match(source.filter)
       or standings.record(row) is not none
-      or Place { id: row, score: product.score(source.terms) }.is_within(standings.best_dismissed))
+      or RowPlace { row, score: product.score(source.terms) }.is_within(standings.best_dismissed))
 }
 
 spec fn Search.accounts_for(self, row: Int) -> Bool { is_accounted_for(@standings, @source, row) }
@@ -172,10 +178,10 @@ spec fn Search.can_trust_stretch(self, lane: Int, stretch: Stretch) -> Bool {
 
 // Whether the span fits the entry's product, once its lane's mark has moved to it.
 spec fn Search.is_span_of_entry(self, span: Span, lane: Int, at: Int) -> Bool {
-  every entry: Scored {
+  every entry: ScoredRow {
     if @source.is_faithful and entry.place() == @source.entry(lane, at) {
-      @view(entry.id).marked(lane, entry).fits(span)
-        and span.floor <= @source.product(entry.id).score(@source.terms) <= span.ceiling
+      @view(entry.row).marked(lane, entry).fits(span)
+        and span.floor <= @source.product(entry.row).score(@source.terms) <= span.ceiling
     }
   }
 }
@@ -185,7 +191,7 @@ spec fn Search.has_sifted(self, lane: Int, stretch: Stretch, first: Int) -> Bool
   0 <= first <= @survivors.size
     and (every at in @survivors { stretch.from <= at < stretch.to })
     and (not @source.is_faithful or every at in stretch.from..stretch.to {
-      @accounts_for(@source.entry(lane, at).id) or @survivors[first..].has(at)
+      @accounts_for(@source.entry(lane, at).row) or @survivors[first..].has(at)
     })
 }
 
