@@ -10,6 +10,8 @@ import ./sieve { Span }
 // A product scores within `span`. Its identifier is known once it has been looked up.
 data Candidate { span: Span, id: Id? = none, is_leader: Bool = false }
 
+fn Candidate.upper_bound(self, row: Int) -> ScoredRow { ScoredRow { row, score: @span.ceiling } }
+
 // Stands for the row of a leader from another segment. That's its lower bound: it may lose any tie.
 const elsewhere = Int.max_value()
 
@@ -196,11 +198,18 @@ pub fn Standings.last_leader(self) -> ScoredRow? {
   if @cutoff is none { none } else { try @leaders.peek() }
 }
 
-// Whether the row isn't a leader, but could become one.
+// Whether the candidate is a leader, or could still beat the cutoff and become one.
+inline fn Standings.is_contender(self, row: Int, candidate: Candidate) -> Bool {
+  candidate.is_leader or @beats_cutoff(candidate.upper_bound(row))
+}
+
+// Whether it's a contender that isn't a leader.
+inline fn Standings.is_rival_candidate(self, row: Int, candidate: Candidate) -> Bool {
+  not candidate.is_leader and @is_contender(row, candidate)
+}
+
 pub fn Standings.is_rival(self, row: Int) -> Bool {
-  @seen.get(row) is some(candidate)
-    and not candidate.is_leader
-    and @beats_cutoff(ScoredRow { row, score: candidate.span.ceiling })
+  @seen.get(row) is some(candidate) and @is_rival_candidate(row, candidate)
 }
 
 // Upper bounds only fall and the cutoff only rises, so a challenger that's ruled out can be
@@ -217,25 +226,18 @@ pub fn Standings.has_rival(edit self) -> Bool {
 }
 
 pub fn Standings.rival_count(self) -> Size {
-  @seen.count((row, candidate) => {
-    not candidate.is_leader and @beats_cutoff(ScoredRow { row, score: candidate.span.ceiling })
-  })
+  @seen.count((row, candidate) => @is_rival_candidate(row, candidate))
 }
 
-// Whether the row is a leader, or could become one.
 pub fn Standings.could_win(self, row: Int) -> Bool {
-  @seen.get(row)?.is_leader == true or @is_rival(row)
+  @seen.get(row) is some(candidate) and @is_contender(row, candidate)
 }
 
 // The upper bounds of the rows that could win, and haven't been looked up.
 pub fn Standings.open_bounds(self) -> List<ScoredRow> {
   @seen.filter_map((row, candidate) => {
-    upper = ScoredRow { row, score: candidate.span.ceiling }
-    if candidate.id is none and (candidate.is_leader or @beats_cutoff(upper)) {
-      upper
-    } else {
-      none
-    }
+    is_open = candidate.id is none and @is_contender(row, candidate)
+    if is_open { candidate.upper_bound(row) } else { none }
   })
 }
 
@@ -271,12 +273,11 @@ pub fn Standings.outcome(self) -> Outcome {
       }
     }
 
-    score = candidate.span.ceiling
     if candidate.is_leader {
       id = candidate.id else panic("every leader is looked up before the search ends")
-      outcome.leaders.push(Scored { id, score })
+      outcome.leaders.push(Scored { id, score: candidate.span.ceiling })
     } else {
-      outcome.best_loser = best_row_of(outcome.best_loser, ScoredRow { row, score })
+      outcome.best_loser = best_row_of(outcome.best_loser, candidate.upper_bound(row))
     }
   }
 
