@@ -6,10 +6,11 @@ import ./catalog { Catalog, Cell, unstated_catalog }
 import ./draft { Draft, are_edit_reads_true }
 import ./manifest { Contents }
 import ./page_file { Writer, are_writes_synced }
+import ./refusal { Refusal }
 import ./rows { Rows, UnknownId }
 import ./scores { Id }
 import ./segment
-import ./store { Refusal, Snapshot, generation_of, pages_name }
+import ./store { Snapshot, generation_of, pages_name }
 
 // A segment is merged into a new one unless it's more than this many times as large. That keeps
 // them few, since a query searches each.

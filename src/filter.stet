@@ -1,9 +1,9 @@
 // A filter is a list of checks. A product matches it by passing them all.
 import ./catalog { Product }
 import ./number_set { NumberSet, Range, is_in_any }
+import ./refusal { Refusal }
 import ./rows { Rows }
 import ./scores { Id }
-import ./store { Refusal }
 
 // The name is `id`, or a measure's.
 pub data Condition { name: Text, allowed: NumberSet }

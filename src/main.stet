@@ -11,10 +11,11 @@ import ./number_set { NumberSet }
 import ./page_file { Damaged, Reader, Writer }
 import ./executor { LookupCost }
 import ./query { NamedWeight }
+import ./refusal { Refusal }
 import ./rows { Rows }
 import ./scores { Id, Scored, Weight }
 import ./sheet { BadLine }
-import ./store { Refusal, Snapshot }
+import ./store { Snapshot }
 
 // A new command can't go around the code that the other claims are about. Only a commit replaces a
 // manifest. Pages are only read by the two calls that test their checksums, and by the one that

@@ -4,11 +4,11 @@ import ./catalog { Product }
 import ./editor { Editor }
 import ./index { PageEntries }
 import ./number_set { NumberSet }
+import ./refusal { Refusal }
 import ./samples {
   Clause, any_clauses, any_edited_store, any_pins, any_rows, conditions_for, matching, put_lines,
   score_all, split_by_pins,
 }
-import ./store { Refusal }
 
 with Fs, Disk, FileInfo, FileControl = FakeDisk.new()
 

@@ -10,18 +10,9 @@ import ./legacy
 import ./manifest { Decoded, Contents, is_measure_name }
 import ./packed { Packed }
 import ./page_file { Damaged, Reader }
+import ./refusal { Refusal }
 import ./rows { Rows, are_distinct, is_rising }
 import ./scores { Id }
-
-// A request that doesn't fit the store. Nothing was changed.
-pub type Refusal =
-  | not_a_store
-  | folder_in_use
-  | bad_measure_name(Text)
-  | unknown_measure(Text)
-  | repeated_measure(Text)
-  | incomplete_product(id: Id, measure: Text)
-  | unknown_product(Id)
 
 pub fn pages_name(generation: Size) -> Text { "pages-{generation}" }
 
