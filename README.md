@@ -247,7 +247,7 @@ truly is only tested**. It means that:
 The tests ask those same conditions of segments that were really written. In the code they're
 `are_query_reads_true` (source.stet), `are_edit_reads_true` (draft.stet),
 `is_true_recent` (query.stet) and `are_gets_true`
-(store.stet). The claims track them with a flag, `is_faithful`, and it's proved that true reads keep
+(proofs/snapshot.stet). The claims track them with a flag, `is_faithful`, and it's proved that true reads keep
 it true. No proof would notice if a condition were reworded to ask too much.
 
 These are only tested too:

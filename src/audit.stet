@@ -5,7 +5,7 @@ import ./page_file { Damaged, Reader }
 import ./rows { Rows }
 import ./segment { Segment, carried_list }
 import ./sketch { Codebook }
-import ./store { Snapshot }
+import ./snapshot { Snapshot }
 
 pub fn check(snapshot: Snapshot) {
   manifest = snapshot.manifest

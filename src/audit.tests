@@ -1,5 +1,6 @@
 import system { FakeDisk }
 import ./samples { put_lines }
+import ./store
 
 with Fs, Disk, FileInfo, FileControl = FakeDisk.new()
 

@@ -9,7 +9,7 @@ import ./packed { Packed }
 import ./page_file { Reader }
 import ./rows { Rows, are_distinct, is_change, is_changed }
 import ./scores { Id }
-import ./store { Snapshot }
+import ./snapshot { Snapshot }
 
 pub type Draft {
   pub readonly next: Contents,

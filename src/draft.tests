@@ -2,7 +2,7 @@ import random
 import system { FakeDisk }
 import ./page_file { Writer }
 import ./samples { any_rows, any_segment_of, here }
-import ./store { is_true_read }
+import ./snapshot { is_true_read }
 
 with Fs, Disk, FileInfo, FileControl = FakeDisk.new()
 

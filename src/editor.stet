@@ -10,7 +10,8 @@ import ./refusal { Refusal }
 import ./rows { Rows, UnknownId }
 import ./scores { Id }
 import ./segment
-import ./store { Snapshot, generation_of, pages_name }
+import ./snapshot { Snapshot }
+import ./store { generation_of, pages_name }
 
 // A segment is merged into a new one unless it's more than this many times as large. That keeps
 // them few, since a query searches each.

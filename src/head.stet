@@ -3,7 +3,7 @@ import ./catalog { Catalog, Product, has_match }
 import ./filter { Check, leaving_out, passes, row_passes }
 import ./rows { Rows }
 import ./scores { Id, Place, Scored, Term }
-import ./store { Snapshot, are_all_found, is_live_in }
+import ./snapshot { Snapshot, are_all_found, is_live_in }
 
 pub data Head {
   pinned: List<Scored>,

@@ -15,7 +15,8 @@ import ./refusal { Refusal }
 import ./rows { Rows }
 import ./scores { Id, Scored, Weight }
 import ./sheet { BadLine }
-import ./store { Snapshot }
+import ./snapshot { Snapshot }
+import ./store
 
 // A new command can't go around the code that the other claims are about. Only a commit replaces a
 // manifest. Pages are only read by the two calls that test their checksums, and by the one that

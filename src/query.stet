@@ -11,8 +11,8 @@ import ./race { Race }
 import ./rows { Rows }
 import ./scores { Id, Place, Scored, Term, Weight }
 import ./segment { Segment }
+import ./snapshot { Snapshot }
 import ./source { Source, are_query_reads_true }
-import ./store { Snapshot }
 
 // A weight as the command line gives it.
 pub data NamedWeight { measure: Text, weight: Weight }

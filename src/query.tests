@@ -9,6 +9,7 @@ import ./samples {
   Clause, any_clauses, any_edited_store, any_pins, any_rows, conditions_for, matching, put_lines,
   score_all, split_by_pins,
 }
+import ./store
 
 with Fs, Disk, FileInfo, FileControl = FakeDisk.new()
 

@@ -2,7 +2,7 @@ import random
 import system { FakeDisk }
 import ./samples { any_edited_store, score_all }
 import ./scores { Weight }
-import ./store { Snapshot }
+import ./snapshot { Snapshot }
 
 with Fs, Disk, FileInfo, FileControl = FakeDisk.new()
 

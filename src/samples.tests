@@ -11,7 +11,8 @@ import ./page_file { Reader, Writer }
 import ./rows { Rows }
 import ./scores { Scored, Weight }
 import ./segment { Segment }
-import ./store { Snapshot }
+import ./snapshot { Snapshot }
+import ./store
 
 // Numbers of one of the shapes that a measure may have.
 pub fn any_numbers(edit rng: random.Rng, size: Int) -> List<Int> {
