@@ -1,6 +1,6 @@
 // The products as they really are, and their true scores. The claims about queries and edits are
 // stated in these terms. No command works any of this out.
-import ./filter { Check, passes }
+import ./scope { Scope }
 import ./scores { Id, Place, Term }
 
 // A row of a segment, or a recent product. A row is dead if its product was changed or removed.
@@ -14,11 +14,11 @@ pub spec fn Product.score(self, terms: [Term]) -> Int { terms.sum(term => @point
 
 pub spec fn Product.place(self, terms: [Term]) -> Place { Place { id: @id, score: @score(terms) } }
 
-pub spec fn Product.is_match(self, filter: [Check]) -> Bool { @is_live and passes(self, filter) }
+pub spec fn Product.is_match(self, scope: Scope) -> Bool { @is_live and scope.admits(self) }
 
 // Whether one of the matching products has this identifier and this score.
-pub spec fn has_match(products: [Product], filter: [Check], terms: [Term], place: Place) -> Bool {
-  any product in products { product.is_match(filter) and product.place(terms) == place }
+pub spec fn has_match(products: [Product], scope: Scope, terms: [Term], place: Place) -> Bool {
+  any product in products { product.is_match(scope) and product.place(terms) == place }
 }
 
 // One value of one product.
@@ -44,15 +44,9 @@ pub data Catalog { recent: List<Product> = [], segments: List<List<Product>> = [
 pub spec fn Catalog.segment(self, at: Int) -> [Product] { @segments.get(at) else [] }
 
 // Whether a match has this place, among the recent products or in the first `segments` segments.
-pub spec fn Catalog.ranks(
-  self,
-  segments: Int,
-  filter: [Check],
-  terms: [Term],
-  place: Place,
-) -> Bool {
-  has_match(@recent, filter, terms, place)
-    or any at in 0..segments { has_match(@segment(at), filter, terms, place) }
+pub spec fn Catalog.ranks(self, segments: Int, scope: Scope, terms: [Term], place: Place) -> Bool {
+  has_match(@recent, scope, terms, place)
+    or any at in 0..segments { has_match(@segment(at), scope, terms, place) }
 }
 
 // Whether a live product has the cell, among the recent ones or in the segments from `first` to
@@ -90,18 +84,18 @@ spec fn are_ids_distinct(products: [Product]) -> Bool {
 pub proof fn one_place_each(
   catalog: Catalog,
   segments: Int,
-  filter: [Check],
+  scope: Scope,
   terms: [Term],
   first: Place,
   second: Place,
 ) {
   require catalog.has_distinct_ids(segments)
-  require catalog.ranks(segments, filter, terms, first)
-  require catalog.ranks(segments, filter, terms, second)
+  require catalog.ranks(segments, scope, terms, first)
+  require catalog.ranks(segments, scope, terms, second)
   claim first.id != second.id or first == second
 
   prove every at in 0..segments {
-    if has_match(catalog.segment(at), filter, terms, first) {
+    if has_match(catalog.segment(at), scope, terms, first) {
       has_cell(catalog.segment(at), [], id_cell(first.id))
     }
   }

@@ -8,12 +8,12 @@ part proofs/executor
 
 import ./answer { Count }
 import ./catalog { Product, has_match, unstated_products }
-import ./filter { Check }
 import ./findings { Findings }
 import ./lane { Stretch }
 import ./packed { first_where }
 import ./page_file { Reader }
 import ./row_scores { RowPlace, ScoredRow }
+import ./scope { Scope }
 import ./scores { Scored, Term }
 import ./segment { Segment }
 import ./sieve { Sieve, Span, are_deficits_fair, span_of }
@@ -47,7 +47,7 @@ pub type Search {
   // Each span that's kept holds its product's score.
   claim every row: Int {
     if @source.is_faithful and @standings.record(row) is some(record) {
-      @view(row).agrees_with(record, @source.filter)
+      @view(row).agrees_with(record, @source.scope)
     }
   }
   // No row that a lane has passed is forgotten.
@@ -66,20 +66,20 @@ pub type Search {
 pub fn Search.new(
   reader: Reader,
   segment: Segment,
-  filter: [Check],
+  scope: Scope,
   terms: [Term],
   count: Count,
   products: ProofOnly<List<Product>> = unstated_products(),
 ) -> Search {
   claim if succeeds {
-    result.source.filter == filter
+    result.source.scope == scope
       and result.source.terms == terms
       and result.source.products == products
   }
 
   claim if succeeds and are_query_reads_true() { result.source.is_faithful }
 
-  source = Source.open(reader, segment, filter, terms, products)
+  source = Source.open(reader, segment, scope, terms, products)
   var sieve = Sieve.new()
   for at, term in terms {
     invariant sieve.deficits().size == at
@@ -101,7 +101,7 @@ fn Search.reads(self) -> Int { @source.lanes.sum(lane => lane.reads()) }
 pub fn Search.unseen_bound(self) -> ScoredRow? {
   claim if @source.is_faithful and not @has_met_all {
     every row, product in @source.products {
-      if product.is_match(@source.filter)
+      if product.is_match(@source.scope)
           and is_unseen(product, row, @source.terms, @source.frontiers) {
         RowPlace { row, score: product.score(@source.terms) }.is_within(result)
       }
@@ -112,7 +112,7 @@ pub fn Search.unseen_bound(self) -> ScoredRow? {
   var bound = ScoredRow { row: 0, score: 0 }
   for lane, frontier in @source.frontiers {
     invariant every row, product in @source.products {
-      if product.is_match(@source.filter)
+      if product.is_match(@source.scope)
           and is_unseen(product, row, @source.terms, @source.frontiers) {
         RowPlace { row, score: product.score(@source.terms[..lane]) }.is_within(bound)
       }
@@ -252,7 +252,7 @@ fn Search.sift(edit self, lane: Int, stretch: Stretch) {
     }
   }
 
-  if not @source.filter.is_empty() {
+  if not @source.scope.admits_all() {
     page = @source.lanes[lane].page
     @survivors.retain(at => @source.screen.is_candidate(page.row(at)))
   }
@@ -501,7 +501,7 @@ inline fn Search.span_at(self, lane: Int, at: Int) -> Span {
 // Ends the search, once no unseen product could win.
 pub fn Search.finish(edit self, reader: Reader, lookup_cost: LookupCost) -> Findings {
   claim if succeeds and result.is_faithful {
-    result.are_true_of(@source.products, @source.filter, @source.terms)
+    result.are_true_of(@source.products, @source.scope, @source.terms)
   }
 
   claim if succeeds { result.is_faithful == @source.is_faithful }
@@ -516,7 +516,7 @@ pub fn Search.finish(edit self, reader: Reader, lookup_cost: LookupCost) -> Find
 
 fn Search.findings(edit self, reader: Reader) -> Findings {
   claim if succeeds and result.is_faithful {
-    result.are_true_of(@source.products, @source.filter, @source.terms)
+    result.are_true_of(@source.products, @source.scope, @source.terms)
   }
 
   claim if succeeds { result.is_faithful == @source.is_faithful }
@@ -525,7 +525,7 @@ fn Search.findings(edit self, reader: Reader) -> Findings {
   prove if @source.is_faithful {
     every row, product in @source.products {
       place = RowPlace { row, score: product.score(@source.terms) }
-      not product.is_match(@source.filter)
+      not product.is_match(@source.scope)
         or outcome.leaders.any(leader => leader.place() == product.place(@source.terms))
         or place.is_within(outcome.best_loser)
         or place.is_within(unseen)
@@ -540,7 +540,7 @@ fn Search.findings(edit self, reader: Reader) -> Findings {
 
   prove if @source.is_faithful {
     every leader in outcome.leaders {
-      has_match(@source.products, @source.filter, @source.terms, leader.place())
+      has_match(@source.products, @source.scope, @source.terms, leader.place())
     }
   }
 

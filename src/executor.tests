@@ -14,7 +14,7 @@ type Trial {
   weights: List<Weight>,
   segment: Segment,
   reader: Reader,
-  filter: List<Check> = [],
+  scope: Scope = Scope {},
 }
 
 fn Trial.new(rows: Rows, weights: [Weight], page_entries: PageEntries = 16) -> Trial {
@@ -49,13 +49,13 @@ fn Trial.terms(self) -> List<Term> {
 
 fn Trial.run(self, count: Count, cost: LookupCost) -> Findings {
   var findings = Findings {}
-  var race = Race.new(@reader, [@segment], @filter, @terms(), [], count)
+  var race = Race.new(@reader, [@segment], @scope, @terms(), [], count)
   race.run(@reader, cost, edit findings)
   findings
 }
 
 fn Trial.start(self, count: Count) -> Search {
-  Search.new(@reader, @segment, @filter, @terms(), count)
+  Search.new(@reader, @segment, @scope, @terms(), count)
 }
 
 fn Trial.expect_right(self, count: Count, cost: LookupCost) {
@@ -136,7 +136,7 @@ test "dead rows and other segments' leaders cause no needless read" (seed: u64) 
 
 test "a filter causes no needless read, whether its checks are pending or applied" (seed: u64) {
   var rng = random.new(seed), trial = any_trial(edit rng)
-  trial.filter = any_filter(edit rng, trial.rows)
+  trial.scope = Scope { filter: any_filter(edit rng, trial.rows) }
   outsiders = trial.move_some_out(edit rng).first_items(rng.below(10))
   for count in [1, 2 + rng.below(40)] {
     trial.expect_no_needless_read(count, edit rng, outsiders, lookups_so_far: 1_000_000)

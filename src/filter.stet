@@ -3,7 +3,6 @@ import ./catalog { Product }
 import ./number_set { NumberSet, Range, is_in_any }
 import ./refusal { Refusal }
 import ./rows { Rows }
-import ./scores { Id }
 
 // The name is `id`, or a measure's.
 pub data Condition { name: Text, allowed: NumberSet }
@@ -15,11 +14,7 @@ pub fn Condition.negated(self) -> Condition {
 pub type Field = id | measure(column: Int)
 
 // A condition, with its field in place of its name.
-pub data Check {
-  field: Field,
-  allowed: NumberSet,
-  is_first: Bool = false,  // Whether a search has to apply it before anything else.
-}
+pub data Check { field: Field, allowed: NumberSet }
 
 pub spec fn Check.is_passed_by(self, product: Product) -> Bool {
   match @field {
@@ -100,18 +95,6 @@ fn merged_for(field: Field, checks: [Check]) -> Check {
   }
 
   Check { field, allowed: NumberSet.of(refused).complement() }
-}
-
-// Returns a filter that also refuses these products. Their rows are ruled out before a search
-// starts, so that no bound stands for one of them and no lookups are spent on avoiding them.
-pub fn leaving_out(filter: [Check], ids: [Id]) -> List<Check> {
-  claim every product: Product {
-    passes(product, result) == (passes(product, filter) and not ids.has(product.id))
-  }
-
-  if ids.is_empty() { return copy filter }
-  refused = NumberSet.of(ids.map(id => Range { low: id, high: id }))
-  filter + [Check { field: :id, allowed: refused.complement(), is_first: true }]
 }
 
 fn field_named(name: Text, measures: [Text]) -> Field {

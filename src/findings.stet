@@ -1,7 +1,7 @@
 // What a query has found out about some of a store's products.
 import ./answer { Count }
 import ./catalog { Catalog, Product, has_match }
-import ./filter { Check }
+import ./scope { Scope }
 import ./scores { Place, Scored, Term, best_of }
 
 pub data Findings {
@@ -21,15 +21,10 @@ pub spec fn Findings.covers(self, place: Place) -> Bool {
 }
 
 // They cover every matching product, and each winner is one of those, with its true score.
-pub spec fn Findings.are_true_of(
-  self,
-  products: [Product],
-  filter: [Check],
-  terms: [Term],
-) -> Bool {
+pub spec fn Findings.are_true_of(self, products: [Product], scope: Scope, terms: [Term]) -> Bool {
   (every place: Place {
-    @covers(place) or not has_match(products, filter, terms, place)
-  }) and every winner in @winners { has_match(products, filter, terms, winner.place()) }
+    @covers(place) or not has_match(products, scope, terms, place)
+  }) and every winner in @winners { has_match(products, scope, terms, winner.place()) }
 }
 
 // The same, for the recent products and the first `segments` segments.
@@ -37,12 +32,12 @@ pub spec fn Findings.are_true_so_far(
   self,
   catalog: Catalog,
   segments: Int,
-  filter: [Check],
+  scope: Scope,
   terms: [Term],
 ) -> Bool {
   (every place: Place {
-    @covers(place) or not catalog.ranks(segments, filter, terms, place)
-  }) and every winner in @winners { catalog.ranks(segments, filter, terms, winner.place()) }
+    @covers(place) or not catalog.ranks(segments, scope, terms, place)
+  }) and every winner in @winners { catalog.ranks(segments, scope, terms, winner.place()) }
 }
 
 // Adds the findings about some other products, and keeps the best `count` winners, in order.

@@ -2,15 +2,16 @@
 part proofs/head
 
 import ./catalog { Catalog, Product, has_match }
-import ./filter { Check, leaving_out, passes, row_passes }
+import ./filter { Check, passes, row_passes }
 import ./rows { Rows }
+import ./scope { Scope }
 import ./scores { Id, Place, Scored, Term }
 import ./snapshot { Snapshot, are_all_found, is_live_in }
 
 pub data Head {
   pinned: List<Scored>,
-  others: List<Check>,  // The filter for the rest of the page.
-  lookups: Size,        // This leaves out the recent products, which every query counts anyway.
+  others: Scope,  // The products that the rest of the page is chosen from.
+  lookups: Size,  // This leaves out the recent products, which every query counts anyway.
   is_faithful: ProofOnly<Bool>,
 }
 
@@ -30,14 +31,14 @@ pub fn Head.look_up(
   claim every place: Place {
     if succeeds and result.is_faithful {
       result.pinned.any(pin => pin.place() == place)
-        == (pins.has(place.id) and catalog.ranks(end, filter, terms, place))
+        == (pins.has(place.id) and catalog.ranks(end, Scope { filter }, terms, place))
     }
   }
 
   claim every place: Place {
     if succeeds and result.is_faithful {
       catalog.ranks(end, result.others, terms, place)
-        == (not pins.has(place.id) and catalog.ranks(end, filter, terms, place))
+        == (not pins.has(place.id) and catalog.ranks(end, Scope { filter }, terms, place))
     }
   }
 
@@ -45,7 +46,7 @@ pub fn Head.look_up(
 
   found = snapshot.get_all(pins)
   ids = found.ids.list()
-  (scores, others) = (score_matches(found, filter, terms), leaving_out(filter, ids))
+  (scores, others) = (score_matches(found, filter, terms), Scope.new(filter, ids))
   is_faithful: ProofOnly<Bool> = proof_only(snapshot.is_true_get(catalog, pins, found))
   proof if is_faithful {
     pins_are_found(snapshot, catalog, pins, found, filter, terms, scores)

@@ -3,12 +3,13 @@ import sorted
 import ./answer { Answer, Count, justify, order_is_strict }
 import ./catalog { Catalog, Product, has_match, one_place_each, unstated_catalog }
 import ./executor { LookupCost }
-import ./filter { Check, Condition, by_field, filter_for, row_passes }
+import ./filter { Condition, by_field, filter_for }
 import ./findings { Findings }
 import ./head { Head, are_in_order_of }
 import ./page_file { Reader }
 import ./race { Race }
 import ./rows { Rows }
+import ./scope { Scope }
 import ./scores { Id, Place, Scored, Term, Weight }
 import ./segment { Segment }
 import ./snapshot { Snapshot }
@@ -57,7 +58,7 @@ pub fn top(
   require pins.size < count
   spec segment_count = snapshot.manifest.segments.size
   spec mix = by_column(weights, snapshot.manifest.measures)
-  spec wanted = by_field(conditions, snapshot.manifest.measures)
+  spec wanted = Scope { filter: by_field(conditions, snapshot.manifest.measures) }
 
   // The page has no more products than were asked for. Each winner is a live product that passes
   // every condition, with its true score.
@@ -135,25 +136,18 @@ proof fn winners_differ(
   answer: Answer,
   catalog: Catalog,
   segments: Int,
-  filter: [Check],
+  scope: Scope,
   terms: [Term],
 ) {
   require catalog.has_distinct_ids(segments)
-  require every winner in answer.winners { catalog.ranks(segments, filter, terms, winner.place()) }
+  require every winner in answer.winners { catalog.ranks(segments, scope, terms, winner.place()) }
   claim has_no_repeat(answer.winners)
 
   prove every at, winner in answer.winners {
     every earlier in 0..at { answer.winners[earlier].id != winner.id }
   } by {
     order_is_strict(answer.winners, earlier, at)
-    one_place_each(
-      catalog,
-      segments,
-      filter,
-      terms,
-      answer.winners[earlier].place(),
-      winner.place(),
-    )
+    one_place_each(catalog, segments, scope, terms, answer.winners[earlier].place(), winner.place())
   }
 }
 
@@ -174,14 +168,14 @@ fn weigh(snapshot: Snapshot, weights: [NamedWeight]) -> List<Term> {
 
 fn find(
   snapshot: Snapshot,
-  filter: [Check],
+  scope: Scope,
   terms: [Term],
   count: Count,
   lookup_cost: LookupCost,
   catalog: ProofOnly<Catalog>,
 ) -> Findings {
   claim if succeeds and result.is_faithful {
-    result.are_true_so_far(catalog, snapshot.manifest.segments.size, filter, terms)
+    result.are_true_so_far(catalog, snapshot.manifest.segments.size, scope, terms)
   }
 
   claim if succeeds
@@ -192,19 +186,16 @@ fn find(
 
   var findings = Findings {}
   findings.add(
-    score_recent(snapshot.manifest.recent, filter, terms, count, proof_only(catalog.recent)),
+    score_recent(snapshot.manifest.recent, scope, terms, count, proof_only(catalog.recent)),
     count,
   )
   (reader, segments) = (snapshot.reader, snapshot.manifest.segments)
   if terms.is_empty() {
     for at, stored in segments {
-      findings.add(
-        lowest_ids(reader, stored, filter, count, proof_only(catalog.segment(at))),
-        count,
-      )
+      findings.add(lowest_ids(reader, stored, scope, count, proof_only(catalog.segment(at))), count)
     }
   } else {
-    var race = Race.new(reader, segments, filter, terms, findings.winners, count, catalog)
+    var race = Race.new(reader, segments, scope, terms, findings.winners, count, catalog)
     race.run(reader, lookup_cost, edit findings)
   }
 
@@ -214,24 +205,23 @@ fn find(
 // These are in no index, so each one is looked up.
 fn score_recent(
   recent: Rows,
-  filter: [Check],
+  scope: Scope,
   terms: [Term],
   count: Count,
   products: ProofOnly<List<Product>>,
 ) -> Findings {
-  claim if result.is_faithful { result.are_true_of(products, filter, terms) }
+  claim if result.is_faithful { result.are_true_of(products, scope, terms) }
   claim if is_true_recent(recent, products) { result.is_faithful }
 
   var scored = List<Scored>()
   for row in 0..recent.size() {
     invariant every place: Place {
       if is_true_recent(recent, products) {
-        scored.any(each => each.place() == place)
-          == has_match(products[..row], filter, terms, place)
+        scored.any(each => each.place() == place) == has_match(products[..row], scope, terms, place)
       }
     }
 
-    if row_passes(recent, row, filter) { scored.push(recent.score_at(row, terms)) }
+    if scope.admits_row(recent, row) { scored.push(recent.score_at(row, terms)) }
   }
 
   // The best loser gives the bound for the others.
@@ -253,24 +243,24 @@ fn score_recent(
 fn lowest_ids(
   reader: Reader,
   stored: Segment,
-  filter: [Check],
+  scope: Scope,
   count: Count,
   products: ProofOnly<List<Product>>,
 ) -> Findings {
-  claim if succeeds and result.is_faithful { result.are_true_of(products, filter, []) }
+  claim if succeeds and result.is_faithful { result.are_true_of(products, scope, []) }
   claim if succeeds and are_query_reads_true() { result.is_faithful }
 
-  var source = Source.open(reader, stored, filter, [], products)
+  var source = Source.open(reader, stored, scope, [], products)
   var winners = List<Scored>(), row = 0, reads = 0, lookups = 0
   while row < source.size() and winners.size < count {
     invariant if are_query_reads_true() { source.is_faithful }
     invariant if source.is_faithful {
       (every done, product in products {
         done >= row
-          or not product.is_match(filter)
+          or not product.is_match(scope)
           or winners.any(winner => winner.place() == product.place([]))
       })
-        and (every winner in winners { has_match(products, filter, [], winner.place()) })
+        and (every winner in winners { has_match(products, scope, [], winner.place()) })
         and (winners.last() is none
           or (winners.last() is some(last)
             and last.score == 0

@@ -3,9 +3,9 @@
 import ./answer { Count }
 import ./catalog { Catalog, unstated_catalog }
 import ./executor { LookupCost, Search }
-import ./filter { Check }
 import ./findings { Findings }
 import ./page_file { Reader }
+import ./scope { Scope }
 import ./scores { Scored, Term }
 import ./segment { Segment }
 import ./source { are_query_reads_true }
@@ -17,14 +17,14 @@ pub type Race {
   running: List<Int>,     // The searches that may still have an unseen product that could win.
   informed: Int? = none,  // The search that knows the others' leaders as they are now.
   pub readonly catalog: ProofOnly<Catalog>,
-  pub readonly filter: ProofOnly<List<Check>>,
+  pub readonly scope: ProofOnly<Scope>,
   pub readonly terms: ProofOnly<List<Term>>,
 }
-  claim are_searches_of(@searches, @catalog, @filter, @terms)
+  claim are_searches_of(@searches, @catalog, @scope, @terms)
   claim every method {
     @searches.size == old @searches.size
       and @catalog == old @catalog
-      and @filter == old @filter
+      and @scope == old @scope
       and @terms == old @terms
   }
   // Only a false read clears a search's flag.
@@ -38,15 +38,10 @@ spec fn are_faithful(searches: [Search]) -> Bool {
   every search in searches { search.source.is_faithful }
 }
 
-spec fn are_searches_of(
-  searches: [Search],
-  catalog: Catalog,
-  filter: [Check],
-  terms: [Term],
-) -> Bool {
+spec fn are_searches_of(searches: [Search], catalog: Catalog, scope: Scope, terms: [Term]) -> Bool {
   every at, search in searches {
     search.source.products == catalog.segment(at)
-      and search.source.filter == filter
+      and search.source.scope == scope
       and search.source.terms == terms
   }
 }
@@ -54,7 +49,7 @@ spec fn are_searches_of(
 pub fn Race.new(
   reader: Reader,
   segments: [Segment],
-  filter: [Check],
+  scope: Scope,
   terms: [Term],
   recent: [Scored],
   count: Count,
@@ -63,7 +58,7 @@ pub fn Race.new(
   claim if succeeds {
     result.searches.size == segments.size
       and result.catalog == catalog
-      and result.filter == filter
+      and result.scope == scope
       and result.terms == terms
   }
 
@@ -71,7 +66,7 @@ pub fn Race.new(
 
   var searches = List<Search>()
   for at, stored in segments {
-    searches.push(Search.new(reader, stored, filter, terms, count, proof_only(catalog.segment(at))))
+    searches.push(Search.new(reader, stored, scope, terms, count, proof_only(catalog.segment(at))))
   }
 
   running = List.filled_by(segments.size, at => at)
@@ -81,16 +76,16 @@ pub fn Race.new(
     count,
     running,
     catalog,
-    filter: proof_only(filter),
+    scope: proof_only(scope),
     terms: proof_only(terms),
   }
 }
 
 // Runs every search to its end, and adds what they've found.
 pub fn Race.run(edit self, reader: Reader, lookup_cost: LookupCost, edit findings: Findings) {
-  proved require if findings.is_faithful { findings.are_true_so_far(@catalog, 0, @filter, @terms) }
+  proved require if findings.is_faithful { findings.are_true_so_far(@catalog, 0, @scope, @terms) }
   claim if succeeds and findings.is_faithful {
-    findings.are_true_so_far(@catalog, @searches.size, @filter, @terms)
+    findings.are_true_so_far(@catalog, @searches.size, @scope, @terms)
   }
 
   claim if succeeds
@@ -113,7 +108,7 @@ pub fn Race.run(edit self, reader: Reader, lookup_cost: LookupCost, edit finding
     }
 
     // The findings are true of the searches that have been added so far.
-    invariant if findings.is_faithful { findings.are_true_so_far(@catalog, at, @filter, @terms) }
+    invariant if findings.is_faithful { findings.are_true_so_far(@catalog, at, @scope, @terms) }
 
     @inform(at)
     findings.add(@searches[at].finish(reader, lookup_cost), @count)

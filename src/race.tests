@@ -9,7 +9,7 @@ with Fs, Disk, FileInfo, FileControl = FakeDisk.new()
 fn start(shop: Snapshot, weights: [Weight], count: Count) -> Race {
   terms = List.filled_by(weights.size, column => Term { column, weight: weights[column] })
   recent = score_all(shop.manifest.recent.lines(), weights)
-  Race.new(shop.reader, shop.manifest.segments, [], terms, recent, count)
+  Race.new(shop.reader, shop.manifest.segments, Scope {}, terms, recent, count)
 }
 
 // Runs a race on a store, and passes it to `inspect` before each round, with the best place that an

@@ -1,16 +1,17 @@
-// Keeps track of which of a segment's rows could still pass a filter. Those are its *candidates*.
+// Keeps track of which of a segment's rows could still be in scope. Those are its *candidates*.
 //
 // A check is *pending* at first, and a row has to be looked up to try it. That's cheapest if most
 // rows pass. A check can also be *applied* to all the rows at once, from its measure's index or the
 // order of the identifiers. That's done straight away if few rows pass it, and otherwise once the
 // lookups have cost as much.
 import ./catalog { Product }
-import ./filter { Check, passes }
+import ./filter { Check }
 import ./index { Index }
 import ./number_set { NumberSet }
 import ./page_file { Reader }
 import ./products { Products }
 import ./row_mask { RowMask }
+import ./scope { Scope }
 import ./scores { Term }
 import ./segment { Segment }
 
@@ -30,7 +31,7 @@ data Pending {
   check: Check,
   listing: Listing,
   passing: Int,  // No more rows pass it than this.
-  due: Int,      // It's applied after this many lookups. The lowest goes first.
+  due: Int,      // It's applied after this many lookups.
 }
 
 pub type Screen {
@@ -46,27 +47,33 @@ pub spec fn Screen.lets_through(self, row: Int, product: Product) -> Bool {
   not @ruled_out.holds(row) and every waiting in @pending { waiting.check.is_passed_by(product) }
 }
 
-pub spec fn Screen.is_true_to(self, products: [Product], filter: [Check]) -> Bool {
-  every row, product in products { @lets_through(row, product) == passes(product, filter) }
+pub spec fn Screen.is_true_to(self, products: [Product], scope: Scope) -> Bool {
+  every row, product in products { @lets_through(row, product) == scope.admits(product) }
 }
 
 // The fewer rows match, the deeper a search has to read to find them. Up to about this many, it's
 // quicker to look them all up.
 fn few_rows(size: Size) -> Int { 4 * size.isqrt() }
 
-pub fn Screen.open(reader: Reader, segment: Segment, filter: [Check], terms: [Term]) -> Screen {
+pub fn Screen.open(reader: Reader, segment: Segment, scope: Scope, terms: [Term]) -> Screen {
   claim if succeeds {
-    every row: Int, product: Product {
-      result.lets_through(row, product) == passes(product, filter)
-    }
+    every row: Int, product: Product { result.lets_through(row, product) == scope.admits(product) }
   }
 
-  var pending = filter.map(check => plan(reader, segment, check, terms))
+  var pending = scope.filter.map(check => plan(reader, segment, check, terms))
   pending.sort_by(waiting => (-waiting.due, -waiting.passing))
+
+  // The pinned rows are ruled out before anything else, so that no bound stands for one of them and
+  // no lookups are spent on avoiding them.
+  if scope.pinned is some(ids) {
+    unpinned = Check { field: :id, allowed: ids.complement() }
+    pending.push(Pending { check: unpinned, listing: :ids, passing: segment.size(), due: 0 })
+  }
+
   Screen {
     products: segment.products,
     pending,
-    ruled_out: RowMask.new(if filter.is_empty() { 0 } else { segment.size() }),
+    ruled_out: RowMask.new(if scope.admits_all() { 0 } else { segment.size() }),
   }
 }
 
@@ -94,9 +101,7 @@ fn plan(reader: Reader, segment: Segment, check: Check, terms: [Term]) -> Pendin
 // identifier, so the set's own size gives limits. It's only put off if most rows are sure to pass.
 fn plan_for_ids(check: Check, size: Size) -> Pending {
   refused = check.allowed.complement()
-  due = if check.is_first {
-    -1
-  } else if refused.count() < size / 2 {
+  due = if refused.count() < size / 2 {
     free_lookups + lookups_per_range * refused.ranges.size
   } else {
     0
@@ -111,7 +116,7 @@ pub fn Screen.positions_in(self, column: Int) -> NumberSet? {
   if waiting.listing is :entries(_, positions) { positions } else { none }
 }
 
-// Whether only a lookup can tell that a candidate passes the filter.
+// Whether only a lookup can tell that a candidate is in scope.
 pub fn Screen.needs_lookups(self) -> Bool { not @pending.is_empty() }
 
 pub inline fn Screen.is_candidate(self, row: Int) -> Bool { not @ruled_out.has(row) }

@@ -5,11 +5,11 @@
 // hold for any `products` at all, so long as the reads are true to them. `are_query_reads_true`
 // says what that takes, and that they are is only tested.
 import ./catalog { Product }
-import ./filter { Check, passes }
 import ./lane { Lane, Stretch }
 import ./page_file { Reader }
 import ./products { Cursor }
 import ./row_scores { RowPlace, ScoredRow }
+import ./scope { Scope }
 import ./scores { Id, Scored, Term, points_for }
 import ./screen { Failures, Screen }
 import ./segment { DeadRows, Segment, carried_list }
@@ -17,7 +17,7 @@ import ./sketch { Codebook }
 
 // Each term has a lane. In an entry or a frontier, `score` is that term's points.
 pub type Source {
-  pub readonly filter: List<Check>,
+  pub readonly scope: Scope,
   pub readonly terms: List<Term>,
   pub readonly lanes: List<Lane>,
   pub readonly codebooks: List<Codebook>,
@@ -34,8 +34,8 @@ pub type Source {
   claim @lanes.size == @terms.size and @codebooks.size == @terms.size
   claim @ceilings.size == @terms.size and @frontiers.size == @terms.size
   claim if @is_faithful { @is_true_segment(@products) }
-  claim if @is_faithful { @screen.is_true_to(@products, @filter) }
-  claim if @is_faithful and @is_exhausted { has_seen_all(@products, @filter, @terms, @frontiers) }
+  claim if @is_faithful { @screen.is_true_to(@products, @scope) }
+  claim if @is_faithful and @is_exhausted { has_seen_all(@products, @scope, @terms, @frontiers) }
 
 // The rows are in order of identifier, just the right ones are dead, and no match is over a
 // ceiling.
@@ -50,7 +50,7 @@ pub spec fn Source.is_true_segment(self, products: [Product]) -> Bool {
     and (every codebook in @codebooks { codebook.is_in_order() })
     and @ceilings.size == @terms.size
     and every product in products {
-      not product.is_match(@filter)
+      not product.is_match(@scope)
         or every lane, term in @terms { product.points(term) <= @ceilings[lane] }
     }
 }
@@ -67,14 +67,14 @@ pub spec fn is_unseen(product: Product, row: Int, terms: [Term], frontiers: [Sco
 
 pub spec fn has_seen_all(
   products: [Product],
-  filter: [Check],
+  scope: Scope,
   terms: [Term],
   frontiers: [ScoredRow],
 ) -> Bool {
   opaque
 
   every row, product in products {
-    not (product.is_match(filter) and is_unseen(product, row, terms, frontiers))
+    not (product.is_match(scope) and is_unseen(product, row, terms, frontiers))
   }
 }
 
@@ -94,7 +94,7 @@ pub spec fn Source.product_at(self, lane: Int, at: Int) -> Product {
 }
 
 pub spec fn Source.is_match_at(self, lane: Int, at: Int) -> Bool {
-  @product_at(lane, at).is_match(@filter)
+  @product_at(lane, at).is_match(@scope)
 }
 
 // The code that the entry has for another term's measure.
@@ -120,7 +120,7 @@ pub spec fn Source.is_true_stretch(self, products: [Product], lane: Int, stretch
     @is_true_entry(products, lane, at)
       and @entry(lane, at).score <= @entry(lane, stretch.best()).score
       and every row, product in products {
-        not product.is_match(@filter)
+        not product.is_match(@scope)
           or not is_unread(product, row, @terms[lane], @frontiers[lane])
           or @entry(lane, at).beats(RowPlace { row, score: product.points(@terms[lane]) })
           or any shown in stretch.from..stretch.to { @entry(lane, shown).row == row }
@@ -131,15 +131,15 @@ pub spec fn Source.is_true_stretch(self, products: [Product], lane: Int, stretch
 // The source has just been opened on these products, and has seen none that match.
 pub spec fn Source.is_true_start(self, products: [Product]) -> Bool {
   @is_true_segment(products)
-    and (not @is_exhausted or has_seen_all(products, @filter, @terms, @frontiers))
+    and (not @is_exhausted or has_seen_all(products, @scope, @terms, @frontiers))
     and every row, product in products {
-      not product.is_match(@filter) or is_unseen(product, row, @terms, @frontiers)
+      not product.is_match(@scope) or is_unseen(product, row, @terms, @frontiers)
     }
 }
 
 // The row that was looked up last has this product's values.
 pub spec fn Source.is_true_lookup(self, product: Product) -> Bool {
-  (every term in @terms { @is_true_value(product, term.column) }) and every check in @filter {
+  (every term in @terms { @is_true_value(product, term.column) }) and every check in @scope.filter {
     if check.field is :measure(column) { @is_true_value(product, column) }
   }
 }
@@ -158,7 +158,7 @@ pub spec fn are_query_reads_true() -> Bool {
     })
     and (every Source.advance_past(source, _, _, _) returned _ {
       not source.is_exhausted
-        or has_seen_all(source.products, source.filter, source.terms, source.frontiers)
+        or has_seen_all(source.products, source.scope, source.terms, source.frontiers)
     })
     and (every Source.read_failures(source, _) returned failures {
       source.screen.are_true_failures(source.products, failures)
@@ -169,7 +169,7 @@ pub spec fn are_query_reads_true() -> Bool {
 
 // Whether this is the same source, with no more trust in it than before.
 pub spec fn Source.continues(self, before: Source) -> Bool {
-  @filter == before.filter
+  @scope == before.scope
     and @terms == before.terms
     and @codebooks == before.codebooks
     and @ceilings == before.ceilings
@@ -188,22 +188,22 @@ pub spec fn Source.has_lanes_of(self, before: Source) -> Bool {
 pub fn Source.open(
   reader: Reader,
   segment: Segment,
-  filter: [Check],
+  scope: Scope,
   terms: [Term],
   products: ProofOnly<List<Product>>,
 ) -> Source {
   claim if succeeds {
-    result.filter == filter and result.terms == terms and result.products == products
+    result.scope == scope and result.terms == terms and result.products == products
   }
 
   claim if succeeds and result.is_true_start(products) { result.is_faithful }
   claim if succeeds and result.is_faithful {
     every row, product in products {
-      not product.is_match(filter) or is_unseen(product, row, terms, result.frontiers)
+      not product.is_match(scope) or is_unseen(product, row, terms, result.frontiers)
     }
   }
 
-  screen = Screen.open(reader, segment, filter, terms)
+  screen = Screen.open(reader, segment, scope, terms)
   lanes = terms.map(term => {
     var lane = segment.lane(
       reader,
@@ -217,7 +217,7 @@ pub fn Source.open(
   ceilings =
     List.filled_by(terms.size, at => i128(points_for(terms[at].weight, lanes[at].best_value)))
   var source = Source {
-    filter: copy filter,
+    scope: copy scope,
     terms: copy terms,
     codebooks: lanes.map(lane => copy lane.index.codebook),
     is_exhausted: lanes.any(lane => lane.entries_left() == 0),
@@ -277,7 +277,7 @@ pub fn Source.advance_past(edit self, lane: Int, stretch: Stretch, at: Int) {
 
   // A lane lists every row that matches.
   @is_faithful = proof_only(
-    @is_faithful and (not @is_exhausted or has_seen_all(@products, @filter, @terms, @frontiers))
+    @is_faithful and (not @is_exhausted or has_seen_all(@products, @scope, @terms, @frontiers))
   )
 }
 
@@ -350,30 +350,30 @@ pub fn Source.fetch(edit self, reader: Reader, row: Int) -> Scored {
   Scored { id, score }
 }
 
-// Does the same as `fetch`, but returns none if the row fails the filter.
+// Does the same as `fetch`, but returns none if the row fails the filter or is pinned.
 pub fn Source.fetch_match(edit self, reader: Reader, row: Int) -> Scored? {
   claim @has_lanes_of(old self)
   claim if succeeds and old @is_faithful and are_query_reads_true() { @is_faithful }
   claim if succeeds and @is_faithful {
     @products.get(row) is some(product) and match result {
-      some(scored) => passes(product, @filter) and scored.place() == product.place(@terms)
-      none => not passes(product, @filter)
+      some(scored) => @scope.admits(product) and scored.place() == product.place(@terms)
+      none => not @scope.admits(product)
     }
   }
 
   scored = @fetch(reader, row)
   @is_faithful = proof_only(@is_faithful and @is_true_lookup(@product(row)))
-  is_match = @filter.all(check => match check.field {
+  passes_filter = @scope.filter.all(check => match check.field {
     :id => check.allowed.has(scored.id)
     :measure(column) => check.allowed.has(@cursor.value(column))
   })
 
-  if is_match { return scored }
+  if passes_filter and not @scope.is_pinned(scored.id) { return scored }
   @screen.rule_out(row)
   none
 }
 
-// Applies each of the filter's checks that's due after this many lookups.
+// Applies each of the screen's checks that's due after this many lookups.
 pub fn Source.apply_checks(edit self, reader: Reader, lookups: Int) {
   claim @has_lanes_of(old self)
   claim if succeeds and old @is_faithful and are_query_reads_true() { @is_faithful }
@@ -392,7 +392,7 @@ pub fn Source.next_candidate(self, from: Int) -> Int? {
   claim if result is some(row) { from <= row < @size() }
   claim if @is_faithful {
     every row, product in @products {
-      if from <= row < (result else @products.size) { not passes(product, @filter) }
+      if from <= row < (result else @products.size) { not @scope.admits(product) }
     }
   }
 

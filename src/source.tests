@@ -22,8 +22,8 @@ test "every read is faithful to the products that were written" (seed: u64) {
   terms = List
     .filled_by(width, column => Term { column, weight: [Weight(1), -1, 37][rng.below(3)] })
     .reversed()
-  filter: List<Check> = if each(false, true) { any_filter(edit rng, rows) } else { [] }
-  var source = Source.open(reader, stored, filter, terms, unstated_products())
+  scope = if each(false, true) { Scope { filter: any_filter(edit rng, rows) } } else { Scope {} }
+  var source = Source.open(reader, stored, scope, terms, unstated_products())
   claim source.is_true_start(products)
   for row, product in products {
     fetched = source.fetch(reader, row)
@@ -44,5 +44,5 @@ test "every read is faithful to the products that were written" (seed: u64) {
     source.advance_past(lane, stretch, stretch.from + rng.below(stretch.to - stretch.from))
   }
 
-  claim has_seen_all(products, filter, terms, source.frontiers)
+  claim has_seen_all(products, scope, terms, source.frontiers)
 }

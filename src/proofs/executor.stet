@@ -133,8 +133,8 @@ proof fn narrowing_keeps_fit(view: View, lane: Int, mark: ScoredRow, span: Span,
 }
 
 // The record is of a matching product. It has its exact score, or else a span that fits.
-spec fn View.agrees_with(self, record: Record, filter: [Check]) -> Bool {
-  @product.is_match(filter)
+spec fn View.agrees_with(self, record: Record, scope: Scope) -> Bool {
+  @product.is_match(scope)
     and (record.id is none or record.id == @product.id)
     and (record.span.floor == @product.score(@terms) == record.span.ceiling
       or (record.id is none and @fits(record.span)))
@@ -143,7 +143,7 @@ spec fn View.agrees_with(self, record: Record, filter: [Check]) -> Bool {
 // The row is no match or has a record, or else the bound for those that were dismissed covers it.
 spec fn is_accounted_for(standings: Standings, source: Source, row: Int) -> Bool {
   source.products.get(row) is some(product)
-    and (not product.is_match(source.filter)
+    and (not product.is_match(source.scope)
       or standings.record(row) is not none
       or RowPlace { row, score: product.score(source.terms) }.is_within(standings.best_dismissed))
 }

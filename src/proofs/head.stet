@@ -52,13 +52,16 @@ proof fn pins_are_found(
   require are_scores_of(scores, found, found.ids.size, filter, terms)
 
   claim every place: Place {
-    has_score(scores, place) == (pins.has(place.id) and catalog.ranks(end, filter, terms, place))
+    has_score(scores, place)
+      == (pins.has(place.id) and catalog.ranks(end, Scope { filter }, terms, place))
   } by {
     scores_are_true(snapshot, catalog, pins, found, filter, terms, scores, place)
   }
 
   claim every place: Place {
-    if catalog.ranks(end, filter, terms, place) { found.has_id(place.id) == pins.has(place.id) }
+    if catalog.ranks(end, Scope { filter }, terms, place) {
+      found.has_id(place.id) == pins.has(place.id)
+    }
   }
 }
 
@@ -78,7 +81,7 @@ proof fn scores_are_true(
   require are_scores_of(scores, found, found.ids.size, filter, terms)
 
   claim has_score(scores, place)
-    == (pins.has(place.id) and catalog.ranks(end, filter, terms, place))
+    == (pins.has(place.id) and catalog.ranks(end, Scope { filter }, terms, place))
 
   scores_agree(catalog.recent, pins, found, filter, terms, scores, place)
   prove every at in 0..end {
@@ -97,12 +100,12 @@ spec fn agrees_at(
   terms: [Term],
 ) -> Bool {
   (has_score(scores, place)
-      or not (pins.has(place.id) and has_match(products, filter, terms, place)))
+      or not (pins.has(place.id) and has_match(products, Scope { filter }, terms, place)))
     and every row in 0..found.ids.size {
       if has_score(scores, place)
           and found.ids.number(row) == place.id
           and is_live_in(products, found, row) {
-        has_match(products, filter, terms, place)
+        has_match(products, Scope { filter }, terms, place)
       }
     }
 }
