@@ -257,6 +257,8 @@ fn Draft.take_out_of(edit self, reader: Reader, at: Int, ids: Packed) {
   @is_faithful = is_faithful
 }
 
+// This is here for `are_finds_true`, which has to compare each result with the catalog. A claim
+// only sees a call's arguments, and a segment doesn't know its place in that.
 fn Draft.find_live(self, reader: Reader, at: Int, ids: Packed) -> (Rows, List<Int>) {
   @next.segments[at].find_live(reader, ids)
 }

@@ -385,6 +385,8 @@ pub fn Source.apply_checks(edit self, reader: Reader, lookups: Int) {
   }
 }
 
+// This is here for `are_query_reads_true`, which has to compare each result with the products. A
+// claim only sees a call's arguments, and the screen doesn't have them.
 fn Source.read_failures(self, reader: Reader) -> Failures { @screen.read_failures(reader) }
 
 // Returns the first candidate from this row on.
