@@ -10,6 +10,7 @@ import ./answer { Count }
 import ./catalog { Product, has_match, unstated_products }
 import ./findings { Findings }
 import ./lane { Stretch }
+import ./pace { Pace }
 import ./packed { first_where }
 import ./page_file { Reader }
 import ./row_scores { RowPlace, ScoredRow }
@@ -93,8 +94,6 @@ pub fn Search.new(
 // Takes the lower bounds of the leaders everywhere else.
 pub fn Search.set_outsiders(edit self, take floors: List<i128>) { @standings.set_outsiders(floors) }
 
-fn Search.reads(self) -> Int { @source.lanes.sum(lane => lane.reads()) }
-
 // Returns the best place that a match could have if no lane has shown it, or none if there's no
 // such product. To reach that score it has to match every lane's frontier, so its row comes after
 // theirs. That lets a query stop in the middle of a long run of ties.
@@ -141,43 +140,10 @@ pub fn Search.has_unseen_threat(self) -> Bool {
   @unseen_bound() is some(bound) and @standings.beats_cutoff(bound)
 }
 
-// In each round, the lane that's lowering the unseen bound fastest takes a long stride, and the
-// others take one that's this many times shorter.
-const pace_ratio = 64
-
-// Strides grow quickly while a round's overhead matters more than choosing its lane well.
-fn stride_after(reads: Int) -> Int { max(min(3 * reads, 2048), reads / 3) }
-
 // Reads some more of every lane, unless part of that is enough to shut out the unseen products.
 pub fn Search.read_round(edit self, reader: Reader, count: Count) {
-  (steepest, stride) = (@steepest_lane(), max(count, stride_after(@reads())))
-  for turn in 0..@source.lanes.size {
-    entries = if turn == 0 { stride } else { stride.ceil_div(pace_ratio) }
-    @read_entries(reader, (steepest + turn) % @source.lanes.size, entries)
-  }
-}
-
-// Chooses the lane that could take the most off the unseen bound for each entry that's read.
-fn Search.steepest_lane(self) -> Int {
-  needed = match (@unseen_bound(), @standings.cutoff) {
-    (some(bound), some(cutoff)) => F64(bound.score - cutoff.score + 1)
-    else => F64.infinity()
-  }
-
-  var steepest = 0, best_slope = 0.0
-  for at, lane in @source.lanes {
-    descended = F64(@source.ceilings[at] - @source.frontiers[at].score)
-    var pages = 0
-    while lane.milestone(pages) is some(milestone) {
-      gain = F64(@source.terms[at].weight).abs() * F64(milestone.descent) - descended
-      slope = min(gain, needed) / F64(milestone.entries)
-      if slope > best_slope { (steepest, best_slope) = (at, slope) }
-      if gain >= needed { break }
-      pages += 1 + pages / 2
-    }
-  }
-
-  steepest
+  pace = Pace.new(@source, @unseen_bound(), @standings.cutoff, count)
+  for turn in 0..@source.lanes.size { @read_entries(reader, pace.lane(turn), pace.entries(turn)) }
 }
 
 // Looks up the last leaders while their exact scores might shut out a product that ranks at
@@ -189,7 +155,7 @@ pub fn Search.look_up_promising(
   unseen: ScoredRow,
   lookup_cost: LookupCost,
 ) {
-  while @lookups < @reads() / lookup_cost and @promising_leader(unseen) is some(row) {
+  while @lookups < @source.lane_reads() / lookup_cost and @promising_leader(unseen) is some(row) {
     @look_up(reader, row)
   }
 }
@@ -550,7 +516,7 @@ fn Search.findings(edit self, reader: Reader) -> Findings {
     winners: take outcome.leaders,
     unseen_bound,
     seen_bound,
-    reads: @reads() + @source.screen.reads,
+    reads: @source.lane_reads() + @source.screen.reads,
     lookups: @lookups,
     is_faithful: @source.is_faithful,
   }

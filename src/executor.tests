@@ -100,7 +100,8 @@ fn Trial.expect_no_needless_read(
     (lane, entries) = (rng.below(@weights.size), [1, 5, 100][rng.below(3)])
     fast.read_entries(@reader, lane, entries)
     plain.read_plainly(@reader, lane, entries)
-    expect fast.reads() == plain.reads() and fast.source.frontiers == plain.source.frontiers
+    expect fast.source.lane_reads() == plain.source.lane_reads()
+      and fast.source.frontiers == plain.source.frontiers
     expect fast.standings.cutoff == plain.standings.cutoff
   }
 }
@@ -157,13 +158,14 @@ fn read_on(values: [List<Int>], count: Count) -> Search {
   known = rows.filter(row => search.standings.span_of(row) is not none)
   best_dismissed = search.standings.best_dismissed
   var plain = copy search, turn = 0
-  while known.any(row => plain.standings.is_rival(row)) and plain.reads() < 2 * values.size {
+  while known.any(row => plain.standings.is_rival(row))
+      and plain.source.lane_reads() < 2 * values.size {
     if plain.source.lanes[turn % 2].entries_left() > 0 { plain.read_one(trial.reader, turn % 2) }
     turn += 1
   }
 
   search.read_past_rivals(trial.reader, Int.max_value())
-  expect search.reads() == plain.reads()
+  expect search.source.lane_reads() == plain.source.lane_reads()
 
   // A rival can only outlast the indexes if one of its entries had been sifted out or dismissed,
   // and so never narrowed its span.
@@ -206,7 +208,7 @@ test "reading on ends with the indexes, if only a lookup can rule a rival out" {
   var rng = random.new(each(u64(60), 99))
   values = any_pairs(edit rng)
   search = read_on(values, 20 + rng.below(100))
-  expect search.reads() == 1200 and search.standings.rival_count() > 0
+  expect search.source.lane_reads() == 1200 and search.standings.rival_count() > 0
 }
 
 test "every product is within the bounds that are kept for it, seen or not" (seed: u64) {

@@ -242,6 +242,8 @@ pub fn Source.size(self) -> Size { @cursor.products.size }
 
 pub fn Source.page_count(self) -> Size { @cursor.products.page_count() }
 
+pub fn Source.lane_reads(self) -> Int { @lanes.sum(lane => lane.reads()) }
+
 pub fn Source.is_dead(self, row: Int) -> Bool {
   claim if @is_faithful and @products.get(row) is some(product) { result != product.is_live }
 
