@@ -17,7 +17,8 @@ import ./row_scores { RowPlace, ScoredRow }
 import ./scope { Scope }
 import ./scores { Scored, Term }
 import ./segment { Segment }
-import ./sieve { Sieve, Span, are_deficits_fair, span_of }
+import ./sieve { Span, span_of }
+import ./sifter { Sifter }
 import ./sketch { Codebook }
 import ./source { Source, are_query_reads_true, is_unread, is_unseen }
 import ./standings { Record, Standings }
@@ -28,23 +29,12 @@ pub type LookupCost = Int where it >= 1, "has to be at least 1"
 pub type Search {
   pub readonly source: Source,
   pub readonly standings: Standings,
-  sieve: Sieve,
+  sifter: Sifter,
   marks: List<ScoredRow>,  // The last entry that was examined in each lane.
-  survivors: List<Int> = [],
   pub readonly lookups: Size = 0,
   has_met_all: Bool = false,  // Whether it has gone through the candidates, so that none is unseen.
 }
-  claim @marks.size == @source.terms.size and @sieve.deficits().size == @source.terms.size
-  claim if @source.is_faithful {
-    every lane, term in @source.terms {
-      are_deficits_fair(
-        @sieve.deficits()[lane],
-        @source.codebooks[lane],
-        term.weight,
-        @source.ceilings[lane],
-      )
-    }
-  }
+  claim @marks.size == @source.terms.size and @sifter.suits(@source)
   // Each span that's kept holds its product's score.
   claim every row: Int {
     if @source.is_faithful and @standings.record(row) is some(record) {
@@ -81,14 +71,8 @@ pub fn Search.new(
   claim if succeeds and are_query_reads_true() { result.source.is_faithful }
 
   source = Source.open(reader, segment, scope, terms, products)
-  var sieve = Sieve.new()
-  for at, term in terms {
-    invariant sieve.deficits().size == at
-
-    sieve.add_measure(source.codebooks[at], term.weight, source.ceilings[at])
-  }
-
-  Search { marks: copy source.frontiers, source, standings: Standings.new(count), sieve }
+  sifter = Sifter.new(source)
+  Search { marks: copy source.frontiers, source, standings: Standings.new(count), sifter }
 }
 
 // Takes the lower bounds of the leaders everywhere else.
@@ -176,7 +160,7 @@ fn Search.read_entries(edit self, reader: Reader, lane: Int, entries: Int) {
     }
 
     stretch = @source.next_stretch(reader, lane, end - @source.lanes[lane].reads())
-    @sift(lane, stretch)
+    @sifter.sift(@source, lane, stretch, @standings.best_dismissed)
     @read_survivors(reader, lane, stretch)
   }
 }
@@ -201,96 +185,14 @@ fn Search.apply_checks(edit self, reader: Reader) {
   @has_met_all = true
 }
 
-// Lists the candidates' entries, in ranking order, that could be better than a product which has
-// already lost. The bound for that one holds for all the others.
-fn Search.sift(edit self, lane: Int, stretch: Stretch) {
-  proved require @can_trust_stretch(lane, stretch)
-  claim @source == old @source and @has_sifted(lane, stretch, 0)
-
-  @survivors.clear()
-  if @standings.best_dismissed is some(loss) {
-    @drop_losers(lane, stretch, loss.score)
-  } else {
-    for at in stretch.from..stretch.to {
-      invariant every listed: Int { @survivors.has(listed) == (stretch.from <= listed < at) }
-
-      @survivors.push(at)
-    }
-  }
-
-  if not @source.scope.admits_all() {
-    page = @source.lanes[lane].page
-    @survivors.retain(at => @source.screen.is_candidate(page.row(at)))
-  }
-
-  prove @has_sifted(lane, stretch, 0)
-  if stretch.is_falling {
-    @survivors.sort_by(at => ~@source.lanes[lane].page.value(at))
-  }
-}
-
-// Lists the entries as survivors, apart from some whose products score less than `loss`.
-fn Search.drop_losers(edit self, lane: Int, stretch: Stretch, loss: i128) {
-  proved require @can_trust_stretch(lane, stretch) and @survivors.is_empty()
-  claim @source == old @source and @standings == old @standings
-  claim every at in @survivors { stretch.from <= at < stretch.to }
-  claim if @source.is_faithful {
-    every at in stretch.from..stretch.to {
-      @survivors.has(at)
-        or not @source.is_match_at(lane, at)
-        or @source.product_at(lane, at).score(@source.terms) < loss
-    }
-  }
-
-  Stretch { from, to, .. } = stretch
-  scale = @source.ceilings.sum() - loss
-  best = @source.entry_at(lane, stretch.best())
-  allowance = scale - (@source.ceilings[lane] - best.score)
-
-  // A product whose deficits in the other lanes are over the allowance scores less than `loss`.
-  prove every at in from..to {
-    if @source.is_faithful and @source.is_match_at(lane, at) {
-      deficit = deficit_of(@source, @source.product_at(lane, at), lane, @source.terms.size)
-      deficit >= 0
-        and (deficit <= allowance or @source.product_at(lane, at).score(@source.terms) < loss)
-    }
-  } by {
-    deficits_add_up(@source, @source.product_at(lane, at), lane, @source.terms.size)
-  }
-
-  if allowance < 0 { return }
-  @sieve.begin(to - from, allowance, scale)
-  for other in 0..@source.lanes.size {
-    invariant @sieve.deficits() == (old @sieve).deficits()
-    invariant @sieve.size() == to - from and @sieve.too_much() > allowance
-    invariant if @source.is_faithful {
-      every at in from..to {
-        not @source.is_match_at(lane, at)
-          or @sieve.counted(at - from)
-            <= deficit_of(@source, @source.product_at(lane, at), lane, other)
-      }
-    }
-
-    if other == lane { continue }
-    if @source.carried_codes(lane, other) is some(codes) {
-      @sieve.add_codes(other, codes[from..to])
-    } else {
-      codes = List.filled_by(to - from, at => @source.code_at(lane, from + at, other))
-      @sieve.add_codes(other, codes)
-    }
-  }
-
-  @sieve.list_survivors(from, edit @survivors)
-}
-
 // Reads the stretch as far as it's needed.
 fn Search.read_survivors(edit self, reader: Reader, lane: Int, stretch: Stretch) {
-  proved require @can_trust_stretch(lane, stretch) and @has_sifted(lane, stretch, 0)
+  proved require @source.can_trust_stretch(lane, stretch) and @has_sifted(lane, stretch, 0)
   claim @source.continues(old @source)
 
   others = @frontier_apart_from(lane)
   var examined = 0
-  while @survivors.get(examined) is some(at) and @leaves_threat(others, lane, at) {
+  while @sifter.survivors.get(examined) is some(at) and @leaves_threat(others, lane, at) {
     invariant @source.has_lanes_of(old @source) and @has_sifted(lane, stretch, examined)
 
     @examine_survivor(reader, lane, at)
@@ -301,16 +203,16 @@ fn Search.read_survivors(edit self, reader: Reader, lane: Int, stretch: Stretch)
   // that they're in order.
   last = @last_needed(others, lane, stretch, examined)
   frontier = @source.entry_at(lane, last)
-  for next in examined..@survivors.size {
+  for next in examined..@sifter.survivors.size {
     invariant if @source.is_faithful {
       every at in stretch.from..stretch.to {
         @accounts_for(@source.entry(lane, at).row)
           or frontier.place().beats(@source.entry(lane, at))
-          or @survivors[next..].has(at)
+          or @sifter.survivors[next..].has(at)
       }
     }
 
-    at = @survivors[next]
+    at = @sifter.survivors[next]
     if not frontier.is_ahead_of(@source.entry_at(lane, at)) { @examine_survivor(reader, lane, at) }
   }
 
@@ -324,7 +226,12 @@ fn Search.last_needed(self, others: ScoredRow, lane: Int, stretch: Stretch, exam
   last = reading.depth + (stretch.to - stretch.from) - 1
   end = reading.position_at(last)
   if @leaves_threat(others, lane, end) { return end }
-  from = if examined > 0 { reading.depth_of(@survivors[examined - 1]) } else { reading.depth }
+  from = if examined > 0 {
+    reading.depth_of(@sifter.survivors[examined - 1])
+  } else {
+    reading.depth
+  }
+
   reading.position_at(
     first_where(from, last, depth => not @leaves_threat(others, lane, reading.position_at(depth)))
   )
@@ -332,7 +239,7 @@ fn Search.last_needed(self, others: ScoredRow, lane: Int, stretch: Stretch, exam
 
 fn Search.advance_past(edit self, lane: Int, stretch: Stretch, last: Int) {
   require stretch.from <= last < stretch.to
-  proved require @can_trust_stretch(lane, stretch)
+  proved require @source.can_trust_stretch(lane, stretch)
   proved require if @source.is_faithful {
     every at in stretch.from..stretch.to {
       @accounts_for(@source.entry(lane, at).row)
@@ -366,7 +273,7 @@ inline fn Search.code_span(self, lane: Int, code: u8) -> Span {
 
 // The sieve is coarse, so this first repeats its test exactly.
 fn Search.examine_survivor(edit self, reader: Reader, lane: Int, at: Int) {
-  proved require @can_trust_entry(lane, at)
+  proved require @source.can_trust_entry(lane, at)
   claim @only_learned_from(old self)
   claim if succeeds and @source.is_faithful { @accounts_for(@source.entry(lane, at).row) }
 
@@ -378,7 +285,7 @@ fn Search.examine_survivor(edit self, reader: Reader, lane: Int, at: Int) {
 
 // Records what an entry says about its product.
 fn Search.examine(edit self, reader: Reader, lane: Int, at: Int, span: Span) {
-  proved require @can_trust_entry(lane, at) and @is_span_of_entry(span, lane, at)
+  proved require @source.can_trust_entry(lane, at) and @is_span_of_entry(span, lane, at)
   claim @only_learned_from(old self)
   claim if succeeds and @source.is_faithful { @accounts_for(@source.entry(lane, at).row) }
 
@@ -443,7 +350,7 @@ fn Search.meet_by_lookup(edit self, reader: Reader, row: Int, span: Span?) {
 
 // What an entry says about its product's score, by itself.
 inline fn Search.span_at(self, lane: Int, at: Int) -> Span {
-  proved require @can_trust_entry(lane, at)
+  proved require @source.can_trust_entry(lane, at)
   claim @is_span_of_entry(result, lane, at)
 
   entry = @source.entry_at(lane, at)

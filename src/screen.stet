@@ -5,7 +5,7 @@
 // order of the identifiers. That's done straight away if few rows pass it, and otherwise once the
 // lookups have cost as much.
 import ./catalog { Product }
-import ./filter { Check }
+import ./filter { Check, passes }
 import ./index { Index }
 import ./number_set { NumberSet }
 import ./page_file { Reader }
@@ -60,8 +60,7 @@ pub fn Screen.open(reader: Reader, segment: Segment, scope: Scope, terms: [Term]
     every row: Int, product: Product { result.lets_through(row, product) == scope.admits(product) }
   }
 
-  var pending = scope.filter.map(check => plan(reader, segment, check, terms))
-  pending.sort_by(waiting => (-waiting.due, -waiting.passing))
+  var pending = plan_filter(reader, segment, scope.filter, terms)
 
   // The pinned rows are ruled out before anything else, so that no bound stands for one of them and
   // no lookups are spent on avoiding them.
@@ -75,6 +74,19 @@ pub fn Screen.open(reader: Reader, segment: Segment, scope: Scope, terms: [Term]
     pending,
     ruled_out: RowMask.new(if scope.admits_all() { 0 } else { segment.size() }),
   }
+}
+
+// Puts the check that's due soonest last, or of two, the one that fewer rows pass.
+fn plan_filter(reader: Reader, segment: Segment, filter: [Check], terms: [Term]) -> List<Pending> {
+  claim if succeeds {
+    every product: Product {
+      passes(product, filter) == every waiting in result { waiting.check.is_passed_by(product) }
+    }
+  }
+
+  var pending = filter.map(check => plan(reader, segment, check, terms))
+  pending.sort_by(waiting => (-waiting.due, -waiting.passing))
+  pending
 }
 
 fn plan(reader: Reader, segment: Segment, check: Check, terms: [Term]) -> Pending {

@@ -128,6 +128,15 @@ pub spec fn Source.is_true_stretch(self, products: [Product], lane: Int, stretch
   }
 }
 
+// The lane exists, and the entry or the stretch is true unless some read wasn't.
+pub spec fn Source.can_trust_entry(self, lane: Int, at: Int) -> Bool {
+  0 <= lane < @terms.size and (not @is_faithful or @is_true_entry(@products, lane, at))
+}
+
+pub spec fn Source.can_trust_stretch(self, lane: Int, stretch: Stretch) -> Bool {
+  0 <= lane < @terms.size and (not @is_faithful or @is_true_stretch(@products, lane, stretch))
+}
+
 // The source has just been opened on these products, and has seen none that match.
 pub spec fn Source.is_true_start(self, products: [Product]) -> Bool {
   @is_true_segment(products)

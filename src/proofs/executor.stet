@@ -157,23 +157,13 @@ spec fn Search.accounts_for_all(self) -> Bool {
 // It has read no more entries, and has lost track of no row.
 spec fn Search.only_learned_from(self, before: Search) -> Bool {
   @source.has_lanes_of(before.source)
-    and @survivors == before.survivors
+    and @sifter.survivors == before.sifter.survivors
     and (not @source.is_faithful
       or every row: Int { @accounts_for(row) or not before.accounts_for(row) })
 }
 
 spec fn Search.is_new_and_live(self, row: Int) -> Bool {
   @standings.record(row) is none and (not @source.is_faithful or @source.product(row).is_live)
-}
-
-spec fn Search.can_trust_entry(self, lane: Int, at: Int) -> Bool {
-  0 <= lane < @source.terms.size
-    and (not @source.is_faithful or @source.is_true_entry(@source.products, lane, at))
-}
-
-spec fn Search.can_trust_stretch(self, lane: Int, stretch: Stretch) -> Bool {
-  0 <= lane < @source.terms.size
-    and (not @source.is_faithful or @source.is_true_stretch(@source.products, lane, stretch))
 }
 
 // Whether the span fits the entry's product, once its lane's mark has moved to it.
@@ -188,34 +178,9 @@ spec fn Search.is_span_of_entry(self, span: Span, lane: Int, at: Int) -> Bool {
 
 // Each of the stretch's entries is accounted for, or is among the survivors from `first` on.
 spec fn Search.has_sifted(self, lane: Int, stretch: Stretch, first: Int) -> Bool {
-  0 <= first <= @survivors.size
-    and (every at in @survivors { stretch.from <= at < stretch.to })
+  0 <= first <= @sifter.survivors.size
+    and (every at in @sifter.survivors { stretch.from <= at < stretch.to })
     and (not @source.is_faithful or every at in stretch.from..stretch.to {
-      @accounts_for(@source.entry(lane, at).row) or @survivors[first..].has(at)
+      @accounts_for(@source.entry(lane, at).row) or @sifter.survivors[first..].has(at)
     })
-}
-
-// How far a product's points are below the ceilings of the first `lanes` lanes, apart from `own`.
-spec fn deficit_of(source: Source, product: Product, own: Int, lanes: Int) -> Int {
-  if not (0 < lanes <= source.terms.size) { return 0 }
-  lane = lanes - 1
-  deficit = if lane == own { 0 } else { source.ceilings[lane] - product.points(source.terms[lane]) }
-  deficit_of(source, product, own, lane) + deficit
-}
-
-proof fn deficits_add_up(source: Source, product: Product, own: Int, lanes: Int) {
-  require 0 <= lanes <= source.terms.size, 0 <= own < source.terms.size
-  require every lane, term in source.terms { product.points(term) <= source.ceilings[lane] }
-
-  spec own_deficit = if own < lanes {
-    source.ceilings[own] - product.points(source.terms[own])
-  } else {
-    0
-  }
-
-  claim deficit_of(source, product, own, lanes) >= 0
-  claim deficit_of(source, product, own, lanes) + own_deficit
-    == source.ceilings[..lanes].sum() - product.score(source.terms[..lanes])
-
-  if lanes > 0 { deficits_add_up(source, product, own, lanes - 1) }
 }
