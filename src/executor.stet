@@ -155,7 +155,8 @@ fn Search.read_entries(edit self, reader: Reader, lane: Int, entries: Int) {
   end = @source.lanes[lane].reads() + min(entries, @source.lanes[lane].entries_left())
   while @source.lanes[lane].reads() < end and @has_unseen_threat() {
     if @source.screen.is_next_due(@lookups) {
-      @apply_checks(reader)
+      @source.apply_checks(reader, @lookups)
+      if @source.screen.has_few_candidates { @look_up_all_candidates(reader) }
       continue
     }
 
@@ -165,10 +166,8 @@ fn Search.read_entries(edit self, reader: Reader, lane: Int, entries: Int) {
   }
 }
 
-// Applies the checks that are due. If few candidates are left, it looks them all up.
-fn Search.apply_checks(edit self, reader: Reader) {
-  @source.apply_checks(reader, @lookups)
-  if not @source.screen.has_few_candidates { return }
+// Meets every candidate that no lane has shown. None is unseen after that, so the reading ends.
+fn Search.look_up_all_candidates(edit self, reader: Reader) {
   var from = 0
   while @source.next_candidate(from) is some(row) {
     invariant if @source.is_faithful {

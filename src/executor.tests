@@ -94,7 +94,8 @@ fn Trial.expect_no_needless_read(
   var fast = @start(count)
   fast.set_outsiders(outsiders)
   fast.lookups = lookups_so_far
-  fast.apply_checks(@reader)
+  fast.source.apply_checks(@reader, lookups_so_far)
+  if fast.source.screen.has_few_candidates { fast.look_up_all_candidates(@reader) }
   var plain = copy fast
   while plain.has_unseen_threat() {
     (lane, entries) = (rng.below(@weights.size), [1, 5, 100][rng.below(3)])
