@@ -1,12 +1,12 @@
 // The pinned products at the head of a page.
 part proofs/head
 
-import ./catalog { Catalog, Product, has_match }
+import ./catalog { Catalog, Product }
 import ./filter { Check, passes, row_passes }
 import ./rows { Rows }
 import ./scope { Scope }
 import ./scores { Id, Place, Scored, Term }
-import ./snapshot { Snapshot, are_all_found, is_live_in }
+import ./snapshot { Snapshot }
 
 pub data Head {
   pinned: List<Scored>,

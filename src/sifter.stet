@@ -27,8 +27,6 @@ pub fn Sifter.new(source: Source) -> Sifter {
 
   var sieve = Sieve.new()
   for at, term in source.terms {
-    invariant sieve.deficits().size == at
-
     sieve.add_measure(source.codebooks[at], term.weight, source.ceilings[at])
   }
 

@@ -18,11 +18,11 @@ pub spec fn Snapshot.is_true_get(self, catalog: Catalog, ids: Set<Id>, found: Ro
     and every at in 0..end { are_all_found(catalog.segment(at), ids, found) }
 }
 
-pub spec fn is_live_in(products: [Product], found: Rows, row: Int) -> Bool {
+spec fn is_live_in(products: [Product], found: Rows, row: Int) -> Bool {
   any product in products { product.is_live and found.is_product(row, product) }
 }
 
-pub spec fn are_all_found(products: [Product], ids: Set<Id>, found: Rows) -> Bool {
+spec fn are_all_found(products: [Product], ids: Set<Id>, found: Rows) -> Bool {
   every product in products {
     not (product.is_live and ids.has(product.id))
       or any row in 0..found.ids.size { found.is_product(row, product) }
