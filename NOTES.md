@@ -46,7 +46,7 @@ None.
 - If the old store is removed after a switch, a command that had begun on it may exit with 3.
 - An edit that fails with a disk error may have been made, but never in part. If it wasn't, it gives back the room that it took.
 - An edit that's killed keeps the room that it took, and when that comes back depends on what it left:
-  - A new pages file, such as a `compact` writes, outlasts any number of ordinary puts and loads. It goes when an edit next starts a new file: a compaction, an edit that rewrites every product, or the first edit after a copy by hard links.
+  - A new pages file, such as a `compact` writes, isn't removed by an ordinary put or load. It goes when an edit next starts a new file: a compaction, whether asked for or automatic, an edit that rewrites every product, or the first edit after a copy by hard links.
   - Pages at the end of the current file go with the next edit that writes pages, which a small `put` or `remove` seldom does.
   - The old pages file, if the edit was killed after it was saved, goes with the next edit.
 - An edit that's saved exits with 0 even if reclaiming space then fails. It prints a warning, and the next edit tries again.
